@@ -1,0 +1,18 @@
+// Values for other tests to start from.
+import ./message { Message, Notice, Part }
+import ./records { Status }
+
+// This is 2027-01-08T09:00:00Z.
+pub const start = Moment.from_seconds(1_799_398_800)
+
+// Returns a message that was sent at `start` and expires an hour later. Each part has a receipt
+// with the given status, or none.
+pub fn message_with(statuses: [Status?]) -> Message {
+  var parts = List<Part?>()
+  for index, status in statuses {
+    notice = status.map(known => Notice { status: known, at: start + 5s * (index + 1) })
+    parts.push(Part { id: "p{index}", sent_at: start, notice })
+  }
+
+  Message { id: "m1", route: "north", to: "+4477", expires: start + 1h, last_sent_at: start, parts }
+}
