@@ -1,6 +1,6 @@
 // Values for other tests to start from.
 import ./message { Message, Notice, Part }
-import ./records { Status }
+import ./records { Receipt, Sending, Status }
 
 // This is 2027-01-08T09:00:00Z.
 pub const start = Moment.from_seconds(1_799_398_800)
@@ -15,4 +15,14 @@ pub fn message_with(statuses: [Status?]) -> Message {
   }
 
   Message { id: "m1", route: "north", to: "+4477", expires: start + 1h, last_sent_at: start, parts }
+}
+
+// Returns the record of a part that went out at `start`. The carrier's id for it is like "m1/2".
+pub fn sending(message: Str, part: Int = 1, parts: Int = 1) -> Sending {
+  id = "{message}/{part}"
+  Sending { at: start, route: "north", id, message, part, parts, to: "+4477", expires: start + 1h }
+}
+
+pub fn receipt(id: Str, status: Status) -> Receipt {
+  Receipt { at: start + 5s, route: "north", id, status }
 }
