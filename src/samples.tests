@@ -1,5 +1,6 @@
 // Values for other tests to start from.
 import ./message { Message, Notice, Part }
+import ./normal { Sample }
 import ./records { Receipt, Sending, Status }
 
 // This is 2027-01-08T09:00:00Z.
@@ -25,4 +26,11 @@ pub fn sending(message: Str, part: Int = 1, parts: Int = 1) -> Sending {
 
 pub fn receipt(id: Str, status: Status) -> Receipt {
   Receipt { at: start + 5s, route: "north", id, status }
+}
+
+// Returns messages of one age, of which the first `confirmed` were confirmed after `delay`.
+pub fn traffic(count: Int, confirmed: Int, age: Duration, delay: Duration = 5s) -> List<Sample> {
+  List.filled_by(count, index => {
+    Sample { age, time_to_confirm: if index < confirmed { delay } else { none } }
+  })
 }

@@ -1,0 +1,63 @@
+// What a route's earlier messages say is normal: how many are confirmed, and how soon.
+
+// How far back a route's messages are looked at.
+pub const history = 24h
+
+// History is learned in batches of consecutive messages, so that an outage can be left out of it.
+pub const batch_size = 50
+
+// A batch with fewer confirmations is never normal, even on a route that has done no better.
+const fewest_confirmed = batch_size / 5
+
+// Chances and expected counts are in thousandths of a message.
+pub const one_message = 1000
+
+// All that a route is judged by, of one message that it has accepted.
+pub data Sample { age: Duration, time_to_confirm: Duration? }
+
+// `delays` has the time that each confirmed message took, in order.
+pub type Normal { pub readonly message_count: Int, delays: List<Duration> }
+  where 0 < delays.size <= message_count
+
+// Learns from the messages that are older than `window`, and counts only the confirmations that
+// took no longer than that, which all of them have had time for. Returns none if there are too few.
+pub fn Normal.learn(samples: [Sample], window: Duration) -> Normal? {
+  var earlier = samples.filter(sample => window < sample.age <= history)
+  earlier.sort_by_int(sample => -sample.age.ms())
+
+  var batches = List<List<Duration>>()
+  for batch in earlier.chunks(batch_size) {
+    if batch.size == batch_size { batches.push(timely_delays(batch, window)) }
+  }
+
+  // Otherwise a long silence would come to look normal, and its alarm would stop.
+  best = try batches.map(batch => batch.size).max()
+  batches.retain(batch => batch.size >= fewest_confirmed and 2 * batch.size >= best)
+  Normal.of(batches.size * batch_size, batches.join([]))
+}
+
+fn timely_delays(samples: [Sample], window: Duration) -> List<Duration> {
+  samples.filter_map(sample => sample.time_to_confirm).filter(delay => delay <= window)
+}
+
+// Returns what's normal for several routes taken together.
+pub fn Normal.pool(normals: [Normal]) -> Normal? {
+  Normal.of(normals.sum(normal => normal.message_count), normals.flat_map(normal => normal.delays))
+}
+
+fn Normal.of(message_count: Int, take delays: List<Duration>) -> Normal? {
+  if delays.is_empty() { return none }
+  delays.sort_by_int(delay => delay.micros())
+  Normal { message_count, delays }
+}
+
+// Returns the chance that a message of this age has been confirmed.
+pub fn Normal.chance_by(self, age: Duration) -> Int {
+  @delays.partition_point(delay => delay <= age) * one_message / @message_count
+}
+
+// Half of the confirmations have come by this age.
+pub fn Normal.typical_delay(self) -> Duration { @delays[@delays.size / 2] }
+
+// Nineteen in twenty have come by this age.
+pub fn Normal.slow_delay(self) -> Duration { @delays[@delays.size * 19 / 20] }
