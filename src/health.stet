@@ -1,0 +1,114 @@
+// Judges a route, by comparing its confirmations with what's normal for messages of the same ages.
+import ./normal { Normal, Sample, history, one_message }
+
+// Messages up to `window` old are recent, and none is judged before `grace` has passed.
+pub data Timing { window: Duration = 15m, grace: Duration = 1m }
+  where 0s <= grace < window < history
+
+// The worst come first.
+pub type Verdict =
+  | silent    // Many confirmations are missing, with none in between.
+  | degraded  // Some are coming, but far fewer than normal.
+  | unsure    // Fewer than normal are coming, but that could be chance.
+  | learning  // Nothing is known yet about what's normal.
+  | fresh     // All of the recent messages are too young to judge.
+  | healthy
+  | idle  // There are no recent messages.
+
+pub fn Verdict.is_trouble(self) -> Bool { self is :silent | :degraded }
+
+// `expected` is how many would normally be confirmed by now, in thousandths.
+pub data Tally { sent: Int, confirmed: Int, expected: Int }
+
+// The messages that were sent after the newest one to be confirmed, of which the first is `age`
+// old.
+pub data Silence { tally: Tally, age: Duration }
+
+pub data Health { verdict: Verdict, judged: Tally, silence: Silence?, fresh_count: Int }
+
+// No alarm rests on fewer expected confirmations. On a working route, the chance that all of them
+// are missing is less than 1 in 20,000.
+const enough_to_alarm = 10 * one_message
+
+// Returns the age below which a message is too young to judge.
+pub fn judging_age(normal: Normal?, timing: Timing) -> Duration {
+  claim result >= timing.grace
+
+  known = normal else return timing.grace
+  max(timing.grace, known.typical_delay())
+}
+
+pub fn tally(samples: [Sample], normal: Normal?) -> Tally {
+  Tally {
+    sent: samples.size,
+    confirmed: samples.count(sample => sample.time_to_confirm is not none),
+    expected: if normal is some(known) {
+      samples.sum(sample => known.chance_by(sample.age))
+    } else {
+      0
+    },
+  }
+}
+
+pub fn old_enough(samples: [Sample], age: Duration) -> List<Sample> {
+  samples.filter(sample => sample.age >= age)
+}
+
+pub fn judge(samples: [Sample], normal: Normal?, timing: Timing) -> Health {
+  // Fresh traffic alone never puts a route in trouble, however much of it there is.
+  claim if samples.all(sample => sample.age < timing.grace) { not result.verdict.is_trouble() }
+
+  // A route that has confirmed everything is never called silent.
+  claim if samples.all(sample => sample.time_to_confirm is not none) { result.verdict != :silent }
+
+  mature = old_enough(samples, judging_age(normal, timing))
+  health = judge_mature(mature, normal, timing.window)
+  fresh_count = samples.size - mature.size
+  verdict = if health.verdict == :idle and fresh_count > 0 { :fresh } else { health.verdict }
+  Health { ..health, verdict, fresh_count }
+}
+
+// Messages that are too young to judge can come, go or change without affecting the judgement.
+pub proof fn young_messages_never_count(a: [Sample], b: [Sample], normal: Normal?, timing: Timing) {
+  require old_enough(a, judging_age(normal, timing)) == old_enough(b, judging_age(normal, timing))
+
+  claim judge(a, normal, timing).judged == judge(b, normal, timing).judged
+  claim if judge(a, normal, timing).verdict is not :fresh | :idle {
+    judge(a, normal, timing).verdict == judge(b, normal, timing).verdict
+  }
+}
+
+fn judge_mature(samples: [Sample], normal: Normal?, window: Duration) -> Health {
+  judged = tally(samples.filter(sample => sample.age <= window), normal)
+  silence = find_silence(samples, normal)
+  verdict: Verdict = if silence is some(found) and found.tally.expected >= enough_to_alarm {
+    :silent
+  } else if judged.sent == 0 {
+    :idle
+  } else if normal is none {
+    :learning
+  } else {
+    compare(judged)
+  }
+
+  Health { verdict, judged, silence, fresh_count: 0 }
+}
+
+// A silence may reach back beyond the recent messages. That catches a route with little traffic,
+// and keeps the alarm on for one that the gateway has stopped using.
+fn find_silence(samples: [Sample], normal: Normal?) -> Silence? {
+  confirmed = samples.filter(sample => sample.time_to_confirm is not none)
+  limit = min(confirmed.map(sample => sample.age).min() else history, history)
+  unanswered = samples.filter(sample => sample.age < limit)
+  age = try unanswered.map(sample => sample.age).max()
+  Silence { tally: tally(unanswered, normal), age }
+}
+
+// A route is degraded if over a quarter of its expected confirmations are missing, and that's at
+// least three times the square root of their number, which is more than chance would explain.
+fn compare(judged: Tally) -> Verdict {
+  missing = judged.expected - judged.confirmed * one_message
+  if 4 * missing <= judged.expected { return :healthy }
+  if judged.expected < enough_to_alarm { return :unsure }
+  if missing >= 3 * (judged.expected * one_message).isqrt() { :degraded } else { :unsure }
+}
