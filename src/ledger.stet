@@ -10,6 +10,7 @@ pub type Ledger {
   pub readonly messages: Map<Text, Message> = Map(),
   places: Map<PartKey, Place> = Map(),
   early_notices: Map<PartKey, Notice> = Map(),  // These are waiting for their sending records.
+  pub readonly resent_at: Map<Text, Moment> = Map(),  // The messages that another has replaced.
 }
 
 // Why a sending record can't be true, given the earlier ones.
@@ -40,6 +41,7 @@ pub fn Ledger.add_sending(edit self, sending: Sending) {
   message.last_sent_at = max(message.last_sent_at, sending.at)
   message.expires = min(message.expires, sending.expires)
   @places[key] = place
+  if sending.replaces is some(original) { @resent_at[original] = sending.at }
 }
 
 fn check_is_new_part(message: Message, sending: Sending) {

@@ -1,0 +1,92 @@
+// Which messages are still worth resending, and the list that's saved for the gateway.
+import json { Json }
+import ./health { Timing, judging_age }
+import ./ledger { Ledger }
+import ./message { Message, is_confirmed, status_of }
+import ./normal { Normal }
+
+pub type Reason = failed | unconfirmed
+
+// A line of the list.
+pub data Resend { message: Text, route: Text, to: Text, expires: Moment, reason: Reason }
+
+pub Resend is Json
+
+// Returns the age at which a message's receipts are no longer likely to be on their way.
+pub fn overdue_age(normal: Normal?, timing: Timing) -> Duration {
+  claim result >= judging_age(normal, timing)
+
+  known = normal else return timing.window
+  max(judging_age(normal, timing), known.slow_delay())
+}
+
+// Returns why a message should be sent again, or none if it shouldn't.
+pub fn reason_to_resend(
+  ledger: Ledger,
+  message: Message,
+  overdue: Duration,
+  now: Moment,
+) -> Reason? {
+  reason: Reason = match message.fate(now) {
+    :failed => :failed
+    :waiting if now - message.last_sent_at >= overdue => :unconfirmed
+    :waiting | :expired | :rejected | :delivered => return none
+  }
+
+  if ledger.resent_at.has(message.id) { none } else { reason }
+}
+
+// This is the rule again from the recipient's side, in terms of the receipts themselves.
+spec fn deserves_resending(
+  ledger: Ledger,
+  message: Message,
+  overdue: Duration,
+  now: Moment,
+) -> Bool {
+  now < message.expires
+    and not ledger.resent_at.has(message.id)
+    and (any part in message.parts { not is_confirmed(part) })
+    and (every part in message.parts {
+      status_of(part) != :expired and status_of(part) != :rejected
+    })
+    and (now - message.last_sent_at >= overdue
+      or any part in message.parts { status_of(part) == :failed })
+}
+
+pub fn resend_list(ledger: Ledger, route: Str, overdue: Duration, now: Moment) -> List<Resend> {
+  // Nothing expired is listed.
+  claim every entry in result { now < entry.expires }
+
+  // The list has just those of the route's messages that deserve it.
+  claim every entry in result {
+    any _, message in ledger.messages {
+      message.id == entry.message
+        and message.to == entry.to
+        and message.route == route
+        and deserves_resending(ledger, message, overdue, now)
+    }
+  }
+
+  claim every _, message in ledger.messages {
+    if message.route == route and deserves_resending(ledger, message, overdue, now) {
+      any entry in result { entry.message == message.id }
+    }
+  }
+
+  var list = List<Resend>()
+  for _, message in ledger.messages {
+    if message.route != route { continue }
+    reason = reason_to_resend(ledger, message, overdue, now) else continue
+    list.push(Resend {
+      message: message.id,
+      route,
+      to: message.to,
+      expires: message.expires,
+      reason,
+    })
+  }
+
+  list
+}
+
+pub fn json_lines(list: [Resend]) -> Text { list.map(entry => json.encode(entry) + "\n").join("") }

@@ -1,0 +1,58 @@
+import ./records { Sending, Status }
+import ./samples { receipt, sending, start, traffic }
+
+// Each message is named after the status of its second part. The first is confirmed.
+fn one_of_each() -> Ledger {
+  var ledger = Ledger.new()
+  for status in Status.all {
+    for part in 1..=2 { ledger.add_sending(sending(status.name, part, 2)) }
+    ledger.add_receipt(receipt("{status.name}/1", :delivered))
+    ledger.add_receipt(receipt("{status.name}/2", status))
+  }
+
+  ledger
+}
+
+fn listed(ledger: Ledger, age: Duration) -> List<Text> {
+  resend_list(ledger, "north", 2m, start + age).map(entry => entry.message)
+}
+
+test "a failed message is listed at once, and an unconfirmed one when it's overdue" {
+  expect listed(one_of_each(), 2m - 1ms) == ["failed"]
+  expect listed(one_of_each(), 2m) == ["pending", "failed"]
+  expect resend_list(one_of_each(), "south", 2m, start + 2m).is_empty()
+}
+
+test "a message leaves the list at the moment that it expires" {
+  expect listed(one_of_each(), 1h - 1ms).size == 2
+  expect listed(one_of_each(), 1h).is_empty()
+}
+
+test "a message leaves the list when its receipt turns up, or the gateway resends it" {
+  var ledger = one_of_each()
+  ledger.add_receipt(receipt("pending/2", :delivered))
+  ledger.add_sending(Sending { ..sending("again"), route: "south", replaces: "failed" })
+  expect listed(ledger, 5m).is_empty()
+}
+
+test "a message that the gateway never finished sending is listed" {
+  var ledger = Ledger.new()
+  ledger.add_sending(sending("m1", 1, 2))
+  ledger.add_receipt(receipt("m1/1", :delivered))
+  expect listed(ledger, 5m) == ["m1"]
+}
+
+test "a message is overdue once nearly all of its route's receipts would have come" {
+  normal = Normal.learn(traffic(40, 40, 1h, 5s) + traffic(10, 10, 1h, 4m), 15m)
+  expect overdue_age(normal, Timing {}) == 4m
+  expect overdue_age(normal, Timing { grace: 5m }) == 5m
+  expect overdue_age(none, Timing {}) == 15m
+}
+
+test "the list has a line of JSON for each message" {
+  common = `"route":"north","to":"+4477","expires":"2027-01-08T10:00:00.000Z"`
+  expect json_lines(resend_list(one_of_each(), "north", 2m, start + 5m)).lines() == [
+    "\{\"message\":\"pending\",{common},\"reason\":\"unconfirmed\"}",
+    "\{\"message\":\"failed\",{common},\"reason\":\"failed\"}",
+  ]
+}
