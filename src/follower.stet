@@ -1,0 +1,74 @@
+// Follows a log as it grows, and carries on when it's rotated or truncated.
+import io
+
+// One poll reads no more, so that keys still work while a long log is being read.
+const chunk_bytes = 1 << 20
+
+// This many of the last bytes read are looked at again, to see whether the file was rewritten.
+const remembered_bytes = 256
+
+type Position {
+  offset: Int = 0,
+  line_count: Int = 0,
+  unfinished_line: List<u8> = [],
+  last_bytes: List<u8> = [],
+}
+
+pub type Follower { path: Path, file: io.File, position: Position = Position {} }
+
+pub type Progress = caught_up | behind
+
+pub fn Follower.open(path: Path) -> Follower { Follower { path, file: open_plain_file(path) } }
+
+// Reading a pipe would freeze the screen while its writer was quiet.
+fn open_plain_file(path: Path) -> io.File {
+  file = io.open(path)
+  if file.stat().kind != :file { fail file.error(:not_file) }
+  file
+}
+
+pub fn Follower.name(self) -> Str { @file.name }
+
+// Calls `handle` with the number and the bytes of each new line that's complete. After a failure,
+// the next poll carries on from the same place.
+pub fn Follower.poll(edit self, handle: fn(Int, [u8])) -> Progress {
+  // The name is looked at first, so that the old file is read to its end after any rotation.
+  named = io.stat(@path)
+  opened = @file.stat()
+  if opened.size < @position.offset or @was_rewritten() { @position = Position {} }
+
+  size = min(opened.size - @position.offset, chunk_bytes)
+  chunk = @file.read_exact(@position.offset, size) else return :behind  // It has just shrunk.
+  @position.advance(chunk, handle)
+  if @position.offset < opened.size { return :behind }
+
+  // The gateway may go on writing to a rotated file until it has started on the new one.
+  current = named else fail @file.error(:missing)
+  if current.is_same_file(opened) or current.size == 0 { return :caught_up }
+
+  @file = open_plain_file(@path)
+  if not @position.unfinished_line.is_empty() { @position.advance("\n", handle) }
+  @position = Position {}
+  :behind
+}
+
+fn Follower.was_rewritten(self) -> Bool {
+  remembered = @position.last_bytes
+  @file.read_exact(@position.offset - remembered.size, remembered.size) != remembered
+}
+
+fn Position.advance(edit self, chunk: [u8], handle: fn(Int, [u8])) {
+  @offset += chunk.size
+  @last_bytes = copy (@last_bytes + chunk.last_items(remembered_bytes)).last_items(remembered_bytes)
+
+  var rest = chunk
+  while rest.find('\n') is some(end) {
+    @unfinished_line.extend(rest[..end])
+    @line_count += 1
+    handle(@line_count, @unfinished_line)
+    @unfinished_line.clear()
+    rest = rest[end + 1..]
+  }
+
+  @unfinished_line.extend(rest)
+}
