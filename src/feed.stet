@@ -1,0 +1,70 @@
+// Keeps a ledger up to date with the gateway's logs.
+import json
+import ./follower { Follower }
+import ./ledger { Conflict, Ledger }
+import ./records { Receipt, Sending }
+
+// Only the newest reasons are kept, so that a wrong file can't fill the memory with them.
+const kept_reasons = 200
+
+pub type LogKind = sendings | receipts
+
+type Log { kind: LogKind, follower: Follower }
+
+// Unless the feed is `current`, the ledger may lack receipts that are in the logs.
+pub type FeedState = catching_up | current | unreadable(Text)
+
+pub type Feed {
+  logs: List<Log> = [],
+  pub readonly ledger: Ledger = Ledger.new(),
+  pub readonly state: FeedState = :catching_up,
+  pub readonly skipped_count: Int = 0,
+  pub readonly skip_reasons: Deque<Text> = Deque(),  // The newest comes first.
+}
+
+pub fn Feed.new() -> Feed { Feed {} }
+
+pub fn Feed.follow(edit self, kind: LogKind, path: Path) {
+  @logs.push(Log { kind, follower: Follower.open(path) })
+}
+
+// Reads the next piece of each log.
+pub fn Feed.poll(edit self) {
+  var is_behind = false, failure: Text? = none
+  for edit log in @logs {
+    (kind, name) = (log.kind, copy log.follower.name())
+    progress = log.follower.poll((number, line) => {
+      reason = add_line(edit @ledger, kind, line) else return
+      @skipped_count += 1
+      @skip_reasons.push_front("{name}, line {number}: {reason}")
+      if @skip_reasons.size > kept_reasons { @skip_reasons.pop_back() }
+    }) catch e {
+      failure = e.unquoted()
+      continue
+    }
+
+    if progress == :behind { is_behind = true }
+  }
+
+  @state = match failure {
+    _ if is_behind => :catching_up
+    some(reason) => :unreadable(reason)
+    none => :current
+  }
+}
+
+// Returns why the line was skipped, if it was.
+fn add_line(edit ledger: Ledger, kind: LogKind, line: [u8]) -> Text? {
+  if line.trim().is_empty() { return none }
+  match kind {
+    :sendings => ledger.add_sending(Sending.parse(line))
+    :receipts => ledger.add_receipt(Receipt.parse(line))
+  } catch e {
+    return match e {
+      json.Error(problem) => "{problem}"
+      Conflict(conflict) => conflict.text
+    }
+  }
+
+  none
+}

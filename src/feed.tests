@@ -1,0 +1,55 @@
+import io
+import system { FakeDisk }
+import ./samples { receipt, sending, start }
+
+with Fs, Disk, FileInfo, FileControl = FakeDisk.new()
+
+fn feed_of(sent: [Text], receipts: [Text]) -> Feed {
+  io.save("sent", sent.map(line => line + "\n").join(""))
+  io.save("receipts", receipts.map(line => line + "\r\n").join(""))
+  var feed = Feed.new()
+  feed.follow(:sendings, "sent")
+  feed.follow(:receipts, "receipts")
+  feed.poll()
+  feed
+}
+
+test "both logs go into the ledger" {
+  feed = feed_of([json.encode(sending("m1"))], ["", json.encode(receipt("m1/1", :delivered))])
+  expect feed.state == :current and feed.skipped_count == 0
+  expect feed.ledger.messages["m1"].fate(start) == :delivered
+}
+
+test "a bad line is skipped with its reason, and the rest are read" {
+  clash = Sending { ..sending("m1"), message: "m2" }
+  feed = feed_of(["oops", json.encode(sending("m1")), json.encode(clash)], [])
+  expect feed.ledger.messages.keys() == ["m1"] and feed.skipped_count == 2
+  expect feed.skip_reasons[0] == "sent, line 3: another part on this route has the same id"
+  expect feed.skip_reasons[1].starts_with("sent, line 1: ")
+}
+
+test "every skipped line is counted, though only the newest reasons are kept" {
+  feed = feed_of([], List.filled(300, "oops"))
+  expect feed.skipped_count == 300 and feed.skip_reasons.size == 200
+  expect feed.skip_reasons[0].starts_with("receipts, line 300: ")
+}
+
+test "the feed isn't current until it has read every log to its end" {
+  var feed = feed_of([], [" ".repeat(1_500_000)])
+  expect feed.state == :catching_up
+  feed.poll()
+  expect feed.state == :current
+
+  io.remove("receipts")
+  feed.poll()
+  expect feed.state == :unreadable("receipts: no such file or folder")
+
+  io.save("receipts", "")
+  feed.poll()
+  expect feed.state == :current
+}
+
+test "any bytes are either read or skipped" (kind: LogKind, line: List<u8>) {
+  var ledger = Ledger.new()
+  expect (add_line(edit ledger, kind, line) is none) == line.trim().is_empty()
+}
