@@ -1,4 +1,5 @@
 // Values for other tests to start from.
+import ./ledger { Ledger }
 import ./message { Message, Notice, Part }
 import ./normal { Sample }
 import ./records { Receipt, Sending, Status }
@@ -33,4 +34,46 @@ pub fn traffic(count: Int, confirmed: Int, age: Duration, delay: Duration = 5s) 
   List.filled_by(count, index => {
     Sample { age, time_to_confirm: if index < confirmed { delay } else { none } }
   })
+}
+
+// Messages of two parts that a route accepted together, `age` before `start`. They're good for two
+// hours. The first `confirmed` were confirmed after 5 s, and the rest have no receipts.
+pub data Burst { route: Text, age: Duration, count: Int, confirmed: Int }
+
+pub fn Burst.records(self) -> (List<Sending>, List<Receipt>) {
+  var sendings = List<Sending>(), receipts = List<Receipt>()
+  at = start - @age
+  for index in 0..@count {
+    for part in 1..=2 {
+      base = sending("{@route}-{@age}-{index}", part, 2)
+      sendings.push(Sending { ..base, at, route: @route, expires: at + 2h })
+      if index < @confirmed {
+        receipts.push(Receipt { at: at + 5s, route: @route, id: base.id, status: :delivered })
+      }
+    }
+  }
+
+  (sendings, receipts)
+}
+
+pub fn ledger_of(bursts: [Burst]) -> Ledger {
+  var ledger = Ledger.new()
+  for burst in bursts {
+    (sendings, receipts) = burst.records()
+    for record in sendings { ledger.add_sending(record) }
+    for record in receipts { ledger.add_receipt(record) }
+  }
+
+  ledger
+}
+
+// North is healthy. South has been silent for ten minutes, and has 5 messages that are still fresh.
+pub fn south_is_silent() -> List<Burst> {
+  [
+    Burst { route: "north", age: 1h, count: 50, confirmed: 50 },
+    Burst { route: "north", age: 5m, count: 20, confirmed: 20 },
+    Burst { route: "south", age: 3h, count: 50, confirmed: 45 },
+    Burst { route: "south", age: 10m, count: 20, confirmed: 0 },
+    Burst { route: "south", age: 10s, count: 5, confirmed: 0 },
+  ]
 }
