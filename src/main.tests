@@ -1,9 +1,16 @@
 // These tests run the real main on a fake terminal. Time is simulated, so waiting takes no time.
 import sockets { FakeSignals }
-import system { FakeEnv, FakeLog, FakeStdin, FakeStdout }
+import system { FakeDisk, FakeEnv, FakeLog, FakeStdin, FakeStdout }
 import unix { FakeTerminal }
 
-with Env = FakeEnv.new(),
+fn disk_with_empty_logs() -> FakeDisk {
+  var disk = FakeDisk.new()
+  for name in ["sent", "receipts"] { disk.write_file(name, "") }
+  disk
+}
+
+with Env = FakeEnv { vars: Map(), arguments: ["--sent", "sent", "--receipts", "receipts"] },
+  Fs, Disk, FileInfo, FileControl = disk_with_empty_logs(),
   Log = FakeLog.new(),
   Signals = FakeSignals.new(),
   Stdin = FakeStdin { input: [], stays_open: true },
@@ -34,4 +41,17 @@ test "the terminal is put back after SIGTERM" {
 test "it says so if there's no terminal" {
   Terminal.attached = false
   expect main() == 1 and Log.lines.any(line => line.contains("can't use the terminal"))
+}
+
+test "a log that isn't there is reported before the screen opens" {
+  run_as_written()
+  io.remove("receipts")
+  expect main() == 1 and Log.lines == [`receipt-watch: "receipts": no such file or folder`]
+}
+
+test "a command line that makes no sense is refused" {
+  run_as_written()
+  logs: List<Text> = ["--sent", "sent", "--receipts", "receipts"]
+  Env.arguments = each(logs.first_items(2), logs + ["--grace", "15m"], logs + ["--window", "24h"])
+  expect main() == 2
 }

@@ -1,8 +1,52 @@
-// What the screen shows, and what each key does.
+// What every screen shares: the timer that refreshes it, its heading and its last lines.
 import extra/term_ui as ui
+import ./app { App }
+import ./routes_view
+import ./styles
+import ./wording
 
-pub fn show() {
-  ui.panel("Receipt Watch", height: :fill, () => ui.label("No messages yet."))
+const refresh_interval = 1s
+
+// This runs again after every key or timer, so it changes the state only inside a handler.
+pub fn show(edit app: App, now: Moment) {
+  is_catching_up = app.feed.state == :catching_up
+  if ui.every("refresh", if is_catching_up { 1ms } else { refresh_interval }) { app.refresh(now) }
+
+  heading(app, now)
+  routes_view.show(edit app)
+  log_status(app)
   if ui.is_pressed(:char('q'), help: "quit") { ui.quit() }
   ui.key_help()
+}
+
+fn heading(app: App, now: Moment) {
+  ui.row(gap: 2, () => {
+    ui.label("Receipt Watch", style: styles.strong)
+    troubled = app.routes.count(route => route.health.verdict.is_trouble())
+    if troubled > 0 {
+      ui.label("{troubled.with_noun("route", "routes")} in trouble", style: styles.bad)
+    }
+
+    ui.spacer()
+    ui.label("{wording.clock(now)} UTC", style: styles.muted)
+  })
+}
+
+fn log_status(app: App) {
+  feed = app.feed
+  message_count = wording.messages(feed.ledger.messages.size)
+  match feed.state {
+    :catching_up => ui.label("Reading the logs: {message_count} so far", style: styles.warning)
+    :unreadable(reason) => ui.text("Verdicts may be wrong. Can't read {reason}", style: styles.bad)
+    :current => ui.row(gap: 3, () => {
+      ui.label(message_count, style: styles.muted)
+      ui.label(
+        "unmatched receipts: {feed.ledger.unmatched_count().with_commas()}",
+        style: styles.muted,
+      )
+      if feed.skipped_count > 0 {
+        ui.label("skipped lines: {feed.skipped_count.with_commas()}", style: styles.warning)
+      }
+    })
+  }
 }

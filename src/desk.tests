@@ -1,0 +1,53 @@
+// An operator's desk for tests: two logs on a fake disk, and the view with no terminal.
+import io
+import json
+import extra/term_ui as ui
+import ./app { App }
+import ./feed { Feed }
+import ./health { Timing }
+import ./samples { Burst, start }
+import ./view
+
+pub type Desk { pub app: App, pub session: ui.Session, pub now: Moment }
+
+// Adds the bursts to the logs.
+pub fn write_logs(bursts: [Burst]) {
+  var sent = "", received = ""
+  for burst in bursts {
+    (sendings, receipts) = burst.records()
+    for record in sendings { sent.add(json.encode(record) + "\n") }
+    for record in receipts { received.add(json.encode(record) + "\n") }
+  }
+
+  io.open_to_write("sent").add(sent)
+  io.open_to_write("receipts").add(received)
+}
+
+pub fn Desk.new(bursts: [Burst]) -> Desk {
+  write_logs(bursts)
+  var feed = Feed.new()
+  feed.follow(:sendings, "sent")
+  feed.follow(:receipts, "receipts")
+  var desk = Desk { app: App.new(feed, Timing {}), session: ui.Session.new((80, 24)), now: start }
+  desk.app.refresh(start)
+  _ = desk.screen()
+  desk
+}
+
+// Returns the text on the screen, with single spaces between its words.
+pub fn Desk.screen(edit self) -> Text {
+  frame =
+    @session.render((edit provider) => with ui.View = edit provider { view.show(edit @app, @now) })
+  frame.text().lines().map(line => line.words().list().join(" ")).join("\n")
+}
+
+pub fn Desk.press(edit self, keys: Str) -> Text {
+  @session.send_keys(keys)
+  @screen()
+}
+
+pub fn Desk.wait(edit self, time: Duration) -> Text {
+  @now += time
+  @session.advance(time)
+  @screen()
+}

@@ -1,0 +1,60 @@
+// The first screen, which has a row for each route.
+import extra/term_ui as ui
+import ./app { App }
+import ./styles
+import ./survey { RouteReport }
+import ./wording
+
+table Column | title: Str  | width: ui.Length | align: ui.Align {
+  route      | "Route"     | :fill            | :left
+  status     | "Status"    | :fixed(10)       | :left
+  judged     | "Judged"    | :fit             | :right
+  confirmed  | "Confirmed" | :fit             | :right
+  normal     | "Normal"    | :fit             | :right
+  fresh      | "Fresh"     | :fit             | :right
+  resend     | "Resend"    | :fit             | :right
+}
+
+pub fn show(edit app: App) {
+  ui.panel("Routes, last {wording.span(app.timing.window)}", height: :fill, () => {
+    if app.routes.is_empty() { ui.label("No messages yet.") } else { route_table(edit app) }
+  })
+
+  route = app.selected_route() else return
+  ui.panel(route.name, () => explanation(route, app.timing.window))
+}
+
+fn route_table(edit app: App) {
+  columns = Column.all.map(column => {
+    ui.TableColumn { title: column.title, width: column.width, align: column.align }
+  })
+
+  selected = ui.table_list(
+    "routes",
+    columns,
+    app.routes.size,
+    app.selected_row(),
+    (row, column) => { cell(app.routes[row], Column.all[column]) },
+  )
+  app.select_row(selected)
+}
+
+fn cell(route: RouteReport, column: Column) {
+  health = route.health
+  text = match column {
+    :route => return ui.label(route.name)
+    :status => return ui.label(health.verdict.name, style: styles.of_verdict(health.verdict))
+    :judged => health.judged.sent.with_commas()
+    :confirmed => health.judged.confirmed.with_commas()
+    :normal => if route.baseline == :missing { "?" } else { wording.normal_count(health.judged) }
+    :fresh => health.fresh_count.with_commas()
+    :resend => route.resend_count.with_commas()
+  }
+
+  ui.label(text, align: column.align)
+}
+
+pub fn explanation(route: RouteReport, window: Duration) {
+  ui.text(wording.finding(route, window), style: styles.of_verdict(route.health.verdict))
+  ui.text(wording.basis(route, window), style: styles.muted)
+}
