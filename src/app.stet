@@ -3,10 +3,14 @@ import ./feed { Feed }
 import ./health { Timing }
 import ./survey { RouteReport, survey }
 
+// The outcome of an action, which is shown for a while.
+pub data Remark { text: Text, is_warning: Bool }
+
 pub type App {
   pub readonly feed: Feed,
   pub readonly timing: Timing,
   pub readonly routes: List<RouteReport> = [],
+  pub remark: Remark? = none,
   // The selection goes by name, so that it stays on its route when the order changes.
   selected_name: Text? = none,
 }
@@ -28,3 +32,5 @@ pub fn App.selected_row(self) -> Size {
 pub fn App.selected_route(self) -> read RouteReport? { @routes.get(@selected_row()) }
 
 pub fn App.select_row(edit self, row: Size) { @selected_name = @routes.get(row)?.name }
+
+pub fn App.warn(edit self, text: Str) { @remark = Remark { text, is_warning: true } }

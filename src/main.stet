@@ -7,40 +7,66 @@ import screen_io { ScreenIo }
 import terminal
 import extra/term_ui as ui
 import ./app { App }
-import ./feed { Feed }
+import ./demo { Gateway }
+import ./feed { Feed, LogKind }
 import ./health { Timing }
 import ./normal { history }
 import ./view
 
 // Shows which carrier routes accept texts but have stopped delivering them.
 data Options {
-  sent: List<cli.File>,      // a log of the parts that were sent; may be repeated
-  receipts: List<cli.File>,  // a log of receipts; may be repeated
+  sent: List<cli.File>,      // a log of the parts that were sent
+  receipts: List<cli.File>,  // a log of receipts
   window: Duration = 15m,    // how old a message can be and still count as recent
   grace: Duration = 1m,      // how old a message has to be before it's judged
+  out: cli.File?,            // the folder to save in, in place of ./watch-data
+  demo: Bool,                // watch a made-up gateway, in a folder named demo inside that one
 }
-  where not sent.is_empty() and not receipts.is_empty(), "give both --sent and --receipts",
+  where sent.is_empty() == demo and receipts.is_empty() == demo,
+    "give both --sent and --receipts, or else --demo",
     0s <= grace < window < history, "--window has to be longer than --grace, and under 24h"
 
-Options is cli.Cli { sent as "--sent FILE", receipts as "--receipts FILE" }
+Options is cli.Cli {
+  sent as "--sent FILE", receipts as "--receipts FILE", out as "--out FOLDER"
+}
 
 // How long the program has to finish after a signal such as SIGTERM.
 const time_to_stop = 5s
 
-fn open_app(options: Options) -> App {
+// The demo has a folder of its own, so that its files are never taken for real ones.
+fn Options.folder(self) -> Path {
+  folder: Path = if @out is some(chosen) { chosen.path() } else { "watch-data" }
+  if @demo { "{folder}/demo" } else { folder }
+}
+
+// `gateway` is there only in the demo.
+type State { app: App, gateway: Gateway? }
+
+fn State.open(options: Options) -> State {
+  gateway = if options.demo { Gateway.start(options.folder(), Clock.now()) } else { none }
   var feed = Feed.new()
+  if gateway is some(started) {
+    for kind in LogKind.all { feed.follow(kind, started.log_path(kind)) }
+  }
+
   for file in options.sent { feed.follow(:sendings, file.path()) }
   for file in options.receipts { feed.follow(:receipts, file.path()) }
-  App.new(feed, Timing { window: options.window, grace: options.grace })
+  State { app: App.new(feed, Timing { window: options.window, grace: options.grace }), gateway }
+}
+
+fn State.show(edit self) {
+  if edit @gateway is some(gateway) and ui.every("demo", 1s) {
+    gateway.write_until(Clock.now()) catch e { @app.warn("The demo can't write: {e}") }
+  }
+
+  view.show(edit @app, Clock.now())
 }
 
 // Takes over the terminal, runs the view until it ends, and then puts the terminal back.
-fn run_on_screen(edit app: App) -> ui.Ending {
+fn run_on_screen(edit state: State) -> ui.Ending {
   (ending, received) = terminal.full_screen(time_to_stop, screen => with ScreenIo = screen.io() {
     // `ui.run` would copy the whole ledger for every key.
-    ui.run_without_undo((edit provider) => with ui.View = edit provider {
-      view.show(edit app, Clock.now())
-    })
+    ui.run_without_undo((edit provider) => with ui.View = edit provider { state.show() })
   })
 
   // If a signal stopped the program, it exits by that signal once main has returned.
@@ -50,8 +76,8 @@ fn run_on_screen(edit app: App) -> ui.Ending {
 
 fn main() -> u8 {
   options = cli.read<Options>("receipt-watch") catch e { return cli.report(e) }
-  var app = open_app(options) catch e { return io.report(1, "receipt-watch: {e}") }
-  ending = run_on_screen(edit app) catch e {
+  var state = State.open(options) catch e { return io.report(1, "receipt-watch: {e}") }
+  ending = run_on_screen(edit state) catch e {
     return io.report(1, "receipt-watch: can't use the terminal: {e}")
   }
 

@@ -6,6 +6,7 @@ import ./styles
 import ./wording
 
 const refresh_interval = 1s
+const remark_time = 10s
 
 // This runs again after every key or timer, so it changes the state only inside a handler.
 pub fn show(edit app: App, now: Moment) {
@@ -14,6 +15,7 @@ pub fn show(edit app: App, now: Moment) {
 
   heading(app, now)
   routes_view.show(edit app)
+  show_remark(edit app)
   log_status(app)
   if ui.is_pressed(:char('q'), help: "quit") { ui.quit() }
   ui.key_help()
@@ -30,6 +32,14 @@ fn heading(app: App, now: Moment) {
     ui.spacer()
     ui.label("{wording.clock(now)} UTC", style: styles.muted)
   })
+}
+
+fn show_remark(edit app: App) {
+  remark = app.remark else return
+  ui.text(remark.text, style: if remark.is_warning { styles.bad } else { styles.good })
+
+  // The timer is named after the remark, so that a new one gets its full time.
+  if ui.after(remark.text, remark_time) { app.remark = none }
 }
 
 fn log_status(app: App) {

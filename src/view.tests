@@ -37,3 +37,9 @@ test "a log that can't be read is pointed out" {
   io.remove("receipts")
   expect desk.wait(1s).contains("Verdicts may be wrong. Can't read receipts")
 }
+
+test "a remark goes away by itself" {
+  var desk = Desk([])
+  desk.app.warn("Oh dear.")
+  expect desk.screen().contains("Oh dear.") and not desk.wait(remark_time).contains("Oh dear.")
+}
