@@ -1,4 +1,5 @@
 // The program's state, and what an operator can do to it. This knows nothing about drawing.
+import ./browser { Browser }
 import ./feed { Feed }
 import ./health { Timing }
 import ./survey { RouteReport, survey }
@@ -10,6 +11,8 @@ pub type App {
   pub readonly feed: Feed,
   pub readonly timing: Timing,
   pub readonly routes: List<RouteReport> = [],
+  pub readonly surveyed_at: Moment = Moment.epoch(),
+  pub browser: Browser? = none,  // This is there while the selected route is open.
   pub remark: Remark? = none,
   // The selection goes by name, so that it stays on its route when the order changes.
   selected_name: Text? = none,
@@ -23,14 +26,34 @@ pub fn App.refresh(edit self, now: Moment) {
   @feed.poll()
   if @feed.state == :catching_up { return }
   @routes = survey(@feed.ledger, @timing, now)
+  @surveyed_at = now
+  @reload_browser()
+}
+
+fn App.reload_browser(edit self) {
+  route =
+    @routes.first_where(each_route => each_route.name == @selected_name) else return @close_route()
+  if edit @browser is some(browser) { browser.reload(@feed.ledger, route, @surveyed_at) }
 }
 
 pub fn App.selected_row(self) -> Size {
   @routes.find_where(route => route.name == @selected_name) else 0
 }
 
-pub fn App.selected_route(self) -> read RouteReport? { @routes.get(@selected_row()) }
+pub fn App.selected_route(self) -> RouteReport? { @routes.get(@selected_row()) }
 
 pub fn App.select_row(edit self, row: Size) { @selected_name = @routes.get(row)?.name }
+
+pub fn App.open_route(edit self) {
+  @browser = Browser.new()
+  @reload_browser()
+}
+
+pub fn App.close_route(edit self) { @browser = none }
+
+pub fn App.toggle_filter(edit self) {
+  if edit @browser is some(browser) { browser.shows_all = not browser.shows_all }
+  @reload_browser()
+}
 
 pub fn App.warn(edit self, text: Str) { @remark = Remark { text, is_warning: true } }

@@ -22,6 +22,7 @@ pub fn show(edit app: App) {
 
   route = app.selected_route() else return
   ui.panel(route.name, () => explanation(route, app.timing.window))
+  if ui.is_pressed(:enter, help: "open") { app.open_route() }
 }
 
 fn route_table(edit app: App) {

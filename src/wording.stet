@@ -1,6 +1,7 @@
 // Puts verdicts and numbers into words.
 import time
 import ./health { Tally }
+import ./message { Part }
 import ./normal { batch_size, one_message }
 import ./survey { RouteReport }
 
@@ -64,4 +65,14 @@ pub fn basis(route: RouteReport, window: Duration) -> Text {
   }
 
   "Judged from {span(route.judging_age)} old. {baseline}"
+}
+
+pub fn part_story(part: Part?) -> Text {
+  sent = part else return "isn't in the sending log"
+  outcome = match sent.notice {
+    some(notice) => "{notice.status} at {clock(notice.at)}"
+    none => "no receipt"
+  }
+
+  "sent at {clock(sent.sent_at)} as {sent.id}, {outcome}"
 }

@@ -1,0 +1,36 @@
+// The list of one route's messages that an operator is looking through.
+import ./ledger { Ledger }
+import ./resend { reason_to_resend }
+import ./survey { RouteReport }
+
+pub type Browser {
+  pub readonly ids: List<Text> = [],  // The newest comes first.
+  pub shows_all: Bool = false,        // Otherwise it shows those that are worth resending.
+  pub row: Size = 0,
+  pub is_inspecting: Bool = false,
+}
+
+pub fn Browser.new() -> Browser { Browser {} }
+
+// The selection stays on its message, except that an idle one at the top stays at the top.
+pub fn Browser.reload(edit self, ledger: Ledger, route: RouteReport, now: Moment) {
+  var found = List<(Moment, Str)>()
+  for id, message in ledger.messages {
+    if message.route != route.name { continue }
+    if @shows_all or reason_to_resend(ledger, message, route.overdue_age, now) is not none {
+      found.push((message.last_sent_at, id))
+    }
+  }
+
+  found.sort_by_int(((sent_at, _)) => sent_at.ms())
+  found.reverse()
+
+  selected: Text? = if @row > 0 or @is_inspecting { @ids.get(@row) } else { none }
+  @ids = found.map(((_, id)) => copy id)
+  if @ids.find_where(id => id == selected) is some(row) {
+    @row = row
+  } else {
+    @row = min(@row, max(@ids.size - 1, 0))
+    @is_inspecting = false
+  }
+}

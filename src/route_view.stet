@@ -1,0 +1,110 @@
+// The screen for a route that has been opened.
+import extra/term_ui as ui
+import extra/tui { Run, Style }
+import ./app { App }
+import ./browser { Browser }
+import ./ledger { Ledger }
+import ./message { Message, Part }
+import ./routes_view { explanation }
+import ./styles
+import ./survey { RouteReport }
+import ./wording
+
+table Column | title: Str   | width: ui.Length | align: ui.Align {
+  message    | "Message"    | :fill            | :left
+  to         | "To"         | :at_most(16)     | :left
+  age        | "Age"        | :fixed(8)        | :right
+  parts      | "Parts"      | :at_most(10)     | :left
+  fate       | "Fate"       | :fixed(18)       | :left
+  expires    | "Expires in" | :fit             | :right
+}
+
+pub fn show(edit app: App) {
+  route = app.selected_route() else panic("a route is closed when it's gone")
+  edit browser = app.browser else panic("this screen is for an open route")
+  ui.panel("{route.name}: {route.health.verdict}", () => explanation(route, app.timing.window))
+
+  scene = Scene { route, ledger: app.feed.ledger, now: app.surveyed_at }
+  title = if browser.shows_all { "All messages" } else { "Worth resending" }
+  ui.panel("{title}: {browser.ids.size.with_commas()}", height: :fill, () => {
+    if browser.ids.is_empty() { ui.label("None.") } else { message_table(edit browser, scene) }
+  })
+
+  if not browser.ids.is_empty() and ui.is_pressed(:enter, help: "parts") {
+    browser.is_inspecting = true
+  }
+
+  if browser.is_inspecting { parts_dialog(edit browser, scene) }
+  if ui.is_pressed(:char('f'), help: "filter") { app.toggle_filter() }
+  if ui.is_pressed(:escape, help: "back") { app.close_route() }
+}
+
+// What a message is shown against.
+type Scene { route: read RouteReport, ledger: read Ledger, now: Moment }
+
+fn message_table(edit browser: Browser, scene: Scene) {
+  columns = Column.all.map(column => {
+    ui.TableColumn { title: column.title, width: column.width, align: column.align }
+  })
+
+  browser.row = ui.table_list("messages", columns, browser.ids.size, browser.row, (row, column) => {
+    cell(scene.ledger.messages[browser.ids[row]], Column.all[column], scene)
+  })
+}
+
+fn cell(message: Message, column: Column, scene: Scene) {
+  match column {
+    :message => ui.label(message.id)
+    :to => ui.label(message.to)
+    :age => ui.label(wording.span(scene.now - message.last_sent_at), align: :right)
+    :parts => ui.styled_text(message.parts.map(part_mark), wraps: false)
+    :fate => {
+      (word, style) = describe_fate(message, scene)
+      is_resent = scene.ledger.resent_at.has(message.id)
+      ui.label(if is_resent { "{word}, resent" } else { word }, style: style)
+    }
+    :expires => {
+      left = message.expires - scene.now
+      ui.label(if left > 0s { wording.span(left) } else { "-" }, align: :right)
+    }
+  }
+}
+
+fn describe_fate(message: Message, scene: Scene) -> (Text, Style) {
+  age = scene.now - message.last_sent_at
+  match message.fate(scene.now) {
+    :delivered => ("delivered", styles.good)
+    :failed => ("failed", styles.bad)
+    :rejected => ("rejected", styles.muted)
+    :expired => ("expired", styles.muted)
+    :waiting if age < scene.route.judging_age => ("fresh", styles.muted)
+    :waiting if age < scene.route.overdue_age => ("waiting", styles.plain)
+    :waiting => ("overdue", styles.warning)
+  }
+}
+
+fn part_mark(part: Part?) -> Run {
+  sent = part else return Run { text: "?", style: styles.warning }
+  notice = sent.notice else return Run { text: "○" }
+  match notice.status {
+    :pending => Run { text: "◐" }
+    :delivered => Run { text: "●", style: styles.good }
+    :failed | :expired | :rejected => Run { text: "×", style: styles.bad }
+  }
+}
+
+fn parts_dialog(edit browser: Browser, scene: Scene) {
+  message = scene.ledger.messages[browser.ids[browser.row]]
+  title = "{message.id} to {message.to}: {describe_fate(message, scene).0}"
+  ui.dialog("parts", title, width: :fixed(72), () => {
+    for index, part in message.parts {
+      ui.styled_text([part_mark(part), Run { text: " {index + 1}  {wording.part_story(part)}" }])
+    }
+
+    if ui.is_pressed(:escape, help: "close") or ui.is_pressed(:enter) {
+      browser.is_inspecting = false
+    }
+
+    ui.key_help()
+  })
+}

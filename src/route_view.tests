@@ -1,0 +1,47 @@
+import system { FakeDisk }
+import ./desk { Desk, write_logs }
+import ./samples { Burst, south_is_silent }
+
+with Fs, Disk, FileInfo, FileControl = FakeDisk.new()
+
+const down = "\x1b[B"
+const end = "\x1b[F"
+const escape = "\x1b"
+
+test "a route opens on the messages that are worth resending" {
+  var desk = Desk(south_is_silent())
+  screen = desk.press("\r")
+  expect screen.contains("south: silent") and screen.contains("Worth resending: 20")
+  expect screen.contains("-19 +4477 10m ○○ overdue 1h 50m")
+  expect desk.press(escape).contains("Routes, last 15m")
+}
+
+test "f shows all of its messages, from the fresh to the expired" {
+  var desk = Desk(south_is_silent())
+  screen = desk.press("\rf")
+  expect screen.contains("All messages: 75") and screen.contains("10s ○○ fresh")
+  expect desk.press(down.repeat(25)).contains("3h ○○ expired -")
+  expect desk.press(end).contains("3h ●● delivered -")
+}
+
+test "Enter shows what became of each part" {
+  var desk = Desk(south_is_silent())
+  screen = desk.press("{down}\r\rf\r")
+  expect screen.contains("● 2 sent at 08:55:00 as north-")
+  expect screen.contains("-19/2, delivered at 08:55:05")
+  expect not desk.press(escape).contains("sent at") and desk.app.browser is not none
+}
+
+test "the selection stays on its message as others arrive" {
+  var desk = Desk(south_is_silent())
+  _ = desk.press("\r{down}")
+  write_logs([Burst { route: "south", age: 3m, count: 4, confirmed: 0 }])
+  expect desk.wait(1s).contains("Worth resending: 24") and desk.app.browser?.row == 5
+}
+
+test "a message's parts are put away when it leaves the list" {
+  var desk = Desk(south_is_silent())
+  expect desk.press("\r\r").contains("no receipt")
+  screen = desk.wait(2h)
+  expect screen.contains("Worth resending: 0") and not screen.contains("no receipt")
+}
