@@ -3,6 +3,7 @@ import extra/term_ui as ui
 import extra/tui { Run, Style }
 import ./app { App }
 import ./browser { Browser }
+import ./charts
 import ./ledger { Ledger }
 import ./message { Message, Part }
 import ./routes_view { explanation }
@@ -22,7 +23,10 @@ table Column | title: Str   | width: ui.Length | align: ui.Align {
 pub fn show(edit app: App) {
   route = app.selected_route() else panic("a route is closed when it's gone")
   edit browser = app.browser else panic("this screen is for an open route")
-  ui.panel("{route.name}: {route.health.verdict}", () => explanation(route, app.timing.window))
+  ui.panel("{route.name}: {route.health.verdict}", () => {
+    explanation(route, app.timing.window)
+    charts.age_table(route.breakdown, route.baseline != :missing)
+  })
 
   scene = Scene { route, ledger: app.feed.ledger, now: app.surveyed_at }
   title = if browser.shows_all { "All messages" } else { "Worth resending" }

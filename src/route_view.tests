@@ -45,3 +45,10 @@ test "a message's parts are put away when it leaves the list" {
   screen = desk.wait(2h)
   expect screen.contains("Worth resending: 0") and not screen.contains("no receipt")
 }
+
+test "an open route shows the ages at which confirmations are missing" {
+  var desk = Desk(south_is_silent())
+  screen = desk.press("\r")
+  expect screen.contains("fresh 5 0 5 too young to judge")
+    and screen.contains("9m to 12m 20 0 18 ░")
+}

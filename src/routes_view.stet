@@ -1,6 +1,7 @@
 // The first screen, which has a row for each route.
 import extra/term_ui as ui
 import ./app { App }
+import ./charts
 import ./styles
 import ./survey { RouteReport }
 import ./wording
@@ -8,6 +9,7 @@ import ./wording
 table Column | title: Str  | width: ui.Length | align: ui.Align {
   route      | "Route"     | :fill            | :left
   status     | "Status"    | :fixed(10)       | :left
+  trend      | "Trend"     | :fit             | :left
   judged     | "Judged"    | :fit             | :right
   confirmed  | "Confirmed" | :fit             | :right
   normal     | "Normal"    | :fit             | :right
@@ -45,6 +47,7 @@ fn cell(route: RouteReport, column: Column) {
   text = match column {
     :route => return ui.label(route.name)
     :status => return ui.label(health.verdict.name, style: styles.of_verdict(health.verdict))
+    :trend => return ui.styled_text(charts.trend_marks(route.breakdown.trend), wraps: false)
     :judged => health.judged.sent.with_commas()
     :confirmed => health.judged.confirmed.with_commas()
     :normal => if route.baseline == :missing { "?" } else { wording.normal_count(health.judged) }

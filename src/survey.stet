@@ -1,4 +1,5 @@
 // Works out how every route stands at one moment.
+import ./breakdown { Breakdown, break_down }
 import ./health { Health, Timing, judge, judging_age }
 import ./ledger { Ledger }
 import ./normal { Normal, Sample }
@@ -10,6 +11,7 @@ pub type Baseline = own(Int) | other_routes(Int) | missing
 pub data RouteReport {
   name: Text,
   health: Health,
+  breakdown: Breakdown,
   baseline: Baseline,
   judging_age: Duration,
   overdue_age: Duration,
@@ -75,6 +77,7 @@ fn report_on(
   RouteReport {
     name,
     health: judge(samples, normal, timing),
+    breakdown: break_down(samples, normal, timing),
     baseline,
     judging_age: judging_age(normal, timing),
     overdue_age: overdue_age(normal, timing),

@@ -11,8 +11,8 @@ test "each route has a row, and the worst is explained" {
   var desk = Desk(south_is_silent())
   screen = desk.screen()
   expect screen.contains("1 route in trouble")
-  expect screen.contains("south silent 20 0 18 5 20")
-    and screen.contains("north healthy 20 20 20 0 0")
+  expect screen.contains("south silent ··········▁· 20 0 18 5 20")
+    and screen.contains("north healthy █··········█ 20 20 20 0 0")
   expect screen.contains("Silent for 10m")
 }
 
