@@ -1,4 +1,5 @@
 // The program's state, and what an operator can do to it. This knows nothing about drawing.
+import ./acknowledgements { Acknowledgements }
 import ./browser { Browser }
 import ./feed { Feed }
 import ./health { Timing }
@@ -10,6 +11,8 @@ pub data Remark { text: Text, is_warning: Bool }
 pub type App {
   pub readonly feed: Feed,
   pub readonly timing: Timing,
+  folder: Path,
+  pub readonly acknowledgements: Acknowledgements,
   pub readonly routes: List<RouteReport> = [],
   pub readonly surveyed_at: Moment = Moment.epoch(),
   pub browser: Browser? = none,  // This is there while the selected route is open.
@@ -18,7 +21,10 @@ pub type App {
   selected_name: Text? = none,
 }
 
-pub fn App.new(take feed: Feed, timing: Timing) -> App { App { feed, timing } }
+// Everything is saved in `folder`, which is made when it's first needed.
+pub fn App.new(take feed: Feed, timing: Timing, folder: Path) -> App {
+  App { feed, timing, folder, acknowledgements: Acknowledgements.load(folder) }
+}
 
 // Reads more of the logs, and judges the routes again. That waits for the end of the logs, since a
 // route looks silent while its receipts are still unread.
@@ -28,6 +34,9 @@ pub fn App.refresh(edit self, now: Moment) {
   @routes = survey(@feed.ledger, @timing, now)
   @surveyed_at = now
   @reload_browser()
+
+  healths = Map.of(@routes, route => (route.name, route.health))
+  if @acknowledgements.review(healths, now) { @save_acknowledgements() }
 }
 
 fn App.reload_browser(edit self) {
@@ -54,6 +63,20 @@ pub fn App.close_route(edit self) { @browser = none }
 pub fn App.toggle_filter(edit self) {
   if edit @browser is some(browser) { browser.shows_all = not browser.shows_all }
   @reload_browser()
+}
+
+pub fn App.is_acknowledged(self, route: RouteReport) -> Bool {
+  route.health.verdict.is_trouble() and @acknowledgements.time_of(route.name) is not none
+}
+
+// This is for the trouble that's on the screen, and not any that has begun since.
+pub fn App.acknowledge(edit self, route: RouteReport) {
+  @acknowledgements.add(route.name, route.health, @surveyed_at)
+  @save_acknowledgements()
+}
+
+fn App.save_acknowledgements(edit self) {
+  @acknowledgements.save(@folder) catch e { @warn("Acknowledgements weren't saved: {e}") }
 }
 
 pub fn App.warn(edit self, text: Str) { @remark = Remark { text, is_warning: true } }

@@ -28,7 +28,12 @@ pub fn Desk.new(bursts: [Burst]) -> Desk {
   var feed = Feed.new()
   feed.follow(:sendings, "sent")
   feed.follow(:receipts, "receipts")
-  var desk = Desk { app: App.new(feed, Timing {}), session: ui.Session.new((80, 24)), now: start }
+  var desk = Desk {
+    app: App.new(feed, Timing {}, "data"),
+    session: ui.Session.new((80, 24)),
+    now: start,
+  }
+
   desk.app.refresh(start)
   _ = desk.screen()
   desk

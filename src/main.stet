@@ -3,9 +3,11 @@
 // Follows a text gateway's logs, and shows which carrier routes have stopped delivering.
 import cli
 import io
+import json
 import screen_io { ScreenIo }
 import terminal
 import extra/term_ui as ui
+import ./acknowledgements
 import ./app { App }
 import ./demo { Gateway }
 import ./feed { Feed, LogKind }
@@ -44,6 +46,8 @@ type State { app: App, gateway: Gateway? }
 
 fn State.open(options: Options) -> State {
   gateway = if options.demo { Gateway.start(options.folder(), Clock.now()) } else { none }
+  if options.demo { io.remove(acknowledgements.file_in(options.folder())) }
+
   var feed = Feed.new()
   if gateway is some(started) {
     for kind in LogKind.all { feed.follow(kind, started.log_path(kind)) }
@@ -51,7 +55,8 @@ fn State.open(options: Options) -> State {
 
   for file in options.sent { feed.follow(:sendings, file.path()) }
   for file in options.receipts { feed.follow(:receipts, file.path()) }
-  State { app: App.new(feed, Timing { window: options.window, grace: options.grace }), gateway }
+  timing = Timing { window: options.window, grace: options.grace }
+  State { app: App.new(feed, timing, options.folder()), gateway }
 }
 
 fn State.show(edit self) {
@@ -76,7 +81,13 @@ fn run_on_screen(edit state: State) -> ui.Ending {
 
 fn main() -> u8 {
   options = cli.read<Options>("receipt-watch") catch e { return cli.report(e) }
-  var state = State.open(options) catch e { return io.report(1, "receipt-watch: {e}") }
+  var state = State.open(options) catch e {
+    return match e {
+      io.Error(problem) => io.report(1, "receipt-watch: {problem}")
+      json.Error(problem) => io.report(1, "receipt-watch: acknowledged.json is damaged: {problem}")
+    }
+  }
+
   ending = run_on_screen(edit state) catch e {
     return io.report(1, "receipt-watch: can't use the terminal: {e}")
   }

@@ -55,3 +55,10 @@ test "a command line that makes no sense is refused" {
   Env.arguments = each(logs.first_items(2), logs + ["--grace", "15m"], logs + ["--window", "24h"])
   expect main() == 2
 }
+
+test "damaged acknowledgements are reported, and left alone" {
+  run_as_written()
+  Fs.write_file("watch-data/acknowledged.json", "oops")
+  expect main() == 1 and Log.lines[0].contains("acknowledged.json is damaged")
+  expect Fs.files["watch-data/acknowledged.json"] == "oops"
+}

@@ -22,8 +22,9 @@ table Column | title: Str   | width: ui.Length | align: ui.Align {
 
 pub fn show(edit app: App) {
   route = app.selected_route() else panic("a route is closed when it's gone")
+  heading = route_heading(app, route)
   edit browser = app.browser else panic("this screen is for an open route")
-  ui.panel("{route.name}: {route.health.verdict}", () => {
+  ui.panel(heading, () => {
     explanation(route, app.timing.window)
     charts.age_table(route.breakdown, route.baseline != :missing)
   })
@@ -39,8 +40,21 @@ pub fn show(edit app: App) {
   }
 
   if browser.is_inspecting { parts_dialog(edit browser, scene) }
+  if route.health.verdict.is_trouble() and ui.is_pressed(:char('a'), help: "acknowledge") {
+    app.acknowledge(route)
+  }
+
   if ui.is_pressed(:char('f'), help: "filter") { app.toggle_filter() }
   if ui.is_pressed(:escape, help: "back") { app.close_route() }
+}
+
+fn route_heading(app: App, route: RouteReport) -> Text {
+  heading = "{route.name}: {route.health.verdict}"
+  if app.is_acknowledged(route) and app.acknowledgements.time_of(route.name) is some(at) {
+    return "{heading}, acknowledged at {wording.clock(at)}"
+  }
+
+  heading
 }
 
 // What a message is shown against.

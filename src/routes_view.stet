@@ -37,15 +37,16 @@ fn route_table(edit app: App) {
     columns,
     app.routes.size,
     app.selected_row(),
-    (row, column) => { cell(app.routes[row], Column.all[column]) },
+    (row, column) => { cell(app, app.routes[row], Column.all[column]) },
   )
   app.select_row(selected)
 }
 
-fn cell(route: RouteReport, column: Column) {
+fn cell(app: App, route: RouteReport, column: Column) {
   health = route.health
   text = match column {
     :route => return ui.label(route.name)
+    :status if app.is_acknowledged(route) => return ui.label("{health.verdict} ✓")
     :status => return ui.label(health.verdict.name, style: styles.of_verdict(health.verdict))
     :trend => return ui.styled_text(charts.trend_marks(route.breakdown.trend), wraps: false)
     :judged => health.judged.sent.with_commas()

@@ -25,14 +25,21 @@ pub fn show(edit app: App, now: Moment) {
 fn heading(app: App, now: Moment) {
   ui.row(gap: 2, () => {
     ui.label("Receipt Watch", style: styles.strong)
-    troubled = app.routes.count(route => route.health.verdict.is_trouble())
-    if troubled > 0 {
-      ui.label("{troubled.with_noun("route", "routes")} in trouble", style: styles.bad)
-    }
-
+    trouble_summary(app)
     ui.spacer()
     ui.label("{wording.clock(now)} UTC", style: styles.muted)
   })
+}
+
+fn trouble_summary(app: App) {
+  troubled = app.routes.count(route => route.health.verdict.is_trouble())
+  if troubled == 0 { return }
+  summary = "{troubled.with_noun("route", "routes")} in trouble"
+  match app.routes.count(route => app.is_acknowledged(route)) {
+    0 => ui.label(summary, style: styles.bad)
+    count if count < troubled => ui.label("{summary}, {count} acknowledged", style: styles.bad)
+    else => ui.label("{summary}, all acknowledged", style: styles.warning)
+  }
 }
 
 fn show_remark(edit app: App) {
