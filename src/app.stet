@@ -3,7 +3,9 @@ import ./acknowledgements { Acknowledgements }
 import ./browser { Browser }
 import ./feed { Feed }
 import ./health { Timing }
+import ./resend { resend_list, save_list }
 import ./survey { RouteReport, survey }
+import ./wording
 
 // The outcome of an action, which is shown for a while.
 pub data Remark { text: Text, is_warning: Bool }
@@ -77,6 +79,23 @@ pub fn App.acknowledge(edit self, route: RouteReport) {
 
 fn App.save_acknowledgements(edit self) {
   @acknowledgements.save(@folder) catch e { @warn("Acknowledgements weren't saved: {e}") }
+}
+
+// The screen may be a second old, so this reads the logs again. A receipt that went unread could
+// put a delivered message on the list.
+pub fn App.save_resend_list(edit self, name: Str, now: Moment) {
+  @refresh(now)
+  if @feed.state != :current {
+    return @warn("Not saved: the logs haven't been read to their ends.")
+  }
+
+  route = @routes.first_where(each_route => each_route.name == name)
+    else return @warn("Not saved: {name} has no messages left.")
+
+  list = resend_list(@feed.ledger, name, route.overdue_age, now)
+  path = save_list(@folder, name, list) catch e { return @warn("Not saved: {e}") }
+  text = "Saved {wording.messages(list.size)} in {path.display()} at {wording.clock(now)}"
+  @remark = Remark { text, is_warning: false }
 }
 
 pub fn App.warn(edit self, text: Str) { @remark = Remark { text, is_warning: true } }

@@ -1,4 +1,5 @@
 // Which messages are still worth resending, and the list that's saved for the gateway.
+import io
 import json { Json }
 import ./health { Timing, judging_age }
 import ./ledger { Ledger }
@@ -89,4 +90,13 @@ pub fn resend_list(ledger: Ledger, route: Str, overdue: Duration, now: Moment) -
   list
 }
 
-pub fn json_lines(list: [Resend]) -> Text { list.map(entry => json.encode(entry) + "\n").join("") }
+fn json_lines(list: [Resend]) -> Text { list.map(entry => json.encode(entry) + "\n").join("") }
+
+// A route has one list, which each save replaces, so no message is ever in two. Returns its path.
+pub fn save_list(folder: Path, route: Str, list: [Resend]) -> Path {
+  name = "resend-{route.percent_encode()}.jsonl"
+  path: Path = "{folder}/{name}"
+  io.make_folders(folder)
+  io.save(path, json_lines(list))
+  path
+}

@@ -20,7 +20,7 @@ table Column | title: Str   | width: ui.Length | align: ui.Align {
   expires    | "Expires in" | :fit             | :right
 }
 
-pub fn show(edit app: App) {
+pub fn show(edit app: App, now: Moment) {
   route = app.selected_route() else panic("a route is closed when it's gone")
   heading = route_heading(app, route)
   edit browser = app.browser else panic("this screen is for an open route")
@@ -44,6 +44,7 @@ pub fn show(edit app: App) {
     app.acknowledge(route)
   }
 
+  if ui.is_pressed(:char('s'), help: "save list") { app.save_resend_list(route.name, now) }
   if ui.is_pressed(:char('f'), help: "filter") { app.toggle_filter() }
   if ui.is_pressed(:escape, help: "back") { app.close_route() }
 }

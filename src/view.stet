@@ -15,7 +15,7 @@ pub fn show(edit app: App, now: Moment) {
   if ui.every("refresh", if is_catching_up { 1ms } else { refresh_interval }) { app.refresh(now) }
 
   heading(app, now)
-  if app.browser is none { routes_view.show(edit app) } else { route_view.show(edit app) }
+  if app.browser is none { routes_view.show(edit app) } else { route_view.show(edit app, now) }
   show_remark(edit app)
   log_status(app)
   if ui.is_pressed(:char('q'), help: "quit") { ui.quit() }

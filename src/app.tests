@@ -1,0 +1,63 @@
+import io
+import json
+import system { FakeDisk }
+import ./desk { Desk }
+import ./records { Receipt }
+import ./resend { Resend }
+import ./samples { Burst, receipt, south_is_silent }
+
+with Fs, Disk, FileInfo, FileControl = FakeDisk.new()
+
+const south_list = "data/resend-south.jsonl"
+
+fn saved_ids() -> List<Text> {
+  Fs.files[south_list].utf8_lossy().lines().map(line => json.decode<Resend>(line).message)
+}
+
+test "s saves the messages that are worth resending, whichever are shown" {
+  var desk = Desk(south_is_silent())
+  expect desk.press(each("\rs", "\rfs")).contains("Saved 20 messages in {south_list} at 09:00:00")
+  expect saved_ids() == List.filled_by(20, index => "south-{10m}-{index}")
+}
+
+test "a receipt that the screen hasn't shown yet keeps its message off the list" {
+  var desk = Desk(south_is_silent())
+  _ = desk.press("\r")
+  for part in 1..=2 {
+    late = Receipt { ..receipt("south-{10m}-0/{part}", :delivered), route: "south" }
+    io.append_lines("receipts", json.encode(late) + "\n")
+  }
+
+  expect desk.press("s").contains("Saved 19 messages") and not saved_ids().has("south-{10m}-0")
+}
+
+test "so does an expiry, and the new list replaces the old" {
+  var desk = Desk(south_is_silent())
+  _ = desk.press("\rs")
+  desk.now += 2h
+  expect desk.press("s").contains("Saved 0 messages") and saved_ids().is_empty()
+}
+
+test "nothing is saved while receipts may be unread" {
+  var desk = Desk(south_is_silent())
+  _ = desk.press("\r")
+  if each(true, false) {
+    io.remove("receipts")
+  } else {
+    io.save("receipts", "\n".repeat(3_000_000))
+  }
+
+  expect desk.press("s").contains("Not saved: the logs") and not Fs.files.has(south_list)
+}
+
+test "a save that fails says so, and leaves the last list whole" {
+  var desk = Desk(south_is_silent())
+  _ = desk.press("\rs")
+  Fs.free_bytes = 0
+  expect desk.press("s").contains("Not saved") and saved_ids().size == 20
+}
+
+test "a route's name can't choose where its list goes" {
+  var desk = Desk([Burst { route: "../a b", age: 20m, count: 1, confirmed: 0 }])
+  expect desk.press("\rs").contains("Saved 1 message in data/resend-..%2Fa%20b.jsonl")
+}
