@@ -10,6 +10,11 @@ import ./wording
 // The outcome of an action, which is shown for a while.
 pub data Remark { text: Text, is_warning: Bool }
 
+pub table Dialog | title: Str {
+  help           | "What the screen means"
+  skipped_lines  | "Skipped lines, from the newest"
+}
+
 pub type App {
   pub readonly feed: Feed,
   pub readonly timing: Timing,
@@ -18,6 +23,7 @@ pub type App {
   pub readonly routes: List<RouteReport> = [],
   pub readonly surveyed_at: Moment = Moment.epoch(),
   pub browser: Browser? = none,  // This is there while the selected route is open.
+  pub dialog: Dialog? = none,
   pub remark: Remark? = none,
   // The selection goes by name, so that it stays on its route when the order changes.
   selected_name: Text? = none,

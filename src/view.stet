@@ -1,6 +1,7 @@
 // What every screen shares: the timer that refreshes it, its heading and its last lines.
 import extra/term_ui as ui
 import ./app { App }
+import ./dialogs
 import ./route_view
 import ./routes_view
 import ./styles
@@ -18,6 +19,7 @@ pub fn show(edit app: App, now: Moment) {
   if app.browser is none { routes_view.show(edit app) } else { route_view.show(edit app, now) }
   show_remark(edit app)
   log_status(app)
+  dialogs.show(edit app)
   if ui.is_pressed(:char('q'), help: "quit") { ui.quit() }
   ui.key_help()
 }
@@ -63,7 +65,10 @@ fn log_status(app: App) {
         style: styles.muted,
       )
       if feed.skipped_count > 0 {
-        ui.label("skipped lines: {feed.skipped_count.with_commas()}", style: styles.warning)
+        ui.label(
+          "skipped lines: {feed.skipped_count.with_commas()} (press l)",
+          style: styles.warning,
+        )
       }
     })
   }

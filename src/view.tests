@@ -43,3 +43,31 @@ test "a remark goes away by itself" {
   desk.app.warn("Oh dear.")
   expect desk.screen().contains("Oh dear.") and not desk.wait(remark_time).contains("Oh dear.")
 }
+
+test "? explains the screen" {
+  var desk = Desk(south_is_silent())
+  expect desk.press("?").contains("silent confirmations have stopped")
+  expect not desk.press("\x1b").contains("confirmations have stopped")
+}
+
+test "skipped lines are counted, and l says why" {
+  io.save("receipts", "oops\n")
+  var desk = Desk(south_is_silent())
+  expect desk.screen().contains("skipped lines: 1")
+  expect desk.press("l").contains("receipts, line 1: ")
+}
+
+test "no keys, waits or screen size can break the view" (choices: List<u8>, columns: u8, rows: u8) {
+  set_time_limit(120s)
+  var desk = Desk([
+    Burst { route: "north", age: 1h, count: 50, confirmed: 50 },
+    Burst { route: "süd\x1b[2J", age: 5m, count: 12, confirmed: 0 },
+  ])
+  desk.session.resize((columns % 100, rows % 40))
+  for choice in choices.first_items(30) {
+    events = desk.session.active_events()
+    if choice < 240 { desk.session.send_event(events[choice % events.size]) }
+    screen = if choice < 240 { desk.screen() } else { desk.wait(2h * (choice - 240)) }
+    expect not screen.contains("\x1b")
+  }
+}

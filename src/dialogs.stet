@@ -1,0 +1,59 @@
+// The pages that can be opened over any screen.
+import extra/term_ui as ui
+import ./app { App, Dialog }
+import ./health { Verdict }
+import ./styles
+
+table meaning(verdict: Verdict) -> Str {
+  :silent   => "confirmations have stopped"
+  :degraded => "far fewer are confirmed than normal"
+  :unsure   => "fewer than normal, but that could be chance"
+  :learning => "too little history to know what's normal"
+  :fresh    => "its messages are all too young to judge"
+  :healthy  => "at least three quarters of normal are confirmed"
+  :idle     => "no recent messages"
+}
+
+const glossary: [(Str, Str); 7] = [
+  ("Trend", "confirmations against normal, with the newest on the right"),
+  ("Judged", "recent messages that are old enough to judge"),
+  ("Normal", "how many of those would normally be confirmed by now"),
+  ("Fresh", "messages that are too young to judge"),
+  ("Resend", "failed or overdue messages that haven't expired"),
+  ("Parts", "● delivered  ◐ pending  ○ no receipt  × lost  ? not logged"),
+  ("✓", "acknowledged, for an hour or until it recovers or gets worse"),
+]
+
+pub fn show(edit app: App) {
+  has_skipped = app.feed.skipped_count > 0
+  if has_skipped and ui.is_pressed(:char('l')) { app.dialog = :skipped_lines }
+  if ui.is_pressed(:char('?'), help: "help") { app.dialog = :help }
+
+  dialog: Dialog = app.dialog else return
+  ui.dialog(dialog.name, dialog.title, width: :percent(95), () => {
+    match dialog {
+      :help => help()
+      :skipped_lines => for reason in app.feed.skip_reasons { ui.text(reason) }
+    }
+
+    if ui.is_pressed(:escape, help: "close") { app.dialog = none }
+    ui.key_help()
+  })
+}
+
+fn help() {
+  for verdict in Verdict.all {
+    ui.row(() => {
+      ui.label(verdict.name, style: styles.of_verdict(verdict), width: :fixed(10))
+      ui.text(meaning(verdict), width: :fill)
+    })
+  }
+
+  ui.separator()
+  for (term, definition) in glossary {
+    ui.row(() => {
+      ui.label(term, style: styles.strong, width: :fixed(10))
+      ui.text(definition, width: :fill)
+    })
+  }
+}
