@@ -7,6 +7,8 @@ import ./resend { resend_list, save_list }
 import ./survey { RouteReport, survey }
 import ./wording
 
+const tidy_interval = 10m
+
 // The outcome of an action, which is shown for a while.
 pub data Remark { text: Text, is_warning: Bool }
 
@@ -22,6 +24,7 @@ pub type App {
   pub readonly acknowledgements: Acknowledgements,
   pub readonly routes: List<RouteReport> = [],
   pub readonly surveyed_at: Moment = Moment.epoch(),
+  tidied_at: Moment = Moment.epoch(),
   pub browser: Browser? = none,  // This is there while the selected route is open.
   pub dialog: Dialog? = none,
   pub remark: Remark? = none,
@@ -39,6 +42,11 @@ pub fn App.new(take feed: Feed, timing: Timing, folder: Path) -> App {
 pub fn App.refresh(edit self, now: Moment) {
   @feed.poll()
   if @feed.state == :catching_up { return }
+  if (now - @tidied_at).ms().abs() >= tidy_interval.ms() {
+    @feed.forget_old_messages(now)
+    @tidied_at = now
+  }
+
   @routes = survey(@feed.ledger, @timing, now)
   @surveyed_at = now
   @reload_browser()

@@ -2,6 +2,7 @@
 import json
 import ./follower { Follower }
 import ./ledger { Conflict, Ledger }
+import ./normal { history }
 import ./records { Receipt, Sending }
 
 // Only the newest reasons are kept, so that a wrong file can't fill the memory with them.
@@ -51,6 +52,12 @@ pub fn Feed.poll(edit self) {
     some(reason) => :unreadable(reason)
     none => :current
   }
+}
+
+// This keeps a watch that runs for weeks from filling the memory.
+pub fn Feed.forget_old_messages(edit self, now: Moment) {
+  // Otherwise an old receipt might be waiting for a sending record that has yet to be read.
+  if @state == :current { @ledger.forget_before(now - history, now) }
 }
 
 // Returns why the line was skipped, if it was.

@@ -96,5 +96,18 @@ pub fn Ledger.add_receipt(edit self, receipt: Receipt) {
   part.notice = standing_notice(part.notice, notice)
 }
 
+// Drops what's older than `cutoff`, apart from any message that could still be resent.
+pub fn Ledger.forget_before(edit self, cutoff: Moment, now: Moment) {
+  claim every id, message in old @messages {
+    if now < message.expires { @messages.get(id) == message }
+  }
+
+  before = @messages.size
+  @messages.retain((_, message) => message.last_sent_at >= cutoff or now < message.expires)
+  if @messages.size < before { @places.retain((_, place) => @messages.has(place.message)) }
+  @early_notices.retain((_, notice) => notice.at >= cutoff)
+  @resent_at.retain((original, at) => at >= cutoff or @messages.has(original))
+}
+
 // Returns the number of parts that have a receipt and no sending record.
 pub fn Ledger.unmatched_count(self) -> Size { @early_notices.size }

@@ -100,3 +100,22 @@ test "reading the logs backward and twice gives the same ledger" (lines: List<Li
   for line in reverse lines + lines { backward.add_line(line) }
   expect forward == backward
 }
+
+test "a message is forgotten once it's both old and expired, and its ids can be used again" {
+  var ledger = Ledger.new()
+  ledger.add_sending(sending("brief"))
+  ledger.add_sending(Sending { ..sending("lasting"), expires: start + 72h })
+  ledger.add_sending(Sending { ..sending("again"), replaces: "lasting" })
+  ledger.add_receipt(receipt("stray", :delivered))
+
+  ledger.forget_before(start, start + 24h)
+  expect ledger.messages.size == 3 and ledger.unmatched_count() == 1
+
+  ledger.forget_before(start + 1h, start + 25h)
+  expect ledger.messages.keys() == ["lasting"] and ledger.unmatched_count() == 0
+  expect ledger.resent_at.has("lasting")  // Otherwise it would be resent a second time.
+
+  ledger.forget_before(start + 48h, start + 72h)
+  expect ledger == Ledger.new()
+  ledger.add_sending(Sending { ..sending("new"), id: "brief/1" })
+}

@@ -52,3 +52,9 @@ test "an open route shows the ages at which confirmations are missing" {
   expect screen.contains("fresh 5 0 5 too young to judge")
     and screen.contains("9m to 12m 20 0 18 ░")
 }
+
+test "a route is closed when all of its messages have been forgotten" {
+  var desk = Desk(south_is_silent())
+  _ = desk.press(each("\r", "\rf\r"))
+  expect desk.wait(25h).contains("No messages yet.") and desk.app.feed.ledger.messages.is_empty()
+}
