@@ -10,8 +10,8 @@ import ./view
 
 pub type Desk { pub app: App, pub session: ui.Session, pub now: Moment }
 
-// Adds the bursts to the logs.
-pub fn write_logs(bursts: [Burst]) {
+// Returns the lines that the bursts put in the sending log and in the receipt log.
+pub fn log_lines(bursts: [Burst]) -> (Text, Text) {
   var sent = "", received = ""
   for burst in bursts {
     (sendings, receipts) = burst.records()
@@ -19,6 +19,12 @@ pub fn write_logs(bursts: [Burst]) {
     for record in receipts { received.add(json.encode(record) + "\n") }
   }
 
+  (sent, received)
+}
+
+// Adds the bursts to the logs.
+pub fn write_logs(bursts: [Burst]) {
+  (sent, received) = log_lines(bursts)
   io.open_to_write("sent").add(sent)
   io.open_to_write("receipts").add(received)
 }

@@ -79,7 +79,7 @@ fn run_on_screen(edit state: State) -> ui.Ending {
   ending
 }
 
-fn main() -> u8 {
+pub fn main() -> u8 {
   options = cli.read<Options>("receipt-watch") catch e { return cli.report(e) }
   var state = State.open(options) catch e {
     return match e {

@@ -1,0 +1,70 @@
+// These tests run the whole program on a simulated machine.
+import extra/tui
+import server/scenarios { HostProcess, becomes_true, read_file, start_command, wait }
+import ./desk { log_lines }
+import ./main
+import ./samples { Burst, south_is_silent, start }
+
+fn with_silent_route(story: fn()) {
+  offset = start - Clock.now()
+  (sent, received) =
+    log_lines(south_is_silent().map(burst => Burst { ..burst, age: burst.age + offset }))
+  scenarios.run(main.main, autostart: false, files: [("sent", sent), ("receipts", received)], story)
+}
+
+fn start_watch() -> HostProcess {
+  start_command("--sent sent --receipts receipts", has_terminal: true)
+}
+
+fn shows(watch: HostProcess, text: Str) -> Bool {
+  becomes_true(5s, () => {
+    var pane = tui.Pane.new(80, 24, 0)
+    _ = pane.push(watch.terminal_output().bytes)
+    pane.frame(0).text().contains(text)
+  })
+}
+
+fn saved_count() -> Int? {
+  (try read_file("watch-data/resend-south.jsonl")).count("}\n")
+}
+
+test "two operators can acknowledge and save at the same time" with scenarios {
+  with_silent_route(() => {
+    watches = [start_watch(), start_watch()]
+    for watch in watches { expect shows(watch, "Silent for") }
+    simulate(only: [], () => {
+      for watch in watches { watch.type_text("\ras") }
+      for watch in watches { expect shows(watch, "Saved 20 messages") }
+    })
+
+    expect saved_count() == 20 and shows(start_watch(), "silent ✓")
+  })
+}
+
+test "whatever fails during a save, the list is whole or absent, and the watch can start again"
+    with scenarios {
+  set_time_limit(120s)
+  with_silent_route(() => {
+    watch = start_watch()
+    expect shows(watch, "Silent for")
+    simulate(() => {
+      watch.type_text("\ras")
+      wait(1s)
+    })
+
+    watch.signal(:kill)
+    expect saved_count() is none or saved_count() == 20
+    expect shows(start_watch(), "Silent for")
+  })
+}
+
+test "the demo keeps to its own folder" with scenarios {
+  set_time_limit(120s)
+  scenarios.run(main.main, autostart: false, () => {
+    demo = start_command("--demo --out here", has_terminal: true)
+    expect shows(demo, "2 routes in trouble")
+    demo.type_text("\rsq")
+    expect demo.wait_for_exit(5s) == 0
+    expect read_file("here/demo/resend-borealis-de.jsonl") is not none
+  })
+}
