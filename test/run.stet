@@ -1,6 +1,5 @@
-// Types into the built program, PROGRAM, on a terminal of its own, and checks what it draws.
-//
-// Keep this to starting, a key or two and quitting. Test whole screens with a ui.Session.
+// Runs the built program, PROGRAM, on a terminal of its own, through a busy day's logs: it finds
+// the silent route, saves its list, and sees it recover after the receipt log has been rotated.
 import exec
 import io
 import net
@@ -8,16 +7,67 @@ import settings
 import tasks
 import extra/tui
 
+const message_count = 250_000
+const route_count = 20
+const spacing = 300ms
+
+// The last 200 messages on route-7 have no receipts.
+fn is_lost(index: Int) -> Bool { index % route_count == 7 and index >= message_count - 4000 }
+
+// The newest message is two minutes old, so that all of them are old enough to judge.
+fn sent_at(index: Int, now: Moment) -> Moment { now - 2m - spacing * (message_count - index) }
+
+// Returns a line for each of a message's two parts, with these fields after the shared ones.
+fn part_lines(index: Int, at: Moment, fields: fn(Int) -> Text) -> Text {
+  [1, 2]
+    .map(part => {
+      "\{\"at\":\"{at}\",\"route\":\"route-{index % route_count}\",\"id\":\"{index}.{part}\",{fields(part)}}\n"
+    })
+    .join("")
+}
+
+fn write_sendings(now: Moment) {
+  io.save_with(
+    "sent",
+    durable: false,
+    add => for index in 0..message_count {
+      at = sent_at(index, now)
+      add(part_lines(index, at, part => {
+        "\"message\":\"m{index}\",\"part\":{part},\"parts\":2,\"to\":\"+4477\",\"expires\":\"{at + 2h}\""
+      }))
+    },
+  )
+}
+
+fn write_receipts(now: Moment, for_lost: Bool) {
+  io.save_with(
+    "receipts",
+    durable: false,
+    add => for index in 0..message_count {
+      if is_lost(index) == for_lost {
+        add(part_lines(index, sent_at(index, now) + 5s, _ => `"status":"delivered"`))
+      }
+    },
+  )
+}
+
 // Plays the program's output on `screen`, which is a terminal emulator, until that shows `text`.
 fn wait_for(terminal: net.Conn, edit screen: tui.Pane, text: Str) {
+  deadline = Clock.monotonic() + 40s  // The clock on the screen keeps output coming for ever.
   while not screen.frame(0).text().contains(text) {
     output = tasks.limit_waits(10s, () => terminal.next()) catch _ { none }
-    _ = screen.push(output else panic("it didn't show {text}, but {screen.frame(0).text()}"))
+    in_time = if Clock.monotonic() < deadline { output } else { none }
+    _ = screen.push(in_time else panic("it didn't show {text}, but {screen.frame(0).text()}"))
   }
 }
 
 fn main() {
-  program = settings.path("PROGRAM") else panic("PROGRAM isn't set")
+  now = Clock.now()
+  write_sendings(now)
+  write_receipts(now, for_lost: false)
+
+  // A command can have options only if its program is named in the same string.
+  io.copy_file(settings.path("PROGRAM") else panic("PROGRAM isn't set"), "./receipt-watch")
   options = exec.Start {
     input: :terminal,
     output: :terminal,
@@ -26,14 +76,22 @@ fn main() {
     input_permit: exec.any_input(),
   }
 
-  // A command can have options only if its program is named in the same string.
-  io.copy_file(program, "./receipt-watch")
-  for name in ["sent", "receipts"] { io.save("./{name}", "") }
   :started(child) = exec.start("./receipt-watch --sent sent --receipts receipts", options)
     else panic("it didn't start")
   terminal = Exec.stream(child, :input) else panic("it has no terminal")
   var screen = tui.Pane.new(80, 24, 0)
-  wait_for(terminal, edit screen, "Receipt Watch")
+  wait_for(terminal, edit screen, "1 route in trouble")
+  terminal.add("\ras".bytes)
+  wait_for(terminal, edit screen, "route-7: silent, acknowledged")
+  wait_for(terminal, edit screen, "Saved 200 messages")
+  if io.read_text("watch-data/resend-route-7.jsonl").count("\n") != 200 {
+    panic("the list is wrong")
+  }
+
+  io.rename("receipts", "receipts.1")
+  write_receipts(now, for_lost: true)
+  wait_for(terminal, edit screen, "route-7: healthy")
+  wait_for(terminal, edit screen, "Worth resending: 0")
   terminal.add("q".bytes)
 
   // Read to the end, since it can't end while the terminal's buffer is full.
