@@ -50,10 +50,6 @@ pub fn tally(samples: [Sample], normal: Normal?) -> Tally {
   }
 }
 
-pub fn old_enough(samples: [Sample], age: Duration) -> List<Sample> {
-  samples.filter(sample => sample.age >= age)
-}
-
 pub fn judge(samples: [Sample], normal: Normal?, timing: Timing) -> Health {
   // Fresh traffic alone never puts a route in trouble, however much of it there is.
   claim if samples.all(sample => sample.age < timing.grace) { not result.verdict.is_trouble() }
@@ -61,7 +57,8 @@ pub fn judge(samples: [Sample], normal: Normal?, timing: Timing) -> Health {
   // A route that has confirmed everything is never called silent.
   claim if samples.all(sample => sample.time_to_confirm is not none) { result.verdict != :silent }
 
-  mature = old_enough(samples, judging_age(normal, timing))
+  min_age = judging_age(normal, timing)
+  mature = samples.filter(sample => sample.age >= min_age)
   health = judge_mature(mature, normal, timing.window)
   fresh_count = samples.size - mature.size
   verdict = if health.verdict == :idle and fresh_count > 0 { :fresh } else { health.verdict }
@@ -70,7 +67,8 @@ pub fn judge(samples: [Sample], normal: Normal?, timing: Timing) -> Health {
 
 // Messages that are too young to judge can come, go or change without affecting the judgement.
 pub proof fn young_messages_never_count(a: [Sample], b: [Sample], normal: Normal?, timing: Timing) {
-  require old_enough(a, judging_age(normal, timing)) == old_enough(b, judging_age(normal, timing))
+  require a.filter(sample => sample.age >= judging_age(normal, timing))
+    == b.filter(sample => sample.age >= judging_age(normal, timing))
 
   claim judge(a, normal, timing).judged == judge(b, normal, timing).judged
   claim if judge(a, normal, timing).verdict is not :fresh | :idle {

@@ -60,7 +60,15 @@ pub data Message {
 pub type Fate = waiting | failed | expired | rejected | delivered
 
 // Returns what the carrier has said about a part, if anything.
-pub fn status_of(part: Part?) -> Status? { (try (try part).notice).status }
+pub fn status_of(part: Part?) -> Status? {
+  claim if part is some(sent) and sent.notice is some(notice) {
+    result == notice.status
+  } else {
+    result is none
+  }
+
+  (try (try part).notice).status
+}
 
 fn Message.has_part_that_is(self, status: Status) -> Bool {
   @parts.any(part => status_of(part) == status)
