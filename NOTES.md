@@ -5,6 +5,8 @@
 - **What if two final receipts for a part disagree?** "Delivered" wins whichever came first, since resending a text that arrived is the greater harm. After that "rejected" wins, then "expired", then "failed".
 - **May a newer pending notice undo a final receipt?** SPEC.md only rules out an older one. Here none does, since carriers' clocks can't be trusted to order them.
 - **What does "expired" mean?** Either the message's own expiry time has come, or the carrier said that a part expired. Both keep it off the resend list.
+- **How does a gateway log a resend or a retried part?** As a new message that `replaces` the old one. A second record for the same part with another id is skipped and reported, and the first stays on the resend list.
+- **What if the receipt log starts later than the sending log,** as after a rotation before the watch began? That can't be told from a silence, so those messages look unconfirmed. The operator has to name the rotated log too.
 
 ## Rules that must always hold
 1. A message is delivered only when every one of its parts is confirmed.
@@ -12,4 +14,30 @@
 3. A message's fate is the same whether its receipts come late, twice or before the sending record.
 4. Messages that are too young to judge never count against a route.
 5. An expired message never enters the resend list, and nor does one that was delivered.
-6. An acknowledgement never hides trouble that has got worse, or that has come back after a recovery.
+6. An acknowledgement never hides trouble that's worse than what was acknowledged, or that has come back after a recovery.
+
+## Other rules
+Judging:
+- A message's age counts from its newest part, and its expiry is the earliest that its parts give. One with a part missing from the sending log doesn't count against its route, but may be resent.
+- What's normal is learned from a route's messages between one window and 24 hours old, in batches of 50, counting the confirmations that came within a window. A route that's usually slower than that needs a longer `--window`.
+- A batch is left out as an outage if under a fifth of it was confirmed, or under half as much as in the route's best batch.
+- A route with no usable batch is compared with all the others together. If none has one, it's "learning", and raises no alarm.
+- A message is too young to judge until both the grace and its route's median time to confirm have passed. One that's dated in the future is too young.
+- A route is silent if 10 or more confirmations would be normal among the judged messages since its newest confirmed one. It stays silent when its traffic stops, for up to 24 hours.
+- A route is degraded if 10 or more recent confirmations would be normal, over a quarter of them are missing, and the missing ones are at least three times the square root of the normal number.
+- The trend covers four windows. All times are shown in UTC.
+
+Resending:
+- A failed message is worth resending at once, and a rejected one never. An unconfirmed one is once it's old enough to judge and 95% of its route's confirmations would have come, or after one window if that isn't known.
+- The whole message is listed, even if some of its parts were confirmed.
+- Any route's list can be saved. Each save reads the logs first, and replaces that route's last list, even with an empty one. It's refused while a log is unreadable or not read to its end.
+
+Acknowledging:
+- Only a silent or degraded route can be acknowledged. That lasts an hour, and ends sooner if the route is seen healthy or a new silence begins.
+- Acknowledgements are kept in acknowledged.json, which is read at the start. If several watches share a folder, each shows its own, and the last to save wins. The watch won't start if that file is damaged.
+
+The logs:
+- Each has to be a plain file that exists at the start. It's read from its beginning, and followed through rotation and truncation.
+- No route is judged while the logs are being caught up with. If one can't be read, judging goes on under a warning.
+- A line that's malformed or contradicts an earlier one is skipped and counted, and the newest 200 reasons are shown. A message has at most 255 parts, all on one route.
+- A message is forgotten once it's both 24 hours old and past its expiry, and so is an unmatched receipt that's 24 hours old.
