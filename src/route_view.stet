@@ -20,19 +20,25 @@ table Column | title: Str   | width: ui.Length | align: ui.Align {
   expires    | "Expires in" | :fit             | :right
 }
 
-pub fn show(edit app: App, now: Moment) {
+pub fn show(edit app: App, now: Moment, is_wide: Bool, is_tall: Bool) {
   route = app.selected_route() else panic("a route is closed when it's gone")
   heading = route_heading(app, route)
   edit browser = app.browser else panic("this screen is for an open route")
   ui.panel(heading, () => {
     explanation(route, app.timing.window)
-    charts.age_table(route.breakdown, route.baseline != :missing)
+    if is_tall {
+      charts.age_table(route.breakdown, route.baseline != :missing)
+    }
   })
 
   scene = Scene { route, ledger: app.feed.ledger, now: app.surveyed_at }
   title = if browser.shows_all { "All messages" } else { "Worth resending" }
   ui.panel("{title}: {browser.ids.size.with_commas()}", height: :fill, () => {
-    if browser.ids.is_empty() { ui.label("None.") } else { message_table(edit browser, scene) }
+    if browser.ids.is_empty() {
+      ui.label("None.")
+    } else {
+      message_table(edit browser, scene, is_wide)
+    }
   })
 
   if not browser.ids.is_empty() and ui.is_pressed(:enter, help: "parts") {
@@ -61,13 +67,14 @@ fn route_heading(app: App, route: RouteReport) -> Text {
 // What a message is shown against.
 type Scene { route: read RouteReport, ledger: read Ledger, now: Moment }
 
-fn message_table(edit browser: Browser, scene: Scene) {
-  columns = Column.all.map(column => {
+fn message_table(edit browser: Browser, scene: Scene, is_wide: Bool) {
+  shown = Column.all.filter(column => is_wide or column is not :to | :expires)
+  columns = shown.map(column => {
     ui.TableColumn { title: column.title, width: column.width, align: column.align }
   })
 
   browser.row = ui.table_list("messages", columns, browser.ids.size, browser.row, (row, column) => {
-    cell(scene.ledger.messages[browser.ids[row]], Column.all[column], scene)
+    cell(scene.ledger.messages[browser.ids[row]], shown[column], scene)
   })
 }
 

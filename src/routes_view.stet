@@ -17,9 +17,13 @@ table Column | title: Str  | width: ui.Length | align: ui.Align {
   resend     | "Resend"    | :fit             | :right
 }
 
-pub fn show(edit app: App) {
+pub fn show(edit app: App, is_wide: Bool) {
   ui.panel("Routes, last {wording.span(app.timing.window)}", height: :fill, () => {
-    if app.routes.is_empty() { ui.label("No messages yet.") } else { route_table(edit app) }
+    if app.routes.is_empty() {
+      ui.label("No messages yet.")
+    } else {
+      route_table(edit app, is_wide)
+    }
   })
 
   route = app.selected_route() else return
@@ -27,8 +31,9 @@ pub fn show(edit app: App) {
   if ui.is_pressed(:enter, help: "open") { app.open_route() }
 }
 
-fn route_table(edit app: App) {
-  columns = Column.all.map(column => {
+fn route_table(edit app: App, is_wide: Bool) {
+  shown = Column.all.filter(column => is_wide or column is not :trend | :judged | :fresh)
+  columns = shown.map(column => {
     ui.TableColumn { title: column.title, width: column.width, align: column.align }
   })
 
@@ -37,7 +42,7 @@ fn route_table(edit app: App) {
     columns,
     app.routes.size,
     app.selected_row(),
-    (row, column) => { cell(app, app.routes[row], Column.all[column]) },
+    (row, column) => { cell(app, app.routes[row], shown[column]) },
   )
   app.select_row(selected)
 }

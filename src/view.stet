@@ -10,13 +10,25 @@ import ./wording
 const refresh_interval = 1s
 const remark_time = 10s
 
+// With less room than this, details make way for the names and the list of messages.
+const wide_columns = 76
+const tall_rows = 17
+
 // This runs again after every key or timer, so it changes the state only inside a handler.
 pub fn show(edit app: App, now: Moment) {
   is_catching_up = app.feed.state == :catching_up
   if ui.every("refresh", if is_catching_up { 1ms } else { refresh_interval }) { app.refresh(now) }
 
   heading(app, now)
-  if app.browser is none { routes_view.show(edit app) } else { route_view.show(edit app, now) }
+  ui.with_size((columns, rows) => {
+    (is_wide, is_tall) = (columns >= wide_columns, rows >= tall_rows)
+    if app.browser is none {
+      routes_view.show(edit app, is_wide)
+    } else {
+      route_view.show(edit app, now, is_wide, is_tall)
+    }
+  })
+
   show_remark(edit app)
   log_status(app)
   dialogs.show(edit app)

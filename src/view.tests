@@ -71,3 +71,10 @@ test "no keys, waits or screen size can break the view" (choices: List<u8>, colu
     expect not screen.contains("\x1b")
   }
 }
+
+test "a small screen still shows the names and the messages" {
+  var desk = Desk(south_is_silent())
+  desk.session.resize((56, 16))
+  expect desk.screen().contains("south silent 0 18 20")
+  expect desk.press("\r").contains("-19 10m ○○ overdue")
+}
