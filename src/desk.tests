@@ -31,16 +31,16 @@ pub fn write_logs(bursts: [Burst]) {
 
 pub fn Desk.new(bursts: [Burst]) -> Desk {
   write_logs(bursts)
+  Desk.open(start)
+}
+
+// Starts a watch on whatever is on the disk.
+pub fn Desk.open(now: Moment) -> Desk {
   var feed = Feed.new()
   feed.follow(:sendings, "sent")
   feed.follow(:receipts, "receipts")
-  var desk = Desk {
-    app: App.new(feed, Timing {}, "data"),
-    session: ui.Session.new((80, 24)),
-    now: start,
-  }
-
-  desk.app.refresh(start)
+  var desk = Desk { app: App.new(feed, Timing {}, "data"), session: ui.Session.new((80, 24)), now }
+  desk.app.refresh(now)
   _ = desk.screen()
   desk
 }

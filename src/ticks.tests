@@ -1,0 +1,61 @@
+// Draws hours at the desk, and compares the tick on the screen with what the operator accepted.
+import random
+import system { FakeDisk }
+import ./desk { Desk, write_logs }
+import ./health { Health, Tally }
+import ./samples { Burst, start }
+
+with Fs, Disk, FileInfo, FileControl = FakeDisk.new()
+
+// What was on the screen when the operator last pressed a.
+data Accepted { at: Moment, health: Health, has_confirmed_since: Bool = false }
+
+// The points are counted in whole numbers, over a common denominator.
+fn has_fallen_20_points(from: Tally, to: Tally) -> Bool {
+  before = 100_000 * from.confirmed * to.expected
+  after = 100_000 * to.confirmed * from.expected
+  after <= before - 20 * from.expected * to.expected
+}
+
+fn Accepted.is_over(self, health: Health, now: Moment) -> Bool {
+  if now >= @at + 1h { return true }
+  match (@health.verdict, health.verdict) {
+    (_, :healthy) | (:degraded, :silent) => true
+    (:silent, :silent) => @has_confirmed_since
+    (:degraded, :degraded) => has_fallen_20_points(@health.judged, health.judged)
+    else => false
+  }
+}
+
+fn Desk.health(self) -> Health { @app.routes[0].health }
+
+// The steps come from a seed, since it takes a long run of them for a share to drift.
+test "a route has its tick for just as long as its trouble is no worse than was accepted" (
+  seed: u64,
+) {
+  set_time_limit(120s)
+  var rng = random.new(seed), accepted: Accepted? = none
+  var desk = Desk([
+    Burst { route: "south", age: 1h, count: 50, confirmed: rng.between(45, 50) },
+    Burst { route: "south", age: 5m, count: 40, confirmed: rng.between(0, 20) },
+  ])
+
+  for _ in 0..16 {
+    if desk.health().verdict.is_trouble() and rng.chance(if accepted is none { 0.7 } else { 0.1 }) {
+      _ = desk.press("\ra\x1b")
+      accepted = Accepted { at: desk.now, health: desk.health() }
+    }
+
+    confirmed = if rng.chance(0.1) { 0 } else { rng.between(1, 24) }
+    write_logs([Burst { route: "south", age: start - desk.now - 1s, count: 30, confirmed }])
+    if confirmed > 0 and edit accepted is some(given) { given.has_confirmed_since = true }
+
+    pause = if rng.chance(0.1) { 1m * rng.between(10, 60) } else { 1m * rng.between(2, 9) }
+    if rng.chance(0.25) { desk = Desk.open(desk.now + pause) } else { _ = desk.wait(pause) }
+    if accepted is some(given) and given.is_over(desk.health(), desk.now) { accepted = none }
+
+    has_tick = accepted is not none and desk.health().verdict.is_trouble()
+    screen = desk.screen()
+    expect screen.contains("✓") == has_tick and screen.contains("all acknowledged") == has_tick
+  }
+}
