@@ -1,20 +1,36 @@
 // Which troubles an operator has said that they know about.
 import io
 import json { Json }
-import ./health { Health }
+import ./health { Health, Tally }
+import ./normal { one_message }
 
 // Trouble that lasts this long asks for attention again.
 pub const lifetime = 1h
 
-data Acknowledgement { at: Moment, was_silent: Bool }
+// A degraded route is worse once its share has fallen by this many percentage points.
+pub const worse_by_points = 20
+
+// Confirmed divided by Normal, which is kept as a fraction so that no rounding can decide a tick.
+// As in a Tally, `expected` is in thousandths.
+data Share { confirmed: Int, expected: Int } where confirmed >= 0 and expected > 0
+
+fn Share.has_worsened_to(self, judged: Tally) -> Bool {
+  fall = i128(@confirmed) * judged.expected - i128(judged.confirmed) * @expected
+  100 * one_message * fall >= worse_by_points * i128(@expected) * judged.expected
+}
+
+// `share` is that of a degraded route. Older versions didn't save it.
+data Acknowledgement { at: Moment, was_silent: Bool, share: Share? }
 
 // An acknowledgement is for one spell of trouble, at its worst when it was given.
 fn Acknowledgement.still_holds(self, health: Health, now: Moment) -> Bool {
   if now < @at or now - @at >= lifetime { return false }
+  if not @was_silent and @share is none { return false }  // Nobody knows what was accepted.
   match health.verdict {
     :healthy => false
     :silent => @was_silent and health.silence is some(silence) and silence.age >= now - @at
-    :degraded | :unsure | :learning | :fresh | :idle => true
+    :degraded => @was_silent or (@share is some(share) and not share.has_worsened_to(health.judged))
+    :unsure | :learning | :fresh | :idle => true
   }
 }
 
@@ -25,7 +41,44 @@ Acknowledgements is Json { is_saved = true }
 pub fn Acknowledgements.time_of(self, route: Str) -> Moment? { @by_route.get(route)?.at }
 
 pub fn Acknowledgements.add(edit self, route: Str, health: Health, now: Moment) {
-  @by_route[route] = Acknowledgement { at: now, was_silent: health.verdict == :silent }
+  // It starts afresh from the given health, and leaves the other routes alone.
+  claim @by_route.get(route) is some(given)
+    and given.at == now
+    and given.was_silent == (health.verdict == :silent)
+    and if health.verdict == :degraded {
+      given.share is some(share)
+        and share.confirmed == health.judged.confirmed
+        and share.expected == health.judged.expected
+    }
+
+  claim every other: Text {
+    other == route or @by_route.get(other) == (old @by_route).get(other)
+  }
+
+  share = if health.verdict == :degraded {
+    Share { confirmed: health.judged.confirmed, expected: health.judged.expected }
+  } else {
+    none
+  }
+
+  @by_route[route] = Acknowledgement { at: now, was_silent: health.verdict == :silent, share }
+}
+
+// Says that the present share is over the accepted one less a fifth, with the fractions cleared.
+spec fn is_within_20_points(accepted: Share, judged: Tally) -> Bool {
+  5000 * judged.confirmed * accepted.expected
+    > (5000 * accepted.confirmed - accepted.expected) * judged.expected
+}
+
+spec fn is_no_worse(given: Acknowledgement, health: Health, now: Moment) -> Bool {
+  match health.verdict {
+    :healthy => false  // This is a recovery.
+    :silent =>
+      given.was_silent and health.silence is some(silence) and silence.age >= now - given.at
+    _ if given.was_silent => true
+    :degraded => given.share is some(share) and is_within_20_points(share, health.judged)
+    else => given.share is not none
+  }
 }
 
 // Drops those that no longer hold, and returns whether there were any.
@@ -38,6 +91,27 @@ pub fn Acknowledgements.review(edit self, healths: Map<Text, Health>, now: Momen
       and if health.verdict == :silent {
         kept.was_silent and health.silence is some(silence) and silence.age >= now - kept.at
       }
+  }
+
+  // None that was for a degraded route survives a fall of 20 points, or without a share to go by.
+  claim every route, kept in @by_route {
+    if not kept.was_silent {
+      kept.share is some(share)
+        and healths.get(route) is some(health)
+        and if health.verdict == :degraded { is_within_20_points(share, health.judged) }
+    }
+  }
+
+  // None comes back or is changed, so small falls can't move the share that was accepted.
+  claim every route, kept in @by_route { (old @by_route).get(route) == kept }
+
+  // Trouble that's no worse stays acknowledged for its hour.
+  claim every route, given in old @by_route {
+    if 0s <= now - given.at < 1h
+        and healths.get(route) is some(health)
+        and is_no_worse(given, health, now) {
+      @by_route.has(route)
+    }
   }
 
   before = @by_route.size

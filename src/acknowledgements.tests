@@ -106,3 +106,108 @@ test "a degraded route that gets far worse loses its tick" {
   var desk = acknowledged_at(140, 200)
   expect is_degraded_without_tick(desk.go_to(180, 600))
 }
+
+fn is_degraded_with_tick(screen: Str) -> Bool {
+  screen.contains("south degraded ✓") and screen.contains("1 route in trouble, all acknowledged")
+}
+
+test "the tick goes at a fall of exactly 20 points" {
+  var desk = acknowledged_at(140, 200)
+  if each(true, false) {
+    expect is_degraded_with_tick(desk.go_to(201, 400))
+  } else {
+    expect is_degraded_without_tick(desk.go_to(200, 400))
+  }
+}
+
+test "small falls add up, and the tick doesn't come back when the share rises" {
+  var desk = acknowledged_at(140, 200)
+  expect is_degraded_with_tick(desk.go_to(180, 300))
+  expect is_degraded_without_tick(desk.go_to(200, 400))
+  expect is_degraded_without_tick(desk.go_to(390, 600))
+  desk = Desk.open(desk.now)
+  expect is_degraded_without_tick(desk.screen())
+}
+
+test "a fall isn't measured from a better share that came later" {
+  var desk = acknowledged_at(140, 200)
+  expect is_degraded_with_tick(desk.go_to(185, 250))
+  expect is_degraded_with_tick(desk.go_to(260, 500))
+}
+
+test "acknowledging again starts from the present share, tick or no tick" {
+  var desk = acknowledged_at(140, 200)
+  _ = desk.go_to(each(200, 201), 400)
+  expect is_degraded_with_tick(desk.press("\ra\x1b"))
+  expect is_degraded_with_tick(desk.go_to(desk.app.routes[0].health.judged.confirmed, 500))
+  expect is_degraded_without_tick(desk.go_to(240, 800))
+}
+
+test "a fall while the watch was stopped is measured in the same way" {
+  var desk = acknowledged_at(140, 200)
+  confirmed = each(200, 201)
+  grow_logs(desk, confirmed, 400)
+  desk = Desk.open(desk.now + 1m)
+  screen = desk.screen()
+  expect if confirmed == 201 {
+    is_degraded_with_tick(screen)
+  } else {
+    is_degraded_without_tick(screen)
+  }
+}
+
+test "acknowledging a silence covers the route being degraded, at any share" {
+  var desk = acknowledged_at(0, 200)
+  expect desk.screen().contains("south silent ✓")
+  expect is_degraded_with_tick(desk.go_to(400, 600))
+  expect is_degraded_with_tick(desk.go_to(500, 2000))
+}
+
+test "acknowledging a degraded route replaces the acknowledgement of its silence" {
+  var desk = acknowledged_at(0, 200)
+  _ = desk.go_to(400, 600)
+  expect is_degraded_with_tick(desk.press("\ra\x1b"))
+  expect is_degraded_without_tick(desk.go_to(420, 900))
+}
+
+test "a share is taken before Normal is rounded" {
+  // From 70 of 100.5 to 100 of 201 is 19.9 points. With Normal rounded down, it would be 20.2.
+  var desk = Desk([south(1h, 100, 75), south(5m, 134, 70)])
+  expect is_degraded_with_tick(desk.press("\ra\x1b"))
+  write_logs([south(4m, 134, 30)])
+  expect is_degraded_with_tick(desk.wait(1s))
+
+  // To 100 of 201.75 is 20.1 points. With Normal rounded as on the screen, it would be 19.8.
+  write_logs([south(6m, 1, 0)])
+  expect is_degraded_without_tick(desk.wait(1s))
+}
+
+test "a low share that could be chance doesn't end it" {
+  var desk = acknowledged_at(140, 200)
+  write_logs([south(-15m, 5, 1)])
+  expect desk.wait(20m).contains("south unsure")
+  write_logs([south(-20m, 195, 139)])
+  expect is_degraded_with_tick(desk.wait(2m))
+}
+
+test "a fall is measured exactly on a route with a billion messages" {
+  share = Share { confirmed: 700_000_000, expected: 1_000_000_000 * one_message }
+  judged = Tally { sent: 1_000_000_000, confirmed: 500_000_000, expected: share.expected }
+  expect share.has_worsened_to(judged)
+  expect not share.has_worsened_to(Tally { ..judged, confirmed: judged.confirmed + 1 })
+}
+
+test "one that was saved without a share holds for a silence, and ends for a degraded route" {
+  was_silent = each(true, false)
+  var desk = south_at(if was_silent { 0 } else { 140 }, 200)
+  given = "\{\"at\":\"{desk.now - 30s}\",\"was_silent\":{was_silent}}"
+  Fs.write_file("data/acknowledged.json", "\{\"by_route\":\{\"south\":{given}}}")
+  desk = Desk.open(desk.now)
+  screen = desk.screen()
+  expect desk.app.remark is none
+  expect if was_silent {
+    screen.contains("south silent ✓")
+  } else {
+    is_degraded_without_tick(screen)
+  }
+}
