@@ -29,6 +29,14 @@ Repeat `--sent` or `--receipts` for more logs, such as those that were rotated b
 | l | say why lines of the logs were skipped |
 | ?, q | help, and quit |
 
+## Acknowledging
+
+An acknowledged route has a tick for an hour, or until it recovers or gets worse. Its *share* is Confirmed divided by Normal, before rounding, and it's worse when:
+- a new silence begins, or
+- it was degraded when you acknowledged it, and is now degraded with a share 20 percentage points or more below the one that was on the screen then. After 140 of 200, the tick stays at 201 of 400, and goes at 200 of 400.
+
+Acknowledging a silent route also covers it being degraded, at any share. A tick that has gone stays gone, even if the share rises. Pressing `a` again, tick or no tick, starts afresh from the present share. All of this carries on across a restart.
+
 ## The files
 
 Each has one JSON object on a line. The sending log has a line for each part:
@@ -52,7 +60,7 @@ These are proved for every input:
 - A pending notice never undoes a final receipt, and a part's status is the same whatever the order of its receipts, and however often they're repeated. That each receipt finds its own part, even before the sending record, is only tested, against a plain model.
 - Given what's normal for a route, messages that are too young to judge have no effect on whether it's in trouble, and none is judged before the grace has passed. That they don't affect what's learned as normal is only tested.
 - A resend list has just the route's failed or overdue messages that aren't expired, delivered, rejected or already resent. Choosing the age that's overdue, and writing the file, are only tested.
-- Reviewing the acknowledgements drops any that's an hour old, is for a healthy route, or would cover a silence that began later. That each refresh reviews them is only tested.
+- Reviewing the acknowledgements drops any that's an hour old, is for a healthy route, or would cover a silence that began later. It drops one for a degraded route if that's silent, or degraded with a share 20 points or more below the accepted one, or if no share was saved. It keeps those whose trouble is no worse for their hour, and never changes one or brings one back. That the accepted share is the one on the screen, that each refresh reviews them, and that they survive a restart are only tested.
 
 The rest is only tested: reading and following the logs, learning what's normal, the thresholds for an alarm, the screen, and saving through crashes and by two operators at once.
 

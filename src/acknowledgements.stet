@@ -8,7 +8,7 @@ import ./normal { one_message }
 pub const lifetime = 1h
 
 // A degraded route is worse once its share has fallen by this many percentage points.
-pub const worse_by_points = 20
+const worse_by_points = 20
 
 // Confirmed divided by Normal, which is kept as a fraction so that no rounding can decide a tick.
 // As in a Tally, `expected` is in thousandths.

@@ -14,14 +14,19 @@ table meaning(verdict: Verdict) -> Str {
   :idle     => "no recent messages"
 }
 
-const glossary: [(Str, Str); 7] = [
+const glossary: [(Str, Str); 9] = [
   ("Trend", "confirmations against normal, with the newest on the right"),
   ("Judged", "recent messages that are old enough to judge"),
   ("Normal", "how many of those would normally be confirmed by now"),
+  ("Share", "Confirmed divided by Normal"),
   ("Fresh", "messages that are too young to judge"),
   ("Resend", "failed or overdue messages that haven't expired"),
   ("Parts", "● delivered  ◐ pending  ○ no receipt  × lost  ? not logged"),
   ("✓", "acknowledged, for an hour or until it recovers or gets worse"),
+  (
+    "Worse",
+    "a new silence, or degraded with a share 20 percentage points or more below the degraded share that you acknowledged",
+  ),
 ]
 
 pub fn show(edit app: App) {

@@ -50,6 +50,14 @@ test "? explains the screen" {
   expect not desk.press("\x1b").contains("confirmations have stopped")
 }
 
+test "the help says what counts as worse, and fits on the screen" {
+  var desk = Desk(south_is_silent())
+  screen = desk.press("?")
+  expect screen.contains("Share Confirmed divided by Normal")
+  expect screen.contains("Worse a new silence, or degraded with a share 20 percentage")
+  expect screen.contains("that you acknowledged") and screen.contains("close")
+}
+
 test "skipped lines are counted, and l says why" {
   io.save("receipts", "oops\n")
   var desk = Desk(south_is_silent())
