@@ -1,12 +1,8 @@
 # Notes
 
 ## Open questions about the spec
-- **What do the logs look like?** SPEC.md doesn't say, so both are JSON Lines, with one sending record for each part. A receipt names a part by its route and the carrier's id for it, which is taken to be unique on that route.
-- **What if two final receipts for a part disagree?** "Delivered" wins whichever came first, since resending a text that arrived is the greater harm. After that "rejected" wins, then "expired", then "failed".
-- **May a newer pending notice undo a final receipt?** SPEC.md only rules out an older one. Here none does, since carriers' clocks can't be trusted to order them.
-- **What does "expired" mean?** Either the message's own expiry time has come, or the carrier said that a part expired. Both keep it off the resend list.
-- **How does a gateway log a resend or a retried part?** As a new message that `replaces` the old one. A second record for the same part with another id is skipped and reported, and the first stays on the resend list.
-- **What if the receipt log starts later than the sending log,** as after a rotation before the watch began? That can't be told from a silence, so those messages look unconfirmed. The operator has to name the rotated log too.
+- **What if a share fell 20 points and rose again, all while the watch was stopped?** The tick stays, since the trouble that's there now is no worse. Only what the watch sees ends an acknowledgement, as with a recovery.
+- **Should anything count as worse after a share under 20% was acknowledged?** It can't fall 20 points, so only a silence does. A route that goes from 19% to 1% keeps its tick for the hour.
 
 ## Rules that must always hold
 1. A message is delivered only when every one of its parts is confirmed.
@@ -14,9 +10,15 @@
 3. A message's fate is the same whether its receipts come late, twice or before the sending record.
 4. Messages that are too young to judge never count against a route.
 5. An expired message never enters the resend list, and nor does one that was delivered.
-6. An acknowledgement never hides trouble that's worse than what was acknowledged, or that has come back after a recovery.
+6. An acknowledgement never hides trouble that's worse than what was acknowledged, whether it came at once, bit by bit or while the watch was stopped. Nor does it hide trouble that has come back after a recovery. README.md says what counts as worse.
+7. Trouble that's no worse stays acknowledged for its hour, unless the route recovers.
 
 ## Other rules
+Receipts:
+- A receipt names a part by its route and the carrier's id for it, which is taken to be unique on that route.
+- If two final receipts for a part disagree, "delivered" wins whichever came first. After that "rejected" wins, then "expired", then "failed".
+- Not even a newer pending notice undoes a final receipt.
+
 Judging:
 - A message's age counts from its newest part, and its expiry is the earliest that its parts give. One with a part missing from the sending log doesn't count against its route, but may be resent.
 - What's normal is learned from a route's messages between one window and 24 hours old, in batches of 50, counting the confirmations that came within a window. A route that's usually slower than that needs a longer `--window`.
@@ -28,16 +30,21 @@ Judging:
 - The trend covers four windows. All times are shown in UTC.
 
 Resending:
+- A message has expired if its own expiry time has come, or the carrier said that a part expired.
+- A retried part has to be logged as a new message that `replaces` the old one. A second record for the same part with another id is skipped and reported, and the first stays on the resend list.
 - A failed message is worth resending at once, and a rejected one never. An unconfirmed one is once it's old enough to judge and 95% of its route's confirmations would have come, or after one window if that isn't known.
 - The whole message is listed, even if some of its parts were confirmed.
 - Any route's list can be saved. Each save reads the logs first, and replaces that route's last list, even with an empty one. It's refused while a log is unreadable or not read to its end.
 
 Acknowledging:
-- Only a silent or degraded route can be acknowledged. That lasts an hour, and ends sooner if the route is seen healthy or a new silence begins.
+- Only a silent or degraded route can be acknowledged. A recovery counts once the route is seen healthy.
+- A low share ends an acknowledgement only while the route is degraded, and not while it's "unsure".
+- An acknowledgement of a degraded route that was saved without a share, by an older version, ends when the routes are first judged. One of a silent route holds.
 - Acknowledgements are kept in acknowledged.json, which is read at the start. If several watches share a folder, each shows its own, and the last to save wins. The watch won't start if that file is damaged.
 
 The logs:
 - Each has to be a plain file that exists at the start. It's read from its beginning, and followed through rotation and truncation.
+- A receipt log that starts later than the sending log can't be told from a silence, so those messages look unconfirmed unless the rotated log is named too.
 - No route is judged while the logs are being caught up with. If one can't be read, judging goes on under a warning.
 - A line that's malformed or contradicts an earlier one is skipped and counted, and the newest 200 reasons are shown. A message has at most 255 parts, all on one route.
 - A message is forgotten once it's both 24 hours old and past its expiry, and so is an unmatched receipt that's 24 hours old.
