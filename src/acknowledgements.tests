@@ -211,3 +211,16 @@ test "one that was saved without a share holds for a silence, and ends for a deg
     is_degraded_without_tick(screen)
   }
 }
+
+test "one that ended while the disk was full stays ended after a restart" {
+  var desk = acknowledged_at(140, 200)
+  grow_logs(desk, 200, 400)
+  room = replace(edit Fs.free_bytes, 0)
+  screen = desk.wait(1s)
+  expect not screen.contains("✓") and screen.contains("Acknowledgements weren't saved")
+
+  Fs.free_bytes = room
+  _ = desk.go_to(390, 600)
+  desk = Desk.open(desk.now)
+  expect is_degraded_without_tick(desk.screen())
+}
