@@ -224,3 +224,27 @@ test "one that ended while the disk was full stays ended after a restart" {
   desk = Desk.open(desk.now)
   expect is_degraded_without_tick(desk.screen())
 }
+
+type DeskEvent = acknowledge | worsen | wait_half_an_hour
+type Moves = List<(DeskEvent, Bool)> where it.size <= 6
+
+test "whichever saves failed, the file has what the watch has once the disk has room" (
+  moves: Moves,
+) {
+  set_time_limit(120s)
+  var desk = Desk([south(1h, 50, 50), south(5m, 60, 36)])
+  room = Fs.free_bytes
+  for index, (event, is_disk_full) in moves {
+    if event == :worsen { write_logs([south(6m + 1s * index, 30, 0)]) }
+    if is_disk_full { Fs.free_bytes = 0 }
+    _ = match event {
+      :acknowledge => desk.press("\ra\x1b")
+      :worsen => desk.wait(1s)
+      :wait_half_an_hour => desk.wait(30m)
+    }
+
+    Fs.free_bytes = room
+    _ = desk.wait(1s)
+    expect Acknowledgements.load("data") == desk.app.acknowledgements
+  }
+}
