@@ -41,6 +41,7 @@ Acknowledging:
 - A low share ends an acknowledgement only while the route is degraded, and not while it's "unsure".
 - An acknowledgement of a degraded route that was saved without a share, by an older version, ends when the routes are first judged. One of a silent route holds.
 - Acknowledgements are kept in acknowledged.json, which is read at the start. If several watches share a folder, each shows its own, and the last to save wins. The watch won't start if that file is damaged.
+- If that file can't be saved, the watch warns once, and tries again at each refresh. A restart before it succeeds goes by the last file that was saved.
 
 The logs:
 - Each has to be a plain file that exists at the start. It's read from its beginning, and followed through rotation and truncation.

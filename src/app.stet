@@ -22,6 +22,7 @@ pub type App {
   pub readonly timing: Timing,
   folder: Path,
   pub readonly acknowledgements: Acknowledgements,
+  has_unsaved_acknowledgements: Bool = false,
   pub readonly routes: List<RouteReport> = [],
   pub readonly surveyed_at: Moment = Moment.epoch(),
   tidied_at: Moment = Moment.epoch(),
@@ -52,7 +53,11 @@ pub fn App.refresh(edit self, now: Moment) {
   @reload_browser()
 
   healths = Map.of(@routes, route => (route.name, route.health))
-  if @acknowledgements.review(healths, now) { @save_acknowledgements() }
+  if @acknowledgements.review(healths, now) {
+    @save_acknowledgements()
+  } else if @has_unsaved_acknowledgements {
+    @retry_saving_acknowledgements()
+  }
 }
 
 fn App.reload_browser(edit self) {
@@ -92,7 +97,16 @@ pub fn App.acknowledge(edit self, route: RouteReport) {
 }
 
 fn App.save_acknowledgements(edit self) {
-  @acknowledgements.save(@folder) catch e { @warn("Acknowledgements weren't saved: {e}") }
+  @has_unsaved_acknowledgements = true
+  @acknowledgements.save(@folder) catch e { return @warn("Acknowledgements weren't saved: {e}") }
+  @has_unsaved_acknowledgements = false
+}
+
+// Otherwise a restart could bring back one that has ended. The operator has been warned already,
+// and a warning every second would hide all other remarks.
+fn App.retry_saving_acknowledgements(edit self) {
+  @acknowledgements.save(@folder) catch _ { return }
+  @has_unsaved_acknowledgements = false
 }
 
 // The screen may be a second old, so this reads the logs again. A receipt that went unread could
