@@ -1,5 +1,5 @@
 // Joins receipts to the parts of messages, in whatever order the two logs give them.
-import ./message { Message, Notice, Part, standing_notice, status_of }
+import ./message { Message, Notice, Part, is_confirmed, prevails, standing_notice, status_of }
 import ./records { Receipt, Sending, Status }
 
 // Two carriers may use the same id, so it takes the route as well to name a part.
@@ -11,6 +11,95 @@ pub type Ledger {
   places: Map<PartKey, Place> = Map(),
   early_notices: Map<PartKey, Notice> = Map(),  // These are waiting for their sending records.
   pub readonly resent_at: Map<Text, Moment> = Map(),  // The messages that another has replaced.
+  // Every receipt that has been read, until its part is forgotten. This is never stored.
+  pub readonly receipts: ProofOnly<List<Receipt>> = proof_only([]),
+}
+  claim every id, message in @messages { message.id == id }
+
+  // A key leads to the part that has its route and id, and every part can be found that way.
+  claim every key, place in @places {
+    @messages.get(place.message) is some(message)
+      and message.route == key.route
+      and place.index < message.parts.size
+      and message.parts[place.index] is some(part)
+      and part.id == key.id
+  }
+  claim every id, message in @messages {
+    every index, slot in message.parts {
+      if slot is some(part) {
+        @places.get(PartKey { route: message.route, id: part.id }) is some(place)
+          and place.message == id
+          and place.index == index
+      }
+    }
+  }
+
+  // No receipt is left waiting for a sending record that has come.
+  claim every key, _ in @early_notices { not @places.has(key) }
+
+  // Each part has the notice that stands among its own receipts, whenever they came.
+  claim every _, message in @messages {
+    every slot in message.parts {
+      if slot is some(part) { stands_among(part.notice, @receipts, message.route, part.id) }
+    }
+  }
+
+  // So does each part whose sending record has yet to come.
+  claim every key: PartKey {
+    if not @places.has(key) {
+      stands_among(@early_notices.get(key), @receipts, key.route, key.id)
+    }
+  }
+
+spec fn is_for(receipt: Receipt, route: Str, id: Str) -> Bool {
+  receipt.route == route and receipt.id == id
+}
+
+spec fn notice_in(receipt: Receipt) -> Notice { Notice { status: receipt.status, at: receipt.at } }
+
+// Says that `notice` comes from one of this part's receipts and prevails over the rest of them, or
+// is none because the part has no receipts.
+spec fn stands_among(notice: Notice?, receipts: [Receipt], route: Str, id: Str) -> Bool {
+  standing = notice else return every receipt in receipts { not is_for(receipt, route, id) }
+  (any receipt in receipts {
+    is_for(receipt, route, id) and notice_in(receipt) == standing
+  })
+    and every receipt in receipts {
+      if is_for(receipt, route, id) { prevails(standing, notice_in(receipt)) }
+    }
+}
+
+// A part is confirmed just when a receipt with its own route and id says that it was delivered.
+pub proof fn only_its_own_receipt_confirms_a_part(ledger: Ledger, id: Text, index: Size) {
+  claim if ledger.messages.get(id) is some(message)
+      and index < message.parts.size
+      and message.parts[index] is some(part) {
+    is_confirmed(part) == any receipt in ledger.receipts {
+      receipt.route == message.route and receipt.id == part.id and receipt.status == :delivered
+    }
+  }
+}
+
+// Says that two messages are the same, apart from what receipts have said about them.
+spec fn were_sent_alike(a: Message, b: Message) -> Bool {
+  Message { ..a, parts: b.parts } == b
+    and a.parts.size == b.parts.size
+    and every index in 0..a.parts.size {
+      a.parts[index]?.id == b.parts[index]?.id
+        and a.parts[index]?.sent_at == b.parts[index]?.sent_at
+    }
+}
+
+// It only matters which receipts have been read, and not when, in what order or how often.
+pub proof fn same_receipts_give_the_same_fate(a: Ledger, b: Ledger, id: Text, now: Moment) {
+  require every receipt in a.receipts { b.receipts.has(receipt) }
+  require every receipt in b.receipts { a.receipts.has(receipt) }
+
+  claim if a.messages.get(id) is some(first)
+      and b.messages.get(id) is some(second)
+      and were_sent_alike(first, second) {
+    first == second and first.fate(now) == second.fate(now)
+  }
 }
 
 // Why a sending record can't be true, given the earlier ones.
@@ -25,6 +114,7 @@ pub fn Ledger.new() -> Ledger { Ledger {} }
 // Fails with a Conflict if the record contradicts an earlier one. A repeated record is ignored.
 pub fn Ledger.add_sending(edit self, sending: Sending) {
   claim if fails { identical(self, old self) }
+  claim @receipts == old @receipts
 
   key = PartKey { route: sending.route, id: sending.id }
   place = Place { message: sending.message, index: sending.part - 1 }
@@ -84,6 +174,15 @@ pub fn Ledger.add_receipt(edit self, receipt: Receipt) {
     }
   }
 
+  // The receipt is kept, and changes nothing that the sending log said.
+  claim @receipts == old @receipts + [receipt]
+  claim identical(@resent_at, old @resent_at)
+  claim every id: Text { @messages.has(id) == (old @messages).has(id) }
+  claim every id, was in old @messages {
+    @messages.get(id) is some(message) and were_sent_alike(was, message)
+  }
+
+  @receipts = proof_only(@receipts + [receipt])
   key = PartKey { route: receipt.route, id: receipt.id }
   notice = Notice { status: receipt.status, at: receipt.at }
   place = @places.get(key) else {
@@ -107,6 +206,12 @@ pub fn Ledger.forget_before(edit self, cutoff: Moment, now: Moment) {
   if @messages.size < before { @places.retain((_, place) => @messages.has(place.message)) }
   @early_notices.retain((_, notice) => notice.at >= cutoff)
   @resent_at.retain((original, at) => at >= cutoff or @messages.has(original))
+  @receipts = proof_only(
+    @receipts.filter(receipt => {
+      key = PartKey { route: receipt.route, id: receipt.id }
+      @places.has(key) or @early_notices.has(key)
+    })
+  )
 }
 
 // Returns the number of parts that have a receipt and no sending record.

@@ -4,6 +4,14 @@ import ./samples { receipt, sending, start }
 
 fn Ledger.fate_of(self, id: Str) -> Fate? { (try @messages.get(id)).fate(start) }
 
+// A Ledger has no `==`, because of the field that only proofs see. This compares all of the others.
+fn Ledger.is_same_as(self, other: Ledger) -> Bool {
+  @messages == other.messages
+    and @places == other.places
+    and @early_notices == other.early_notices
+    and @resent_at == other.resent_at
+}
+
 test "a receipt waits for its sending record" {
   var ledger = Ledger.new()
   ledger.add_receipt(receipt("m1/1", :delivered))
@@ -98,7 +106,7 @@ test "reading the logs backward and twice gives the same ledger" (lines: List<Li
   var forward = Ledger.new(), backward = Ledger.new()
   for line in lines { forward.add_line(line) }
   for line in reverse lines + lines { backward.add_line(line) }
-  expect forward == backward
+  expect forward.is_same_as(backward)
 }
 
 test "a message is forgotten once it's both old and expired, and its ids can be used again" {
@@ -116,6 +124,6 @@ test "a message is forgotten once it's both old and expired, and its ids can be 
   expect ledger.resent_at.has("lasting")  // Otherwise it would be resent a second time.
 
   ledger.forget_before(start + 48h, start + 72h)
-  expect ledger == Ledger.new()
+  expect ledger.is_same_as(Ledger.new())
   ledger.add_sending(Sending { ..sending("new"), id: "brief/1" })
 }

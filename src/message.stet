@@ -13,10 +13,23 @@ table rank(status: Status) -> Int {
   :delivered => 4
 }
 
+// Says that `a` stands when `b` has come too, before or after it.
+pub spec fn prevails(a: Notice, b: Notice) -> Bool {
+  if a.status == b.status { return a.at <= b.at }
+  match a.status {
+    :delivered => true
+    :rejected => b.status != :delivered
+    :expired => b.status is :failed | :pending
+    :failed => b.status == :pending
+    :pending => false
+  }
+}
+
 // Returns the notice that stands once `new` has arrived. Of two that agree, that's the earlier, so
 // a repeated receipt doesn't make a route look slow.
 pub fn standing_notice(known: Notice?, new: Notice) -> Notice {
   claim result == new or known == result
+  claim prevails(result, new) and if known is some(other) { prevails(result, other) }
 
   // A pending notice never undoes a final receipt, and never keeps one out.
   claim if known is some(final) and final.status != :pending and new.status == :pending {
