@@ -48,4 +48,5 @@ The logs:
 - A receipt log that starts later than the sending log can't be told from a silence, so those messages look unconfirmed unless the rotated log is named too.
 - No route is judged while the logs are being caught up with. If one can't be read, judging goes on under a warning.
 - A line that's malformed or contradicts an earlier one is skipped and counted, and the newest 200 reasons are shown. A message has at most 255 parts, all on one route.
+- A sending record that's repeated with other times, or another `replaces`, isn't a contradiction. The first one stands.
 - A message is forgotten once it's both 24 hours old and past its expiry, and so is an unmatched receipt that's 24 hours old.

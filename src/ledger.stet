@@ -118,12 +118,14 @@ pub fn Ledger.add_sending(edit self, sending: Sending) {
 
   key = PartKey { route: sending.route, id: sending.id }
   place = Place { message: sending.message, index: sending.part - 1 }
-  if @places.get(key) is some(known) {
-    if known == place { return }
-    fail Conflict.id_in_use
-  }
+  known_place = @places.get(key)
+  if known_place is not none and known_place != place { fail Conflict.id_in_use }
 
-  if @messages.get(sending.message) is some(known) { check_is_new_part(known, sending) }
+  if @messages.get(sending.message) is some(known) {
+    if not is_same_message(known, sending) { fail Conflict.other_message }
+    if known_place is not none { return }
+    if known.parts[place.index] is not none { fail Conflict.part_repeated }
+  }
 
   edit message = @messages.get_or_insert_by(sending.message, () => without_parts(sending))
   notice = @early_notices.swap_remove(key)
@@ -134,12 +136,10 @@ pub fn Ledger.add_sending(edit self, sending: Sending) {
   if sending.replaces is some(original) { @resent_at[original] = sending.at }
 }
 
-fn check_is_new_part(message: Message, sending: Sending) {
-  is_same_message = message.route == sending.route
+fn is_same_message(message: Message, sending: Sending) -> Bool {
+  message.route == sending.route
     and message.to == sending.to
     and message.parts.size == sending.parts
-  if not is_same_message { fail Conflict.other_message }
-  if message.parts[sending.part - 1] is not none { fail Conflict.part_repeated }
 }
 
 fn without_parts(sending: Sending) -> Message {

@@ -52,6 +52,22 @@ test "a record that contradicts an earlier one is refused" {
   expect ledger.add_sending(sending("m1", 3, 3)) fails Conflict.other_message
 }
 
+test "a part that's logged again is refused if it has another recipient or count of parts" {
+  var ledger = Ledger.new()
+  first = sending("m1", 1, 2)
+  ledger.add_sending(first)
+  again = each(Sending { ..first, to: "+1555" }, Sending { ..first, parts: 1 })
+  expect ledger.add_sending(again) fails Conflict.other_message
+}
+
+test "a part that's logged again keeps the times of its first record" {
+  var ledger = Ledger.new()
+  ledger.add_sending(sending("m1"))
+  before = copy ledger
+  ledger.add_sending(Sending { ..sending("m1"), at: start + 1m, expires: start + each(1m, 2h) })
+  expect ledger.is_same_as(before)
+}
+
 // In the model, each of two routes carries one message of two parts. Both use the same part ids.
 type Route = north | south
 type Half = first | second
