@@ -57,6 +57,10 @@ pub fn Feed.poll(edit self) {
 // This keeps a watch that runs for weeks from filling the memory.
 pub fn Feed.forget_old_messages(edit self, now: Moment) {
   // Otherwise an old receipt might be waiting for a sending record that has yet to be read.
+  claim before Ledger.forget_before(_, cutoff, at) {
+    old @state == :current and at == now and cutoff == now - 24h
+  }
+
   if @state == :current { @ledger.forget_before(now - history, now) }
 }
 

@@ -111,10 +111,71 @@ pub table Conflict | text: Str {
 
 pub fn Ledger.new() -> Ledger { Ledger {} }
 
+// Returns the part that the sending log has put at this index, if it has.
+spec fn Ledger.part(self, id: Text, index: Int) -> Part? {
+  message = try @messages.get(id)
+  if 0 <= index < message.parts.size { message.parts[index] } else { none }
+}
+
+spec fn Ledger.is_contradicted_by(self, sending: Sending) -> Bool {
+  (any id, message in @messages {
+    any index, slot in message.parts {
+      message.route == sending.route
+        and slot?.id == sending.id
+        and (id != sending.message or index != sending.part - 1)
+    }
+  })
+    or (@part(sending.message, sending.part - 1) is some(part) and part.id != sending.id)
+    or (@messages.get(sending.message) is some(known)
+      and (known.route != sending.route
+        or known.to != sending.to
+        or known.parts.size != sending.parts))
+}
+
 // Fails with a Conflict if the record contradicts an earlier one. A repeated record is ignored.
 pub fn Ledger.add_sending(edit self, sending: Sending) {
-  claim if fails { identical(self, old self) }
+  spec is_new = (old self).part(sending.message, sending.part - 1) is none
+
+  // No receipt has a say in whether it's taken, and none is lost.
+  claim fails == (old self).is_contradicted_by(sending)
+  claim if fails or not is_new { identical(self, old self) }
   claim @receipts == old @receipts
+
+  // The part takes its place, and all others stay as they were.
+  claim if succeeds and is_new {
+    @part(sending.message, sending.part - 1) is some(part)
+      and part.id == sending.id
+      and part.sent_at == sending.at
+  }
+
+  claim every id: Text, index: Int {
+    (id == sending.message and index == sending.part - 1)
+      or @part(id, index) == (old self).part(id, index)
+  }
+
+  claim every id: Text {
+    id == sending.message or @messages.get(id) == (old @messages).get(id)
+  }
+
+  // A message is as old as its newest part, and expires with its first.
+  claim if succeeds and is_new {
+    @messages.get(sending.message) is some(message)
+      and message.route == sending.route
+      and message.to == sending.to
+      and message.parts.size == sending.parts
+      and if (old @messages).get(sending.message) is some(was) {
+        message.last_sent_at == max(was.last_sent_at, sending.at)
+          and message.expires == min(was.expires, sending.expires)
+      } else {
+        message.last_sent_at == sending.at and message.expires == sending.expires
+      }
+  }
+
+  // Only the message that it replaces is marked as resent.
+  claim every id: Text {
+    @resent_at.has(id)
+      == ((old @resent_at).has(id) or (succeeds and is_new and sending.replaces == id))
+  }
 
   key = PartKey { route: sending.route, id: sending.id }
   place = Place { message: sending.message, index: sending.part - 1 }
@@ -154,9 +215,7 @@ fn without_parts(sending: Sending) -> Message {
 }
 
 // Returns what has been said so far about the part at this index.
-spec fn Ledger.status(self, id: Text, index: Int) -> Status? {
-  status_of(try (try @messages.get(id)).parts.get(index))
-}
+spec fn Ledger.status(self, id: Text, index: Int) -> Status? { status_of(@part(id, index)) }
 
 pub fn Ledger.add_receipt(edit self, receipt: Receipt) {
   // A pending notice leaves every final status as it was, and only a confirmation confirms.
@@ -198,7 +257,21 @@ pub fn Ledger.add_receipt(edit self, receipt: Receipt) {
 // Drops what's older than `cutoff`, apart from any message that could still be resent.
 pub fn Ledger.forget_before(edit self, cutoff: Moment, now: Moment) {
   claim every id, message in old @messages {
-    if now < message.expires { @messages.get(id) == message }
+    if now < message.expires or message.last_sent_at >= cutoff {
+      @messages.get(id) == message
+    } else {
+      not @messages.has(id)
+    }
+  }
+
+  // A message that's kept doesn't change, or become worth resending a second time.
+  claim every id, message in @messages {
+    (old @messages).get(id) == message and @resent_at.has(id) == (old @resent_at).has(id)
+  }
+
+  // A receipt that's waiting for its sending record is kept, unless the one that stands is old.
+  claim every key, notice in old @early_notices {
+    @early_notices.get(key) == if notice.at >= cutoff { notice } else { none }
   }
 
   before = @messages.size
