@@ -34,6 +34,10 @@ const enough_to_alarm = 10 * one_message
 pub fn judging_age(normal: Normal?, timing: Timing) -> Duration {
   claim result >= timing.grace
 
+  // Only a recent message can be too young, so nothing is learned from one.
+  claim result <= timing.window
+    or (normal is some(known) and not known.has_no_delay_over(timing.window))
+
   known = normal else return timing.grace
   max(timing.grace, known.typical_delay())
 }
@@ -71,6 +75,7 @@ pub proof fn young_messages_never_count(a: [Sample], b: [Sample], normal: Normal
     == b.filter(sample => sample.age >= judging_age(normal, timing))
 
   claim judge(a, normal, timing).judged == judge(b, normal, timing).judged
+  claim judge(a, normal, timing).silence == judge(b, normal, timing).silence
   claim if judge(a, normal, timing).verdict is not :fresh | :idle {
     judge(a, normal, timing).verdict == judge(b, normal, timing).verdict
   }

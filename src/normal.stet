@@ -1,5 +1,7 @@
 // What a route's earlier messages say is normal: how many are confirmed, and how soon.
 
+part proofs/normal
+
 // How far back a route's messages are looked at.
 pub const history = 24h
 
@@ -19,29 +21,59 @@ pub data Sample { age: Duration, time_to_confirm: Duration? }
 pub type Normal { pub readonly message_count: Int, delays: List<Duration> }
   where 0 < delays.size <= message_count
 
+pub spec fn Normal.has_no_delay_over(self, limit: Duration) -> Bool {
+  every delay in @delays { delay <= limit }
+}
+
 // Learns from the messages that are older than `window`, and counts only the confirmations that
 // took no longer than that, which all of them have had time for. Returns none if there are too few.
 pub fn Normal.learn(samples: [Sample], window: Duration) -> Normal? {
-  var earlier = samples.filter(sample => window < sample.age <= history)
+  claim if result is some(normal) { normal.has_no_delay_over(window) }
+  claim if result is not none { samples.filter(sample => sample.age >= window).size > 0 }
+
+  learn_from(samples.filter(sample => window < sample.age <= history), window)
+}
+
+fn learn_from(take earlier: List<Sample>, window: Duration) -> Normal? {
+  claim if result is some(normal) { normal.has_no_delay_over(window) }
+  claim if earlier.is_empty() { result is none }
+
   earlier.sort_by_int(sample => -sample.age.ms())
 
   var batches = List<List<Duration>>()
   for batch in earlier.chunks(batch_size) {
+    invariant every delays in batches {
+      every delay in delays { delay <= window }
+    }
+
     if batch.size == batch_size { batches.push(timely_delays(batch, window)) }
   }
 
   // Otherwise a long silence would come to look normal, and its alarm would stop.
   best = try batches.map(batch => batch.size).max()
   batches.retain(batch => batch.size >= fewest_confirmed and 2 * batch.size >= best)
-  Normal.of(batches.size * batch_size, batches.join([]))
+  prove every delays in batches {
+    every delay in delays { delay <= window }
+  }
+
+  prove every delay in batches.flat_map(delays => delays) { delay <= window }
+  Normal.of(batches.size * batch_size, batches.flat_map(delays => delays))
 }
 
 fn timely_delays(samples: [Sample], window: Duration) -> List<Duration> {
+  claim every delay in result { delay <= window }
+
   samples.filter_map(sample => sample.time_to_confirm).filter(delay => delay <= window)
 }
 
 // Returns what's normal for several routes taken together.
 pub fn Normal.pool(normals: [Normal]) -> Normal? {
+  claim every limit: Duration {
+    if result is some(pool) and every normal in normals { normal.has_no_delay_over(limit) } {
+      pool.has_no_delay_over(limit)
+    }
+  }
+
   Normal.of(normals.sum(normal => normal.message_count), normals.flat_map(normal => normal.delays))
 }
 

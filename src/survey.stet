@@ -1,9 +1,12 @@
 // Works out how every route stands at one moment.
 import ./breakdown { Breakdown, break_down }
-import ./health { Health, Timing, judge, judging_age }
+import ./health { Health, Timing, judge, judging_age, young_messages_never_count }
 import ./ledger { Ledger }
-import ./normal { Normal, Sample }
+import ./message { Message }
+import ./normal { Normal, Sample, order_of_pool_is_ignored, recent_messages_teach_nothing }
 import ./resend { overdue_age, reason_to_resend }
+
+part proofs/survey
 
 // Whose earlier messages a route is compared with, and how many of them.
 pub type Baseline = own(Int) | other_routes(Int) | missing
@@ -20,20 +23,14 @@ pub data RouteReport {
 
 // Returns a report for each route, with the worst first.
 pub fn survey(ledger: Ledger, timing: Timing, now: Moment) -> List<RouteReport> {
-  samples = samples_by_route(ledger, now)
-  var normals = Map<Text, Normal>()
-  for route, own in samples {
-    if Normal.learn(own, timing.window) is some(normal) { normals[route] = normal }
+  claim every report in result {
+    is_judged_from(report, samples_by_route(ledger, now), timing)
   }
 
-  // A route that's new, or that has never worked, is held to what the others manage.
-  pool = if normals.size < samples.size { Normal.pool(normals.values()) } else { none }
+  // No message is judged before the grace has passed, or is too young once it's no longer recent.
+  claim every report in result { timing.grace <= report.judging_age <= timing.window }
 
-  var reports = Map<Text, RouteReport>()
-  for route, own in samples {
-    reports[route] = report_on(route, own, normals.get(route), pool, timing)
-  }
-
+  var reports = judge_routes(samples_by_route(ledger, now), timing)
   for _, message in ledger.messages {
     edit report = reports.get(message.route) else panic("every route has a report")
     if reason_to_resend(ledger, message, report.overdue_age, now) is not none {
@@ -44,10 +41,63 @@ pub fn survey(ledger: Ledger, timing: Timing, now: Moment) -> List<RouteReport> 
   reports.values().sorted_by(report => (Int(report.health.verdict), report.name[..]))
 }
 
+fn judge_routes(samples: Map<Text, List<Sample>>, timing: Timing) -> Map<Text, RouteReport> {
+  claim every route: Text { result.has(route) == samples.has(route) }
+  claim every route, report in result {
+    report.name == route
+      and report.resend_count == 0
+      and timing.grace <= report.judging_age <= timing.window
+  }
+
+  claim every _, report in result { is_judged_from(report, samples, timing) }
+
+  normals = learn_each(samples, timing.window)
+
+  // A route that's new, or that has never worked, is held to what the others manage.
+  needs_pool = samples.any((route, _) => not normals.has(route))
+  pool = if needs_pool { Normal.pool(normals.values()) } else { none }
+
+  prove if pool is some(known) { known.has_no_delay_over(timing.window) }
+
+  var reports = Map<Text, RouteReport>()
+  for route, own in samples {
+    prove judging_age(pool, timing) <= timing.window
+      and judging_age(normals.get(route), timing) <= timing.window
+    reports[route] = report_on(route, own, normals.get(route), pool, timing)
+  }
+
+  reports
+}
+
+fn learn_each(samples: Map<Text, List<Sample>>, window: Duration) -> Map<Text, Normal> {
+  claim every route, own in samples {
+    Normal.learn(own, window) returns _ and result.get(route) == Normal.learn(own, window)
+  }
+
+  claim every route, normal in result { samples.has(route) and normal.has_no_delay_over(window) }
+
+  var normals = Map<Text, Normal>()
+  for route, own in samples {
+    if Normal.learn(own, window) is some(normal) { normals[route] = normal }
+  }
+
+  normals
+}
+
 // A route isn't to blame for a message until it has been given all of the parts.
 fn samples_by_route(ledger: Ledger, now: Moment) -> Map<Text, List<Sample>> {
+  claim every route: Text {
+    result.has(route) == any _, message in ledger.messages { message.route == route }
+  }
+
+  claim every route, own in result { own == samples_of(ledger.messages.entry_list(), route, now) }
+
   var samples = Map<Text, List<Sample>>()
   for _, message in ledger.messages {
+    spec done = ledger.messages.entry_list()[..ledger.messages.size - _rest.size()]
+
+    invariant every route: Text { (samples.get(route) else []) == samples_of(done, route, now) }
+
     edit own = samples.get_or_insert(message.route, [])
     if message.is_fully_sent() {
       own.push(Sample {
@@ -67,6 +117,9 @@ fn report_on(
   pool: Normal?,
   timing: Timing,
 ) -> RouteReport {
+  claim result.name == name and result.resend_count == 0
+  claim is_judged_by(result, samples, if own is not none { own } else { pool }, timing)
+
   normal = if own is not none { own } else { pool }
   baseline: Baseline = match normal {
     none => :missing
