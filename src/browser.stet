@@ -1,6 +1,6 @@
 // The list of one route's messages that an operator is looking through.
 import ./ledger { Ledger }
-import ./resend { reason_to_resend }
+import ./resend { deserving_ids, reason_to_resend, worth_resending }
 import ./survey { RouteReport }
 
 pub type Browser {
@@ -14,8 +14,18 @@ pub fn Browser.new() -> Browser { Browser {} }
 
 // The selection stays on its message, except that an idle one at the top stays at the top.
 pub fn Browser.reload(edit self, ledger: Ledger, route: RouteReport, now: Moment) {
+  claim @shows_all == old @shows_all
+  claim @shows_all
+    or is_permutation(@ids, worth_resending(ledger, route.name, route.overdue_age, now))
+
   var found = List<(Moment, Str)>()
   for id, message in ledger.messages {
+    spec done = ledger.messages.entry_list()[..ledger.messages.size - _rest.size()]
+
+    invariant @shows_all
+      or found.map(pair => pair.1)
+        == deserving_ids(done, ledger, route.name, route.overdue_age, now)
+
     if message.route != route.name { continue }
     if @shows_all or reason_to_resend(ledger, message, route.overdue_age, now) is not none {
       found.push((message.last_sent_at, id))

@@ -28,6 +28,11 @@ pub fn reason_to_resend(
   overdue: Duration,
   now: Moment,
 ) -> Reason? {
+  claim (result is not none) == deserves_resending(ledger, message, overdue, now)
+  claim if result is some(reason) {
+    (reason == :failed) == any part in message.parts { status_of(part) == :failed }
+  }
+
   reason: Reason = match message.fate(now) {
     :failed => :failed
     :waiting if now - message.last_sent_at >= overdue => :unconfirmed
@@ -38,7 +43,7 @@ pub fn reason_to_resend(
 }
 
 // This is the rule again from the recipient's side, in terms of the receipts themselves.
-spec fn deserves_resending(
+pub spec fn deserves_resending(
   ledger: Ledger,
   message: Message,
   overdue: Duration,
@@ -52,6 +57,25 @@ spec fn deserves_resending(
     })
     and (now - message.last_sent_at >= overdue
       or any part in message.parts { status_of(part) == :failed })
+}
+
+pub spec fn deserving_ids(
+  messages: [MapEntry<Text, Message>],
+  ledger: Ledger,
+  route: Str,
+  overdue: Duration,
+  now: Moment,
+) -> [Text] {
+  messages
+    .filter(
+      entry => entry.value.route == route and deserves_resending(ledger, entry.value, overdue, now)
+    )
+    .map(entry => entry.key)
+}
+
+// The count, the messages on the screen and the saved list are each proved to agree with this.
+pub spec fn worth_resending(ledger: Ledger, route: Str, overdue: Duration, now: Moment) -> [Text] {
+  deserving_ids(ledger.messages.entry_list(), ledger, route, overdue, now)
 }
 
 pub fn resend_list(ledger: Ledger, route: Str, overdue: Duration, now: Moment) -> List<Resend> {
@@ -74,8 +98,22 @@ pub fn resend_list(ledger: Ledger, route: Str, overdue: Duration, now: Moment) -
     }
   }
 
+  // It has each of them once, with the details that the sending log gave.
+  claim result.map(entry => entry.message) == worth_resending(ledger, route, overdue, now)
+  claim every entry in result {
+    ledger.messages.get(entry.message) is some(message)
+      and entry.route == message.route
+      and entry.to == message.to
+      and entry.expires == message.expires
+      and (entry.reason == :failed) == any part in message.parts { status_of(part) == :failed }
+  }
+
   var list = List<Resend>()
   for _, message in ledger.messages {
+    spec done = ledger.messages.entry_list()[..ledger.messages.size - _rest.size()]
+
+    invariant list.map(entry => entry.message) == deserving_ids(done, ledger, route, overdue, now)
+
     if message.route != route { continue }
     reason = reason_to_resend(ledger, message, overdue, now) else continue
     list.push(Resend {

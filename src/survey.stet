@@ -4,7 +4,7 @@ import ./health { Health, Timing, judge, judging_age, young_messages_never_count
 import ./ledger { Ledger }
 import ./message { Message }
 import ./normal { Normal, Sample, order_of_pool_is_ignored, recent_messages_teach_nothing }
-import ./resend { overdue_age, reason_to_resend }
+import ./resend { deserving_ids, overdue_age, reason_to_resend, worth_resending }
 
 part proofs/survey
 
@@ -23,6 +23,7 @@ pub data RouteReport {
 
 // Returns a report for each route, with the worst first.
 pub fn survey(ledger: Ledger, timing: Timing, now: Moment) -> List<RouteReport> {
+  // Each route is judged by its own normal, or else by that of all the routes that have one.
   claim every report in result {
     is_judged_from(report, samples_by_route(ledger, now), timing)
   }
@@ -30,15 +31,55 @@ pub fn survey(ledger: Ledger, timing: Timing, now: Moment) -> List<RouteReport> 
   // No message is judged before the grace has passed, or is too young once it's no longer recent.
   claim every report in result { timing.grace <= report.judging_age <= timing.window }
 
+  // Every route that has a message has one report, which counts what its resend list would have.
+  claim every _, message in ledger.messages {
+    any report in result { report.name == message.route }
+  }
+
+  claim every j in 0..result.size {
+    every i in 0..j { result[i].name != result[j].name }
+  }
+
+  claim every report in result {
+    report.resend_count == worth_resending(ledger, report.name, report.overdue_age, now).size
+  }
+
   var reports = judge_routes(samples_by_route(ledger, now), timing)
   for _, message in ledger.messages {
+    spec done = ledger.messages.entry_list()[..ledger.messages.size - _rest.size()]
+
+    invariant every route, report in reports {
+      report.resend_count == deserving_ids(done, ledger, route, report.overdue_age, now).size
+    }
+
     edit report = reports.get(message.route) else panic("every route has a report")
     if reason_to_resend(ledger, message, report.overdue_age, now) is not none {
       report.resend_count += 1
     }
   }
 
-  reports.values().sorted_by(report => (Int(report.health.verdict), report.name[..]))
+  prove every _, message in ledger.messages { reports.has(message.route) }
+  worst_first(reports)
+}
+
+fn worst_first(reports: Map<Text, RouteReport>) -> List<RouteReport> {
+  proved require every route, report in reports { report.name == route }
+  claim every report in result { reports.get(report.name) == report }
+  claim every route, _ in reports {
+    any report in result { report.name == route }
+  }
+
+  claim every j in 0..result.size {
+    every i in 0..j { result[i].name != result[j].name }
+  }
+
+  unsorted = reports.values()
+  prove every _, report in reports { unsorted.has(report) }
+  prove every j in 0..unsorted.size {
+    every i in 0..j { unsorted[i].name != unsorted[j].name }
+  }
+
+  unsorted.sorted_by(report => (Int(report.health.verdict), report.name[..]))
 }
 
 fn judge_routes(samples: Map<Text, List<Sample>>, timing: Timing) -> Map<Text, RouteReport> {
