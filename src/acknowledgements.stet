@@ -55,6 +55,8 @@ pub fn Acknowledgements.add(edit self, route: Str, health: Health, now: Moment) 
     other == route or @by_route.get(other) == (old @by_route).get(other)
   }
 
+  claim if health.verdict is :silent | :degraded { @covers(route, health, now) }
+
   share = if health.verdict == :degraded {
     Share { confirmed: health.judged.confirmed, expected: health.judged.expected }
   } else {
@@ -79,6 +81,20 @@ spec fn is_no_worse(given: Acknowledgement, health: Health, now: Moment) -> Bool
     :degraded => given.share is some(share) and is_within_20_points(share, health.judged)
     else => given.share is not none
   }
+}
+
+pub spec fn Acknowledgements.has(self, route: Str) -> Bool { @by_route.has(route) }
+
+// Says that the route was acknowledged within the hour, and hasn't recovered or got worse.
+pub spec fn Acknowledgements.covers(self, route: Str, health: Health, now: Moment) -> Bool {
+  @by_route.get(route) is some(given)
+    and 0s <= now - given.at < 1h
+    and is_no_worse(given, health, now)
+}
+
+// Says that none has been added or changed.
+pub spec fn Acknowledgements.are_among(self, earlier: Acknowledgements) -> Bool {
+  every route, kept in @by_route { earlier.by_route.get(route) == kept }
 }
 
 // Drops those that no longer hold, and returns whether there were any.
@@ -113,6 +129,10 @@ pub fn Acknowledgements.review(edit self, healths: Map<Text, Health>, now: Momen
       @by_route.has(route)
     }
   }
+
+  // Each that's left covers its route, and the result says whether there's anything to save.
+  claim every route, health in healths { @has(route) == @covers(route, health, now) }
+  claim result or self == old self
 
   before = @by_route.size
   @by_route.retain(

@@ -32,6 +32,28 @@ pub type App {
   // The selection goes by name, so that it stays on its route when the order changes.
   selected_name: Text? = none,
 }
+  claim every j in 0..@routes.size {
+    every i in 0..j { @routes[i].name != @routes[j].name }
+  }
+
+  // Whatever has happened, each acknowledgement covers the health that's shown beside it.
+  claim every route in @routes {
+    if @acknowledgements.has(route.name) {
+      @acknowledgements.covers(route.name, route.health, @surveyed_at)
+    }
+  }
+
+  // Nothing takes one away while it covers its route.
+  claim every method {
+    every route in @routes {
+      if (old @acknowledgements).covers(route.name, route.health, @surveyed_at) {
+        @acknowledgements.has(route.name)
+      }
+    }
+  }
+
+  // Only the operator adds or changes one.
+  claim every method except [acknowledge] { @acknowledgements.are_among(old @acknowledgements) }
 
 // Everything is saved in `folder`, which is made when it's first needed.
 pub fn App.new(take feed: Feed, timing: Timing, folder: Path) -> App {
@@ -41,6 +63,9 @@ pub fn App.new(take feed: Feed, timing: Timing, folder: Path) -> App {
 // Reads more of the logs, and judges the routes again. That waits for the end of the logs, since a
 // route looks silent while its receipts are still unread.
 pub fn App.refresh(edit self, now: Moment) {
+  claim @feed.state == :catching_up
+    or (@surveyed_at == now and @routes == survey(@feed.ledger, @timing, now))
+
   @feed.poll()
   if @feed.state == :catching_up { return }
   if (now - @tidied_at).ms().abs() >= tidy_interval.ms() {
@@ -50,10 +75,11 @@ pub fn App.refresh(edit self, now: Moment) {
 
   @routes = survey(@feed.ledger, @timing, now)
   @surveyed_at = now
+  healths = Map.of(@routes, route => (route.name, route.health))
+  has_any_ended = @acknowledgements.review(healths, now)
   @reload_browser()
 
-  healths = Map.of(@routes, route => (route.name, route.health))
-  if @acknowledgements.review(healths, now) {
+  if has_any_ended {
     @save_acknowledgements()
   } else if @has_unsaved_acknowledgements {
     @retry_saving_acknowledgements()
@@ -87,11 +113,23 @@ pub fn App.toggle_filter(edit self) {
 }
 
 pub fn App.is_acknowledged(self, route: RouteReport) -> Bool {
+  proved require @routes.has(route)
+  claim result
+    == (route.health.verdict is :silent | :degraded
+      and @acknowledgements.covers(route.name, route.health, @surveyed_at))
+
   route.health.verdict.is_trouble() and @acknowledgements.time_of(route.name) is not none
 }
 
 // This is for the trouble that's on the screen, and not any that has begun since.
 pub fn App.acknowledge(edit self, route: RouteReport) {
+  proved require @routes.has(route) and route.health.verdict is :silent | :degraded
+  claim before Acknowledgements.add(_, name, health, at) {
+    name == route.name and health == route.health and at == old @surveyed_at
+  }
+
+  claim @acknowledgements.covers(route.name, route.health, @surveyed_at)
+
   @acknowledgements.add(route.name, route.health, @surveyed_at)
   @save_acknowledgements()
 }

@@ -22,9 +22,10 @@ pub data Tally { sent: Int, confirmed: Int, expected: Int }
 
 // The messages that were sent after the newest one to be confirmed, of which the first is `age`
 // old.
-pub data Silence { tally: Tally, age: Duration }
+pub data Silence { tally: Tally, age: Duration } where age >= 0s
 
 pub data Health { verdict: Verdict, judged: Tally, silence: Silence?, fresh_count: Int }
+  where verdict != :silent or silence is not none
 
 // No alarm rests on fewer expected confirmations. On a working route, the chance that all of them
 // are missing is less than 1 in 20,000.

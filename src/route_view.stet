@@ -56,6 +56,8 @@ pub fn show(edit app: App, now: Moment, is_wide: Bool, is_tall: Bool) {
 }
 
 fn route_heading(app: App, route: RouteReport) -> Text {
+  proved require app.routes.has(route)
+
   heading = "{route.name}: {route.health.verdict}"
   if app.is_acknowledged(route) and app.acknowledgements.time_of(route.name) is some(at) {
     return "{heading}, acknowledged at {wording.clock(at)}"

@@ -42,12 +42,13 @@ fn route_table(edit app: App, is_wide: Bool) {
     columns,
     app.routes.size,
     app.selected_row(),
-    (row, column) => { cell(app, app.routes[row], shown[column]) },
+    (row, column) => { cell(app, row, shown[column]) },
   )
   app.select_row(selected)
 }
 
-fn cell(app: App, route: RouteReport, column: Column) {
+fn cell(app: App, row: Size, column: Column) {
+  route = app.routes[row]
   health = route.health
   text = match column {
     :route => return ui.label(route.name)
