@@ -3,9 +3,10 @@ import ./acknowledgements { Acknowledgements }
 import ./browser { Browser }
 import ./feed { Feed }
 import ./health { Timing }
-import ./resend { resend_list, save_list }
+import ./resend { resend_list, save_list, worth_resending }
 import ./survey { RouteReport, survey }
 import ./wording
+import ./ledger { Ledger }
 
 const tidy_interval = 10m
 
@@ -26,7 +27,7 @@ pub type App {
   pub readonly routes: List<RouteReport> = [],
   pub readonly surveyed_at: Moment = Moment.epoch(),
   tidied_at: Moment = Moment.epoch(),
-  pub browser: Browser? = none,  // This is there while the selected route is open.
+  pub readonly browser: Browser? = none,  // This is there while the selected route is open.
   pub dialog: Dialog? = none,
   pub remark: Remark? = none,
   // The selection goes by name, so that it stays on its route when the order changes.
@@ -43,7 +44,20 @@ pub type App {
     }
   }
 
-  // Nothing takes one away while it covers its route.
+  // Once the logs have been caught up with, each count is that of the route's resend list.
+  claim @feed.state == :catching_up or every route in @routes {
+    route.resend_count
+      == worth_resending(@feed.ledger, route.name, route.overdue_age, @surveyed_at).size
+  }
+
+  // The open route then shows the messages of that list, unless it shows all.
+  claim if @feed.state != :catching_up and @browser is some(browser) {
+    any route in @routes {
+      route.name == @selected_name and browser.agrees_with(@feed.ledger, route, @surveyed_at)
+    }
+  }
+
+  // Nothing takes an acknowledgement away while it covers its route.
   claim every method {
     every route in @routes {
       if (old @acknowledgements).covers(route.name, route.health, @surveyed_at) {
@@ -77,7 +91,7 @@ pub fn App.refresh(edit self, now: Moment) {
   @surveyed_at = now
   healths = Map.of(@routes, route => (route.name, route.health))
   has_any_ended = @acknowledgements.review(healths, now)
-  @reload_browser()
+  reload(edit @browser, @routes, @selected_name, @feed.ledger, now)
 
   if has_any_ended {
     @save_acknowledgements()
@@ -86,30 +100,53 @@ pub fn App.refresh(edit self, now: Moment) {
   }
 }
 
-fn App.reload_browser(edit self) {
-  route =
-    @routes.first_where(each_route => each_route.name == @selected_name) else return @close_route()
-  if edit @browser is some(browser) { browser.reload(@feed.ledger, route, @surveyed_at) }
+// Closes the browser if its route has gone. This isn't a method, since the App's claims don't hold
+// until it has run.
+fn reload(edit browser: Browser?, routes: [RouteReport], name: Text?, ledger: Ledger, now: Moment) {
+  route = routes.first_where(each_route => each_route.name == name) else {
+    browser = none
+    return
+  }
+
+  if edit browser is some(open) { open.reload(ledger, route, now) }
 }
 
 pub fn App.selected_row(self) -> Size {
   @routes.find_where(route => route.name == @selected_name) else 0
 }
 
-pub fn App.selected_route(self) -> RouteReport? { @routes.get(@selected_row()) }
+pub fn App.selected_route(self) -> RouteReport? {
+  // An open route's messages are shown under its own heading.
+  claim if @feed.state != :catching_up and @browser is some(browser) {
+    result is some(route) and browser.agrees_with(@feed.ledger, route, @surveyed_at)
+  }
 
-pub fn App.select_row(edit self, row: Size) { @selected_name = @routes.get(row)?.name }
+  @routes.get(@selected_row())
+}
+
+pub fn App.select_row(edit self, row: Size) {
+  @close_route()
+  @selected_name = @routes.get(row)?.name
+}
 
 pub fn App.open_route(edit self) {
   @browser = Browser.new()
-  @reload_browser()
+  reload(edit @browser, @routes, @selected_name, @feed.ledger, @surveyed_at)
 }
 
 pub fn App.close_route(edit self) { @browser = none }
 
 pub fn App.toggle_filter(edit self) {
   if edit @browser is some(browser) { browser.shows_all = not browser.shows_all }
-  @reload_browser()
+  reload(edit @browser, @routes, @selected_name, @feed.ledger, @surveyed_at)
+}
+
+pub fn App.select_message(edit self, row: Size) {
+  if edit @browser is some(browser) { browser.row = row }
+}
+
+pub fn App.set_inspecting(edit self, is_inspecting: Bool) {
+  if edit @browser is some(browser) { browser.is_inspecting = is_inspecting }
 }
 
 pub fn App.is_acknowledged(self, route: RouteReport) -> Bool {
@@ -150,18 +187,48 @@ fn App.retry_saving_acknowledgements(edit self) {
 // The screen may be a second old, so this reads the logs again. A receipt that went unread could
 // put a delivered message on the list.
 pub fn App.save_resend_list(edit self, name: Str, now: Moment) {
+  claim before App.save_as_surveyed(app, route) {
+    route == name
+      and App.refresh called
+      and (app.feed.state == :catching_up or app.surveyed_at == now)
+  }
+
+  claim App.save_as_surveyed called
+
   @refresh(now)
+  @remark = @save_as_surveyed(name)
+}
+
+fn App.save_as_surveyed(self, name: Str) -> Remark {
+  // The list is the one that the screen counts, from logs that were read to their ends.
+  claim before save_list(_, saved_name, list) {
+    saved_name == name and @feed.state == :current and any route in @routes {
+      route.name == name
+        and list == resend_list(@feed.ledger, name, route.overdue_age, @surveyed_at)
+        and list.size == route.resend_count
+    }
+  }
+
+  // A list that can be saved is, and anything else gives a warning.
+  claim if @feed.state == :current and any route in @routes { route.name == name } {
+    save_list called
+  }
+
+  claim result.is_warning or save_list returned _
+
   if @feed.state != :current {
-    return @warn("Not saved: the logs haven't been read to their ends.")
+    return warning("Not saved: the logs haven't been read to their ends.")
   }
 
   route = @routes.first_where(each_route => each_route.name == name)
-    else return @warn("Not saved: {name} has no messages left.")
+    else return warning("Not saved: {name} has no messages left.")
 
-  list = resend_list(@feed.ledger, name, route.overdue_age, now)
-  path = save_list(@folder, name, list) catch e { return @warn("Not saved: {e}") }
-  text = "Saved {wording.messages(list.size)} in {path.display()} at {wording.clock(now)}"
-  @remark = Remark { text, is_warning: false }
+  list = resend_list(@feed.ledger, name, route.overdue_age, @surveyed_at)
+  path = save_list(@folder, name, list) catch e { return warning("Not saved: {e}") }
+  text = "Saved {wording.messages(list.size)} in {path.display()} at {wording.clock(@surveyed_at)}"
+  Remark { text, is_warning: false }
 }
 
-pub fn App.warn(edit self, text: Str) { @remark = Remark { text, is_warning: true } }
+fn warning(text: Str) -> Remark { Remark { text, is_warning: true } }
+
+pub fn App.warn(edit self, text: Str) { @remark = warning(text) }

@@ -12,11 +12,15 @@ pub type Browser {
 
 pub fn Browser.new() -> Browser { Browser {} }
 
+// Says that it has each message of the route's resend list once and no other, unless it shows all.
+pub spec fn Browser.agrees_with(self, ledger: Ledger, route: RouteReport, now: Moment) -> Bool {
+  @shows_all or is_permutation(@ids, worth_resending(ledger, route.name, route.overdue_age, now))
+}
+
 // The selection stays on its message, except that an idle one at the top stays at the top.
 pub fn Browser.reload(edit self, ledger: Ledger, route: RouteReport, now: Moment) {
   claim @shows_all == old @shows_all
-  claim @shows_all
-    or is_permutation(@ids, worth_resending(ledger, route.name, route.overdue_age, now))
+  claim @agrees_with(ledger, route, now)
 
   var found = List<(Moment, Str)>()
   for id, message in ledger.messages {
@@ -32,11 +36,17 @@ pub fn Browser.reload(edit self, ledger: Ledger, route: RouteReport, now: Moment
     }
   }
 
+  spec unsorted = found
   found.sort_by_int(((sent_at, _)) => sent_at.ms())
   found.reverse()
 
   selected: Text? = if @row > 0 or @is_inspecting { @ids.get(@row) } else { none }
   @ids = found.map(((_, id)) => copy id)
+  prove is_permutation(@ids, unsorted.map(pair => pair.1)) by {
+    permutation_map(found, unsorted, pair => pair.1)
+  }
+
+  prove @agrees_with(ledger, route, now)
   if @ids.find_where(id => id == selected) is some(row) {
     @row = row
   } else {

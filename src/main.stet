@@ -13,7 +13,11 @@ import ./demo { Gateway }
 import ./feed { Feed, LogKind }
 import ./health { Timing }
 import ./normal { history }
+import ./resend
 import ./view
+
+// This keeps a later change from saving a list without first reading the logs again.
+claim never uses resend.save_list except [App.save_resend_list]
 
 // Shows which carrier routes accept texts but have stopped delivering them.
 data Options {

@@ -132,6 +132,11 @@ fn json_lines(list: [Resend]) -> Text { list.map(entry => json.encode(entry) + "
 
 // A route has one list, which each save replaces, so no message is ever in two. Returns its path.
 pub fn save_list(folder: Path, route: Str, list: [Resend]) -> Path {
+  claim before io.save(_, contents, _) { contents == json_lines(list).bytes }
+  claim if succeeds {
+    any io.save(path, _, _) returned _ { path == result }
+  }
+
   name = "resend-{route.percent_encode()}.jsonl"
   path: Path = "{folder}/{name}"
   io.make_folders(folder)

@@ -23,7 +23,6 @@ table Column | title: Str   | width: ui.Length | align: ui.Align {
 pub fn show(edit app: App, now: Moment, is_wide: Bool, is_tall: Bool) {
   route = app.selected_route() else panic("a route is closed when it's gone")
   heading = route_heading(app, route)
-  edit browser = app.browser else panic("this screen is for an open route")
   ui.panel(heading, () => {
     explanation(route, app.timing.window)
     if is_tall {
@@ -31,21 +30,15 @@ pub fn show(edit app: App, now: Moment, is_wide: Bool, is_tall: Bool) {
     }
   })
 
-  scene = Scene { route, ledger: app.feed.ledger, now: app.surveyed_at }
-  title = if browser.shows_all { "All messages" } else { "Worth resending" }
-  ui.panel("{title}: {browser.ids.size.with_commas()}", height: :fill, () => {
-    if browser.ids.is_empty() {
-      ui.label("None.")
-    } else {
-      message_table(edit browser, scene, is_wide)
-    }
-  })
-
-  if not browser.ids.is_empty() and ui.is_pressed(:enter, help: "parts") {
-    browser.is_inspecting = true
+  app.select_message(message_panel(open_browser(app), scene_of(app, route), is_wide))
+  if not open_browser(app).ids.is_empty() and ui.is_pressed(:enter, help: "parts") {
+    app.set_inspecting(true)
   }
 
-  if browser.is_inspecting { parts_dialog(edit browser, scene) }
+  if open_browser(app).is_inspecting {
+    app.set_inspecting(parts_dialog(open_browser(app), scene_of(app, route)))
+  }
+
   if route.health.verdict.is_trouble() and ui.is_pressed(:char('a'), help: "acknowledge") {
     app.acknowledge(route)
   }
@@ -69,13 +62,36 @@ fn route_heading(app: App, route: RouteReport) -> Text {
 // What a message is shown against.
 type Scene { route: read RouteReport, ledger: read Ledger, now: Moment }
 
-fn message_table(edit browser: Browser, scene: Scene, is_wide: Bool) {
+fn scene_of(app: App, route: RouteReport) -> Scene {
+  Scene { route, ledger: app.feed.ledger, now: app.surveyed_at }
+}
+
+fn open_browser(app: App) -> read Browser {
+  app.browser else panic("this screen is for an open route")
+}
+
+// Returns the row that's selected.
+fn message_panel(browser: Browser, scene: Scene, is_wide: Bool) -> Size {
+  var row = browser.row
+  title = if browser.shows_all { "All messages" } else { "Worth resending" }
+  ui.panel("{title}: {browser.ids.size.with_commas()}", height: :fill, () => {
+    if browser.ids.is_empty() {
+      ui.label("None.")
+    } else {
+      row = message_table(browser, scene, is_wide)
+    }
+  })
+
+  row
+}
+
+fn message_table(browser: Browser, scene: Scene, is_wide: Bool) -> Size {
   shown = Column.all.filter(column => is_wide or column is not :to | :expires)
   columns = shown.map(column => {
     ui.TableColumn { title: column.title, width: column.width, align: column.align }
   })
 
-  browser.row = ui.table_list("messages", columns, browser.ids.size, browser.row, (row, column) => {
+  ui.table_list("messages", columns, browser.ids.size, browser.row, (row, column) => {
     cell(scene.ledger.messages[browser.ids[row]], shown[column], scene)
   })
 }
@@ -121,7 +137,9 @@ fn part_mark(part: Part?) -> Run {
   }
 }
 
-fn parts_dialog(edit browser: Browser, scene: Scene) {
+// Returns whether it's still open.
+fn parts_dialog(browser: Browser, scene: Scene) -> Bool {
+  var is_open = true
   message = scene.ledger.messages[browser.ids[browser.row]]
   title = "{message.id} to {message.to}: {describe_fate(message, scene).0}"
   ui.dialog("parts", title, width: :fixed(72), () => {
@@ -129,10 +147,9 @@ fn parts_dialog(edit browser: Browser, scene: Scene) {
       ui.styled_text([part_mark(part), Run { text: " {index + 1}  {wording.part_story(part)}" }])
     }
 
-    if ui.is_pressed(:escape, help: "close") or ui.is_pressed(:enter) {
-      browser.is_inspecting = false
-    }
-
+    if ui.is_pressed(:escape, help: "close") or ui.is_pressed(:enter) { is_open = false }
     ui.key_help()
   })
+
+  is_open
 }
