@@ -55,12 +55,30 @@ pub fn tally(samples: [Sample], normal: Normal?) -> Tally {
   }
 }
 
+spec fn falls_far_short(judged: Tally) -> Bool {
+  missing = judged.expected - 1000 * judged.confirmed
+  judged.expected >= 10_000
+    and 4 * missing > judged.expected
+    and missing * missing >= 9000 * judged.expected
+}
+
 pub fn judge(samples: [Sample], normal: Normal?, timing: Timing) -> Health {
   // Fresh traffic alone never puts a route in trouble, however much of it there is.
   claim if samples.all(sample => sample.age < timing.grace) { not result.verdict.is_trouble() }
 
   // A route that has confirmed everything is never called silent.
   claim if samples.all(sample => sample.time_to_confirm is not none) { result.verdict != :silent }
+
+  // The alarms go off just when NOTES.md says, given the numbers that come with them.
+  claim (result.verdict == :silent)
+    == (result.silence is some(silence) and silence.tally.expected >= 10_000)
+  claim (result.verdict == :degraded)
+    == (result.verdict != :silent and falls_far_short(result.judged))
+
+  // A route that's called healthy has at least three quarters of its normal confirmations.
+  claim if result.verdict == :healthy {
+    normal is not none and 4000 * result.judged.confirmed >= 3 * result.judged.expected
+  }
 
   min_age = judging_age(normal, timing)
   mature = samples.filter(sample => sample.age >= min_age)
@@ -114,5 +132,6 @@ fn compare(judged: Tally) -> Verdict {
   missing = judged.expected - judged.confirmed * one_message
   if 4 * missing <= judged.expected { return :healthy }
   if judged.expected < enough_to_alarm { return :unsure }
-  if missing >= 3 * (judged.expected * one_message).isqrt() { :degraded } else { :unsure }
+  is_beyond_chance = i128(missing) * missing >= 9 * i128(judged.expected) * one_message
+  if is_beyond_chance { :degraded } else { :unsure }
 }

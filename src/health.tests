@@ -18,6 +18,12 @@ test "a shortfall among a few messages could be chance" {
   expect verdict_with(traffic(11, 0, 5m)) == :unsure
 }
 
+test "a shortfall is compared with three square roots before any rounding" {
+  // Here 9.903 are missing, and three square roots of the normal number are 9.906.
+  expect compare(Tally { sent: 12, confirmed: 1, expected: 10_903 }) == :unsure
+  expect compare(Tally { sent: 36, confirmed: 18, expected: 36_000 }) == :degraded
+}
+
 test "silence is noticed before it has dented the recent total" {
   health = health_of(quick_history() + traffic(1000, 900, 10m) + traffic(12, 0, 2m))
   expect health.verdict == :silent
