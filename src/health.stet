@@ -116,9 +116,24 @@ fn judge_mature(samples: [Sample], normal: Normal?, window: Duration) -> Health 
   Health { verdict, judged, silence, fresh_count: 0 }
 }
 
+// Says that a message is under a day old, and was sent after all of those that are confirmed.
+spec fn is_unanswered(sample: Sample, samples: [Sample]) -> Bool {
+  sample.age < 24h
+    and every other in samples { other.time_to_confirm is none or sample.age < other.age }
+}
+
 // A silence may reach back beyond the recent messages. That catches a route with little traffic,
 // and keeps the alarm on for one that the gateway has stopped using.
 fn find_silence(samples: [Sample], normal: Normal?) -> Silence? {
+  // Its age says whether it's the silence that was acknowledged, so that has to be exact.
+  claim (result is none) == every sample in samples { not is_unanswered(sample, samples) }
+  claim if result is some(silence) {
+    (any sample in samples { is_unanswered(sample, samples) and sample.age == silence.age })
+      and every sample in samples {
+        is_unanswered(sample, samples) == (sample.age <= silence.age)
+      }
+  }
+
   confirmed = samples.filter(sample => sample.time_to_confirm is not none)
   limit = min(confirmed.map(sample => sample.age).min() else history, history)
   unanswered = samples.filter(sample => sample.age < limit)

@@ -1,6 +1,6 @@
 // Draws days of traffic, and compares each route's report with a slow reading of NOTES.md.
 import random
-import ./health { Tally, Timing, Verdict }
+import ./health { Silence, Tally, Timing, Verdict }
 import ./ledger { Ledger }
 import ./records { Receipt, Sending }
 import ./samples { sending, start }
@@ -88,6 +88,7 @@ fn model_tally(messages: [Sent], lessons: [Duration?]) -> Tally {
 data Findings {
   verdict: Verdict,
   judged: Tally,
+  silence: Silence?,
   fresh_count: Int,
   judging_age: Duration,
   overdue_age: Duration,
@@ -98,6 +99,7 @@ fn findings_in(report: RouteReport) -> Findings {
   Findings {
     verdict: report.health.verdict,
     judged: report.health.judged,
+    silence: report.health.silence,
     fresh_count: report.health.fresh_count,
     judging_age: report.judging_age,
     overdue_age: report.overdue_age,
@@ -123,9 +125,13 @@ fn model_findings(traffic: [Sent], route: Str) -> Findings {
     sent.age < 24h and mature.all(other => other.delay is none or other.age > sent.age)
   })
 
+  silence = unanswered
+    .map(sent => sent.age)
+    .max()
+    .map(age => Silence { tally: model_tally(unanswered, lessons), age })
   judged = model_tally(mature.filter(sent => sent.age <= 15m), lessons)
   missing = judged.expected - 1000 * judged.confirmed
-  verdict: Verdict = if model_tally(unanswered, lessons).expected >= 10_000 {
+  verdict: Verdict = if silence is some(found) and found.tally.expected >= 10_000 {
     :silent
   } else if judged.sent == 0 {
     if mature.size < whole.size { :fresh } else { :idle }
@@ -144,7 +150,7 @@ fn model_findings(traffic: [Sent], route: Str) -> Findings {
   })
 
   fresh_count = whole.size - mature.size
-  Findings { verdict, judged, fresh_count, judging_age, overdue_age, resend_count }
+  Findings { verdict, judged, silence, fresh_count, judging_age, overdue_age, resend_count }
 }
 
 test "every route's report is what the notes give" (seed: u64) {

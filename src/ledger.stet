@@ -269,6 +269,9 @@ pub fn Ledger.forget_before(edit self, cutoff: Moment, now: Moment) {
     (old @messages).get(id) == message and @resent_at.has(id) == (old @resent_at).has(id)
   }
 
+  // A resend is remembered for a while even if it was logged before the message that it replaces.
+  claim every original, at in old @resent_at { at < cutoff or @resent_at.has(original) }
+
   // A receipt that's waiting for its sending record is kept, unless the one that stands is old.
   claim every key, notice in old @early_notices {
     @early_notices.get(key) == if notice.at >= cutoff { notice } else { none }

@@ -95,6 +95,9 @@ pub fn Message.fate(self, now: Moment) -> Fate {
   claim (result == :delivered) == every part in @parts { is_confirmed(part) }
   claim if result is :waiting | :failed { now < @expires }
 
+  // A message that isn't delivered is rejected if any part was, even once it has expired.
+  claim (result == :rejected) == any part in @parts { status_of(part) == :rejected }
+
   if @parts.all(part => status_of(part) == :delivered) { return :delivered }
   if @has_part_that_is(:rejected) { return :rejected }
   if now >= @expires or @has_part_that_is(:expired) { return :expired }
@@ -108,6 +111,15 @@ pub fn Message.is_fully_sent(self) -> Bool { @parts.all(part => part is not none
 // negative, though a carrier whose clock is behind may date a receipt before the sending.
 pub fn Message.time_to_confirm(self) -> Duration? {
   claim (result is not none) == every part in @parts { is_confirmed(part) }
+  claim if result is some(delay) {
+    delay >= 0s
+      and (every part in @parts {
+        part?.notice is some(notice) and notice.at - @last_sent_at <= delay
+      })
+      and (delay == 0s or any part in @parts {
+        part?.notice is some(notice) and notice.at - @last_sent_at == delay
+      })
+  }
 
   var confirmed_at = @last_sent_at
   for part in @parts {
