@@ -80,6 +80,14 @@ pub fn App.refresh(edit self, now: Moment) {
   claim @feed.state == :catching_up
     or (@surveyed_at == now and @routes == survey(@feed.ledger, @timing, now))
 
+  claim before survey(_, _, _) { Feed.poll called }
+
+  // The file is brought up to date whenever an acknowledgement ends, or its last save failed.
+  claim after Acknowledgements.review returned true { Acknowledgements.save called }
+  claim if old @has_unsaved_acknowledgements and @feed.state != :catching_up {
+    Acknowledgements.save called
+  }
+
   @feed.poll()
   if @feed.state == :catching_up { return }
   if (now - @tidied_at).ms().abs() >= tidy_interval.ms() {

@@ -31,6 +31,11 @@ pub fn Feed.follow(edit self, kind: LogKind, path: Path) {
 
 // Reads the next piece of each log.
 pub fn Feed.poll(edit self) {
+  // It's current only if every log was read to its end, and no route is judged if any is behind.
+  claim Follower.poll.calls.size == @logs.size
+  claim (@state == :catching_up) == (Follower.poll returned :behind)
+  claim (@state == :current) == (not Follower.poll returned :behind and Follower.poll never failed)
+
   var is_behind = false, failure: Text? = none
   for edit log in @logs {
     (kind, name) = (log.kind, copy log.follower.name())

@@ -49,6 +49,28 @@ test "the feed isn't current until it has read every log to its end" {
   expect feed.state == :current
 }
 
+test "either log keeps the feed from being current, and one that's behind comes first" {
+  (lost, other) = each(("sent", "receipts"), ("receipts", "sent"))
+  var feed = feed_of([], [])
+  io.remove("./{lost}")
+  io.append_lines("./{other}", "\n".repeat(1_500_000))
+  feed.poll()
+  expect feed.state == :catching_up
+  feed.poll()
+  expect feed.state is :unreadable(reason) and reason.contains(lost)
+}
+
+test "an old receipt isn't forgotten while its sending record may be unread" {
+  var feed = feed_of([], [json.encode(receipt("m1/1", :delivered))])
+  io.remove("sent")
+  feed.poll()
+  feed.forget_old_messages(start + 25h)
+
+  io.save("sent", json.encode(Sending { ..sending("m1"), expires: start + 72h }) + "\n")
+  for _ in 0..2 { feed.poll() }  // The first only finds the new file.
+  expect feed.ledger.messages["m1"].fate(start + 25h) == :delivered
+}
+
 test "any bytes are either read or skipped" (kind: LogKind, line: List<u8>) {
   var ledger = Ledger.new()
   expect (add_line(edit ledger, kind, line) is none) == line.trim().is_empty()

@@ -32,6 +32,9 @@ pub fn Follower.name(self) -> Str { @file.name }
 // Calls `handle` with the number and the bytes of each new line that's complete. After a failure,
 // the next poll carries on from the same place.
 pub fn Follower.poll(edit self, handle: fn(Int, [u8])) -> Progress {
+  // It never says that it has caught up after a read that came short.
+  claim if succeeds and result == :caught_up { last io.File.read_exact returned some(_) }
+
   // The name is looked at first, so that the old file is read to its end after any rotation.
   named = io.stat(@path)
   opened = @file.stat()
