@@ -1,7 +1,7 @@
 import system { FakeDisk }
 import ./desk { Desk, write_logs }
 import ./normal { one_message }
-import ./samples { Burst, south_is_silent }
+import ./samples { Burst, south_is_silent, start }
 
 with Fs, Disk, FileInfo, FileControl = FakeDisk.new()
 
@@ -20,6 +20,30 @@ test "an acknowledgement lasts an hour" {
   var desk = with_south_acknowledged()
   expect desk.wait(59m).contains("1 route in trouble, all acknowledged")
   expect not desk.wait(1m).contains("acknowledged")
+}
+
+test "a tick is for its own route, wherever that moves to" {
+  var desk = Desk(south_is_silent() + [Burst { route: "north", age: 2m, count: 30, confirmed: 0 }])
+  var screen = desk.press("\x1b[B\ra\x1b")
+  expect screen.contains("south silent ✓") and not screen.contains("north silent ✓")
+  expect screen.contains("2 routes in trouble, 1 acknowledged")
+
+  write_logs([Burst { route: "north", age: 90s, count: 10, confirmed: 10 }])
+  screen = desk.wait(1s)
+  expect screen.contains("south silent ✓") and screen.contains("north degraded")
+  expect not screen.contains("north degraded ✓")
+}
+
+test "a silence keeps its tick as more messages go unanswered" {
+  var desk = with_south_acknowledged()
+  write_logs([south(-28m, 20, 0)])
+  expect desk.wait(30m).contains("south silent ✓")
+}
+
+test "an acknowledgement ends if the clock goes back to before it" {
+  _ = with_south_acknowledged()
+  var desk = Desk.open(start - 1s)
+  expect desk.screen().contains("south silent") and not desk.screen().contains("✓")
 }
 
 test "a route that isn't in trouble can't be acknowledged" {
@@ -185,7 +209,9 @@ test "a share is taken before Normal is rounded" {
 test "a low share that could be chance doesn't end it" {
   var desk = acknowledged_at(140, 200)
   write_logs([south(-15m, 5, 1)])
-  expect desk.wait(20m).contains("south unsure")
+  expect desk.wait(20m).contains("south unsure") and not desk.screen().contains("✓")
+  expect not desk.press("\r").contains("acknowledged")
+  _ = desk.press("\x1b")
   write_logs([south(-20m, 195, 139)])
   expect is_degraded_with_tick(desk.wait(2m))
 }

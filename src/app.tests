@@ -1,10 +1,10 @@
 import io
 import json
 import system { FakeDisk }
-import ./desk { Desk }
+import ./desk { Desk, write_logs }
 import ./records { Receipt }
 import ./resend { Resend }
-import ./samples { Burst, receipt, south_is_silent }
+import ./samples { Burst, receipt, south_is_silent, start }
 
 with Fs, Disk, FileInfo, FileControl = FakeDisk.new()
 
@@ -60,4 +60,12 @@ test "a save that fails says so, and leaves the last list whole" {
 test "a route's name can't choose where its list goes" {
   var desk = Desk([Burst { route: "../a b", age: 20m, count: 1, confirmed: 0 }])
   expect desk.press("\rs").contains("Saved 1 message in data/resend-..%2Fa%20b.jsonl")
+}
+
+test "old messages are still forgotten after the clock has been set back" {
+  _ = Desk([])
+  var desk = Desk.open(start + 1000h)
+  write_logs([Burst { route: "north", age: 25h, count: 1, confirmed: 1 }])
+  desk.app.refresh(start)
+  expect desk.app.feed.ledger.messages.is_empty()
 }

@@ -62,3 +62,10 @@ test "damaged acknowledgements are reported, and left alone" {
   expect main() == 1 and Log.lines[0].contains("acknowledged.json is damaged")
   expect Fs.files["watch-data/acknowledged.json"] == "oops"
 }
+
+test "acknowledgements that can't be read aren't taken to be missing" {
+  run_as_written()
+  io.make_folders("watch-data/acknowledged.json")
+  Stdin.after(1s, "q")
+  expect main() == 1 and Log.lines[0].contains("acknowledged.json")
+}

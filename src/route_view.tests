@@ -1,6 +1,9 @@
+import io
+import json
 import system { FakeDisk }
 import ./desk { Desk, write_logs }
-import ./samples { Burst, south_is_silent }
+import ./records { Sending }
+import ./samples { Burst, sending, south_is_silent }
 
 with Fs, Disk, FileInfo, FileControl = FakeDisk.new()
 
@@ -22,6 +25,18 @@ test "f shows all of its messages, from the fresh to the expired" {
   expect screen.contains("All messages: 75") and screen.contains("10s ○○ fresh")
   expect desk.press(down.repeat(25)).contains("3h ○○ expired -")
   expect desk.press(end).contains("3h ●● delivered -")
+}
+
+test "a message is waiting until it's overdue, and says so once it has been resent" {
+  // With nothing learned, it's judged after a minute and overdue after a window.
+  var desk = Desk([Burst { route: "north", age: 5m, count: 1, confirmed: 0 }])
+  expect desk.press("\rf").contains("5m ○○ waiting")
+  expect desk.wait(10m).contains("15m ○○ overdue 1h")
+
+  again = Sending { ..sending("again"), route: "south", replaces: "north-{5m}-0" }
+  io.append_lines("sent", json.encode(again) + "\n")
+  expect desk.wait(1s).contains("○○ overdue, resent")
+  expect desk.press("f").contains("Worth resending: 0")
 }
 
 test "Enter shows what became of each part" {

@@ -58,6 +58,39 @@ test "whatever fails during a save, the list is whole or absent, and the watch c
   })
 }
 
+test "every log that's named is read, and judged with the window and grace that were given"
+    with scenarios {
+  offset = start - Clock.now()
+  (old_sent, old_received) =
+    log_lines([Burst { route: "north", age: 20m + offset, count: 3, confirmed: 2 }])
+  (sent, received) = log_lines([Burst { route: "north", age: 8m + offset, count: 4, confirmed: 4 }])
+  files: List<(Str, [u8])> = [
+    ("sent.1", old_sent),
+    ("sent", sent),
+    ("receipts.1", old_received),
+    ("receipts", received),
+  ]
+  scenarios.run(main.main, autostart: false, files: files, () => {
+    logs = "--sent sent.1 --sent sent --receipts receipts.1 --receipts receipts"
+    watch = start_command("{logs} --window 30m --grace 5m", has_terminal: true)
+    expect shows(watch, "6 of 7 messages confirmed in the last 30m")
+    expect shows(watch, "Judged from 5m old")
+  })
+}
+
+test "the demo starts afresh, and leaves the real acknowledgements alone" with scenarios {
+  set_time_limit(120s)
+  files: List<(Str, [u8])> = [
+    ("watch-data/acknowledged.json", "real"),
+    ("watch-data/demo/acknowledged.json", "stale"),
+  ]
+  scenarios.run(main.main, autostart: false, files: files, () => {
+    expect shows(start_command("--demo", has_terminal: true), "2 routes in trouble")
+    expect read_file("watch-data/acknowledged.json") == "real"
+    expect read_file("watch-data/demo/acknowledged.json") is none
+  })
+}
+
 test "the demo keeps to its own folder" with scenarios {
   set_time_limit(120s)
   scenarios.run(main.main, autostart: false, () => {
