@@ -1,6 +1,7 @@
 import io
 import json
 import system { FakeDisk }
+import tasks
 import ./desk { Desk, write_logs }
 import ./records { Receipt }
 import ./resend { Resend }
@@ -55,6 +56,20 @@ test "a save that fails says so, and leaves the last list whole" {
   _ = desk.press("\rs")
   Fs.free_bytes = 0
   expect desk.press("s").contains("Not saved") and saved_ids().size == 20
+}
+
+// This is short, so that many more orders are tried than with two whole programs in scenes.tests.
+test "when several watches save a route's list at once, each succeeds and one list is left whole" {
+  entry = Resend { message: "m", route: "south", to: "+4477", expires: start, reason: :failed }
+  counts = [1, 2, 3]
+  simulate(only: [], () => {
+    _ = tasks.map(counts, count => {
+      _ = save_list("data", "south", List.filled(count, Resend { ..entry, message: "m{count}" }))
+    })
+  })
+
+  expect counts.any(count => saved_ids() == List.filled(count, "m{count}"))
+  expect io.list_names("data") == ["resend-south.jsonl"]
 }
 
 test "a route's name can't choose where its list goes" {
