@@ -42,10 +42,7 @@ pub fn Browser.reload(edit self, ledger: Ledger, route: RouteReport, now: Moment
 
   selected: Text? = if @row > 0 or @is_inspecting { @ids.get(@row) } else { none }
   @ids = found.map(((_, id)) => copy id)
-  prove is_permutation(@ids, unsorted.map(pair => pair.1)) by {
-    permutation_map(found, unsorted, pair => pair.1)
-  }
-
+  prove is_permutation(@ids, unsorted.map(pair => pair.1))
   prove @agrees_with(ledger, route, now)
   if @ids.find_where(id => id == selected) is some(row) {
     @row = row

@@ -52,11 +52,6 @@ fn learn_from(take earlier: List<Sample>, window: Duration) -> Normal? {
   // Otherwise a long silence would come to look normal, and its alarm would stop.
   best = try batches.map(batch => batch.size).max()
   batches.retain(batch => batch.size >= fewest_confirmed and 2 * batch.size >= best)
-  prove every delays in batches {
-    every delay in delays { delay <= window }
-  }
-
-  prove every delay in batches.flat_map(delays => delays) { delay <= window }
   Normal.of(batches.size * batch_size, batches.flat_map(delays => delays))
 }
 

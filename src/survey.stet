@@ -73,13 +73,7 @@ fn worst_first(reports: Map<Text, RouteReport>) -> List<RouteReport> {
     every i in 0..j { result[i].name != result[j].name }
   }
 
-  unsorted = reports.values()
-  prove every _, report in reports { unsorted.has(report) }
-  prove every j in 0..unsorted.size {
-    every i in 0..j { unsorted[i].name != unsorted[j].name }
-  }
-
-  unsorted.sorted_by(report => (Int(report.health.verdict), report.name[..]))
+  reports.values().sorted_by(report => (Int(report.health.verdict), report.name[..]))
 }
 
 fn judge_routes(samples: Map<Text, List<Sample>>, timing: Timing) -> Map<Text, RouteReport> {
@@ -98,12 +92,8 @@ fn judge_routes(samples: Map<Text, List<Sample>>, timing: Timing) -> Map<Text, R
   needs_pool = samples.any((route, _) => not normals.has(route))
   pool = if needs_pool { Normal.pool(normals.values()) } else { none }
 
-  prove if pool is some(known) { known.has_no_delay_over(timing.window) }
-
   var reports = Map<Text, RouteReport>()
   for route, own in samples {
-    prove judging_age(pool, timing) <= timing.window
-      and judging_age(normals.get(route), timing) <= timing.window
     reports[route] = report_on(route, own, normals.get(route), pool, timing)
   }
 

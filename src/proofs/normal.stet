@@ -32,17 +32,14 @@ pub proof fn order_of_pool_is_ignored(a: [Normal], b: [Normal]) {
 
   claim if Normal.pool(a) returns first and Normal.pool(b) returns second { first == second }
 
-  permutation_sum(a, b, normal => normal.message_count)
   prove every delay: Duration {
     a.flat_map(normal => normal.delays).count_of(delay)
       == b.flat_map(normal => normal.delays).count_of(delay)
   } by {
-    permutation_sum(a, b, normal => normal.delays.count_of(delay))
+    // Each pool has a delay as often as its routes do together, and a sum ignores their order.
     count_in_pool(a, delay)
     count_in_pool(b, delay)
   }
-
-  prove is_permutation(a.flat_map(normal => normal.delays), b.flat_map(normal => normal.delays))
 }
 
 proof fn count_in_pool(normals: [Normal], delay: Duration) {

@@ -85,6 +85,8 @@ pub proof fn young_messages_never_affect_a_report(
   } by {
     samples_at_least(timing.window, a_messages, route, now)
     samples_at_least(timing.window, b_messages, route, now)
+
+    // A route may be missing from either ledger, which is like having no samples.
     samples_or_none(a, route, now)
     samples_or_none(b, route, now)
   }
