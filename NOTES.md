@@ -1,6 +1,7 @@
 # Notes
 
 ## Open questions about the spec
+- **How long should a receipt wait for its sending record?** It's dropped once its own date is 24 hours old, which limits rule 3. If a carrier's clock is a day behind, or the sending record is a day late, a delivered message could then look unconfirmed and be listed for resending.
 - **What if a share fell 20 points and rose again, all while the watch was stopped?** The tick stays, since the trouble that's there now is no worse. Only what the watch sees ends an acknowledgement, as with a recovery.
 - **Should anything count as worse after a share under 20% was acknowledged?** It can't fall 20 points, so only a silence does. A route that goes from 19% to 1% keeps its tick for the hour.
 
@@ -12,6 +13,7 @@
 5. An expired message never enters the resend list, and nor does one that was delivered.
 6. An acknowledgement never hides trouble that's worse than what was acknowledged, whether it came at once, bit by bit or while the watch was stopped. Nor does it hide trouble that has come back after a recovery. README.md says what counts as worse.
 7. Trouble that's no worse stays acknowledged for its hour, unless the route recovers.
+8. Once the logs have been read, a route's Resend count, the messages shown as worth resending and the list that's saved all agree.
 
 ## Other rules
 Receipts:
@@ -38,6 +40,7 @@ Resending:
 
 Acknowledging:
 - Only a silent or degraded route can be acknowledged. A recovery counts once the route is seen healthy.
+- An acknowledgement also ends if the clock goes back to before it, or if the watch has no messages left for its route.
 - A low share ends an acknowledgement only while the route is degraded, and not while it's "unsure".
 - An acknowledgement of a degraded route that was saved without a share, by an older version, ends when the routes are first judged. One of a silent route holds.
 - Acknowledgements are kept in acknowledged.json, which is read at the start. If several watches share a folder, each shows its own, and the last to save wins. The watch won't start if that file is damaged.

@@ -55,13 +55,32 @@ In a resend list, the reason is `failed` or `unconfirmed`. The list is right whe
 
 ## What's proved, and what's only tested
 
-These are proved for every input:
-- A message is delivered exactly when every part is confirmed.
-- A pending notice never undoes a final receipt, and a part's status is the same whatever the order of its receipts, and however often they're repeated. That each receipt finds its own part, even before the sending record, is only tested, against a plain model.
-- Given what's normal for a route, messages that are too young to judge have no effect on whether it's in trouble, and none is judged before the grace has passed. That they don't affect what's learned as normal is only tested.
-- A resend list has just the route's failed or overdue messages that aren't expired, delivered, rejected or already resent. Choosing the age that's overdue, and writing the file, are only tested.
-- Reviewing the acknowledgements drops any that's an hour old, is for a healthy route, or would cover a silence that began later. It drops one for a degraded route if that's silent, or degraded with a share 20 points or more below the accepted one, or if no share was saved. It keeps those whose trouble is no worse for their hour, and never changes one or brings one back. That the accepted share is the one on the screen, that each refresh reviews them, and that they survive a restart are only tested.
+The proofs hold for every input, in calls that don't panic. They start from records that have been parsed, and end at the values that the screen draws and the list that's handed over to be written. Parsing, drawing and the lines of JSON are only tested.
 
-The rest is only tested: reading and following the logs, learning what's normal, the thresholds for an alarm, the screen, and saving through crashes and by two operators at once.
+**Receipts**
+- A message is delivered exactly when every part is confirmed, and a part is confirmed exactly when a receipt with its own route and id says so.
+- A pending notice never undoes a final receipt.
+- The same receipts give a message the same fate, in any order, however often they're repeated, and whether they come before or after its sending records. That stops at forgetting: a receipt that's still unmatched when its own date is 24 hours old can be dropped.
+- A sending record is refused exactly when it contradicts an earlier one, and then changes nothing.
+- Nothing is forgotten while a log is behind or unreadable. Forgetting keeps every message that's unexpired or under 24 hours old, with its receipts and whether it was resent.
+
+**Judging**
+- Messages that are too young to judge, on any route, have no effect on what's learned as normal, or on a route's Judged, Confirmed, Normal or silence. They can change its status only between "idle" and "fresh". That they stay out of the trend and the age bands is only tested.
+- No message is judged before the grace has passed, and none is too young once it's older than the window.
+- A route is silent or degraded exactly when its numbers pass the thresholds in NOTES.md, and a healthy one has at least three quarters of its normal confirmations. Learning what's normal, and adding up those numbers, are only tested, against a plain model.
+
+**Resending**
+- A resend list has each of the route's failed or overdue messages once, apart from any that's expired, delivered, rejected or already resent, and has no others. Each has its own recipient, expiry and reason. Choosing the age that's overdue is only tested.
+- Whenever the watch has caught up with the logs, a route's Resend count is the size of that list, and the open route's "Worth resending" has the same messages.
+- A save reads the logs again, and writes that same list only if each was read to its end. It says "Saved" only if the write succeeded. Finding a log's end, through rotation and truncation, is only tested.
+
+**Acknowledging**
+- After every refresh and every action, a route has a tick exactly when it's silent or degraded and has an acknowledgement that covers the health in its own row. One covers it if it's under an hour old and the trouble is no worse, as "Acknowledging" above defines that. While the watch is catching up, the rows and their ticks stay as they were last judged.
+- An acknowledgement records the health in the route's row. It ends when the route is seen healthy or worse, or its hour is up, and is never dropped while it covers its route. Only acknowledging adds or changes one, so an ended one can't come back in that run.
+- A save is tried whenever one ends, and again at each judging after a failure. That they survive a restart is only tested.
+
+**Checked as it runs:** a log line, an option or a saved acknowledgement that breaks its type's limits is refused. Indexes and arithmetic that the compiler couldn't prove safe are checked too, and a failure stops the watch.
+
+The rest is only tested: the command line, the demo, the keys, and saving through crashes and by several operators at once. Drawn tests compare the ticks, the counts and the saved files with plain models, through pauses and restarts.
 
 A day of a million two-part messages took about 5 s to load, 750 MB of memory and a fifth of a core to watch.
