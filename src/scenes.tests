@@ -16,13 +16,13 @@ fn start_watch() -> HostProcess {
   start_command("--sent sent --receipts receipts", has_terminal: true)
 }
 
-fn shows(watch: HostProcess, text: Str) -> Bool {
-  becomes_true(5s, () => {
-    var pane = tui.Pane.new(80, 24, 0)
-    _ = pane.push(watch.terminal_output().bytes)
-    pane.frame(0).text().contains(text)
-  })
+fn is_showing(watch: HostProcess, text: Str) -> Bool {
+  var pane = tui.Pane.new(80, 24, 0)
+  _ = pane.push(watch.terminal_output().bytes)
+  pane.frame(0).text().contains(text)
 }
+
+fn shows(watch: HostProcess, text: Str) -> Bool { becomes_true(5s, () => is_showing(watch, text)) }
 
 fn saved_count() -> Int? {
   (try read_file("watch-data/resend-south.jsonl")).count("}\n")
@@ -34,7 +34,13 @@ test "two operators can acknowledge and save at the same time" with scenarios {
     for watch in watches { expect shows(watch, "Silent for") }
     simulate(only: [], () => {
       for watch in watches { watch.type_text("\ras") }
-      for watch in watches { expect shows(watch, "Saved 20 messages") }
+
+      // The simulation may pause one for seconds, and meanwhile the other's remark goes away.
+      var saving: List<HostProcess> = copy watches[..]
+      expect becomes_true(1m, () => {
+        saving.retain(watch => not is_showing(watch, "Saved 20 messages"))
+        saving.is_empty()
+      })
     })
 
     expect saved_count() == 20 and shows(start_watch(), "silent ✓")
