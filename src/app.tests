@@ -32,6 +32,16 @@ test "a receipt that the screen hasn't shown yet keeps its message off the list"
   expect desk.press("s").contains("Saved 19 messages") and not saved_ids().has("south-{10m}-0")
 }
 
+test "so does one on the log's last line, with no newline after it" {
+  var desk = Desk(south_is_silent())
+  lines = [1, 2].map(part => {
+    json.encode(Receipt { ..receipt("south-{10m}-0/{part}", :delivered), route: "south" })
+  })
+
+  io.open_to_write("receipts").add(lines.join("\n"))
+  expect desk.press("\rs").contains("Saved 19 messages") and not saved_ids().has("south-{10m}-0")
+}
+
 test "so does an expiry, and the new list replaces the old" {
   var desk = Desk(south_is_silent())
   _ = desk.press("\rs")
