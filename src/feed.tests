@@ -75,3 +75,41 @@ test "any bytes are either read or skipped" (kind: LogKind, line: List<u8>) {
   var ledger = Ledger.new()
   expect (add_line(edit ledger, kind, line) is none) == line.trim().is_empty()
 }
+
+// The ids have braces and quotes in them, so that half a line can look like a whole one.
+fn record_for(kind: LogKind, id: Str) -> Text {
+  match kind {
+    :sendings => json.encode(sending("\"}{id}"))
+    :receipts => json.encode(receipt("\"}{id}", :delivered))
+  }
+}
+
+fn Feed.record_count(self) -> Int { @ledger.messages.size + @ledger.unmatched_count() }
+
+test "wherever a log stops, each whole line has been read or reported, and no half of one" {
+  (kind, path) = each((LogKind.sendings, "sent"), (LogKind.receipts, "receipts"))
+  newline = each("\n", "\r\n")
+  first = "\u{feff}" + record_for(kind, "a")
+  second = first + newline + `{"unknown":{"inner":1}}`
+  third = second + newline + record_for(kind, "b")
+  log = third + newline + "oops" + newline
+
+  // The gateway writes a byte at a time, and a second watch starts after each.
+  var following = feed_of([], [])
+  for index, byte in log.bytes {
+    io.open_to_write("./{path}").add([byte])
+    var restarted = Feed.new()
+    restarted.follow(kind, "./{path}")
+    following.poll()
+    restarted.poll()
+
+    records = [first.size, third.size].count(end => end <= index + 1)
+    bad_lines = [second.size, log.size].count(end => end <= index + 1)
+    expect following.state == :current and restarted.state == :current
+    expect (following.record_count(), following.skipped_count) == (records, bad_lines)
+    expect (restarted.record_count(), restarted.skipped_count) == (records, bad_lines)
+  }
+
+  expect following.skip_reasons[1].starts_with("{path}, line 2: ")
+  expect following.skip_reasons[0].starts_with("{path}, line 4: ")
+}
