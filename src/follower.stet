@@ -1,5 +1,6 @@
-// Follows a log as it grows, and carries on when it's rotated or truncated.
+// Follows a log of JSON lines as it grows, and carries on when it's rotated or truncated.
 import io
+import json
 
 // One poll reads no more, so that keys still work while a long log is being read.
 const chunk_bytes = 1 << 20
@@ -44,6 +45,7 @@ pub fn Follower.poll(edit self, handle: fn(Int, [u8])) -> Progress {
   chunk = @file.read_exact(@position.offset, size) else return :behind  // It has just shrunk.
   @position.advance(chunk, handle)
   if @position.offset < opened.size { return :behind }
+  @position.read_last_line_if_whole(handle)
 
   // The gateway may go on writing to a rotated file until it has started on the new one.
   current = named else fail @file.error(:missing)
@@ -74,4 +76,20 @@ fn Position.advance(edit self, chunk: [u8], handle: fn(Int, [u8])) {
   }
 
   @unfinished_line.extend(rest)
+}
+
+// A log's last line needn't end with a newline. If one comes later, it finishes a blank line with
+// the same number.
+fn Position.read_last_line_if_whole(edit self, handle: fn(Int, [u8])) {
+  if not is_whole_object(@unfinished_line) { return }
+  handle(@line_count + 1, @unfinished_line)
+  @unfinished_line.clear()
+}
+
+// No part of a JSON object is valid JSON until its last brace has been written.
+fn is_whole_object(line: [u8]) -> Bool {
+  if not line.trim().ends_with("}") { return false }
+  only_syntax = json.Options { allow_duplicates: true, keep_deeper_raw: true }
+  _ = json.parse_with(line, only_syntax) catch _ { return false }
+  true
 }
