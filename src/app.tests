@@ -3,9 +3,9 @@ import json
 import system { FakeDisk }
 import tasks
 import ./desk { Desk, write_logs }
-import ./records { Receipt }
+import ./records { Receipt, Sending }
 import ./resend { Resend }
-import ./samples { Burst, receipt, south_is_silent, start }
+import ./samples { Burst, receipt, sending, south_is_silent, start }
 
 with Fs, Disk, FileInfo, FileControl = FakeDisk.new()
 
@@ -40,6 +40,18 @@ test "so does one on the log's last line, with no newline after it" {
 
   io.open_to_write("receipts").add(lines.join("\n"))
   expect desk.press("\rs").contains("Saved 19 messages") and not saved_ids().has("south-{10m}-0")
+}
+
+test "so does one that came first, from a carrier whose clock is a day behind" {
+  var desk = Desk([])
+  early = Receipt { ..receipt("m1/1", :delivered), at: start - 24h, route: "south" }
+  io.append_lines("receipts", json.encode(early) + "\n")
+  _ = desk.wait(tidy_interval)
+
+  late = Sending { ..sending("m1"), at: desk.now, route: "south" }
+  io.append_lines("sent", json.encode(late) + "\n")
+  _ = desk.wait(15m)
+  expect desk.press("\rs").contains("Saved 0 messages") and saved_ids().is_empty()
 }
 
 test "so does an expiry, and the new list replaces the old" {
