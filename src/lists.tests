@@ -39,7 +39,7 @@ fn Gateway.accept_message(edit self, edit rng: random.Rng, now: Moment) {
   }
 }
 
-// Receipts come for any part, whether or not its sending record has been logged.
+// Receipts come for any part, whether or not its sending record has been logged, and with any date.
 fn Gateway.log_a_line(edit self, edit rng: random.Rng, now: Moment) {
   if not @unsent.is_empty() and rng.chance(0.5) {
     record = Sending { ..@unsent.remove(rng.below(@unsent.size)), at: now }
@@ -49,7 +49,8 @@ fn Gateway.log_a_line(edit self, edit rng: random.Rng, now: Moment) {
     parts = @sent.last_items(4) + @unsent
     part = parts[rng.below(parts.size)]
     status = if rng.chance(0.6) { Status.delivered } else { Status.all[rng.below(Status.all.size)] }
-    receipt = Receipt { at: now, route: part.route, id: part.id, status }
+    clock_error = [0s, 0s, -1h, 1h, -25h, 25h, -500_000h][rng.below(7)]
+    receipt = Receipt { at: now + clock_error, route: part.route, id: part.id, status }
     io.append_lines("receipts", json.encode(receipt) + "\n")
     @receipts.push(receipt)
   }
