@@ -1,7 +1,7 @@
 # Notes
 
 ## Open questions about the spec
-- **How long should a receipt wait for its sending record?** It's dropped once its own date is 24 hours old, which limits rule 3. If a carrier's clock is a day behind, or the sending record is a day late, a delivered message could then look unconfirmed and be listed for resending.
+- **How long should a receipt wait for its sending record?** It's dropped 24 hours after it was read, which limits rule 3. If the sending record is later than that, a delivered message looks unconfirmed and can be listed for resending. Waiting longer takes more memory.
 - **What if a share fell 20 points and rose again, all while the watch was stopped?** The tick stays, since the trouble that's there now is no worse. Only what the watch sees ends an acknowledgement, as with a recovery.
 - **Should anything count as worse after a share under 20% was acknowledged?** It can't fall 20 points, so only a silence does. A route that goes from 19% to 1% keeps its tick for the hour.
 
@@ -53,4 +53,4 @@ The logs:
 - No route is judged while the logs are being caught up with. If one can't be read, judging goes on under a warning.
 - A line that's malformed or contradicts an earlier one is skipped and counted, and the newest 200 reasons are shown. A message has at most 255 parts, all on one route.
 - A sending record that's repeated with other times, or another `replaces`, isn't a contradiction. The first one stands.
-- A message is forgotten once it's both 24 hours old and past its expiry, and so is an unmatched receipt that's 24 hours old.
+- A message is forgotten once it's both 24 hours old and past its expiry, and an unmatched receipt 24 hours after the watch last read one for its part.

@@ -60,7 +60,7 @@ The proofs hold for every input, in calls that don't panic. They start from reco
 **Receipts**
 - A message is delivered exactly when every part is confirmed, and a part is confirmed exactly when a receipt with its own route and id says so.
 - A pending notice never undoes a final receipt.
-- The same receipts give a message the same fate, in any order, however often they're repeated, and whether they come before or after its sending records. That stops at forgetting: a receipt that's still unmatched when its own date is 24 hours old can be dropped.
+- The same receipts give a message the same fate, in any order, however often they're repeated, and whether they come before or after its sending records. That stops at forgetting: a receipt that's still unmatched 24 hours after it was read can be dropped, whatever its own date.
 - A sending record is refused exactly when it contradicts an earlier one, and then changes nothing.
 - Nothing is forgotten while a log is behind or unreadable. Forgetting keeps every message that's unexpired or under 24 hours old, with its receipts and whether it was resent.
 

@@ -81,6 +81,7 @@ pub fn App.refresh(edit self, now: Moment) {
     or (@surveyed_at == now and @routes == survey(@feed.ledger, @timing, now))
 
   claim before survey(_, _, _) { Feed.poll called }
+  claim before Feed.poll(_, at) { at == now }
 
   // The file is brought up to date whenever an acknowledgement ends, or its last save failed.
   claim after Acknowledgements.review returned true { Acknowledgements.save called }
@@ -88,7 +89,7 @@ pub fn App.refresh(edit self, now: Moment) {
     Acknowledgements.save called
   }
 
-  @feed.poll()
+  @feed.poll(now)
   if @feed.state == :catching_up { return }
   if (now - @tidied_at).ms().abs() >= tidy_interval.ms() {
     @feed.forget_old_messages(now)

@@ -8,8 +8,8 @@ with Fs, Disk, FileInfo, FileControl = FakeDisk.new()
 
 fn troubles_at(edit gateway: Gateway, edit feed: Feed, now: Moment) -> List<Text> {
   gateway.write_until(now)
-  feed.poll()
-  while feed.state == :catching_up { feed.poll() }
+  feed.poll(now)
+  while feed.state == :catching_up { feed.poll(now) }
   troubled = survey(feed.ledger, Timing {}, now).filter(route => route.health.verdict.is_trouble())
   troubled.map(route => "{route.name} {route.health.verdict}")
 }

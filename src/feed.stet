@@ -30,17 +30,19 @@ pub fn Feed.follow(edit self, kind: LogKind, path: Path) {
 }
 
 // Reads the next piece of each log.
-pub fn Feed.poll(edit self) {
+pub fn Feed.poll(edit self, now: Moment) {
   // It's current only if every log was read to its end, and no route is judged if any is behind.
   claim Follower.poll.calls.size == @logs.size
   claim (@state == :catching_up) == (Follower.poll returned :behind)
   claim (@state == :current) == (not Follower.poll returned :behind and Follower.poll never failed)
 
+  claim before Ledger.add_receipt(_, _, read_at) { read_at == now }
+
   var is_behind = false, failure: Text? = none
   for edit log in @logs {
     (kind, name) = (log.kind, copy log.follower.name())
     progress = log.follower.poll((number, line) => {
-      reason = add_line(edit @ledger, kind, line) else return
+      reason = add_line(edit @ledger, kind, line, now) else return
       @skipped_count += 1
       @skip_reasons.push_front("{name}, line {number}: {reason}")
       if @skip_reasons.size > kept_reasons { @skip_reasons.pop_back() }
@@ -70,11 +72,11 @@ pub fn Feed.forget_old_messages(edit self, now: Moment) {
 }
 
 // Returns why the line was skipped, if it was.
-fn add_line(edit ledger: Ledger, kind: LogKind, line: [u8]) -> Text? {
+fn add_line(edit ledger: Ledger, kind: LogKind, line: [u8], now: Moment) -> Text? {
   if line.trim().is_empty() { return none }
   match kind {
     :sendings => ledger.add_sending(Sending.parse(line))
-    :receipts => ledger.add_receipt(Receipt.parse(line))
+    :receipts => ledger.add_receipt(Receipt.parse(line), now)
   } catch e {
     return match e {
       json.Error(problem) => "{problem}"

@@ -10,7 +10,7 @@ fn feed_of(sent: [Text], receipts: [Text]) -> Feed {
   var feed = Feed.new()
   feed.follow(:sendings, "sent")
   feed.follow(:receipts, "receipts")
-  feed.poll()
+  feed.poll(start)
   feed
 }
 
@@ -37,15 +37,15 @@ test "every skipped line is counted, though only the newest reasons are kept" {
 test "the feed isn't current until it has read every log to its end" {
   var feed = feed_of([], [" ".repeat(1_500_000)])
   expect feed.state == :catching_up
-  feed.poll()
+  feed.poll(start)
   expect feed.state == :current
 
   io.remove("receipts")
-  feed.poll()
+  feed.poll(start)
   expect feed.state == :unreadable("receipts: no such file or folder")
 
   io.save("receipts", "")
-  feed.poll()
+  feed.poll(start)
   expect feed.state == :current
 }
 
@@ -54,26 +54,26 @@ test "either log keeps the feed from being current, and one that's behind comes 
   var feed = feed_of([], [])
   io.remove("./{lost}")
   io.append_lines("./{other}", "\n".repeat(1_500_000))
-  feed.poll()
+  feed.poll(start)
   expect feed.state == :catching_up
-  feed.poll()
+  feed.poll(start)
   expect feed.state is :unreadable(reason) and reason.contains(lost)
 }
 
 test "an old receipt isn't forgotten while its sending record may be unread" {
   var feed = feed_of([], [json.encode(receipt("m1/1", :delivered))])
   io.remove("sent")
-  feed.poll()
+  feed.poll(start)
   feed.forget_old_messages(start + 25h)
 
   io.save("sent", json.encode(Sending { ..sending("m1"), expires: start + 72h }) + "\n")
-  for _ in 0..2 { feed.poll() }  // The first only finds the new file.
+  for _ in 0..2 { feed.poll(start + 25h) }  // The first only finds the new file.
   expect feed.ledger.messages["m1"].fate(start + 25h) == :delivered
 }
 
 test "any bytes are either read or skipped" (kind: LogKind, line: List<u8>) {
   var ledger = Ledger.new()
-  expect (add_line(edit ledger, kind, line) is none) == line.trim().is_empty()
+  expect (add_line(edit ledger, kind, line, start) is none) == line.trim().is_empty()
 }
 
 // The ids have braces and quotes in them, so that half a line can look like a whole one.
@@ -100,8 +100,8 @@ test "wherever a log stops, each whole line has been read or reported, and no ha
     io.open_to_write("./{path}").add([byte])
     var restarted = Feed.new()
     restarted.follow(kind, "./{path}")
-    following.poll()
-    restarted.poll()
+    following.poll(start)
+    restarted.poll(start)
 
     records = [first.size, third.size].count(end => end <= index + 1)
     bad_lines = [second.size, log.size].count(end => end <= index + 1)

@@ -44,12 +44,10 @@ fn ledger_with(traffic: [Sent]) -> Ledger {
     base = sending("m{index}", 1, if sent.unfinished { 2 } else { 1 })
     ledger.add_sending(Sending { ..base, at, route: sent.route, expires: at + 2h })
     if sent.delay is some(delay) {
-      ledger.add_receipt(Receipt {
-        at: at + delay,
-        route: sent.route,
-        id: base.id,
-        status: :delivered,
-      })
+      ledger.add_receipt(
+        Receipt { at: at + delay, route: sent.route, id: base.id, status: :delivered },
+        start,
+      )
     }
   }
 

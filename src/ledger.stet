@@ -6,10 +6,13 @@ import ./records { Receipt, Sending, Status }
 data PartKey { route: Text, id: Text }
 data Place { message: Text, index: Size }
 
+// `read_at` is when the part's latest receipt was read. The carrier's own date could be days out.
+data EarlyNotice { notice: Notice, read_at: Moment }
+
 pub type Ledger {
   pub readonly messages: Map<Text, Message> = Map(),
   places: Map<PartKey, Place> = Map(),
-  early_notices: Map<PartKey, Notice> = Map(),  // These are waiting for their sending records.
+  early_notices: Map<PartKey, EarlyNotice> = Map(),  // These are waiting for their sending records.
   pub readonly resent_at: Map<Text, Moment> = Map(),  // The messages that another has replaced.
   // Every receipt that has been read, until its part is forgotten. This is never stored.
   pub readonly receipts: ProofOnly<List<Receipt>> = proof_only([]),
@@ -47,7 +50,7 @@ pub type Ledger {
   // So does each part whose sending record has yet to come.
   claim every key: PartKey {
     if not @places.has(key) {
-      stands_among(@early_notices.get(key), @receipts, key.route, key.id)
+      stands_among(@early_notices.get(key)?.notice, @receipts, key.route, key.id)
     }
   }
 
@@ -189,7 +192,7 @@ pub fn Ledger.add_sending(edit self, sending: Sending) {
   }
 
   edit message = @messages.get_or_insert_by(sending.message, () => without_parts(sending))
-  notice = @early_notices.swap_remove(key)
+  notice = @early_notices.swap_remove(key)?.notice
   message.parts[place.index] = Part { id: sending.id, sent_at: sending.at, notice }
   message.last_sent_at = max(message.last_sent_at, sending.at)
   message.expires = min(message.expires, sending.expires)
@@ -217,7 +220,7 @@ fn without_parts(sending: Sending) -> Message {
 // Returns what has been said so far about the part at this index.
 spec fn Ledger.status(self, id: Text, index: Int) -> Status? { status_of(@part(id, index)) }
 
-pub fn Ledger.add_receipt(edit self, receipt: Receipt) {
+pub fn Ledger.add_receipt(edit self, receipt: Receipt, now: Moment) {
   // A pending notice leaves every final status as it was, and only a confirmation confirms.
   claim every id: Text, index: Int {
     if (old self).status(id, index) is some(was)
@@ -241,11 +244,21 @@ pub fn Ledger.add_receipt(edit self, receipt: Receipt) {
     @messages.get(id) is some(message) and were_sent_alike(was, message)
   }
 
+  // If it has to wait for its sending record, the wait starts now, and no other part's changes.
+  claim every waiting, early in @early_notices {
+    if is_for(receipt, waiting.route, waiting.id) {
+      early.read_at == now
+    } else {
+      (old @early_notices).get(waiting) == early
+    }
+  }
+
   @receipts = proof_only(@receipts + [receipt])
   key = PartKey { route: receipt.route, id: receipt.id }
   notice = Notice { status: receipt.status, at: receipt.at }
   place = @places.get(key) else {
-    @early_notices[key] = standing_notice(@early_notices.get(key), notice)
+    standing = standing_notice(@early_notices.get(key)?.notice, notice)
+    @early_notices[key] = EarlyNotice { notice: standing, read_at: now }
     return
   }
 
@@ -272,15 +285,15 @@ pub fn Ledger.forget_before(edit self, cutoff: Moment, now: Moment) {
   // A resend is remembered for a while even if it was logged before the message that it replaces.
   claim every original, at in old @resent_at { at < cutoff or @resent_at.has(original) }
 
-  // A receipt that's waiting for its sending record is kept, unless the one that stands is old.
-  claim every key, notice in old @early_notices {
-    @early_notices.get(key) == if notice.at >= cutoff { notice } else { none }
+  // A receipt that's waiting for its sending record is kept, unless it was read long ago.
+  claim every key, early in old @early_notices {
+    @early_notices.get(key) == if early.read_at >= cutoff { early } else { none }
   }
 
   before = @messages.size
   @messages.retain((_, message) => message.last_sent_at >= cutoff or now < message.expires)
   if @messages.size < before { @places.retain((_, place) => @messages.has(place.message)) }
-  @early_notices.retain((_, notice) => notice.at >= cutoff)
+  @early_notices.retain((_, early) => early.read_at >= cutoff)
   @resent_at.retain((original, at) => at >= cutoff or @messages.has(original))
   @receipts = proof_only(
     @receipts.filter(receipt => {

@@ -14,8 +14,8 @@ fn Ledger.is_same_as(self, other: Ledger) -> Bool {
 
 test "a receipt waits for its sending record" {
   var ledger = Ledger.new()
-  ledger.add_receipt(receipt("m1/1", :delivered))
-  ledger.add_receipt(receipt("m1/1", :pending))
+  ledger.add_receipt(receipt("m1/1", :delivered), start)
+  ledger.add_receipt(receipt("m1/1", :pending), start)
   expect ledger.unmatched_count() == 1 and ledger.messages.is_empty()
 
   ledger.add_sending(sending("m1"))
@@ -26,7 +26,7 @@ test "two receipts for one part don't confirm the other" {
   var ledger = Ledger.new()
   for part in 1..=2 {
     ledger.add_sending(sending("m1", part, 2))
-    ledger.add_receipt(receipt("m1/1", :delivered))
+    ledger.add_receipt(receipt("m1/1", :delivered), start)
   }
 
   expect ledger.fate_of("m1") == :waiting
@@ -83,7 +83,10 @@ fn Ledger.add_line(edit self, line: Line) {
       })
     }
     :receipt(route, half, status, seconds) => {
-      @add_receipt(Receipt { at: start + 1s * seconds, route: route.name, id: half.name, status })
+      @add_receipt(
+        Receipt { at: start + 1s * seconds, route: route.name, id: half.name, status },
+        start,
+      )
     }
   }
 }
@@ -125,12 +128,24 @@ test "reading the logs backward and twice gives the same ledger" (lines: List<Li
   expect forward.is_same_as(backward)
 }
 
+test "a receipt waits from when its part was last heard of, whatever its date" {
+  var ledger = Ledger.new()
+  at = start + each(-72h, 0s, 72h)
+  ledger.add_receipt(Receipt { ..receipt("m1/1", :delivered), at }, start)
+  ledger.add_receipt(Receipt { ..receipt("m1/1", :pending), at }, start + 1h)
+
+  ledger.forget_before(start + 1h, start + 25h)
+  expect ledger.unmatched_count() == 1
+  ledger.forget_before(start + 1h + 1ms, start + 25h + 1ms)
+  expect ledger.unmatched_count() == 0
+}
+
 test "a message is forgotten once it's both old and expired, and its ids can be used again" {
   var ledger = Ledger.new()
   ledger.add_sending(sending("brief"))
   ledger.add_sending(Sending { ..sending("lasting"), expires: start + 72h })
   ledger.add_sending(Sending { ..sending("again"), replaces: "lasting" })
-  ledger.add_receipt(receipt("stray", :delivered))
+  ledger.add_receipt(receipt("stray", :delivered), start)
 
   ledger.forget_before(start, start + 24h)
   expect ledger.messages.size == 3 and ledger.unmatched_count() == 1

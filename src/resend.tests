@@ -6,8 +6,8 @@ fn one_of_each() -> Ledger {
   var ledger = Ledger.new()
   for status in Status.all {
     for part in 1..=2 { ledger.add_sending(sending(status.name, part, 2)) }
-    ledger.add_receipt(receipt("{status.name}/1", :delivered))
-    ledger.add_receipt(receipt("{status.name}/2", status))
+    ledger.add_receipt(receipt("{status.name}/1", :delivered), start)
+    ledger.add_receipt(receipt("{status.name}/2", status), start)
   }
 
   ledger
@@ -30,7 +30,7 @@ test "a message leaves the list at the moment that it expires" {
 
 test "a message leaves the list when its receipt turns up, or the gateway resends it" {
   var ledger = one_of_each()
-  ledger.add_receipt(receipt("pending/2", :delivered))
+  ledger.add_receipt(receipt("pending/2", :delivered), start)
   ledger.add_sending(Sending { ..sending("again"), route: "south", replaces: "failed" })
   expect listed(ledger, 5m).is_empty()
 }
@@ -38,7 +38,7 @@ test "a message leaves the list when its receipt turns up, or the gateway resend
 test "a message that the gateway never finished sending is listed" {
   var ledger = Ledger.new()
   ledger.add_sending(sending("m1", 1, 2))
-  ledger.add_receipt(receipt("m1/1", :delivered))
+  ledger.add_receipt(receipt("m1/1", :delivered), start)
   expect listed(ledger, 5m) == ["m1"]
 }
 

@@ -61,7 +61,7 @@ pub fn ledger_of(bursts: [Burst]) -> Ledger {
   for burst in bursts {
     (sendings, receipts) = burst.records()
     for record in sendings { ledger.add_sending(record) }
-    for record in receipts { ledger.add_receipt(record) }
+    for record in receipts { ledger.add_receipt(record, start) }
   }
 
   ledger
