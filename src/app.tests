@@ -1,3 +1,4 @@
+import file_details
 import io
 import json
 import system { FakeDisk }
@@ -71,6 +72,20 @@ test "nothing is saved while receipts may be unread" {
   }
 
   expect desk.press("s").contains("Not saved: the logs") and not Fs.files.has(south_list)
+}
+
+test "nothing is saved once a pipe or a device has taken a log's place" {
+  var desk = Desk(south_is_silent())
+  io.remove("receipts")
+  if each(true, false) {
+    file_details.make_pipe("receipts", 0o600)
+  } else {
+    file_details.make_symlink("/dev/null", "receipts")
+  }
+
+  screen = desk.press("\rs")
+  expect screen.contains("Not saved: the logs") and screen.contains("Can't read receipts")
+  expect not Fs.files.has(south_list)
 }
 
 test "a save that fails says so, and leaves the last list whole" {
