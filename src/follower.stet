@@ -36,6 +36,16 @@ pub fn Follower.poll(edit self, handle: fn(Int, [u8])) -> Progress {
   // It never says that it has caught up after a read that came short.
   claim if succeeds and result == :caught_up { last io.File.read_exact returned some(_) }
 
+  // Nor does it unless the log's name leads to a plain file, which is this one or has nothing in
+  // it.
+  claim if succeeds and result == :caught_up {
+    any io.stat(_) returned some(found) {
+      found.kind == :file
+        and (found.size == 0
+          or any io.File.stat(_) returned read_from { found.is_same_file(read_from) })
+    }
+  }
+
   // The name is looked at first, so that the old file is read to its end after any rotation.
   named = io.stat(@path)
   opened = @file.stat()
