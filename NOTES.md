@@ -47,7 +47,7 @@ Acknowledging:
 - If that file can't be saved, the watch warns once, and tries again at each refresh. A restart before it succeeds goes by the last file that was saved.
 
 The logs:
-- Each has to be a plain file that exists at the start. It's read from its beginning, and followed through rotation and truncation.
+- Each has to be a plain file that exists at the start, and is unreadable whenever its name leads to anything else. It's read from its beginning, and followed through rotation and truncation.
 - A last line with no newline is read as soon as it's a whole JSON object. Anything less is taken to be still on its way, so it isn't reported and doesn't hold up a save.
 - A receipt log that starts later than the sending log can't be told from a silence, so those messages look unconfirmed unless the rotated log is named too.
 - No route is judged while the logs are being caught up with. If one can't be read, judging goes on under a warning.

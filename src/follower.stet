@@ -57,8 +57,10 @@ pub fn Follower.poll(edit self, handle: fn(Int, [u8])) -> Progress {
   if @position.offset < opened.size { return :behind }
   @position.read_last_line_if_whole(handle)
 
-  // The gateway may go on writing to a rotated file until it has started on the new one.
   current = named else fail @file.error(:missing)
+  if current.kind != :file { fail @file.error(:not_file) }
+
+  // The gateway may go on writing to a rotated file until it has started on the new one.
   if current.is_same_file(opened) or current.size == 0 { return :caught_up }
 
   @file = open_plain_file(@path)
