@@ -252,6 +252,15 @@ test "one that ended while the disk was full stays ended after a restart" {
   expect is_degraded_without_tick(desk.screen())
 }
 
+test "saving a list doesn't hide the warning that the acknowledgements weren't saved" {
+  var desk = acknowledged_at(140, 200)
+  _ = desk.press("\r")
+  grow_logs(desk, 200, 400)
+  Fs.denied = ["data/acknowledged.json"]
+  screen = desk.press("s")
+  expect screen.contains("Acknowledgements weren't saved") and screen.contains("Saved 200 messages")
+}
+
 type DeskEvent = acknowledge | worsen | wait_half_an_hour
 type Moves = List<(DeskEvent, Bool)> where it.size <= 6
 
