@@ -29,7 +29,7 @@ pub type App {
   tidied_at: Moment = Moment.epoch(),
   pub readonly browser: Browser? = none,  // This is there while the selected route is open.
   pub dialog: Dialog? = none,
-  pub remark: Remark? = none,
+  pub readonly remark: Remark? = none,
   // The selection goes by name, so that it stays on its route when the order changes.
   selected_name: Text? = none,
 }
@@ -68,6 +68,15 @@ pub type App {
 
   // Only the operator adds or changes one.
   claim every method except [acknowledge] { @acknowledgements.are_among(old @acknowledgements) }
+
+  // Whatever first leaves the acknowledgements unsaved ends with a warning that says so.
+  claim every method {
+    if @has_unsaved_acknowledgements and not old @has_unsaved_acknowledgements {
+      @remark is some(remark)
+        and remark.is_warning
+        and remark.text.starts_with("Acknowledgements weren't saved")
+    }
+  }
 
 // Everything is saved in `folder`, which is made when it's first needed.
 pub fn App.new(take feed: Feed, timing: Timing, folder: Path) -> App {
@@ -241,3 +250,5 @@ fn App.save_as_surveyed(self, name: Str) -> Remark {
 fn warning(text: Str) -> Remark { Remark { text, is_warning: true } }
 
 pub fn App.warn(edit self, text: Str) { @remark = warning(text) }
+
+pub fn App.clear_remark(edit self) { @remark = none }

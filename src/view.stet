@@ -61,7 +61,7 @@ fn show_remark(edit app: App) {
   ui.text(remark.text, style: if remark.is_warning { styles.bad } else { styles.good })
 
   // The timer is named after the remark, so that a new one gets its full time.
-  if ui.after(remark.text, remark_time) { app.remark = none }
+  if ui.after(remark.text, remark_time) { app.clear_remark() }
 }
 
 fn log_status(app: App) {
