@@ -213,8 +213,11 @@ pub fn App.save_resend_list(edit self, name: Str, now: Moment) {
 
   claim App.save_as_surveyed called
 
+  // The refresh may have a warning of its own, which hasn't been drawn yet.
+  @remark = none
   @refresh(now)
-  @remark = @save_as_surveyed(name)
+  outcome = @save_as_surveyed(name)
+  @remark = if @remark is some(unseen) { warning("{unseen.text}. {outcome.text}") } else { outcome }
 }
 
 fn App.save_as_surveyed(self, name: Str) -> Remark {
