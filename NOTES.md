@@ -1,9 +1,22 @@
 # Notes
 
 ## Open questions about the spec
+These can put a text that was delivered on a resend list:
+- **Is a receipt's `at` the time that it reached the gateway?** What's normal is learned as if it were. If it's the carrier's time of delivery, and receipts take 4 minutes to arrive, a working route is always silent, and its last minutes of messages are listed. If the carrier's clock is ahead by more than a window, the route never learns a normal of its own. The gateway could log the time of arrival. Until then, a longer `--grace` covers the first case.
+- **Should a resend be listed once its original turns out to be delivered?** It is, since each message is judged by its own receipts, so the recipient could get the text again. Following `replaces` back would leave it off.
+- **Should a save be refused when lines may have been missed?** Lines are lost without warning if they're written just before a log is copied and truncated, to a rotated log after the new one has begun, or to a log that's rotated in and out while the watch is suspended. Refusing would stop all saves after each truncation.
 - **How long should a receipt wait for its sending record?** It's dropped 24 hours after it was read, which limits rule 3. If the sending record is later than that, a delivered message looks unconfirmed and can be listed for resending. Waiting longer takes more memory.
-- **What if a share fell 20 points and rose again, all while the watch was stopped?** The tick stays, since the trouble that's there now is no worse. Only what the watch sees ends an acknowledgement, as with a recovery.
+
+These can hide trouble:
+- **Should a route stay silent once its last good messages are a day old?** If no other route has a normal to lend, it becomes "learning" and its alarm stops, though nothing has been confirmed. Keeping the last normal would keep the alarm.
+- **What if a route recovered, or its share fell 20 points and rose again, all while the watch was stopped?** The tick stays, since only what the watch sees ends an acknowledgement. So a silence that was acknowledged covers a route that recovered unseen and is now degraded, which limits rule 6. The watch could judge the time that it missed from the logs.
 - **Should anything count as worse after a share under 20% was acknowledged?** It can't fall 20 points, so only a silence does. A route that goes from 19% to 1% keeps its tick for the hour.
+
+Others:
+- **Should a rotated log that was named at the start be allowed to go?** Once it's compressed or removed, no list can be saved and nothing is forgotten until a restart, as with any unreadable log. The watch can't tell it from a live one without a new option.
+- **Should one good batch set the standard for a day?** A route that always confirms 40% is degraded for 24 hours after one batch of 100%, since all of its other batches then count as outages. Comparing with a typical batch would avoid that, but a long outage could become normal.
+- **Do carriers use an id again?** It's taken to be unique. A message that reuses one from anywhere in the logs that are read at the start is skipped and reported, so it's never listed.
+- **Should watches that share a folder merge their acknowledgements?** The last to save wins, so a restart loses the other's ticks, which limits rule 7.
 
 ## Rules that must always hold
 1. A message is delivered only when every one of its parts is confirmed.
@@ -35,8 +48,9 @@ Resending:
 - A message has expired if its own expiry time has come, or the carrier said that a part expired.
 - A retried part has to be logged as a new message that `replaces` the old one. A second record for the same part with another id is skipped and reported, and the first stays on the resend list.
 - A failed message is worth resending at once, and a rejected one never. An unconfirmed one is once it's old enough to judge and 95% of its route's confirmations would have come, or after one window if that isn't known.
+- A message that `replaces` itself counts as resent, so it's never listed.
 - The whole message is listed, even if some of its parts were confirmed.
-- Any route's list can be saved. Each save reads the logs first, and replaces that route's last list, even with an empty one. It's refused while a log is unreadable or not read to its end.
+- Any route's list can be saved. Each save reads the logs first, and replaces that route's last list, even with an empty one. It's refused while a log is unreadable or not read to its end, and fails if the route's name is too long for a file's once it's percent-encoded.
 
 Acknowledging:
 - Only a silent or degraded route can be acknowledged. A recovery counts once the route is seen healthy.
@@ -52,5 +66,5 @@ The logs:
 - A receipt log that starts later than the sending log can't be told from a silence, so those messages look unconfirmed unless the rotated log is named too.
 - No route is judged while the logs are being caught up with. If one can't be read, judging goes on under a warning.
 - A line that's malformed or contradicts an earlier one is skipped and counted, and the newest 200 reasons are shown. A message has at most 255 parts, all on one route.
-- A sending record that's repeated with other times, or another `replaces`, isn't a contradiction. The first one stands.
+- A sending record that's repeated with other times, or another `replaces`, isn't a contradiction. The first one stands, so a later one can't bring its expiry forward.
 - A message is forgotten once it's both 24 hours old and past its expiry, and an unmatched receipt 24 hours after the watch last read one for its part.

@@ -49,6 +49,8 @@ A receipt's status is `pending`, `delivered`, `failed`, `rejected` or `expired`:
 
     {"at":"2027-01-08T09:00:04Z","route":"north","id":"7f3a","status":"delivered"}
 
+Its `at` should be when it reached the gateway, since that's how the watch learns how long receipts take. Rotate the logs by renaming them: copying and truncating can lose their last second of lines.
+
 In a resend list, the reason is `failed` or `unconfirmed`. The list is right when it's saved, so check `expires` if you use it later:
 
     {"message":"m1","route":"north","to":"+447700900123","expires":"2027-01-08T13:00:00.000Z","reason":"unconfirmed"}
@@ -70,14 +72,14 @@ The proofs hold for every input, in calls that don't panic. They start from reco
 - A route is silent or degraded exactly when its numbers pass the thresholds in NOTES.md, and a healthy one has at least three quarters of its normal confirmations. Learning what's normal, and adding up those numbers, are only tested, against a plain model.
 
 **Resending**
-- A resend list has each of the route's failed or overdue messages once, apart from any that's expired, delivered, rejected or already resent, and has no others. Each has its own recipient, expiry and reason. Choosing the age that's overdue is only tested.
+- A resend list has each of the route's failed or overdue messages once, apart from any that's expired, delivered, rejected or already resent, and has no others. A resend counts as a message of its own, so it can be listed even if its original was delivered. Each has its own recipient, expiry and reason. Choosing the age that's overdue is only tested.
 - Whenever the watch has caught up with the logs, a route's Resend count is the size of that list, and the open route's "Worth resending" has the same messages.
-- A save reads the logs again, and writes that same list only if each was read to its end. It says "Saved" only if the write succeeded. Finding a log's end, through rotation and truncation, is only tested.
+- A save reads the logs again, and writes that same list only if each was read to its end. It says "Saved" only if the write succeeded. A log never counts as read while its name leads to anything but a plain file, or to a new file with lines in it. The rest of finding its end, through rotation, truncation and a last line with no newline, is only tested.
 
 **Acknowledging**
 - After every refresh and every action, a route has a tick exactly when it's silent or degraded and has an acknowledgement that covers the health in its own row. One covers it if it's under an hour old and the trouble is no worse, as "Acknowledging" above defines that. While the watch is catching up, the rows and their ticks stay as they were last judged.
 - An acknowledgement records the health in the route's row. It ends when the route is seen healthy or worse, or its hour is up, and is never dropped while it covers its route. Only acknowledging adds or changes one, so an ended one can't come back in that run.
-- A save is tried whenever one ends, and again at each judging after a failure. That they survive a restart is only tested.
+- A save is tried whenever one ends, and again at each judging after a failure. The first failure leaves a warning. That they survive a restart is only tested.
 
 **Checked as it runs:** a log line, an option or a saved acknowledgement that breaks its type's limits is refused. Indexes and arithmetic that the compiler couldn't prove safe are checked too, and a failure stops the watch.
 
