@@ -36,8 +36,7 @@ pub fn Follower.poll(edit self, handle: fn(Int, [u8])) -> Progress {
   // It never says that it has caught up after a read that came short.
   claim if succeeds and result == :caught_up { last io.File.read_exact returned some(_) }
 
-  // Nor does it unless the log's name leads to a plain file, which is this one or has nothing in
-  // it.
+  // Nor does it unless the log's name leads to a plain file, which is this one or is empty.
   claim if succeeds and result == :caught_up {
     any io.stat(_) returned some(found) {
       found.kind == :file
