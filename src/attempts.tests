@@ -1,0 +1,53 @@
+// What an operator sees and saves when a text has been sent more than once.
+import io
+import json
+import system { FakeDisk }
+import ./desk { Desk }
+import ./records { Receipt, Sending, Status }
+import ./resend { Resend }
+import ./samples { receipt, sending, start }
+
+with Fs, Disk, FileInfo, FileControl = FakeDisk.new()
+
+// Returns the record of a one-part message that went out on south, and is good for four hours.
+fn attempt(message: Str, age: Duration, take replaces: Text? = none) -> Sending {
+  at = start - age
+  Sending { ..sending(message), at, route: "south", expires: at + 4h, replaces }
+}
+
+fn log_sent(records: [Sending]) {
+  for record in records { io.append_lines("sent", json.encode(record) + "\n") }
+}
+
+fn log_status(records: [Sending], status: Status) {
+  for record in records {
+    answer = Receipt { ..receipt(record.id, status), at: record.at + 4s, route: record.route }
+    io.append_lines("receipts", json.encode(answer) + "\n")
+  }
+}
+
+// Starts from the first screen, and leaves south open.
+fn Desk.open_south(edit self) -> Text {
+  row = @app.routes.find_where(route => route.name == "south") else panic("south has messages")
+  @press("\x1b[H" + "\x1b[B".repeat(row) + "\r")
+}
+
+// Saves south's list, checks that the screen agrees with it, and returns it as "m1 failed".
+fn Desk.south_list(edit self) -> List<Text> {
+  _ = @wait(1s)
+  _ = @open_south()
+  screen = @press("s")
+  list = io.read_text("data/resend-south.jsonl").lines().map(line => json.decode<Resend>(line))
+  expect screen.contains("Worth resending: {list.size} ") and screen.contains("Saved {list.size} ")
+  expect @app.selected_route()?.resend_count == list.size
+  _ = @press("\x1b")
+  list.map(entry => "{entry.message} {entry.reason}").sorted()
+}
+
+test "a message that replaces itself is listed, and those that replace each other aren't" {
+  var desk = Desk([])
+  records = [attempt("m9", 5m, "m9"), attempt("m7", 5m, "m8"), attempt("m8", 5m, "m7")]
+  log_sent(records)
+  log_status(records, :failed)
+  expect desk.south_list() == ["m9 failed"]
+}
