@@ -23,7 +23,9 @@ const routes: List<Text> = ["north", "south"]
 fn Gateway.accept_message(edit self, edit rng: random.Rng, now: Moment) {
   number = @message_count
   @message_count += 1
-  replaces: Text? = if number > 0 and rng.chance(0.2) { "m{rng.below(number)}" } else { none }
+
+  // It may replace an earlier message, itself, or one that comes later or never.
+  replaces: Text? = if rng.chance(0.4) { "m{rng.below(number + 3)}" } else { none }
   for part in 1..=2 {
     @unsent.push(Sending {
       at: now,
@@ -69,7 +71,7 @@ fn Gateway.model_entry(self, message: Text, now: Moment) -> Resend? {
   }
 
   if confirmed == 2 or now >= expires or open.has(:expired) or open.has(:rejected) { return none }
-  if @sent.any(record => record.replaces == message) { return none }
+  if @sent.any(record => record.replaces == message and record.message != message) { return none }
   if not open.has(:failed) and parts.any(part => now - part.at < 15m) { return none }
   Resend {
     message,
