@@ -48,7 +48,7 @@ Resending:
 - A message has expired if its own expiry time has come, or the carrier said that a part expired.
 - A retried part has to be logged as a new message that `replaces` the old one. A second record for the same part with another id is skipped and reported, and the first stays on the resend list.
 - A failed message is worth resending at once, and a rejected one never. An unconfirmed one is once it's old enough to judge and 95% of its route's confirmations would have come, or after one window if that isn't known.
-- A message that `replaces` itself counts as resent, so it's never listed.
+- A message that `replaces` itself replaces nothing. In a longer ring, every message has been resent.
 - The whole message is listed, even if some of its parts were confirmed.
 - Any route's list can be saved. Each save reads the logs first, and replaces that route's last list, even with an empty one. It's refused while a log is unreadable or not read to its end, and fails if the route's name is too long for a file's once it's percent-encoded.
 

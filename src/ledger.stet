@@ -174,10 +174,11 @@ pub fn Ledger.add_sending(edit self, sending: Sending) {
       }
   }
 
-  // Only the message that it replaces is marked as resent.
+  // Only the message that it replaces is marked as resent, and never its own.
   claim every id: Text {
     @resent_at.has(id)
-      == ((old @resent_at).has(id) or (succeeds and is_new and sending.replaces == id))
+      == ((old @resent_at).has(id)
+        or (succeeds and is_new and sending.replaces == id and id != sending.message))
   }
 
   key = PartKey { route: sending.route, id: sending.id }
@@ -197,7 +198,9 @@ pub fn Ledger.add_sending(edit self, sending: Sending) {
   message.last_sent_at = max(message.last_sent_at, sending.at)
   message.expires = min(message.expires, sending.expires)
   @places[key] = place
-  if sending.replaces is some(original) { @resent_at[original] = sending.at }
+  if sending.replaces is some(original) and original != sending.message {
+    @resent_at[original] = sending.at
+  }
 }
 
 fn is_same_message(message: Message, sending: Sending) -> Bool {
