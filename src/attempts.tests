@@ -51,3 +51,12 @@ test "a message that replaces itself is listed, and those that replace each othe
   log_status(records, :failed)
   expect desk.south_list() == ["m9 failed"]
 }
+
+test "a message has been resent even if its resend was logged over a day before it" {
+  log_sent([attempt("m2", 25h, "m1")])
+  var desk = Desk([])
+  m1 = attempt("m1", 20m)
+  log_sent([m1])
+  log_status([m1], :failed)
+  expect desk.south_list() == []
+}
