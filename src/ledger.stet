@@ -13,7 +13,7 @@ pub type Ledger {
   pub readonly messages: Map<Text, Message> = Map(),
   places: Map<PartKey, Place> = Map(),
   early_notices: Map<PartKey, EarlyNotice> = Map(),  // These are waiting for their sending records.
-  pub readonly resent_at: Map<Text, Moment> = Map(),  // The messages that another has replaced.
+  pub readonly resent: Set<Text> = Set(),            // The messages that another has replaced.
   // Every receipt that has been read, until its part is forgotten. This is never stored.
   pub readonly receipts: ProofOnly<List<Receipt>> = proof_only([]),
 }
@@ -176,8 +176,8 @@ pub fn Ledger.add_sending(edit self, sending: Sending) {
 
   // Only the message that it replaces is marked as resent, and never its own.
   claim every id: Text {
-    @resent_at.has(id)
-      == ((old @resent_at).has(id)
+    @resent.has(id)
+      == ((old @resent).has(id)
         or (succeeds and is_new and sending.replaces == id and id != sending.message))
   }
 
@@ -198,9 +198,7 @@ pub fn Ledger.add_sending(edit self, sending: Sending) {
   message.last_sent_at = max(message.last_sent_at, sending.at)
   message.expires = min(message.expires, sending.expires)
   @places[key] = place
-  if sending.replaces is some(original) and original != sending.message {
-    @resent_at[original] = sending.at
-  }
+  if sending.replaces is some(original) and original != sending.message { @resent.add(original) }
 }
 
 fn is_same_message(message: Message, sending: Sending) -> Bool {
@@ -241,7 +239,7 @@ pub fn Ledger.add_receipt(edit self, receipt: Receipt, now: Moment) {
 
   // The receipt is kept, and changes nothing that the sending log said.
   claim @receipts == old @receipts + [receipt]
-  claim identical(@resent_at, old @resent_at)
+  claim identical(@resent, old @resent)
   claim every id: Text { @messages.has(id) == (old @messages).has(id) }
   claim every id, was in old @messages {
     @messages.get(id) is some(message) and were_sent_alike(was, message)
@@ -280,13 +278,9 @@ pub fn Ledger.forget_before(edit self, cutoff: Moment, now: Moment) {
     }
   }
 
-  // A message that's kept doesn't change, or become worth resending a second time.
-  claim every id, message in @messages {
-    (old @messages).get(id) == message and @resent_at.has(id) == (old @resent_at).has(id)
-  }
-
-  // A resend is remembered for a while even if it was logged before the message that it replaces.
-  claim every original, at in old @resent_at { at < cutoff or @resent_at.has(original) }
+  // A message that's kept doesn't change, and none becomes worth resending a second time.
+  claim every id, message in @messages { (old @messages).get(id) == message }
+  claim identical(@resent, old @resent)
 
   // A receipt that's waiting for its sending record is kept, unless it was read long ago.
   claim every key, early in old @early_notices {
@@ -297,7 +291,6 @@ pub fn Ledger.forget_before(edit self, cutoff: Moment, now: Moment) {
   @messages.retain((_, message) => message.last_sent_at >= cutoff or now < message.expires)
   if @messages.size < before { @places.retain((_, place) => @messages.has(place.message)) }
   @early_notices.retain((_, early) => early.read_at >= cutoff)
-  @resent_at.retain((original, at) => at >= cutoff or @messages.has(original))
   @receipts = proof_only(
     @receipts.filter(receipt => {
       key = PartKey { route: receipt.route, id: receipt.id }

@@ -9,7 +9,7 @@ fn Ledger.is_same_as(self, other: Ledger) -> Bool {
   @messages == other.messages
     and @places == other.places
     and @early_notices == other.early_notices
-    and @resent_at == other.resent_at
+    and @resent == other.resent
 }
 
 test "a receipt waits for its sending record" {
@@ -152,9 +152,9 @@ test "a message is forgotten once it's both old and expired, and its ids can be 
 
   ledger.forget_before(start + 1h, start + 25h)
   expect ledger.messages.keys() == ["lasting"] and ledger.unmatched_count() == 0
-  expect ledger.resent_at.has("lasting")  // Otherwise it would be resent a second time.
+  expect ledger.resent.has("lasting")  // Otherwise it would be resent a second time.
 
   ledger.forget_before(start + 48h, start + 72h)
-  expect ledger.is_same_as(Ledger.new())
+  expect ledger.is_same_as(Ledger { resent: Set.of(["lasting"]) })
   ledger.add_sending(Sending { ..sending("new"), id: "brief/1" })
 }

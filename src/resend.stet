@@ -39,7 +39,7 @@ pub fn reason_to_resend(
     :waiting | :expired | :rejected | :delivered => return none
   }
 
-  if ledger.resent_at.has(message.id) { none } else { reason }
+  if ledger.resent.has(message.id) { none } else { reason }
 }
 
 // This is the rule again from the recipient's side, in terms of the receipts themselves.
@@ -50,7 +50,7 @@ pub spec fn deserves_resending(
   now: Moment,
 ) -> Bool {
   now < message.expires
-    and not ledger.resent_at.has(message.id)
+    and not ledger.resent.has(message.id)
     and (any part in message.parts { not is_confirmed(part) })
     and (every part in message.parts {
       status_of(part) != :expired and status_of(part) != :rejected

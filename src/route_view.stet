@@ -104,7 +104,7 @@ fn cell(message: Message, column: Column, scene: Scene) {
     :parts => ui.styled_text(message.parts.map(part_mark), wraps: false)
     :fate => {
       (word, style) = describe_fate(message, scene)
-      is_resent = scene.ledger.resent_at.has(message.id)
+      is_resent = scene.ledger.resent.has(message.id)
       ui.label(if is_resent { "{word}, resent" } else { word }, style: style)
     }
     :expires => {
