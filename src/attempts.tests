@@ -60,3 +60,60 @@ test "a message has been resent even if its resend was logged over a day before 
   log_status([m1], :failed)
   expect desk.south_list() == []
 }
+
+fn on_north(record: Sending) -> Sending { Sending { ..record, route: "north" } }
+
+test "a resend leaves the list once its original turns out to be delivered" {
+  (m1, m2) = (on_north(attempt("m1", 40m)), attempt("m2", 20m, "m1"))
+  log_sent([m1, m2])
+  log_status([m2], :failed)
+  var desk = Desk([])
+  expect desk.south_list() == ["m2 failed"]
+
+  log_status([m1], :delivered)
+  if each(false, true) { desk = Desk.open(desk.now) }
+  expect desk.south_list() == []
+}
+
+test "a delivery covers every attempt that's linked to it, even through one that isn't logged" {
+  m1 = attempt("m1", 20m)
+  (m2, m3, m4) = (attempt("m2", 20m, "m1"), attempt("m3", 20m, "m2"), attempt("m4", 20m, "m1"))
+  records: List<Sending> = [m1, m2, m3, m4]
+  log_sent(each(records, records.reversed(), copy records[1..]))
+  log_status([m1, m2, m3], :failed)
+  var desk = Desk([])
+  expect desk.south_list() == ["m3 failed", "m4 unconfirmed"]
+
+  log_status([m4], :delivered)
+  if each(false, true) { desk = Desk.open(desk.now) }
+  expect desk.south_list() == []
+}
+
+fn halves(whole: Sending) -> List<Sending> {
+  [1, 2].map(part => Sending { ..whole, id: "{whole.message}/{part}", part, parts: 2 })
+}
+
+test "parts of different attempts never add up to a delivery" {
+  (m1, m2) = (halves(attempt("m1", 20m)), halves(attempt("m2", 20m, "m1")))
+  log_sent(m1 + m2)
+  log_status([m1[0], m2[1]], :delivered)
+  log_status([m1[1], m2[0]], :failed)
+  var desk = Desk([])
+  expect desk.south_list() == ["m2 failed"]
+}
+
+test "a delivery counts after its message is forgotten, even if the resend comes only then" {
+  (m1, m2) = (attempt("m1", 30h), attempt("m2", 20m, "m1"))
+  log_sent([m1])
+  log_status([m1], :delivered)
+  log_status([m2], :failed)
+  is_resent_first = each(true, false)
+  if is_resent_first { log_sent([m2]) }
+  var desk = Desk([])
+  expect not desk.app.feed.ledger.messages.has("m1")
+
+  if not is_resent_first { log_sent([m2]) }
+  expect desk.south_list() == []
+  _ = desk.wait(1h)
+  expect desk.south_list() == []
+}
