@@ -5,6 +5,7 @@ import json
 import random
 import system { FakeDisk }
 import ./desk { Desk }
+import ./orders { Logs }
 import ./records { Receipt, Sending, Status }
 import ./resend { Resend }
 
@@ -72,6 +73,7 @@ fn Gateway.model_entry(self, message: Text, now: Moment) -> Resend? {
 
   if confirmed == 2 or now >= expires or open.has(:expired) or open.has(:rejected) { return none }
   if @sent.any(record => record.replaces == message and record.message != message) { return none }
+  if not Logs { sent: @sent, receipts: @receipts }.deliveries(message).is_empty() { return none }
   if not open.has(:failed) and parts.any(part => now - part.at < 15m) { return none }
   Resend {
     message,
