@@ -3,7 +3,6 @@
 ## Open questions about the spec
 These can put a text that was delivered on a resend list:
 - **Is a receipt's `at` the time that it reached the gateway?** What's normal is learned as if it were. If it's the carrier's time of delivery, and receipts take 4 minutes to arrive, a working route is always silent, and its last minutes of messages are listed. If the carrier's clock is ahead by more than a window, the route never learns a normal of its own. The gateway could log the time of arrival. Until then, a longer `--grace` covers the first case.
-- **Should a resend be listed once its original turns out to be delivered?** It is, since each message is judged by its own receipts, so the recipient could get the text again. Following `replaces` back would leave it off.
 - **Should a save be refused when lines may have been missed?** Lines are lost without warning if they're written just before a log is copied and truncated, to a rotated log after the new one has begun, or to a log that's rotated in and out while the watch is suspended. Refusing would stop all saves after each truncation.
 - **How long should a receipt wait for its sending record?** It's dropped 24 hours after it was read, which limits rule 3. If the sending record is later than that, a delivered message looks unconfirmed and can be listed for resending. Waiting longer takes more memory.
 
@@ -27,6 +26,7 @@ Others:
 6. An acknowledgement never hides trouble that's worse than what was acknowledged, whether it came at once, bit by bit or while the watch was stopped. Nor does it hide trouble that has come back after a recovery. README.md says what counts as worse.
 7. Trouble that's no worse stays acknowledged for its hour, unless the route recovers.
 8. Once the logs have been read, a route's Resend count, the messages shown as worth resending and the list that's saved all agree.
+9. Once any attempt at a text is delivered, none is on a resend list, in whatever order the lines come.
 
 ## Other rules
 Receipts:
@@ -48,6 +48,8 @@ Resending:
 - A message has expired if its own expiry time has come, or the carrier said that a part expired.
 - A retried part has to be logged as a new message that `replaces` the old one. A second record for the same part with another id is skipped and reported, and the first stays on the resend list.
 - A failed message is worth resending at once, and a rejected one never. An unconfirmed one is once it's old enough to judge and 95% of its route's confirmations would have come, or after one window if that isn't known.
+- Messages that are linked by `replaces`, in either direction, over any number of steps and on any routes, are attempts at one text. Two that replace the same message are linked, even if it isn't in the logs.
+- Each attempt keeps its own fate, and counts towards its own route's health. Parts of different attempts never add up to a delivery.
 - A message that `replaces` itself replaces nothing. In a longer ring, every message has been resent.
 - The whole message is listed, even if some of its parts were confirmed.
 - Any route's list can be saved. Each save reads the logs first, and replaces that route's last list, even with an empty one. It's refused while a log is unreadable or not read to its end, and fails if the route's name is too long for a file's once it's percent-encoded.
@@ -67,4 +69,4 @@ The logs:
 - No route is judged while the logs are being caught up with. If one can't be read, judging goes on under a warning.
 - A line that's malformed or contradicts an earlier one is skipped and counted, and the newest 200 reasons are shown. A message has at most 255 parts, all on one route.
 - A sending record that's repeated with other times, or another `replaces`, isn't a contradiction. The first one stands, so a later one can't bring its expiry forward.
-- A message is forgotten once it's both 24 hours old and past its expiry, and an unmatched receipt 24 hours after the watch last read one for its part. That a message was resent is never forgotten.
+- A message is forgotten once it's both 24 hours old and past its expiry, and an unmatched receipt 24 hours after the watch last read one for its part. What a message replaced, and whether it was resent or delivered, is never forgotten.

@@ -1,4 +1,5 @@
 // Joins receipts to the parts of messages, in whatever order the two logs give them.
+import ./attempts { Attempts }
 import ./message { Message, Notice, Part, is_confirmed, prevails, standing_notice, status_of }
 import ./records { Receipt, Sending, Status }
 
@@ -14,6 +15,7 @@ pub type Ledger {
   places: Map<PartKey, Place> = Map(),
   early_notices: Map<PartKey, EarlyNotice> = Map(),  // These are waiting for their sending records.
   pub readonly resent: Set<Text> = Set(),            // The messages that another has replaced.
+  pub readonly attempts: Attempts = Attempts.new(),
   // Every receipt that has been read, until its part is forgotten. This is never stored.
   pub readonly receipts: ProofOnly<List<Receipt>> = proof_only([]),
 }
@@ -197,8 +199,12 @@ pub fn Ledger.add_sending(edit self, sending: Sending) {
   message.parts[place.index] = Part { id: sending.id, sent_at: sending.at, notice }
   message.last_sent_at = max(message.last_sent_at, sending.at)
   message.expires = min(message.expires, sending.expires)
+  if message.is_delivered() { @attempts.mark_delivered(message.id) }
   @places[key] = place
-  if sending.replaces is some(original) and original != sending.message { @resent.add(original) }
+  if sending.replaces is some(original) and original != sending.message {
+    @resent.add(original)
+    @attempts.link(original, sending.message)
+  }
 }
 
 fn is_same_message(message: Message, sending: Sending) -> Bool {
@@ -266,6 +272,7 @@ pub fn Ledger.add_receipt(edit self, receipt: Receipt, now: Moment) {
   edit message = @messages.get(place.message) else panic("each place is in a known message")
   edit part = message.parts[place.index] else panic("each place holds a part")
   part.notice = standing_notice(part.notice, notice)
+  if message.is_delivered() { @attempts.mark_delivered(message.id) }
 }
 
 // Drops what's older than `cutoff`, apart from any message that could still be resent.

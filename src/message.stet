@@ -91,6 +91,8 @@ pub spec fn is_confirmed(part: Part?) -> Bool {
   part is some(sent) and sent.notice is some(notice) and notice.status == :delivered
 }
 
+pub fn Message.is_delivered(self) -> Bool { @parts.all(part => status_of(part) == :delivered) }
+
 pub fn Message.fate(self, now: Moment) -> Fate {
   claim (result == :delivered) == every part in @parts { is_confirmed(part) }
   claim if result is :waiting | :failed { now < @expires }
@@ -98,7 +100,7 @@ pub fn Message.fate(self, now: Moment) -> Fate {
   // A message that isn't delivered is rejected if any part was, even once it has expired.
   claim (result == :rejected) == any part in @parts { status_of(part) == :rejected }
 
-  if @parts.all(part => status_of(part) == :delivered) { return :delivered }
+  if @is_delivered() { return :delivered }
   if @has_part_that_is(:rejected) { return :rejected }
   if now >= @expires or @has_part_that_is(:expired) { return :expired }
   if @has_part_that_is(:failed) { :failed } else { :waiting }

@@ -39,7 +39,8 @@ pub fn reason_to_resend(
     :waiting | :expired | :rejected | :delivered => return none
   }
 
-  if ledger.resent.has(message.id) { none } else { reason }
+  if ledger.resent.has(message.id) { return none }
+  if ledger.attempts.delivered_as(message.id) is none { reason } else { none }
 }
 
 // This is the rule again from the recipient's side, in terms of the receipts themselves.
