@@ -117,3 +117,18 @@ test "a delivery counts after its message is forgotten, even if the resend comes
   _ = desk.wait(1h)
   expect desk.south_list() == []
 }
+
+test "a delivery counts even if its last lines come after its message is forgotten" {
+  (m1, m2) = (halves(attempt("m1", 30h)), attempt("m2", 20m, "m1"))
+  logged_first = each(1, 2)
+  log_sent(m1[..logged_first] + [m2])
+  log_status([m1[0]], :delivered)
+  log_status([m2], :failed)
+  var desk = Desk([])
+  expect not desk.app.feed.ledger.messages.has("m1")
+
+  log_sent(m1[logged_first..])
+  expect desk.south_list() == ["m2 failed"]
+  log_status([m1[1]], :delivered)
+  expect desk.south_list() == []
+}
