@@ -69,4 +69,4 @@ The logs:
 - No route is judged while the logs are being caught up with. If one can't be read, judging goes on under a warning.
 - A line that's malformed or contradicts an earlier one is skipped and counted, and the newest 200 reasons are shown. A message has at most 255 parts, all on one route.
 - A sending record that's repeated with other times, or another `replaces`, isn't a contradiction. The first one stands, so a later one can't bring its expiry forward.
-- A message is forgotten once it's both 24 hours old and past its expiry, and an unmatched receipt 24 hours after the watch last read one for its part. What a message replaced, and whether it was resent or delivered, is never forgotten.
+- A message is forgotten once it's both 24 hours old and past its expiry, and an unmatched receipt 24 hours after the watch last read one for its part. What a message replaced, and whether it was resent or delivered, is never forgotten. A late receipt for a forgotten message is counted as unmatched, but can still show that it was delivered.

@@ -1,11 +1,10 @@
 // Joins receipts to the parts of messages, in whatever order the two logs give them.
 import ./attempts { Attempts }
-import ./message { Message, Notice, Part, is_confirmed, prevails, standing_notice, status_of }
+import ./forgotten { Forgotten }
+import ./message {
+  Message, Notice, Part, PartKey, Place, is_confirmed, prevails, standing_notice, status_of,
+}
 import ./records { Receipt, Sending, Status }
-
-// Two carriers may use the same id, so it takes the route as well to name a part.
-data PartKey { route: Text, id: Text }
-data Place { message: Text, index: Size }
 
 // `read_at` is when the part's latest receipt was read. The carrier's own date could be days out.
 data EarlyNotice { notice: Notice, read_at: Moment }
@@ -16,6 +15,7 @@ pub type Ledger {
   early_notices: Map<PartKey, EarlyNotice> = Map(),  // These are waiting for their sending records.
   pub readonly resent: Set<Text> = Set(),            // The messages that another has replaced.
   pub readonly attempts: Attempts = Attempts.new(),
+  forgotten: Forgotten = Forgotten.new(),
   // Every receipt that has been read, until its part is forgotten. This is never stored.
   pub readonly receipts: ProofOnly<List<Receipt>> = proof_only([]),
 }
@@ -200,6 +200,11 @@ pub fn Ledger.add_sending(edit self, sending: Sending) {
   message.last_sent_at = max(message.last_sent_at, sending.at)
   message.expires = min(message.expires, sending.expires)
   if message.is_delivered() { @attempts.mark_delivered(message.id) }
+  @forgotten.add_part(key, place)
+  if notice?.status == :delivered and @forgotten.confirm(key) is some(completed) {
+    @attempts.mark_delivered(completed)
+  }
+
   @places[key] = place
   if sending.replaces is some(original) and original != sending.message {
     @resent.add(original)
@@ -262,6 +267,10 @@ pub fn Ledger.add_receipt(edit self, receipt: Receipt, now: Moment) {
 
   @receipts = proof_only(@receipts + [receipt])
   key = PartKey { route: receipt.route, id: receipt.id }
+  if receipt.status == :delivered and @forgotten.confirm(key) is some(completed) {
+    @attempts.mark_delivered(completed)
+  }
+
   notice = Notice { status: receipt.status, at: receipt.at }
   place = @places.get(key) else {
     standing = standing_notice(@early_notices.get(key)?.notice, notice)
@@ -294,8 +303,12 @@ pub fn Ledger.forget_before(edit self, cutoff: Moment, now: Moment) {
     @early_notices.get(key) == if early.read_at >= cutoff { early } else { none }
   }
 
+  for _, message in @messages {
+    if not is_kept(message, cutoff, now) and not message.is_delivered() { @forgotten.add(message) }
+  }
+
   before = @messages.size
-  @messages.retain((_, message) => message.last_sent_at >= cutoff or now < message.expires)
+  @messages.retain((_, message) => is_kept(message, cutoff, now))
   if @messages.size < before { @places.retain((_, place) => @messages.has(place.message)) }
   @early_notices.retain((_, early) => early.read_at >= cutoff)
   @receipts = proof_only(
@@ -304,6 +317,10 @@ pub fn Ledger.forget_before(edit self, cutoff: Moment, now: Moment) {
       @places.has(key) or @early_notices.has(key)
     })
   )
+}
+
+fn is_kept(message: Message, cutoff: Moment, now: Moment) -> Bool {
+  message.last_sent_at >= cutoff or now < message.expires
 }
 
 // Returns the number of parts that have a receipt and no sending record.

@@ -4,12 +4,14 @@ import ./samples { receipt, sending, start }
 
 fn Ledger.fate_of(self, id: Str) -> Fate? { (try @messages.get(id)).fate(start) }
 
-// A Ledger has no `==`, because of the field that only proofs see. This compares all of the others.
+// A Ledger has no `==`, because of the field that only proofs see. This compares the others, apart
+// from the links and what's left of forgotten messages, which orders.tests looks at.
 fn Ledger.is_same_as(self, other: Ledger) -> Bool {
   @messages == other.messages
     and @places == other.places
     and @early_notices == other.early_notices
     and @resent == other.resent
+    and @attempts.delivered == other.attempts.delivered
 }
 
 test "a receipt waits for its sending record" {

@@ -61,6 +61,10 @@ pub proof fn repeated_receipt_is_ignored(known: Notice?, new: Notice) {
 // A part that the route has accepted. `id` is the carrier's name for it.
 pub data Part { id: Text, sent_at: Moment, notice: Notice? = none }
 
+// Two carriers may use the same id, so it takes the route as well to name a part.
+pub data PartKey { route: Text, id: Text }
+pub data Place { message: Text, index: Size }
+
 pub data Message {
   id: Text,
   route: Text,
