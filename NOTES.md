@@ -50,6 +50,7 @@ Resending:
 - A failed message is worth resending at once, and a rejected one never. An unconfirmed one is once it's old enough to judge and 95% of its route's confirmations would have come, or after one window if that isn't known.
 - Messages that are linked by `replaces`, in either direction, over any number of steps and on any routes, are attempts at one text. Two that replace the same message are linked, even if it isn't in the logs.
 - Each attempt keeps its own fate, and counts towards its own route's health. Parts of different attempts never add up to a delivery.
+- The Fate column of an undelivered attempt adds "delivered as" and the id of a delivered one, and its parts dialog says so too. If that doesn't fit, the To and Expires columns make way for it.
 - A message that `replaces` itself replaces nothing. In a longer ring, every message has been resent.
 - The whole message is listed, even if some of its parts were confirmed.
 - Any route's list can be saved. Each save reads the logs first, and replaces that route's last list, even with an empty one. It's refused while a log is unreadable or not read to its end, and fails if the route's name is too long for a file's once it's percent-encoded.

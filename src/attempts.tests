@@ -132,3 +132,43 @@ test "a delivery counts even if its last lines come after its message is forgott
   log_status([m1[1]], :delivered)
   expect desk.south_list() == []
 }
+
+test "an undelivered attempt keeps its fate, and names the one that was delivered" {
+  (m1, m2) = (on_north(attempt("m1", 40m)), attempt("m2", 10m, "m1"))
+  log_sent([m1, m2])
+  log_status([m1], :delivered)
+  log_status([m2], :failed)
+  var desk = Desk([])
+  expect desk.screen().contains("south learning ············ 1 0 ? 0 0")
+  _ = desk.open_south()
+  expect desk.press("f").contains("m2 10m × failed, delivered as m1 ")
+  screen = desk.press("\r")
+  expect screen.contains("m2 to +4477: failed") and screen.contains("Its text was delivered as m1.")
+}
+
+test "the details make way for the id of a delivered attempt only when they have to" {
+  other = "0f8fad5b-d9cb-469f-a165-70867728950e"
+  (m1, m2) = (attempt("m1", 40m), attempt(other, 20m, "m1"))
+  log_sent([m1, m2])
+  log_status([m2], :delivered)
+  var desk = Desk([])
+  _ = desk.open_south()
+  screen = desk.press("f")
+  expect screen.contains("m1 40m ○ overdue, resent, delivered as 0f8fad5b-d9cb-4…")
+  expect screen.contains("20m ● delivered │")
+  expect desk.press("\x1b[B\r").contains("Its text was delivered as {other}.")
+
+  desk.session.resize((130, 24))
+  expect desk.press("\r").contains("m1 +4477 40m ○ overdue, resent, delivered as {other} 3h 20m")
+}
+
+test "a delivered attempt is named far down a long list" {
+  others = List.filled_by(100, index => attempt("other{index}", 5m))
+  (m1, m2) = (attempt("m1", 40m), on_north(attempt("m2", 20m, "m1")))
+  log_sent(others + [m1, m2])
+  log_status([m2], :delivered)
+  var desk = Desk([])
+  _ = desk.open_south()
+  expect desk.press("f").contains("Expires in")
+  expect desk.press("\x1b[F").contains("m1 40m ○ overdue, resent, delivered as m2")
+}

@@ -11,16 +11,25 @@ import ./styles
 import ./survey { RouteReport }
 import ./wording
 
-table Column | title: Str   | width: ui.Length | align: ui.Align {
-  message    | "Message"    | :fill            | :left
-  to         | "To"         | :at_most(16)     | :left
-  age        | "Age"        | :fixed(8)        | :right
-  parts      | "Parts"      | :at_most(10)     | :left
-  fate       | "Fate"       | :fixed(18)       | :left
-  expires    | "Expires in" | :fit             | :right
+// The Fate column grows from this width when it has to name another attempt.
+const least_fate_width = 18
+
+// This is about what the To and Expires columns take.
+const details_width = 24
+
+// `spare_columns` is what's left once every column is shown, and is negative on a narrow screen.
+pub data Room { spare_columns: Int, rows: Int }
+
+table Column | title: Str   | width: ui.Length         | align: ui.Align {
+  message    | "Message"    | :fill                    | :left
+  to         | "To"         | :at_most(16)             | :left
+  age        | "Age"        | :fixed(8)                | :right
+  parts      | "Parts"      | :at_most(10)             | :left
+  fate       | "Fate"       | :fixed(least_fate_width) | :left
+  expires    | "Expires in" | :fit                     | :right
 }
 
-pub fn show(edit app: App, now: Moment, is_wide: Bool, is_tall: Bool) {
+pub fn show(edit app: App, now: Moment, room: Room, is_tall: Bool) {
   route = app.selected_route() else panic("a route is closed when it's gone")
   heading = route_heading(app, route)
   ui.panel(heading, () => {
@@ -30,7 +39,7 @@ pub fn show(edit app: App, now: Moment, is_wide: Bool, is_tall: Bool) {
     }
   })
 
-  app.select_message(message_panel(open_browser(app), scene_of(app, route), is_wide))
+  app.select_message(message_panel(open_browser(app), scene_of(app, route), room))
   if not open_browser(app).ids.is_empty() and ui.is_pressed(:enter, help: "parts") {
     app.set_inspecting(true)
   }
@@ -71,29 +80,45 @@ fn open_browser(app: App) -> read Browser {
 }
 
 // Returns the row that's selected.
-fn message_panel(browser: Browser, scene: Scene, is_wide: Bool) -> Size {
+fn message_panel(browser: Browser, scene: Scene, room: Room) -> Size {
   var row = browser.row
   title = if browser.shows_all { "All messages" } else { "Worth resending" }
   ui.panel("{title}: {browser.ids.size.with_commas()}", height: :fill, () => {
     if browser.ids.is_empty() {
       ui.label("None.")
     } else {
-      row = message_table(browser, scene, is_wide)
+      row = message_table(browser, scene, room)
     }
   })
 
   row
 }
 
-fn message_table(browser: Browser, scene: Scene, is_wide: Bool) -> Size {
-  shown = Column.all.filter(column => is_wide or column is not :to | :expires)
+fn message_table(browser: Browser, scene: Scene, room: Room) -> Size {
+  growth = fate_growth(browser, scene, room)
+  shown = Column.all.filter(column => growth <= room.spare_columns or column is not :to | :expires)
   columns = shown.map(column => {
-    ui.TableColumn { title: column.title, width: column.width, align: column.align }
+    width: ui.Length = if column == :fate {
+      :fixed(least_fate_width + growth)
+    } else {
+      column.width
+    }
+
+    ui.TableColumn { title: column.title, width, align: column.align }
   })
 
   ui.table_list("messages", columns, browser.ids.size, browser.row, (row, column) => {
     cell(scene.ledger.messages[browser.ids[row]], shown[column], scene)
   })
+}
+
+// Returns how much wider the Fate column has to be, for the rows that could be on the screen. It
+// may take the room of the details, but not that of the messages' own ids.
+fn fate_growth(browser: Browser, scene: Scene, room: Room) -> Size {
+  nearby = browser.ids[max(browser.row - room.rows, 0)..].first_items(2 * room.rows)
+  widest =
+    nearby.map(id => tui.display_width(full_fate(scene.ledger.messages[id], scene))).max() else 0
+  max(min(widest - least_fate_width, room.spare_columns + details_width), 0)
 }
 
 fn cell(message: Message, column: Column, scene: Scene) {
@@ -102,16 +127,24 @@ fn cell(message: Message, column: Column, scene: Scene) {
     :to => ui.label(message.to)
     :age => ui.label(wording.span(scene.now - message.last_sent_at), align: :right)
     :parts => ui.styled_text(message.parts.map(part_mark), wraps: false)
-    :fate => {
-      (word, style) = describe_fate(message, scene)
-      is_resent = scene.ledger.resent.has(message.id)
-      ui.label(if is_resent { "{word}, resent" } else { word }, style: style)
-    }
+    :fate => ui.label(full_fate(message, scene), style: describe_fate(message, scene).1)
     :expires => {
       left = message.expires - scene.now
       ui.label(if left > 0s { wording.span(left) } else { "-" }, align: :right)
     }
   }
+}
+
+// Returns a message's own fate, and then what other attempts have done for its text.
+fn full_fate(message: Message, scene: Scene) -> Text {
+  var text = describe_fate(message, scene).0
+  if scene.ledger.resent.has(message.id) { text.add(", resent") }
+  if delivered_instead(message, scene) is some(other) { text.add(", delivered as {other}") }
+  text
+}
+
+fn delivered_instead(message: Message, scene: Scene) -> Text? {
+  if message.is_delivered() { none } else { scene.ledger.attempts.delivered_as(message.id) }
 }
 
 fn describe_fate(message: Message, scene: Scene) -> (Text, Style) {
@@ -143,6 +176,10 @@ fn parts_dialog(browser: Browser, scene: Scene) -> Bool {
   message = scene.ledger.messages[browser.ids[browser.row]]
   title = "{message.id} to {message.to}: {describe_fate(message, scene).0}"
   ui.dialog("parts", title, width: :fixed(72), () => {
+    if delivered_instead(message, scene) is some(other) {
+      ui.text("Its text was delivered as {other}.", style: styles.good)
+    }
+
     for index, part in message.parts {
       ui.styled_text([part_mark(part), Run { text: " {index + 1}  {wording.part_story(part)}" }])
     }

@@ -2,7 +2,7 @@
 import extra/term_ui as ui
 import ./app { App }
 import ./dialogs
-import ./route_view
+import ./route_view { Room }
 import ./routes_view
 import ./styles
 import ./wording
@@ -21,11 +21,11 @@ pub fn show(edit app: App, now: Moment) {
 
   heading(app, now)
   ui.with_size((columns, rows) => {
-    (is_wide, is_tall) = (columns >= wide_columns, rows >= tall_rows)
+    spare_columns = columns - wide_columns
     if app.browser is none {
-      routes_view.show(edit app, is_wide)
+      routes_view.show(edit app, is_wide: spare_columns >= 0)
     } else {
-      route_view.show(edit app, now, is_wide, is_tall)
+      route_view.show(edit app, now, Room { spare_columns, rows }, is_tall: rows >= tall_rows)
     }
   })
 
