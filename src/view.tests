@@ -86,3 +86,32 @@ test "a small screen still shows the names and the messages" {
   expect desk.screen().contains("south silent 0 18 20")
   expect desk.press("\r").contains("-19 10m ○○ overdue")
 }
+
+fn lone(age: Duration, count: Int, confirmed: Int) -> Burst {
+  Burst { route: "lone", age, count, confirmed }
+}
+
+test "the only route stays silent once its last confirmation is over a day old" {
+  var desk = Desk(List.filled_by(30 * 60, index => {
+    lone(1m * index, 1, if index >= 25 * 60 { 1 } else { 0 })
+  }))
+
+  screen = desk.screen()
+  expect screen.contains("lone silent ············ 15 0 ? 1 105")
+  expect screen.contains("1 route in trouble")
+  expect screen.contains("Silent for 23h 59m: none of 1,439 messages confirmed.")
+  expect desk.press("\ra\x1b").contains("lone silent ✓")
+
+  desk = Desk.open(desk.now + 59m)
+  expect desk.screen().contains("lone silent ✓")
+  expect not desk.wait(1m).contains("✓")
+}
+
+test "a route with no normal is silent once 50 unanswered messages are over an hour old" {
+  var desk = Desk([lone(2h, 49, 0), lone(10m, 100, 0)])
+  expect desk.screen().contains("lone learning")
+  write_logs([lone(2h + 1s, 1, 0)])
+  expect desk.wait(1s).contains("lone silent")
+  write_logs([lone(9m, 1, 1)])
+  expect desk.wait(1s).contains("lone learning")
+}
