@@ -62,6 +62,12 @@ spec fn falls_far_short(judged: Tally) -> Bool {
     and missing * missing >= 9000 * judged.expected
 }
 
+spec fn long_unanswered_count(samples: [Sample], window: Duration) -> Int {
+  samples.count(
+    sample => sample.age > 1h and sample.age > window and is_unanswered(sample, samples)
+  )
+}
+
 pub fn judge(samples: [Sample], normal: Normal?, timing: Timing) -> Health {
   // Fresh traffic alone never puts a route in trouble, however much of it there is.
   claim if samples.all(sample => sample.age < timing.grace) { not result.verdict.is_trouble() }
@@ -71,7 +77,13 @@ pub fn judge(samples: [Sample], normal: Normal?, timing: Timing) -> Health {
 
   // The alarms go off just when NOTES.md says, given the numbers that come with them.
   claim (result.verdict == :silent)
-    == (result.silence is some(silence) and silence.tally.expected >= 10_000)
+    == if normal is none {
+      long_unanswered_count(samples.filter(sample => sample.age >= timing.grace), timing.window)
+        >= 50
+    } else {
+      result.silence is some(silence) and silence.tally.expected >= 10_000
+    }
+
   claim (result.verdict == :degraded)
     == (result.verdict != :silent and falls_far_short(result.judged))
 

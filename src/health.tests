@@ -55,6 +55,31 @@ test "a route with nothing to compare it with isn't called healthy" {
   expect health_of(traffic(100, each(0, 100), 5m)).verdict == :learning
 }
 
+test "the alarm on a dead route never stops while it keeps sending" (seed: u64) {
+  var rng = random.new(seed)
+  interval = 1m * rng.between(2, 20)
+  outage = 1h + interval * rng.between(51, 800)
+  samples = List.filled_by(750, index => {
+    age = interval * index
+    Sample { age, time_to_confirm: if age > outage { 4s } else { none } }
+  })
+
+  expect health_of(samples).verdict == :silent
+}
+
+test "with no normal, a silence counts what's over an hour and a window old, and under a day" {
+  (window, age, is_silent) = each(
+    (15m, 1h, false),
+    (15m, 1h + 1ms, true),
+    (2h, 2h, false),
+    (2h, 2h + 1ms, true),
+    (15m, 24h - 1ms, true),
+    (15m, 24h, false),
+  )
+  health = judge(traffic(49, 0, 3h) + traffic(1, 0, age), none, Timing { window })
+  expect (health.verdict == :silent) == is_silent
+}
+
 test "young messages change neither what's normal nor whether there's trouble" (
   confirmed: u8,
   young: List<(u16, Bool)>,

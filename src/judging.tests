@@ -129,7 +129,13 @@ fn model_findings(traffic: [Sent], route: Str) -> Findings {
     .map(age => Silence { tally: model_tally(unanswered, lessons), age })
   judged = model_tally(mature.filter(sent => sent.age <= 15m), lessons)
   missing = judged.expected - 1000 * judged.confirmed
-  verdict: Verdict = if silence is some(found) and found.tally.expected >= 10_000 {
+  is_silent = if lessons.is_empty() {
+    unanswered.count(sent => sent.age > 1h) >= 50
+  } else {
+    silence is some(found) and found.tally.expected >= 10_000
+  }
+
+  verdict: Verdict = if is_silent {
     :silent
   } else if judged.sent == 0 {
     if mature.size < whole.size { :fresh } else { :idle }
