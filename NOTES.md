@@ -7,7 +7,6 @@ These can put a text that was delivered on a resend list:
 - **How long should a receipt wait for its sending record?** It's dropped 24 hours after it was read, which limits rule 3. If the sending record is later than that, a delivered message looks unconfirmed and can be listed for resending. Waiting longer takes more memory.
 
 These can hide trouble:
-- **Should a route stay silent once its last good messages are a day old?** If no other route has a normal to lend, it becomes "learning" and its alarm stops, though nothing has been confirmed. Keeping the last normal would keep the alarm.
 - **What if a route recovered, or its share fell 20 points and rose again, all while the watch was stopped?** The tick stays, since only what the watch sees ends an acknowledgement. So a silence that was acknowledged covers a route that recovered unseen and is now degraded, which limits rule 6. The watch could judge the time that it missed from the logs.
 - **Should anything count as worse after a share under 20% was acknowledged?** It can't fall 20 points, so only a silence does. A route that goes from 19% to 1% keeps its tick for the hour.
 
@@ -38,9 +37,11 @@ Judging:
 - A message's age counts from its newest part, and its expiry is the earliest that its parts give. One with a part missing from the sending log doesn't count against its route, but may be resent.
 - What's normal is learned from a route's messages between one window and 24 hours old, in batches of 50, counting the confirmations that came within a window. A route that's usually slower than that needs a longer `--window`.
 - A batch is left out as an outage if under a fifth of it was confirmed, or under half as much as in the route's best batch.
-- A route with no usable batch is compared with all the others together. If none has one, it's "learning", and raises no alarm.
+- A route with no usable batch is compared with all the others together. If none has one, it has no normal, and is "learning" unless it's silent.
 - A message is too young to judge until both the grace and its route's median time to confirm have passed. One that's dated in the future is too young.
-- A route is silent if 10 or more confirmations would be normal among the judged messages since its newest confirmed one. It stays silent when its traffic stops, for up to 24 hours.
+- A route with a normal is silent if 10 or more confirmations would be normal among the judged messages since its newest confirmed one. It stays silent when its traffic stops, for up to 24 hours.
+- A route with no normal is silent once 50 or more of its messages from the last 24 hours were sent after its newest confirmed one, and are both over an hour old and over a window old. If none is confirmed, all of that age count. Its Normal stays "?".
+- For either kind, a confirmation ends a silence once its message is old enough to judge. The summary counts all the judged messages in the silence, and measures it within the last 24 hours, so it never says more than a day.
 - A route is degraded if 10 or more recent confirmations would be normal, over a quarter of them are missing, and the missing ones are at least three times the square root of the normal number.
 - The trend covers four windows. All times are shown in UTC.
 

@@ -31,6 +31,10 @@ pub data Health { verdict: Verdict, judged: Tally, silence: Silence?, fresh_coun
 // are missing is less than 1 in 20,000.
 const enough_to_alarm = 10 * one_message
 
+// With no normal to go by, it takes this many unanswered messages, each older than `long_wait`.
+const enough_without_normal = 50
+const long_wait = 1h
+
 // Returns the age below which a message is too young to judge.
 pub fn judging_age(normal: Normal?, timing: Timing) -> Duration {
   claim result >= timing.grace
@@ -115,7 +119,7 @@ pub proof fn young_messages_never_count(a: [Sample], b: [Sample], normal: Normal
 fn judge_mature(samples: [Sample], normal: Normal?, window: Duration) -> Health {
   judged = tally(samples.filter(sample => sample.age <= window), normal)
   silence = find_silence(samples, normal)
-  verdict: Verdict = if silence is some(found) and found.tally.expected >= enough_to_alarm {
+  verdict: Verdict = if silence is some(found) and is_alarming(found, samples, normal, window) {
     :silent
   } else if judged.sent == 0 {
     :idle
@@ -126,6 +130,12 @@ fn judge_mature(samples: [Sample], normal: Normal?, window: Duration) -> Health 
   }
 
   Health { verdict, judged, silence, fresh_count: 0 }
+}
+
+fn is_alarming(silence: Silence, samples: [Sample], normal: Normal?, window: Duration) -> Bool {
+  if normal is not none { return silence.tally.expected >= enough_to_alarm }
+  samples.count(sample => max(long_wait, window) < sample.age <= silence.age)
+    >= enough_without_normal
 }
 
 // Says that a message is under a day old, and was sent after all of those that are confirmed.

@@ -45,8 +45,9 @@ pub fn finding(route: RouteReport, window: Duration) -> Text {
   match route.health.verdict {
     :silent => {
       silence = route.health.silence else panic("a silent route has a silence")
-      "Silent for {span(silence.age)}: none of {messages(silence.tally.sent)} confirmed, "
-        + "where {normal_count(silence.tally)} would be normal."
+      summary = "Silent for {span(silence.age)}: none of {messages(silence.tally.sent)} confirmed"
+      if route.baseline == :missing { return "{summary}." }
+      "{summary}, where {normal_count(silence.tally)} would be normal."
     }
     :degraded | :healthy => comparison
     :unsure => "{comparison} That could be chance."
