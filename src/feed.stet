@@ -29,6 +29,9 @@ pub fn Feed.follow(edit self, kind: LogKind, path: Path) {
   @logs.push(Log { kind, follower: Follower.open(path) })
 }
 
+// This is for a log that has been rotated already.
+pub fn Feed.follow_old(edit self, kind: LogKind, path: Path) { @follow(kind, path) }
+
 // Reads the next piece of each log.
 pub fn Feed.poll(edit self, now: Moment) {
   // It's current only if every log was read to its end, and no route is judged if any is behind.

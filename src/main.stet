@@ -21,19 +21,26 @@ claim never uses resend.save_list except [App.save_resend_list]
 
 // Shows which carrier routes accept texts but have stopped delivering them.
 data Options {
-  sent: List<cli.File>,      // a log of the parts that were sent
-  receipts: List<cli.File>,  // a log of receipts
-  window: Duration = 15m,    // how old a message can be and still count as recent
-  grace: Duration = 1m,      // how old a message has to be before it's judged
-  out: cli.File?,            // the folder to save in, in place of ./watch-data
-  demo: Bool,                // watch a made-up gateway, in a folder named demo inside that one
+  sent: List<cli.File>,          // a log of the parts that were sent
+  receipts: List<cli.File>,      // a log of receipts
+  old_sent: List<cli.File>,      // a rotated log of the parts that were sent, which may go away
+  old_receipts: List<cli.File>,  // a rotated log of receipts, which may go away
+  window: Duration = 15m,        // how old a message can be and still count as recent
+  grace: Duration = 1m,          // how old a message has to be before it's judged
+  out: cli.File?,                // the folder to save in, in place of ./watch-data
+  demo: Bool,                    // watch a made-up gateway, in a folder named demo inside that one
 }
   where sent.is_empty() == demo and receipts.is_empty() == demo,
     "give both --sent and --receipts, or else --demo",
+    not demo or (old_sent.is_empty() and old_receipts.is_empty()), "--demo takes no logs",
     0s <= grace < window < history, "--window has to be longer than --grace, and under 24h"
 
 Options is cli.Cli {
-  sent as "--sent FILE", receipts as "--receipts FILE", out as "--out FOLDER"
+  sent as "--sent FILE",
+  receipts as "--receipts FILE",
+  old_sent as "--old-sent FILE",
+  old_receipts as "--old-receipts FILE",
+  out as "--out FOLDER"
 }
 
 // How long the program has to finish after a signal such as SIGTERM.
@@ -57,7 +64,9 @@ fn State.open(options: Options) -> State {
     for kind in LogKind.all { feed.follow(kind, started.log_path(kind)) }
   }
 
+  for file in options.old_sent { feed.follow_old(:sendings, file.path()) }
   for file in options.sent { feed.follow(:sendings, file.path()) }
+  for file in options.old_receipts { feed.follow_old(:receipts, file.path()) }
   for file in options.receipts { feed.follow(:receipts, file.path()) }
   timing = Timing { window: options.window, grace: options.grace }
   State { app: App.new(feed, timing, options.folder()), gateway }

@@ -49,6 +49,26 @@ test "a log that isn't there is reported before the screen opens" {
   expect main() == 1 and Log.lines == [`receipt-watch: "receipts": no such file or folder`]
 }
 
+test "an old log has to be a plain file at the start" {
+  run_as_written()
+  option = each("--old-sent", "--old-receipts")
+  if each(false, true) { io.make_folders("log.1") }
+  Env.arguments += [option, "log.1"]
+  expect main() == 1 and Log.lines[0].starts_with(`receipt-watch: "log.1": `)
+}
+
+test "old logs can't stand in for live ones, or go with the demo" {
+  run_as_written()
+  command = each(
+    "--old-sent sent --receipts receipts",
+    "--sent sent --old-receipts receipts",
+    "--demo --old-sent sent",
+    "--demo --old-receipts receipts",
+  )
+  Env.arguments = command.words().map(word => copy word)
+  expect main() == 2
+}
+
 test "a command line that makes no sense is refused" {
   run_as_written()
   logs: List<Text> = ["--sent", "sent", "--receipts", "receipts"]

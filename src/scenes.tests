@@ -66,6 +66,7 @@ test "whatever fails during a save, the list is whole or absent, and the watch c
 
 test "every log that's named is read, and judged with the window and grace that were given"
     with scenarios {
+  age = each("", "old-")
   offset = start - Clock.now()
   (old_sent, old_received) =
     log_lines([Burst { route: "north", age: 20m + offset, count: 3, confirmed: 2 }])
@@ -77,7 +78,7 @@ test "every log that's named is read, and judged with the window and grace that 
     ("receipts", received),
   ]
   scenarios.run(main.main, autostart: false, files: files, () => {
-    logs = "--sent sent.1 --sent sent --receipts receipts.1 --receipts receipts"
+    logs = "--{age}sent sent.1 --sent sent --{age}receipts receipts.1 --receipts receipts"
     watch = start_command("{logs} --window 30m --grace 5m", has_terminal: true)
     expect shows(watch, "6 of 7 messages confirmed in the last 30m")
     expect shows(watch, "Judged from 5m old")
