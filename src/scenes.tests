@@ -1,9 +1,13 @@
 // These tests run the whole program on a simulated machine.
+import json
 import extra/tui
-import server/scenarios { HostProcess, becomes_true, read_file, start_command, wait }
+import server/scenarios {
+  HostProcess, becomes_true, read_file, remove_file, start_command, wait, write_file,
+}
 import ./desk { log_lines }
 import ./main
-import ./samples { Burst, south_is_silent, start }
+import ./records { Sending }
+import ./samples { Burst, receipt, sending, south_is_silent, start }
 
 fn with_silent_route(story: fn()) {
   offset = start - Clock.now()
@@ -82,6 +86,35 @@ test "every log that's named is read, and judged with the window and grace that 
     watch = start_command("{logs} --window 30m --grace 5m", has_terminal: true)
     expect shows(watch, "6 of 7 messages confirmed in the last 30m")
     expect shows(watch, "Judged from 5m old")
+  })
+}
+
+test "an old log can go without stopping saves, and a live one can't" with scenarios {
+  at = Clock.now() - 20m
+  sent = ["m1", "m2"].map(id => json.encode(Sending { ..sending(id), at, expires: at + 4h }) + "\n")
+  files: List<(Str, [u8])> = [("s", sent.join("")), ("r", "")]
+  scenarios.run(main.main, autostart: false, files: files, () => {
+    write_file("r.1", json.encode(receipt("m1/1", :delivered)) + "\n")
+    watch = start_command("--sent s --old-receipts r.1 --receipts r", has_terminal: true)
+    expect shows(watch, "2 messages")
+    watch.type_text("\r")
+
+    remove_file("r.1")
+    for is_replaced in [false, true] {
+      if is_replaced {
+        write_file("r.1", json.encode(receipt("m2/1", :delivered)) + "\n")
+      }
+
+      wait(15s)
+      expect not is_showing(watch, "Can't read") and not is_showing(watch, "Saved")
+      watch.type_text("s")
+      expect shows(watch, "Saved 1 message ")
+      expect read_file("watch-data/resend-north.jsonl")?.starts_with(`{"message":"m2"`) == true
+    }
+
+    remove_file("r")
+    watch.type_text("s")
+    expect shows(watch, "Not saved: the logs") and shows(watch, "Can't read r: ")
   })
 }
 
