@@ -1,4 +1,6 @@
+import file_details
 import io
+import random
 import system { FakeDisk }
 import ./samples { receipt, sending, start }
 
@@ -112,4 +114,68 @@ test "wherever a log stops, each whole line has been read or reported, and no ha
 
   expect following.skip_reasons[1].starts_with("{path}, line 2: ")
   expect following.skip_reasons[0].starts_with("{path}, line 4: ")
+}
+
+type Departure =
+  | removed
+  | renamed
+  | replaced
+  | emptied
+  | folder
+  | pipe
+  | device
+  | dead_link
+  | loop_of_links
+
+// Makes the name "old" lead to something other than the file that's there.
+fn take_name_away(departure: Departure, kind: LogKind) {
+  if departure == :renamed { io.rename("old", "older") } else { io.remove("old") }
+  match departure {
+    :removed | :renamed => {}
+    :replaced => io.save("old", record_for(kind, "stranger") + "\n")
+    :emptied => io.save("old", "")
+    :folder => io.make_folders("old")
+    :pipe => file_details.make_pipe("old", 0o600)
+    :device => file_details.make_symlink("/dev/null", "old")
+    :dead_link => file_details.make_symlink("nowhere", "old")
+    :loop_of_links => file_details.make_symlink("old", "old")
+  }
+}
+
+test "however and whenever an old log goes, the feed is current once it has all that the log said" (
+  kind: LogKind,
+  departure: Departure,
+  seed: u64,
+) {
+  set_time_limit(120s)
+  var rng = random.new(seed), feed = feed_of([], []), written = 0
+  writer = io.open_to_write("old")
+  feed.follow_old(kind, "old")
+
+  // It grows, sometimes by more than a poll reads, and the watch may or may not keep up.
+  for _ in 0..rng.between(0, 4) {
+    if rng.chance(0.1) { writer.add(" ".repeat(1_100_000)) }
+    writer.add(record_for(kind, "{written}") + "\n")
+    written += 1
+    if rng.chance(0.5) {
+      feed.poll(start)
+      expect feed.state == if feed.record_count() == written { :current } else { :catching_up }
+    }
+  }
+
+  // Its last line may have no newline, or be cut short for good.
+  last = record_for(kind, "last")
+  is_cut = rng.chance(0.3)
+  writer.add(if is_cut { last[..10] } else { last })
+  take_name_away(departure, kind)
+  feed.poll(start)
+  while feed.state == :catching_up { feed.poll(start) }
+  expected = if is_cut { (written, 1) } else { (written + 1, 0) }
+  expect feed.state == :current and (feed.record_count(), feed.skipped_count) == expected
+
+  // Nothing more is read, from the file or under its name, even if the two are joined again.
+  writer.add("\n" + record_for(kind, "late") + "\n")
+  if departure == :renamed { io.rename("older", "old") }
+  for _ in 0..2 { feed.poll(start) }
+  expect feed.state == :current and (feed.record_count(), feed.skipped_count) == expected
 }
