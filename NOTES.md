@@ -11,7 +11,6 @@ These can hide trouble:
 - **Should anything count as worse after a share under 20% was acknowledged?** It can't fall 20 points, so only a silence does. A route that goes from 19% to 1% keeps its tick for the hour.
 
 Others:
-- **Should a rotated log that was named at the start be allowed to go?** Once it's compressed or removed, no list can be saved and nothing is forgotten until a restart, as with any unreadable log. The watch can't tell it from a live one without a new option.
 - **Should one good batch set the standard for a day?** A route that always confirms 40% is degraded for 24 hours after one batch of 100%, since all of its other batches then count as outages. Comparing with a typical batch would avoid that, but a long outage could become normal.
 - **Do carriers use an id again?** It's taken to be unique. A message that reuses one from anywhere in the logs that are read at the start is skipped and reported, so it's never listed.
 - **Should watches that share a folder merge their acknowledgements?** The last to save wins, so a restart loses the other's ticks, which limits rule 7.
@@ -26,6 +25,7 @@ Others:
 7. Trouble that's no worse stays acknowledged for its hour, unless the route recovers.
 8. Once the logs have been read, a route's Resend count, the messages shown as worth resending and the list that's saved all agree.
 9. Once any attempt at a text is delivered, none is on a resend list, in whatever order the lines come.
+10. No list is saved until every log, old or live, has been read to its end.
 
 ## Other rules
 Receipts:
@@ -65,7 +65,8 @@ Acknowledging:
 - If that file can't be saved, the watch warns once, and tries again at each refresh. A restart before it succeeds goes by the last file that was saved.
 
 The logs:
-- Each has to be a plain file that exists at the start, and is unreadable whenever its name leads to anything else. It's read from its beginning, and followed through rotation and truncation.
+- Each has to be a plain file that exists at the start, and is read from its beginning. A live one is followed through rotation and truncation, and is unreadable whenever its name leads to anything but a plain file.
+- An old one is followed like any other while its name leads to the same file. When the name goes or leads to anything else, the rest of that file is read, and the log is finished for good, with no warning. What it said is kept, and half a line at its end is skipped and counted. While its name can't be looked up, as for lack of permission, it's unreadable.
 - A last line with no newline is read as soon as it's a whole JSON object. Anything less is taken to be still on its way, so it isn't reported and doesn't hold up a save.
 - A receipt log that starts later than the sending log can't be told from a silence, so those messages look unconfirmed unless the rotated log is named too.
 - No route is judged while the logs are being caught up with. If one can't be read, judging goes on under a warning.

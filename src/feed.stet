@@ -10,7 +10,7 @@ const kept_reasons = 200
 
 pub type LogKind = sendings | receipts
 
-type Log { kind: LogKind, follower: Follower }
+type Log { kind: LogKind, follower: Follower, is_finished: Bool = false }
 
 // Unless the feed is `current`, the ledger may lack receipts that are in the logs.
 pub type FeedState = catching_up | current | unreadable(Text)
@@ -22,6 +22,7 @@ pub type Feed {
   pub readonly skipped_count: Int = 0,
   pub readonly skip_reasons: Deque<Text> = Deque(),  // The newest comes first.
 }
+  claim every log in @logs { not log.is_finished }
 
 pub fn Feed.new() -> Feed { Feed {} }
 
@@ -29,15 +30,20 @@ pub fn Feed.follow(edit self, kind: LogKind, path: Path) {
   @logs.push(Log { kind, follower: Follower.open(path) })
 }
 
-// This is for a log that has been rotated already.
-pub fn Feed.follow_old(edit self, kind: LogKind, path: Path) { @follow(kind, path) }
+// This is for a log that has been rotated already, and so is allowed to go.
+pub fn Feed.follow_old(edit self, kind: LogKind, path: Path) {
+  @logs.push(Log { kind, follower: Follower.open(path, :old_log) })
+}
 
 // Reads the next piece of each log.
 pub fn Feed.poll(edit self, now: Moment) {
   // It's current only if every log was read to its end, and no route is judged if any is behind.
-  claim Follower.poll.calls.size == @logs.size
+  claim Follower.poll.calls.size == old @logs.size
   claim (@state == :catching_up) == (Follower.poll returned :behind)
   claim (@state == :current) == (not Follower.poll returned :behind and Follower.poll never failed)
+
+  // A log is let go only once it's finished.
+  claim Follower.poll returned :finished or @logs.size == old @logs.size
 
   claim before Ledger.add_receipt(_, _, read_at) { read_at == now }
 
@@ -55,7 +61,11 @@ pub fn Feed.poll(edit self, now: Moment) {
     }
 
     if progress == :behind { is_behind = true }
+    if progress == :finished { log.is_finished = true }
   }
+
+  // This closes their files, so that the space of one that was removed is freed.
+  @logs.retain(log => not log.is_finished)
 
   @state = match failure {
     _ if is_behind => :catching_up

@@ -15,11 +15,17 @@ type Position {
   last_bytes: List<u8> = [],
 }
 
-pub type Follower { path: Path, file: io.File, position: Position = Position {} }
+// A live log is a name, which may lead to one file after another. An old log is just one file, and
+// is finished when that loses its name.
+pub type Role = live | old_log
 
-pub type Progress = caught_up | behind
+pub type Follower { path: Path, role: Role, file: io.File, position: Position = Position {} }
 
-pub fn Follower.open(path: Path) -> Follower { Follower { path, file: open_plain_file(path) } }
+pub type Progress = caught_up | behind | finished
+
+pub fn Follower.open(path: Path, role: Role = :live) -> Follower {
+  Follower { path, role, file: open_plain_file(path) }
+}
 
 // Reading a pipe would freeze the screen while its writer was quiet.
 fn open_plain_file(path: Path) -> io.File {
@@ -33,10 +39,22 @@ pub fn Follower.name(self) -> Str { @file.name }
 // Calls `handle` with the number and the bytes of each new line that's complete. After a failure,
 // the next poll carries on from the same place.
 pub fn Follower.poll(edit self, handle: fn(Int, [u8])) -> Progress {
-  // It never says that it has caught up after a read that came short.
-  claim if succeeds and result == :caught_up { last io.File.read_exact returned some(_) }
+  // It's behind until it has reached the end of its file, by a read that didn't come short.
+  claim if succeeds and result != :behind {
+    last io.File.read_exact returned some(_)
+      and any io.File.stat(_) returned read_from { @position.offset == read_from.size }
+  }
 
-  // Nor does it unless the log's name leads to a plain file, which is this one or is empty.
+  // Only an old log is ever finished, and not while its name leads to its file.
+  claim if succeeds and result == :finished {
+    @role == :old_log and every io.stat(_) returned named {
+      every io.File.stat(_) returned read_from {
+        not (named is some(found) and found.is_same_file(read_from))
+      }
+    }
+  }
+
+  // It hasn't caught up unless the log's name leads to a plain file, which is this one or is empty.
   claim if succeeds and result == :caught_up {
     any io.stat(_) returned some(found) {
       found.kind == :file
@@ -46,7 +64,11 @@ pub fn Follower.poll(edit self, handle: fn(Int, [u8])) -> Progress {
   }
 
   // The name is looked at first, so that the old file is read to its end after any rotation.
-  named = io.stat(@path)
+  named = io.stat(@path) catch e {
+    is_loop_of_links = e.reason == :invalid
+    if @role == :old_log and is_loop_of_links { none } else { fail e }
+  }
+
   opened = @file.stat()
   if opened.size < @position.offset or @was_rewritten() { @position = Position {} }
 
@@ -56,6 +78,12 @@ pub fn Follower.poll(edit self, handle: fn(Int, [u8])) -> Progress {
   if @position.offset < opened.size { return :behind }
   @position.read_last_line_if_whole(handle)
 
+  if @role == :old_log {
+    if named is some(current) and current.is_same_file(opened) { return :caught_up }
+    @position.end_last_line(handle)
+    return :finished
+  }
+
   current = named else fail @file.error(:missing)
   if current.kind != :file { fail @file.error(:not_file) }
 
@@ -63,7 +91,7 @@ pub fn Follower.poll(edit self, handle: fn(Int, [u8])) -> Progress {
   if current.is_same_file(opened) or current.size == 0 { return :caught_up }
 
   @file = open_plain_file(@path)
-  if not @position.unfinished_line.is_empty() { @position.advance("\n", handle) }
+  @position.end_last_line(handle)
   @position = Position {}
   :behind
 }
@@ -94,6 +122,14 @@ fn Position.advance(edit self, chunk: [u8], handle: fn(Int, [u8])) {
 fn Position.read_last_line_if_whole(edit self, handle: fn(Int, [u8])) {
   if not is_whole_object(@unfinished_line) { return }
   handle(@line_count + 1, @unfinished_line)
+  @unfinished_line.clear()
+}
+
+// Once a file is done with, half a line will never be completed.
+fn Position.end_last_line(edit self, handle: fn(Int, [u8])) {
+  if @unfinished_line.is_empty() { return }
+  @line_count += 1
+  handle(@line_count, @unfinished_line)
   @unfinished_line.clear()
 }
 

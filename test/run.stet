@@ -1,5 +1,6 @@
 // Runs the built program, PROGRAM, on a terminal of its own, through a busy day's logs: it finds
-// the silent route, saves its list, and sees it recover after the receipt log has been rotated.
+// the silent route, saves its list after the old logs have gone, and sees it recover after the
+// receipt log has been rotated.
 import exec
 import io
 import net
@@ -65,6 +66,8 @@ fn main() {
   now = Clock.now()
   write_sendings(now)
   write_receipts(now, for_lost: false)
+  io.save("sent.0", "")
+  io.save("receipts.0", "")
 
   // A command can have options only if its program is named in the same string.
   io.copy_file(settings.path("PROGRAM") else panic("PROGRAM isn't set"), "./receipt-watch")
@@ -76,11 +79,15 @@ fn main() {
     input_permit: exec.any_input(),
   }
 
-  :started(child) = exec.start("./receipt-watch --sent sent --receipts receipts", options)
-    else panic("it didn't start")
+  :started(child) = exec.start(
+    "./receipt-watch --sent sent --receipts receipts --old-sent sent.0 --old-receipts receipts.0",
+    options,
+  ) else panic("it didn't start")
   terminal = Exec.stream(child, :input) else panic("it has no terminal")
   var screen = tui.Pane.new(80, 24, 0)
   wait_for(terminal, edit screen, "1 route in trouble")
+  io.remove("sent.0")
+  io.remove("receipts.0")
   terminal.add("\ras".bytes)
   wait_for(terminal, edit screen, "route-7: silent, acknowledged")
   wait_for(terminal, edit screen, "Saved 200 messages")
