@@ -49,7 +49,7 @@ pub fn Follower.poll(edit self, handle: fn(Int, [u8])) -> Progress {
   claim if succeeds and result == :finished {
     @role == :old_log and every io.stat(_) returned named {
       every io.File.stat(_) returned read_from {
-        not (named is some(found) and found.is_same_file(read_from))
+        not (named is some(found) and found.kind == :file and found.is_same_file(read_from))
       }
     }
   }
@@ -79,7 +79,10 @@ pub fn Follower.poll(edit self, handle: fn(Int, [u8])) -> Progress {
   @position.read_last_line_if_whole(handle)
 
   if @role == :old_log {
-    if named is some(current) and current.is_same_file(opened) { return :caught_up }
+    if named is some(found) and found.kind == :file and found.is_same_file(opened) {
+      return :caught_up
+    }
+
     @position.end_last_line(handle)
     return :finished
   }

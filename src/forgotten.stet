@@ -9,6 +9,8 @@ pub type Forgotten {
 
 pub fn Forgotten.new() -> Forgotten { Forgotten {} }
 
+pub spec fn Forgotten.has(self, id: Text) -> Bool { @unconfirmed.has(id) }
+
 // One that comes back and is forgotten again carries on from where it was.
 pub fn Forgotten.add(edit self, message: Message) {
   if @unconfirmed.has(message.id) { return }

@@ -39,6 +39,11 @@ pub type Ledger {
     }
   }
 
+  // Whichever line completed it, a delivered message is among the delivered attempts.
+  claim every id, message in @messages {
+    if every part in message.parts { is_confirmed(part) } { @attempts.delivered.has(id) }
+  }
+
   // No receipt is left waiting for a sending record that has come.
   claim every key, _ in @early_notices { not @places.has(key) }
 
@@ -137,6 +142,18 @@ spec fn Ledger.is_contradicted_by(self, sending: Sending) -> Bool {
         or known.parts.size != sending.parts))
 }
 
+// Says that no delivery has been lost, and that any new one is of a message whose own parts are all
+// confirmed, or of one that was forgotten before it was delivered.
+spec fn Ledger.keeps_deliveries_of(self, earlier: Ledger) -> Bool {
+  (every id in earlier.attempts.delivered { @attempts.delivered.has(id) })
+    and every id in @attempts.delivered {
+      earlier.attempts.delivered.has(id)
+        or earlier.forgotten.has(id)
+        or (@messages.get(id) is some(message)
+          and every part in message.parts { is_confirmed(part) })
+    }
+}
+
 // Fails with a Conflict if the record contradicts an earlier one. A repeated record is ignored.
 pub fn Ledger.add_sending(edit self, sending: Sending) {
   spec is_new = (old self).part(sending.message, sending.part - 1) is none
@@ -182,6 +199,15 @@ pub fn Ledger.add_sending(edit self, sending: Sending) {
       == ((old @resent).has(id)
         or (succeeds and is_new and sending.replaces == id and id != sending.message))
   }
+
+  // Its text becomes one with that of the message that it replaces, and no others do.
+  claim if succeeds and is_new and sending.replaces is some(original) {
+    @attempts.has_joined(old @attempts, original, sending.message)
+  } else {
+    @attempts.has_links_of(old @attempts)
+  }
+
+  claim @keeps_deliveries_of(old self)
 
   key = PartKey { route: sending.route, id: sending.id }
   place = Place { message: sending.message, index: sending.part - 1 }
@@ -251,6 +277,7 @@ pub fn Ledger.add_receipt(edit self, receipt: Receipt, now: Moment) {
   // The receipt is kept, and changes nothing that the sending log said.
   claim @receipts == old @receipts + [receipt]
   claim identical(@resent, old @resent)
+  claim @attempts.has_links_of(old @attempts) and @keeps_deliveries_of(old self)
   claim every id: Text { @messages.has(id) == (old @messages).has(id) }
   claim every id, was in old @messages {
     @messages.get(id) is some(message) and were_sent_alike(was, message)
@@ -296,7 +323,7 @@ pub fn Ledger.forget_before(edit self, cutoff: Moment, now: Moment) {
 
   // A message that's kept doesn't change, and none becomes worth resending a second time.
   claim every id, message in @messages { (old @messages).get(id) == message }
-  claim identical(@resent, old @resent)
+  claim identical(@resent, old @resent) and identical(@attempts, old @attempts)
 
   // A receipt that's waiting for its sending record is kept, unless it was read long ago.
   claim every key, early in old @early_notices {
@@ -311,6 +338,17 @@ pub fn Ledger.forget_before(edit self, cutoff: Moment, now: Moment) {
   @messages.retain((_, message) => is_kept(message, cutoff, now))
   if @messages.size < before { @places.retain((_, place) => @messages.has(place.message)) }
   @early_notices.retain((_, early) => early.read_at >= cutoff)
+
+  // So the receipts of each part that's kept are kept too.
+  prove every _, message in @messages {
+    every slot in message.parts {
+      if slot is some(part) {
+        @places.has(PartKey { route: message.route, id: part.id })
+          and stands_among(part.notice, @receipts, message.route, part.id)
+      }
+    }
+  }
+
   @receipts = proof_only(
     @receipts.filter(receipt => {
       key = PartKey { route: receipt.route, id: receipt.id }

@@ -52,6 +52,7 @@ pub spec fn deserves_resending(
 ) -> Bool {
   now < message.expires
     and not ledger.resent.has(message.id)
+    and not ledger.attempts.has_delivered_attempt(message.id)
     and (any part in message.parts { not is_confirmed(part) })
     and (every part in message.parts {
       status_of(part) != :expired and status_of(part) != :rejected
@@ -82,6 +83,22 @@ pub spec fn worth_resending(ledger: Ledger, route: Str, overdue: Duration, now: 
 pub fn resend_list(ledger: Ledger, route: Str, overdue: Duration, now: Moment) -> List<Resend> {
   // Nothing expired is listed.
   claim every entry in result { now < entry.expires }
+
+  // Nobody is sent a text again that has reached them, by this attempt or any other.
+  claim every entry in result {
+    every id, message in ledger.messages {
+      if ledger.attempts.are_linked(entry.message, id) {
+        any part in message.parts { not is_confirmed(part) }
+      }
+    }
+  }
+
+  // That goes for attempts that have been forgotten too.
+  claim every entry in result {
+    every id in ledger.attempts.delivered {
+      id == entry.message or not ledger.attempts.are_linked(entry.message, id)
+    }
+  }
 
   // The list has just those of the route's messages that deserve it.
   claim every entry in result {
