@@ -1,19 +1,9 @@
 # Notes
 
 ## Open questions about the spec
-These can put a text that was delivered on a resend list:
-- **Is a receipt's `at` the time that it reached the gateway?** What's normal is learned as if it were. If it's the carrier's time of delivery, and receipts take 4 minutes to arrive, a working route is always silent, and its last minutes of messages are listed. If the carrier's clock is ahead by more than a window, the route never learns a normal of its own. The gateway could log the time of arrival. Until then, a longer `--grace` covers the first case.
-- **Should a save be refused when lines may have been missed?** Lines are lost without warning if they're written just before a log is copied and truncated, to a rotated log after the new one has begun, or to a log that's rotated in and out while the watch is suspended. Refusing would stop all saves after each truncation.
-- **How long should a receipt wait for its sending record?** It's dropped 24 hours after it was read, which limits rule 3. If the sending record is later than that, a delivered message looks unconfirmed and can be listed for resending. Waiting longer takes more memory.
-
-These can hide trouble:
-- **What if a route recovered, or its share fell 20 points and rose again, all while the watch was stopped?** The tick stays, since only what the watch sees ends an acknowledgement. So a silence that was acknowledged covers a route that recovered unseen and is now degraded, which limits rule 6. The watch could judge the time that it missed from the logs.
-- **Should anything count as worse after a share under 20% was acknowledged?** It can't fall 20 points, so only a silence does. A route that goes from 19% to 1% keeps its tick for the hour.
-
-Others:
-- **Should one good batch set the standard for a day?** A route that always confirms 40% is degraded for 24 hours after one batch of 100%, since all of its other batches then count as outages. Comparing with a typical batch would avoid that, but a long outage could become normal.
-- **Do carriers use an id again?** It's taken to be unique. A message that reuses one from anywhere in the logs that are read at the start is skipped and reported, so it's never listed.
-- **Should watches that share a folder merge their acknowledgements?** The last to save wins, so a restart loses the other's ticks, which limits rule 7.
+- **How long after a text can a resend of it come?** No limit is given, so for rule 9 the watch keeps the id of every message until it's restarted, with the carrier's ids for any unconfirmed parts. That's about 70 MB for each million messages, if one in twenty is lost. A limit, such as a week, would stop that growth.
+- **Does the gateway use a message's id again?** It's taken to be unique. Once a message is forgotten, a record with its id starts a new one, which can be listed even if the first was delivered. But `replaces` goes by id, so if either is resent or is a resend, they count as one text.
+- **Should a repeated sending record be able to add a `replaces`?** The first record for a part stands, so a link that's only in a later copy is missed, which limits rule 9.
 
 ## Rules that must always hold
 1. A message is delivered only when every one of its parts is confirmed.
@@ -29,14 +19,16 @@ Others:
 
 ## Other rules
 Receipts:
-- A receipt names a part by its route and the carrier's id for it, which is taken to be unique on that route.
+- A receipt names a part by its route and the carrier's id for it, which is taken to be unique on that route. A sending record that reuses one that the watch still has is skipped and reported, so it's never listed.
+- A receipt's `at` is when it reached the gateway, and what's normal is learned from that.
+- A receipt waits 24 hours for its sending record, from when the watch last read one for its part. Rules 3 and 9 stop there.
 - If two final receipts for a part disagree, "delivered" wins whichever came first. After that "rejected" wins, then "expired", then "failed".
 - Not even a newer pending notice undoes a final receipt.
 
 Judging:
 - A message's age counts from its newest part, and its expiry is the earliest that its parts give. One with a part missing from the sending log doesn't count against its route, but may be resent.
 - What's normal is learned from a route's messages between one window and 24 hours old, in batches of 50, counting the confirmations that came within a window. A route that's usually slower than that needs a longer `--window`.
-- A batch is left out as an outage if under a fifth of it was confirmed, or under half as much as in the route's best batch.
+- A batch is left out as an outage if under a fifth of it was confirmed, or under half as much as in the route's best batch. So that batch sets the route's standard for a day.
 - A route with no usable batch is compared with all the others together. If none has one, it has no normal, and is "learning" unless it's silent.
 - A message is too young to judge until both the grace and its route's median time to confirm have passed. One that's dated in the future is too young.
 - A route with a normal is silent if 10 or more confirmations would be normal among the judged messages since its newest confirmed one. It stays silent when its traffic stops, for up to 24 hours.
@@ -58,18 +50,21 @@ Resending:
 
 Acknowledging:
 - Only a silent or degraded route can be acknowledged. A recovery counts once the route is seen healthy.
+- Only what the watch sees ends an acknowledgement, so one outlasts a recovery or a dip that came and went while the watch was stopped. Rule 6 stops there.
+- A share under 20% can't fall 20 points, so its acknowledgement ends only by a new silence, a recovery or its hour.
 - An acknowledgement also ends if the clock goes back to before it, or if the watch has no messages left for its route.
 - A low share ends an acknowledgement only while the route is degraded, and not while it's "unsure".
 - An acknowledgement of a degraded route that was saved without a share, by an older version, ends when the routes are first judged. One of a silent route holds.
-- Acknowledgements are kept in acknowledged.json, which is read at the start. If several watches share a folder, each shows its own, and the last to save wins. The watch won't start if that file is damaged.
+- Acknowledgements are kept in acknowledged.json, which is read at the start. Each watch needs its own folder: if several share one, each shows its own, and the last to save wins. The watch won't start if that file is damaged.
 - If that file can't be saved, the watch warns once, and tries again at each refresh. A restart before it succeeds goes by the last file that was saved.
 
 The logs:
 - Each has to be a plain file that exists at the start, and is read from its beginning. A live one is followed through rotation and truncation, and is unreadable whenever its name leads to anything but a plain file.
 - An old one is followed like any other while its name leads to the same file. When the name goes or leads to anything else, the rest of that file is read, and the log is finished for good, with no warning. What it said is kept, and half a line at its end is skipped and counted. While its name can't be looked up, as for lack of permission, it's unreadable.
+- Lines that are lost in a rotation don't stop a save, and give no warning. That happens if they're written just before a log is copied and truncated, to a rotated log after the new one has begun, or to a log that's rotated in and out while the watch is suspended.
 - A last line with no newline is read as soon as it's a whole JSON object. Anything less is taken to be still on its way, so it isn't reported and doesn't hold up a save.
 - A receipt log that starts later than the sending log can't be told from a silence, so those messages look unconfirmed unless the rotated log is named too.
 - No route is judged while the logs are being caught up with. If one can't be read, judging goes on under a warning.
 - A line that's malformed or contradicts an earlier one is skipped and counted, and the newest 200 reasons are shown. A message has at most 255 parts, all on one route.
 - A sending record that's repeated with other times, or another `replaces`, isn't a contradiction. The first one stands, so a later one can't bring its expiry forward.
-- A message is forgotten once it's both 24 hours old and past its expiry, and an unmatched receipt 24 hours after the watch last read one for its part. What a message replaced, and whether it was resent or delivered, is never forgotten. A late receipt for a forgotten message is counted as unmatched, but can still show that it was delivered.
+- A message is forgotten once it's both 24 hours old and past its expiry. What a message replaced, and whether it was resent or delivered, is never forgotten. A late receipt for a forgotten message is counted as unmatched, but can still show that it was delivered.

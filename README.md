@@ -17,7 +17,7 @@ The demo runs a made-up gateway, in which a third route soon falls silent and th
 
     tmp/main --sent sent.jsonl --receipts receipts.jsonl
 
-Repeat `--sent` or `--receipts` for more logs, such as those that were rotated before you started. `--window 15m` says which messages are recent, `--grace 1m` how long a message is left before it's judged, and `--out watch-data` where to save.
+Repeat `--sent` or `--receipts` for more live logs. Name each one that was rotated before you started with `--old-sent` or `--old-receipts`: it can then be compressed or removed, whereas a live log that goes stops all saves. `--window 15m` says which messages are recent, `--grace 1m` how long a message is left before it's judged, and `--out watch-data` where to save.
 
 | Key | What it does |
 |-|-|
@@ -43,17 +43,24 @@ Each has one JSON object on a line. The sending log has a line for each part:
 
     {"at":"2027-01-08T09:00:00Z","route":"north","id":"7f3a","message":"m1","part":1,"parts":2,"to":"+447700900123","expires":"2027-01-08T13:00:00Z"}
 
-`id` is the carrier's name for the part. A short text can leave out `part` and `parts`. Log a resend as a new message with `"replaces":"m1"`, which takes m1 off the resend list.
+`id` is the carrier's name for the part. A short text can leave out `part` and `parts`. Log a resend as a new message with `"replaces":"m1"`, which takes m1 off the resend list. Messages that are linked that way are attempts at one text. Once any of them is delivered, none is listed, and the undelivered ones show "delivered as" with its id.
 
 A receipt's status is `pending`, `delivered`, `failed`, `rejected` or `expired`:
 
     {"at":"2027-01-08T09:00:04Z","route":"north","id":"7f3a","status":"delivered"}
 
-Its `at` should be when it reached the gateway, since that's how the watch learns how long receipts take. Rotate the logs by renaming them: copying and truncating can lose their last second of lines.
-
 In a resend list, the reason is `failed` or `unconfirmed`. The list is right when it's saved, so check `expires` if you use it later:
 
     {"message":"m1","route":"north","to":"+447700900123","expires":"2027-01-08T13:00:00.000Z","reason":"unconfirmed"}
+
+## Limits
+
+- A receipt's `at` has to be when it reached the gateway, since that's how the watch learns how long receipts take. A receipt waits 24 hours for its sending record.
+- Lines that are lost in a rotation don't stop a save. Rotate the logs by renaming them: copying and truncating can lose their last second of lines.
+- Carriers' ids have to be unique, and so do those of messages.
+- Only what the watch sees ends an acknowledgement. One at a share under 20% ends only by a new silence, a recovery or its hour.
+- Each watch needs its own `--out` folder.
+- A route's best batch of 50 messages sets its standard for a day. With no normal to go by, a route is silent only once 50 unanswered messages from the last day are over an hour and a window old.
 
 ## What's proved, and what's only tested
 
@@ -64,17 +71,18 @@ The proofs hold for every input, in calls that don't panic. They start from reco
 - A pending notice never undoes a final receipt.
 - The same receipts give a message the same fate, in any order, however often they're repeated, and whether they come before or after its sending records. That stops at forgetting: a receipt that's still unmatched 24 hours after it was read can be dropped, whatever its own date.
 - A sending record is refused exactly when it contradicts an earlier one, and then changes nothing.
-- Nothing is forgotten while a log is behind or unreadable. Forgetting keeps every message that's unexpired or under 24 hours old, with its receipts and whether it was resent.
+- Nothing is forgotten while a log is behind or unreadable. Forgetting keeps every message that's unexpired or under 24 hours old, with its receipts. It never loses which messages were resent, linked or delivered.
 
 **Judging**
 - Messages that are too young to judge, on any route, have no effect on what's learned as normal, or on a route's Judged, Confirmed, Normal or silence. They can change its status only between "idle" and "fresh". That they stay out of the trend and the age bands is only tested.
 - No message is judged before the grace has passed, and none is too young once it's older than the window.
-- A route is silent or degraded exactly when its numbers pass the thresholds in NOTES.md, and a healthy one has at least three quarters of its normal confirmations. Learning what's normal, and adding up those numbers, are only tested, against a plain model.
+- A route is silent or degraded exactly when its numbers pass the thresholds in NOTES.md, and a healthy one has at least three quarters of its normal confirmations. For a route with no normal, that includes counting its unanswered messages. Learning what's normal, and adding up the other numbers, are only tested, against a plain model.
 
 **Resending**
-- A resend list has each of the route's failed or overdue messages once, apart from any that's expired, delivered, rejected or already resent, and has no others. A resend counts as a message of its own, so it can be listed even if its original was delivered. Each has its own recipient, expiry and reason. Choosing the age that's overdue is only tested.
+- A resend list has each of the route's failed or overdue messages once, apart from any that's expired, delivered, rejected, already resent or delivered as another attempt, and has no others. Each has its own recipient, expiry and reason. Choosing the age that's overdue is only tested.
+- No attempt at a text is listed once any has been seen to be delivered, even one that has since been forgotten. Each part's first sending record joins its text to that of the message that it `replaces`, and nothing else joins or parts two texts. An attempt is noted as delivered just when its own parts are all confirmed. For one whose last lines come after it was forgotten, that's only tested.
 - Whenever the watch has caught up with the logs, a route's Resend count is the size of that list, and the open route's "Worth resending" has the same messages.
-- A save reads the logs again, and writes that same list only if each was read to its end. It says "Saved" only if the write succeeded. A log never counts as read while its name leads to anything but a plain file, or to a new file with lines in it. The rest of finding its end, through rotation, truncation and a last line with no newline, is only tested.
+- A save reads the logs again, and writes that same list only if each was read to its end. It says "Saved" only if the write succeeded. No log, old or live, counts as read short of its file's end. A live one doesn't while its name leads to anything but a plain file, or to a new file with lines in it. Only an old one is ever finished, and not while its name leads to its file. The rest of following a log, through rotation, truncation, removal and a last line with no newline, is only tested.
 
 **Acknowledging**
 - After every refresh and every action, a route has a tick exactly when it's silent or degraded and has an acknowledgement that covers the health in its own row. One covers it if it's under an hour old and the trouble is no worse, as "Acknowledging" above defines that. While the watch is catching up, the rows and their ticks stay as they were last judged.
@@ -85,4 +93,4 @@ The proofs hold for every input, in calls that don't panic. They start from reco
 
 The rest is only tested: the command line, the demo, the keys, and saving through crashes and by several operators at once. Drawn tests compare the ticks, the counts and the saved files with plain models, through pauses and restarts.
 
-A day of a million two-part messages took about 5 s to load, 750 MB of memory and a fifth of a core to watch.
+A day of a million two-part messages took about 5 s to load, 800 MB of memory and a fifth of a core to watch. Each such day leaves about 70 MB of ids behind until a restart, so that a resend can be matched however late it comes.
