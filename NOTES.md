@@ -1,9 +1,7 @@
 # Notes
 
 ## Open questions about the spec
-- **How long after a text can a resend of it come?** No limit is given, so for rule 9 the watch keeps the id of every message until it's restarted, with the carrier's ids for any unconfirmed parts. That's about 70 MB for each million messages, if one in twenty is lost. A limit, such as a week, would stop that growth.
-- **Does the gateway use a message's id again?** It's taken to be unique. Once a message is forgotten, a record with its id starts a new one, which can be listed even if the first was delivered. But `replaces` goes by id, so if either is resent or is a resend, they count as one text.
-- **Should a repeated sending record be able to add a `replaces`?** The first record for a part stands, so a link that's only in a later copy is missed, which limits rule 9.
+- **Should a batch remember what became of its messages?** Its states are worked out from the logs, and ids are kept only until a restart. So after a restart that doesn't name a rotated log, a message that was resent or delivered in that log is waiting again, until it expires or is released. A batch does keep the links that its texts had when it was made, but a later link that's only in that log is lost, which limits rule 11.
 
 ## Rules that must always hold
 1. A message is delivered only when every one of its parts is confirmed.
@@ -15,11 +13,17 @@
 7. Trouble that's no worse stays acknowledged for its hour, unless the route recovers.
 8. Once the logs have been read, a route's Resend count, the messages shown as worth resending and the list that's saved all agree.
 9. Once any attempt at a text is delivered, none is on a resend list, in whatever order the lines come.
-10. No list is saved until every log, old or live, has been read to its end.
+10. No list is saved or handed over until every log, old or live, has been read to its end.
+11. No text is handed over while it's waiting in an earlier batch, through any restart, crash or failed write.
+12. A batch has exactly the messages that were worth resending on its routes at that moment, and never two attempts at one text.
+13. A batch's five counts add up to its size.
+14. Only whole batches appear in the outbox, and only ones that the watch has a record of. It never changes or removes a file there.
+15. Batch numbers only rise.
 
 ## Other rules
 Receipts:
 - A receipt names a part by its route and the carrier's id for it, which is taken to be unique on that route. A sending record that reuses one that the watch still has is skipped and reported, so it's never listed.
+- Messages' ids are unique. If one is used again after its message was forgotten, it starts a new message, but `replaces` and batches go by id, and take the two for one.
 - A receipt's `at` is when it reached the gateway, and what's normal is learned from that.
 - A receipt waits 24 hours for its sending record, from when the watch last read one for its part. Rules 3 and 9 stop there.
 - If two final receipts for a part disagree, "delivered" wins whichever came first. After that "rejected" wins, then "expired", then "failed".
@@ -42,11 +46,22 @@ Resending:
 - A retried part has to be logged as a new message that `replaces` the old one. A second record for the same part with another id is skipped and reported, and the first stays on the resend list.
 - A failed message is worth resending at once, and a rejected one never. An unconfirmed one is once it's old enough to judge and 95% of its route's confirmations would have come, or after one window if that isn't known.
 - Messages that are linked by `replaces`, in either direction, over any number of steps and on any routes, are attempts at one text. Two that replace the same message are linked, even if it isn't in the logs.
+- Of a text's attempts that the watch still has and that haven't been resent, only the newest can be worth resending, and a tie goes to the greater id. If that one is too young, rejected or expired, none is listed.
 - Each attempt keeps its own fate, and counts towards its own route's health. Parts of different attempts never add up to a delivery.
 - The Fate column of an undelivered attempt adds "delivered as" and the id of a delivered one, and its parts dialog says so too. If that doesn't fit, the To and Expires columns make way for it.
 - A message that `replaces` itself replaces nothing. In a longer ring, every message has been resent.
 - The whole message is listed, even if some of its parts were confirmed.
 - Any route's list can be saved. Each save reads the logs first, and replaces that route's last list, even with an empty one. It's refused while a log is unreadable or not read to its end, and fails if the route's name is too long for a file's once it's percent-encoded.
+
+Batches:
+- While a message is waiting in a batch, no attempt at its text is worth resending. Only that message's own Fate says "in batch".
+- `H` goes by the routes that are silent or degraded once it has judged them again. `h` works on any route.
+- A batch is written as next-batch.tmp in the `--out` folder, then recorded in batches.json, and then moved into the outbox. A failure or a crash after it's recorded leaves it waiting, perhaps with no file.
+- The watch won't start if batches.json is damaged or unreadable. If it's missing, there are no batches.
+- Handing over and releasing lock the `--out` folder and read batches.json again, so watches that share a folder can't hand a text over twice. They're refused if the folder stays locked for 2 seconds, or the file has been damaged. Until then, each watch shows only the batches that it knows.
+- A release is for the whole batch, and can't be undone. It's checked both before asking and after `y`, and any other key cancels it. One that can't be saved doesn't count, unless it turns out to have reached the file.
+- Batches are counted whenever the routes are judged, so not while the logs are being caught up with. A dropped batch leaves batches.json at the next handover.
+- The demo's gateway takes each batch within a second, and resends its unexpired messages on aurora-uk.
 
 Acknowledging:
 - Only a silent or degraded route can be acknowledged. A recovery counts once the route is seen healthy.
@@ -67,4 +82,4 @@ The logs:
 - No route is judged while the logs are being caught up with. If one can't be read, judging goes on under a warning.
 - A line that's malformed or contradicts an earlier one is skipped and counted, and the newest 200 reasons are shown. A message has at most 255 parts, all on one route.
 - A sending record that's repeated with other times, or another `replaces`, isn't a contradiction. The first one stands, so a later one can't bring its expiry forward.
-- A message is forgotten once it's both 24 hours old and past its expiry. What a message replaced, and whether it was resent or delivered, is never forgotten. A late receipt for a forgotten message is counted as unmatched, but can still show that it was delivered.
+- A message is forgotten once it's both 24 hours old and past its expiry. What a message replaced, and whether it was resent or delivered, is kept until a restart. A late receipt for a forgotten message is counted as unmatched, but can still show that it was delivered.
