@@ -6,8 +6,9 @@ type Group { ids: List<Text> = [], delivered_as: Text? = none }
 
 pub type Attempts {
   pub readonly delivered: Set<Text> = Set(),
-  group_of: Map<Text, Size> = Map(),  // A message has no group until it's linked to another.
-  groups: List<Group> = [],           // One that has been merged into another is left empty.
+  // A message has no group until it's linked to another.
+  pub readonly group_of: Map<Text, Size> = Map(),
+  groups: List<Group> = [],  // One that has been merged into another is left empty.
 }
   claim every id, index in @group_of { index < @groups.size and @groups[index].ids.has(id) }
   claim every index, group in @groups {

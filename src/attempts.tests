@@ -82,11 +82,37 @@ test "a delivery covers every attempt that's linked to it, even through one that
   log_sent(each(records, records.reversed(), copy records[1..]))
   log_status([m1, m2, m3], :failed)
   var desk = Desk([])
-  expect desk.south_list() == ["m3 failed", "m4 unconfirmed"]
+  expect desk.south_list() == ["m4 unconfirmed"]
 
   log_status([m4], :delivered)
   if each(false, true) { desk = Desk.open(desk.now) }
   expect desk.south_list() == []
+}
+
+test "of two resends of one message only the newer is listed, and a tie goes to the greater id" {
+  (age, expected) = each((20m - 1ms, "m10 failed"), (20m, "m9 failed"), (30m, "m9 failed"))
+  records: List<Sending> = [attempt("m9", 20m, "m1"), attempt("m10", age, "m1")]
+  log_sent(each(records, records.reversed()))
+  log_status(records, :failed)
+  var desk = Desk([])
+  expect desk.south_list() == [expected]
+}
+
+test "an older resend isn't listed in place of a newer one that's fresh, rejected or expired" {
+  (m2, m3) = (attempt("m2", 20m, "m1"), attempt("m3", 10s, "m1"))
+  log_sent([m2, m3])
+  log_status([m2], :failed)
+  log_status([m3], each(:pending, :rejected, :expired))
+  var desk = Desk([])
+  expect desk.south_list() == []
+}
+
+test "a newer resend no longer counts once it's forgotten" {
+  log_sent([Sending { ..attempt("m2", 23h, "m1"), expires: start + 9h }, attempt("m3", 22h, "m1")])
+  var desk = Desk([])
+  expect desk.south_list() == []
+  _ = desk.wait(3h)
+  expect desk.south_list() == ["m2 unconfirmed"]
 }
 
 fn halves(whole: Sending) -> List<Sending> {

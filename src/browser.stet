@@ -1,6 +1,6 @@
 // The list of one route's messages that an operator is looking through.
 import ./ledger { Ledger }
-import ./resend { deserving_ids, reason_to_resend, worth_resending }
+import ./resend { Triage, deserving_ids, worth_resending }
 import ./survey { RouteReport }
 
 pub type Browser {
@@ -22,6 +22,7 @@ pub fn Browser.reload(edit self, ledger: Ledger, route: RouteReport, now: Moment
   claim @shows_all == old @shows_all
   claim @agrees_with(ledger, route, now)
 
+  triage = Triage(ledger, now)
   var found = List<(Moment, Str)>()
   for id, message in ledger.messages {
     spec done = ledger.messages.entry_list()[..ledger.messages.size - _rest.size()]
@@ -31,7 +32,7 @@ pub fn Browser.reload(edit self, ledger: Ledger, route: RouteReport, now: Moment
         == deserving_ids(done, ledger, route.name, route.overdue_age, now)
 
     if message.route != route.name { continue }
-    if @shows_all or reason_to_resend(ledger, message, route.overdue_age, now) is not none {
+    if @shows_all or triage.reason_to_resend(message, route.overdue_age) is not none {
       found.push((message.last_sent_at, id))
     }
   }

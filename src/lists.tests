@@ -59,6 +59,12 @@ fn Gateway.log_a_line(edit self, edit rng: random.Rng, now: Moment) {
   }
 }
 
+fn Gateway.is_kept(self, message: Str, now: Moment) -> Bool {
+  @sent.any(
+    record => record.message == message and (now - record.at <= 24h or now < record.expires)
+  )
+}
+
 // With so few messages nothing is learned, so one is overdue after a window.
 fn Gateway.model_entry(self, message: Text, now: Moment) -> Resend? {
   parts = @sent.filter(record => record.message == message)
@@ -72,8 +78,9 @@ fn Gateway.model_entry(self, message: Text, now: Moment) -> Resend? {
   }
 
   if confirmed == 2 or now >= expires or open.has(:expired) or open.has(:rejected) { return none }
-  if @sent.any(record => record.replaces == message and record.message != message) { return none }
-  if not Logs { sent: @sent, receipts: @receipts }.deliveries(message).is_empty() { return none }
+  logs = Logs { sent: @sent, receipts: @receipts }
+  if logs.newest_attempt(message, attempt => @is_kept(attempt, now)) != message { return none }
+  if not logs.deliveries(message).is_empty() { return none }
   if not open.has(:failed) and parts.any(part => now - part.at < 15m) { return none }
   Resend {
     message,

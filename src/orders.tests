@@ -43,8 +43,8 @@ fn Logs.is_delivered(self, message: Str) -> Bool {
     and Set.of(confirmed.map(record => record.part)).size == first.parts
 }
 
-// Returns the delivered attempts at a message's text, which may include the message itself.
-pub fn Logs.deliveries(self, message: Str) -> List<Text> {
+// Returns the attempts at a message's text, including the message itself.
+pub fn Logs.attempts(self, message: Str) -> List<Text> {
   var attempts: List<Text> = [message]
   loop {
     known = attempts.size
@@ -56,16 +56,30 @@ pub fn Logs.deliveries(self, message: Str) -> List<Text> {
       }
     }
 
-    if attempts.size == known { return attempts.filter(attempt => @is_delivered(attempt)) }
+    if attempts.size == known { return attempts }
   }
 }
 
-// Every message that's unexpired here is also overdue.
+pub fn Logs.deliveries(self, message: Str) -> List<Text> {
+  @attempts(message).filter(attempt => @is_delivered(attempt))
+}
+
+pub fn Logs.is_resent(self, message: Str) -> Bool {
+  @sent.any(record => record.replaces == message and record.message != message)
+}
+
+// Returns the newest attempt at a message's text, of those that are kept and haven't been resent.
+pub fn Logs.newest_attempt(self, message: Str, is_kept: fn(Str) -> Bool) -> Text? {
+  open = @attempts(message).filter(attempt => is_kept(attempt) and not @is_resent(attempt))
+  records = @sent.filter(record => open.has(record.message))
+  records.max_by(record => (record.at, record.message[..]))?.message
+}
+
+// Every message that's unexpired here is also overdue, and newer than any that can be forgotten.
 fn Logs.model_list(self) -> Set<Text> {
   unexpired = @sent.filter(record => start < record.expires).map(record => copy record.message)
   Set.of(unexpired.filter(message => {
-    @deliveries(message).is_empty()
-      and not @sent.any(record => record.replaces == message and record.message != message)
+    @deliveries(message).is_empty() and @newest_attempt(message, _ => true) == message
   }))
 }
 

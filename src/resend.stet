@@ -21,26 +21,65 @@ pub fn overdue_age(normal: Normal?, timing: Timing) -> Duration {
   max(judging_age(normal, timing), known.slow_delay())
 }
 
+// Decides what's worth resending at one moment. It looks at each text once, so that no message has
+// to search the other attempts at its own.
+pub type Triage {
+  pub readonly ledger: read Ledger,
+  pub readonly now: Moment,
+  newest: Map<Size, read Message>,
+}
+
+pub fn Triage.new(ledger: Ledger, now: Moment) -> Triage {
+  Triage { ledger, now, newest: newest_attempts(ledger) }
+}
+
+// Returns the newest message that hasn't been resent, for each group of attempts that has one.
+fn newest_attempts(ledger: Ledger) -> Map<Size, read Message> {
+  var newest = Map<Size, read Message>()
+  for id, group in ledger.attempts.group_of {
+    if ledger.resent.has(id) { continue }
+    message = ledger.messages.get(id) else continue
+    if newest.get(group) is some(other) and is_newer(other, message) { continue }
+    newest[group] = message
+  }
+
+  newest
+}
+
+fn is_newer(a: Message, b: Message) -> Bool {
+  if a.last_sent_at == b.last_sent_at { a.id > b.id } else { a.last_sent_at > b.last_sent_at }
+}
+
+fn Triage.is_superseded(self, message: Message) -> Bool {
+  group = @ledger.attempts.group_of.get(message.id) else return false
+  @newest.get(group) is some(newest) and is_newer(newest, message)
+}
+
 // Returns why a message should be sent again, or none if it shouldn't.
-pub fn reason_to_resend(
-  ledger: Ledger,
-  message: Message,
-  overdue: Duration,
-  now: Moment,
-) -> Reason? {
-  claim (result is not none) == deserves_resending(ledger, message, overdue, now)
+pub fn Triage.reason_to_resend(self, message: Message, overdue: Duration) -> Reason? {
+  claim (result is not none) == deserves_resending(@ledger, message, overdue, @now)
   claim if result is some(reason) {
     (reason == :failed) == any part in message.parts { status_of(part) == :failed }
   }
 
-  reason: Reason = match message.fate(now) {
+  reason: Reason = match message.fate(@now) {
     :failed => :failed
-    :waiting if now - message.last_sent_at >= overdue => :unconfirmed
+    :waiting if @now - message.last_sent_at >= overdue => :unconfirmed
     :waiting | :expired | :rejected | :delivered => return none
   }
 
-  if ledger.resent.has(message.id) { return none }
-  if ledger.attempts.delivered_as(message.id) is none { reason } else { none }
+  if @ledger.resent.has(message.id) or @is_superseded(message) { return none }
+  if @ledger.attempts.delivered_as(message.id) is none { reason } else { none }
+}
+
+spec fn has_newer_attempt(ledger: Ledger, message: Message) -> Bool {
+  any id, other in ledger.messages {
+    id != message.id
+      and ledger.attempts.are_linked(message.id, id)
+      and not ledger.resent.has(id)
+      and (other.last_sent_at > message.last_sent_at
+        or (other.last_sent_at == message.last_sent_at and id > message.id))
+  }
 }
 
 // This is the rule again from the recipient's side, in terms of the receipts themselves.
@@ -53,6 +92,7 @@ pub spec fn deserves_resending(
   now < message.expires
     and not ledger.resent.has(message.id)
     and not ledger.attempts.has_delivered_attempt(message.id)
+    and not has_newer_attempt(ledger, message)
     and (any part in message.parts { not is_confirmed(part) })
     and (every part in message.parts {
       status_of(part) != :expired and status_of(part) != :rejected
@@ -126,6 +166,7 @@ pub fn resend_list(ledger: Ledger, route: Str, overdue: Duration, now: Moment) -
       and (entry.reason == :failed) == any part in message.parts { status_of(part) == :failed }
   }
 
+  triage = Triage(ledger, now)
   var list = List<Resend>()
   for _, message in ledger.messages {
     spec done = ledger.messages.entry_list()[..ledger.messages.size - _rest.size()]
@@ -133,7 +174,7 @@ pub fn resend_list(ledger: Ledger, route: Str, overdue: Duration, now: Moment) -
     invariant list.map(entry => entry.message) == deserving_ids(done, ledger, route, overdue, now)
 
     if message.route != route { continue }
-    reason = reason_to_resend(ledger, message, overdue, now) else continue
+    reason = triage.reason_to_resend(message, overdue) else continue
     list.push(Resend {
       message: message.id,
       route,

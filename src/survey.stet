@@ -4,7 +4,7 @@ import ./health { Health, Timing, judge, judging_age, young_messages_never_count
 import ./ledger { Ledger }
 import ./message { Message }
 import ./normal { Normal, Sample, order_of_pool_is_ignored, recent_messages_teach_nothing }
-import ./resend { deserving_ids, overdue_age, reason_to_resend, worth_resending }
+import ./resend { Triage, deserving_ids, overdue_age, worth_resending }
 
 part proofs/survey
 
@@ -44,6 +44,7 @@ pub fn survey(ledger: Ledger, timing: Timing, now: Moment) -> List<RouteReport> 
     report.resend_count == worth_resending(ledger, report.name, report.overdue_age, now).size
   }
 
+  triage = Triage(ledger, now)
   var reports = judge_routes(samples_by_route(ledger, now), timing)
   for _, message in ledger.messages {
     spec done = ledger.messages.entry_list()[..ledger.messages.size - _rest.size()]
@@ -53,9 +54,7 @@ pub fn survey(ledger: Ledger, timing: Timing, now: Moment) -> List<RouteReport> 
     }
 
     edit report = reports.get(message.route) else panic("every route has a report")
-    if reason_to_resend(ledger, message, report.overdue_age, now) is not none {
-      report.resend_count += 1
-    }
+    if triage.reason_to_resend(message, report.overdue_age) is not none { report.resend_count += 1 }
   }
 
   prove every _, message in ledger.messages { reports.has(message.route) }
