@@ -1,0 +1,106 @@
+// The record of what has been handed to the gateway, and how each message in it stands.
+import io
+import json { Json }
+import ./ledger { Ledger }
+
+// How long a batch is kept after its last expiry.
+const retention = 24h
+
+// A batch of this age is stuck if it has messages waiting.
+pub const stuck_age = 10m
+
+pub type BatchNumber = Int where it >= 1
+
+pub type State = delivered | resent | expired | released | waiting
+
+// What's kept of a message that was handed over.
+pub data Entry { expires: Moment }
+
+pub data Batch { number: BatchNumber, at: Moment, is_released: Bool, messages: Map<Text, Entry> }
+
+pub fn Batch.state_of(self, id: Text, entry: Entry, ledger: Ledger, now: Moment) -> State {
+  if ledger.attempts.delivered.has(id) or ledger.attempts.delivered_as(id) is not none {
+    return :delivered
+  }
+
+  if ledger.resent.has(id) { return :resent }
+  if now >= entry.expires { return :expired }
+  if @is_released { :released } else { :waiting }
+}
+
+fn Batch.is_kept(self, now: Moment) -> Bool {
+  @messages.any((_, entry) => now - entry.expires < retention)
+}
+
+pub data BatchReport {
+  number: BatchNumber,
+  at: Moment,
+  size: Size,
+  delivered: Int = 0,
+  resent: Int = 0,
+  expired: Int = 0,
+  released: Int = 0,
+  waiting: Int = 0,
+  is_stuck: Bool = false,
+}
+
+pub fn Batch.report(self, ledger: Ledger, now: Moment) -> BatchReport {
+  var report = BatchReport { number: @number, at: @at, size: @messages.size }
+  for id, entry in @messages {
+    match @state_of(id, entry, ledger, now) {
+      :delivered => report.delivered += 1
+      :resent => report.resent += 1
+      :expired => report.expired += 1
+      :released => report.released += 1
+      :waiting => report.waiting += 1
+    }
+  }
+
+  report.is_stuck = report.waiting > 0 and now - @at >= stuck_age
+  report
+}
+
+// No field has a default, so that a record that lacks one is seen to be damaged.
+pub type Batches {
+  pub readonly next_number: BatchNumber,
+  pub readonly all: List<Batch>,  // The oldest comes first.
+}
+  claim every batch in @all { batch.number < @next_number }
+  claim every j in 0..@all.size {
+    every i in 0..j { @all[i].number < @all[j].number }
+  }
+
+Batches is Json { is_saved = true }
+
+pub fn Batches.new() -> Batches { Batches { next_number: 1, all: [] } }
+
+// Returns a report on each batch that hasn't been dropped, with the newest first.
+pub fn Batches.reports(self, ledger: Ledger, now: Moment) -> List<BatchReport> {
+  var reports = List<BatchReport>()
+  for batch in reverse @all {
+    if batch.is_kept(now) { reports.push(batch.report(ledger, now)) }
+  }
+
+  reports
+}
+
+// Dropped batches leave the record only here, so a clock that's briefly ahead doesn't lose any.
+pub fn Batches.add(edit self, take batch: Batch) {
+  proved require batch.number >= @next_number
+
+  @all.retain(earlier => earlier.is_kept(batch.at))
+  @next_number = batch.number + 1
+  @all.push(batch)
+}
+
+pub fn file_in(folder: Path) -> Path { "{folder}/batches.json" }
+
+pub data DamagedRecord { problem: json.Error }
+
+// Returns none if the folder has no record.
+pub fn Batches.load(folder: Path) -> Batches? {
+  saved = io.read(file_in(folder)) catch io.Error { reason: :missing, .. } { return none }
+  json.decode<Batches>(saved) catch problem { fail DamagedRecord { problem } }
+}
+
+pub fn Batches.save(self, folder: Path) { io.save(file_in(folder), json.encode(self)) }
