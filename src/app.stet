@@ -1,5 +1,6 @@
 // The program's state, and what an operator can do to it. This knows nothing about drawing.
 import ./acknowledgements { Acknowledgements }
+import ./batches { Batches }
 import ./browser { Browser }
 import ./feed { Feed }
 import ./health { Timing }
@@ -24,6 +25,7 @@ pub type App {
   folder: Path,
   pub readonly acknowledgements: Acknowledgements,
   has_unsaved_acknowledgements: Bool = false,
+  pub readonly batches: Batches,
   pub readonly routes: List<RouteReport> = [],
   pub readonly surveyed_at: Moment = Moment.epoch(),
   tidied_at: Moment = Moment.epoch(),
@@ -47,13 +49,14 @@ pub type App {
   // Once the logs have been caught up with, each count is that of the route's resend list.
   claim @feed.state == :catching_up or every route in @routes {
     route.resend_count
-      == worth_resending(@feed.ledger, route.name, route.overdue_age, @surveyed_at).size
+      == worth_resending(@feed.ledger, @batches, route.name, route.overdue_age, @surveyed_at).size
   }
 
   // The open route then shows the messages of that list, unless it shows all.
   claim if @feed.state != :catching_up and @browser is some(browser) {
     any route in @routes {
-      route.name == @selected_name and browser.agrees_with(@feed.ledger, route, @surveyed_at)
+      route.name == @selected_name
+        and browser.agrees_with(@feed.ledger, @batches, route, @surveyed_at)
     }
   }
 
@@ -80,16 +83,17 @@ pub type App {
 
 // Everything is saved in `folder`, which is made when it's first needed.
 pub fn App.new(take feed: Feed, timing: Timing, folder: Path) -> App {
-  App { feed, timing, folder, acknowledgements: Acknowledgements.load(folder) }
+  batches = Batches.load(folder) else Batches.new()
+  App { feed, timing, folder, acknowledgements: Acknowledgements.load(folder), batches }
 }
 
 // Reads more of the logs, and judges the routes again. That waits for the end of the logs, since a
 // route looks silent while its receipts are still unread.
 pub fn App.refresh(edit self, now: Moment) {
   claim @feed.state == :catching_up
-    or (@surveyed_at == now and @routes == survey(@feed.ledger, @timing, now))
+    or (@surveyed_at == now and @routes == survey(@feed.ledger, @batches, @timing, now))
 
-  claim before survey(_, _, _) { Feed.poll called }
+  claim before survey(_, _, _, _) { Feed.poll called }
   claim before Feed.poll(_, at) { at == now }
 
   // The file is brought up to date whenever an acknowledgement ends, or its last save failed.
@@ -105,11 +109,11 @@ pub fn App.refresh(edit self, now: Moment) {
     @tidied_at = now
   }
 
-  @routes = survey(@feed.ledger, @timing, now)
+  @routes = survey(@feed.ledger, @batches, @timing, now)
   @surveyed_at = now
   healths = Map.of(@routes, route => (route.name, route.health))
   has_any_ended = @acknowledgements.review(healths, now)
-  reload(edit @browser, @routes, @selected_name, @feed.ledger, now)
+  reload(edit @browser, @routes, @selected_name, @feed.ledger, @batches, now)
 
   if has_any_ended {
     @save_acknowledgements()
@@ -120,13 +124,20 @@ pub fn App.refresh(edit self, now: Moment) {
 
 // Closes the browser if its route has gone. This isn't a method, since the App's claims don't hold
 // until it has run.
-fn reload(edit browser: Browser?, routes: [RouteReport], name: Text?, ledger: Ledger, now: Moment) {
+fn reload(
+  edit browser: Browser?,
+  routes: [RouteReport],
+  name: Text?,
+  ledger: Ledger,
+  batches: Batches,
+  now: Moment,
+) {
   route = routes.first_where(each_route => each_route.name == name) else {
     browser = none
     return
   }
 
-  if edit browser is some(open) { open.reload(ledger, route, now) }
+  if edit browser is some(open) { open.reload(ledger, batches, route, now) }
 }
 
 pub fn App.selected_row(self) -> Size {
@@ -136,7 +147,7 @@ pub fn App.selected_row(self) -> Size {
 pub fn App.selected_route(self) -> RouteReport? {
   // An open route's messages are shown under its own heading.
   claim if @feed.state != :catching_up and @browser is some(browser) {
-    result is some(route) and browser.agrees_with(@feed.ledger, route, @surveyed_at)
+    result is some(route) and browser.agrees_with(@feed.ledger, @batches, route, @surveyed_at)
   }
 
   @routes.get(@selected_row())
@@ -149,14 +160,14 @@ pub fn App.select_row(edit self, row: Size) {
 
 pub fn App.open_route(edit self) {
   @browser = Browser.new()
-  reload(edit @browser, @routes, @selected_name, @feed.ledger, @surveyed_at)
+  reload(edit @browser, @routes, @selected_name, @feed.ledger, @batches, @surveyed_at)
 }
 
 pub fn App.close_route(edit self) { @browser = none }
 
 pub fn App.toggle_filter(edit self) {
   if edit @browser is some(browser) { browser.shows_all = not browser.shows_all }
-  reload(edit @browser, @routes, @selected_name, @feed.ledger, @surveyed_at)
+  reload(edit @browser, @routes, @selected_name, @feed.ledger, @batches, @surveyed_at)
 }
 
 pub fn App.select_message(edit self, row: Size) {
@@ -225,7 +236,7 @@ fn App.save_as_surveyed(self, name: Str) -> Remark {
   claim before save_list(_, saved_name, list) {
     saved_name == name and @feed.state == :current and any route in @routes {
       route.name == name
-        and list == resend_list(@feed.ledger, name, route.overdue_age, @surveyed_at)
+        and list == resend_list(@feed.ledger, @batches, name, route.overdue_age, @surveyed_at)
         and list.size == route.resend_count
     }
   }
@@ -244,7 +255,7 @@ fn App.save_as_surveyed(self, name: Str) -> Remark {
   route = @routes.first_where(each_route => each_route.name == name)
     else return warning("Not saved: {name} has no messages left.")
 
-  list = resend_list(@feed.ledger, name, route.overdue_age, @surveyed_at)
+  list = resend_list(@feed.ledger, @batches, name, route.overdue_age, @surveyed_at)
   path = save_list(@folder, name, list) catch e { return warning("Not saved: {e}") }
   text = "Saved {wording.messages(list.size)} in {path.display()} at {wording.clock(@surveyed_at)}"
   Remark { text, is_warning: false }

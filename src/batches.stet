@@ -66,13 +66,28 @@ pub type Batches {
   pub readonly all: List<Batch>,  // The oldest comes first.
 }
   claim every batch in @all { batch.number < @next_number }
-  claim every j in 0..@all.size {
-    every i in 0..j { @all[i].number < @all[j].number }
-  }
+  claim every i in 1..@all.size { @all[i - 1].number < @all[i].number }
 
 Batches is Json { is_saved = true }
 
 pub fn Batches.new() -> Batches { Batches { next_number: 1, all: [] } }
+
+// Says that some attempt at the message's text is waiting in a batch.
+pub spec fn Batches.has_waiting_attempt(self, id: Text, ledger: Ledger, now: Moment) -> Bool {
+  any batch in @all {
+    any other, entry in batch.messages {
+      ledger.attempts.are_linked(id, other)
+        and batch.state_of(other, entry, ledger, now) == :waiting
+    }
+  }
+}
+
+// Returns the batch that this very message is waiting in.
+pub fn Batches.waiting_in(self, id: Text, ledger: Ledger, now: Moment) -> BatchNumber? {
+  @all.first_where(batch => {
+    batch.messages.get(id) is some(entry) and batch.state_of(id, entry, ledger, now) == :waiting
+  })?.number
+}
 
 // Returns a report on each batch that hasn't been dropped, with the newest first.
 pub fn Batches.reports(self, ledger: Ledger, now: Moment) -> List<BatchReport> {

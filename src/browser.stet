@@ -1,4 +1,5 @@
 // The list of one route's messages that an operator is looking through.
+import ./batches { Batches }
 import ./ledger { Ledger }
 import ./resend { Triage, deserving_ids, worth_resending }
 import ./survey { RouteReport }
@@ -13,23 +14,36 @@ pub type Browser {
 pub fn Browser.new() -> Browser { Browser {} }
 
 // Says that it has each message of the route's resend list once and no other, unless it shows all.
-pub spec fn Browser.agrees_with(self, ledger: Ledger, route: RouteReport, now: Moment) -> Bool {
-  @shows_all or is_permutation(@ids, worth_resending(ledger, route.name, route.overdue_age, now))
+pub spec fn Browser.agrees_with(
+  self,
+  ledger: Ledger,
+  batches: Batches,
+  route: RouteReport,
+  now: Moment,
+) -> Bool {
+  @shows_all
+    or is_permutation(@ids, worth_resending(ledger, batches, route.name, route.overdue_age, now))
 }
 
 // The selection stays on its message, except that an idle one at the top stays at the top.
-pub fn Browser.reload(edit self, ledger: Ledger, route: RouteReport, now: Moment) {
+pub fn Browser.reload(
+  edit self,
+  ledger: Ledger,
+  batches: Batches,
+  route: RouteReport,
+  now: Moment,
+) {
   claim @shows_all == old @shows_all
-  claim @agrees_with(ledger, route, now)
+  claim @agrees_with(ledger, batches, route, now)
 
-  triage = Triage(ledger, now)
+  triage = Triage(ledger, batches, now)
   var found = List<(Moment, Str)>()
   for id, message in ledger.messages {
     spec done = ledger.messages.entry_list()[..ledger.messages.size - _rest.size()]
 
     invariant @shows_all
       or found.map(pair => pair.1)
-        == deserving_ids(done, ledger, route.name, route.overdue_age, now)
+        == deserving_ids(done, ledger, batches, route.name, route.overdue_age, now)
 
     if message.route != route.name { continue }
     if @shows_all or triage.reason_to_resend(message, route.overdue_age) is not none {
@@ -44,7 +58,7 @@ pub fn Browser.reload(edit self, ledger: Ledger, route: RouteReport, now: Moment
   selected: Text? = if @row > 0 or @is_inspecting { @ids.get(@row) } else { none }
   @ids = found.map(((_, id)) => copy id)
   prove is_permutation(@ids, unsorted.map(pair => pair.1))
-  prove @agrees_with(ledger, route, now)
+  prove @agrees_with(ledger, batches, route, now)
   if @ids.find_where(id => id == selected) is some(row) {
     @row = row
   } else {

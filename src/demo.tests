@@ -1,4 +1,5 @@
 import system { FakeDisk }
+import ./batches { Batches }
 import ./feed { Feed }
 import ./health { Timing }
 import ./samples { start }
@@ -10,7 +11,8 @@ fn troubles_at(edit gateway: Gateway, edit feed: Feed, now: Moment) -> List<Text
   gateway.write_until(now)
   feed.poll(now)
   while feed.state == :catching_up { feed.poll(now) }
-  troubled = survey(feed.ledger, Timing {}, now).filter(route => route.health.verdict.is_trouble())
+  troubled = survey(feed.ledger, Batches.new(), Timing {}, now)
+    .filter(route => route.health.verdict.is_trouble())
   troubled.map(route => "{route.name} {route.health.verdict}")
 }
 

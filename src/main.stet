@@ -9,6 +9,7 @@ import terminal
 import extra/term_ui as ui
 import ./acknowledgements
 import ./app { App }
+import ./batches { DamagedRecord }
 import ./demo { Gateway }
 import ./feed { Feed, LogKind }
 import ./health { Timing }
@@ -98,6 +99,7 @@ pub fn main() -> u8 {
     return match e {
       io.Error(problem) => io.report(1, "receipt-watch: {problem}")
       json.Error(problem) => io.report(1, "receipt-watch: acknowledged.json is damaged: {problem}")
+      DamagedRecord(bad) => io.report(1, "receipt-watch: batches.json is damaged: {bad.problem}")
     }
   }
 

@@ -89,3 +89,17 @@ test "acknowledgements that can't be read aren't taken to be missing" {
   Stdin.after(1s, "q")
   expect main() == 1 and Log.lines[0].contains("acknowledged.json")
 }
+
+test "a damaged record of batches is reported, and left alone" {
+  run_as_written()
+  Fs.write_file("watch-data/batches.json", "oops")
+  expect main() == 1 and Log.lines[0].contains("batches.json is damaged")
+  expect Fs.files["watch-data/batches.json"] == "oops"
+}
+
+test "a record of batches that can't be read isn't taken to be missing" {
+  run_as_written()
+  io.make_folders("watch-data/batches.json")
+  Stdin.after(1s, "q")
+  expect main() == 1 and Log.lines[0].contains("batches.json")
+}

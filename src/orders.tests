@@ -1,5 +1,6 @@
 // Draws attempts at a few texts, and reads their lines in any order, with forgetting in between.
 import random
+import ./batches { Batches }
 import ./ledger { Ledger }
 import ./records { Receipt, Sending, Status }
 import ./resend { resend_list }
@@ -100,7 +101,8 @@ test "after every line, the list has the last attempts at just the texts that ar
     }
 
     if rng.chance(0.3) { ledger.forget_before(start - 24h, start) }
-    listed = resend_list(ledger, "north", 15m, start).map(entry => copy entry.message)
+    listed =
+      resend_list(ledger, Batches.new(), "north", 15m, start).map(entry => copy entry.message)
     expect Set.of(listed) == logs.model_list()
   }
 }

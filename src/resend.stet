@@ -1,6 +1,7 @@
 // Which messages are still worth resending, and the list that's saved for the gateway.
 import io
 import json { Json }
+import ./batches { Batches }
 import ./health { Timing, judging_age }
 import ./ledger { Ledger }
 import ./message { Message, is_confirmed, status_of }
@@ -25,12 +26,24 @@ pub fn overdue_age(normal: Normal?, timing: Timing) -> Duration {
 // to search the other attempts at its own.
 pub type Triage {
   pub readonly ledger: read Ledger,
+  pub readonly batches: read Batches,
   pub readonly now: Moment,
   newest: Map<Size, read Message>,
+  waiting_ids: Set<Str>,
+  waiting_groups: Set<Size>,
 }
 
-pub fn Triage.new(ledger: Ledger, now: Moment) -> Triage {
-  Triage { ledger, now, newest: newest_attempts(ledger) }
+pub fn Triage.new(ledger: Ledger, batches: Batches, now: Moment) -> Triage {
+  var waiting_ids = Set<Str>(), waiting_groups = Set<Size>()
+  for batch in batches.all {
+    for id, entry in batch.messages {
+      if batch.state_of(id, entry, ledger, now) != :waiting { continue }
+      waiting_ids.add(id)
+      if ledger.attempts.group_of.get(id) is some(group) { waiting_groups.add(group) }
+    }
+  }
+
+  Triage { ledger, batches, now, newest: newest_attempts(ledger), waiting_ids, waiting_groups }
 }
 
 // Returns the newest message that hasn't been resent, for each group of attempts that has one.
@@ -55,9 +68,14 @@ fn Triage.is_superseded(self, message: Message) -> Bool {
   @newest.get(group) is some(newest) and is_newer(newest, message)
 }
 
+fn Triage.is_waiting(self, message: Message) -> Bool {
+  group = @ledger.attempts.group_of.get(message.id) else return @waiting_ids.has(message.id)
+  @waiting_groups.has(group)
+}
+
 // Returns why a message should be sent again, or none if it shouldn't.
 pub fn Triage.reason_to_resend(self, message: Message, overdue: Duration) -> Reason? {
-  claim (result is not none) == deserves_resending(@ledger, message, overdue, @now)
+  claim (result is not none) == deserves_resending(@ledger, @batches, message, overdue, @now)
   claim if result is some(reason) {
     (reason == :failed) == any part in message.parts { status_of(part) == :failed }
   }
@@ -68,7 +86,10 @@ pub fn Triage.reason_to_resend(self, message: Message, overdue: Duration) -> Rea
     :waiting | :expired | :rejected | :delivered => return none
   }
 
-  if @ledger.resent.has(message.id) or @is_superseded(message) { return none }
+  if @ledger.resent.has(message.id) or @is_superseded(message) or @is_waiting(message) {
+    return none
+  }
+
   if @ledger.attempts.delivered_as(message.id) is none { reason } else { none }
 }
 
@@ -85,6 +106,7 @@ spec fn has_newer_attempt(ledger: Ledger, message: Message) -> Bool {
 // This is the rule again from the recipient's side, in terms of the receipts themselves.
 pub spec fn deserves_resending(
   ledger: Ledger,
+  batches: Batches,
   message: Message,
   overdue: Duration,
   now: Moment,
@@ -93,6 +115,7 @@ pub spec fn deserves_resending(
     and not ledger.resent.has(message.id)
     and not ledger.attempts.has_delivered_attempt(message.id)
     and not has_newer_attempt(ledger, message)
+    and not batches.has_waiting_attempt(message.id, ledger, now)
     and (any part in message.parts { not is_confirmed(part) })
     and (every part in message.parts {
       status_of(part) != :expired and status_of(part) != :rejected
@@ -104,23 +127,37 @@ pub spec fn deserves_resending(
 pub spec fn deserving_ids(
   messages: [MapEntry<Text, Message>],
   ledger: Ledger,
+  batches: Batches,
   route: Str,
   overdue: Duration,
   now: Moment,
 ) -> [Text] {
   messages
     .filter(
-      entry => entry.value.route == route and deserves_resending(ledger, entry.value, overdue, now)
+      entry => entry.value.route == route
+        and deserves_resending(ledger, batches, entry.value, overdue, now)
     )
     .map(entry => entry.key)
 }
 
 // The count, the messages on the screen and the saved list are each proved to agree with this.
-pub spec fn worth_resending(ledger: Ledger, route: Str, overdue: Duration, now: Moment) -> [Text] {
-  deserving_ids(ledger.messages.entry_list(), ledger, route, overdue, now)
+pub spec fn worth_resending(
+  ledger: Ledger,
+  batches: Batches,
+  route: Str,
+  overdue: Duration,
+  now: Moment,
+) -> [Text] {
+  deserving_ids(ledger.messages.entry_list(), ledger, batches, route, overdue, now)
 }
 
-pub fn resend_list(ledger: Ledger, route: Str, overdue: Duration, now: Moment) -> List<Resend> {
+pub fn resend_list(
+  ledger: Ledger,
+  batches: Batches,
+  route: Str,
+  overdue: Duration,
+  now: Moment,
+) -> List<Resend> {
   // Nothing expired is listed.
   claim every entry in result { now < entry.expires }
 
@@ -146,18 +183,18 @@ pub fn resend_list(ledger: Ledger, route: Str, overdue: Duration, now: Moment) -
       message.id == entry.message
         and message.to == entry.to
         and message.route == route
-        and deserves_resending(ledger, message, overdue, now)
+        and deserves_resending(ledger, batches, message, overdue, now)
     }
   }
 
   claim every _, message in ledger.messages {
-    if message.route == route and deserves_resending(ledger, message, overdue, now) {
+    if message.route == route and deserves_resending(ledger, batches, message, overdue, now) {
       any entry in result { entry.message == message.id }
     }
   }
 
   // It has each of them once, with the details that the sending log gave.
-  claim result.map(entry => entry.message) == worth_resending(ledger, route, overdue, now)
+  claim result.map(entry => entry.message) == worth_resending(ledger, batches, route, overdue, now)
   claim every entry in result {
     ledger.messages.get(entry.message) is some(message)
       and entry.route == message.route
@@ -166,12 +203,13 @@ pub fn resend_list(ledger: Ledger, route: Str, overdue: Duration, now: Moment) -
       and (entry.reason == :failed) == any part in message.parts { status_of(part) == :failed }
   }
 
-  triage = Triage(ledger, now)
+  triage = Triage(ledger, batches, now)
   var list = List<Resend>()
   for _, message in ledger.messages {
     spec done = ledger.messages.entry_list()[..ledger.messages.size - _rest.size()]
 
-    invariant list.map(entry => entry.message) == deserving_ids(done, ledger, route, overdue, now)
+    invariant list.map(entry => entry.message)
+      == deserving_ids(done, ledger, batches, route, overdue, now)
 
     if message.route != route { continue }
     reason = triage.reason_to_resend(message, overdue) else continue

@@ -1,3 +1,4 @@
+import ./batches { Batch, Entry }
 import ./records { Sending, Status }
 import ./samples { receipt, sending, start, traffic }
 
@@ -14,13 +15,13 @@ fn one_of_each() -> Ledger {
 }
 
 fn listed(ledger: Ledger, age: Duration) -> List<Text> {
-  resend_list(ledger, "north", 2m, start + age).map(entry => entry.message)
+  resend_list(ledger, Batches.new(), "north", 2m, start + age).map(entry => entry.message)
 }
 
 test "a failed message is listed at once, and an unconfirmed one when it's overdue" {
   expect listed(one_of_each(), 2m - 1ms) == ["failed"]
   expect listed(one_of_each(), 2m) == ["pending", "failed"]
-  expect resend_list(one_of_each(), "south", 2m, start + 2m).is_empty()
+  expect resend_list(one_of_each(), Batches.new(), "south", 2m, start + 2m).is_empty()
 }
 
 test "a message leaves the list at the moment that it expires" {
@@ -33,6 +34,19 @@ test "a message leaves the list when its receipt turns up, or the gateway resend
   ledger.add_receipt(receipt("pending/2", :delivered), start)
   ledger.add_sending(Sending { ..sending("again"), route: "south", replaces: "failed" })
   expect listed(ledger, 5m).is_empty()
+}
+
+test "no attempt at a text is listed while one is waiting in a batch" {
+  var ledger = one_of_each(), batches = Batches.new()
+  is_released = each(false, true)
+  messages = Map.of(["failed", "m2"], id => (copy id, Entry { expires: start + 30m }))
+  batches.add(Batch { number: 1, at: start, is_released, messages })
+  ledger.add_sending(Sending { ..sending("m2"), route: "south", replaces: "m1" })
+  ledger.add_sending(Sending { ..sending("m3"), replaces: "m1" })
+
+  age = each(30m - 1ms, 30m)
+  ids = resend_list(ledger, batches, "north", 2m, start + age).map(entry => entry.message)
+  expect ids.join(" ") == if is_released or age == 30m { "pending failed m3" } else { "pending" }
 }
 
 test "a message that the gateway never finished sending is listed" {
@@ -51,7 +65,7 @@ test "a message is overdue once nearly all of its route's receipts would have co
 
 test "the list has a line of JSON for each message" {
   common = `"route":"north","to":"+4477","expires":"2027-01-08T10:00:00.000Z"`
-  expect json_lines(resend_list(one_of_each(), "north", 2m, start + 5m)).lines() == [
+  expect json_lines(resend_list(one_of_each(), Batches.new(), "north", 2m, start + 5m)).lines() == [
     "\{\"message\":\"pending\",{common},\"reason\":\"unconfirmed\"}",
     "\{\"message\":\"failed\",{common},\"reason\":\"failed\"}",
   ]

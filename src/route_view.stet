@@ -2,6 +2,7 @@
 import extra/term_ui as ui
 import extra/tui { Run, Style }
 import ./app { App }
+import ./batches { Batches }
 import ./browser { Browser }
 import ./charts
 import ./ledger { Ledger }
@@ -11,7 +12,7 @@ import ./styles
 import ./survey { RouteReport }
 import ./wording
 
-// The Fate column grows from this width when it has to name another attempt.
+// The Fate column grows from this width when it has to name another attempt or a batch.
 const least_fate_width = 18
 
 // This is about what the To and Expires columns take.
@@ -69,10 +70,10 @@ fn route_heading(app: App, route: RouteReport) -> Text {
 }
 
 // What a message is shown against.
-type Scene { route: read RouteReport, ledger: read Ledger, now: Moment }
+type Scene { route: read RouteReport, ledger: read Ledger, batches: read Batches, now: Moment }
 
 fn scene_of(app: App, route: RouteReport) -> Scene {
-  Scene { route, ledger: app.feed.ledger, now: app.surveyed_at }
+  Scene { route, ledger: app.feed.ledger, batches: app.batches, now: app.surveyed_at }
 }
 
 fn open_browser(app: App) -> read Browser {
@@ -135,11 +136,15 @@ fn cell(message: Message, column: Column, scene: Scene) {
   }
 }
 
-// Returns a message's own fate, and then what other attempts have done for its text.
+// Returns a message's own fate, and then what else has been done about its text.
 fn full_fate(message: Message, scene: Scene) -> Text {
   var text = describe_fate(message, scene).0
   if scene.ledger.resent.has(message.id) { text.add(", resent") }
   if delivered_instead(message, scene) is some(other) { text.add(", delivered as {other}") }
+  if scene.batches.waiting_in(message.id, scene.ledger, scene.now) is some(number) {
+    text.add(", in batch {number}")
+  }
+
   text
 }
 

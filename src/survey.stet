@@ -1,4 +1,5 @@
 // Works out how every route stands at one moment.
+import ./batches { Batches }
 import ./breakdown { Breakdown, break_down }
 import ./health { Health, Timing, judge, judging_age, young_messages_never_count }
 import ./ledger { Ledger }
@@ -22,7 +23,7 @@ pub data RouteReport {
 }
 
 // Returns a report for each route, with the worst first.
-pub fn survey(ledger: Ledger, timing: Timing, now: Moment) -> List<RouteReport> {
+pub fn survey(ledger: Ledger, batches: Batches, timing: Timing, now: Moment) -> List<RouteReport> {
   // Each route is judged by its own normal, or else by that of all the routes that have one.
   claim every report in result {
     is_judged_from(report, samples_by_route(ledger, now), timing)
@@ -41,16 +42,18 @@ pub fn survey(ledger: Ledger, timing: Timing, now: Moment) -> List<RouteReport> 
   }
 
   claim every report in result {
-    report.resend_count == worth_resending(ledger, report.name, report.overdue_age, now).size
+    report.resend_count
+      == worth_resending(ledger, batches, report.name, report.overdue_age, now).size
   }
 
-  triage = Triage(ledger, now)
+  triage = Triage(ledger, batches, now)
   var reports = judge_routes(samples_by_route(ledger, now), timing)
   for _, message in ledger.messages {
     spec done = ledger.messages.entry_list()[..ledger.messages.size - _rest.size()]
 
     invariant every route, report in reports {
-      report.resend_count == deserving_ids(done, ledger, route, report.overdue_age, now).size
+      report.resend_count
+        == deserving_ids(done, ledger, batches, route, report.overdue_age, now).size
     }
 
     edit report = reports.get(message.route) else panic("every route has a report")

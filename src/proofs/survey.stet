@@ -47,10 +47,12 @@ spec fn at_least(
 }
 
 // Messages that are too young to judge can come, go or change, on this route or any other, and the
-// route is judged just as it was.
+// route is judged just as it was. The same goes for batches.
 pub proof fn young_messages_never_affect_a_report(
   a: Ledger,
   b: Ledger,
+  a_batches: Batches,
+  b_batches: Batches,
   first: RouteReport,
   second: RouteReport,
   timing: Timing,
@@ -60,9 +62,11 @@ pub proof fn young_messages_never_affect_a_report(
   spec b_messages = b.messages.entry_list()
 
   // Both surveys finish, and these are their reports on one route.
-  require survey(a, timing, now) returns _ and survey(b, timing, now) returns _
+  require survey(a, a_batches, timing, now) returns _
+    and survey(b, b_batches, timing, now) returns _
   require samples_by_route(a, now) returns _ and samples_by_route(b, now) returns _
-  require survey(a, timing, now).has(first) and survey(b, timing, now).has(second)
+  require survey(a, a_batches, timing, now).has(first)
+    and survey(b, b_batches, timing, now).has(second)
   require first.name == second.name
 
   // The ledgers agree on what isn't recent, and on those of this route's that are old enough.
