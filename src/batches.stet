@@ -118,4 +118,13 @@ pub fn Batches.load(folder: Path) -> Batches? {
   json.decode<Batches>(saved) catch problem { fail DamagedRecord { problem } }
 }
 
-pub fn Batches.save(self, folder: Path) { io.save(file_in(folder), json.encode(self)) }
+// Saves a changed record, which takes this one's place only if it reaches the file.
+pub fn Batches.commit(edit self, take changed: Batches, folder: Path) {
+  io.save(file_in(folder), json.encode(changed)) catch e {
+    // A save can fail after it has replaced the file.
+    if (Batches.load(folder) catch _ { none }) == changed { self = changed }
+    fail e
+  }
+
+  self = changed
+}

@@ -44,8 +44,9 @@ test "the record reads back as it was saved" (batch: Batch) {
   var batches = Batches.new()
   batches.add(Batch { ..batch, number: 7 })
   expect Batches.load(".") is none
-  batches.save(".")
-  expect Batches.load(".") == batches
+  var saved = Batches.new()
+  saved.commit(batches, ".")
+  expect saved == batches and Batches.load(".") == batches
 }
 
 test "a record that's cut short, lacks a field or would reuse a number is damaged" {

@@ -225,7 +225,7 @@ pub fn resend_list(
   list
 }
 
-fn json_lines(list: [Resend]) -> Text { list.map(entry => json.encode(entry) + "\n").join("") }
+pub fn json_lines(list: [Resend]) -> Text { list.map(entry => json.encode(entry) + "\n").join("") }
 
 // A route has one list, which each save replaces, so no message is ever in two. Returns its path.
 pub fn save_list(folder: Path, route: Str, list: [Resend]) -> Path {
