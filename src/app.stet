@@ -4,7 +4,8 @@ import ./batches { Batches }
 import ./browser { Browser }
 import ./feed { Feed }
 import ./health { Timing }
-import ./resend { resend_list, save_list, worth_resending }
+import ./outbox
+import ./resend { batch_list, resend_list, save_list, worth_resending }
 import ./survey { RouteReport, survey }
 import ./wording
 import ./ledger { Ledger }
@@ -17,6 +18,16 @@ pub data Remark { text: Text, is_warning: Bool }
 pub table Dialog | title: Str {
   help           | "What the screen means"
   skipped_lines  | "Skipped lines, from the newest"
+}
+
+// The routes that a batch is made from.
+pub type Scope = route(Text) | troubled_routes
+
+fn Scope.covers(self, route: RouteReport) -> Bool {
+  match self {
+    :route(name) => route.name == name
+    :troubled_routes => route.health.verdict.is_trouble()
+  }
 }
 
 pub type App {
@@ -88,8 +99,9 @@ pub fn App.new(take feed: Feed, timing: Timing, folder: Path) -> App {
 }
 
 // Reads more of the logs, and judges the routes again. That waits for the end of the logs, since a
-// route looks silent while its receipts are still unread.
-pub fn App.refresh(edit self, now: Moment) {
+// route looks silent while its receipts are still unread. A change to the batches comes in here
+// too, so that the counts never disagree with them.
+pub fn App.refresh(edit self, now: Moment, take changed: Batches? = none) {
   claim @feed.state == :catching_up
     or (@surveyed_at == now and @routes == survey(@feed.ledger, @batches, @timing, now))
 
@@ -102,6 +114,7 @@ pub fn App.refresh(edit self, now: Moment) {
     Acknowledgements.save called
   }
 
+  if take changed is some(batches) { @batches = batches }
   @feed.poll(now)
   if @feed.state == :catching_up { return }
   if (now - @tidied_at).ms().abs() >= tidy_interval.ms() {
@@ -228,6 +241,10 @@ pub fn App.save_resend_list(edit self, name: Str, now: Moment) {
   @remark = none
   @refresh(now)
   outcome = @save_as_surveyed(name)
+  @add_remark(outcome)
+}
+
+fn App.add_remark(edit self, take outcome: Remark) {
   @remark = if @remark is some(unseen) { warning("{unseen.text}. {outcome.text}") } else { outcome }
 }
 
@@ -259,6 +276,36 @@ fn App.save_as_surveyed(self, name: Str) -> Remark {
   path = save_list(@folder, name, list) catch e { return warning("Not saved: {e}") }
   text = "Saved {wording.messages(list.size)} in {path.display()} at {wording.clock(@surveyed_at)}"
   Remark { text, is_warning: false }
+}
+
+// Like a save, this reads the logs again first.
+pub fn App.hand_over(edit self, scope: Scope, now: Moment) {
+  @remark = none
+  @refresh(now)
+  var batches = copy @batches
+  outcome = @hand_over_as_surveyed(scope, edit batches)
+  @refresh(now, batches)
+  @add_remark(outcome)
+}
+
+fn App.hand_over_as_surveyed(self, scope: Scope, edit batches: Batches) -> Remark {
+  if @feed.state != :current {
+    return warning("Not handed over: the logs haven't been read to their ends.")
+  }
+
+  routes = @routes.filter(route => scope.covers(route))
+  overdue_ages = Map.of(routes, route => (route.name, route.overdue_age))
+  list = batch_list(@feed.ledger, batches, overdue_ages, @surveyed_at)
+  if list.is_empty() {
+    return Remark { text: "Nothing to hand over.", is_warning: false }
+  }
+
+  number = outbox.write_batch(@folder, edit batches, list, @surveyed_at) catch e {
+    if batches.next_number == @batches.next_number { return warning("Not handed over: {e}") }
+    return warning("Batch {batches.next_number - 1} is waiting, but may have no file: {e}")
+  }
+
+  Remark { text: "Handed over batch {number}: {wording.messages(list.size)}", is_warning: false }
 }
 
 fn warning(text: Str) -> Remark { Remark { text, is_warning: true } }

@@ -2,10 +2,10 @@
 import io
 import json
 import system { FakeDisk }
-import ./desk { Desk }
-import ./records { Receipt, Sending, Status }
+import ./desk { Desk, log_sent, log_status }
+import ./records { Sending }
 import ./resend { Resend }
-import ./samples { receipt, sending, start }
+import ./samples { sending, start }
 
 with Fs, Disk, FileInfo, FileControl = FakeDisk.new()
 
@@ -15,27 +15,10 @@ fn attempt(message: Str, age: Duration, take replaces: Text? = none) -> Sending 
   Sending { ..sending(message), at, route: "south", expires: at + 4h, replaces }
 }
 
-fn log_sent(records: [Sending]) {
-  for record in records { io.append_lines("sent", json.encode(record) + "\n") }
-}
-
-fn log_status(records: [Sending], status: Status) {
-  for record in records {
-    answer = Receipt { ..receipt(record.id, status), at: record.at + 4s, route: record.route }
-    io.append_lines("receipts", json.encode(answer) + "\n")
-  }
-}
-
-// Starts from the first screen, and leaves south open.
-fn Desk.open_south(edit self) -> Text {
-  row = @app.routes.find_where(route => route.name == "south") else panic("south has messages")
-  @press("\x1b[H" + "\x1b[B".repeat(row) + "\r")
-}
-
 // Saves south's list, checks that the screen agrees with it, and returns it as "m1 failed".
 fn Desk.south_list(edit self) -> List<Text> {
   _ = @wait(1s)
-  _ = @open_south()
+  _ = @open_route("south")
   screen = @press("s")
   list = io.read_text("data/resend-south.jsonl").lines().map(line => json.decode<Resend>(line))
   expect screen.contains("Worth resending: {list.size} ") and screen.contains("Saved {list.size} ")
@@ -166,7 +149,7 @@ test "an undelivered attempt keeps its fate, and names the one that was delivere
   log_status([m2], :failed)
   var desk = Desk([])
   expect desk.screen().contains("south learning ············ 1 0 ? 0 0")
-  _ = desk.open_south()
+  _ = desk.open_route("south")
   expect desk.press("f").contains("m2 10m × failed, delivered as m1 ")
   screen = desk.press("\r")
   expect screen.contains("m2 to +4477: failed") and screen.contains("Its text was delivered as m1.")
@@ -178,7 +161,7 @@ test "the details make way for the id of a delivered attempt only when they have
   log_sent([m1, m2])
   log_status([m2], :delivered)
   var desk = Desk([])
-  _ = desk.open_south()
+  _ = desk.open_route("south")
   screen = desk.press("f")
   expect screen.contains("m1 40m ○ overdue, resent, delivered as 0f8fad5b-d9cb-4…")
   expect screen.contains("20m ● delivered │")
@@ -194,7 +177,7 @@ test "a delivered attempt is named far down a long list" {
   log_sent(others + [m1, m2])
   log_status([m2], :delivered)
   var desk = Desk([])
-  _ = desk.open_south()
+  _ = desk.open_route("south")
   expect desk.press("f").contains("Expires in")
   expect desk.press("\x1b[F").contains("m1 40m ○ overdue, resent, delivered as m2")
 }

@@ -5,7 +5,9 @@ import extra/term_ui as ui
 import ./app { App }
 import ./feed { Feed }
 import ./health { Timing }
-import ./samples { Burst, start }
+import ./records { Receipt, Sending, Status }
+import ./resend { Resend }
+import ./samples { Burst, receipt, start }
 import ./view
 
 pub type Desk { pub app: App, pub session: ui.Session, pub now: Moment }
@@ -61,4 +63,36 @@ pub fn Desk.wait(edit self, time: Duration) -> Text {
   @now += time
   @session.advance(time)
   @screen()
+}
+
+pub fn log_sent(records: [Sending]) {
+  for record in records { io.append_lines("sent", json.encode(record) + "\n") }
+}
+
+pub fn log_status(records: [Sending], status: Status) {
+  for record in records {
+    answer = Receipt { ..receipt(record.id, status), at: record.at + 4s, route: record.route }
+    io.append_lines("receipts", json.encode(answer) + "\n")
+  }
+}
+
+// Starts from the first screen, and leaves the route open.
+pub fn Desk.open_route(edit self, name: Str) -> Text {
+  row = @app.routes.find_where(route => route.name == name) else panic("{name} has messages")
+  @press("\x1b[H" + "\x1b[B".repeat(row) + "\r")
+}
+
+pub fn log_failed(records: [Sending]) {
+  log_sent(records)
+  log_status(records, :failed)
+}
+
+pub fn Desk.resend_count(self, name: Str) -> Int? {
+  @app.routes.first_where(route => route.name == name)?.resend_count
+}
+
+// Returns the messages in a batch's file, as in "m1 m2".
+pub fn batch_file(number: Int) -> Text {
+  lines = io.read_text("data/outbox/batch-{number.zero_pad(6)}.jsonl")
+  lines.lines().map(line => json.decode<Resend>(line).message).join(" ")
 }

@@ -14,6 +14,16 @@ pub data Resend { message: Text, route: Text, to: Text, expires: Moment, reason:
 
 pub Resend is Json
 
+fn Resend.new(message: Message, reason: Reason) -> Resend {
+  Resend {
+    message: message.id,
+    route: message.route,
+    to: message.to,
+    expires: message.expires,
+    reason,
+  }
+}
+
 // Returns the age at which a message's receipts are no longer likely to be on their way.
 pub fn overdue_age(normal: Normal?, timing: Timing) -> Duration {
   claim result >= judging_age(normal, timing)
@@ -213,15 +223,28 @@ pub fn resend_list(
 
     if message.route != route { continue }
     reason = triage.reason_to_resend(message, overdue) else continue
-    list.push(Resend {
-      message: message.id,
-      route,
-      to: message.to,
-      expires: message.expires,
-      reason,
-    })
+    list.push(Resend(message, reason))
   }
 
+  list
+}
+
+// Returns the lines of one batch, for the routes that have an overdue age here.
+pub fn batch_list(
+  ledger: Ledger,
+  batches: Batches,
+  overdue_ages: Map<Text, Duration>,
+  now: Moment,
+) -> List<Resend> {
+  triage = Triage(ledger, batches, now)
+  var list = List<Resend>()
+  for _, message in ledger.messages {
+    overdue = overdue_ages.get(message.route) else continue
+    reason = triage.reason_to_resend(message, overdue) else continue
+    list.push(Resend(message, reason))
+  }
+
+  list.sort_by(line => (line.expires, line.message[..]))
   list
 }
 

@@ -17,7 +17,7 @@ table Column | title: Str  | width: ui.Length | align: ui.Align {
   resend     | "Resend"    | :fit             | :right
 }
 
-pub fn show(edit app: App, is_wide: Bool) {
+pub fn show(edit app: App, now: Moment, is_wide: Bool) {
   ui.panel("Routes, last {wording.span(app.timing.window)}", height: :fill, () => {
     if app.routes.is_empty() {
       ui.label("No messages yet.")
@@ -26,9 +26,14 @@ pub fn show(edit app: App, is_wide: Bool) {
     }
   })
 
-  route = app.selected_route() else return
-  ui.panel(route.name, () => explanation(route, app.timing.window))
-  if ui.is_pressed(:enter, help: "open") { app.open_route() }
+  if app.selected_route() is some(route) {
+    ui.panel(route.name, () => explanation(route, app.timing.window))
+    if ui.is_pressed(:enter, help: "open") { app.open_route() }
+  }
+
+  if ui.is_pressed(:char('H'), help: "hand over troubled routes") {
+    app.hand_over(:troubled_routes, now)
+  }
 }
 
 fn route_table(edit app: App, is_wide: Bool) {

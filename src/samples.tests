@@ -25,6 +25,17 @@ pub fn sending(message: Str, part: Int = 1, parts: Int = 1) -> Sending {
   Sending { at: start, route: "north", id, message, part, parts, to: "+4477", expires: start + 1h }
 }
 
+// Returns the record of a one-part message that's good for four hours.
+pub fn sent(
+  message: Str,
+  age: Duration = 20m,
+  route: Str = "north",
+  take replaces: Text? = none,
+) -> Sending {
+  at = start - age
+  Sending { ..sending(message), at, route, expires: at + 4h, replaces }
+}
+
 pub fn receipt(id: Str, status: Status) -> Receipt {
   Receipt { at: start + 5s, route: "north", id, status }
 }

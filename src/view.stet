@@ -23,7 +23,7 @@ pub fn show(edit app: App, now: Moment) {
   ui.with_size((columns, rows) => {
     spare_columns = columns - wide_columns
     if app.browser is none {
-      routes_view.show(edit app, is_wide: spare_columns >= 0)
+      routes_view.show(edit app, now, is_wide: spare_columns >= 0)
     } else {
       route_view.show(edit app, now, Room { spare_columns, rows }, is_tall: rows >= tall_rows)
     }

@@ -1,0 +1,120 @@
+// What an operator sees and the gateway gets when resends are handed over.
+import io
+import system { FakeDisk }
+import ./desk { Desk, batch_file, log_failed, log_sent, log_status, write_logs }
+import ./records { Sending }
+import ./samples { Burst, sent, start }
+
+with Fs, Disk, FileInfo, FileControl = FakeDisk.new()
+
+fn outbox_size() -> Int {
+  Fs.files.count((path, _) => path.starts_with("data/outbox/"))
+}
+
+test "h hands the list over once, by expiry and then by id, and s hands nothing over" {
+  log_failed([("m1", 3h), ("m2", 1h), ("m10", 1h)].map(((id, left)) => {
+    Sending { ..sent(id), expires: start + left }
+  }))
+
+  var desk = Desk([])
+  expect desk.press("\rs").contains("Saved 3 messages")
+  expect desk.resend_count("north") == 3 and outbox_size() == 0
+  saved = io.read_text("data/resend-north.jsonl")
+
+  screen = desk.press("h")
+  expect screen.contains("Handed over batch 1: 3 messages") and screen.contains("resending: 0")
+  expect batch_file(1) == "m10 m2 m1" and desk.resend_count("north") == 0
+  first = io.read_text("data/outbox/batch-000001.jsonl")
+  expect first.lines() == saved.lines().reversed()
+  expect desk.press("s").contains("Saved 0 messages")
+  expect desk.press("f").contains("m1 +4477 20m × failed, in batch 1 3h")
+  expect desk.press("h").contains("Nothing to hand over") and outbox_size() == 1
+
+  log_failed([sent("m4")])
+  expect desk.press("h").contains("Handed over batch 2: 1 message") and batch_file(2) == "m4"
+  expect io.read_text("data/outbox/batch-000001.jsonl") == first
+}
+
+test "a batch and its number outlast a restart and its file" {
+  log_failed([sent("m1")])
+  var desk = Desk([])
+  _ = desk.press("\rh")
+  io.remove_tree("data/outbox")
+  desk = Desk.open(start)
+  expect desk.resend_count("north") == 0
+
+  Fs.write_file("data/outbox/batch-000002.jsonl", "theirs")
+  log_failed([sent("m2")])
+  expect desk.press("\rh").contains("Handed over batch 3") and batch_file(3) == "m2"
+  expect io.read_text("data/outbox/batch-000002.jsonl") == "theirs"
+}
+
+test "H makes one batch from the troubled routes, and leaves their health and ticks alone" {
+  log_failed([sent("m1", route: "east")])
+  for route in ["north", "south"] {
+    log_sent(List.filled_by(50, index => sent("{route}{index}", 2h, route)))
+  }
+
+  var desk = Desk([])
+  _ = desk.press("\ra\x1b")
+  screen = desk.press("H")
+  expect screen.contains("Handed over batch 1: 100 messages")
+  expect io.read_text("data/outbox/batch-000001.jsonl").count(`"unconfirmed"`) == 100
+  expect screen.contains("north silent ✓") and screen.contains("south silent ·")
+  expect ["north", "south", "east"].map(name => desk.resend_count(name)) == [0, 0, 1]
+}
+
+test "H goes by the routes that are in trouble once it has read the logs" {
+  var desk = Desk([Burst { route: "north", age: 1h, count: 50, confirmed: 50 }])
+  expect desk.press("H").contains("Nothing to hand over")
+  expect not Fs.files.any((path, _) => path.starts_with("data/"))
+
+  write_logs([Burst { route: "north", age: 5m, count: 100, confirmed: 30 }])
+  screen = desk.press("H")
+  expect screen.contains("north degraded") and screen.contains("batch 1: 70 messages")
+}
+
+test "a receipt that the screen hasn't shown counts, and nothing goes while one may be unread" {
+  log_failed([sent("m1"), sent("m2")])
+  var desk = Desk([])
+  expect desk.press("\r").contains("Worth resending: 2")
+  log_status([sent("m1")], :delivered)
+  _ = desk.press("h")
+  expect batch_file(1) == "m2"
+
+  log_sent([sent("m3")])
+  key = each("h", "H")
+  if key == "H" { _ = desk.press("\x1b") }
+  if each(true, false) {
+    io.remove("receipts")
+  } else {
+    io.save("receipts", "\n".repeat(3_000_000))
+  }
+
+  expect desk.press(key).contains("Not handed over: the logs") and outbox_size() == 1
+}
+
+test "a full disk gives a warning, and costs no number" {
+  log_failed([sent("m1")])
+  var desk = Desk([])
+  Fs.free_bytes = 0
+  expect desk.press("\rh").contains("Not handed over: ") and outbox_size() == 0
+  Fs.free_bytes = 1_000_000
+  expect desk.press("h").contains("Handed over batch 1: 1 message")
+}
+
+test "whichever write fails, the screen says whether the batch is waiting" {
+  log_failed([sent("m1"), sent("m2")])
+  var desk = Desk([])
+  Fs.failing_changes = [each(0..30)]
+  screen = desk.press("\rh")
+  if screen.contains("Not handed over: ") {
+    expect outbox_size() == 0 and desk.resend_count("north") == 2
+  } else {
+    expect screen.contains("Batch 1 is waiting, but may have no file: ")
+      or (screen.contains("Handed over batch 1") and batch_file(1) == "m1 m2")
+    expect desk.resend_count("north") == 0
+  }
+
+  expect Desk.open(start).resend_count("north") == desk.resend_count("north")
+}
