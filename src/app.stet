@@ -1,6 +1,6 @@
 // The program's state, and what an operator can do to it. This knows nothing about drawing.
 import ./acknowledgements { Acknowledgements }
-import ./batches { Batches }
+import ./batches { BatchNumber, BatchReport, Batches }
 import ./browser { Browser }
 import ./feed { Feed }
 import ./health { Timing }
@@ -38,13 +38,16 @@ pub type App {
   has_unsaved_acknowledgements: Bool = false,
   pub readonly batches: Batches,
   pub readonly routes: List<RouteReport> = [],
+  pub readonly batch_reports: List<BatchReport> = [],
   pub readonly surveyed_at: Moment = Moment.epoch(),
   tidied_at: Moment = Moment.epoch(),
   pub readonly browser: Browser? = none,  // This is there while the selected route is open.
+  pub readonly shows_batches: Bool = false,
   pub dialog: Dialog? = none,
   pub readonly remark: Remark? = none,
   // The selection goes by name, so that it stays on its route when the order changes.
   selected_name: Text? = none,
+  selected_batch: BatchNumber? = none,
 }
   claim every j in 0..@routes.size {
     every i in 0..j { @routes[i].name != @routes[j].name }
@@ -123,6 +126,7 @@ pub fn App.refresh(edit self, now: Moment, take changed: Batches? = none) {
   }
 
   @routes = survey(@feed.ledger, @batches, @timing, now)
+  @batch_reports = @batches.reports(@feed.ledger, now)
   @surveyed_at = now
   healths = Map.of(@routes, route => (route.name, route.health))
   has_any_ended = @acknowledgements.review(healths, now)
@@ -190,6 +194,16 @@ pub fn App.select_message(edit self, row: Size) {
 pub fn App.set_inspecting(edit self, is_inspecting: Bool) {
   if edit @browser is some(browser) { browser.is_inspecting = is_inspecting }
 }
+
+pub fn App.open_batches(edit self) { (@shows_batches, @selected_batch) = (true, none) }
+
+pub fn App.close_batches(edit self) { @shows_batches = false }
+
+pub fn App.selected_batch_row(self) -> Size {
+  @batch_reports.find_where(batch => batch.number == @selected_batch) else 0
+}
+
+pub fn App.select_batch(edit self, row: Size) { @selected_batch = @batch_reports.get(row)?.number }
 
 pub fn App.is_acknowledged(self, route: RouteReport) -> Bool {
   proved require @routes.has(route)

@@ -1,6 +1,8 @@
 // What every screen shares: the timer that refreshes it, its heading and its last lines.
 import extra/term_ui as ui
+import extra/tui { Run }
 import ./app { App }
+import ./batches_view
 import ./dialogs
 import ./route_view { Room }
 import ./routes_view
@@ -19,16 +21,19 @@ pub fn show(edit app: App, now: Moment) {
   is_catching_up = app.feed.state == :catching_up
   if ui.every("refresh", if is_catching_up { 1ms } else { refresh_interval }) { app.refresh(now) }
 
-  heading(app, now)
+  ui.with_size(height: :fixed(1), (columns, _) => heading(app, now, columns))
   ui.with_size((columns, rows) => {
     spare_columns = columns - wide_columns
-    if app.browser is none {
+    if app.shows_batches {
+      batches_view.show(edit app)
+    } else if app.browser is none {
       routes_view.show(edit app, now, is_wide: spare_columns >= 0)
     } else {
       route_view.show(edit app, now, Room { spare_columns, rows }, is_tall: rows >= tall_rows)
     }
   })
 
+  if not app.shows_batches and ui.is_pressed(:char('b'), help: "batches") { app.open_batches() }
   show_remark(edit app)
   log_status(app)
   dialogs.show(edit app)
@@ -36,24 +41,34 @@ pub fn show(edit app: App, now: Moment) {
   ui.key_help()
 }
 
-fn heading(app: App, now: Moment) {
-  ui.row(gap: 2, () => {
-    ui.label("Receipt Watch", style: styles.strong)
-    trouble_summary(app)
+// The title is left out when the rest needs its room.
+fn heading(app: App, now: Moment, columns: Size) {
+  (title, time, gap) = ("Receipt Watch", "{wording.clock(now)} UTC", 2)
+  summaries = [trouble_summary(app), stuck_summary(app)].filter_map(summary => summary)
+  width = title.size + summaries.sum(summary => gap + summary.text.size) + 2 * gap + time.size
+  ui.row(gap: gap, () => {
+    if width <= columns { ui.label(title, style: styles.strong) }
+    for summary in summaries { ui.label(summary.text, style: summary.style) }
     ui.spacer()
-    ui.label("{wording.clock(now)} UTC", style: styles.muted)
+    ui.label(time, style: styles.muted)
   })
 }
 
-fn trouble_summary(app: App) {
+fn trouble_summary(app: App) -> Run? {
   troubled = app.routes.count(route => route.health.verdict.is_trouble())
-  if troubled == 0 { return }
+  if troubled == 0 { return none }
   summary = "{troubled.with_noun("route", "routes")} in trouble"
   match app.routes.count(route => app.is_acknowledged(route)) {
-    0 => ui.label(summary, style: styles.bad)
-    count if count < troubled => ui.label("{summary}, {count} acknowledged", style: styles.bad)
-    else => ui.label("{summary}, all acknowledged", style: styles.warning)
+    0 => Run { text: summary, style: styles.bad }
+    count if count < troubled => Run { text: "{summary}, {count} acknowledged", style: styles.bad }
+    else => Run { text: "{summary}, all acknowledged", style: styles.warning }
   }
+}
+
+fn stuck_summary(app: App) -> Run? {
+  stuck = app.batch_reports.count(batch => batch.is_stuck)
+  if stuck == 0 { return none }
+  Run { text: "{stuck.with_noun("batch", "batches")} stuck", style: styles.bad }
 }
 
 fn show_remark(edit app: App) {
