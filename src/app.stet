@@ -30,6 +30,8 @@ fn Scope.covers(self, route: RouteReport) -> Bool {
   }
 }
 
+type Change = hand_over(Scope) | release(BatchNumber)
+
 pub type App {
   pub readonly feed: Feed,
   pub readonly timing: Timing,
@@ -43,6 +45,7 @@ pub type App {
   tidied_at: Moment = Moment.epoch(),
   pub readonly browser: Browser? = none,  // This is there while the selected route is open.
   pub readonly shows_batches: Bool = false,
+  pub readonly batch_to_release: BatchNumber? = none,  // This is there while the watch is asking.
   pub dialog: Dialog? = none,
   pub readonly remark: Remark? = none,
   // The selection goes by name, so that it stays on its route when the order changes.
@@ -292,12 +295,30 @@ fn App.save_as_surveyed(self, name: Str) -> Remark {
   Remark { text, is_warning: false }
 }
 
-// Like a save, this reads the logs again first.
 pub fn App.hand_over(edit self, scope: Scope, now: Moment) {
+  @change_batches(:hand_over(scope), now)
+}
+
+pub fn App.ask_to_release(edit self, number: BatchNumber) {
+  @remark = @release_refusal(number)
+  if @remark is none { @batch_to_release = number }
+}
+
+pub fn App.answer_release(edit self, is_confirmed: Bool, now: Moment) {
+  number = @batch_to_release.take() else return
+  if is_confirmed { @change_batches(:release(number), now) }
+}
+
+// Like a save, this reads the logs again first.
+fn App.change_batches(edit self, change: Change, now: Moment) {
   @remark = none
   @refresh(now)
   var batches = copy @batches
-  outcome = @hand_over_as_surveyed(scope, edit batches)
+  outcome = match change {
+    :hand_over(scope) => @hand_over_as_surveyed(scope, edit batches)
+    :release(number) => @release_as_surveyed(number, edit batches)
+  }
+
   @refresh(now, batches)
   @add_remark(outcome)
 }
@@ -320,6 +341,28 @@ fn App.hand_over_as_surveyed(self, scope: Scope, edit batches: Batches) -> Remar
   }
 
   Remark { text: "Handed over batch {number}: {wording.messages(list.size)}", is_warning: false }
+}
+
+fn App.release_refusal(self, number: BatchNumber) -> Remark? {
+  if not @batches.has_waiting(number, @feed.ledger, @surveyed_at) {
+    return warning("Not released: nothing is waiting in batch {number}.")
+  }
+
+  has_file = outbox.has_file(@folder, number) catch e { return warning("Not released: {e}") }
+  if not has_file { return none }
+  warning("Not released: {outbox.file_name(number)} is still in the outbox.")
+}
+
+fn App.release_as_surveyed(self, number: BatchNumber, edit batches: Batches) -> Remark {
+  if @release_refusal(number) is some(refusal) { return refusal }
+  var changed = copy batches
+  changed.release(number)
+  batches.commit(changed, @folder) catch e {
+    if batches == @batches { return warning("Not released: {e}") }
+    return warning("Released batch {number}, but that may not outlast a restart: {e}")
+  }
+
+  Remark { text: "Released batch {number}.", is_warning: false }
 }
 
 fn warning(text: Str) -> Remark { Remark { text, is_warning: true } }

@@ -108,6 +108,16 @@ pub fn Batches.add(edit self, take batch: Batch) {
   @all.push(batch)
 }
 
+pub fn Batches.has_waiting(self, number: BatchNumber, ledger: Ledger, now: Moment) -> Bool {
+  @all.any(batch => batch.number == number and batch.report(ledger, now).waiting > 0)
+}
+
+pub fn Batches.release(edit self, number: BatchNumber) {
+  for edit batch in @all {
+    if batch.number == number { batch.is_released = true }
+  }
+}
+
 pub fn file_in(folder: Path) -> Path { "{folder}/batches.json" }
 
 pub data DamagedRecord { problem: json.Error }

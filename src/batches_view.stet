@@ -1,7 +1,7 @@
 // The screen that has a row for each batch.
 import extra/term_ui as ui
 import ./app { App }
-import ./batches { BatchReport }
+import ./batches { BatchNumber, BatchReport }
 import ./outbox
 import ./styles
 import ./wording
@@ -18,7 +18,7 @@ table Column | title: Str  | width: ui.Length | align: ui.Align {
   mark       | ""          | :fill            | :left
 }
 
-pub fn show(edit app: App) {
+pub fn show(edit app: App, now: Moment) {
   ui.panel("Batches", height: :fill, () => {
     if not app.batch_reports.is_empty() {
       batch_table(edit app)
@@ -32,9 +32,30 @@ pub fn show(edit app: App) {
   if app.batch_reports.get(app.selected_batch_row()) is some(batch) {
     age = wording.span(app.surveyed_at - batch.at)
     ui.label("Made {age} ago, as {outbox.file_name(batch.number)}", style: styles.muted)
+    if ui.is_pressed(:char('r'), help: "release") { app.ask_to_release(batch.number) }
   }
 
   if ui.is_pressed(:escape, help: "back") { app.close_batches() }
+  if app.batch_to_release is some(number) { release_dialog(edit app, number, now) }
+}
+
+fn release_dialog(edit app: App, number: BatchNumber, now: Moment) {
+  ui.dialog("release", "Release batch {number}?", width: :fixed(60), () => {
+    ui.text(
+      "Its waiting messages can then be handed over again. If the gateway still sends this batch, those people will get their texts twice."
+    )
+    if ui.is_pressed(:char('y'), help: "release") { app.answer_release(true, now) }
+    if ui.is_pressed(:escape, help: "cancel") { app.answer_release(false, now) }
+
+    // Any other key cancels too, apart from the terminal's own, such as Ctrl-C.
+    ui.on_event(event => {
+      is_answer = event is :key(_, mods) and not mods.has_ctrl
+      if is_answer { app.answer_release(false, now) }
+      is_answer
+    })
+
+    ui.key_help()
+  })
 }
 
 fn batch_table(edit app: App) {

@@ -11,7 +11,7 @@ fn batch_path(folder: Path, number: BatchNumber) -> Path {
   "{outbox_in(folder)}/{file_name(number)}"
 }
 
-fn has_file(folder: Path, number: BatchNumber) -> Bool { io.exists(batch_path(folder, number)) }
+pub fn has_file(folder: Path, number: BatchNumber) -> Bool { io.exists(batch_path(folder, number)) }
 
 // Returns the batch's number. If it fails once the batch is among `batches`, there may be no file.
 pub fn write_batch(
