@@ -101,6 +101,7 @@ pub type App {
 // Everything is saved in `folder`, which is made when it's first needed.
 pub fn App.new(take feed: Feed, timing: Timing, folder: Path) -> App {
   batches = Batches.load(folder) else Batches.new()
+  feed.restore_links(batches)
   App { feed, timing, folder, acknowledgements: Acknowledgements.load(folder), batches }
 }
 
@@ -335,7 +336,8 @@ fn App.hand_over_as_surveyed(self, scope: Scope, edit batches: Batches) -> Remar
     return Remark { text: "Nothing to hand over.", is_warning: false }
   }
 
-  number = outbox.write_batch(@folder, edit batches, list, @surveyed_at) catch e {
+  attempts = @feed.ledger.attempts
+  number = outbox.write_batch(@folder, edit batches, list, attempts, @surveyed_at) catch e {
     if batches.next_number == @batches.next_number { return warning("Not handed over: {e}") }
     return warning("Batch {batches.next_number - 1} is waiting, but may have no file: {e}")
   }

@@ -120,3 +120,12 @@ pub fn Attempts.delivered_as(self, id: Text) -> Text? {
 
   @groups[try @group_of.get(id)].delivered_as
 }
+
+pub fn Attempts.others(self, id: Text) -> List<Text> {
+  claim every other: Text {
+    result.has(other) == (other != id and @are_linked(id, other))
+  }
+
+  index = @group_of.get(id) else return []
+  @groups[index].ids.filter(other => other != id)
+}

@@ -13,8 +13,9 @@ pub type BatchNumber = Int where it >= 1
 
 pub type State = delivered | resent | expired | released | waiting
 
-// What's kept of a message that was handed over.
-pub data Entry { expires: Moment }
+// What's kept of a message that was handed over. It names the other attempts at its text, since
+// the lines that linked them may have been rotated away before a restart.
+pub data Entry { expires: Moment, other_attempts: List<Text> }
 
 pub data Batch { number: BatchNumber, at: Moment, is_released: Bool, messages: Map<Text, Entry> }
 

@@ -6,7 +6,8 @@ with Fs, Disk, FileInfo, FileControl = FakeDisk.new()
 
 // Returns a batch in which m1 expires an hour after `at`, and m2 two hours after it.
 fn batch_of_two(number: BatchNumber, at: Moment = start) -> Batch {
-  messages = Map.of([1, 2], hours => ("m{hours}", Entry { expires: at + 1h * hours }))
+  messages =
+    Map.of([1, 2], hours => ("m{hours}", Entry { expires: at + 1h * hours, other_attempts: [] }))
   Batch { number, at, is_released: false, messages }
 }
 

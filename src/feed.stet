@@ -1,5 +1,6 @@
 // Keeps a ledger up to date with the gateway's logs.
 import json
+import ./batches { Batches }
 import ./follower { Follower }
 import ./ledger { Conflict, Ledger }
 import ./normal { history }
@@ -33,6 +34,15 @@ pub fn Feed.follow(edit self, kind: LogKind, path: Path) {
 // This is for a log that has been rotated already, and so is allowed to go.
 pub fn Feed.follow_old(edit self, kind: LogKind, path: Path) {
   @logs.push(Log { kind, follower: Follower.open(path, :old_log) })
+}
+
+// Links the attempts that the batches name, whether or not they're still in the logs.
+pub fn Feed.restore_links(edit self, batches: Batches) {
+  for batch in batches.all {
+    for id, entry in batch.messages {
+      for other in entry.other_attempts { @ledger.restore_link(id, other) }
+    }
+  }
 }
 
 // Reads the next piece of each log.

@@ -49,6 +49,16 @@ test "a batch and its number outlast a restart and its file" {
   expect io.read_text("data/outbox/batch-000002.jsonl") == "theirs"
 }
 
+test "a text is still waiting after a restart, even if its lines have been rotated away" {
+  log_failed([sent("m2", replaces: "m1"), sent("m3", replaces: "m2")])
+  var desk = Desk([])
+  _ = desk.press("\rh")
+  for name in ["sent", "receipts"] { io.remove("./{name}") }
+
+  log_failed([sent("m4", 0s, replaces: each("m1", "m2"))])
+  expect Desk.open(start).press("\rh").contains("Nothing to hand over") and batch_file(1) == "m3"
+}
+
 test "H makes one batch from the troubled routes, and leaves their health and ticks alone" {
   log_failed([sent("m1", route: "east")])
   for route in ["north", "south"] {

@@ -238,6 +238,13 @@ pub fn Ledger.add_sending(edit self, sending: Sending) {
   }
 }
 
+// This is for a link that an earlier run read in the logs.
+pub fn Ledger.restore_link(edit self, a: Text, b: Text) {
+  claim @attempts.has_joined(old @attempts, a, b)
+
+  @attempts.link(a, b)
+}
+
 fn is_same_message(message: Message, sending: Sending) -> Bool {
   message.route == sending.route
     and message.to == sending.to

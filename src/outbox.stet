@@ -1,5 +1,6 @@
 // The folder that the gateway takes batches from.
 import io
+import ./attempts { Attempts }
 import ./batches { Batch, BatchNumber, Batches, Entry }
 import ./resend { Resend, json_lines }
 
@@ -18,6 +19,7 @@ pub fn write_batch(
   folder: Path,
   edit batches: Batches,
   list: [Resend],
+  attempts: Attempts,
   now: Moment,
 ) -> BatchNumber {
   io.make_folders(outbox_in(folder))
@@ -29,7 +31,10 @@ pub fn write_batch(
   draft: Path = "{folder}/next-batch.tmp"
   io.save(draft, json_lines(list))
 
-  messages = Map.of(list, line => (line.message, Entry { expires: line.expires }))
+  messages = Map.of(list, line => {
+    (line.message, Entry { expires: line.expires, other_attempts: attempts.others(line.message) })
+  })
+
   var changed = copy batches
   changed.add(Batch { number, at: now, is_released: false, messages })
   batches.commit(changed, folder)

@@ -11,11 +11,11 @@ fn list_of(ids: [Str]) -> List<Resend> {
 
 test "numbers rise after files are taken, and skip those that have files" {
   var batches = Batches.new()
-  expect write_batch("data", edit batches, list_of(["m1"]), start) == 1
+  expect write_batch("data", edit batches, list_of(["m1"]), Attempts.new(), start) == 1
   io.remove_tree("data/outbox")
   for number in [2, 3, 5] { Fs.write_file("data/outbox/{file_name(number)}", "theirs") }
 
-  expect write_batch("data", edit batches, list_of(["m2"]), start) == 4
+  expect write_batch("data", edit batches, list_of(["m2"]), Attempts.new(), start) == 4
   expect io.list_names("data/outbox").map(name => io.read_text("data/outbox/{name}"))
     == ["theirs", "theirs", json_lines(list_of(["m2"])), "theirs"]
   expect Batches.load("data") == batches
@@ -37,7 +37,10 @@ test "whichever write fails, the watch knows what's on record, and any file is w
   var batches = Batches.new()
   (list, step) = (list_of(["m1", "m2"]), each(0..=change_limit))
   Fs.failing_changes = [step]
-  number: BatchNumber? = write_batch("data", edit batches, list, start) catch _ { none }
+  number: BatchNumber? = write_batch("data", edit batches, list, Attempts.new(), start) catch _ {
+    none
+  }
+
   expect is_published(list) or (number is none and step < change_limit)
   expect batches == (Batches.load("data") else Batches.new())
 }
@@ -46,7 +49,10 @@ test "whenever the power fails, any file is whole and recorded" {
   var batches = Batches.new()
   (list, step) = (list_of(["m1", "m2"]), each(0..=change_limit))
   Disk.power_loss_after = step
-  number: BatchNumber? = write_batch("data", edit batches, list, start) catch _ { none }
+  number: BatchNumber? = write_batch("data", edit batches, list, Attempts.new(), start) catch _ {
+    none
+  }
+
   could_be_taken = Fs.files.any((path, _) => path.contains("outbox/"))
 
   Disk.restart(each(0..10))

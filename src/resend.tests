@@ -39,7 +39,8 @@ test "a message leaves the list when its receipt turns up, or the gateway resend
 test "no attempt at a text is listed while one is waiting in a batch" {
   var ledger = one_of_each(), batches = Batches.new()
   is_released = each(false, true)
-  messages = Map.of(["failed", "m2"], id => (copy id, Entry { expires: start + 30m }))
+  messages =
+    Map.of(["failed", "m2"], id => (copy id, Entry { expires: start + 30m, other_attempts: [] }))
   batches.add(Batch { number: 1, at: start, is_released, messages })
   ledger.add_sending(Sending { ..sending("m2"), route: "south", replaces: "m1" })
   ledger.add_sending(Sending { ..sending("m3"), replaces: "m1" })
