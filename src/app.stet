@@ -1,6 +1,6 @@
 // The program's state, and what an operator can do to it. This knows nothing about drawing.
 import ./acknowledgements { Acknowledgements }
-import ./batches { BatchNumber, BatchReport, Batches }
+import ./batches { BatchNumber, BatchReport, Batches, lock_record }
 import ./browser { Browser }
 import ./feed { Feed }
 import ./health { Timing }
@@ -121,7 +121,11 @@ pub fn App.refresh(edit self, now: Moment, take changed: Batches? = none) {
     Acknowledgements.save called
   }
 
-  if take changed is some(batches) { @batches = batches }
+  if take changed is some(batches) {
+    @feed.restore_links(batches)
+    @batches = batches
+  }
+
   @feed.poll(now)
   if @feed.state == :catching_up { return }
   if (now - @tidied_at).ms().abs() >= tidy_interval.ms() {
@@ -310,10 +314,15 @@ pub fn App.answer_release(edit self, is_confirmed: Bool, now: Moment) {
   if is_confirmed { @change_batches(:release(number), now) }
 }
 
-// Like a save, this reads the logs again first.
+// Like a save, this reads the logs again first. It reads the record again too, in case another
+// watch has been using the same folder.
 fn App.change_batches(edit self, change: Change, now: Moment) {
+  refusal = if change is :release(_) { "Not released" } else { "Not handed over" }
+  _lock = lock_record(@folder) catch e { return @warn("{refusal}: {e}") }
+  saved = Batches.load(@folder) catch e { return @warn("{refusal}: {e}") }
+
   @remark = none
-  @refresh(now)
+  @refresh(now, saved)
   var batches = copy @batches
   outcome = match change {
     :hand_over(scope) => @hand_over_as_surveyed(scope, edit batches)

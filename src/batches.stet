@@ -121,7 +121,17 @@ pub fn Batches.release(edit self, number: BatchNumber) {
 
 pub fn file_in(folder: Path) -> Path { "{folder}/batches.json" }
 
+// Watches that share a folder take turns to change its record.
+pub fn lock_record(folder: Path) -> io.Lock {
+  io.make_folders(folder)
+  io.lock("{folder}/", 2s)
+}
+
 pub data DamagedRecord { problem: json.Error }
+
+pub DamagedRecord is Shown {
+  fn text(self) -> LogLine { "batches.json is damaged: {@problem}" }
+}
 
 // Returns none if the folder has no record.
 pub fn Batches.load(folder: Path) -> Batches? {

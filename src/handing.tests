@@ -1,6 +1,7 @@
 // What an operator sees and the gateway gets when resends are handed over.
 import io
 import system { FakeDisk }
+import tasks
 import ./desk { Desk, batch_file, log_failed, log_sent, log_status, write_logs }
 import ./records { Sending }
 import ./samples { Burst, sent, start }
@@ -127,4 +128,38 @@ test "whichever write fails, the screen says whether the batch is waiting" {
   }
 
   expect Desk.open(start).resend_count("north") == desk.resend_count("north")
+}
+
+test "when several watches hand over at once, each text goes in just one batch" {
+  log_failed([sent("m1"), sent("m2", route: "south")])
+  simulate(only: [], () => {
+    _ = tasks.map(["north", "north", "south"], route => {
+      var desk = Desk.open(start)
+      desk.app.hand_over(:route(route), start)
+    })
+  })
+
+  // One may have given up waiting for its turn.
+  var desk = Desk.open(start)
+  for route in ["north", "south"] { desk.app.hand_over(:route(route), start) }
+  expect outbox_size() == 2 and [batch_file(1), batch_file(2)].sorted() == ["m1", "m2"]
+  expect desk.app.batch_reports.map(batch => batch.waiting) == [1, 1]
+}
+
+test "a watch won't hand over what another has, or while the record is locked or damaged" {
+  log_failed([sent("m1")])
+  var desk = Desk([])
+  expect Desk([]).press("\rh").contains("Handed over batch 1")
+  expect desk.press("\rh").contains("Nothing to hand over") and desk.resend_count("north") == 0
+
+  log_failed([sent("m2")])
+  lock = io.lock("data/")
+  expect desk.press("h").contains("Not handed over: ")
+  _ = take lock
+  io.save("data/batches.json", "oops")
+  expect desk.press("h").contains("Not handed over: batches.json is damaged")
+
+  // With no record on the disk, it goes by the one that it has.
+  io.remove("data/batches.json")
+  expect desk.press("h").contains("Handed over batch 2") and batch_file(2) == "m2"
 }

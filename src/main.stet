@@ -99,7 +99,7 @@ pub fn main() -> u8 {
     return match e {
       io.Error(problem) => io.report(1, "receipt-watch: {problem}")
       json.Error(problem) => io.report(1, "receipt-watch: acknowledged.json is damaged: {problem}")
-      DamagedRecord(bad) => io.report(1, "receipt-watch: batches.json is damaged: {bad.problem}")
+      DamagedRecord(problem) => io.report(1, "receipt-watch: {problem}")
     }
   }
 
