@@ -3,7 +3,9 @@ import io
 import json
 import random
 import ./feed { LogKind }
+import ./outbox { outbox_in }
 import ./records { Receipt, Sending, Status }
+import ./resend { Resend }
 
 // The logs begin this long before the demo does.
 const backlog = 2h
@@ -38,10 +40,11 @@ pub type Gateway {
   unwritten: List<Line> = [],
 }
 
-// Starts new logs in the folder, in place of those of any earlier demo.
+// Starts new logs and an empty outbox in the folder, in place of those of any earlier demo.
 pub fn Gateway.start(folder: Path, now: Moment) -> Gateway {
   var gateway = Gateway { folder, started: now, next_second: now - backlog }
   io.make_folders(folder)
+  io.remove_tree(outbox_in(folder))
   for kind in LogKind.all { io.save(gateway.log_path(kind), "", durable: false) }
   gateway.write_until(now)
   gateway
@@ -55,6 +58,7 @@ pub fn Gateway.log_path(self, kind: LogKind) -> Path {
 }
 
 pub fn Gateway.write_until(edit self, now: Moment) {
+  @take_batches(now)
   while @next_second <= now {
     for carrier in Carrier.all {
       if @rng.below(60) < carrier.per_minute { @send_message(carrier, @next_second) }
@@ -71,18 +75,33 @@ pub fn Gateway.write_until(edit self, now: Moment) {
   }
 }
 
-fn Gateway.send_message(edit self, carrier: Carrier, at: Moment) {
+// It resends on a route that never has trouble.
+fn Gateway.take_batches(edit self, now: Moment) {
+  outbox = outbox_in(@folder)
+  if not io.exists(outbox) { return }
+  for name in io.list_names(outbox).filter(name => name.starts_with("batch-")) {
+    lines = io.read_text("{outbox}/{name}")
+    io.remove("{outbox}/{name}")
+    for original in lines.lines().filter_map(line => json.try_decode<Resend>(line)) {
+      if now < original.expires { @send_message(:aurora, now, original) }
+    }
+  }
+}
+
+fn Gateway.send_message(edit self, carrier: Carrier, at: Moment, original: Resend? = none) {
   @message_count += 1
   parts = @rng.between(1, 4)
-  to = "{carrier.prefix}{@rng.below(100).zero_pad(2)}"
-  expires = at + if @rng.chance(0.25) { 5m } else { 1h }  // A sign-in code doesn't last long.
+  to = original?.to else "{carrier.prefix}{@rng.below(100).zero_pad(2)}"
+  lifetime = if @rng.chance(0.25) { 5m } else { 1h }  // A sign-in code doesn't last long.
+  expires = original?.expires else (at + lifetime)
+  replaces = original?.message
   message = "m{@message_count}"
   success_rate = carrier.success_rate(at - @started)
   lost_part = if @rng.chance(success_rate) { none } else { @rng.between(1, parts) }
 
   for part in 1..=parts {
     id = (@message_count * 16 + part).hex(6)
-    sending = Sending { at, route: carrier.route, id, message, part, parts, to, expires }
+    sending = Sending { at, route: carrier.route, id, message, part, parts, to, expires, replaces }
     due = at + 1s * @rng.below(4)  // Its first receipts may well be logged before this.
     @unwritten.push(Line { due, kind: :sendings, text: json.encode(sending) })
 

@@ -58,7 +58,10 @@ type State { app: App, gateway: Gateway? }
 
 fn State.open(options: Options) -> State {
   gateway = if options.demo { Gateway.start(options.folder(), Clock.now()) } else { none }
-  if options.demo { io.remove(acknowledgements.file_in(options.folder())) }
+  if options.demo {
+    io.remove(acknowledgements.file_in(options.folder()))
+    io.remove(batches.file_in(options.folder()))
+  }
 
   var feed = Feed.new()
   if gateway is some(started) {

@@ -118,16 +118,23 @@ test "an old log can go without stopping saves, and a live one can't" with scena
   })
 }
 
-test "the demo starts afresh, and leaves the real acknowledgements alone" with scenarios {
+test "the demo starts afresh, and leaves the real acknowledgements and batches alone"
+    with scenarios {
   set_time_limit(120s)
   files: List<(Str, [u8])> = [
     ("watch-data/acknowledged.json", "real"),
     ("watch-data/demo/acknowledged.json", "stale"),
+    ("watch-data/batches.json", "real"),
+    ("watch-data/demo/batches.json", "stale"),
+    ("watch-data/outbox/batch-000001.jsonl", "real"),
+    ("watch-data/demo/outbox/batch-000001.jsonl", "stale"),
   ]
   scenarios.run(main.main, autostart: false, files: files, () => {
     expect shows(start_command("--demo", has_terminal: true), "2 routes in trouble")
-    expect read_file("watch-data/acknowledged.json") == "real"
-    expect read_file("watch-data/demo/acknowledged.json") is none
+    for name in ["acknowledged.json", "batches.json", "outbox/batch-000001.jsonl"] {
+      expect read_file("watch-data/{name}") == "real"
+      expect read_file("watch-data/demo/{name}") is none
+    }
   })
 }
 
