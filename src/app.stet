@@ -17,6 +17,7 @@ pub data Remark { text: Text, is_warning: Bool }
 
 pub table Dialog | title: Str {
   help           | "What the screen means"
+  batch_help     | "Handing resends to the gateway"
   skipped_lines  | "Skipped lines, from the newest"
 }
 

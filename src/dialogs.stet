@@ -14,30 +14,57 @@ table meaning(verdict: Verdict) -> Str {
   :idle     => "no recent messages"
 }
 
-const glossary: [(Str, Str); 9] = [
+const glossary: [(Str, Str); 10] = [
   ("Trend", "confirmations against normal, with the newest on the right"),
   ("Judged", "recent messages that are old enough to judge"),
   ("Normal", "how many of those would normally be confirmed by now"),
   ("Share", "Confirmed divided by Normal"),
   ("Fresh", "messages that are too young to judge"),
-  ("Resend", "failed or overdue messages that haven't expired"),
+  ("Resend", "failed or overdue, and not expired or waiting in a batch"),
   ("Parts", "● delivered  ◐ pending  ○ no receipt  × lost  ? not logged"),
   ("✓", "acknowledged, for an hour or until it recovers or gets worse"),
   (
     "Worse",
     "a new silence, or degraded with a share 20 percentage points or more below the degraded share that you acknowledged",
   ),
+  ("Batches", "h or H hands resends over, b follows them, r releases one"),
+]
+
+const batch_keys: [(Str, Str); 5] = [
+  ("h", "hand over the open route's resend list, as a batch"),
+  ("H", "on the table of routes, make one batch from all that are silent or degraded"),
+  ("s", "save the open route's list, and hand nothing over"),
+  ("b", "show the batches, until 24 hours after their last expiry"),
+  ("r", "release the chosen batch, once its file has left the outbox"),
+]
+
+const batch_states: [(Str, Str); 6] = [
+  ("Delivered", "some attempt at its text is delivered"),
+  ("Resent", "another message replaces it"),
+  ("Expired", "its expiry has come"),
+  ("Released", "you released its batch, so it can be listed again"),
+  ("Waiting", "meanwhile no attempt at its text is worth resending"),
+  ("stuck", "a batch that's 10 minutes old or more, with messages waiting"),
 ]
 
 pub fn show(edit app: App) {
   has_skipped = app.feed.skipped_count > 0
   if has_skipped and ui.is_pressed(:char('l')) { app.dialog = :skipped_lines }
-  if ui.is_pressed(:char('?'), help: "help") { app.dialog = :help }
+  if ui.is_pressed(:char('?'), help: "help") {
+    app.dialog = if app.shows_batches { :batch_help } else { :help }
+  }
 
   dialog: Dialog = app.dialog else return
   ui.dialog(dialog.name, dialog.title, width: :percent(95), () => {
     match dialog {
-      :help => help()
+      :help => {
+        help()
+        if ui.is_pressed(:char('?'), help: "more on batches") { app.dialog = :batch_help }
+      }
+      :batch_help => {
+        batch_help()
+        if ui.is_pressed(:char('?'), help: "more on routes") { app.dialog = :help }
+      }
       :skipped_lines => for reason in app.feed.skip_reasons { ui.text(reason) }
     }
 
@@ -55,7 +82,18 @@ fn help() {
   }
 
   ui.separator()
-  for (term, definition) in glossary {
+  define(glossary)
+}
+
+fn batch_help() {
+  define(batch_keys)
+  ui.separator()
+  ui.text("Each message in a batch has the first of these states that applies.")
+  define(batch_states)
+}
+
+fn define(terms: [(Str, Str)]) {
+  for (term, definition) in terms {
     ui.row(() => {
       ui.label(term, style: styles.strong, width: :fixed(10))
       ui.text(definition, width: :fill)

@@ -58,6 +58,14 @@ test "the help says what counts as worse, and fits on the screen" {
   expect screen.contains("that you acknowledged") and screen.contains("close")
 }
 
+test "the help has a page on batches, which comes first on their screen" {
+  var desk = Desk(south_is_silent())
+  screen = desk.press(each("??", "b?"))
+  expect screen.contains("h hand over the open route's") and screen.contains("messages waiting")
+  expect screen.starts_with("Receipt Watch") and screen.contains("close")
+  expect desk.press("?").contains("Batches h or H hands resends over")
+}
+
 test "skipped lines are counted, and l says why" {
   io.save("receipts", "oops\n")
   var desk = Desk(south_is_silent())
