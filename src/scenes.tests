@@ -68,6 +68,44 @@ test "whatever fails during a save, the list is whole or absent, and the watch c
   })
 }
 
+test "whatever fails during a handover, its messages are waiting or can be handed over again"
+    with scenarios {
+  set_time_limit(120s)
+  at = Clock.now() - 20m
+  sent = ["m1", "m2"].map(id => json.encode(Sending { ..sending(id), at, expires: at + 4h }) + "\n")
+  files: List<(Str, [u8])> = [("sent", sent.join("")), ("receipts", "")]
+  scenarios.run(main.main, autostart: false, files: files, () => {
+    first = start_watch()
+    expect shows(first, "2 messages")
+
+    simulate(() => {
+      first.type_text("\rh")
+      wait(500ms)
+    })
+
+    first.signal(:kill)
+    path = "watch-data/outbox/batch-000001.jsonl"
+    taken = read_file(path)
+    if taken is some(lines) {
+      expect lines.count("}\n") == 2
+      remove_file(path)
+    }
+
+    second = start_watch()
+    expect shows(second, "2 messages")
+    second.type_text("\r")
+    expect shows(second, "Worth resending: ")
+    if taken is not none or not is_showing(second, "Worth resending: 2") {
+      expect is_showing(second, "Worth resending: 0")
+      second.type_text("bry")
+      expect shows(second, "Released batch 1")
+      second.type_text("\x1b")
+    }
+
+    expect shows(second, "Worth resending: 2")
+  })
+}
+
 test "every log that's named is read, and judged with the window and grace that were given"
     with scenarios {
   age = each("", "old-")

@@ -1,6 +1,6 @@
 // Runs the built program, PROGRAM, on a terminal of its own, through a busy day's logs: it finds
-// the silent route, saves its list after the old logs have gone, and sees it recover after the
-// receipt log has been rotated.
+// the silent route, saves its list after the old logs have gone, hands it over, releases it, and
+// sees the route recover after the receipt log has been rotated.
 import exec
 import io
 import net
@@ -94,6 +94,15 @@ fn main() {
   if io.read_text("watch-data/resend-route-7.jsonl").count("\n") != 200 {
     panic("the list is wrong")
   }
+
+  terminal.add("h".bytes)
+  wait_for(terminal, edit screen, "Handed over batch 1: 200 messages")
+  io.rename("watch-data/outbox/batch-000001.jsonl", "taken")
+  if io.read("taken") != io.read("watch-data/resend-route-7.jsonl") { panic("the batch is wrong") }
+  terminal.add("bry".bytes)
+  wait_for(terminal, edit screen, "Released batch 1")
+  terminal.add("\x1b".bytes)
+  wait_for(terminal, edit screen, "Worth resending: 200")
 
   io.rename("receipts", "receipts.1")
   write_receipts(now, for_lost: true)

@@ -1,0 +1,131 @@
+// Draws outages, with handovers, releases, failed writes and restarts, and compares the batches
+// with a search of everything that has happened.
+import io
+import random
+import system { FakeDisk }
+import ./desk { Desk, batch_file, log_failed, log_status }
+import ./orders { Logs }
+import ./records { Receipt, Sending }
+import ./samples { receipt, sent, start }
+
+with Fs, Disk, FileInfo, FileControl = FakeDisk.new()
+
+data Handed { at: Moment, messages: List<Sending>, is_released: Bool = false }
+
+// Every message has one part, which has failed unless `logs` has a receipt for it. The first batch
+// is number 1.
+type Model { logs: Logs = Logs {}, batches: List<Handed> = [] }
+
+const routes: List<Text> = ["north", "south"]
+const states: List<Text> = ["delivered", "resent", "expired", "released", "waiting"]
+
+fn Model.state(self, batch: Handed, record: Sending, now: Moment) -> Text {
+  applies = [
+    not @logs.deliveries(record.message).is_empty(),
+    @logs.is_resent(record.message),
+    record.expires <= now,
+    batch.is_released,
+    true,
+  ]
+  states[applies.find(true) else panic("the last applies")]
+}
+
+fn Model.count(self, batch: Handed, state: Str, now: Moment) -> Int {
+  batch.messages.count(record => @state(batch, record, now) == state)
+}
+
+fn Model.list(self, route: Str, now: Moment) -> List<Sending> {
+  waiting = @batches.flat_map(batch => {
+    batch.messages.filter(record => @state(batch, record, now) == "waiting")
+  })
+
+  listed = @logs.sent.filter(record => {
+    attempts = @logs.attempts(record.message)
+    record.route == route
+      and now < record.expires
+      and @logs.deliveries(record.message).is_empty()
+      and @logs.newest_attempt(record.message, _ => true) == record.message
+      and not waiting.any(other => attempts.has(other.message))
+  })
+
+  listed.sorted_by(record => (record.expires, record.message[..]))
+}
+
+// A message may replace an earlier one, itself, or one that comes later or never.
+fn Model.log_traffic(edit self, edit rng: random.Rng, now: Moment) {
+  for _ in 0..rng.between(1, 3) {
+    count = @logs.sent.size
+    replaces: Text? = if rng.chance(0.5) { "m{rng.below(count + 2)}" } else { none }
+    record = sent("m{count}", start - now + 1m * rng.below(2), routes[rng.below(2)], replaces)
+    @logs.sent.push(Sending { ..record, expires: now + [10m, 4h, 4h][rng.below(3)] })
+    log_failed(@logs.sent.last_items(1))
+  }
+
+  if rng.chance(0.3) {
+    lucky = @logs.sent[rng.below(@logs.sent.size)]
+    log_status([lucky], :delivered)
+    @logs.receipts.push(Receipt { ..receipt(lucky.id, :delivered), route: lucky.route })
+  }
+}
+
+fn file_of(number: Int) -> Path { "data/outbox/batch-{number.zero_pad(6)}.jsonl" }
+
+fn Model.hand_over(edit self, edit desk: Desk, edit rng: random.Rng) {
+  (route, number) = (routes[rng.below(2)], @batches.size + 1)
+  messages = @list(route, desk.now)
+  may_fail = rng.chance(0.3)
+  if may_fail { Fs.failing_changes = [rng.below(25)] }
+  desk.app.hand_over(:route(route), desk.now)
+  Fs.failing_changes = []
+
+  has_file = io.exists(file_of(number))
+  has_warning = desk.app.remark?.is_warning == true
+  expect if has_warning { may_fail } else { has_file == not messages.is_empty() }
+  if has_file {
+    expect batch_file(number) == messages.map(record => record.message).join(" ")
+  }
+
+  if has_file or desk.screen().contains("Batch {number} is waiting") {
+    @batches.push(Handed { at: desk.now, messages })
+  }
+}
+
+fn Model.release(edit self, edit desk: Desk, edit rng: random.Rng) {
+  index = rng.below(@batches.size)
+  if rng.chance(0.7) { io.remove(file_of(index + 1)) }
+  _ = desk.press("b" + "\x1b[B".repeat(@batches.size - 1 - index) + "ry\x1b")
+  if not io.exists(file_of(index + 1)) and @count(@batches[index], "waiting", desk.now) > 0 {
+    @batches[index].is_released = true
+  }
+}
+
+fn Model.compare(self, edit desk: Desk) {
+  for route in desk.app.routes {
+    expect route.resend_count == @list(route.name, desk.now).size
+  }
+
+  expect desk.app.batch_reports.size == @batches.size
+  screen = desk.press("b")
+  for index, batch in @batches {
+    counts = states.map(state => @count(batch, state, desk.now))
+    mark = if counts[4] > 0 and desk.now >= batch.at + 10m { "stuck │" } else { "│" }
+    row = screen.lines().first_where(line => line.starts_with("│{index + 1} ")) else panic("a row")
+    expect row.ends_with(" {batch.messages.size} {counts.map(count => "{count} ").join("")}{mark}")
+  }
+
+  _ = desk.press("\x1b")
+}
+
+test "the batches, their counts and the Resend counts are what a search gives" (seed: u64) {
+  set_time_limit(120s)
+  var rng = random.new(seed), model = Model {}, desk = Desk([])
+  for _ in 0..10 {
+    model.log_traffic(edit rng, desk.now)
+    if rng.chance(0.8) { model.hand_over(edit desk, edit rng) }
+
+    pause = [1s, 1m, 10m - 1s, 10m][rng.below(4)]
+    if rng.chance(0.3) { desk = Desk.open(desk.now + pause) } else { _ = desk.wait(pause) }
+    if not model.batches.is_empty() and rng.chance(0.4) { model.release(edit desk, edit rng) }
+    model.compare(edit desk)
+  }
+}
