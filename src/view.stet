@@ -20,6 +20,7 @@ const tall_rows = 17
 pub fn show(edit app: App, now: Moment) {
   is_catching_up = app.feed.state == :catching_up
   if ui.every("refresh", if is_catching_up { 1ms } else { refresh_interval }) { app.refresh(now) }
+  if not app.shows_batches and ui.is_pressed(:char('b'), help: "batches") { app.open_batches() }
 
   ui.with_size(height: :fixed(1), (columns, _) => heading(app, now, columns))
   ui.with_size((columns, rows) => {
@@ -33,7 +34,6 @@ pub fn show(edit app: App, now: Moment) {
     }
   })
 
-  if not app.shows_batches and ui.is_pressed(:char('b'), help: "batches") { app.open_batches() }
   show_remark(edit app)
   log_status(app)
   dialogs.show(edit app)
