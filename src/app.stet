@@ -6,7 +6,7 @@ import ./feed { Feed }
 import ./health { Timing }
 import ./outbox
 import ./resend { batch_list, resend_list, save_list, worth_resending }
-import ./survey { RouteReport, survey }
+import ./survey { RouteReport, count_resends, overdue_ages, survey }
 import ./wording
 import ./ledger { Ledger }
 
@@ -107,9 +107,8 @@ pub fn App.new(take feed: Feed, timing: Timing, folder: Path) -> App {
 }
 
 // Reads more of the logs, and judges the routes again. That waits for the end of the logs, since a
-// route looks silent while its receipts are still unread. A change to the batches comes in here
-// too, so that the counts never disagree with them.
-pub fn App.refresh(edit self, now: Moment, take changed: Batches? = none) {
+// route looks silent while its receipts are still unread.
+pub fn App.refresh(edit self, now: Moment) {
   claim @feed.state == :catching_up
     or (@surveyed_at == now and @routes == survey(@feed.ledger, @batches, @timing, now))
 
@@ -120,11 +119,6 @@ pub fn App.refresh(edit self, now: Moment, take changed: Batches? = none) {
   claim after Acknowledgements.review returned true { Acknowledgements.save called }
   claim if old @has_unsaved_acknowledgements and @feed.state != :catching_up {
     Acknowledgements.save called
-  }
-
-  if take changed is some(batches) {
-    @feed.restore_links(batches)
-    @batches = batches
   }
 
   @feed.poll(now)
@@ -321,17 +315,28 @@ fn App.change_batches(edit self, change: Change, now: Moment) {
   refusal = if change is :release(_) { "Not released" } else { "Not handed over" }
   _lock = lock_record(@folder) catch e { return @warn("{refusal}: {e}") }
   saved = Batches.load(@folder) catch e { return @warn("{refusal}: {e}") }
+  if take saved is some(found) and found != @batches { @set_batches(found) }
 
   @remark = none
-  @refresh(now, saved)
+  @refresh(now)
   var batches = copy @batches
   outcome = match change {
     :hand_over(scope) => @hand_over_as_surveyed(scope, edit batches)
     :release(number) => @release_as_surveyed(number, edit batches)
   }
 
-  @refresh(now, batches)
+  @set_batches(batches)
   @add_remark(outcome)
+}
+
+// This counts again without judging again, so it can't affect health or acknowledgements.
+fn App.set_batches(edit self, take batches: Batches) {
+  @feed.restore_links(batches)
+  @batches = batches
+  if @feed.state == :catching_up { return }
+  count_resends(edit @routes, @feed.ledger, @batches, @surveyed_at)
+  @batch_reports = @batches.reports(@feed.ledger, @surveyed_at)
+  reload(edit @browser, @routes, @selected_name, @feed.ledger, @batches, @surveyed_at)
 }
 
 fn App.hand_over_as_surveyed(self, scope: Scope, edit batches: Batches) -> Remark {
@@ -340,8 +345,7 @@ fn App.hand_over_as_surveyed(self, scope: Scope, edit batches: Batches) -> Remar
   }
 
   routes = @routes.filter(route => scope.covers(route))
-  overdue_ages = Map.of(routes, route => (route.name, route.overdue_age))
-  list = batch_list(@feed.ledger, batches, overdue_ages, @surveyed_at)
+  list = batch_list(@feed.ledger, batches, overdue_ages(routes), @surveyed_at)
   if list.is_empty() {
     return Remark { text: "Nothing to hand over.", is_warning: false }
   }

@@ -129,3 +129,16 @@ pub fn Attempts.others(self, id: Text) -> List<Text> {
   index = @group_of.get(id) else return []
   @groups[index].ids.filter(other => other != id)
 }
+
+pub fn Attempts.groups_of(self, ids: Set<Str>) -> Set<Size> {
+  claim every index: Size {
+    result.has(index) == any id in ids { @group_of.get(id) == index }
+  }
+
+  var indexes = Set<Size>()
+  for id in ids {
+    if @group_of.get(id) is some(index) { indexes.add(index) }
+  }
+
+  indexes
+}

@@ -83,6 +83,29 @@ pub spec fn Batches.has_waiting_attempt(self, id: Text, ledger: Ledger, now: Mom
   }
 }
 
+pub fn Batches.waiting_ids(self, ledger: Ledger, now: Moment) -> Set<Str> {
+  claim every batch in @all {
+    every id, entry in batch.messages {
+      if batch.state_of(id, entry, ledger, now) == :waiting { result.has(id) }
+    }
+  }
+
+  claim every id in result {
+    any batch in @all {
+      batch.messages.get(id) is some(entry) and batch.state_of(id, entry, ledger, now) == :waiting
+    }
+  }
+
+  var ids = Set<Str>()
+  for batch in @all {
+    for id, entry in batch.messages {
+      if batch.state_of(id, entry, ledger, now) == :waiting { ids.add(id) }
+    }
+  }
+
+  ids
+}
+
 // Returns the batch that this very message is waiting in.
 pub fn Batches.waiting_in(self, id: Text, ledger: Ledger, now: Moment) -> BatchNumber? {
   @all.first_where(batch => {

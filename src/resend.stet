@@ -42,22 +42,39 @@ pub type Triage {
   waiting_ids: Set<Str>,
   waiting_groups: Set<Size>,
 }
-
-pub fn Triage.new(ledger: Ledger, batches: Batches, now: Moment) -> Triage {
-  var waiting_ids = Set<Str>(), waiting_groups = Set<Size>()
-  for batch in batches.all {
-    for id, entry in batch.messages {
-      if batch.state_of(id, entry, ledger, now) != :waiting { continue }
-      waiting_ids.add(id)
-      if ledger.attempts.group_of.get(id) is some(group) { waiting_groups.add(group) }
-    }
+  claim are_the_newest(@newest, @ledger)
+  claim every id: Text {
+    @batches.has_waiting_attempt(id, @ledger, @now)
+      == if @ledger.attempts.group_of.get(id) is some(group) {
+        @waiting_groups.has(group)
+      } else {
+        @waiting_ids.has(id)
+      }
   }
 
+pub fn Triage.new(ledger: Ledger, batches: Batches, now: Moment) -> Triage {
+  waiting_ids = batches.waiting_ids(ledger, now)
+  waiting_groups = ledger.attempts.groups_of(waiting_ids)
   Triage { ledger, batches, now, newest: newest_attempts(ledger), waiting_ids, waiting_groups }
+}
+
+spec fn are_the_newest(newest: Map<Size, read Message>, ledger: Ledger) -> Bool {
+  (every group, message in newest {
+    ledger.messages.get(message.id) == message
+      and ledger.attempts.group_of.get(message.id) == group
+      and not ledger.resent.has(message.id)
+  })
+    and every id, group in ledger.attempts.group_of {
+      if ledger.messages.get(id) is some(message) and not ledger.resent.has(id) {
+        newest.get(group) is some(found) and not is_newer(message, found)
+      }
+    }
 }
 
 // Returns the newest message that hasn't been resent, for each group of attempts that has one.
 fn newest_attempts(ledger: Ledger) -> Map<Size, read Message> {
+  claim are_the_newest(result, ledger)
+
   var newest = Map<Size, read Message>()
   for id, group in ledger.attempts.group_of {
     if ledger.resent.has(id) { continue }
@@ -85,6 +102,7 @@ fn Triage.is_waiting(self, message: Message) -> Bool {
 
 // Returns why a message should be sent again, or none if it shouldn't.
 pub fn Triage.reason_to_resend(self, message: Message, overdue: Duration) -> Reason? {
+  proved require @ledger.messages.get(message.id) == message
   claim (result is not none) == deserves_resending(@ledger, @batches, message, overdue, @now)
   claim if result is some(reason) {
     (reason == :failed) == any part in message.parts { status_of(part) == :failed }

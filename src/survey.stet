@@ -46,22 +46,71 @@ pub fn survey(ledger: Ledger, batches: Batches, timing: Timing, now: Moment) -> 
       == worth_resending(ledger, batches, report.name, report.overdue_age, now).size
   }
 
+  var reports = worst_first(judge_routes(samples_by_route(ledger, now), timing))
+  count_resends(edit reports, ledger, batches, now)
+  reports
+}
+
+pub spec fn have_distinct_names(reports: [RouteReport]) -> Bool {
+  every j in 0..reports.size {
+    every i in 0..j { reports[i].name != reports[j].name }
+  }
+}
+
+pub fn overdue_ages(reports: [RouteReport]) -> Map<Text, Duration> {
+  proved require have_distinct_names(reports)
+  claim every report in reports { result.get(report.name) == report.overdue_age }
+  claim every route, _ in result {
+    any report in reports { report.name == route }
+  }
+
+  Map.of(reports, report => (report.name, report.overdue_age))
+}
+
+// This is all that batches change in a report.
+pub fn count_resends(
+  edit reports: List<RouteReport>,
+  ledger: Ledger,
+  batches: Batches,
+  now: Moment,
+) {
+  proved require have_distinct_names(reports)
+  claim reports.size == old reports.size
+  claim every index, report in reports {
+    report == RouteReport { ..(old reports)[index], resend_count: report.resend_count }
+      and report.resend_count
+        == worth_resending(ledger, batches, report.name, report.overdue_age, now).size
+  }
+
+  counts = resend_counts(ledger, batches, overdue_ages(reports), now)
+  for edit report in reports { report.resend_count = counts.get(report.name) else 0 }
+}
+
+// Routes with nothing worth resending are left out.
+fn resend_counts(
+  ledger: Ledger,
+  batches: Batches,
+  ages: Map<Text, Duration>,
+  now: Moment,
+) -> Map<Text, Int> {
+  claim every route, overdue in ages {
+    (result.get(route) else 0) == worth_resending(ledger, batches, route, overdue, now).size
+  }
+
   triage = Triage(ledger, batches, now)
-  var reports = judge_routes(samples_by_route(ledger, now), timing)
+  var counts = Map<Text, Int>()
   for _, message in ledger.messages {
     spec done = ledger.messages.entry_list()[..ledger.messages.size - _rest.size()]
 
-    invariant every route, report in reports {
-      report.resend_count
-        == deserving_ids(done, ledger, batches, route, report.overdue_age, now).size
+    invariant every route, age in ages {
+      (counts.get(route) else 0) == deserving_ids(done, ledger, batches, route, age, now).size
     }
 
-    edit report = reports.get(message.route) else panic("every route has a report")
-    if triage.reason_to_resend(message, report.overdue_age) is not none { report.resend_count += 1 }
+    overdue = ages.get(message.route) else panic("every route has a report")
+    if triage.reason_to_resend(message, overdue) is not none { counts.increment(message.route) }
   }
 
-  prove every _, message in ledger.messages { reports.has(message.route) }
-  worst_first(reports)
+  counts
 }
 
 fn worst_first(reports: Map<Text, RouteReport>) -> List<RouteReport> {
