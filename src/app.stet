@@ -5,7 +5,9 @@ import ./browser { Browser }
 import ./feed { Feed }
 import ./health { Timing }
 import ./outbox
-import ./resend { batch_list, resend_list, save_list, worth_resending }
+import ./resend {
+  batch_list, is_batch_of, resend_list, save_list, sends_nothing_twice, worth_resending,
+}
 import ./survey { RouteReport, count_resends, overdue_ages, survey }
 import ./wording
 import ./ledger { Ledger }
@@ -70,6 +72,11 @@ pub type App {
       == worth_resending(@feed.ledger, @batches, route.name, route.overdue_age, @surveyed_at).size
   }
 
+  // The batches are counted at the same moment, and their counts always add up.
+  claim @feed.state == :catching_up
+    or @batch_reports == @batches.reports(@feed.ledger, @surveyed_at)
+  claim every report in @batch_reports { report.total() == report.size }
+
   // The open route then shows the messages of that list, unless it shows all.
   claim if @feed.state != :catching_up and @browser is some(browser) {
     any route in @routes {
@@ -101,6 +108,8 @@ pub type App {
 
 // Everything is saved in `folder`, which is made when it's first needed.
 pub fn App.new(take feed: Feed, timing: Timing, folder: Path) -> App {
+  proved require feed.state == :catching_up
+
   batches = Batches.load(folder) else Batches.new()
   feed.restore_links(batches)
   App { feed, timing, folder, acknowledgements: Acknowledgements.load(folder), batches }
@@ -312,6 +321,12 @@ pub fn App.answer_release(edit self, is_confirmed: Bool, now: Moment) {
 // Like a save, this reads the logs again first. It reads the record again too, in case another
 // watch has been using the same folder.
 fn App.change_batches(edit self, change: Change, now: Moment) {
+  claim before App.hand_over_as_surveyed(app, _, batches) {
+    App.refresh called
+      and (app.feed.state == :catching_up or app.surveyed_at == now)
+      and batches == app.batches
+  }
+
   refusal = if change is :release(_) { "Not released" } else { "Not handed over" }
   _lock = lock_record(@folder) catch e { return @warn("{refusal}: {e}") }
   saved = Batches.load(@folder) catch e { return @warn("{refusal}: {e}") }
@@ -340,12 +355,23 @@ fn App.set_batches(edit self, take batches: Batches) {
 }
 
 fn App.hand_over_as_surveyed(self, scope: Scope, edit batches: Batches) -> Remark {
+  // The batch has what's worth resending on its routes, by logs that were read to their ends.
+  claim before outbox.write_batch(_, _, list, _, _) {
+    ages = overdue_ages(@routes.filter(route => scope.covers(route)))
+    @feed.state == :current
+      and is_batch_of(list, @feed.ledger, @batches, ages, @surveyed_at)
+      and sends_nothing_twice(list, @feed.ledger, @batches, @surveyed_at)
+      and not list.is_empty()
+  }
+
+  claim result.is_warning or outbox.write_batch never failed
+
   if @feed.state != :current {
     return warning("Not handed over: the logs haven't been read to their ends.")
   }
 
   routes = @routes.filter(route => scope.covers(route))
-  list = batch_list(@feed.ledger, batches, overdue_ages(routes), @surveyed_at)
+  list = batch_list(@feed.ledger, @batches, overdue_ages(routes), @surveyed_at)
   if list.is_empty() {
     return Remark { text: "Nothing to hand over.", is_warning: false }
   }
@@ -370,6 +396,12 @@ fn App.release_refusal(self, number: BatchNumber) -> Remark? {
 }
 
 fn App.release_as_surveyed(self, number: BatchNumber, edit batches: Batches) -> Remark {
+  claim before Batches.release(_, released) {
+    released == number
+      and @batches.has_waiting(number, @feed.ledger, @surveyed_at)
+      and outbox.has_file(@folder, number) returned false
+  }
+
   if @release_refusal(number) is some(refusal) { return refusal }
   var changed = copy batches
   changed.release(number)

@@ -7,7 +7,7 @@ import ./ledger { Ledger }
 const retention = 24h
 
 // A batch of this age is stuck if it has messages waiting.
-pub const stuck_age = 10m
+const stuck_age = 10m
 
 pub type BatchNumber = Int where it >= 1
 
@@ -20,6 +20,16 @@ pub data Entry { expires: Moment, other_attempts: List<Text> }
 pub data Batch { number: BatchNumber, at: Moment, is_released: Bool, messages: Map<Text, Entry> }
 
 pub fn Batch.state_of(self, id: Text, entry: Entry, ledger: Ledger, now: Moment) -> State {
+  spec is_delivered = any other in ledger.attempts.delivered {
+    ledger.attempts.are_linked(id, other)
+  }
+
+  spec is_open = not is_delivered and not ledger.resent.has(id)
+  claim (result == :delivered) == is_delivered
+  claim (result == :resent) == (not is_delivered and ledger.resent.has(id))
+  claim (result == :expired) == (is_open and entry.expires <= now)
+  claim (result == :waiting) == (is_open and now < entry.expires and not @is_released)
+
   if ledger.attempts.delivered.has(id) or ledger.attempts.delivered_as(id) is not none {
     return :delivered
   }
@@ -45,9 +55,38 @@ pub data BatchReport {
   is_stuck: Bool = false,
 }
 
-pub fn Batch.report(self, ledger: Ledger, now: Moment) -> BatchReport {
+pub spec fn BatchReport.total(self) -> Int {
+  @delivered + @resent + @expired + @released + @waiting
+}
+
+spec fn Batch.is_counted_in(
+  self,
+  report: BatchReport,
+  messages: [MapEntry<Text, Entry>],
+  ledger: Ledger,
+  now: Moment,
+) -> Bool {
+  states = messages.map(message => @state_of(message.key, message.value, ledger, now))
+  report.delivered == states.count(state => state == :delivered)
+    and report.resent == states.count(state => state == :resent)
+    and report.expired == states.count(state => state == :expired)
+    and report.released == states.count(state => state == :released)
+    and report.waiting == states.count(state => state == :waiting)
+}
+
+fn Batch.report(self, ledger: Ledger, now: Moment) -> BatchReport {
+  claim result.number == @number and result.at == @at and result.size == @messages.size
+  claim result.total() == result.size
+  claim @is_counted_in(result, @messages.entry_list(), ledger, now)
+  claim result.is_stuck == (result.waiting > 0 and now - @at >= 10m)
+
   var report = BatchReport { number: @number, at: @at, size: @messages.size }
   for id, entry in @messages {
+    spec done = @messages.entry_list()[..@messages.size - _rest.size()]
+
+    invariant @is_counted_in(report, done, ledger, now)
+    invariant report.total() == done.size
+
     match @state_of(id, entry, ledger, now) {
       :delivered => report.delivered += 1
       :resent => report.resent += 1
@@ -115,6 +154,8 @@ pub fn Batches.waiting_in(self, id: Text, ledger: Ledger, now: Moment) -> BatchN
 
 // Returns a report on each batch that hasn't been dropped, with the newest first.
 pub fn Batches.reports(self, ledger: Ledger, now: Moment) -> List<BatchReport> {
+  claim every report in result { report.total() == report.size }
+
   var reports = List<BatchReport>()
   for batch in reverse @all {
     if batch.is_kept(now) { reports.push(batch.report(ledger, now)) }
@@ -126,6 +167,12 @@ pub fn Batches.reports(self, ledger: Ledger, now: Moment) -> List<BatchReport> {
 // Dropped batches leave the record only here, so a clock that's briefly ahead doesn't lose any.
 pub fn Batches.add(edit self, take batch: Batch) {
   proved require batch.number >= @next_number
+  claim @next_number == batch.number + 1 and @all.last() == batch
+
+  // No batch is lost until 24 hours after its last expiry.
+  claim every earlier in old @all {
+    @all.has(earlier) or every _, entry in earlier.messages { batch.at - entry.expires >= 24h }
+  }
 
   @all.retain(earlier => earlier.is_kept(batch.at))
   @next_number = batch.number + 1
@@ -137,6 +184,11 @@ pub fn Batches.has_waiting(self, number: BatchNumber, ledger: Ledger, now: Momen
 }
 
 pub fn Batches.release(edit self, number: BatchNumber) {
+  claim @next_number == old @next_number and @all.size == old @all.size
+  claim every index, was in old @all {
+    @all[index] == Batch { ..was, is_released: was.is_released or was.number == number }
+  }
+
   for edit batch in @all {
     if batch.number == number { batch.is_released = true }
   }
@@ -164,6 +216,16 @@ pub fn Batches.load(folder: Path) -> Batches? {
 
 // Saves a changed record, which takes this one's place only if it reaches the file.
 pub fn Batches.commit(edit self, take changed: Batches, folder: Path) {
+  claim before io.save(path, contents, is_durable) {
+    path == file_in(folder) and contents == json.encode(changed).bytes and is_durable
+  }
+
+  claim if succeeds {
+    io.save returned _ and self == changed
+  } else {
+    self == changed or self == old self
+  }
+
   io.save(file_in(folder), json.encode(changed)) catch e {
     // A save can fail after it has replaced the file.
     if (Batches.load(folder) catch _ { none }) == changed { self = changed }

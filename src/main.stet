@@ -14,11 +14,15 @@ import ./demo { Gateway }
 import ./feed { Feed, LogKind }
 import ./health { Timing }
 import ./normal { history }
+import ./outbox
 import ./resend
 import ./view
 
 // This keeps a later change from saving a list without first reading the logs again.
 claim never uses resend.save_list except [App.save_resend_list]
+
+// This does the same for a batch.
+claim never uses outbox.write_batch except [App.change_batches]
 
 // Shows which carrier routes accept texts but have stopped delivering them.
 data Options {

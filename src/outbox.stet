@@ -14,6 +14,14 @@ fn batch_path(folder: Path, number: BatchNumber) -> Path {
 
 pub fn has_file(folder: Path, number: BatchNumber) -> Bool { io.exists(batch_path(folder, number)) }
 
+spec fn is_record_of(batch: Batch, list: [Resend]) -> Bool {
+  not batch.is_released
+    and (every line in list { batch.messages.has(line.message) })
+    and every id, entry in batch.messages {
+      any line in list { line.message == id and line.expires == entry.expires }
+    }
+}
+
 // Returns the batch's number. If it fails once the batch is among `batches`, there may be no file.
 pub fn write_batch(
   folder: Path,
@@ -22,6 +30,24 @@ pub fn write_batch(
   attempts: Attempts,
   now: Moment,
 ) -> BatchNumber {
+  // The file that goes into the outbox has the whole list, and its batch is already on record.
+  claim before io.rename_new(from, to, _) {
+    (any io.save(path, contents, _) returned _ {
+      path == from and contents == json_lines(list).bytes
+    })
+      and any Batches.commit(_, saved, _) returned _ {
+        saved.all.last() is some(batch)
+          and to == batch_path(folder, batch.number)
+          and is_record_of(batch, list)
+      }
+  }
+
+  claim if succeeds {
+    io.rename_new returned _ and result >= old batches.next_number
+  }
+
+  claim batches.next_number >= old batches.next_number
+
   io.make_folders(outbox_in(folder))
   var number = batches.next_number
   while has_file(folder, number) { number += 1 }

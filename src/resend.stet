@@ -247,6 +247,46 @@ pub fn resend_list(
   list
 }
 
+// Says that the list has just the messages that deserve resending on these routes.
+pub spec fn is_batch_of(
+  list: [Resend],
+  ledger: Ledger,
+  batches: Batches,
+  overdue_ages: Map<Text, Duration>,
+  now: Moment,
+) -> Bool {
+  (every line in list {
+    ledger.messages.get(line.message) is some(message)
+      and overdue_ages.get(message.route) is some(overdue)
+      and deserves_resending(ledger, batches, message, overdue, now)
+      and line.route == message.route
+      and line.to == message.to
+      and line.expires == message.expires
+      and (line.reason == :failed) == any part in message.parts { status_of(part) == :failed }
+  })
+    and every id, message in ledger.messages {
+      if overdue_ages.get(message.route) is some(overdue)
+          and deserves_resending(ledger, batches, message, overdue, now) {
+        any line in list { line.message == id }
+      }
+    }
+}
+
+// Says that no two lines are attempts at one text, and that none is for a text that's waiting.
+pub spec fn sends_nothing_twice(
+  list: [Resend],
+  ledger: Ledger,
+  batches: Batches,
+  now: Moment,
+) -> Bool {
+  (every line in list { not batches.has_waiting_attempt(line.message, ledger, now) })
+    and every j in 0..list.size {
+      every i in 0..j {
+        not ledger.attempts.are_linked(list[i].message, list[j].message)
+      }
+    }
+}
+
 // Returns the lines of one batch, for the routes that have an overdue age here.
 pub fn batch_list(
   ledger: Ledger,
@@ -254,15 +294,38 @@ pub fn batch_list(
   overdue_ages: Map<Text, Duration>,
   now: Moment,
 ) -> List<Resend> {
+  claim is_batch_of(result, ledger, batches, overdue_ages, now)
+  claim sends_nothing_twice(result, ledger, batches, now)
+  claim every i in 1..result.size {
+    result[i - 1].expires < result[i].expires
+      or (result[i - 1].expires == result[i].expires and result[i - 1].message <= result[i].message)
+  }
+
+  unsorted_lines(ledger, batches, overdue_ages, now)
+    .sorted_by(line => (line.expires, line.message[..]))
+}
+
+fn unsorted_lines(
+  ledger: Ledger,
+  batches: Batches,
+  overdue_ages: Map<Text, Duration>,
+  now: Moment,
+) -> List<Resend> {
+  claim is_batch_of(result, ledger, batches, overdue_ages, now)
+  claim every j in 0..result.size {
+    every i in 0..j { result[i].message != result[j].message }
+  }
+
   triage = Triage(ledger, batches, now)
   var list = List<Resend>()
   for _, message in ledger.messages {
+    invariant every line in list { not _rest.has(line.message) }
+
     overdue = overdue_ages.get(message.route) else continue
     reason = triage.reason_to_resend(message, overdue) else continue
     list.push(Resend(message, reason))
   }
 
-  list.sort_by(line => (line.expires, line.message[..]))
   list
 }
 
