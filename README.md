@@ -13,11 +13,11 @@ A terminal screen that follows a text gateway's sending and receipt logs, and sp
     stet build
     tmp/main --demo
 
-The demo runs a made-up gateway, in which a third route soon falls silent and then recovers. For a real one:
+The demo runs a made-up gateway, in which a third route soon falls silent and then recovers. It starts with no batches, and resends any that you hand it. For a real one:
 
     tmp/main --sent sent.jsonl --receipts receipts.jsonl
 
-Repeat `--sent` or `--receipts` for more live logs. Name each one that was rotated before you started with `--old-sent` or `--old-receipts`: it can then be compressed or removed, whereas a live log that goes stops all saves. `--window 15m` says which messages are recent, `--grace 1m` how long a message is left before it's judged, and `--out watch-data` where to save.
+Repeat `--sent` or `--receipts` for more live logs. Name each one that was rotated before you started with `--old-sent` or `--old-receipts`: it can then be compressed or removed, whereas a live log that goes stops all saves and handovers. `--window 15m` says which messages are recent, `--grace 1m` how long a message is left before it's judged, and `--out watch-data` where to save.
 
 | Key | What it does |
 |-|-|
@@ -25,9 +25,27 @@ Repeat `--sent` or `--receipts` for more live logs. Name each one that was rotat
 | Enter, Esc | open a route or a message's parts, and go back |
 | a | acknowledge the open route's trouble |
 | s | save the open route's resend list, as `watch-data/resend-ROUTE.jsonl` |
+| h | hand the open route's resend list to the gateway, as a batch |
+| H | on the table of routes, make one batch from all that are silent or degraded |
+| b, r | show the batches, and release the chosen one |
 | f | switch between the messages that are worth resending and all of them |
 | l | say why lines of the logs were skipped |
 | ?, q | help, and quit |
+
+## Batches
+
+`h` and `H` read the logs again, and write `watch-data/outbox/batch-000001.jsonl` and so on, for the gateway to take. A batch has a resend list's lines, by soonest expiry and then by id. `s` hands nothing over.
+
+`b` counts each batch's messages by the first of these states that applies:
+1. **Delivered:** any attempt at its text is delivered.
+2. **Resent:** another message `replaces` it.
+3. **Expired:** its expiry in the batch has come.
+4. **Released:** you released the batch.
+5. **Waiting:** its Fate says "in batch 1", and no attempt at its text is worth resending.
+
+A batch with messages waiting is "stuck" once it's 10 minutes old. If the gateway won't send it, see that its file has left the outbox, and press `r` and then `y`. Its messages can then be handed over again. A batch is dropped 24 hours after its last expiry.
+
+The watch keeps its record of batches in `watch-data/batches.json`, and won't start if that's damaged. A crash or a failed write can leave a batch waiting with no file, for you to release.
 
 ## Acknowledging
 
@@ -43,7 +61,7 @@ Each has one JSON object on a line. The sending log has a line for each part:
 
     {"at":"2027-01-08T09:00:00Z","route":"north","id":"7f3a","message":"m1","part":1,"parts":2,"to":"+447700900123","expires":"2027-01-08T13:00:00Z"}
 
-`id` is the carrier's name for the part. A short text can leave out `part` and `parts`. Log a resend as a new message with `"replaces":"m1"`, which takes m1 off the resend list. Messages that are linked that way are attempts at one text. Once any of them is delivered, none is listed, and the undelivered ones show "delivered as" with its id.
+`id` is the carrier's name for the part. A short text can leave out `part` and `parts`. Log a resend as a new message with `"replaces":"m1"`, which takes m1 off the resend list. Messages that are linked that way are attempts at one text. Once any of them is delivered, none is listed, and the undelivered ones show "delivered as" with its id. Until then, only the newest that hasn't been resent can be listed.
 
 A receipt's status is `pending`, `delivered`, `failed`, `rejected` or `expired`:
 
@@ -59,12 +77,13 @@ In a resend list, the reason is `failed` or `unconfirmed`. The list is right whe
 - Lines that are lost in a rotation don't stop a save. Rotate the logs by renaming them: copying and truncating can lose their last second of lines.
 - Carriers' ids have to be unique, and so do those of messages.
 - Only what the watch sees ends an acknowledgement. One at a share under 20% ends only by a new silence, a recovery or its hour.
-- Each watch needs its own `--out` folder.
+- Each watch needs its own `--out` folder. The outbox has to be an ordinary folder in it, and not a mount or a link to somewhere else.
+- After a restart, a batch's states come from the logs that you name. If a resend or a delivery is only in a rotated log that you leave out, its message is waiting again.
 - A route's best batch of 50 messages sets its standard for a day. With no normal to go by, a route is silent only once 50 unanswered messages from the last day are over an hour and a window old.
 
 ## What's proved, and what's only tested
 
-The proofs hold for every input, in calls that don't panic. They start from records that have been parsed, and end at the values that the screen draws and the list that's handed over to be written. Parsing, drawing and the lines of JSON are only tested.
+The proofs hold for every input, in calls that don't panic. They start from records that have been parsed, and end at the values that the screen draws and the lists that are written. Parsing, drawing and the lines of JSON are only tested.
 
 **Receipts**
 - A message is delivered exactly when every part is confirmed, and a part is confirmed exactly when a receipt with its own route and id says so.
@@ -79,18 +98,26 @@ The proofs hold for every input, in calls that don't panic. They start from reco
 - A route is silent or degraded exactly when its numbers pass the thresholds in NOTES.md, and a healthy one has at least three quarters of its normal confirmations. For a route with no normal, that includes counting its unanswered messages. Learning what's normal, and adding up the other numbers, are only tested, against a plain model.
 
 **Resending**
-- A resend list has each of the route's failed or overdue messages once, apart from any that's expired, delivered, rejected, already resent or delivered as another attempt, and has no others. Each has its own recipient, expiry and reason. Choosing the age that's overdue is only tested.
-- No attempt at a text is listed once any has been seen to be delivered, even one that has since been forgotten. Each part's first sending record joins its text to that of the message that it `replaces`, and nothing else joins or parts two texts. An attempt is noted as delivered just when its own parts are all confirmed. For one whose last lines come after it was forgotten, that's only tested.
+- A resend list has each of the route's failed or overdue messages once, apart from any that's expired, delivered, rejected, already resent, delivered as another attempt, older than another that hasn't been resent, or an attempt at a text that's waiting in a batch. It has no others. Each has its own recipient, expiry and reason. Choosing the age that's overdue is only tested.
+- No attempt at a text is listed once any has been seen to be delivered, even one that has since been forgotten. Each part's first sending record joins its text to that of the message that it `replaces`, and no other line joins or parts two texts. An attempt is noted as delivered just when its own parts are all confirmed. For one whose last lines come after it was forgotten, that's only tested.
 - Whenever the watch has caught up with the logs, a route's Resend count is the size of that list, and the open route's "Worth resending" has the same messages.
 - A save reads the logs again, and writes that same list only if each was read to its end. It says "Saved" only if the write succeeded. No log, old or live, counts as read short of its file's end. A live one doesn't while its name leads to anything but a plain file, or to a new file with lines in it. Only an old one is ever finished, and not while its name leads to its file. The rest of following a log, through rotation, truncation, removal and a last line with no newline, is only tested.
+
+**Batches**
+- A batch is written only after the logs have been read again, to their ends, and is never empty. It has exactly the messages that are worth resending on its routes, in order of expiry and id. It never has two attempts at one text, or a text that's waiting in a batch that the watch knows. Choosing the routes for `h` and `H` is only tested.
+- Its file is moved into the outbox only after the whole list has been saved in it, and a record with all of its messages has been saved. Adding a batch loses no earlier one until 24 hours after that one's last expiry, and raises the next number.
+- Each message has the first state that applies. A batch's five counts are those of its messages' states, and add up to its size. It's stuck exactly when it's at least 10 minutes old with messages waiting.
+- A release changes only its own batch, and only after finding that something in it is waiting and that its file has gone.
+- Batches have no effect on a route's Judged, Confirmed, Normal or silence.
+- That batches, their links and their numbers carry on through restarts, crashes, power cuts and other watches in the same folder is only tested.
 
 **Acknowledging**
 - After every refresh and every action, a route has a tick exactly when it's silent or degraded and has an acknowledgement that covers the health in its own row. One covers it if it's under an hour old and the trouble is no worse, as "Acknowledging" above defines that. While the watch is catching up, the rows and their ticks stay as they were last judged.
 - An acknowledgement records the health in the route's row. It ends when the route is seen healthy or worse, or its hour is up, and is never dropped while it covers its route. Only acknowledging adds or changes one, so an ended one can't come back in that run.
 - A save is tried whenever one ends, and again at each judging after a failure. The first failure leaves a warning. That they survive a restart is only tested.
 
-**Checked as it runs:** a log line, an option or a saved acknowledgement that breaks its type's limits is refused. Indexes and arithmetic that the compiler couldn't prove safe are checked too, and a failure stops the watch.
+**Checked as it runs:** a log line, an option, a saved acknowledgement or a record of batches that breaks its type's limits is refused. Indexes and arithmetic that the compiler couldn't prove safe are checked too, and a failure stops the watch.
 
-The rest is only tested: the command line, the demo, the keys, and saving through crashes and by several operators at once. Drawn tests compare the ticks, the counts and the saved files with plain models, through pauses and restarts.
+The rest is only tested: the command line, the demo, the keys, and saving through crashes and by several operators at once. Drawn tests compare the ticks, the counts, the batches and the saved files with plain models, through pauses and restarts.
 
-A day of a million two-part messages took about 5 s to load, 800 MB of memory and a fifth of a core to watch. Each such day leaves about 70 MB of ids behind until a restart, so that a resend can be matched however late it comes.
+A day of a million two-part messages took about 5 s to load, 800 MB of memory and a fifth of a core to watch. Each such day leaves about 70 MB of ids behind until a restart, so that a resend can be matched however late it comes. A batch of a million messages took about 1 s and another 350 MB to hand over, and a quarter of a core to follow.
