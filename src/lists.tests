@@ -60,9 +60,8 @@ fn Gateway.log_a_line(edit self, edit rng: random.Rng, now: Moment) {
 }
 
 fn Gateway.is_kept(self, message: Str, now: Moment) -> Bool {
-  @sent.any(
-    record => record.message == message and (now - record.at <= 24h or now < record.expires)
-  )
+  parts = @sent.filter(record => record.message == message)
+  parts.any(part => now - part.at <= 24h) or parts.all(part => now < part.expires)
 }
 
 // With so few messages nothing is learned, so one is overdue after a window.
