@@ -97,6 +97,10 @@ pub spec fn is_confirmed(part: Part?) -> Bool {
 
 pub fn Message.is_delivered(self) -> Bool { @parts.all(part => status_of(part) == :delivered) }
 
+pub fn Message.has_expired(self, now: Moment) -> Bool {
+  now >= @expires or @has_part_that_is(:expired)
+}
+
 pub fn Message.fate(self, now: Moment) -> Fate {
   claim (result == :delivered) == every part in @parts { is_confirmed(part) }
   claim if result is :waiting | :failed { now < @expires }
@@ -106,7 +110,7 @@ pub fn Message.fate(self, now: Moment) -> Fate {
 
   if @is_delivered() { return :delivered }
   if @has_part_that_is(:rejected) { return :rejected }
-  if now >= @expires or @has_part_that_is(:expired) { return :expired }
+  if @has_expired(now) { return :expired }
   if @has_part_that_is(:failed) { :failed } else { :waiting }
 }
 

@@ -90,9 +90,9 @@ fn is_newer(a: Message, b: Message) -> Bool {
   if a.last_sent_at == b.last_sent_at { a.id > b.id } else { a.last_sent_at > b.last_sent_at }
 }
 
-fn Triage.is_superseded(self, message: Message) -> Bool {
-  group = @ledger.attempts.group_of.get(message.id) else return false
-  @newest.get(group) is some(newest) and is_newer(newest, message)
+fn Triage.newer_attempt(self, message: Message) -> read Message? {
+  newest = try @newest.get(try @ledger.attempts.group_of.get(message.id))
+  if is_newer(newest, message) { newest } else { none }
 }
 
 fn Triage.is_waiting(self, message: Message) -> Bool {
@@ -114,7 +114,7 @@ pub fn Triage.reason_to_resend(self, message: Message, overdue: Duration) -> Rea
     :waiting | :expired | :rejected | :delivered => return none
   }
 
-  if @ledger.resent.has(message.id) or @is_superseded(message) or @is_waiting(message) {
+  if @ledger.resent.has(message.id) or @newer_attempt(message) is not none or @is_waiting(message) {
     return none
   }
 
@@ -327,6 +327,57 @@ fn unsorted_lines(
   }
 
   list
+}
+
+// Why a message that the operator chose can't be handed over.
+pub type Refusal =
+  | resent
+  | superseded(newest: Text, route: Text)
+  | delivered(attempt: Text)
+  | expired
+  | waiting
+
+// Says that the operator may choose this message, however young it is, and even if it was rejected.
+pub spec fn may_be_chosen(ledger: Ledger, batches: Batches, message: Message, now: Moment) -> Bool {
+  now < message.expires
+    and (every part in message.parts { status_of(part) != :expired })
+    and not ledger.resent.has(message.id)
+    and not has_newer_attempt(ledger, message)
+    and (every id in ledger.attempts.delivered { not ledger.attempts.are_linked(message.id, id) })
+    and not batches.has_waiting_attempt(message.id, ledger, now)
+}
+
+pub spec fn is_line_for(line: Resend, message: Message) -> Bool {
+  line.message == message.id
+    and line.route == message.route
+    and line.to == message.to
+    and line.expires == message.expires
+    and (line.reason == :failed)
+      == any part in message.parts { status_of(part) == :failed or status_of(part) == :rejected }
+}
+
+// Returns the line for a message that the operator chose, or fails with a Refusal.
+pub fn Triage.chosen_line(self, message: Message) -> Resend {
+  proved require @ledger.messages.get(message.id) == message
+  claim succeeds == may_be_chosen(@ledger, @batches, message, @now)
+  claim if succeeds { is_line_for(result, message) }
+
+  // Nobody is sent a text again that has reached them, by this attempt or any other.
+  claim if succeeds {
+    every id, attempt in @ledger.messages {
+      if @ledger.attempts.are_linked(message.id, id) {
+        any part in attempt.parts { not is_confirmed(part) }
+      }
+    }
+  }
+
+  if @ledger.resent.has(message.id) { fail Refusal.resent }
+  if @newer_attempt(message) is some(newest) { fail Refusal.superseded(newest.id, newest.route) }
+  if @ledger.attempts.delivered.has(message.id) { fail Refusal.delivered(message.id) }
+  if @ledger.attempts.delivered_as(message.id) is some(other) { fail Refusal.delivered(other) }
+  if message.has_expired(@now) { fail Refusal.expired }
+  if @is_waiting(message) { fail Refusal.waiting }
+  Resend(message, if message.fate(@now) is :failed | :rejected { :failed } else { :unconfirmed })
 }
 
 pub fn json_lines(list: [Resend]) -> Text { list.map(entry => json.encode(entry) + "\n").join("") }

@@ -71,3 +71,42 @@ test "the list has a line of JSON for each message" {
     "\{\"message\":\"failed\",{common},\"reason\":\"failed\"}",
   ]
 }
+
+fn choose(ledger: Ledger, id: Text, age: Duration = 0s) -> Reason {
+  message = ledger.messages.get(id) else panic("{id} was sent")
+  Triage(ledger, Batches.new(), start + age).chosen_line(message).reason
+}
+
+test "a message can be chosen at once, unless it's delivered or expired" {
+  ledger = one_of_each()
+  expect choose(ledger, "pending") == :unconfirmed
+  expect choose(ledger, "failed") == :failed and choose(ledger, "rejected") == :failed
+  expect choose(ledger, "delivered") fails :delivered("delivered")
+  expect choose(ledger, "expired") fails :expired
+}
+
+test "a message can't be chosen from the moment that it expires, even if it was rejected" {
+  var ledger = one_of_each()
+  id = each("pending", "failed", "rejected")
+  _ = choose(ledger, id, 1h - 1ms)
+  expect choose(ledger, id, 1h) fails :expired
+
+  for part in 1..=2 { ledger.add_sending(sending("m1", part, 2)) }
+  ledger.add_receipt(receipt("m1/1", :rejected), start)
+  ledger.add_receipt(receipt("m1/2", :expired), start)
+  expect choose(ledger, "m1") fails :expired
+}
+
+test "only a text's newest attempt can be chosen, until any is delivered" {
+  var ledger = one_of_each()
+  for id in ["m2", "m3"] {
+    ledger.add_sending(Sending { ..sending(id), replaces: "failed" })
+  }
+
+  expect choose(ledger, "failed") fails :resent
+  expect choose(ledger, "m2") fails :superseded("m3", "north")
+  expect choose(ledger, "m3") == :unconfirmed
+
+  ledger.add_receipt(receipt("failed/2", :delivered), start)
+  expect choose(ledger, "m3") fails :delivered("failed")
+}
