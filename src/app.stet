@@ -6,7 +6,8 @@ import ./feed { Feed }
 import ./health { Timing }
 import ./outbox
 import ./resend {
-  batch_list, is_batch_of, resend_list, save_list, sends_nothing_twice, worth_resending,
+  Resend, Triage, batch_list, is_batch_of, is_line_for, may_be_chosen, resend_list, save_list,
+  sends_nothing_twice, worth_resending,
 }
 import ./survey { RouteReport, count_resends, overdue_ages, survey }
 import ./wording
@@ -16,6 +17,8 @@ const tidy_interval = 10m
 
 // The outcome of an action, which is shown for a while.
 pub data Remark { text: Text, is_warning: Bool }
+
+const nothing_to_hand_over = Remark { text: "Nothing to hand over.", is_warning: false }
 
 pub table Dialog | title: Str {
   help           | "What the screen means"
@@ -33,7 +36,7 @@ fn Scope.covers(self, route: RouteReport) -> Bool {
   }
 }
 
-type Change = hand_over(Scope) | release(BatchNumber)
+type Change = hand_over(Scope) | hand_over_one(Text) | release(BatchNumber)
 
 pub type App {
   pub readonly feed: Feed,
@@ -308,6 +311,19 @@ pub fn App.hand_over(edit self, scope: Scope, now: Moment) {
   @change_batches(:hand_over(scope), now)
 }
 
+// The message is chosen before the logs are read again, since that can move the highlight.
+pub fn App.hand_over_highlighted(edit self, now: Moment) {
+  claim before outbox.write_batch(_, _, list, _, _) {
+    list.size == 1 and (old @browser)?.highlighted() == list[0].message
+  }
+
+  if @browser?.highlighted() is some(id) {
+    @change_batches(:hand_over_one(id), now)
+  } else {
+    @remark = nothing_to_hand_over
+  }
+}
+
 pub fn App.ask_to_release(edit self, number: BatchNumber) {
   @remark = @release_refusal(number)
   if @remark is none { @batch_to_release = number }
@@ -327,6 +343,12 @@ fn App.change_batches(edit self, change: Change, now: Moment) {
       and batches == app.batches
   }
 
+  claim before App.hand_over_one_as_surveyed(app, _, batches) {
+    App.refresh called
+      and (app.feed.state == :catching_up or app.surveyed_at == now)
+      and batches == app.batches
+  }
+
   refusal = if change is :release(_) { "Not released" } else { "Not handed over" }
   _lock = lock_record(@folder) catch e { return @warn("{refusal}: {e}") }
   saved = Batches.load(@folder) catch e { return @warn("{refusal}: {e}") }
@@ -337,6 +359,7 @@ fn App.change_batches(edit self, change: Change, now: Moment) {
   var batches = copy @batches
   outcome = match change {
     :hand_over(scope) => @hand_over_as_surveyed(scope, edit batches)
+    :hand_over_one(id) => @hand_over_one_as_surveyed(id, edit batches)
     :release(number) => @release_as_surveyed(number, edit batches)
   }
 
@@ -372,17 +395,53 @@ fn App.hand_over_as_surveyed(self, scope: Scope, edit batches: Batches) -> Remar
 
   routes = @routes.filter(route => scope.covers(route))
   list = batch_list(@feed.ledger, @batches, overdue_ages(routes), @surveyed_at)
-  if list.is_empty() {
-    return Remark { text: "Nothing to hand over.", is_warning: false }
+  if list.is_empty() { return nothing_to_hand_over }
+  @publish(list, wording.messages(list.size), edit batches)
+}
+
+fn App.hand_over_one_as_surveyed(self, id: Text, edit batches: Batches) -> Remark {
+  // The batch has that message alone, by logs that were read to their ends.
+  claim before outbox.write_batch(_, _, list, _, _) {
+    @feed.state == :current
+      and @feed.ledger.messages.get(id) is some(message)
+      and may_be_chosen(@feed.ledger, @batches, message, @surveyed_at)
+      and list.size == 1
+      and is_line_for(list[0], message)
+      and sends_nothing_twice(list, @feed.ledger, @batches, @surveyed_at)
   }
 
+  // A message that can be handed over is, and anything else gives a warning.
+  claim if @feed.state == :current
+      and @feed.ledger.messages.get(id) is some(message)
+      and may_be_chosen(@feed.ledger, @batches, message, @surveyed_at) {
+    outbox.write_batch called
+  }
+
+  claim result.is_warning or outbox.write_batch returned _
+
+  if @feed.state != :current {
+    return warning("Not handed over: the logs haven't been read to their ends.")
+  }
+
+  chosen = @feed.ledger.messages.get(id)
+    else return warning("Not handed over: {id} has expired and been forgotten.")
+
+  line = Triage(@feed.ledger, @batches, @surveyed_at).chosen_line(chosen) catch refusal {
+    return warning("Not handed over: {wording.refusal(id, refusal)}.")
+  }
+
+  @publish([line], id, edit batches)
+}
+
+// `contents` is what the remark calls the list.
+fn App.publish(self, list: [Resend], contents: Str, edit batches: Batches) -> Remark {
   attempts = @feed.ledger.attempts
   number = outbox.write_batch(@folder, edit batches, list, attempts, @surveyed_at) catch e {
     if batches.next_number == @batches.next_number { return warning("Not handed over: {e}") }
     return warning("Batch {batches.next_number - 1} is waiting, but may have no file: {e}")
   }
 
-  Remark { text: "Handed over batch {number}: {wording.messages(list.size)}", is_warning: false }
+  Remark { text: "Handed over batch {number}: {contents}", is_warning: false }
 }
 
 fn App.release_refusal(self, number: BatchNumber) -> Remark? {

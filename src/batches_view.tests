@@ -77,8 +77,8 @@ test "an open route has room for all of its keys" {
   var desk = Desk([Burst { route: "north", age: 90m, count: 50, confirmed: 0 }])
   screen = desk.press("\r")
   for key in [
-    "parts", "acknowledge", "save list", "hand over", "filter", "escape back", "b batches",
-    "? help", "q quit",
+    "parts", "acknowledge", "save list", "h hand over", "m hand over one", "f filter",
+    "escape back", "b batches", "? help", "q quit",
   ] {
     expect screen.contains(key)
   }

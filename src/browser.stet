@@ -13,6 +13,8 @@ pub type Browser {
 
 pub fn Browser.new() -> Browser { Browser {} }
 
+pub fn Browser.highlighted(self) -> Text? { @ids.get(@row) }
+
 // Says that it has each message of the route's resend list once and no other, unless it shows all.
 pub spec fn Browser.agrees_with(
   self,

@@ -3,6 +3,7 @@ import time
 import ./health { Tally }
 import ./message { Part }
 import ./normal { batch_size, one_message }
+import ./resend { Refusal }
 import ./survey { RouteReport }
 
 // Returns a length of time to its two largest units, such as "4m 05s".
@@ -76,4 +77,16 @@ pub fn part_story(part: Part?) -> Text {
   }
 
   "sent at {clock(sent.sent_at)} as {sent.id}, {outcome}"
+}
+
+// Says why this message wasn't handed over.
+pub fn refusal(id: Str, reason: Refusal) -> Text {
+  match reason {
+    :resent => "{id} has been resent"
+    :superseded(newest, route) => "{id} has a newer attempt, {newest} on {route}"
+    :delivered(attempt) if attempt == id => "{id} was delivered"
+    :delivered(attempt) => "{id} was delivered as {attempt}"
+    :expired => "{id} has expired"
+    :waiting => "the text of {id} is already waiting in a batch"
+  }
 }

@@ -1,0 +1,157 @@
+// What an operator sees and the gateway gets when one message is handed over with m.
+import io
+import system { FakeDisk }
+import ./desk { Desk, batch_file, log_failed, log_sent, log_status }
+import ./records { Sending, Status }
+import ./samples { sent, start }
+
+with Fs, Disk, FileInfo, FileControl = FakeDisk.new()
+
+const down = "\x1b[B"
+const escape = "\x1b"
+const first_file = "data/outbox/batch-000001.jsonl"
+
+fn has_made_no_batch() -> Bool { not Fs.files.any((path, _) => path.contains("batch")) }
+
+test "m hands over the highlighted message alone, and leaves the rest for h" {
+  log_failed([sent("m1"), sent("m2"), sent("m3")])
+  var desk = Desk([])
+  expect desk.press("\r{down}m").contains("Handed over batch 1: m2\n")
+  expect io.read_text(first_file)
+    == `{"message":"m2","route":"north","to":"+4477","expires":"2027-01-08T12:40:00.000Z","reason":"failed"}`
+      + "\n"
+  expect desk.resend_count("north") == 2
+  expect desk.press("h").contains("Handed over batch 2") and batch_file(2) == "m1 m3"
+}
+
+test "a fresh message can be handed over from among all messages, and stays fresh" {
+  log_sent([sent("m1", 10s)])
+  var desk = Desk([])
+  expect desk.app.routes[0].health.fresh_count == 1 and desk.resend_count("north") == 0
+  before = copy desk.app.routes
+  expect desk.press("\rm").contains("Nothing to hand over.") and has_made_no_batch()
+  expect desk.press("fm").contains("fresh, in batch 1") and batch_file(1) == "m1"
+  expect io.read_text(first_file).contains(`"unconfirmed"`) and desk.app.routes == before
+}
+
+test "a rejected message's batch is followed like any other, and a release doesn't list it" {
+  for part, status in [Status.delivered, Status.rejected] {
+    record = Sending { ..sent("m1"), id: "p{part}", part: part + 1, parts: 2 }
+    log_sent([record])
+    log_status([record], status)
+  }
+
+  var desk = Desk([])
+  expect desk.resend_count("north") == 0
+  expect desk.press("\rfm").contains("Handed over batch 1: m1") and batch_file(1) == "m1"
+  expect io.read_text(first_file).contains(`"failed"`)
+
+  desk = Desk.open(start)
+  expect desk.press("b").contains("│1 09:00:00 1 0 0 0 0 1 │")
+  expect not desk.wait(10m - 1s).contains("stuck") and desk.wait(1s).contains("1 batch stuck")
+  io.remove(first_file)
+  expect desk.press("ry{escape}").contains("Released batch 1.") and desk.resend_count("north") == 0
+  expect desk.press("\rh").contains("Nothing to hand over.")
+  expect desk.press("fm").contains("Handed over batch 2: m1")
+}
+
+test "m is refused for a message that has been resent, and takes its resend" {
+  log_failed([sent("m1"), sent("n1", 5m, "south", "m1")])
+  var desk = Desk([])
+  _ = desk.open_route("north")
+  expect desk.press("fm").contains("Not handed over: m1 has been resent.") and has_made_no_batch()
+  _ = desk.press(escape)
+  _ = desk.open_route("south")
+  expect desk.press("m").contains("Handed over batch 1: n1") and batch_file(1) == "n1"
+}
+
+test "m is refused for a message with a newer attempt, and takes that one" {
+  log_failed([sent("m2", each(30m, 20m), replaces: "m1"), sent("m3", replaces: "m1")])
+  var desk = Desk([])
+  expect desk.press("\rf{down}m").contains("Not handed over: m2 has a newer attempt, m3 on north.")
+  expect has_made_no_batch()
+  expect desk.press("\x1b[Am").contains("Handed over batch 1: m3") and batch_file(1) == "m3"
+}
+
+test "a message that the screen hasn't shown doesn't take the highlighted one's place" {
+  log_failed([sent("m1")])
+  var desk = Desk([])
+  _ = desk.press(each("\r", "\rf"))
+  log_failed([sent("m2", 0s)])
+  expect desk.press("m").contains("Handed over batch 1: m1") and batch_file(1) == "m1"
+  expect desk.resend_count("north") == 1
+}
+
+test "m leaves a silent route's health and tick alone, and the rest of its list for H" {
+  log_sent(List.filled_by(50, index => sent("m{index}", 2h)))
+  var desk = Desk([])
+  before = desk.press("\ra{escape}")
+  health = desk.app.routes[0].health
+  expect desk.press("m") == before and has_made_no_batch()
+  expect desk.press("\rm").contains("Handed over batch 1: m49") and batch_file(1) == "m49"
+  expect io.read_text(first_file).contains(`"unconfirmed"`)
+  expect desk.press(escape).contains("north silent ✓") and desk.app.routes[0].health == health
+  expect desk.resend_count("north") == 49
+  expect desk.press("H").contains("batch 2: 49 messages") and not batch_file(2).contains("m49")
+}
+
+test "m does nothing among the batches, or while a dialog is open" {
+  io.save("receipts", "oops\n")
+  log_failed([sent("m1")])
+  var desk = Desk([])
+  before = desk.press("\r" + each("b", "\r", "?", "??", "l"))
+  expect desk.press("m") == before and has_made_no_batch()
+}
+
+test "m hands over nothing if the highlighted message is ruled out by what the screen hasn't shown" {
+  (m1, m2) = (sent("m1", 30m), sent("m2", replaces: "m1"))
+  log_failed([Sending { ..sent("other", 40m), expires: start + 72h }, m1, m2])
+  var desk = Desk([])
+  _ = desk.press(each("\r", "\rf"))
+  reason = match each(0..7) {
+    0 => {
+      log_status([m2], :delivered)
+      "m2 was delivered."
+    }
+    1 => {
+      log_status([m1], :delivered)
+      "m2 was delivered as m1."
+    }
+    2 => {
+      log_failed([sent("m3", 0s, replaces: "m2")])
+      "m2 has been resent."
+    }
+    3 => {
+      desk.now = m2.expires
+      "m2 has expired."
+    }
+    4 => {
+      desk.now += 25h
+      "m2 has expired and been forgotten."
+    }
+    5 => {
+      io.remove("receipts")
+      "the logs haven't been read"
+    }
+    else => {
+      io.save("receipts", "\n".repeat(3_000_000))
+      "the logs haven't been read"
+    }
+  }
+
+  expect desk.press("m").contains("Not handed over: {reason}") and has_made_no_batch()
+}
+
+test "m is refused for a text that's waiting, in any watch, and that costs no number" {
+  log_failed([sent("m2", replaces: "m1")])
+  var desk = Desk([]), other = Desk([])
+  expect desk.press("\rf" + each("m", "h")).contains("Handed over batch 1")
+  io.remove(first_file)
+  refusal = "Not handed over: the text of m2 is already waiting in a batch."
+  expect desk.press("m").contains(refusal) and other.press("\rfm").contains(refusal)
+
+  log_failed([sent("m3", 5m, replaces: "m1")])
+  expect Desk([]).press("\rfm").contains("the text of m3 is already waiting")
+  log_failed([sent("m4", 0s)])
+  expect Desk([]).press("\rm").contains("Handed over batch 2: m4")
+}
