@@ -1,7 +1,7 @@
 // The program's state, and what an operator can do to it. This knows nothing about drawing.
 import ./acknowledgements { Acknowledgements }
 import ./batches { BatchNumber, BatchReport, Batches, lock_record }
-import ./browser { Browser }
+import ./browser { Browser, Cause }
 import ./feed { Feed }
 import ./health { Timing }
 import ./outbox
@@ -145,7 +145,7 @@ pub fn App.refresh(edit self, now: Moment) {
   @surveyed_at = now
   healths = Map.of(@routes, route => (route.name, route.health))
   has_any_ended = @acknowledgements.review(healths, now)
-  reload(edit @browser, @routes, @selected_name, @feed.ledger, @batches, now)
+  reload(edit @browser, @routes, @selected_name, @feed.ledger, @batches, now, :news)
 
   if has_any_ended {
     @save_acknowledgements()
@@ -163,13 +163,14 @@ fn reload(
   ledger: Ledger,
   batches: Batches,
   now: Moment,
+  cause: Cause,
 ) {
   route = routes.first_where(each_route => each_route.name == name) else {
     browser = none
     return
   }
 
-  if edit browser is some(open) { open.reload(ledger, batches, route, now) }
+  if edit browser is some(open) { open.reload(ledger, batches, route, now, cause) }
 }
 
 pub fn App.selected_row(self) -> Size {
@@ -192,18 +193,22 @@ pub fn App.select_row(edit self, row: Size) {
 
 pub fn App.open_route(edit self) {
   @browser = Browser.new()
-  reload(edit @browser, @routes, @selected_name, @feed.ledger, @batches, @surveyed_at)
+  reload(edit @browser, @routes, @selected_name, @feed.ledger, @batches, @surveyed_at, :operator)
 }
 
 pub fn App.close_route(edit self) { @browser = none }
 
 pub fn App.toggle_filter(edit self) {
   if edit @browser is some(browser) { browser.shows_all = not browser.shows_all }
-  reload(edit @browser, @routes, @selected_name, @feed.ledger, @batches, @surveyed_at)
+  reload(edit @browser, @routes, @selected_name, @feed.ledger, @batches, @surveyed_at, :operator)
 }
 
 pub fn App.select_message(edit self, row: Size) {
-  if edit @browser is some(browser) { browser.row = row }
+  if edit @browser is some(browser) { browser.select(row) }
+}
+
+pub fn App.begin_frame(edit self) {
+  if edit @browser is some(browser) { browser.begin_frame() }
 }
 
 pub fn App.set_inspecting(edit self, is_inspecting: Bool) {
@@ -319,6 +324,8 @@ pub fn App.hand_over_highlighted(edit self, now: Moment) {
 
   if @browser?.highlighted() is some(id) {
     @change_batches(:hand_over_one(id), now)
+  } else if @browser?.ids.is_empty() == false {
+    @warn("Not handed over: the list has just changed.")
   } else {
     @remark = nothing_to_hand_over
   }
@@ -374,7 +381,7 @@ fn App.set_batches(edit self, take batches: Batches) {
   if @feed.state == :catching_up { return }
   count_resends(edit @routes, @feed.ledger, @batches, @surveyed_at)
   @batch_reports = @batches.reports(@feed.ledger, @surveyed_at)
-  reload(edit @browser, @routes, @selected_name, @feed.ledger, @batches, @surveyed_at)
+  reload(edit @browser, @routes, @selected_name, @feed.ledger, @batches, @surveyed_at, :news)
 }
 
 fn App.hand_over_as_surveyed(self, scope: Scope, edit batches: Batches) -> Remark {

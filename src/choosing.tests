@@ -155,3 +155,61 @@ test "m is refused for a text that's waiting, in any watch, and that costs no nu
   log_failed([sent("m4", 0s)])
   expect Desk([]).press("\rm").contains("Handed over batch 2: m4")
 }
+
+// The next keys are pressed during a refresh. They're read either with it, or after it's drawn.
+fn Desk.begin_slow_refresh(edit self) {
+  if each(true, false) { _ = @wait(1s) }
+  @advance(1s)
+}
+
+test "an m that's pressed during a refresh is for the message that was on the screen" {
+  log_failed([sent("m1")])
+  var desk = Desk([])
+  _ = desk.press(each("\r", "\rf"))
+  log_failed([sent("m2", 0s)])
+  desk.begin_slow_refresh()
+  expect desk.press("m").contains("Handed over batch 1: m1") and desk.resend_count("north") == 1
+  desk.look()
+  expect desk.press("m").contains("Handed over batch 2: m2")
+}
+
+test "m keeps up with the screen when one slow refresh follows another" {
+  log_failed([sent("m0")])
+  var desk = Desk([])
+  _ = desk.press("\r")
+  shown = each(1..=4)
+  for number in 1..=shown + 1 {
+    log_failed([sent("m{number}")])
+    _ = desk.wait(1s)
+  }
+
+  desk.advance(1s)
+  expect desk.press("m").contains("Handed over batch 1: m{shown}")
+}
+
+test "m doesn't take the next message when a refresh removes the highlighted one" {
+  log_failed([sent("m1"), sent("m2"), sent("m3")])
+  var desk = Desk([])
+  _ = desk.press("\r{down}")
+  log_status([sent("m2")], :delivered)
+  desk.begin_slow_refresh()
+  expect desk.press("m").contains("Not handed over: m2 was delivered.") and has_made_no_batch()
+}
+
+test "m hands over nothing from a list that the operator hasn't seen" {
+  keys = each("m", "{down}m", "fm")
+  log_sent([sent("fresh", 10s)])
+  if keys != "m" { log_failed([sent("m1"), sent("m2")]) }
+  var desk = Desk([])
+  _ = desk.press("\r")
+  log_failed([sent("m3"), sent("m4")])
+  desk.begin_slow_refresh()
+  expect desk.press(keys).contains("Not handed over: the list has just changed.")
+  expect has_made_no_batch()
+}
+
+test "a second m that's pressed before the first is shown doesn't take the next message" {
+  log_failed([sent("m1"), sent("m2")])
+  var desk = Desk([])
+  expect desk.press("\rmm").contains("m2 is already waiting") and desk.resend_count("north") == 1
+}

@@ -59,10 +59,20 @@ pub fn Desk.press(edit self, keys: Str) -> Text {
   @screen()
 }
 
-pub fn Desk.wait(edit self, time: Duration) -> Text {
+// Timers that fall due are handled along with the next keys.
+pub fn Desk.advance(edit self, time: Duration) {
   @now += time
   @session.advance(time)
+}
+
+pub fn Desk.wait(edit self, time: Duration) -> Text {
+  @advance(time)
   @screen()
+}
+
+// Gives the operator a moment to see the screen, so that the next keys weren't typed ahead of it.
+pub fn Desk.look(edit self) {
+  for _ in 0..2 { _ = @wait(1ms) }
 }
 
 pub fn log_sent(records: [Sending]) {

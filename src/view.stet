@@ -18,6 +18,9 @@ const tall_rows = 17
 
 // This runs again after every key or timer, so it changes the state only inside a handler.
 pub fn show(edit app: App, now: Moment) {
+  // This has to come before the refresh, whose news isn't drawn until the end of this frame.
+  if app.browser?.has_unseen_news() == true and ui.every("frame", 1ms) { app.begin_frame() }
+
   is_catching_up = app.feed.state == :catching_up
   if ui.every("refresh", if is_catching_up { 1ms } else { refresh_interval }) { app.refresh(now) }
   if not app.shows_batches and ui.is_pressed(:char('b'), help: "batches") { app.open_batches() }
