@@ -27,12 +27,13 @@ const glossary: [(Str, Str); 10] = [
     "Worse",
     "a new silence, or degraded with a share 20 percentage points or more below the degraded share that you acknowledged",
   ),
-  ("Batches", "h or H hands resends over, b follows them, r releases one"),
+  ("Batches", "h, H or m hands resends over, b follows them, r releases one"),
 ]
 
-const batch_keys: [(Str, Str); 5] = [
+const batch_keys: [(Str, Str); 6] = [
   ("h", "hand over the open route's resend list, as a batch"),
   ("H", "on the table of routes, make one batch from all that are silent or degraded"),
+  ("m", "hand over just the highlighted message, even if it's fresh or was rejected"),
   ("s", "save the open route's list, and hand nothing over"),
   ("b", "show the batches, until 24 hours after their last expiry"),
   ("r", "release the chosen batch, once its file has left the outbox"),

@@ -63,7 +63,9 @@ test "the help has a page on batches, which comes first on their screen" {
   screen = desk.press(each("??", "b?"))
   expect screen.contains("h hand over the open route's") and screen.contains("messages waiting")
   expect screen.starts_with("Receipt Watch") and screen.contains("close")
-  expect desk.press("?").contains("Batches h or H hands resends over")
+  expect screen.contains("m hand over just the highlighted") and screen.contains("was rejected")
+  expect desk.press("?")
+    .contains("Batches h, H or m hands resends over, b follows them, r releases one")
 }
 
 test "skipped lines are counted, and l says why" {
