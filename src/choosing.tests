@@ -1,6 +1,7 @@
 // What an operator sees and the gateway gets when one message is handed over with m.
 import io
 import system { FakeDisk }
+import tasks
 import ./desk { Desk, batch_file, log_failed, log_sent, log_status }
 import ./records { Sending, Status }
 import ./samples { sent, start }
@@ -212,4 +213,13 @@ test "a second m that's pressed before the first is shown doesn't take the next 
   log_failed([sent("m1"), sent("m2")])
   var desk = Desk([])
   expect desk.press("\rmm").contains("m2 is already waiting") and desk.resend_count("north") == 1
+}
+
+test "when several operators press m or h at once, the text goes in just one batch" {
+  log_failed([sent("m1")])
+  simulate(only: [], () => {
+    _ = tasks.map(["m", "m", "h"], key => Desk.open(start).press("\rf{key}"))
+  })
+
+  expect io.list_names("data/outbox").size == 1 and batch_file(1) == "m1"
 }

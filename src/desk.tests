@@ -2,6 +2,7 @@
 import io
 import json
 import extra/term_ui as ui
+import extra/tui
 import ./app { App }
 import ./feed { Feed }
 import ./health { Timing }
@@ -47,11 +48,15 @@ pub fn Desk.open(now: Moment) -> Desk {
   desk
 }
 
+fn Desk.frame(edit self) -> tui.Frame {
+  @session.render((edit provider) => with ui.View = edit provider { view.show(edit @app, @now) })
+}
+
+pub fn Desk.highlighted_message(edit self) -> Text { ui.highlighted_text(@frame()).cut(' ').0 }
+
 // Returns the text on the screen, with single spaces between its words.
 pub fn Desk.screen(edit self) -> Text {
-  frame =
-    @session.render((edit provider) => with ui.View = edit provider { view.show(edit @app, @now) })
-  frame.text().lines().map(line => line.words().list().join(" ")).join("\n")
+  @frame().text().lines().map(line => line.words().list().join(" ")).join("\n")
 }
 
 pub fn Desk.press(edit self, keys: Str) -> Text {

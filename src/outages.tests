@@ -71,11 +71,45 @@ fn Model.log_traffic(edit self, edit rng: random.Rng, now: Moment) {
 fn file_of(number: Int) -> Path { "data/outbox/batch-{number.zero_pad(6)}.jsonl" }
 
 fn Model.hand_over(edit self, edit desk: Desk, edit rng: random.Rng) {
-  (route, number) = (routes[rng.below(2)], @batches.size + 1)
-  messages = @list(route, desk.now)
+  route = routes[rng.below(2)]
+  @expect_batch(@list(route, desk.now), edit desk, edit rng, (edit acting) => {
+    acting.app.hand_over(:route(route), acting.now)
+  })
+}
+
+// More is logged just before the key is pressed, and a refresh may get to it first. Since every
+// message has failed, those that can be chosen are those on the list.
+fn Model.hand_over_one(edit self, edit desk: Desk, edit rng: random.Rng) {
+  route = @logs.sent[rng.below(@logs.sent.size)].route
+  _ = desk.open_route(route)
+  _ = desk.press("f" + "\x1b[B".repeat(rng.below(3)))
+  chosen = desk.highlighted_message()
+  @log_traffic(edit rng, desk.now)
+  if rng.chance(0.5) { _ = desk.wait(1s) }
+
+  messages = @list(route, desk.now).filter(record => record.message == chosen)
+  if messages.is_empty() {
+    expect desk.press("m").contains("Not handed over: ")
+    expect not io.exists(file_of(@batches.size + 1))
+  } else {
+    @expect_batch(messages, edit desk, edit rng, (edit acting) => { _ = acting.press("m") })
+  }
+
+  _ = desk.press("\x1b")
+  _ = desk.wait(1s)
+}
+
+fn Model.expect_batch(
+  edit self,
+  messages: [Sending],
+  edit desk: Desk,
+  edit rng: random.Rng,
+  hand_over: fn(edit Desk),
+) {
+  number = @batches.size + 1
   may_fail = rng.chance(0.3)
   if may_fail { Fs.failing_changes = [rng.below(25)] }
-  desk.app.hand_over(:route(route), desk.now)
+  hand_over(edit desk)
   Fs.failing_changes = []
 
   has_file = io.exists(file_of(number))
@@ -119,6 +153,7 @@ fn Model.compare(self, edit desk: Desk) {
 test "the batches, their counts and the Resend counts are what a search gives" (seed: u64) {
   set_time_limit(120s)
   var rng = random.new(seed), model = Model {}, desk = Desk([])
+  uses_m = rng.chance(0.5)
   for _ in 0..10 {
     model.log_traffic(edit rng, desk.now)
     if rng.chance(0.8) { model.hand_over(edit desk, edit rng) }
@@ -127,5 +162,10 @@ test "the batches, their counts and the Resend counts are what a search gives" (
     if rng.chance(0.3) { desk = Desk.open(desk.now + pause) } else { _ = desk.wait(pause) }
     if not model.batches.is_empty() and rng.chance(0.4) { model.release(edit desk, edit rng) }
     model.compare(edit desk)
+
+    if uses_m and rng.chance(0.5) {
+      model.hand_over_one(edit desk, edit rng)
+      model.compare(edit desk)
+    }
   }
 }

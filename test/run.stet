@@ -1,6 +1,6 @@
 // Runs the built program, PROGRAM, on a terminal of its own, through a busy day's logs: it finds
-// the silent route, saves its list after the old logs have gone, hands it over, releases it, and
-// sees the route recover after the receipt log has been rotated.
+// the silent route, saves its list after the old logs have gone, hands it over, releases it, hands
+// over one message, and sees the route recover after the receipt log has been rotated.
 import exec
 import io
 import net
@@ -103,6 +103,11 @@ fn main() {
   wait_for(terminal, edit screen, "Released batch 1")
   terminal.add("\x1b".bytes)
   wait_for(terminal, edit screen, "Worth resending: 200")
+
+  _ = tasks.sleep(2s)  // A key that came at once would be taken for one that was typed ahead.
+  terminal.add("m".bytes)
+  wait_for(terminal, edit screen, "Handed over batch 2: m249987")
+  wait_for(terminal, edit screen, "Worth resending: 199")
 
   io.rename("receipts", "receipts.1")
   write_receipts(now, for_lost: true)
