@@ -20,6 +20,7 @@ pub type Browser {
   // starting with the present frame.
   earlier_highlights: Deque<Text?> = Deque(),
 }
+  claim @row < @ids.size or @row == 0
 
 pub fn Browser.new() -> Browser { Browser {} }
 
@@ -33,6 +34,8 @@ pub fn Browser.has_unseen_news(self) -> Bool { not @earlier_highlights.is_empty(
 pub fn Browser.begin_frame(edit self) { _ = @earlier_highlights.pop_front() }
 
 pub fn Browser.select(edit self, row: Size) {
+  require row < @ids.size or row == 0
+
   if row != @row { @note_change(:operator) }
   @row = row
 }
