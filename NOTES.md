@@ -60,7 +60,7 @@ Batches:
 - While a message is waiting in a batch, no attempt at its text is worth resending. Only that message's own Fate says "in batch".
 - `H` goes by the routes that are silent or degraded once it has judged them again. `h` works on any route.
 - `m` hands over the open route's highlighted message as a batch of one, whether or not it's worth resending. Its reason is `failed` if a part failed or was rejected, and otherwise `unconfirmed`.
-- `m` reads the logs again first. A refusal gives the first of these that applies: the logs aren't read to their ends, or the message has been forgotten, has been resent, has a newer attempt that hasn't been, has a delivered attempt, has expired (even if it was rejected too), or has an attempt waiting in a batch.
+- Like `h`, `m` first reads the logs and judges the routes again, as any refresh does. A refusal gives the first of these that applies: the logs aren't read to their ends, or the message has been forgotten, has been resent, has a newer attempt that hasn't been, has a delivered attempt, has expired (even if it was rejected too), or has an attempt waiting in a batch.
 - An `m` that's pressed while the watch is busy goes by the list that was still on the screen. If that list was changing, and the operator also moved the highlight or pressed `f` meanwhile, it's refused. A key counts as pressed when it reaches the watch's terminal, so rule 17 doesn't cover the delay on a remote connection.
 - A batch is written as next-batch.tmp in the `--out` folder, then recorded in batches.json, and then moved into the outbox. A failure or a crash after it's recorded leaves it waiting, perhaps with no file.
 - The watch won't start if batches.json is damaged or unreadable. If it's missing, there are no batches.

@@ -27,6 +27,7 @@ Repeat `--sent` or `--receipts` for more live logs. Name each one that was rotat
 | s | save the open route's resend list, as `watch-data/resend-ROUTE.jsonl` |
 | h | hand the open route's resend list to the gateway, as a batch |
 | H | on the table of routes, make one batch from all that are silent or degraded |
+| m | hand over just the highlighted message, as a batch of one |
 | b, r | show the batches, and release the chosen one |
 | f | switch between the messages that are worth resending and all of them |
 | l | say why lines of the logs were skipped |
@@ -35,6 +36,10 @@ Repeat `--sent` or `--receipts` for more live logs. Name each one that was rotat
 ## Batches
 
 `h` and `H` read the logs again, and write `watch-data/outbox/batch-000001.jsonl` and so on, for the gateway to take. A batch has a resend list's lines, by soonest expiry and then by id. `s` hands nothing over.
+
+`m` does the same for the message that's highlighted in an open route, without asking. It needn't be worth resending: press `f` to find one that's fresh or was rejected. Its reason is `failed` if a part failed or was rejected, and otherwise `unconfirmed`. `m` is refused, and says why, if the message has expired, has been resent or has a newer attempt that hasn't been, or if its text is delivered or waiting in a batch.
+
+In the top row, the highlight passes to each new message as it arrives. In any other row it stays on its message.
 
 `b` counts each batch's messages by the first of these states that applies:
 1. **Delivered:** any attempt at its text is delivered.
@@ -77,6 +82,7 @@ In a resend list, the reason is `failed` or `unconfirmed`. The list is right whe
 - Lines that are lost in a rotation don't stop a save. Rotate the logs by renaming them: copying and truncating can lose their last second of lines.
 - Carriers' ids have to be unique, and so do those of messages.
 - Only what the watch sees ends an acknowledgement. One at a share under 20% ends only by a new silence, a recovery or its hour.
+- `m` goes by what was highlighted when the key reached the watch's terminal. Over a slow connection, your screen may be behind that.
 - Each watch needs its own `--out` folder. The outbox has to be an ordinary folder in it, and not a mount or a link to somewhere else.
 - After a restart, a batch's states come from the logs that you name. If a resend or a delivery is only in a rotated log that you leave out, its message is waiting again.
 - A route's best batch of 50 messages sets its standard for a day. With no normal to go by, a route is silent only once 50 unanswered messages from the last day are over an hour and a window old.
@@ -104,8 +110,10 @@ The proofs hold for every input, in calls that don't panic. They start from reco
 - A save reads the logs again, and writes that same list only if each was read to its end. It says "Saved" only if the write succeeded. No log, old or live, counts as read short of its file's end. A live one doesn't while its name leads to anything but a plain file, or to a new file with lines in it. Only an old one is ever finished, and not while its name leads to its file. The rest of following a log, through rotation, truncation, removal and a last line with no newline, is only tested.
 
 **Batches**
-- A batch is written only after the logs have been read again, to their ends, and is never empty. It has exactly the messages that are worth resending on its routes, in order of expiry and id. It never has two attempts at one text, or a text that's waiting in a batch that the watch knows. Choosing the routes for `h` and `H` is only tested.
-- Its file is moved into the outbox only after the whole list has been saved in it, and a record with all of its messages has been saved. Adding a batch loses no earlier one until 24 hours after that one's last expiry, and raises the next number.
+- A batch is written only after the logs have been read again, to their ends, and is never empty. It never has two attempts at one text, or a text that's waiting in a batch that the watch knows.
+- One from `h` or `H` has exactly the messages that are worth resending on its routes, in order of expiry and id. Choosing those routes is only tested.
+- One from `m` has just the message that the watch had as highlighted before it read the logs again, with its own recipient, expiry and reason. Once the logs are read, that message is refused exactly as "Batches" above says, or if it has been forgotten. That the watch's highlight is the one that was on the screen, even for a key that's pressed while it's busy, is only tested.
+- A batch's file is moved into the outbox only after the whole list has been saved in it, and a record with all of its messages has been saved. Adding a batch loses no earlier one until 24 hours after that one's last expiry, and raises the next number.
 - Each message has the first state that applies. A batch's five counts are those of its messages' states, and add up to its size. It's stuck exactly when it's at least 10 minutes old with messages waiting.
 - A release changes only its own batch, and only after finding that something in it is waiting and that its file has gone.
 - Batches have no effect on a route's Judged, Confirmed, Normal or silence.
@@ -120,4 +128,4 @@ The proofs hold for every input, in calls that don't panic. They start from reco
 
 The rest is only tested: the command line, the demo, the keys, and saving through crashes and by several operators at once. Drawn tests compare the ticks, the counts, the batches and the saved files with plain models, through pauses and restarts.
 
-A day of a million two-part messages took about 5 s to load, 800 MB of memory and a fifth of a core to watch. Each such day leaves about 70 MB of ids behind until a restart, so that a resend can be matched however late it comes. A batch of a million messages took about 1 s and another 350 MB to hand over, and a quarter of a core to follow.
+A day of a million two-part messages took about 5 s to load, 800 MB of memory and a fifth of a core to watch. Each such day leaves about 70 MB of ids behind until a restart, so that a resend can be matched however late it comes. A batch of a million messages took about 1 s and another 350 MB to hand over, and a quarter of a core to follow. `m` took under half a second among a million.
