@@ -39,7 +39,7 @@ Repeat `--sent` or `--receipts` for more live logs. Name each one that was rotat
 
 `m` does the same for the message that's highlighted in an open route, without asking. It needn't be worth resending: press `f` to find one that's fresh or was rejected. Its reason is `failed` if a part failed or was rejected, and otherwise `unconfirmed`. `m` is refused, and says why, if the message has expired, has been resent or has a newer attempt that hasn't been, or if its text is delivered or waiting in a batch.
 
-In the top row, the highlight passes to each new message as it arrives. In any other row it stays on its message.
+In the top row, the highlight passes to each new message as it arrives. In any other row it stays on its message until that leaves the list, and then passes to another.
 
 `b` counts each batch's messages by the first of these states that applies:
 1. **Delivered:** any attempt at its text is delivered.
@@ -89,12 +89,14 @@ In a resend list, the reason is `failed` or `unconfirmed`. The list is right whe
 
 ## What's proved, and what's only tested
 
-The proofs hold for every input, in calls that don't panic. They start from records that have been parsed, and end at the values that the screen draws and the lists that are written. Parsing, drawing and the lines of JSON are only tested.
+The proofs hold for every input, unless the watch stops with an error. They start from the records that the watch has taken in, and end at the values that it draws and the lists that it writes. Turning each line of a log into such a record, drawing the screen and writing JSON are only tested.
+
+Ages and expiries go by the time when a refresh or an action began. So a message that expires during a save or a handover can still be in it (REVIEWS.md, bug 4).
 
 **Receipts**
 - A message is delivered exactly when every part is confirmed, and a part is confirmed exactly when a receipt with its own route and id says so.
 - A pending notice never undoes a final receipt.
-- The same receipts give a message the same fate, in any order, however often they're repeated, and whether they come before or after its sending records. That stops at forgetting: a receipt that's still unmatched 24 hours after it was read can be dropped, whatever its own date.
+- The same receipts give a message the same fate, in any order, however often they're repeated, and whether they come before or after its sending records. But a receipt can be dropped if it still has no sending record 24 hours after it was read.
 - A sending record is refused exactly when it contradicts an earlier one, and then changes nothing.
 - Nothing is forgotten while a log is behind or unreadable. Forgetting keeps every message that's unexpired or under 24 hours old, with its receipts. It never loses which messages were resent, linked or delivered.
 
@@ -104,23 +106,28 @@ The proofs hold for every input, in calls that don't panic. They start from reco
 - A route is silent or degraded exactly when its numbers pass the thresholds in NOTES.md, and a healthy one has at least three quarters of its normal confirmations. For a route with no normal, that includes counting its unanswered messages. Learning what's normal, and adding up the other numbers, are only tested, against a plain model.
 
 **Resending**
-- A resend list has each of the route's failed or overdue messages once, apart from any that's expired, delivered, rejected, already resent, delivered as another attempt, older than another that hasn't been resent, or an attempt at a text that's waiting in a batch. It has no others. Each has its own recipient, expiry and reason. Choosing the age that's overdue is only tested.
-- No attempt at a text is listed once any has been seen to be delivered, even one that has since been forgotten. Each part's first sending record joins its text to that of the message that it `replaces`, and no other line joins or parts two texts. An attempt is noted as delivered just when its own parts are all confirmed. For one whose last lines come after it was forgotten, that's only tested.
+- A resend list has just the route's failed or overdue messages, each once, with its own recipient, expiry and reason. Choosing the age that's overdue is only tested.
+- Such a message is left out exactly when it's expired, rejected or already resent, or has a newer attempt that hasn't been resent, or when its text is delivered or waiting in a batch.
+- No attempt at a text is listed once any has been seen to be delivered, even one that has since been forgotten. An attempt counts as delivered just when its own parts are all confirmed. If its last lines come after it was forgotten, that's only tested.
+- In the logs, only `replaces` in a part's first sending record links two attempts, and no line unlinks them.
 - Whenever the watch has caught up with the logs, a route's Resend count is the size of that list, and the open route's "Worth resending" has the same messages.
-- A save reads the logs again, and writes that same list only if each was read to its end. It says "Saved" only if the write succeeded. No log, old or live, counts as read short of its file's end. A live one doesn't while its name leads to anything but a plain file, or to a new file with lines in it. Only an old one is ever finished, and not while its name leads to its file. The rest of following a log, through rotation, truncation, removal and a last line with no newline, is only tested.
+- A save reads the logs again, and writes that same list only if each was read to its end. It says "Saved" only if the write succeeded.
+- A log counts as read only at the end of its file. A live log doesn't count while its name leads to a new file with lines in it, or to anything but a plain file. The watch stops following only an old log, and only once its name no longer leads to its file. The rest of following a log, through rotation, truncation, removal and a last line with no newline, is only tested.
 
 **Batches**
 - A batch is written only after the logs have been read again, to their ends, and is never empty. It never has two attempts at one text, or a text that's waiting in a batch that the watch knows.
 - One from `h` or `H` has exactly the messages that are worth resending on its routes, in order of expiry and id. Choosing those routes is only tested.
-- One from `m` has just the message that the watch had as highlighted before it read the logs again, with its own recipient, expiry and reason. Once the logs are read, that message is refused exactly as "Batches" above says, or if it has been forgotten. That the watch's highlight is the one that was on the screen, even for a key that's pressed while it's busy, is only tested.
-- A batch's file is moved into the outbox only after the whole list has been saved in it, and a record with all of its messages has been saved. Adding a batch loses no earlier one until 24 hours after that one's last expiry, and raises the next number.
-- Each message has the first state that applies. A batch's five counts are those of its messages' states, and add up to its size. It's stuck exactly when it's at least 10 minutes old with messages waiting.
-- A release changes only its own batch, and only after finding that something in it is waiting and that its file has gone.
+- One from `m` has just the message that the watch took to be highlighted, with its own recipient, expiry and reason. That message passes the checks in "Batches" above, and those checks refuse no other. Matching the highlight to the screen is only tested, and can go wrong while the terminal is held up or the list is changing (REVIEWS.md, bugs 2 and 3).
+- A batch's file is moved into the outbox only after the whole list has been saved in it, and a record with all of its messages has been saved.
+- Adding a batch to the record raises the next number, and drops no earlier batch until 24 hours after its last expiry. Releasing one changes no other, and happens only if something in it is waiting and its file has gone. That nothing else changes the record is only tested.
+- Each message has the first state that applies. A batch's five counts are those of its messages' states, and add up to its size. It's stuck exactly when it's at least 10 minutes old with messages waiting. That `b` and the heading cover every batch, as it stands now, is only tested.
 - Batches have no effect on a route's Judged, Confirmed, Normal or silence.
-- That batches, their links and their numbers carry on through restarts, crashes, power cuts and other watches in the same folder is only tested.
+- That `h`, `H` and `m` do make a batch whenever they should is only tested.
+- That the watch remembers each batch, with its links and its number, is only tested, both as it runs and through restarts, crashes, power cuts and other watches in the same folder. Not handing a waiting text over twice depends on that.
 
 **Acknowledging**
-- After every refresh and every action, a route has a tick exactly when it's silent or degraded and has an acknowledgement that covers the health in its own row. One covers it if it's under an hour old and the trouble is no worse, as "Acknowledging" above defines that. While the watch is catching up, the rows and their ticks stay as they were last judged.
+- After every refresh and every action, a route has a tick exactly when it's silent or degraded and has an acknowledgement that still covers it. That means one under an hour old, with the trouble in the route's row no worse, as "Acknowledging" above defines that. While the watch is catching up, the rows and their ticks stay as they were last judged.
+- If the route was silent when you acknowledged it, a new silence is proved to end the tick only if its first message was sent after that. One that reaches back further keeps the tick (REVIEWS.md, bug 1).
 - An acknowledgement records the health in the route's row. It ends when the route is seen healthy or worse, or its hour is up, and is never dropped while it covers its route. Only acknowledging adds or changes one, so an ended one can't come back in that run.
 - A save is tried whenever one ends, and again at each judging after a failure. The first failure leaves a warning. That they survive a restart is only tested.
 
