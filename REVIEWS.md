@@ -54,3 +54,49 @@ These limits are already rules, and behave as NOTES.md says:
 - A tick that's given at a share of 19% is still there at 1%.
 
 I didn't try the limits that take a day to reach, a recovery while the watch is stopped, or power cuts.
+
+## 2027-01-08, at 4b847ec
+
+A second look at the same code, where the first review didn't go, with the same set-up and defaults. I found three more bugs, numbered on from those above, and no panic. The first two gaps for the owner need no unlucky timing, and may matter more than the bugs.
+
+These worked:
+- **Failed writes:** an I/O error or a kill at each rename in a handover, and at nine of its ten syncs, and then `h` and a restart. No text went out twice, and no file was partial. I didn't try real power cuts.
+- **Time:** messages forgotten as they pass a day, under an open dialog, and a delivery that comes after that. A batch that becomes stuck. With their saved times put back, a tick's hour and a batch's last day. A share that falls while the watch is stopped.
+- **Chance:** about 8,000 random keys, clicks, log lines, kills and resizes down to 1 by 1. No batch had a delivered, resent, expired or waiting message, or a repeated number.
+- **Odd input:** time zones, a leap second, nanoseconds, half an emoji or deep nesting in an extra field, a log named three times, windows from 1 µs to 23h 59m, an `--out` that's a link or isn't UTF-8, and escape sequences that end in `h`, `H` or `m`.
+
+### Bugs, worst first
+
+6. **`a`, during a refresh, acknowledges a silence that the operator hasn't seen.**
+   - Input: another route has a million messages, so that a refresh takes a moment. North has 200 confirmed messages from two hours ago, and 100 from 2 to 10 minutes ago, of which every other one is confirmed. Open it. It's degraded, at 50 of 100. Log 12 more from about 70 s ago, with no receipts. During the refresh that reads them, with "north: degraded" still on the screen, press `a`.
+   - Right: north is silent with no tick. The operator acknowledged a degraded route, README.md says that a new silence is worse, and rule 6 says that worse trouble is never hidden.
+   - Seen: "north: silent, acknowledged", and "all acknowledged" in the heading, in 3 of 3 tries.
+
+7. **If an older batches.json is put back while the watch runs, a waiting text goes out again, under a number that was already used.**
+   - Input: m1, m2 and m3 are worth resending. Press `m` on m1, copy batches.json, and press `m` on m2. Take both files from the outbox, as the gateway does. Put the copy back, as a restore from a backup would, and press `h`.
+   - Right: batch 3 with m3 alone, or a refusal, by rules 11 and 15. The watch was never stopped, and had itself made batch 2.
+   - Seen: a second batch-000002.jsonl, with m3 and m2, and no warning. The first batch 2 was gone from `b`.
+
+8. **A key with Ctrl doesn't cancel a release.**
+   - Input: at "Release batch 1?", press Ctrl-H, which is what Backspace sends on some terminals, and then `y`.
+   - Right: nothing is released. NOTES.md says "any other key cancels it".
+   - Seen: the question stayed, and then "Released batch 1." It stayed after Ctrl-A and Ctrl-G too.
+
+### For the owner to decide
+
+I saw each of these. None breaks a written rule.
+- **The alarm stops while a route is still failing, because the failure is learned as normal.** Should a route in trouble be allowed to lower its own normal?
+  - A new route that delivers one in four was degraded beside a good one. Once 50 of its messages were 15 minutes old, it was "healthy", at 22 of 86.
+  - A route had 1,000 messages in a day, all confirmed, and then sent 170 a minute and lost 45%. It was degraded 40 minutes into that, and "healthy" at an hour, with 4,518 to resend.
+  - A lone route that sends 55 a day was silent when it had been dead for 18 hours, "unsure" at 19, "learning" at 20 to 22, and silent again at 23.
+  - A lone route that had confirmed one message in 45 for 26 hours was "learning", and nothing was in trouble.
+- **A message's id that's used again can be handed over without end.** README.md asks for unique ids, but nothing warns of this. m1 was delivered 30 hours ago and has been forgotten. A new m1, to another number, fails. Three presses of `h` made three batches with it, and `b` counted each as delivered. It stayed on the resend list, while `m` refused it as "m1 was delivered".
+- **`h` and `H` resend texts that arrived, in two cases that NOTES.md names, with no warning.**
+  - With the first 400 of 600 messages' receipts not in the named log, as after a rotation and a restart, the route was "healthy" and `h` handed over all 400.
+  - A route that confirms everything in 20 minutes, beside a quick one, was silent, and `H` handed over the 115 that were on their way.
+- **A whole route's list can be handed over by accident,** since `h` and `H` don't ask.
+  - In an open route, Home (`ESC [ H`) with 80 ms after its first byte, as on a bad connection, was read as Esc and `H`, and handed over 30 messages.
+  - Down, Enter and `h`, typed during a refresh that moved north to the top, handed over south's list, though north was the next row on the screen. That was 3 of 3 tries.
+- **A route whose messages all lack a part in the sending log looks idle.** With 100 from the last 10 minutes and no receipts, it said "No messages in the last 15m", beside Resend 100.
+- **A last line that's whole but malformed, with no newline, isn't reported.** A delivery with a Latin-1 byte or a NaN in an extra field gave no skipped line, and `h` handed its message over.
+- **A restart takes memory for the whole log, and keeps it.** Eight days of 250,000 messages took 1 GB, still held after all but a day was forgotten. That day alone takes 160 MB.
