@@ -3,7 +3,7 @@ import ./acknowledgements { Acknowledgements }
 import ./batches { BatchNumber, BatchReport, Batches, lock_record }
 import ./browser { Browser, Cause }
 import ./feed { Feed }
-import ./health { Timing }
+import ./health { Criteria }
 import ./outbox
 import ./resend {
   Resend, Triage, batch_list, is_batch_of, is_line_for, may_be_chosen, resend_list, save_list,
@@ -40,7 +40,7 @@ type Change = hand_over(Scope) | hand_over_one(Text) | release(BatchNumber)
 
 pub type App {
   pub readonly feed: Feed,
-  pub readonly timing: Timing,
+  pub readonly criteria: Criteria,
   folder: Path,
   pub readonly acknowledgements: Acknowledgements,
   has_unsaved_acknowledgements: Bool = false,
@@ -110,19 +110,19 @@ pub type App {
   }
 
 // Everything is saved in `folder`, which is made when it's first needed.
-pub fn App.new(take feed: Feed, timing: Timing, folder: Path) -> App {
+pub fn App.new(take feed: Feed, criteria: Criteria, folder: Path) -> App {
   proved require feed.state == :catching_up
 
   batches = Batches.load(folder) else Batches.new()
   feed.restore_links(batches)
-  App { feed, timing, folder, acknowledgements: Acknowledgements.load(folder), batches }
+  App { feed, criteria, folder, acknowledgements: Acknowledgements.load(folder), batches }
 }
 
 // Reads more of the logs, and judges the routes again. That waits for the end of the logs, since a
 // route looks silent while its receipts are still unread.
 pub fn App.refresh(edit self, now: Moment) {
   claim @feed.state == :catching_up
-    or (@surveyed_at == now and @routes == survey(@feed.ledger, @batches, @timing, now))
+    or (@surveyed_at == now and @routes == survey(@feed.ledger, @batches, @criteria, now))
 
   claim before survey(_, _, _, _) { Feed.poll called }
   claim before Feed.poll(_, at) { at == now }
@@ -140,7 +140,7 @@ pub fn App.refresh(edit self, now: Moment) {
     @tidied_at = now
   }
 
-  @routes = survey(@feed.ledger, @batches, @timing, now)
+  @routes = survey(@feed.ledger, @batches, @criteria, now)
   @batch_reports = @batches.reports(@feed.ledger, now)
   @surveyed_at = now
   healths = Map.of(@routes, route => (route.name, route.health))

@@ -1,5 +1,5 @@
 // Splits a route's messages up by age, to show where its confirmations stop.
-import ./health { Tally, Timing, judging_age, tally }
+import ./health { Tally, Criteria, judging_age, tally }
 import ./normal { Normal, Sample }
 
 const band_count = 5
@@ -15,13 +15,13 @@ pub data Breakdown {
   trend: List<Tally>,  // These are equal slices of the last few windows, from the oldest.
 }
 
-pub fn break_down(samples: [Sample], normal: Normal?, timing: Timing) -> Breakdown {
-  min_age = judging_age(normal, timing)
-  trend_time = timing.window * trend_windows
+pub fn break_down(samples: [Sample], normal: Normal?, criteria: Criteria) -> Breakdown {
+  min_age = judging_age(normal, criteria)
+  trend_time = criteria.window * trend_windows
   mature = samples.filter(sample => min_age <= sample.age <= trend_time)
   Breakdown {
     fresh: tally(samples.filter(sample => sample.age < min_age), normal),
-    bands: bands(mature, normal, min_age, timing.window, band_count)
+    bands: bands(mature, normal, min_age, criteria.window, band_count)
       .filter(band => band.up_to >= min_age),
     trend: bands(mature, normal, min_age, trend_time, trend_size)
       .reversed()

@@ -1,7 +1,7 @@
 import system { FakeDisk }
 import ./batches { Batches }
 import ./feed { Feed }
-import ./health { Timing }
+import ./health { Criteria }
 import ./outbox { write_batch }
 import ./resend { resend_list }
 import ./samples { start }
@@ -13,7 +13,7 @@ fn troubles_at(edit gateway: Gateway, edit feed: Feed, now: Moment) -> List<Text
   gateway.write_until(now)
   feed.poll(now)
   while feed.state == :catching_up { feed.poll(now) }
-  troubled = survey(feed.ledger, Batches.new(), Timing {}, now)
+  troubled = survey(feed.ledger, Batches.new(), Criteria {}, now)
     .filter(route => route.health.verdict.is_trouble())
   troubled.map(route => "{route.name} {route.health.verdict}")
 }

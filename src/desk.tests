@@ -5,7 +5,7 @@ import extra/term_ui as ui
 import extra/tui
 import ./app { App }
 import ./feed { Feed }
-import ./health { Timing }
+import ./health { Criteria }
 import ./records { Receipt, Sending, Status }
 import ./resend { Resend }
 import ./samples { Burst, receipt, start }
@@ -42,7 +42,12 @@ pub fn Desk.open(now: Moment) -> Desk {
   var feed = Feed.new()
   feed.follow(:sendings, "sent")
   feed.follow(:receipts, "receipts")
-  var desk = Desk { app: App.new(feed, Timing {}, "data"), session: ui.Session.new((80, 24)), now }
+  var desk = Desk {
+    app: App.new(feed, Criteria {}, "data"),
+    session: ui.Session.new((80, 24)),
+    now,
+  }
+
   desk.app.refresh(now)
   _ = desk.screen()
   desk

@@ -2,7 +2,7 @@
 import ./normal { Normal, Sample, history, one_message }
 
 // Messages up to `window` old are recent, and none is judged before `grace` has passed.
-pub data Timing { window: Duration = 15m, grace: Duration = 1m }
+pub data Criteria { window: Duration = 15m, grace: Duration = 1m }
   where 0s <= grace < window < history
 
 // The worst come first.
@@ -36,15 +36,15 @@ const enough_without_normal = 50
 const long_wait = 1h
 
 // Returns the age below which a message is too young to judge.
-pub fn judging_age(normal: Normal?, timing: Timing) -> Duration {
-  claim result >= timing.grace
+pub fn judging_age(normal: Normal?, criteria: Criteria) -> Duration {
+  claim result >= criteria.grace
 
   // Only a recent message can be too young, so nothing is learned from one.
-  claim result <= timing.window
-    or (normal is some(known) and not known.has_no_delay_over(timing.window))
+  claim result <= criteria.window
+    or (normal is some(known) and not known.has_no_delay_over(criteria.window))
 
-  known = normal else return timing.grace
-  max(timing.grace, known.typical_delay())
+  known = normal else return criteria.grace
+  max(criteria.grace, known.typical_delay())
 }
 
 pub fn tally(samples: [Sample], normal: Normal?) -> Tally {
@@ -72,9 +72,9 @@ spec fn long_unanswered_count(samples: [Sample], window: Duration) -> Int {
   )
 }
 
-pub fn judge(samples: [Sample], normal: Normal?, timing: Timing) -> Health {
+pub fn judge(samples: [Sample], normal: Normal?, criteria: Criteria) -> Health {
   // Fresh traffic alone never puts a route in trouble, however much of it there is.
-  claim if samples.all(sample => sample.age < timing.grace) { not result.verdict.is_trouble() }
+  claim if samples.all(sample => sample.age < criteria.grace) { not result.verdict.is_trouble() }
 
   // A route that has confirmed everything is never called silent.
   claim if samples.all(sample => sample.time_to_confirm is not none) { result.verdict != :silent }
@@ -82,7 +82,7 @@ pub fn judge(samples: [Sample], normal: Normal?, timing: Timing) -> Health {
   // The alarms go off just when NOTES.md says, given the numbers that come with them.
   claim (result.verdict == :silent)
     == if normal is none {
-      long_unanswered_count(samples.filter(sample => sample.age >= timing.grace), timing.window)
+      long_unanswered_count(samples.filter(sample => sample.age >= criteria.grace), criteria.window)
         >= 50
     } else {
       result.silence is some(silence) and silence.tally.expected >= 10_000
@@ -96,23 +96,28 @@ pub fn judge(samples: [Sample], normal: Normal?, timing: Timing) -> Health {
     normal is not none and 4000 * result.judged.confirmed >= 3 * result.judged.expected
   }
 
-  min_age = judging_age(normal, timing)
+  min_age = judging_age(normal, criteria)
   mature = samples.filter(sample => sample.age >= min_age)
-  health = judge_mature(mature, normal, timing.window)
+  health = judge_mature(mature, normal, criteria.window)
   fresh_count = samples.size - mature.size
   verdict = if health.verdict == :idle and fresh_count > 0 { :fresh } else { health.verdict }
   Health { ..health, verdict, fresh_count }
 }
 
 // Messages that are too young to judge can come, go or change without affecting the judgement.
-pub proof fn young_messages_never_count(a: [Sample], b: [Sample], normal: Normal?, timing: Timing) {
-  require a.filter(sample => sample.age >= judging_age(normal, timing))
-    == b.filter(sample => sample.age >= judging_age(normal, timing))
+pub proof fn young_messages_never_count(
+  a: [Sample],
+  b: [Sample],
+  normal: Normal?,
+  criteria: Criteria,
+) {
+  require a.filter(sample => sample.age >= judging_age(normal, criteria))
+    == b.filter(sample => sample.age >= judging_age(normal, criteria))
 
-  claim judge(a, normal, timing).judged == judge(b, normal, timing).judged
-  claim judge(a, normal, timing).silence == judge(b, normal, timing).silence
-  claim if judge(a, normal, timing).verdict is not :fresh | :idle {
-    judge(a, normal, timing).verdict == judge(b, normal, timing).verdict
+  claim judge(a, normal, criteria).judged == judge(b, normal, criteria).judged
+  claim judge(a, normal, criteria).silence == judge(b, normal, criteria).silence
+  claim if judge(a, normal, criteria).verdict is not :fresh | :idle {
+    judge(a, normal, criteria).verdict == judge(b, normal, criteria).verdict
   }
 }
 

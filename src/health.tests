@@ -4,7 +4,9 @@ import ./samples { traffic }
 // Nine in ten are confirmed, after 5 s.
 fn quick_history() -> List<Sample> { traffic(50, 45, 1h) }
 
-fn health_of(samples: [Sample]) -> Health { judge(samples, Normal.learn(samples, 15m), Timing {}) }
+fn health_of(samples: [Sample]) -> Health {
+  judge(samples, Normal.learn(samples, 15m), Criteria {})
+}
 
 fn verdict_with(recent: [Sample]) -> Verdict { health_of(quick_history() + recent).verdict }
 
@@ -76,7 +78,7 @@ test "with no normal, a silence counts what's over an hour and a window old, and
     (15m, 24h - 1ms, true),
     (15m, 24h, false),
   )
-  health = judge(traffic(49, 0, 3h) + traffic(1, 0, age), none, Timing { window })
+  health = judge(traffic(49, 0, 3h) + traffic(1, 0, age), none, Criteria { window })
   expect (health.verdict == :silent) == is_silent
 }
 

@@ -1,7 +1,7 @@
 // Draws days of traffic, and compares each route's report with a slow reading of NOTES.md.
 import random
 import ./batches { Batches }
-import ./health { Silence, Tally, Timing, Verdict }
+import ./health { Silence, Tally, Criteria, Verdict }
 import ./ledger { Ledger }
 import ./records { Receipt, Sending }
 import ./samples { sending, start }
@@ -162,7 +162,7 @@ test "every route's report is what the notes give" (seed: u64) {
   set_time_limit(120s)
   var rng = random.new(seed)
   traffic = draw_traffic(edit rng)
-  reports = survey(ledger_with(traffic), Batches.new(), Timing {}, start)
+  reports = survey(ledger_with(traffic), Batches.new(), Criteria {}, start)
   expect reports.map(report => copy report.name).sorted()
     == routes.filter(route => traffic.any(sent => sent.route == route))
   expect reports.map(report => Int(report.health.verdict)).is_sorted()
@@ -175,7 +175,7 @@ test "the drawn days reach every verdict" {
   set_time_limit(120s)
   var rng = random.new(1), verdicts = Set<Verdict>()
   for _ in 0..100 {
-    for report in survey(ledger_with(draw_traffic(edit rng)), Batches.new(), Timing {}, start) {
+    for report in survey(ledger_with(draw_traffic(edit rng)), Batches.new(), Criteria {}, start) {
       verdicts.add(report.health.verdict)
     }
   }
@@ -188,12 +188,12 @@ test "young messages show up in a route's charts only as fresh" (seed: u64) {
   set_time_limit(120s)
   var rng = random.new(seed)
   traffic = draw_traffic(edit rng)
-  reports = survey(ledger_with(traffic), Batches.new(), Timing {}, start)
+  reports = survey(ledger_with(traffic), Batches.new(), Criteria {}, start)
   old_enough = traffic.filter(sent => {
     reports.any(report => report.name == sent.route and sent.age >= report.judging_age)
   })
 
-  for without in survey(ledger_with(old_enough), Batches.new(), Timing {}, start) {
+  for without in survey(ledger_with(old_enough), Batches.new(), Criteria {}, start) {
     report = reports.first_where(other => other.name == without.name) else panic("it has messages")
     expect report.breakdown.bands == without.breakdown.bands
     expect report.breakdown.trend == without.breakdown.trend

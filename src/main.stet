@@ -12,7 +12,7 @@ import ./app { App }
 import ./batches { DamagedRecord }
 import ./demo { Gateway }
 import ./feed { Feed, LogKind }
-import ./health { Timing }
+import ./health { Criteria }
 import ./normal { history }
 import ./outbox
 import ./resend
@@ -76,8 +76,8 @@ fn State.open(options: Options) -> State {
   for file in options.sent { feed.follow(:sendings, file.path()) }
   for file in options.old_receipts { feed.follow_old(:receipts, file.path()) }
   for file in options.receipts { feed.follow(:receipts, file.path()) }
-  timing = Timing { window: options.window, grace: options.grace }
-  State { app: App.new(feed, timing, options.folder()), gateway }
+  criteria = Criteria { window: options.window, grace: options.grace }
+  State { app: App.new(feed, criteria, options.folder()), gateway }
 }
 
 fn State.show(edit self) {

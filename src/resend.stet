@@ -2,7 +2,7 @@
 import io
 import json { Json }
 import ./batches { Batches }
-import ./health { Timing, judging_age }
+import ./health { Criteria, judging_age }
 import ./ledger { Ledger }
 import ./message { Message, is_confirmed, status_of }
 import ./normal { Normal }
@@ -25,11 +25,11 @@ fn Resend.new(message: Message, reason: Reason) -> Resend {
 }
 
 // Returns the age at which a message's receipts are no longer likely to be on their way.
-pub fn overdue_age(normal: Normal?, timing: Timing) -> Duration {
-  claim result >= judging_age(normal, timing)
+pub fn overdue_age(normal: Normal?, criteria: Criteria) -> Duration {
+  claim result >= judging_age(normal, criteria)
 
-  known = normal else return timing.window
-  max(judging_age(normal, timing), known.slow_delay())
+  known = normal else return criteria.window
+  max(judging_age(normal, criteria), known.slow_delay())
 }
 
 // Decides what's worth resending at one moment. It looks at each text once, so that no message has

@@ -59,9 +59,9 @@ test "a message that the gateway never finished sending is listed" {
 
 test "a message is overdue once nearly all of its route's receipts would have come" {
   normal = Normal.learn(traffic(40, 40, 1h, 5s) + traffic(10, 10, 1h, 4m), 15m)
-  expect overdue_age(normal, Timing {}) == 4m
-  expect overdue_age(normal, Timing { grace: 5m }) == 5m
-  expect overdue_age(none, Timing {}) == 15m
+  expect overdue_age(normal, Criteria {}) == 4m
+  expect overdue_age(normal, Criteria { grace: 5m }) == 5m
+  expect overdue_age(none, Criteria {}) == 15m
 }
 
 test "the list has a line of JSON for each message" {

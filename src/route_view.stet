@@ -34,7 +34,7 @@ pub fn show(edit app: App, now: Moment, room: Room, is_tall: Bool) {
   route = app.selected_route() else panic("a route is closed when it's gone")
   heading = route_heading(app, route)
   ui.panel(heading, () => {
-    explanation(route, app.timing.window)
+    explanation(route, app.criteria.window)
     if is_tall {
       charts.age_table(route.breakdown, route.baseline != :missing)
     }

@@ -18,7 +18,7 @@ table Column | title: Str  | width: ui.Length | align: ui.Align {
 }
 
 pub fn show(edit app: App, now: Moment, is_wide: Bool) {
-  ui.panel("Routes, last {wording.span(app.timing.window)}", height: :fill, () => {
+  ui.panel("Routes, last {wording.span(app.criteria.window)}", height: :fill, () => {
     if app.routes.is_empty() {
       ui.label("No messages yet.")
     } else {
@@ -27,7 +27,7 @@ pub fn show(edit app: App, now: Moment, is_wide: Bool) {
   })
 
   if app.selected_route() is some(route) {
-    ui.panel(route.name, () => explanation(route, app.timing.window))
+    ui.panel(route.name, () => explanation(route, app.criteria.window))
     if ui.is_pressed(:enter, help: "open") { app.open_route() }
   }
 

@@ -1,7 +1,7 @@
 // Works out how every route stands at one moment.
 import ./batches { Batches }
 import ./breakdown { Breakdown, break_down }
-import ./health { Health, Timing, judge, judging_age, young_messages_never_count }
+import ./health { Health, Criteria, judge, judging_age, young_messages_never_count }
 import ./ledger { Ledger }
 import ./message { Message }
 import ./normal { Normal, Sample, order_of_pool_is_ignored, recent_messages_teach_nothing }
@@ -23,14 +23,19 @@ pub data RouteReport {
 }
 
 // Returns a report for each route, with the worst first.
-pub fn survey(ledger: Ledger, batches: Batches, timing: Timing, now: Moment) -> List<RouteReport> {
+pub fn survey(
+  ledger: Ledger,
+  batches: Batches,
+  criteria: Criteria,
+  now: Moment,
+) -> List<RouteReport> {
   // Each route is judged by its own normal, or else by that of all the routes that have one.
   claim every report in result {
-    is_judged_from(report, samples_by_route(ledger, now), timing)
+    is_judged_from(report, samples_by_route(ledger, now), criteria)
   }
 
   // No message is judged before the grace has passed, or is too young once it's no longer recent.
-  claim every report in result { timing.grace <= report.judging_age <= timing.window }
+  claim every report in result { criteria.grace <= report.judging_age <= criteria.window }
 
   // Every route that has a message has one report, which counts what its resend list would have.
   claim every _, message in ledger.messages {
@@ -46,7 +51,7 @@ pub fn survey(ledger: Ledger, batches: Batches, timing: Timing, now: Moment) -> 
       == worth_resending(ledger, batches, report.name, report.overdue_age, now).size
   }
 
-  var reports = worst_first(judge_routes(samples_by_route(ledger, now), timing))
+  var reports = worst_first(judge_routes(samples_by_route(ledger, now), criteria))
   count_resends(edit reports, ledger, batches, now)
   reports
 }
@@ -127,17 +132,17 @@ fn worst_first(reports: Map<Text, RouteReport>) -> List<RouteReport> {
   reports.values().sorted_by(report => (Int(report.health.verdict), report.name[..]))
 }
 
-fn judge_routes(samples: Map<Text, List<Sample>>, timing: Timing) -> Map<Text, RouteReport> {
+fn judge_routes(samples: Map<Text, List<Sample>>, criteria: Criteria) -> Map<Text, RouteReport> {
   claim every route: Text { result.has(route) == samples.has(route) }
   claim every route, report in result {
     report.name == route
       and report.resend_count == 0
-      and timing.grace <= report.judging_age <= timing.window
+      and criteria.grace <= report.judging_age <= criteria.window
   }
 
-  claim every _, report in result { is_judged_from(report, samples, timing) }
+  claim every _, report in result { is_judged_from(report, samples, criteria) }
 
-  normals = learn_each(samples, timing.window)
+  normals = learn_each(samples, criteria.window)
 
   // A route that's new, or that has never worked, is held to what the others manage.
   needs_pool = samples.any((route, _) => not normals.has(route))
@@ -145,7 +150,7 @@ fn judge_routes(samples: Map<Text, List<Sample>>, timing: Timing) -> Map<Text, R
 
   var reports = Map<Text, RouteReport>()
   for route, own in samples {
-    reports[route] = report_on(route, own, normals.get(route), pool, timing)
+    reports[route] = report_on(route, own, normals.get(route), pool, criteria)
   }
 
   reports
@@ -197,10 +202,10 @@ fn report_on(
   samples: [Sample],
   own: Normal?,
   pool: Normal?,
-  timing: Timing,
+  criteria: Criteria,
 ) -> RouteReport {
   claim result.name == name and result.resend_count == 0
-  claim is_judged_by(result, samples, if own is not none { own } else { pool }, timing)
+  claim is_judged_by(result, samples, if own is not none { own } else { pool }, criteria)
 
   normal = if own is not none { own } else { pool }
   baseline: Baseline = match normal {
@@ -211,10 +216,10 @@ fn report_on(
 
   RouteReport {
     name,
-    health: judge(samples, normal, timing),
-    breakdown: break_down(samples, normal, timing),
+    health: judge(samples, normal, criteria),
+    breakdown: break_down(samples, normal, criteria),
     baseline,
-    judging_age: judging_age(normal, timing),
-    overdue_age: overdue_age(normal, timing),
+    judging_age: judging_age(normal, criteria),
+    overdue_age: overdue_age(normal, criteria),
   }
 }

@@ -1,5 +1,5 @@
 import ./batches { Batches }
-import ./health { Timing }
+import ./health { Criteria }
 import ./samples { Burst, ledger_of, south_is_silent, start }
 import ./survey { survey }
 
@@ -11,7 +11,7 @@ expect messages(1) == "1 message" and messages(1200) == "1,200 messages"
 
 test "each verdict is explained with its numbers" {
   weak = Burst { route: "weak", age: 5m, count: 100, confirmed: 40 }
-  routes = survey(ledger_of(south_is_silent() + [weak]), Batches.new(), Timing {}, start)
+  routes = survey(ledger_of(south_is_silent() + [weak]), Batches.new(), Criteria {}, start)
   expect routes.map(route => finding(route, 15m)) == [
     "Silent for 10m: none of 20 messages confirmed, where 18 would be normal.",
     "40 of 100 messages confirmed in the last 15m, where 95 would be normal.",

@@ -13,29 +13,34 @@ spec fn samples_of(messages: [MapEntry<Text, Message>], route: Str, now: Moment)
 spec fn is_judged_from(
   report: RouteReport,
   samples: Map<Text, List<Sample>>,
-  timing: Timing,
+  criteria: Criteria,
 ) -> Bool {
   samples.get(report.name) is some(own)
-    and learn_each(samples, timing.window) returns _
-    and is_judged_among(report, own, learn_each(samples, timing.window), timing)
+    and learn_each(samples, criteria.window) returns _
+    and is_judged_among(report, own, learn_each(samples, criteria.window), criteria)
 }
 
 spec fn is_judged_among(
   report: RouteReport,
   own: [Sample],
   normals: Map<Text, Normal>,
-  timing: Timing,
+  criteria: Criteria,
 ) -> Bool {
-  if normals.get(report.name) is some(normal) { return is_judged_by(report, own, normal, timing) }
+  if normals.get(report.name) is some(normal) { return is_judged_by(report, own, normal, criteria) }
   Normal.pool(normals.values()) returns _
-    and is_judged_by(report, own, Normal.pool(normals.values()), timing)
+    and is_judged_by(report, own, Normal.pool(normals.values()), criteria)
 }
 
-spec fn is_judged_by(report: RouteReport, own: [Sample], normal: Normal?, timing: Timing) -> Bool {
-  judge(own, normal, timing) returns _
-    and report.health == judge(own, normal, timing)
-    and report.judging_age == judging_age(normal, timing)
-    and report.overdue_age == overdue_age(normal, timing)
+spec fn is_judged_by(
+  report: RouteReport,
+  own: [Sample],
+  normal: Normal?,
+  criteria: Criteria,
+) -> Bool {
+  judge(own, normal, criteria) returns _
+    and report.health == judge(own, normal, criteria)
+    and report.judging_age == judging_age(normal, criteria)
+    and report.overdue_age == overdue_age(normal, criteria)
 }
 
 spec fn at_least(
@@ -55,22 +60,22 @@ pub proof fn young_messages_never_affect_a_report(
   b_batches: Batches,
   first: RouteReport,
   second: RouteReport,
-  timing: Timing,
+  criteria: Criteria,
   now: Moment,
 ) {
   spec a_messages = a.messages.entry_list()
   spec b_messages = b.messages.entry_list()
 
   // Both surveys finish, and these are their reports on one route.
-  require survey(a, a_batches, timing, now) returns _
-    and survey(b, b_batches, timing, now) returns _
+  require survey(a, a_batches, criteria, now) returns _
+    and survey(b, b_batches, criteria, now) returns _
   require samples_by_route(a, now) returns _ and samples_by_route(b, now) returns _
-  require survey(a, a_batches, timing, now).has(first)
-    and survey(b, b_batches, timing, now).has(second)
+  require survey(a, a_batches, criteria, now).has(first)
+    and survey(b, b_batches, criteria, now).has(second)
   require first.name == second.name
 
   // The ledgers agree on what isn't recent, and on those of this route's that are old enough.
-  require at_least(timing.window, a_messages, now) == at_least(timing.window, b_messages, now)
+  require at_least(criteria.window, a_messages, now) == at_least(criteria.window, b_messages, now)
   require at_least(first.judging_age, a_messages, now)
       .filter(entry => entry.value.route == first.name)
     == at_least(first.judging_age, b_messages, now).filter(entry => entry.value.route == first.name)
@@ -84,11 +89,11 @@ pub proof fn young_messages_never_affect_a_report(
   spec a_samples = samples_by_route(a, now)
   spec b_samples = samples_by_route(b, now)
   prove every route: Text {
-    (a_samples.get(route) else []).filter(sample => sample.age >= timing.window)
-      == (b_samples.get(route) else []).filter(sample => sample.age >= timing.window)
+    (a_samples.get(route) else []).filter(sample => sample.age >= criteria.window)
+      == (b_samples.get(route) else []).filter(sample => sample.age >= criteria.window)
   } by {
-    samples_at_least(timing.window, a_messages, route, now)
-    samples_at_least(timing.window, b_messages, route, now)
+    samples_at_least(criteria.window, a_messages, route, now)
+    samples_at_least(criteria.window, b_messages, route, now)
 
     // A route may be missing from either ledger, which is like having no samples.
     samples_or_none(a, route, now)
@@ -97,16 +102,16 @@ pub proof fn young_messages_never_affect_a_report(
 
   samples_at_least(first.judging_age, a_messages, first.name, now)
   samples_at_least(first.judging_age, b_messages, first.name, now)
-  prove is_judged_from(first, a_samples, timing) and is_judged_from(second, b_samples, timing)
-  same_normals(a_samples, b_samples, timing.window)
+  prove is_judged_from(first, a_samples, criteria) and is_judged_from(second, b_samples, criteria)
+  same_normals(a_samples, b_samples, criteria.window)
   same_report(
     first,
     second,
     a_samples[first.name],
     b_samples[first.name],
-    learn_each(a_samples, timing.window),
-    learn_each(b_samples, timing.window),
-    timing,
+    learn_each(a_samples, criteria.window),
+    learn_each(b_samples, criteria.window),
+    criteria,
   )
 }
 
@@ -157,11 +162,11 @@ proof fn same_report(
   b: [Sample],
   a_normals: Map<Text, Normal>,
   b_normals: Map<Text, Normal>,
-  timing: Timing,
+  criteria: Criteria,
 ) {
   require first.name == second.name and a_normals == b_normals
-  require is_judged_among(first, a, a_normals, timing)
-    and is_judged_among(second, b, b_normals, timing)
+  require is_judged_among(first, a, a_normals, criteria)
+    and is_judged_among(second, b, b_normals, criteria)
   require a.filter(sample => sample.age >= first.judging_age)
     == b.filter(sample => sample.age >= first.judging_age)
 
@@ -172,10 +177,10 @@ proof fn same_report(
     or (first.health.verdict is :fresh | :idle and second.health.verdict is :fresh | :idle)
 
   if a_normals.get(first.name) is some(normal) {
-    young_messages_never_count(a, b, normal, timing)
+    young_messages_never_count(a, b, normal, criteria)
   } else {
     permutation_of_equal_maps(a_normals, b_normals)
     order_of_pool_is_ignored(a_normals.values(), b_normals.values())
-    young_messages_never_count(a, b, Normal.pool(a_normals.values()), timing)
+    young_messages_never_count(a, b, Normal.pool(a_normals.values()), criteria)
   }
 }
