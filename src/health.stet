@@ -1,8 +1,9 @@
 // Judges a route, by comparing its confirmations with what's normal for messages of the same ages.
-import ./normal { Normal, Sample, history, one_message }
+import ./normal { Normal, Percent, Sample, history, one_message }
 
-// Messages up to `window` old are recent, and none is judged before `grace` has passed.
-pub data Criteria { window: Duration = 15m, grace: Duration = 1m }
+// Messages up to `window` old are recent, and none is judged before `grace` has passed. No
+// normal has under `least_normal` confirmed within a window.
+pub data Criteria { window: Duration = 15m, grace: Duration = 1m, least_normal: Percent = 90 }
   where 0s <= grace < window < history
 
 // The worst come first.
@@ -94,6 +95,15 @@ pub fn judge(samples: [Sample], normal: Normal?, criteria: Criteria) -> Health {
   // A route that's called healthy has at least three quarters of its normal confirmations.
   claim if result.verdict == :healthy {
     normal is not none and 4000 * result.judged.confirmed >= 3 * result.judged.expected
+  }
+
+  // Whatever was learned, at least the least normal is expected of the judged messages that have
+  // had time for their confirmations.
+  claim if normal is some(known) {
+    result.judged.expected >= 10 * criteria.least_normal * samples.count(sample => {
+      judging_age(normal, criteria) <= sample.age <= criteria.window
+        and known.has_no_delay_over(sample.age)
+    })
   }
 
   min_age = judging_age(normal, criteria)

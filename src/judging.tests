@@ -3,6 +3,7 @@ import random
 import ./batches { Batches }
 import ./health { Silence, Tally, Criteria, Verdict }
 import ./ledger { Ledger }
+import ./normal { Percent }
 import ./records { Receipt, Sending }
 import ./samples { sending, start }
 import ./survey { RouteReport, survey }
@@ -73,11 +74,21 @@ fn model_lessons(traffic: [Sent], route: Str) -> List<Duration?> {
   lessons
 }
 
-fn model_tally(messages: [Sent], lessons: [Duration?]) -> Tally {
+fn model_tally(messages: [Sent], lessons: [Duration?], least_normal: Percent) -> Tally {
+  in_a_window = lessons.count(lesson => lesson is not none)
   var expected = 0
   for sent in messages {
     in_time = lessons.count(lesson => lesson is some(delay) and delay <= sent.age)
-    if in_time > 0 { expected += 1000 * in_time / lessons.size }
+    if in_time == 0 { continue }
+
+    // The share is in_time / lessons.size, and a low one is multiplied by what it takes.
+    (times, over) = if 100 * in_a_window < least_normal * lessons.size {
+      (least_normal * lessons.size, 100 * in_a_window)
+    } else {
+      (1, 1)
+    }
+
+    expected += 1000 * in_time * times / (lessons.size * over)
   }
 
   Tally { sent: messages.size, confirmed: messages.count(sent => sent.delay is not none), expected }
@@ -106,7 +117,7 @@ fn findings_in(report: RouteReport) -> Findings {
   }
 }
 
-fn model_findings(traffic: [Sent], route: Str) -> Findings {
+fn model_findings(traffic: [Sent], route: Str, least_normal: Percent) -> Findings {
   own = model_lessons(traffic, route)
   lessons = if own.is_empty() {
     routes.flat_map(other => model_lessons(traffic, other))
@@ -127,8 +138,8 @@ fn model_findings(traffic: [Sent], route: Str) -> Findings {
   silence = unanswered
     .map(sent => sent.age)
     .max()
-    .map(age => Silence { tally: model_tally(unanswered, lessons), age })
-  judged = model_tally(mature.filter(sent => sent.age <= 15m), lessons)
+    .map(age => Silence { tally: model_tally(unanswered, lessons, least_normal), age })
+  judged = model_tally(mature.filter(sent => sent.age <= 15m), lessons, least_normal)
   missing = judged.expected - 1000 * judged.confirmed
   is_silent = if lessons.is_empty() {
     unanswered.count(sent => sent.age > 1h) >= 50
@@ -162,12 +173,13 @@ test "every route's report is what the notes give" (seed: u64) {
   set_time_limit(120s)
   var rng = random.new(seed)
   traffic = draw_traffic(edit rng)
-  reports = survey(ledger_with(traffic), Batches.new(), Criteria {}, start)
+  least_normal = [0, 90, 100, rng.between(0, 100)][rng.below(4)]
+  reports = survey(ledger_with(traffic), Batches.new(), Criteria { least_normal }, start)
   expect reports.map(report => copy report.name).sorted()
     == routes.filter(route => traffic.any(sent => sent.route == route))
   expect reports.map(report => Int(report.health.verdict)).is_sorted()
   for report in reports {
-    expect findings_in(report) == model_findings(traffic, report.name)
+    expect findings_in(report) == model_findings(traffic, report.name, least_normal)
   }
 }
 

@@ -14,6 +14,8 @@ const fewest_confirmed = batch_size / 5
 // Chances and expected counts are in thousandths of a message.
 pub const one_message = 1000
 
+pub type Percent = Int where 0 <= it <= 100, "has to be from 0 to 100"
+
 // All that a route is judged by, of one message that it has accepted.
 pub data Sample { age: Duration, time_to_confirm: Duration? }
 
