@@ -22,6 +22,7 @@
 16. After a restart, a batch's states come from the logs that are named. So a message that was resent or delivered only in a log that's left out is waiting again. A batch keeps the links that its texts had when it was made, but a later link that's only in such a log is lost. Rule 11 stops there.
 17. `m` hands over the message that was highlighted when the key was pressed, or nothing, and never another.
 18. `m` doesn't affect any route's health or acknowledgement.
+19. However long a route has been failing, its normal never sinks below `--least-normal`.
 
 ## Other rules
 Receipts:
@@ -37,6 +38,7 @@ Judging:
 - What's normal is learned from a route's messages between one window and 24 hours old, in batches of 50, counting the confirmations that came within a window. A route that's usually slower than that needs a longer `--window`.
 - A batch is left out as an outage if under a fifth of it was confirmed, or under half as much as in the route's best batch. So that batch sets the route's standard for a day.
 - A route with no usable batch is compared with all the others together. If none has one, it has no normal, and is "learning" unless it's silent.
+- A normal that has under `--least-normal` confirmed within a window is raised to that, in proportion at every age. A borrowed one is raised after the other routes have been taken together, as they were learned. The ages at which a message is judged or overdue go by what was learned.
 - A message is too young to judge until both the grace and its route's median time to confirm have passed. One that's dated in the future is too young.
 - A route with a normal is silent if 10 or more confirmations would be normal among the judged messages since its newest confirmed one. It stays silent when its traffic stops, for up to 24 hours.
 - A route with no normal is silent once 50 or more of its messages from the last 24 hours were sent after its newest confirmed one, and are both over an hour old and over a window old. If none is confirmed, all of that age count. Its Normal stays "?".

@@ -19,6 +19,8 @@ The demo runs a made-up gateway, in which a third route soon falls silent and th
 
 Repeat `--sent` or `--receipts` for more live logs. Name each one that was rotated before you started with `--old-sent` or `--old-receipts`: it can then be compressed or removed, whereas a live log that goes stops all saves and handovers. `--window 15m` says which messages are recent, `--grace 1m` how long a message is left before it's judged, and `--out watch-data` where to save.
 
+What's normal is learned from the last day, but is never under 90% confirmed within a window, so a route that goes on failing stays in trouble. A lower normal is raised to that, in proportion at every age. For carriers that really confirm less, give `--least-normal` a whole number from 0 to 100. At 0, nothing is raised.
+
 | Key | What it does |
 |-|-|
 | Up, Down | choose a route or a message |
@@ -85,6 +87,7 @@ In a resend list, the reason is `failed` or `unconfirmed`. The list is right whe
 - `m` goes by what was highlighted when the key reached the watch's terminal. Over a slow connection, your screen may be behind that.
 - Each watch needs its own `--out` folder. The outbox has to be an ordinary folder in it, and not a mount or a link to somewhere else.
 - After a restart, a batch's states come from the logs that you name. If a resend or a delivery is only in a rotated log that you leave out, its message is waiting again.
+- One `--least-normal` serves all routes, so lowering it for one carrier lets the others' normals sink as far.
 - A route's best batch of 50 messages sets its standard for a day. With no normal to go by, a route is silent only once 50 unanswered messages from the last day are over an hour and a window old.
 
 ## What's proved, and what's only tested
@@ -104,6 +107,7 @@ Ages and expiries go by the time when a refresh or an action began. So a message
 - Messages that are too young to judge, on any route, have no effect on what's learned as normal, or on a route's Judged, Confirmed, Normal or silence. They can change its status only between "idle" and "fresh". That they stay out of the trend and the age bands is only tested.
 - No message is judged before the grace has passed, and none is too young once it's older than the window.
 - A route is silent or degraded exactly when its numbers pass the thresholds in NOTES.md, and a healthy one has at least three quarters of its normal confirmations. For a route with no normal, that includes counting its unanswered messages. Learning what's normal, and adding up the other numbers, are only tested, against a plain model.
+- If a route has a normal, then whatever was learned, Normal counts at least `--least-normal` percent of the judged messages that are as old as its slowest confirmation. What it counts for younger ones, and in a silence or the charts, is only tested.
 
 **Resending**
 - A resend list has just the route's failed or overdue messages, each once, with its own recipient, expiry and reason. Choosing the age that's overdue is only tested.

@@ -1,5 +1,6 @@
 import system { FakeDisk }
 import ./desk { Desk, write_logs }
+import ./health { Criteria }
 import ./normal { one_message }
 import ./samples { Burst, south_is_silent, start }
 
@@ -196,7 +197,8 @@ test "acknowledging a degraded route replaces the acknowledgement of its silence
 
 test "a share is taken before Normal is rounded" {
   // From 70 of 100.5 to 100 of 201 is 19.9 points. With Normal rounded down, it would be 20.2.
-  var desk = Desk([south(1h, 100, 75), south(5m, 134, 70)])
+  write_logs([south(1h, 100, 75), south(5m, 134, 70)])
+  var desk = Desk.open(start, Criteria { least_normal: 0 })
   expect is_degraded_with_tick(desk.press("\ra\x1b"))
   write_logs([south(4m, 134, 30)])
   expect is_degraded_with_tick(desk.wait(1s))

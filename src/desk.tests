@@ -38,15 +38,11 @@ pub fn Desk.new(bursts: [Burst]) -> Desk {
 }
 
 // Starts a watch on whatever is on the disk.
-pub fn Desk.open(now: Moment) -> Desk {
+pub fn Desk.open(now: Moment, criteria: Criteria = Criteria {}) -> Desk {
   var feed = Feed.new()
   feed.follow(:sendings, "sent")
   feed.follow(:receipts, "receipts")
-  var desk = Desk {
-    app: App.new(feed, Criteria {}, "data"),
-    session: ui.Session.new((80, 24)),
-    now,
-  }
+  var desk = Desk { app: App.new(feed, criteria, "data"), session: ui.Session.new((80, 24)), now }
 
   desk.app.refresh(now)
   _ = desk.screen()

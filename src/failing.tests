@@ -3,8 +3,9 @@ import io
 import json
 import system { FakeDisk }
 import ./desk { Desk }
+import ./health { Criteria }
 import ./records { Receipt }
-import ./samples { receipt, sent }
+import ./samples { Burst, receipt, sent, start }
 
 with Fs, Disk, FileInfo, FileControl = FakeDisk.new()
 
@@ -40,6 +41,7 @@ test "a new route that delivers one in four stays degraded" {
   log_traffic(100, 20m, 30m, index => first_of_every(4, 1, index))
   log_traffic(100, 2m, 10m, index => first_of_every(4, 1, index))
   expect Desk([]).row() == "degraded 100 25 90 0 150"
+  expect Desk.open(start, Criteria { least_normal: 0 }).row() == "healthy 100 25 25 0 150"
 }
 
 test "a steady route is compared with what it has done, or with 90% if that's more" {
@@ -67,4 +69,11 @@ test "a route that falls from 100% to 60% stays degraded once its good days are 
   log_traffic(1000, 20m, hours, index => first_of_every(5, 3, index))
   log_traffic(200, 2m, 14m, index => first_of_every(5, 3, index))
   expect Desk([]).row().starts_with("degraded 200 120 180 ")
+}
+
+test "a borrowed normal is raised too, and so are the trend and the age bands" {
+  log_traffic(100, 2m, 2m, index => first_of_every(2, 1, index))
+  var desk = Desk([Burst { route: "south", age: 2h, count: 50, confirmed: 25 }])
+  expect desk.screen().contains("north degraded ···········▅ 100 50 90 ")
+  expect desk.press("\r").contains("1m to 3m 100 50 90 ")
 }

@@ -48,12 +48,16 @@ pub fn judging_age(normal: Normal?, criteria: Criteria) -> Duration {
   max(criteria.grace, known.typical_delay())
 }
 
-pub fn tally(samples: [Sample], normal: Normal?) -> Tally {
+pub fn tally(samples: [Sample], normal: Normal?, least: Percent) -> Tally {
+  claim if normal is some(known) {
+    result.expected >= 10 * least * samples.count(sample => known.has_no_delay_over(sample.age))
+  }
+
   Tally {
     sent: samples.size,
     confirmed: samples.count(sample => sample.time_to_confirm is not none),
     expected: if normal is some(known) {
-      samples.sum(sample => known.chance_by(sample.age))
+      samples.sum(sample => known.chance_by(sample.age, least))
     } else {
       0
     },
@@ -100,15 +104,16 @@ pub fn judge(samples: [Sample], normal: Normal?, criteria: Criteria) -> Health {
   // Whatever was learned, at least the least normal is expected of the judged messages that have
   // had time for their confirmations.
   claim if normal is some(known) {
-    result.judged.expected >= 10 * criteria.least_normal * samples.count(sample => {
-      judging_age(normal, criteria) <= sample.age <= criteria.window
-        and known.has_no_delay_over(sample.age)
-    })
+    result.judged.expected
+      >= 10 * criteria.least_normal * samples.count(sample => {
+        judging_age(normal, criteria) <= sample.age <= criteria.window
+          and known.has_no_delay_over(sample.age)
+      })
   }
 
   min_age = judging_age(normal, criteria)
   mature = samples.filter(sample => sample.age >= min_age)
-  health = judge_mature(mature, normal, criteria.window)
+  health = judge_mature(mature, normal, criteria)
   fresh_count = samples.size - mature.size
   verdict = if health.verdict == :idle and fresh_count > 0 { :fresh } else { health.verdict }
   Health { ..health, verdict, fresh_count }
@@ -131,9 +136,10 @@ pub proof fn young_messages_never_count(
   }
 }
 
-fn judge_mature(samples: [Sample], normal: Normal?, window: Duration) -> Health {
-  judged = tally(samples.filter(sample => sample.age <= window), normal)
-  silence = find_silence(samples, normal)
+fn judge_mature(samples: [Sample], normal: Normal?, criteria: Criteria) -> Health {
+  window = criteria.window
+  judged = tally(samples.filter(sample => sample.age <= window), normal, criteria.least_normal)
+  silence = find_silence(samples, normal, criteria.least_normal)
   verdict: Verdict = if silence is some(found) and is_alarming(found, samples, normal, window) {
     :silent
   } else if judged.sent == 0 {
@@ -161,7 +167,7 @@ spec fn is_unanswered(sample: Sample, samples: [Sample]) -> Bool {
 
 // A silence may reach back beyond the recent messages. That catches a route with little traffic,
 // and keeps the alarm on for one that the gateway has stopped using.
-fn find_silence(samples: [Sample], normal: Normal?) -> Silence? {
+fn find_silence(samples: [Sample], normal: Normal?, least: Percent) -> Silence? {
   // Its age says whether it's the silence that was acknowledged, so that has to be exact.
   claim (result is none) == every sample in samples { not is_unanswered(sample, samples) }
   claim if result is some(silence) {
@@ -175,7 +181,7 @@ fn find_silence(samples: [Sample], normal: Normal?) -> Silence? {
   limit = min(confirmed.map(sample => sample.age).min() else history, history)
   unanswered = samples.filter(sample => sample.age < limit)
   age = try unanswered.map(sample => sample.age).max()
-  Silence { tally: tally(unanswered, normal), age }
+  Silence { tally: tally(unanswered, normal, least), age }
 }
 
 // A route is degraded if over a quarter of its expected confirmations are missing, and that's at

@@ -95,8 +95,8 @@ test "young messages change neither what's normal nor whether there's trouble" (
   expect Health { ..health_of(after), fresh_count: 0 } == health_of(before)
 }
 
-test "a steady route with random losses raises no alarm" {
-  share = each(0.4, 0.7, 0.95)
+test "a steady route with random losses raises no alarm, if its share is allowed to be normal" {
+  (share, least_normal) = each((0.4, 0), (0.7, 0), (0.95, 0), (0.4, 40), (0.7, 70), (0.95, 90))
   interval = each(2s, 30s, 5m)
   var rng = random.new(7)
   for _ in 0..20 {
@@ -107,6 +107,7 @@ test "a steady route with random losses raises no alarm" {
       samples.push(Sample { age, time_to_confirm: if is_confirmed { delay } else { none } })
     }
 
-    expect not health_of(samples).verdict.is_trouble()
+    health = judge(samples, Normal.learn(samples, 15m), Criteria { least_normal })
+    expect not health.verdict.is_trouble()
   }
 }

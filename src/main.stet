@@ -13,7 +13,7 @@ import ./batches { DamagedRecord }
 import ./demo { Gateway }
 import ./feed { Feed, LogKind }
 import ./health { Criteria }
-import ./normal { history }
+import ./normal { Percent, history }
 import ./outbox
 import ./resend
 import ./view
@@ -26,14 +26,15 @@ claim never uses outbox.write_batch except [App.change_batches]
 
 // Shows which carrier routes accept texts but have stopped delivering them.
 data Options {
-  sent: List<cli.File>,          // a log of the parts that were sent
-  receipts: List<cli.File>,      // a log of receipts
-  old_sent: List<cli.File>,      // a rotated log of the parts that were sent, which may go away
+  sent: List<cli.File>,  // a log of the parts that were sent
+  receipts: List<cli.File>,  // a log of receipts
+  old_sent: List<cli.File>,  // a rotated log of the parts that were sent, which may go away
   old_receipts: List<cli.File>,  // a rotated log of receipts, which may go away
-  window: Duration = 15m,        // how old a message can be and still count as recent
-  grace: Duration = 1m,          // how old a message has to be before it's judged
-  out: cli.File?,                // the folder to save in, in place of ./watch-data
-  demo: Bool,                    // watch a made-up gateway, in a folder named demo inside that one
+  window: Duration = 15m,  // how old a message can be and still count as recent
+  grace: Duration = 1m,  // how old a message has to be before it's judged
+  least_normal: Percent = 90,  // the least percentage confirmed within a window that can be normal
+  out: cli.File?,  // the folder to save in, in place of ./watch-data
+  demo: Bool,  // watch a made-up gateway, in a folder named demo inside that one
 }
   where sent.is_empty() == demo and receipts.is_empty() == demo,
     "give both --sent and --receipts, or else --demo",
@@ -45,6 +46,7 @@ Options is cli.Cli {
   receipts as "--receipts FILE",
   old_sent as "--old-sent FILE",
   old_receipts as "--old-receipts FILE",
+  least_normal as "--least-normal PERCENT",
   out as "--out FOLDER"
 }
 
@@ -76,7 +78,12 @@ fn State.open(options: Options) -> State {
   for file in options.sent { feed.follow(:sendings, file.path()) }
   for file in options.old_receipts { feed.follow_old(:receipts, file.path()) }
   for file in options.receipts { feed.follow(:receipts, file.path()) }
-  criteria = Criteria { window: options.window, grace: options.grace }
+  criteria = Criteria {
+    window: options.window,
+    grace: options.grace,
+    least_normal: options.least_normal,
+  }
+
   State { app: App.new(feed, criteria, options.folder()), gateway }
 }
 

@@ -76,6 +76,14 @@ test "a command line that makes no sense is refused" {
   expect main() == 2
 }
 
+test "--least-normal takes a whole number from 0 to 100" {
+  run_as_written()
+  (percent, code) = each(("0", 0), ("100", 0), ("101", 2), ("-1", 2), ("89.5", 2), ("90%", 2))
+  Env.arguments += ["--least-normal", percent]
+  Stdin.after(1s, "q")
+  expect main() == code
+}
+
 test "damaged acknowledgements are reported, and left alone" {
   run_as_written()
   Fs.write_file("watch-data/acknowledged.json", "oops")

@@ -80,9 +80,14 @@ fn Normal.of(message_count: Int, take delays: List<Duration>) -> Normal? {
   Normal { message_count, delays }
 }
 
-// Returns the chance that a message of this age has been confirmed.
-pub fn Normal.chance_by(self, age: Duration) -> Int {
-  @delays.partition_point(delay => delay <= age) * one_message / @message_count
+// Returns the chance that a message of this age has been confirmed. A normal that's under `least`
+// is raised to it, in proportion at every age, or a lasting failure would come to look normal.
+pub fn Normal.chance_by(self, age: Duration, least: Percent) -> Int {
+  claim result >= 0
+  claim if @has_no_delay_over(age) { result >= 10 * least }
+
+  confirmed = @delays.partition_point(delay => delay <= age) * one_message
+  max(confirmed / @message_count, confirmed * least / (100 * @delays.size))
 }
 
 // Half of the confirmations have come by this age.

@@ -127,6 +127,19 @@ test "every log that's named is read, and judged with the window and grace that 
   })
 }
 
+test "the least normal is 90%, unless another is given" with scenarios {
+  (option, normal) = each(("", 18), ("--least-normal 0", 10), ("--least-normal 70", 14))
+  offset = start - Clock.now()
+  (sent, received) = log_lines([
+    Burst { route: "north", age: 1h + offset, count: 50, confirmed: 25 },
+    Burst { route: "north", age: 5m + offset, count: 20, confirmed: 10 },
+  ])
+  scenarios.run(main.main, autostart: false, files: [("s", sent), ("r", received)], () => {
+    watch = start_command("--sent s --receipts r {option}", has_terminal: true)
+    expect shows(watch, "where {normal} would be normal")
+  })
+}
+
 test "an old log can go without stopping saves, and a live one can't" with scenarios {
   at = Clock.now() - 20m
   sent = ["m1", "m2"].map(id => json.encode(Sending { ..sending(id), at, expires: at + 4h }) + "\n")
