@@ -14,6 +14,49 @@ const first_file = "data/outbox/batch-000001.jsonl"
 
 fn has_made_no_batch() -> Bool { not Fs.files.any((path, _) => path.contains("batch")) }
 
+// Returns a message like m7, which is to +447700900107 and was sent just after m6.
+fn numbered(number: Int) -> Sending {
+  Sending { ..sent("m{number}", 20m - 1s * number), to: "+447700900{100 + number}" }
+}
+
+test "m asks first, so the operator can tell that the highlight has passed to another customer" {
+  log_failed(List.filled_by(9, index => numbered(index + 1)))
+  var desk = Desk([])
+  _ = desk.press("\r{down}{down}")
+  expect desk.highlighted_message() == "m7"
+  log_status([numbered(7)], :delivered)
+  _ = desk.wait(1s)
+  desk.look()
+  screen = desk.press("m")
+  expect has_made_no_batch() and screen.contains("Hand over m6 to +447700900106?")
+
+  desk.look()
+  expect not desk.press("\x08").contains("Hand over m6")
+  _ = desk.press("y")
+  for _ in 0..30 {
+    _ = desk.press("m")
+    _ = desk.wait(33ms)
+  }
+
+  expect has_made_no_batch()
+}
+
+test "y hands over the message that was asked about, unless the logs have ruled it out since" {
+  log_failed([numbered(1)])
+  var desk = Desk([])
+  expect desk.press("\rm").contains("Hand over m1 to +447700900101?")
+  log_failed([numbered(2)])
+  _ = desk.wait(1s)
+  desk.look()
+  expect desk.press("y").contains("Handed over batch 1: m1") and batch_file(1) == "m1"
+
+  expect desk.press("m").contains("Hand over m2 to +447700900102?")
+  log_status([numbered(2)], :delivered)
+  desk.look()
+  expect desk.press("y").contains("Not handed over: m2 was delivered.")
+  expect io.list_names("data/outbox").size == 1 and desk.app.batches.next_number == 2
+}
+
 test "m hands over the highlighted message alone, and leaves the rest for h" {
   log_failed([sent("m1"), sent("m2"), sent("m3")])
   var desk = Desk([])
