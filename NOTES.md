@@ -1,14 +1,14 @@
 # Notes
 
 ## Open questions about the spec
-- **Should `m` hand over a message that has expired, or whose text was delivered?** Its ticket says that the operator knows more than the logs, and doesn't list these among its refusals. But it doesn't lift rules 5 and 9 either, and the gateway resends whatever is in a batch, so `m` refuses both.
+None.
 
 ## Rules that must always hold
 1. A message is delivered only when every one of its parts is confirmed.
 2. A pending notice never undoes a final receipt.
 3. A message's fate is the same whether its receipts come late, twice or before the sending record.
 4. Messages that are too young to judge never count against a route.
-5. An expired message never enters the resend list or a batch, and nor does one that was delivered.
+5. An expired message never enters the resend list or a batch, and nor does one that was delivered. That goes for `m` too.
 6. An acknowledgement never hides trouble that's worse than what was acknowledged, whether it came at once, bit by bit or while the watch was stopped. Nor does it hide trouble that has come back after a recovery. README.md says what counts as worse.
 7. Trouble that's no worse stays acknowledged for its hour, unless the route recovers.
 8. Once the logs have been read, a route's Resend count, the messages shown as worth resending and the list that's saved all agree.
@@ -20,7 +20,7 @@
 14. Only whole batches appear in the outbox, and only ones that the watch has a record of. It never changes or removes a file there.
 15. Batch numbers only rise.
 16. After a restart, a batch's states come from the logs that are named. So a message that was resent or delivered only in a log that's left out is waiting again. A batch keeps the links that its texts had when it was made, but a later link that's only in such a log is lost. Rule 11 stops there.
-17. `m` hands over the message that was highlighted when the key was pressed, or nothing, and never another.
+17. `m` hands over only the message that its question showed, and only after `y`.
 18. `m` doesn't affect any route's health or acknowledgement.
 19. However long a route has been failing, its normal never sinks below `--least-normal`.
 
@@ -62,8 +62,9 @@ Batches:
 - While a message is waiting in a batch, no attempt at its text is worth resending. Only that message's own Fate says "in batch".
 - `H` goes by the routes that are silent or degraded once it has judged them again. `h` works on any route.
 - `m` hands over the open route's highlighted message as a batch of one, whether or not it's worth resending. Its reason is `failed` if a part failed or was rejected, and otherwise `unconfirmed`.
-- Like `h`, `m` first reads the logs and judges the routes again, as any refresh does. A refusal gives the first of these that applies: the logs aren't read to their ends, or the message has been forgotten, has been resent, has a newer attempt that hasn't been, has a delivered attempt, has expired (even if it was rejected too), or has an attempt waiting in a batch.
-- An `m` that's pressed while the watch is busy goes by the list that was still on the screen. If that list was changing, and the operator also moved the highlight or pressed `f` meanwhile, it's refused. A key counts as pressed when it reaches the watch's terminal, so rule 17 doesn't cover the delay on a remote connection.
+- Like `h`, `m` reads the logs and batches.json and judges the routes again, both before it asks and after `y`. A refusal gives the first of these that applies: the logs aren't read to their ends, or the message has been forgotten, has been resent, has a newer attempt that hasn't been, has a delivered attempt, has expired (even if it was rejected too), or has an attempt waiting in a batch.
+- A `y` that was typed before the question was drawn is ignored, and the question stays. Every other key cancels it and does nothing else, even Ctrl-C. A click or a paste does nothing.
+- The question wraps if it's long. It's refused if the screen is too small for all of it, and withdrawn if the screen becomes so.
 - A batch is written as next-batch.tmp in the `--out` folder, then recorded in batches.json, and then moved into the outbox. A failure or a crash after it's recorded leaves it waiting, perhaps with no file.
 - The watch won't start if batches.json is damaged or unreadable. If it's missing, there are no batches.
 - Handing over and releasing lock the `--out` folder and read batches.json again, so watches that share a folder can't hand a text over twice. They're refused if the folder stays locked for 2 seconds, or the file has been damaged. Until then, each watch shows only the batches that it knows.

@@ -29,7 +29,7 @@ What's normal is learned from the last day, but is never under 90% confirmed wit
 | s | save the open route's resend list, as `watch-data/resend-ROUTE.jsonl` |
 | h | hand the open route's resend list to the gateway, as a batch |
 | H | on the table of routes, make one batch from all that are silent or degraded |
-| m | hand over just the highlighted message, as a batch of one |
+| m | hand over just the highlighted message, as a batch of one, if you answer `y` |
 | b, r | show the batches, and release the chosen one |
 | f | switch between the messages that are worth resending and all of them |
 | l | say why lines of the logs were skipped |
@@ -39,7 +39,7 @@ What's normal is learned from the last day, but is never under 90% confirmed wit
 
 `h` and `H` read the logs again, and write `watch-data/outbox/batch-000001.jsonl` and so on, for the gateway to take. A batch has a resend list's lines, by soonest expiry and then by id. `s` hands nothing over.
 
-`m` does the same for the message that's highlighted in an open route, without asking. It needn't be worth resending: press `f` to find one that's fresh or was rejected. Its reason is `failed` if a part failed or was rejected, and otherwise `unconfirmed`. `m` is refused, and says why, if the message has expired, has been resent or has a newer attempt that hasn't been, or if its text is delivered or waiting in a batch.
+`m` does the same for the message that's highlighted in an open route, but asks first: "Hand over m6 to +447700900106?" `y` hands over that message, whatever the list has done meanwhile. Any other key cancels, and does nothing else. The message needn't be worth resending: press `f` to find one that's fresh or was rejected. Its reason is `failed` if a part failed or was rejected, and otherwise `unconfirmed`. `m` is refused, and says why, if the message has expired, has been resent or has a newer attempt that hasn't been, or if its text is delivered or waiting in a batch. That's checked before asking, and again after `y`. It's also refused if the screen is too small for the whole question.
 
 In the top row, the highlight passes to each new message as it arrives. In any other row it stays on its message until that leaves the list, and then passes to another.
 
@@ -84,7 +84,6 @@ In a resend list, the reason is `failed` or `unconfirmed`. The list is right whe
 - Lines that are lost in a rotation don't stop a save. Rotate the logs by renaming them: copying and truncating can lose their last second of lines.
 - Carriers' ids have to be unique, and so do those of messages.
 - Only what the watch sees ends an acknowledgement. One at a share under 20% ends only by a new silence, a recovery or its hour.
-- `m` goes by what was highlighted when the key reached the watch's terminal. Over a slow connection, your screen may be behind that.
 - Each watch needs its own `--out` folder. The outbox has to be an ordinary folder in it, and not a mount or a link to somewhere else.
 - After a restart, a batch's states come from the logs that you name. If a resend or a delivery is only in a rotated log that you leave out, its message is waiting again.
 - One `--least-normal` serves all routes, so lowering it for one carrier lets the others' normals sink as far.
@@ -121,7 +120,7 @@ Ages and expiries go by the time when a refresh or an action began. So a message
 **Batches**
 - A batch is written only after the logs have been read again, to their ends, and is never empty. It never has two attempts at one text, or a text that's waiting in a batch that the watch knows.
 - One from `h` or `H` has exactly the messages that are worth resending on its routes, in order of expiry and id. Choosing those routes is only tested.
-- One from `m` has just the message that the watch took to be highlighted, with its own recipient, expiry and reason. That message passes the checks in "Batches" above, and those checks refuse no other. Matching the highlight to the screen is only tested, and can go wrong while the terminal is held up or the list is changing (REVIEWS.md, bugs 2 and 3).
+- One from `m` is written only on a yes. It has just the message and the recipient that the watch asked about, with that message's own expiry and reason. The message passes the checks in "Batches" above, and those checks refuse no other. That the question is about the highlighted message and is drawn whole, and that only a `y` after it is a yes, is only tested.
 - A batch's file is moved into the outbox only after the whole list has been saved in it, and a record with all of its messages has been saved.
 - Adding a batch to the record raises the next number, and drops no earlier batch until 24 hours after its last expiry. Releasing one changes no other, and happens only if something in it is waiting and its file has gone. That nothing else changes the record is only tested.
 - Each message has the first state that applies. A batch's five counts are those of its messages' states, and add up to its size. It's stuck exactly when it's at least 10 minutes old with messages waiting. That `b` and the heading cover every batch, as it stands now, is only tested.

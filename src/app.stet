@@ -1,7 +1,8 @@
 // The program's state, and what an operator can do to it. This knows nothing about drawing.
+import io
 import ./acknowledgements { Acknowledgements }
 import ./batches { BatchNumber, BatchReport, Batches, lock_record }
-import ./browser { Browser, Cause }
+import ./browser { Browser }
 import ./feed { Feed }
 import ./health { Criteria }
 import ./outbox
@@ -10,6 +11,7 @@ import ./resend {
   sends_nothing_twice, worth_resending,
 }
 import ./survey { RouteReport, count_resends, overdue_ages, survey }
+import ./unseen { Unseen }
 import ./wording
 import ./ledger { Ledger }
 
@@ -36,7 +38,10 @@ fn Scope.covers(self, route: RouteReport) -> Bool {
   }
 }
 
-type Change = hand_over(Scope) | hand_over_one(Text) | release(BatchNumber)
+// The message that the operator is asked about, as the question shows it.
+pub data Choice { id: Text, to: Text }
+
+type Change = hand_over(Scope) | hand_over_one(Choice) | release(BatchNumber)
 
 pub type App {
   pub readonly feed: Feed,
@@ -52,6 +57,8 @@ pub type App {
   pub readonly browser: Browser? = none,  // This is there while the selected route is open.
   pub readonly shows_batches: Bool = false,
   pub readonly batch_to_release: BatchNumber? = none,  // This is there while the watch is asking.
+  pub readonly message_to_hand_over: Choice? = none,   // So is this.
+  pub readonly unseen: Unseen = Unseen.new(),
   pub dialog: Dialog? = none,
   pub readonly remark: Remark? = none,
   // The selection goes by name, so that it stays on its route when the order changes.
@@ -145,7 +152,7 @@ pub fn App.refresh(edit self, now: Moment) {
   @surveyed_at = now
   healths = Map.of(@routes, route => (route.name, route.health))
   has_any_ended = @acknowledgements.review(healths, now)
-  reload(edit @browser, @routes, @selected_name, @feed.ledger, @batches, now, :news)
+  reload(edit @browser, @routes, @selected_name, @feed.ledger, @batches, now)
 
   if has_any_ended {
     @save_acknowledgements()
@@ -163,14 +170,13 @@ fn reload(
   ledger: Ledger,
   batches: Batches,
   now: Moment,
-  cause: Cause,
 ) {
   route = routes.first_where(each_route => each_route.name == name) else {
     browser = none
     return
   }
 
-  if edit browser is some(open) { open.reload(ledger, batches, route, now, cause) }
+  if edit browser is some(open) { open.reload(ledger, batches, route, now) }
 }
 
 pub fn App.selected_row(self) -> Size {
@@ -193,23 +199,21 @@ pub fn App.select_row(edit self, row: Size) {
 
 pub fn App.open_route(edit self) {
   @browser = Browser.new()
-  reload(edit @browser, @routes, @selected_name, @feed.ledger, @batches, @surveyed_at, :operator)
+  reload(edit @browser, @routes, @selected_name, @feed.ledger, @batches, @surveyed_at)
 }
 
 pub fn App.close_route(edit self) { @browser = none }
 
 pub fn App.toggle_filter(edit self) {
   if edit @browser is some(browser) { browser.shows_all = not browser.shows_all }
-  reload(edit @browser, @routes, @selected_name, @feed.ledger, @batches, @surveyed_at, :operator)
+  reload(edit @browser, @routes, @selected_name, @feed.ledger, @batches, @surveyed_at)
 }
 
 pub fn App.select_message(edit self, row: Size) {
   if edit @browser is some(browser) { browser.select(row) }
 }
 
-pub fn App.begin_frame(edit self) {
-  if edit @browser is some(browser) { browser.begin_frame() }
-}
+pub fn App.begin_frame(edit self) { @unseen.begin_frame() }
 
 pub fn App.set_inspecting(edit self, is_inspecting: Bool) {
   if edit @browser is some(browser) { browser.is_inspecting = is_inspecting }
@@ -317,18 +321,39 @@ pub fn App.hand_over(edit self, scope: Scope, now: Moment) {
 }
 
 // The message is chosen before the logs are read again, since that can move the highlight.
-pub fn App.hand_over_highlighted(edit self, now: Moment) {
-  claim before outbox.write_batch(_, _, list, _, _) {
-    list.size == 1 and (old @browser)?.highlighted() == list[0].message
+pub fn App.ask_to_hand_over(edit self, now: Moment) {
+  claim outbox.write_batch never called
+
+  id = @browser?.highlighted() else {
+    @remark = nothing_to_hand_over
+    return
   }
 
-  if @browser?.highlighted() is some(id) {
-    @change_batches(:hand_over_one(id), now)
-  } else if @browser?.ids.is_empty() == false {
-    @warn("Not handed over: the list has just changed.")
-  } else {
-    @remark = nothing_to_hand_over
+  _ = @read_again(now) catch e { return @warn("Not handed over: {e}") }
+  line = @checked_line(id) catch refusal { return @add_remark(refusal) }
+  @message_to_hand_over = Choice { id, to: line.to }
+  @unseen.add(:question)
+}
+
+pub fn App.refuse_unshown_question(edit self) {
+  @message_to_hand_over = none
+  @warn("Not handed over: the question doesn't fit on the screen.")
+}
+
+// A yes that was typed ahead of the question is no answer to it, so the question stays.
+pub fn App.answer_hand_over(edit self, is_confirmed: Bool, now: Moment) {
+  claim before outbox.write_batch(_, _, list, _, _) {
+    is_confirmed
+      and not (old @unseen).has(:question)
+      and (old @message_to_hand_over) is some(asked)
+      and list.size == 1
+      and list[0].message == asked.id
+      and list[0].to == asked.to
   }
+
+  if is_confirmed and @unseen.has(:question) { return }
+  chosen = @message_to_hand_over.take() else return
+  if is_confirmed { @change_batches(:hand_over_one(chosen), now) }
 }
 
 pub fn App.ask_to_release(edit self, number: BatchNumber) {
@@ -341,8 +366,16 @@ pub fn App.answer_release(edit self, is_confirmed: Bool, now: Moment) {
   if is_confirmed { @change_batches(:release(number), now) }
 }
 
-// Like a save, this reads the logs again first. It reads the record again too, in case another
-// watch has been using the same folder.
+// Like a save, a change to the batches reads the logs again first. It reads the record again too,
+// in case another watch has been using the same folder. Returns the lock on that.
+fn App.read_again(edit self, now: Moment) -> io.Lock {
+  lock = lock_record(@folder)
+  if take Batches.load(@folder) is some(found) and found != @batches { @set_batches(found) }
+  @remark = none
+  @refresh(now)
+  lock
+}
+
 fn App.change_batches(edit self, change: Change, now: Moment) {
   claim before App.hand_over_as_surveyed(app, _, batches) {
     App.refresh called
@@ -357,16 +390,11 @@ fn App.change_batches(edit self, change: Change, now: Moment) {
   }
 
   refusal = if change is :release(_) { "Not released" } else { "Not handed over" }
-  _lock = lock_record(@folder) catch e { return @warn("{refusal}: {e}") }
-  saved = Batches.load(@folder) catch e { return @warn("{refusal}: {e}") }
-  if take saved is some(found) and found != @batches { @set_batches(found) }
-
-  @remark = none
-  @refresh(now)
+  _lock = @read_again(now) catch e { return @warn("{refusal}: {e}") }
   var batches = copy @batches
   outcome = match change {
     :hand_over(scope) => @hand_over_as_surveyed(scope, edit batches)
-    :hand_over_one(id) => @hand_over_one_as_surveyed(id, edit batches)
+    :hand_over_one(chosen) => @hand_over_one_as_surveyed(chosen, edit batches)
     :release(number) => @release_as_surveyed(number, edit batches)
   }
 
@@ -381,7 +409,7 @@ fn App.set_batches(edit self, take batches: Batches) {
   if @feed.state == :catching_up { return }
   count_resends(edit @routes, @feed.ledger, @batches, @surveyed_at)
   @batch_reports = @batches.reports(@feed.ledger, @surveyed_at)
-  reload(edit @browser, @routes, @selected_name, @feed.ledger, @batches, @surveyed_at, :news)
+  reload(edit @browser, @routes, @selected_name, @feed.ledger, @batches, @surveyed_at)
 }
 
 fn App.hand_over_as_surveyed(self, scope: Scope, edit batches: Batches) -> Remark {
@@ -406,11 +434,12 @@ fn App.hand_over_as_surveyed(self, scope: Scope, edit batches: Batches) -> Remar
   @publish(list, wording.messages(list.size), edit batches)
 }
 
-fn App.hand_over_one_as_surveyed(self, id: Text, edit batches: Batches) -> Remark {
+fn App.hand_over_one_as_surveyed(self, chosen: Choice, edit batches: Batches) -> Remark {
   // The batch has that message alone, by logs that were read to their ends.
   claim before outbox.write_batch(_, _, list, _, _) {
     @feed.state == :current
-      and @feed.ledger.messages.get(id) is some(message)
+      and @feed.ledger.messages.get(chosen.id) is some(message)
+      and message.to == chosen.to
       and may_be_chosen(@feed.ledger, @batches, message, @surveyed_at)
       and list.size == 1
       and is_line_for(list[0], message)
@@ -419,25 +448,35 @@ fn App.hand_over_one_as_surveyed(self, id: Text, edit batches: Batches) -> Remar
 
   // A message that can be handed over is, and anything else gives a warning.
   claim if @feed.state == :current
-      and @feed.ledger.messages.get(id) is some(message)
+      and @feed.ledger.messages.get(chosen.id) is some(message)
+      and message.to == chosen.to
       and may_be_chosen(@feed.ledger, @batches, message, @surveyed_at) {
     outbox.write_batch called
   }
 
   claim result.is_warning or outbox.write_batch returned _
 
+  line = @checked_line(chosen.id) catch refusal { return refusal }
+
+  // Its id may have been used again for someone else's message, while the watch was asking.
+  if line.to != chosen.to { return forgotten(chosen.id) }
+  @publish([line], chosen.id, edit batches)
+}
+
+// Returns the line for a message that the operator chose, or fails with the remark that refuses it.
+fn App.checked_line(self, id: Text) -> Resend {
   if @feed.state != :current {
-    return warning("Not handed over: the logs haven't been read to their ends.")
+    fail warning("Not handed over: the logs haven't been read to their ends.")
   }
 
-  chosen = @feed.ledger.messages.get(id)
-    else return warning("Not handed over: {id} has expired and been forgotten.")
-
-  line = Triage(@feed.ledger, @batches, @surveyed_at).chosen_line(chosen) catch refusal {
-    return warning("Not handed over: {wording.refusal(id, refusal)}.")
+  message = @feed.ledger.messages.get(id) else fail forgotten(id)
+  Triage(@feed.ledger, @batches, @surveyed_at).chosen_line(message) catch refusal {
+    fail warning("Not handed over: {wording.refusal(id, refusal)}.")
   }
+}
 
-  @publish([line], id, edit batches)
+fn forgotten(id: Str) -> Remark {
+  warning("Not handed over: {id} has expired and been forgotten.")
 }
 
 // `contents` is what the remark calls the list.

@@ -60,7 +60,7 @@ test "y hands over the message that was asked about, unless the logs have ruled 
 test "m hands over the highlighted message alone, and leaves the rest for h" {
   log_failed([sent("m1"), sent("m2"), sent("m3")])
   var desk = Desk([])
-  expect desk.press("\r{down}m").contains("Handed over batch 1: m2\n")
+  expect desk.press_and_agree("\r{down}m").contains("Handed over batch 1: m2\n")
   expect io.read_text(first_file)
     == `{"message":"m2","route":"north","to":"+4477","expires":"2027-01-08T12:40:00.000Z","reason":"failed"}`
       + "\n"
@@ -74,7 +74,7 @@ test "a fresh message can be handed over from among all messages, and stays fres
   expect desk.app.routes[0].health.fresh_count == 1 and desk.resend_count("north") == 0
   before = copy desk.app.routes
   expect desk.press("\rm").contains("Nothing to hand over.") and has_made_no_batch()
-  expect desk.press("fm").contains("fresh, in batch 1") and batch_file(1) == "m1"
+  expect desk.press_and_agree("fm").contains("fresh, in batch 1") and batch_file(1) == "m1"
   expect io.read_text(first_file).contains(`"unconfirmed"`) and desk.app.routes == before
 }
 
@@ -87,7 +87,7 @@ test "a rejected message's batch is followed like any other, and a release doesn
 
   var desk = Desk([])
   expect desk.resend_count("north") == 0
-  expect desk.press("\rfm").contains("Handed over batch 1: m1") and batch_file(1) == "m1"
+  expect desk.press_and_agree("\rfm").contains("Handed over batch 1: m1") and batch_file(1) == "m1"
   expect io.read_text(first_file).contains(`"failed"`)
 
   desk = Desk.open(start)
@@ -96,7 +96,7 @@ test "a rejected message's batch is followed like any other, and a release doesn
   io.remove(first_file)
   expect desk.press("ry{escape}").contains("Released batch 1.") and desk.resend_count("north") == 0
   expect desk.press("\rh").contains("Nothing to hand over.")
-  expect desk.press("fm").contains("Handed over batch 2: m1")
+  expect desk.press_and_agree("fm").contains("Handed over batch 2: m1")
 }
 
 test "m is refused for a message that has been resent, and takes its resend" {
@@ -106,7 +106,7 @@ test "m is refused for a message that has been resent, and takes its resend" {
   expect desk.press("fm").contains("Not handed over: m1 has been resent.") and has_made_no_batch()
   _ = desk.press(escape)
   _ = desk.open_route("south")
-  expect desk.press("m").contains("Handed over batch 1: n1") and batch_file(1) == "n1"
+  expect desk.press_and_agree("m").contains("Handed over batch 1: n1") and batch_file(1) == "n1"
 }
 
 test "m is refused for a message with a newer attempt, and takes that one" {
@@ -114,7 +114,8 @@ test "m is refused for a message with a newer attempt, and takes that one" {
   var desk = Desk([])
   expect desk.press("\rf{down}m").contains("Not handed over: m2 has a newer attempt, m3 on north.")
   expect has_made_no_batch()
-  expect desk.press("\x1b[Am").contains("Handed over batch 1: m3") and batch_file(1) == "m3"
+  expect desk.press_and_agree("\x1b[Am").contains("Handed over batch 1: m3")
+    and batch_file(1) == "m3"
 }
 
 test "a message that the screen hasn't shown doesn't take the highlighted one's place" {
@@ -122,7 +123,7 @@ test "a message that the screen hasn't shown doesn't take the highlighted one's 
   var desk = Desk([])
   _ = desk.press(each("\r", "\rf"))
   log_failed([sent("m2", 0s)])
-  expect desk.press("m").contains("Handed over batch 1: m1") and batch_file(1) == "m1"
+  expect desk.press_and_agree("m").contains("Handed over batch 1: m1") and batch_file(1) == "m1"
   expect desk.resend_count("north") == 1
 }
 
@@ -132,7 +133,7 @@ test "m leaves a silent route's health and tick alone, and the rest of its list 
   before = desk.press("\ra{escape}")
   health = desk.app.routes[0].health
   expect desk.press("m") == before and has_made_no_batch()
-  expect desk.press("\rm").contains("Handed over batch 1: m49") and batch_file(1) == "m49"
+  expect desk.press_and_agree("\rm").contains("Handed over batch 1: m49") and batch_file(1) == "m49"
   expect io.read_text(first_file).contains(`"unconfirmed"`)
   expect desk.press(escape).contains("north silent ✓") and desk.app.routes[0].health == health
   expect desk.resend_count("north") == 49
@@ -152,6 +153,14 @@ test "m hands over nothing if the highlighted message is ruled out by what the s
   log_failed([Sending { ..sent("other", 40m), expires: start + 72h }, m1, m2])
   var desk = Desk([])
   _ = desk.press(each("\r", "\rf"))
+
+  // The checks are made both before asking and after the answer.
+  key = each("m", "y")
+  if key == "y" {
+    expect desk.press("m").contains("Hand over m2 ")
+    desk.look()
+  }
+
   reason = match each(0..7) {
     0 => {
       log_status([m2], :delivered)
@@ -183,13 +192,16 @@ test "m hands over nothing if the highlighted message is ruled out by what the s
     }
   }
 
-  expect desk.press("m").contains("Not handed over: {reason}") and has_made_no_batch()
+  screen = desk.press(key)
+  expect screen.contains("Not handed over: {reason}") and not screen.contains("Hand over m")
+  expect has_made_no_batch()
 }
 
 test "m is refused for a text that's waiting, in any watch, and that costs no number" {
   log_failed([sent("m2", replaces: "m1")])
   var desk = Desk([]), other = Desk([])
-  expect desk.press("\rf" + each("m", "h")).contains("Handed over batch 1")
+  screen = if each(true, false) { desk.press_and_agree("\rfm") } else { desk.press("\rfh") }
+  expect screen.contains("Handed over batch 1")
   io.remove(first_file)
   refusal = "Not handed over: the text of m2 is already waiting in a batch."
   expect desk.press("m").contains(refusal) and other.press("\rfm").contains(refusal)
@@ -197,71 +209,97 @@ test "m is refused for a text that's waiting, in any watch, and that costs no nu
   log_failed([sent("m3", 5m, replaces: "m1")])
   expect Desk([]).press("\rfm").contains("the text of m3 is already waiting")
   log_failed([sent("m4", 0s)])
-  expect Desk([]).press("\rm").contains("Handed over batch 2: m4")
+  expect Desk([]).press_and_agree("\rm").contains("Handed over batch 2: m4")
 }
 
-// The next keys are pressed during a refresh. They're read either with it, or after it's drawn.
-fn Desk.begin_slow_refresh(edit self) {
-  if each(true, false) { _ = @wait(1s) }
-  @advance(1s)
-}
-
-test "an m that's pressed during a refresh is for the message that was on the screen" {
+test "a y that's typed ahead of the question doesn't answer it, and the question stays" {
   log_failed([sent("m1")])
   var desk = Desk([])
-  _ = desk.press(each("\r", "\rf"))
-  log_failed([sent("m2", 0s)])
-  desk.begin_slow_refresh()
-  expect desk.press("m").contains("Handed over batch 1: m1") and desk.resend_count("north") == 1
-  desk.look()
-  expect desk.press("m").contains("Handed over batch 2: m2")
-}
-
-test "m keeps up with the screen when one slow refresh follows another" {
-  log_failed([sent("m0")])
-  var desk = Desk([])
-  _ = desk.press("\r")
-  shown = each(1..=4)
-  for number in 1..=shown + 1 {
-    log_failed([sent("m{number}")])
-    _ = desk.wait(1s)
+  if each(true, false) {
+    _ = desk.press("\rmy")
+  } else {
+    // This y is pressed while the watch is busy with the m, and is read in the next frame.
+    _ = desk.press("\rm")
+    desk.advance(1s)
+    _ = desk.press("y")
   }
 
-  desk.advance(1s)
-  expect desk.press("m").contains("Handed over batch 1: m{shown}")
+  expect has_made_no_batch() and desk.screen().contains("Hand over m1 to +4477?")
+  desk.look()
+  expect desk.press("y").contains("Handed over batch 1: m1")
 }
 
-test "m doesn't take the next message when a refresh removes the highlighted one" {
-  log_failed([sent("m1"), sent("m2"), sent("m3")])
+test "any other key cancels, and does nothing else" {
+  log_failed([sent("m1"), sent("m2")])
   var desk = Desk([])
-  _ = desk.press("\r{down}")
-  log_status([sent("m2")], :delivered)
-  desk.begin_slow_refresh()
-  expect desk.press("m").contains("Not handed over: m2 was delivered.") and has_made_no_batch()
+  before = desk.press("\r")
+  _ = desk.press("m")
+  if each(true, false) { desk.look() }
+  key = each(
+    "n",
+    "Y",
+    "m",
+    "h",
+    "s",
+    "f",
+    "b",
+    "q",
+    "?",
+    " ",
+    "\r",
+    "\t",
+    escape,
+    down,
+    "\x1b[6~",
+    "\x08",
+    "\x19",
+    "\x03",
+    "\x1by",
+  )
+  expect desk.press(key) == before and desk.highlighted_message() == "m2"
+  desk.look()
+  expect desk.press("y") == before and has_made_no_batch() and not desk.session.has_quit()
 }
 
-test "m hands over nothing from a list that the operator hasn't seen" {
-  keys = each("m", "{down}m", "fm")
-  log_sent([sent("fresh", 10s)])
-  if keys != "m" { log_failed([sent("m1"), sent("m2")]) }
+test "the question has the whole id and recipient, or m is refused" {
+  id = "0f8fad5b-d9cb-469f-a165-70867728950e"
+  log_failed([Sending { ..sent(id), to: "+447700900101" }])
   var desk = Desk([])
-  _ = desk.press("\r")
-  log_failed([sent("m3"), sent("m4")])
-  desk.begin_slow_refresh()
-  expect desk.press(keys).contains("Not handed over: the list has just changed.")
+  expect desk.press("\rm").contains("Hand over {id} to +447700900101?")
+  desk.session.resize((50, 4))
+  expect desk.screen().contains("│ Hand over {id} │\n│ to +447700900101? │")
+  desk.look()
+
+  // The screen shrinks, either while the watch is asking or before.
+  is_asking = each(true, false)
+  if not is_asking { _ = desk.press("n") }
+  desk.session.resize((50, 3))
+  _ = desk.press(if is_asking { "y" } else { "m" })
+  desk.session.resize((80, 24))
+  desk.look()
+  expect desk.press("y").contains("Not handed over: the question doesn't fit on the screen.")
   expect has_made_no_batch()
 }
 
-test "a second m that's pressed before the first is shown doesn't take the next message" {
-  log_failed([sent("m1"), sent("m2")])
+test "y doesn't hand over another customer's message that has taken the id since" {
+  log_failed([sent("m1")])
   var desk = Desk([])
-  expect desk.press("\rmm").contains("m2 is already waiting") and desk.resend_count("north") == 1
+  _ = desk.press("\rm")
+  expect desk.wait(25h).contains("Hand over m1 to +4477?")
+  log_failed([Sending { ..sent("m1", -25h), to: "+4488" }])
+  desk.look()
+  expect desk.press("y").contains("m1 has expired and been forgotten") and has_made_no_batch()
 }
 
 test "when several operators press m or h at once, the text goes in just one batch" {
   log_failed([sent("m1")])
   simulate(only: [], () => {
-    _ = tasks.map(["m", "m", "h"], key => Desk.open(start).press("\rf{key}"))
+    _ = tasks.map(["m", "m", "h"], key => {
+      var desk = Desk.open(start)
+      _ = desk.press("\rf{key}")
+      desk.look()
+      desk.press("y")
+    })
   })
 
   expect io.list_names("data/outbox").size == 1 and batch_file(1) == "m1"

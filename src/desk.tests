@@ -77,8 +77,19 @@ pub fn Desk.wait(edit self, time: Duration) -> Text {
 }
 
 // Gives the operator a moment to see the screen, so that the next keys weren't typed ahead of it.
+// That's too short to count towards any message's age.
 pub fn Desk.look(edit self) {
-  for _ in 0..2 { _ = @wait(1ms) }
+  for _ in 0..2 {
+    @session.advance(1ms)
+    _ = @frame()
+  }
+}
+
+// Presses keys that end with m, and agrees to the question once it has been seen.
+pub fn Desk.press_and_agree(edit self, keys: Str) -> Text {
+  expect @press(keys).contains("Hand over ")
+  @look()
+  @press("y")
 }
 
 pub fn log_sent(records: [Sending]) {

@@ -33,7 +33,10 @@ const glossary: [(Str, Str); 10] = [
 const batch_keys: [(Str, Str); 6] = [
   ("h", "hand over the open route's resend list, as a batch"),
   ("H", "on the table of routes, make one batch from all that are silent or degraded"),
-  ("m", "hand over just the highlighted message, even if it's fresh or was rejected"),
+  (
+    "m",
+    "hand over just the highlighted message, even if it's fresh or was rejected. It asks first, and any key but y cancels",
+  ),
   ("s", "save the open route's list, and hand nothing over"),
   ("b", "show the batches, until 24 hours after their last expiry"),
   ("r", "release the chosen batch, once its file has left the outbox"),

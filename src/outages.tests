@@ -77,22 +77,28 @@ fn Model.hand_over(edit self, edit desk: Desk, edit rng: random.Rng) {
   })
 }
 
-// More is logged just before the key is pressed, and a refresh may get to it first. Since every
+// More is logged before the m and before the y, and a refresh may get to it first. Since every
 // message has failed, those that can be chosen are those on the list.
 fn Model.hand_over_one(edit self, edit desk: Desk, edit rng: random.Rng) {
   route = @logs.sent[rng.below(@logs.sent.size)].route
   _ = desk.open_route(route)
   _ = desk.press("f" + "\x1b[B".repeat(rng.below(3)))
   chosen = desk.highlighted_message()
-  @log_traffic(edit rng, desk.now)
-  if rng.chance(0.5) { _ = desk.wait(1s) }
+  if rng.chance(0.5) { @log_traffic(edit rng, desk.now) }
+  is_asking = desk.press("m").contains("Hand over {chosen} to ")
+  expect is_asking == @list(route, desk.now).any(record => record.message == chosen)
+  if is_asking {
+    desk.look()
+    @log_traffic(edit rng, desk.now)
+    if rng.chance(0.5) { _ = desk.wait(1s) }
+  }
 
   messages = @list(route, desk.now).filter(record => record.message == chosen)
   if messages.is_empty() {
-    expect desk.press("m").contains("Not handed over: ")
+    expect desk.press("y").contains("Not handed over: ")
     expect not io.exists(file_of(@batches.size + 1))
   } else {
-    @expect_batch(messages, edit desk, edit rng, (edit acting) => { _ = acting.press("m") })
+    @expect_batch(messages, edit desk, edit rng, (edit acting) => { _ = acting.press("y") })
   }
 
   _ = desk.press("\x1b")

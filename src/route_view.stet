@@ -55,7 +55,7 @@ pub fn show(edit app: App, now: Moment, room: Room, is_tall: Bool) {
 
   if ui.is_pressed(:char('s'), help: "save list") { app.save_resend_list(route.name, now) }
   if ui.is_pressed(:char('h'), help: "hand over") { app.hand_over(:route(route.name), now) }
-  if ui.is_pressed(:char('m'), help: "hand over one") { app.hand_over_highlighted(now) }
+  if ui.is_pressed(:char('m'), help: "hand over one") { app.ask_to_hand_over(now) }
   if ui.is_pressed(:char('f'), help: "filter") { app.toggle_filter() }
   if ui.is_pressed(:escape, help: "back") { app.close_route() }
 }

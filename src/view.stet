@@ -4,6 +4,7 @@ import extra/tui { Run }
 import ./app { App }
 import ./batches_view
 import ./dialogs
+import ./question_view
 import ./route_view { Room }
 import ./routes_view
 import ./styles
@@ -19,12 +20,19 @@ const tall_rows = 17
 // This runs again after every key or timer, so it changes the state only inside a handler.
 pub fn show(edit app: App, now: Moment) {
   // This has to come before the refresh, whose news isn't drawn until the end of this frame.
-  if app.browser?.has_unseen_news() == true and ui.every("frame", 1ms) { app.begin_frame() }
+  if not app.unseen.is_empty() and ui.every("frame", 1ms) { app.begin_frame() }
 
   is_catching_up = app.feed.state == :catching_up
   if ui.every("refresh", if is_catching_up { 1ms } else { refresh_interval }) { app.refresh(now) }
   if not app.shows_batches and ui.is_pressed(:char('b'), help: "batches") { app.open_batches() }
 
+  ui.with_size((columns, rows) => {
+    page(edit app, now)
+    question_view.show(edit app, now, columns, rows)
+  })
+}
+
+fn page(edit app: App, now: Moment) {
   ui.with_size(height: :fixed(1), (columns, _) => heading(app, now, columns))
   ui.with_size((columns, rows) => {
     spare_columns = columns - wide_columns

@@ -64,6 +64,7 @@ test "the help has a page on batches, which comes first on their screen" {
   expect screen.contains("h hand over the open route's") and screen.contains("messages waiting")
   expect screen.starts_with("Receipt Watch") and screen.contains("close")
   expect screen.contains("m hand over just the highlighted") and screen.contains("was rejected")
+  expect screen.contains("It asks first, and any key but y cancels")
   expect desk.press("?")
     .contains("Batches h, H or m hands resends over, b follows them, r releases one")
 }
@@ -88,6 +89,13 @@ test "no keys, waits or screen size can break the view" (choices: List<u8>, colu
     screen = if choice < 240 { desk.screen() } else { desk.wait(2h * (choice - 240)) }
     expect not screen.contains("\x1b")
   }
+}
+
+test "q quits even on a screen with no room at all" {
+  var desk = Desk([])
+  desk.session.resize((0, 0))
+  _ = desk.press("q")
+  expect desk.session.has_quit()
 }
 
 test "a small screen still shows the names and the messages" {

@@ -104,8 +104,10 @@ fn main() {
   terminal.add("\x1b".bytes)
   wait_for(terminal, edit screen, "Worth resending: 200")
 
-  _ = tasks.sleep(2s)  // A key that came at once would be taken for one that was typed ahead.
   terminal.add("m".bytes)
+  wait_for(terminal, edit screen, "Hand over m249987 to +4477?")
+  _ = tasks.sleep(2s)  // A key that came at once would be taken for one that was typed ahead.
+  terminal.add("y".bytes)
   wait_for(terminal, edit screen, "Handed over batch 2: m249987")
   wait_for(terminal, edit screen, "Worth resending: 199")
 
