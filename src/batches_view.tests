@@ -141,6 +141,13 @@ test "only y confirms a release" {
   expect desk.press("y").contains("│1 09:00:00 1 0 0 0 0 1 │")
 }
 
+test "a key with Ctrl cancels a release too" {
+  var desk = asking_to_release()
+  desk.session.send_event(:key(:char(Char(u8(each(97..=122)))), :ctrl))
+  expect not desk.screen().contains("Release batch")
+  expect not desk.app.batches.all[0].is_released
+}
+
 test "a release is refused if nothing is waiting, even if that began while the watch was asking" {
   var desk = asking_to_release()
   log_sent([sent("n1", 0s, replaces: "m1")])

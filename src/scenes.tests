@@ -140,6 +140,20 @@ test "the least normal is 90%, unless another is given" with scenarios {
   })
 }
 
+test "Ctrl-C quits while the watch is asking about a release" with scenarios {
+  with_silent_route(() => {
+    watch = start_watch()
+    expect shows(watch, "Silent for")
+    watch.type_text("\rh")
+    expect shows(watch, "Handed over batch 1")
+    remove_file("watch-data/outbox/batch-000001.jsonl")
+    watch.type_text("br")
+    expect shows(watch, "Release batch 1?")
+    watch.type_text("\x03")
+    expect watch.wait_for_exit(5s) == 130
+  })
+}
+
 test "an old log can go without stopping saves, and a live one can't" with scenarios {
   at = Clock.now() - 20m
   sent = ["m1", "m2"].map(id => json.encode(Sending { ..sending(id), at, expires: at + 4h }) + "\n")
