@@ -47,11 +47,11 @@ fn release_dialog(edit app: App, number: BatchNumber, now: Moment) {
     if ui.is_pressed(:char('y'), help: "release") { app.answer_release(true, now) }
     if ui.is_pressed(:escape, help: "cancel") { app.answer_release(false, now) }
 
-    // Any other key cancels too, apart from the terminal's own, such as Ctrl-C.
+    // Any other key cancels too. One with Ctrl is passed on, so that Ctrl-C still quits.
     ui.on_event(event => {
-      is_answer = event is :key(_, mods) and not mods.has_ctrl
-      if is_answer { app.answer_release(false, now) }
-      is_answer
+      :key(_, mods) = event else return false
+      app.answer_release(false, now)
+      not mods.has_ctrl
     })
 
     ui.key_help()

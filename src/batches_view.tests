@@ -137,7 +137,8 @@ fn asking_to_release() -> Desk {
 
 test "only y confirms a release" {
   var desk = asking_to_release()
-  expect not desk.press(each("n", "Y", "\r", " ", "r", "q")).contains("Release batch")
+  expect not desk.press(each("n", "Y", "\r", " ", "r", "q", "\t", "\x1b[B", "\x1b[6~"))
+    .contains("Release batch")
   expect desk.press("y").contains("│1 09:00:00 1 0 0 0 0 1 │")
 }
 
