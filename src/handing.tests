@@ -4,7 +4,7 @@ import system { FakeDisk }
 import tasks
 import ./desk { Desk, batch_file, log_failed, log_sent, log_status, write_logs }
 import ./records { Sending }
-import ./samples { Burst, sent, start }
+import ./samples { Burst, compressed_starts, sent, start }
 
 with Fs, Disk, FileInfo, FileControl = FakeDisk.new()
 
@@ -103,6 +103,21 @@ test "a receipt that the screen hasn't shown counts, and nothing goes while one 
   }
 
   expect desk.press(key).contains("Not handed over: the logs") and outbox_size() == 1
+}
+
+test "nothing goes while a live log is compressed, but another skipped line doesn't stop it" {
+  log_sent([sent("m1")])
+  var desk = Desk([])
+  io.save("receipts", compressed_starts[0])
+  _ = desk.wait(1s)
+  var screen = desk.press("\rh")
+  expect screen.contains("Not handed over: the logs") and outbox_size() == 0
+  expect screen.contains("Can't read receipts: it's compressed")
+
+  io.save("receipts", "oops\n")
+  _ = desk.wait(1s)
+  screen = desk.press("h")
+  expect screen.contains("Handed over batch 1") and screen.contains("skipped lines: 1")
 }
 
 test "a full disk gives a warning, and costs no number" {

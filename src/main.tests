@@ -2,6 +2,7 @@
 import sockets { FakeSignals }
 import system { FakeDisk, FakeEnv, FakeLog, FakeStdin, FakeStdout }
 import unix { FakeTerminal }
+import ./samples { compressed_starts }
 
 fn disk_with_empty_logs() -> FakeDisk {
   var disk = FakeDisk.new()
@@ -55,6 +56,15 @@ test "an old log has to be a plain file at the start" {
   if each(false, true) { io.make_folders("log.1") }
   Env.arguments += [option, "log.1"]
   expect main() == 1 and Log.lines[0].starts_with(`receipt-watch: "log.1": `)
+}
+
+test "a compressed log stops the watch from starting, whatever it's called" {
+  run_as_written()
+  name = each("log.gz", "log.jsonl")
+  io.save("./{name}", compressed_starts[each(0..compressed_starts.size)])
+  Env.arguments += [each("--old-receipts", "--receipts", "--old-sent", "--sent"), name]
+  Stdin.after(1s, "q")
+  expect main() == 1 and Log.lines[0].contains(name) and Log.lines[0].contains("compressed")
 }
 
 test "old logs can't stand in for live ones, or go with the demo" {

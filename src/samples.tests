@@ -40,6 +40,15 @@ pub fn receipt(id: Str, status: Status) -> Receipt {
   Receipt { at: start + 5s, route: "north", id, status }
 }
 
+// The first bytes of a file from gzip, bzip2, xz, zstd and pzstd.
+pub const compressed_starts: List<List<u8>> = [
+  [0x1f, 0x8b, 0x08, 0x00],
+  [0x42, 0x5a, 0x68, 0x39],
+  [0xfd, 0x37, 0x7a, 0x58, 0x5a, 0x00],
+  [0x28, 0xb5, 0x2f, 0xfd],
+  [0x50, 0x2a, 0x4d, 0x18],
+]
+
 // Returns messages of one age, of which the first `confirmed` were confirmed after `delay`.
 pub fn traffic(count: Int, confirmed: Int, age: Duration, delay: Duration = 5s) -> List<Sample> {
   List.filled_by(count, index => {

@@ -7,7 +7,7 @@ import server/scenarios {
 import ./desk { log_lines }
 import ./main
 import ./records { Sending }
-import ./samples { Burst, receipt, sending, south_is_silent, start }
+import ./samples { Burst, compressed_starts, receipt, sending, south_is_silent, start }
 
 fn with_silent_route(story: fn()) {
   offset = start - Clock.now()
@@ -180,6 +180,23 @@ test "an old log can go without stopping saves, and a live one can't" with scena
     remove_file("r")
     watch.type_text("s")
     expect shows(watch, "Not saved: the logs") and shows(watch, "Can't read r: ")
+  })
+}
+
+test "an old log that has been read can be compressed, with no warning" with scenarios {
+  at = Clock.now() - 20m
+  sent = json.encode(Sending { ..sending("m1"), at, expires: at + 4h }) + "\n"
+  delivery = json.encode(receipt("m1/1", :delivered)) + "\n"
+  files: List<(Str, [u8])> = [("s", sent), ("r", ""), ("r.1", delivery)]
+  scenarios.run(main.main, autostart: false, files: files, () => {
+    watch = start_command("--sent s --old-receipts r.1 --receipts r", has_terminal: true)
+    expect shows(watch, "1 message")
+    write_file("r.1.gz", compressed_starts[0])
+    remove_file("r.1")
+    wait(2s)
+    watch.type_text("\rh")
+    expect shows(watch, "Nothing to hand over") and is_showing(watch, "Worth resending: 0")
+    expect not is_showing(watch, "Can't read") and not is_showing(watch, "skipped")
   })
 }
 
