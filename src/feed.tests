@@ -2,7 +2,7 @@ import file_details
 import io
 import random
 import system { FakeDisk }
-import ./samples { receipt, sending, start }
+import ./samples { compressed_starts, receipt, sending, start }
 
 with Fs, Disk, FileInfo, FileControl = FakeDisk.new()
 
@@ -178,4 +178,48 @@ test "however and whenever an old log goes, the feed is current once it has all 
   if departure == :renamed { io.rename("older", "old") }
   for _ in 0..2 { feed.poll(start) }
   expect feed.state == :current and (feed.record_count(), feed.skipped_count) == expected
+}
+
+type Arrival = rotated | truncated | overwritten
+
+// Returns the log's file, for new contents to be written from its start.
+fn make_way(path: Path, arrival: Arrival) -> io.File {
+  if arrival == :rotated { io.rename(path, "rotated") }
+  file = io.open_to_write(path)
+  if arrival == :truncated { file.resize(0) }
+  file
+}
+
+test "however a live log comes to be compressed, it's unreadable for just as long as it is" (
+  kind: LogKind,
+  seed: u64,
+) {
+  var rng = random.new(seed), feed = feed_of([], []), written = 0
+  name = if kind == :sendings { "sent" } else { "receipts" }
+  for _ in 0..6 {
+    is_compressed = rng.chance(0.5)
+    signature = compressed_starts[rng.below(compressed_starts.size)]
+    record = record_for(kind, "{written}")
+
+    // A signature means nothing anywhere but at the start.
+    contents = if is_compressed {
+      concat([signature, "\n".repeat(rng.below(2))])
+    } else {
+      concat([record, "\n", signature, "\n"])
+    }
+
+    // The watch may look when only some of it has been written.
+    file = make_way("./{name}", Arrival.all[rng.below(if is_compressed { 3 } else { 2 })])
+    cut = rng.below(contents.size)
+    file.write_at(0, contents[..cut])
+    if rng.chance(0.5) { feed.poll(start) }
+    file.write_at(cut, contents[cut..])
+    if not is_compressed { written += 1 }
+
+    feed.poll(start)
+    while feed.state == :catching_up { feed.poll(start) }
+    expect feed.state
+      == if is_compressed { :unreadable("{name}: it's compressed") } else { :current }
+    expect feed.record_count() == written
+  }
 }
