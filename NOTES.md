@@ -84,6 +84,7 @@ Acknowledging:
 
 The logs:
 - Each has to be a plain file that exists at the start, and is read from its beginning. A live one is followed through rotation and truncation, and is unreadable whenever its name leads to anything but a plain file.
+- A log is compressed if it begins with the signature of gzip, bzip2, xz or zstd, whatever its name. One that is stops the watch from starting, and a live one is unreadable for as long as it is. An old one that's overwritten with compressed data after the start only gives skipped lines.
 - An old one is followed like any other while its name leads to the same file. When the name goes or leads to anything else, the rest of that file is read, and the log is finished for good, with no warning. What it said is kept, and half a line at its end is skipped and counted. While its name can't be looked up, as for lack of permission, it's unreadable.
 - Lines that are lost in a rotation don't stop a save, and give no warning. That happens if they're written just before a log is copied and truncated, to a rotated log after the new one has begun, or to a log that's rotated in and out while the watch is suspended.
 - A last line with no newline is read as soon as it's a whole JSON object. Anything less is taken to be still on its way, so it isn't reported and doesn't hold up a save.

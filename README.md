@@ -17,7 +17,7 @@ The demo runs a made-up gateway, in which a third route soon falls silent and th
 
     tmp/main --sent sent.jsonl --receipts receipts.jsonl
 
-Repeat `--sent` or `--receipts` for more live logs. Name each one that was rotated before you started with `--old-sent` or `--old-receipts`: it can then be compressed or removed, whereas a live log that goes stops all saves and handovers. `--window 15m` says which messages are recent, `--grace 1m` how long a message is left before it's judged, and `--out watch-data` where to save.
+Repeat `--sent` or `--receipts` for more live logs. Name each one that was rotated before you started with `--old-sent` or `--old-receipts`: once the watch has started, it can be compressed or removed, whereas a live log that goes or is compressed stops all saves and handovers. The watch won't start on a log that's already compressed with gzip, bzip2, xz or zstd, so unpack it first. `--window 15m` says which messages are recent, `--grace 1m` how long a message is left before it's judged, and `--out watch-data` where to save.
 
 What's normal is learned from the last day, but is never under 90% confirmed within a window, so a route that goes on failing stays in trouble. A lower normal is raised to that, in proportion at every age. For carriers that really confirm less, give `--least-normal` a whole number from 0 to 100. At 0, nothing is raised.
 
@@ -81,6 +81,7 @@ In a resend list, the reason is `failed` or `unconfirmed`. The list is right whe
 ## Limits
 
 - A receipt's `at` has to be when it reached the gateway, since that's how the watch learns how long receipts take. A receipt waits 24 hours for its sending record.
+- Skipped receipts don't stop a save or a handover, so a text whose delivery was on a skipped line can be resent. The screen counts skipped lines, and `l` says why.
 - Lines that are lost in a rotation don't stop a save. Rotate the logs by renaming them: copying and truncating can lose their last second of lines.
 - Carriers' ids have to be unique, and so do those of messages.
 - Only what the watch sees ends an acknowledgement. One at a share under 20% ends only by a new silence, a recovery or its hour.
@@ -115,7 +116,7 @@ Ages and expiries go by the time when a refresh or an action began. So a message
 - In the logs, only `replaces` in a part's first sending record links two attempts, and no line unlinks them.
 - Whenever the watch has caught up with the logs, a route's Resend count is the size of that list, and the open route's "Worth resending" has the same messages.
 - A save reads the logs again, and writes that same list only if each was read to its end. It says "Saved" only if the write succeeded.
-- A log counts as read only at the end of its file. A live log doesn't count while its name leads to a new file with lines in it, or to anything but a plain file. The watch stops following only an old log, and only once its name no longer leads to its file. The rest of following a log, through rotation, truncation, removal and a last line with no newline, is only tested.
+- A log counts as read only at the end of its file. A live log doesn't count while its name leads to a new file with lines in it, or to anything but a plain file. The watch stops following only an old log, and only once its name no longer leads to its file. The rest of following a log, through rotation, truncation, removal, compression and a last line with no newline, is only tested.
 
 **Batches**
 - A batch is written only after the logs have been read again, to their ends, and is never empty. It never has two attempts at one text, or a text that's waiting in a batch that the watch knows.

@@ -1,7 +1,8 @@
 // Keeps a ledger up to date with the gateway's logs.
+import io
 import json
 import ./batches { Batches }
-import ./follower { Follower }
+import ./follower { CompressedLog, Follower }
 import ./ledger { Conflict, Ledger }
 import ./normal { history }
 import ./records { Receipt, Sending }
@@ -66,7 +67,11 @@ pub fn Feed.poll(edit self, now: Moment) {
       @skip_reasons.push_front("{name}, line {number}: {reason}")
       if @skip_reasons.size > kept_reasons { @skip_reasons.pop_back() }
     }) catch e {
-      failure = e.unquoted()
+      failure = match e {
+        io.Error(problem) => problem.unquoted()
+        CompressedLog(_) => "{name}: it's compressed"
+      }
+
       continue
     }
 

@@ -8,6 +8,17 @@ const chunk_bytes = 1 << 20
 // This many of the last bytes read are looked at again, to see whether the file was rewritten.
 const remembered_bytes = 256
 
+// A compressed file begins with one of these.
+const signatures: List<List<u8>> = [
+  [0x1f, 0x8b],                      // gzip
+  ['B', 'Z', 'h'],                   // bzip2
+  [0xfd, '7', 'z', 'X', 'Z', 0x00],  // xz
+  [0x28, 0xb5, 0x2f, 0xfd],          // zstd
+  [0x50, 0x2a, 0x4d, 0x18],          // zstd, as pzstd writes it
+]
+
+pub data CompressedLog { name: Text }
+
 type Position {
   offset: Int = 0,
   line_count: Int = 0,
@@ -24,14 +35,20 @@ pub type Follower { path: Path, role: Role, file: io.File, position: Position = 
 pub type Progress = caught_up | behind | finished
 
 pub fn Follower.open(path: Path, role: Role = :live) -> Follower {
-  Follower { path, role, file: open_plain_file(path) }
+  Follower { path, role, file: open_log(path) }
 }
 
-// Reading a pipe would freeze the screen while its writer was quiet.
-fn open_plain_file(path: Path) -> io.File {
+// Reading a pipe would freeze the screen while its writer was quiet, and a compressed log would
+// seem to have no records.
+fn open_log(path: Path) -> io.File {
   file = io.open(path)
   if file.stat().kind != :file { fail file.error(:not_file) }
+  if is_compressed(file) { fail CompressedLog { name: file.name } }
   file
+}
+
+fn is_compressed(file: io.File) -> Bool {
+  signatures.any(signature => file.read_exact(0, signature.size) == signature)
 }
 
 pub fn Follower.name(self) -> Str { @file.name }
@@ -74,6 +91,14 @@ pub fn Follower.poll(edit self, handle: fn(Int, [u8])) -> Progress {
 
   size = min(opened.size - @position.offset, chunk_bytes)
   chunk = @file.read_exact(@position.offset, size) else return :behind  // It has just shrunk.
+
+  // This fails until the log's name leads to something that can be read.
+  if @role == :live and is_compressed(@file) {
+    @position = Position {}
+    @file = open_log(@path)
+    return :behind
+  }
+
   @position.advance(chunk, handle)
   if @position.offset < opened.size { return :behind }
   @position.read_last_line_if_whole(handle)
@@ -93,7 +118,7 @@ pub fn Follower.poll(edit self, handle: fn(Int, [u8])) -> Progress {
   // The gateway may go on writing to a rotated file until it has started on the new one.
   if current.is_same_file(opened) or current.size == 0 { return :caught_up }
 
-  @file = open_plain_file(@path)
+  @file = open_log(@path)
   @position.end_last_line(handle)
   @position = Position {}
   :behind

@@ -12,6 +12,7 @@ import ./app { App }
 import ./batches { DamagedRecord }
 import ./demo { Gateway }
 import ./feed { Feed, LogKind }
+import ./follower { CompressedLog }
 import ./health { Criteria }
 import ./normal { Percent, history }
 import ./outbox
@@ -112,6 +113,7 @@ pub fn main() -> u8 {
   var state = State.open(options) catch e {
     return match e {
       io.Error(problem) => io.report(1, "receipt-watch: {problem}")
+      CompressedLog(log) => io.report(1, "receipt-watch: {log.name} is compressed: unpack it first")
       json.Error(problem) => io.report(1, "receipt-watch: acknowledged.json is damaged: {problem}")
       DamagedRecord(problem) => io.report(1, "receipt-watch: {problem}")
     }
