@@ -79,6 +79,40 @@ test "a new silence isn't covered, even if the recovery before it went unseen" {
   expect desk.wait(30m).contains("south silent") and not desk.screen().contains("✓")
 }
 
+// South's silence has 30 messages. In 9 seconds 15 more can be judged, and the `confirmed` ones
+// that were sent just before those can be in 4.
+fn before_a_second_wave(confirmed: Int) -> Desk {
+  var desk = Desk([
+    south(2h, 200, 200),
+    south(10m, 30, 0),
+    south(56s, confirmed, confirmed),
+    south(51s, 15, 0),
+  ])
+  screen = desk.press("\ra\x1b")
+  expect screen.contains("south silent ✓") and screen.contains("none of 30 messages")
+  desk
+}
+
+test "a second silence doesn't keep the first one's tick, though its messages had been sent" {
+  var desk = before_a_second_wave(confirmed: 1)
+  if each(true, false) {
+    expect is_degraded_with_tick(desk.wait(8s))
+    _ = desk.wait(1s)
+  } else {
+    desk = Desk.open(start + 15s)
+  }
+
+  screen = desk.screen()
+  expect screen.contains("south silent") and screen.contains("none of 15 messages")
+  expect not screen.contains("✓") and not screen.contains("acknowledged")
+}
+
+test "with no confirmation between them, those messages join the silence, which keeps its tick" {
+  var desk = before_a_second_wave(confirmed: 0)
+  if each(true, false) { _ = desk.wait(15s) } else { desk = Desk.open(start + 15s) }
+  expect desk.screen().contains("south silent ✓") and desk.screen().contains("none of 45 messages")
+}
+
 test "one that can't be saved holds for this run, with a warning" {
   var desk = Desk(south_is_silent())
   Fs.free_bytes = 0
