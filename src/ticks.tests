@@ -1,9 +1,10 @@
 // Draws hours at the desk, and compares the tick on the screen with what the operator accepted.
 import random
 import system { FakeDisk }
-import ./desk { Desk, write_logs }
+import ./desk { Desk, log_sent, log_status, write_logs }
 import ./health { Health, Tally }
-import ./samples { Burst, start }
+import ./records { Sending }
+import ./samples { Burst, sent, start }
 
 with Fs, Disk, FileInfo, FileControl = FakeDisk.new()
 
@@ -57,5 +58,53 @@ test "a route has its tick for just as long as its trouble is no worse than was 
     has_tick = accepted is not none and desk.health().verdict.is_trouble()
     screen = desk.screen()
     expect screen.contains("✓") == has_tick and screen.contains("all acknowledged") == has_tick
+  }
+}
+
+// South's messages since its history, which are judged from a minute old.
+type Traffic { all: List<Sending> = [], confirmed: List<Sending> = [] }
+
+// Some are logged late, with dates among those of earlier ones, and some share a microsecond.
+fn Traffic.send(edit self, edit rng: random.Rng, now: Moment) {
+  age = start - now + [0s, 55s, 1m, 5m][rng.below(4)]
+  for _ in 0..rng.between(5, 14) {
+    @all.push(sent("m{@all.size}", age + 1us * rng.below(3), "south"))
+    log_sent(@all.last_items(1))
+  }
+}
+
+fn Traffic.confirm_one(edit self, edit rng: random.Rng) {
+  @confirmed.push(@all[rng.below(@all.size)])
+  log_status(@confirmed.last_items(1), :delivered)
+}
+
+fn Traffic.silence(self, now: Moment) -> List<Sending> {
+  @all.filter(record => {
+    now - record.at >= 1m and @confirmed.all(other => now - other.at < 1m or other.at < record.at)
+  })
+}
+
+test "a silence has a tick for just as long as it has a message that was in the acknowledged one" (
+  seed: u64,
+) {
+  set_time_limit(120s)
+  var rng = random.new(seed), traffic = Traffic {}, accepted = List<Sending>()
+  var desk = Desk([Burst { route: "south", age: 2h, count: 50, confirmed: 50 }])
+  for _ in 0..14 {
+    traffic.send(edit rng, desk.now)
+    if rng.chance(0.4) { traffic.confirm_one(edit rng) }
+    pause = [1s, 5s, 30s][rng.below(3)]
+    if rng.chance(0.25) { desk = Desk.open(desk.now + pause) } else { _ = desk.wait(pause) }
+    if desk.health().verdict == :healthy { accepted = [] }
+    if desk.health().verdict != :silent { continue }
+
+    silence = traffic.silence(desk.now)
+    if not silence.any(record => accepted.has(record)) { accepted = [] }
+    expect desk.screen().contains("south silent ✓") == not accepted.is_empty()
+    if rng.chance(if accepted.is_empty() { 0.8 } else { 0.1 }) {
+      desk.look()
+      _ = desk.press("\ra\x1b")
+      accepted = silence
+    }
   }
 }
