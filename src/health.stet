@@ -25,8 +25,13 @@ pub data Tally { sent: Int, confirmed: Int, expected: Int }
 // old.
 pub data Silence { tally: Tally, age: Duration } where age >= 0s
 
-pub data Health { verdict: Verdict, judged: Tally, silence: Silence?, fresh_count: Int }
-  where verdict != :silent or silence is not none
+pub data Health {
+  verdict: Verdict,
+  judged: Tally,
+  silence: Silence?,
+  fresh_count: Int,
+  judging_age: Duration,
+} where verdict != :silent or silence is not none
 
 // No alarm rests on fewer expected confirmations. On a working route, the chance that all of them
 // are missing is less than 1 in 20,000.
@@ -150,7 +155,7 @@ fn judge_mature(samples: [Sample], normal: Normal?, criteria: Criteria) -> Healt
     compare(judged)
   }
 
-  Health { verdict, judged, silence, fresh_count: 0 }
+  Health { verdict, judged, silence, fresh_count: 0, judging_age: judging_age(normal, criteria) }
 }
 
 fn is_alarming(silence: Silence, samples: [Sample], normal: Normal?, window: Duration) -> Bool {

@@ -111,7 +111,7 @@ fn findings_in(report: RouteReport) -> Findings {
     judged: report.health.judged,
     silence: report.health.silence,
     fresh_count: report.health.fresh_count,
-    judging_age: report.judging_age,
+    judging_age: report.health.judging_age,
     overdue_age: report.overdue_age,
     resend_count: report.resend_count,
   }
@@ -202,7 +202,7 @@ test "young messages show up in a route's charts only as fresh" (seed: u64) {
   traffic = draw_traffic(edit rng)
   reports = survey(ledger_with(traffic), Batches.new(), Criteria {}, start)
   old_enough = traffic.filter(sent => {
-    reports.any(report => report.name == sent.route and sent.age >= report.judging_age)
+    reports.any(report => report.name == sent.route and sent.age >= report.health.judging_age)
   })
 
   for without in survey(ledger_with(old_enough), Batches.new(), Criteria {}, start) {

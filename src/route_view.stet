@@ -161,7 +161,7 @@ fn describe_fate(message: Message, scene: Scene) -> (Text, Style) {
     :failed => ("failed", styles.bad)
     :rejected => ("rejected", styles.muted)
     :expired => ("expired", styles.muted)
-    :waiting if age < scene.route.judging_age => ("fresh", styles.muted)
+    :waiting if age < scene.route.health.judging_age => ("fresh", styles.muted)
     :waiting if age < scene.route.overdue_age => ("waiting", styles.plain)
     :waiting => ("overdue", styles.warning)
   }

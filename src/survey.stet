@@ -17,7 +17,6 @@ pub data RouteReport {
   health: Health,
   breakdown: Breakdown,
   baseline: Baseline,
-  judging_age: Duration,
   overdue_age: Duration,
   resend_count: Int = 0,
 }
@@ -35,7 +34,9 @@ pub fn survey(
   }
 
   // No message is judged before the grace has passed, or is too young once it's no longer recent.
-  claim every report in result { criteria.grace <= report.judging_age <= criteria.window }
+  claim every report in result {
+    criteria.grace <= report.health.judging_age <= criteria.window
+  }
 
   // Every route that has a message has one report, which counts what its resend list would have.
   claim every _, message in ledger.messages {
@@ -137,7 +138,7 @@ fn judge_routes(samples: Map<Text, List<Sample>>, criteria: Criteria) -> Map<Tex
   claim every route, report in result {
     report.name == route
       and report.resend_count == 0
-      and criteria.grace <= report.judging_age <= criteria.window
+      and criteria.grace <= report.health.judging_age <= criteria.window
   }
 
   claim every _, report in result { is_judged_from(report, samples, criteria) }
@@ -219,7 +220,6 @@ fn report_on(
     health: judge(samples, normal, criteria),
     breakdown: break_down(samples, normal, criteria),
     baseline,
-    judging_age: judging_age(normal, criteria),
     overdue_age: overdue_age(normal, criteria),
   }
 }

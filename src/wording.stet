@@ -66,7 +66,7 @@ pub fn basis(route: RouteReport, window: Duration) -> Text {
     :missing => "Learning takes {batch_size} messages over {span(window)} old."
   }
 
-  "Judged from {span(route.judging_age)} old. {baseline}"
+  "Judged from {span(route.health.judging_age)} old. {baseline}"
 }
 
 pub fn part_story(part: Part?) -> Text {

@@ -39,7 +39,7 @@ spec fn is_judged_by(
 ) -> Bool {
   judge(own, normal, criteria) returns _
     and report.health == judge(own, normal, criteria)
-    and report.judging_age == judging_age(normal, criteria)
+    and report.health.judging_age == judging_age(normal, criteria)
     and report.overdue_age == overdue_age(normal, criteria)
 }
 
@@ -76,11 +76,13 @@ pub proof fn young_messages_never_affect_a_report(
 
   // The ledgers agree on what isn't recent, and on those of this route's that are old enough.
   require at_least(criteria.window, a_messages, now) == at_least(criteria.window, b_messages, now)
-  require at_least(first.judging_age, a_messages, now)
+  require at_least(first.health.judging_age, a_messages, now)
       .filter(entry => entry.value.route == first.name)
-    == at_least(first.judging_age, b_messages, now).filter(entry => entry.value.route == first.name)
+    == at_least(first.health.judging_age, b_messages, now)
+      .filter(entry => entry.value.route == first.name)
 
-  claim first.judging_age == second.judging_age and first.overdue_age == second.overdue_age
+  claim first.health.judging_age == second.health.judging_age
+    and first.overdue_age == second.overdue_age
   claim first.health.judged == second.health.judged
     and first.health.silence == second.health.silence
   claim first.health.verdict == second.health.verdict
@@ -100,8 +102,8 @@ pub proof fn young_messages_never_affect_a_report(
     samples_or_none(b, route, now)
   }
 
-  samples_at_least(first.judging_age, a_messages, first.name, now)
-  samples_at_least(first.judging_age, b_messages, first.name, now)
+  samples_at_least(first.health.judging_age, a_messages, first.name, now)
+  samples_at_least(first.health.judging_age, b_messages, first.name, now)
   prove is_judged_from(first, a_samples, criteria) and is_judged_from(second, b_samples, criteria)
   same_normals(a_samples, b_samples, criteria.window)
   same_report(
@@ -167,10 +169,11 @@ proof fn same_report(
   require first.name == second.name and a_normals == b_normals
   require is_judged_among(first, a, a_normals, criteria)
     and is_judged_among(second, b, b_normals, criteria)
-  require a.filter(sample => sample.age >= first.judging_age)
-    == b.filter(sample => sample.age >= first.judging_age)
+  require a.filter(sample => sample.age >= first.health.judging_age)
+    == b.filter(sample => sample.age >= first.health.judging_age)
 
-  claim first.judging_age == second.judging_age and first.overdue_age == second.overdue_age
+  claim first.health.judging_age == second.health.judging_age
+    and first.overdue_age == second.overdue_age
   claim first.health.judged == second.health.judged
     and first.health.silence == second.health.silence
   claim first.health.verdict == second.health.verdict
