@@ -23,6 +23,7 @@ None.
 17. `m` hands over only the message that its question showed, and only after `y`.
 18. `m` doesn't affect any route's health or acknowledgement.
 19. However long a route has been failing, its normal never sinks below `--least-normal`.
+20. An acknowledgement never hides a new silence. That's one with none of the messages that the acknowledged silence had when `a` was pressed, even across a restart.
 
 ## Other rules
 Receipts:
@@ -78,7 +79,7 @@ Acknowledging:
 - A share under 20% can't fall 20 points, so its acknowledgement ends only by a new silence, a recovery or its hour.
 - An acknowledgement also ends if the clock goes back to before it, or if the watch has no messages left for its route.
 - A low share ends an acknowledgement only while the route is degraded, and not while it's "unsure".
-- An acknowledgement of a degraded route that was saved without a share, by an older version, ends when the routes are first judged. One of a silent route holds.
+- An acknowledgement of a degraded route that was saved without a share, by an older version, ends when the routes are first judged. One of a silent route holds for a silence whose first message was old enough to judge when it was given.
 - Acknowledgements are kept in acknowledged.json, which is read at the start. Each watch needs its own folder: if several share one, each shows its own, and the last to save wins. The watch won't start if that file is damaged.
 - If that file can't be saved, the watch warns once, and tries again at each refresh. A restart before it succeeds goes by the last file that was saved.
 

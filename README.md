@@ -57,7 +57,7 @@ The watch keeps its record of batches in `watch-data/batches.json`, and won't st
 ## Acknowledging
 
 An acknowledged route has a tick for an hour, or until it recovers or gets worse. Its *share* is Confirmed divided by Normal, before rounding, and it's worse when:
-- a new silence begins, or
+- a new silence begins, which is one with none of the messages of a silence that you acknowledged, or
 - it was degraded when you acknowledged it, and is now degraded with a share 20 percentage points or more below the one that was on the screen then. After 140 of 200, the tick stays at 201 of 400, and goes at 200 of 400.
 
 Acknowledging a silent route also covers it being degraded, at any share. A tick that has gone stays gone, even if the share rises. Pressing `a` again, tick or no tick, starts afresh from the present share. All of this carries on across a restart.
@@ -131,7 +131,7 @@ Ages and expiries go by the time when a refresh or an action began. So a message
 
 **Acknowledging**
 - After every refresh and every action, a route has a tick exactly when it's silent or degraded and has an acknowledgement that still covers it. That means one under an hour old, with the trouble in the route's row no worse, as "Acknowledging" above defines that. While the watch is catching up, the rows and their ticks stay as they were last judged.
-- If the route was silent when you acknowledged it, a new silence is proved to end the tick only if its first message was sent after that. One that reaches back further keeps the tick (REVIEWS.md, bug 1).
+- An acknowledgement of a silence records when its first and last messages were sent, and covers only a silence whose own period overlaps that. That this is the same as having one of its messages is only tested. One that an older version saved goes by the rule in NOTES.md.
 - An acknowledgement records the health in the route's row. It ends when the route is seen healthy or worse, or its hour is up, and is never dropped while it covers its route. Only acknowledging adds or changes one, so an ended one can't come back in that run.
 - A save is tried whenever one ends, and again at each judging after a failure. The first failure leaves a warning. That they survive a restart is only tested.
 

@@ -1,7 +1,7 @@
 // Which troubles an operator has said that they know about.
 import io
 import json { Json }
-import ./health { Health, Tally }
+import ./health as judging { Health, Period, Tally }
 import ./normal { one_message }
 
 // Trouble that lasts this long asks for attention again.
@@ -19,8 +19,17 @@ fn Share.has_worsened_to(self, judged: Tally) -> Bool {
   100 * one_message * fall >= worse_by_points * i128(@expected) * judged.expected
 }
 
-// `share` is that of a degraded route. Older versions didn't save it.
-data Acknowledgement { at: Moment, was_silent: Bool, share: Share? }
+// `share` is that of a degraded route, and `silence` that of a silent one. Older versions didn't
+// save them.
+data Acknowledgement { at: Moment, was_silent: Bool, share: Share?, silence: Period? }
+
+fn Acknowledgement.is_for_silence(self, health: Health, now: Moment) -> Bool {
+  present = health.silence else return false
+  if @silence is some(accepted) { return accepted.overlaps(present.period(now)) }
+
+  // With no period to go by, its first message has to have been old enough to be in that silence.
+  present.age - (now - @at) >= health.judging_age
+}
 
 // An acknowledgement is for one spell of trouble, at its worst when it was given.
 fn Acknowledgement.still_holds(self, health: Health, now: Moment) -> Bool {
@@ -28,7 +37,7 @@ fn Acknowledgement.still_holds(self, health: Health, now: Moment) -> Bool {
   if not @was_silent and @share is none { return false }  // Nobody knows what was accepted.
   match health.verdict {
     :healthy => false
-    :silent => @was_silent and health.silence is some(silence) and silence.age >= now - @at
+    :silent => @was_silent and @is_for_silence(health, now)
     :degraded => @was_silent or (@share is some(share) and not share.has_worsened_to(health.judged))
     :unsure | :learning | :fresh | :idle => true
   }
@@ -45,6 +54,12 @@ pub fn Acknowledgements.add(edit self, route: Str, health: Health, now: Moment) 
   claim @by_route.get(route) is some(given)
     and given.at == now
     and given.was_silent == (health.verdict == :silent)
+    and (if health.verdict == :silent {
+      health.silence is some(silence)
+        and given.silence is some(accepted)
+        and accepted.first == now - silence.age
+        and accepted.last == now - silence.newest_age
+    })
     and if health.verdict == :degraded {
       given.share is some(share)
         and share.confirmed == health.judged.confirmed
@@ -63,7 +78,9 @@ pub fn Acknowledgements.add(edit self, route: Str, health: Health, now: Moment) 
     none
   }
 
-  @by_route[route] = Acknowledgement { at: now, was_silent: health.verdict == :silent, share }
+  was_silent = health.verdict == :silent
+  silence = if was_silent { health.silence.map(present => present.period(now)) } else { none }
+  @by_route[route] = Acknowledgement { at: now, was_silent, share, silence }
 }
 
 // Says that the present share is over the accepted one less a fifth, with the fractions cleared.
@@ -72,11 +89,17 @@ spec fn is_within_20_points(accepted: Share, judged: Tally) -> Bool {
     > (5000 * accepted.confirmed - accepted.expected) * judged.expected
 }
 
+// Says that the silence is neither wholly after the one that was accepted, nor wholly before it.
+spec fn is_same_silence(given: Acknowledgement, health: Health, now: Moment) -> Bool {
+  silence = health.silence else return false
+  accepted = given.silence else return silence.age - (now - given.at) >= health.judging_age
+  not (now - silence.age > accepted.last or now - silence.newest_age < accepted.first)
+}
+
 spec fn is_no_worse(given: Acknowledgement, health: Health, now: Moment) -> Bool {
   match health.verdict {
     :healthy => false  // This is a recovery.
-    :silent =>
-      given.was_silent and health.silence is some(silence) and silence.age >= now - given.at
+    :silent => given.was_silent and is_same_silence(given, health, now)
     _ if given.was_silent => true
     :degraded => given.share is some(share) and is_within_20_points(share, health.judged)
     else => given.share is not none
@@ -104,9 +127,7 @@ pub fn Acknowledgements.review(edit self, healths: Map<Text, Health>, now: Momen
     now - kept.at < 1h
       and healths.get(route) is some(health)
       and health.verdict != :healthy
-      and if health.verdict == :silent {
-        kept.was_silent and health.silence is some(silence) and silence.age >= now - kept.at
-      }
+      and if health.verdict == :silent { kept.was_silent and is_same_silence(kept, health, now) }
   }
 
   // None that was for a degraded route survives a fall of 20 points, or without a share to go by.

@@ -113,6 +113,15 @@ test "with no confirmation between them, those messages join the silence, which 
   expect desk.screen().contains("south silent ✓") and desk.screen().contains("none of 45 messages")
 }
 
+test "a silence keeps its tick until the last of the acknowledged messages has left it" {
+  var desk = Desk([south(2h, 50, 50), south(10m, 20, 0), south(9m, 1, 0)])
+  _ = desk.press("\ra\x1b")
+  write_logs([south(9m + 1us, 1, 1), south(5m, 20, 0)])
+  expect desk.wait(1s).contains("south silent ✓") and desk.screen().contains("none of 21 messages")
+  write_logs([south(9m, 1, 1)])
+  expect desk.wait(1s).contains("none of 20 messages") and not desk.screen().contains("✓")
+}
+
 test "one that can't be saved holds for this run, with a warning" {
   var desk = Desk(south_is_silent())
   Fs.free_bytes = 0
@@ -272,6 +281,15 @@ test "one that was saved without a share holds for a silence, and ends for a deg
   } else {
     is_degraded_without_tick(screen)
   }
+}
+
+test "one that an older version saved, without its silence's period, doesn't cover the next" {
+  confirmed = each(0, 1)
+  _ = before_a_second_wave(confirmed)
+  given = "\{\"at\":\"{start}\",\"was_silent\":true,\"share\":null}"
+  Fs.write_file("data/acknowledged.json", "\{\"by_route\":\{\"south\":{given}}}")
+  screen = Desk.open(start + 15s).screen()
+  expect screen.contains("south silent") and screen.contains("✓") == (confirmed == 0)
 }
 
 test "one that ended while the disk was full stays ended after a restart" {

@@ -22,8 +22,20 @@ pub fn Verdict.is_trouble(self) -> Bool { self is :silent | :degraded }
 pub data Tally { sent: Int, confirmed: Int, expected: Int }
 
 // The messages that were sent after the newest one to be confirmed, of which the first is `age`
-// old.
-pub data Silence { tally: Tally, age: Duration } where age >= 0s
+// old, and the last `newest_age`.
+pub data Silence { tally: Tally, age: Duration, newest_age: Duration } where 0s <= newest_age <= age
+
+// When a silence's first and last messages were sent. It has all of its route's messages between
+// those, so two silences have one in common just if their periods overlap.
+pub data Period { first: Moment, last: Moment }
+
+pub fn Silence.period(self, now: Moment) -> Period {
+  Period { first: now - @age, last: now - @newest_age }
+}
+
+pub fn Period.overlaps(self, other: Period) -> Bool {
+  @first <= other.last and other.first <= @last
+}
 
 pub data Health {
   verdict: Verdict,
@@ -173,7 +185,7 @@ spec fn is_unanswered(sample: Sample, samples: [Sample]) -> Bool {
 // A silence may reach back beyond the recent messages. That catches a route with little traffic,
 // and keeps the alarm on for one that the gateway has stopped using.
 fn find_silence(samples: [Sample], normal: Normal?, least: Percent) -> Silence? {
-  // Its age says whether it's the silence that was acknowledged, so that has to be exact.
+  // Its ages say whether it's the silence that was acknowledged, so they have to be exact.
   claim (result is none) == every sample in samples { not is_unanswered(sample, samples) }
   claim if result is some(silence) {
     (any sample in samples { is_unanswered(sample, samples) and sample.age == silence.age })
@@ -182,11 +194,20 @@ fn find_silence(samples: [Sample], normal: Normal?, least: Percent) -> Silence? 
       }
   }
 
+  claim if result is some(silence) {
+    (any sample in samples { sample.age == silence.newest_age })
+      and every sample in samples { sample.age >= silence.newest_age }
+  }
+
   confirmed = samples.filter(sample => sample.time_to_confirm is not none)
   limit = min(confirmed.map(sample => sample.age).min() else history, history)
   unanswered = samples.filter(sample => sample.age < limit)
-  age = try unanswered.map(sample => sample.age).max()
-  Silence { tally: tally(unanswered, normal, least), age }
+  ages = unanswered.map(sample => sample.age)
+  Silence {
+    tally: tally(unanswered, normal, least),
+    age: try ages.max(),
+    newest_age: try ages.min(),
+  }
 }
 
 // A route is degraded if over a quarter of its expected confirmations are missing, and that's at

@@ -29,8 +29,11 @@ test "a shortfall is compared with three square roots before any rounding" {
 test "silence is noticed before it has dented the recent total" {
   health = health_of(quick_history() + traffic(1000, 900, 10m) + traffic(12, 0, 2m))
   expect health.verdict == :silent
-  expect health.silence
-    == Silence { tally: Tally { sent: 12, confirmed: 0, expected: 10_800 }, age: 2m }
+  expect health.silence == Silence {
+    tally: Tally { sent: 12, confirmed: 0, expected: 10_800 },
+    age: 2m,
+    newest_age: 2m,
+  }
 }
 
 test "a silent route stays silent when its traffic stops, until something is confirmed" {

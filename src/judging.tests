@@ -135,10 +135,11 @@ fn model_findings(traffic: [Sent], route: Str, least_normal: Percent) -> Finding
     sent.age < 24h and mature.all(other => other.delay is none or other.age > sent.age)
   })
 
-  silence = unanswered
-    .map(sent => sent.age)
-    .max()
-    .map(age => Silence { tally: model_tally(unanswered, lessons, least_normal), age })
+  ages = unanswered.map(sent => sent.age).sorted()
+  silence = ages.last().map(age => {
+    Silence { tally: model_tally(unanswered, lessons, least_normal), age, newest_age: ages[0] }
+  })
+
   judged = model_tally(mature.filter(sent => sent.age <= 15m), lessons, least_normal)
   missing = judged.expected - 1000 * judged.confirmed
   is_silent = if lessons.is_empty() {
