@@ -48,7 +48,9 @@ fn open_log(path: Path) -> io.File {
 }
 
 fn is_compressed(file: io.File) -> Bool {
-  signatures.any(signature => file.read_exact(0, signature.size) == signature)
+  var start = [u8(0); 6]  // This has room for the longest signature.
+  size = file.read_at(0, edit start)
+  signatures.any(signature => start[..size].starts_with(signature))
 }
 
 pub fn Follower.name(self) -> Str { @file.name }
