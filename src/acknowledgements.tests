@@ -122,6 +122,21 @@ test "a silence keeps its tick until the last of the acknowledged messages has l
   expect desk.wait(1s).contains("none of 20 messages") and not desk.screen().contains("✓")
 }
 
+test "an a that's pressed before a new silence is drawn doesn't acknowledge it" {
+  var desk = Desk([south(2h, 200, 200), south(5m, 100, 50)])
+  expect desk.press("\r").contains("south: degraded")
+  write_logs([south(70s, 12, 0)])
+
+  // The key is read either with the refresh, or in the frame after it.
+  if each(true, false) { _ = desk.wait(1s) }
+  desk.advance(1s)
+  screen = desk.press("a")
+  expect screen.contains("south: silent") and not screen.contains("acknowledged at")
+  expect screen.contains("Not acknowledged: a new silence has just begun.")
+  desk.look()
+  expect desk.press("a").contains("south: silent, acknowledged")
+}
+
 test "one that can't be saved holds for this run, with a warning" {
   var desk = Desk(south_is_silent())
   Fs.free_bytes = 0
