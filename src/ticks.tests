@@ -84,27 +84,40 @@ fn Traffic.silence(self, now: Moment) -> List<Sending> {
   })
 }
 
+fn overlap(a: [Sending], b: [Sending]) -> Bool { a.any(record => b.has(record)) }
+
 test "a silence has a tick for just as long as it has a message that was in the acknowledged one" (
   seed: u64,
 ) {
   set_time_limit(120s)
-  var rng = random.new(seed), traffic = Traffic {}, accepted = List<Sending>()
+  var rng = random.new(seed)
+  var traffic = Traffic {}
+  var accepted = List<Sending>()
+  var seen = List<Sending>()
   var desk = Desk([Burst { route: "south", age: 2h, count: 50, confirmed: 50 }])
   for _ in 0..14 {
     traffic.send(edit rng, desk.now)
     if rng.chance(0.4) { traffic.confirm_one(edit rng) }
     pause = [1s, 5s, 30s][rng.below(3)]
-    if rng.chance(0.25) { desk = Desk.open(desk.now + pause) } else { _ = desk.wait(pause) }
-    if desk.health().verdict == :healthy { accepted = [] }
-    if desk.health().verdict != :silent { continue }
+    is_restart = rng.chance(0.25)
+    if is_restart { desk = Desk.open(desk.now + pause) } else { _ = desk.wait(pause) }
 
-    silence = traffic.silence(desk.now)
-    if not silence.any(record => accepted.has(record)) { accepted = [] }
-    expect desk.screen().contains("south silent ✓") == not accepted.is_empty()
-    if rng.chance(if accepted.is_empty() { 0.8 } else { 0.1 }) {
-      desk.look()
-      _ = desk.press("\ra\x1b")
-      accepted = silence
+    is_silent = desk.health().verdict == :silent
+    silence: List<Sending> = if is_silent { traffic.silence(desk.now) } else { [] }
+    if desk.health().verdict == :healthy or (is_silent and not overlap(silence, accepted)) {
+      accepted = []
     }
+
+    if is_silent and rng.chance(if accepted.is_empty() { 0.8 } else { 0.1 }) {
+      // The operator may have pressed it during the refresh, for the silence before.
+      has_looked = is_restart or rng.chance(0.7)
+      if has_looked { desk.look() }
+      _ = desk.press("\ra\x1b")
+      if has_looked or overlap(silence, seen) { accepted = copy silence }
+    }
+
+    expect desk.screen().contains("south silent ✓") == (is_silent and not accepted.is_empty())
+    desk.look()
+    seen = silence
   }
 }
