@@ -75,6 +75,7 @@ Batches:
 
 Acknowledging:
 - Only a silent or degraded route can be acknowledged. A recovery counts once the route is seen healthy.
+- An `a` that was pressed before a route's new silence was drawn is refused. A key counts as pressed when it reaches the watch's terminal, so over a slow connection the screen may be behind that. The same goes for a `y` and its question.
 - Only what the watch sees ends an acknowledgement, so one outlasts a recovery or a dip that came and went while the watch was stopped. Rule 6 stops there.
 - A share under 20% can't fall 20 points, so its acknowledgement ends only by a new silence, a recovery or its hour.
 - An acknowledgement also ends if the clock goes back to before it, or if the watch has no messages left for its route.

@@ -24,11 +24,11 @@ fn Share.has_worsened_to(self, judged: Tally) -> Bool {
 data Acknowledgement { at: Moment, was_silent: Bool, share: Share?, silence: Period? }
 
 fn Acknowledgement.is_for_silence(self, health: Health, now: Moment) -> Bool {
-  present = health.silence else return false
-  if @silence is some(accepted) { return accepted.overlaps(present.period(now)) }
+  present = health.silent_period(now) else return false
+  if @silence is some(accepted) { return accepted.overlaps(present) }
 
   // With no period to go by, its first message has to have been old enough to be in that silence.
-  present.age - (now - @at) >= health.judging_age
+  health.silence is some(silence) and silence.age - (now - @at) >= health.judging_age
 }
 
 // An acknowledgement is for one spell of trouble, at its worst when it was given.
@@ -78,8 +78,7 @@ pub fn Acknowledgements.add(edit self, route: Str, health: Health, now: Moment) 
     none
   }
 
-  was_silent = health.verdict == :silent
-  silence = if was_silent { health.silence.map(present => present.period(now)) } else { none }
+  (was_silent, silence) = (health.verdict == :silent, health.silent_period(now))
   @by_route[route] = Acknowledgement { at: now, was_silent, share, silence }
 }
 

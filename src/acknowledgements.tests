@@ -174,6 +174,7 @@ fn south_at(confirmed: Int, normal: Int) -> Desk {
 
 fn acknowledged_at(confirmed: Int, normal: Int) -> Desk {
   var desk = south_at(confirmed, normal)
+  desk.look()
   expect desk.press("\ra\x1b").contains("1 route in trouble, all acknowledged")
   desk
 }

@@ -4,7 +4,7 @@ import ./acknowledgements { Acknowledgements }
 import ./batches { BatchNumber, BatchReport, Batches, lock_record }
 import ./browser { Browser }
 import ./feed { Feed }
-import ./health { Criteria }
+import ./health { Criteria, Period }
 import ./outbox
 import ./resend {
   Resend, Triage, batch_list, is_batch_of, is_line_for, may_be_chosen, resend_list, save_list,
@@ -147,7 +147,9 @@ pub fn App.refresh(edit self, now: Moment) {
     @tidied_at = now
   }
 
+  earlier = Map.of(@routes, route => (route.name, route.health.silent_period(@surveyed_at)))
   @routes = survey(@feed.ledger, @batches, @criteria, now)
+  note_new_silences(edit @unseen, earlier, @routes, now)
   @batch_reports = @batches.reports(@feed.ledger, now)
   @surveyed_at = now
   healths = Map.of(@routes, route => (route.name, route.health))
@@ -158,6 +160,21 @@ pub fn App.refresh(edit self, now: Moment) {
     @save_acknowledgements()
   } else if @has_unsaved_acknowledgements {
     @retry_saving_acknowledgements()
+  }
+}
+
+// `earlier` has each route that was on the screen, with its period if it was silent.
+fn note_new_silences(
+  edit unseen: Unseen,
+  earlier: Map<Text, Period?>,
+  routes: [RouteReport],
+  now: Moment,
+) {
+  for route in routes {
+    period = route.health.silent_period(now) else continue
+    shown = earlier.get(route.name) else continue
+    is_same = shown is some(other) and other.overlaps(period)
+    if not is_same { unseen.add(:silence(route.name)) }
   }
 }
 
@@ -241,6 +258,7 @@ pub fn App.is_acknowledged(self, route: RouteReport) -> Bool {
 // This is for the trouble that's on the screen, and not any that has begun since.
 pub fn App.acknowledge(edit self, route: RouteReport) {
   proved require @routes.has(route) and route.health.verdict is :silent | :degraded
+  proved require not @unseen.has(:silence(route.name))
   claim before Acknowledgements.add(_, name, health, at) {
     name == route.name and health == route.health and at == old @surveyed_at
   }

@@ -29,10 +29,6 @@ pub data Silence { tally: Tally, age: Duration, newest_age: Duration } where 0s 
 // those, so two silences have one in common just if their periods overlap.
 pub data Period { first: Moment, last: Moment }
 
-pub fn Silence.period(self, now: Moment) -> Period {
-  Period { first: now - @age, last: now - @newest_age }
-}
-
 pub fn Period.overlaps(self, other: Period) -> Bool {
   @first <= other.last and other.first <= @last
 }
@@ -44,6 +40,12 @@ pub data Health {
   fresh_count: Int,
   judging_age: Duration,
 } where verdict != :silent or silence is not none
+
+// Returns none unless the route is silent. `now` is when it was judged.
+pub fn Health.silent_period(self, now: Moment) -> Period? {
+  if @verdict != :silent { return none }
+  @silence.map(silence => Period { first: now - silence.age, last: now - silence.newest_age })
+}
 
 // No alarm rests on fewer expected confirmations. On a working route, the chance that all of them
 // are missing is less than 1 in 20,000.

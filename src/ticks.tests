@@ -43,6 +43,7 @@ test "a route has its tick for just as long as its trouble is no worse than was 
 
   for _ in 0..16 {
     if desk.health().verdict.is_trouble() and rng.chance(if accepted is none { 0.7 } else { 0.1 }) {
+      desk.look()
       _ = desk.press("\ra\x1b")
       accepted = Accepted { at: desk.now, health: desk.health() }
     }

@@ -4,13 +4,15 @@
 // result. So keys are known to follow a change only from the second frame after it's drawn.
 const frames_until_seen = 2
 
-pub type News = | question
+pub type News =
+  | question       // The watch has asked whether to hand a message over.
+  | silence(Text)  // This route has a new silence.
 
 pub type Unseen { frames_left: Map<News, Int> = Map() }
 
 pub fn Unseen.new() -> Unseen { Unseen {} }
 
-pub fn Unseen.add(edit self, news: News) { @frames_left[news] = frames_until_seen }
+pub fn Unseen.add(edit self, take news: News) { @frames_left[news] = frames_until_seen }
 
 pub fn Unseen.has(self, news: News) -> Bool { @frames_left.has(news) }
 
