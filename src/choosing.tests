@@ -212,6 +212,18 @@ test "m is refused for a text that's waiting, in any watch, and that costs no nu
   expect Desk([]).press_and_agree("\rm").contains("Handed over batch 2: m4")
 }
 
+test "a refusal that's repeated gets its own ten seconds" {
+  log_sent([sent("m1")])
+  log_status([sent("m1")], :delivered)
+  var desk = Desk([])
+  refusal = "Not handed over: m1 was delivered."
+  expect desk.press("\rfm").contains(refusal) and not desk.screen().contains("Hand over m1")
+  desk.look()
+  expect desk.wait(9700ms).contains(refusal) and desk.press("m").contains(refusal)
+  desk.look()
+  expect desk.wait(9s).contains(refusal) and not desk.wait(1s).contains(refusal)
+}
+
 test "a y that's typed ahead of the question doesn't answer it, and the question stays" {
   log_failed([sent("m1")])
   var desk = Desk([])
