@@ -84,6 +84,9 @@ Acknowledging:
 - Acknowledgements are kept in acknowledged.json, which is read at the start. Each watch needs its own folder: if several share one, each shows its own, and the last to save wins. The watch won't start if that file is damaged.
 - If that file can't be saved, the watch warns once, and tries again at each refresh. A restart before it succeeds goes by the last file that was saved.
 
+The screen:
+- A remark stays for 10 seconds from when it's drawn, unless another takes its place. One that's repeated starts again.
+
 The logs:
 - Each has to be a plain file that exists at the start, and is read from its beginning. A live one is followed through rotation and truncation, and is unreadable whenever its name leads to anything but a plain file.
 - A log is compressed if it begins with the signature of gzip, bzip2, xz or zstd, whatever its name. One that is stops the watch from starting, and a live one is unreadable for as long as it is. An old one that's overwritten with compressed data after the start only gives skipped lines.

@@ -314,6 +314,7 @@ test "one that ended while the disk was full stays ended after a restart" {
   room = replace(edit Fs.free_bytes, 0)
   screen = desk.wait(1s)
   expect not screen.contains("✓") and screen.contains("Acknowledgements weren't saved")
+  desk.look()
   expect not desk.wait(1m).contains("weren't saved")  // The retries are quiet.
 
   Fs.free_bytes = room

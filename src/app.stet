@@ -301,7 +301,7 @@ pub fn App.save_resend_list(edit self, name: Str, now: Moment) {
 }
 
 fn App.add_remark(edit self, take outcome: Remark) {
-  @remark = if @remark is some(unseen) { warning("{unseen.text}. {outcome.text}") } else { outcome }
+  @say(if @remark is some(unseen) { warning("{unseen.text}. {outcome.text}") } else { outcome })
 }
 
 fn App.save_as_surveyed(self, name: Str) -> Remark {
@@ -342,13 +342,11 @@ pub fn App.hand_over(edit self, scope: Scope, now: Moment) {
 pub fn App.ask_to_hand_over(edit self, now: Moment) {
   claim outbox.write_batch never called
 
-  id = @browser?.highlighted() else {
-    @remark = nothing_to_hand_over
-    return
-  }
-
+  id = @browser?.highlighted() else return @say(nothing_to_hand_over)
+  last_remark = @remark
   _ = @read_again(now) catch e { return @warn("Not handed over: {e}") }
   line = @checked_line(id) catch refusal { return @add_remark(refusal) }
+  if @remark is none { @remark = last_remark }
   @message_to_hand_over = Choice { id, to: line.to }
   @unseen.add(:question)
 }
@@ -375,8 +373,8 @@ pub fn App.answer_hand_over(edit self, is_confirmed: Bool, now: Moment) {
 }
 
 pub fn App.ask_to_release(edit self, number: BatchNumber) {
-  @remark = @release_refusal(number)
-  if @remark is none { @batch_to_release = number }
+  if @release_refusal(number) is some(refusal) { return @say(refusal) }
+  @batch_to_release = number
 }
 
 pub fn App.answer_release(edit self, is_confirmed: Bool, now: Moment) {
@@ -538,6 +536,11 @@ fn App.release_as_surveyed(self, number: BatchNumber, edit batches: Batches) -> 
 
 fn warning(text: Str) -> Remark { Remark { text, is_warning: true } }
 
-pub fn App.warn(edit self, text: Str) { @remark = warning(text) }
+fn App.say(edit self, take remark: Remark) {
+  @remark = remark
+  @unseen.add(:remark)
+}
+
+pub fn App.warn(edit self, text: Str) { @say(warning(text)) }
 
 pub fn App.clear_remark(edit self) { @remark = none }

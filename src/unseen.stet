@@ -6,6 +6,7 @@ const frames_until_seen = 2
 
 pub type News =
   | question       // The watch has asked whether to hand a message over.
+  | remark         // It has made a remark, perhaps in the same words as the last.
   | silence(Text)  // This route has a new silence.
 
 pub type Unseen { frames_left: Map<News, Int> = Map() }

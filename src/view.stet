@@ -86,8 +86,8 @@ fn show_remark(edit app: App) {
   remark = app.remark else return
   ui.text(remark.text, style: if remark.is_warning { styles.bad } else { styles.good })
 
-  // The timer is named after the remark, so that a new one gets its full time.
-  if ui.after(remark.text, remark_time) { app.clear_remark() }
+  // A new remark stops the timer, which starts again once that has been drawn.
+  if not app.unseen.has(:remark) and ui.after("remark", remark_time) { app.clear_remark() }
 }
 
 fn log_status(app: App) {

@@ -42,7 +42,9 @@ test "a log that can't be read is pointed out" {
 test "a remark goes away by itself" {
   var desk = Desk([])
   desk.app.warn("Oh dear.")
-  expect desk.screen().contains("Oh dear.") and not desk.wait(remark_time).contains("Oh dear.")
+  expect desk.screen().contains("Oh dear.")
+  desk.look()
+  expect not desk.wait(remark_time).contains("Oh dear.")
 }
 
 // These are the remarks that keys make once a route's only message has been handed over.
