@@ -95,6 +95,9 @@ pub type App {
     }
   }
 
+  // Whatever is found in the folder, no batch's number comes up for use again.
+  claim every method { @batches.next_number >= old @batches.next_number }
+
   // Nothing takes an acknowledgement away while it covers its route.
   claim every method {
     every route in @routes {

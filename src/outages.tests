@@ -1,5 +1,5 @@
-// Draws outages, with handovers, releases, failed writes and restarts, and compares the batches
-// with a search of everything that has happened.
+// Draws outages, with handovers, releases, failed writes, restores and restarts, and compares the
+// batches with a search of everything that has happened.
 import io
 import random
 import system { FakeDisk }
@@ -14,7 +14,12 @@ data Handed { at: Moment, messages: List<Sending>, is_released: Bool = false }
 
 // Every message has one part, which has failed unless `logs` has a receipt for it. The first batch
 // is number 1.
-type Model { logs: Logs = Logs {}, batches: List<Handed> = [] }
+type Model {
+  logs: Logs = Logs {},
+  batches: List<Handed> = [],
+  backups: List<List<u8>> = [],  // These are copies of the record, from any time so far.
+  is_record_behind: Bool = false,
+}
 
 const routes: List<Text> = ["north", "south"]
 const states: List<Text> = ["delivered", "resent", "expired", "released", "waiting"]
@@ -127,6 +132,7 @@ fn Model.expect_batch(
 
   if has_file or desk.screen().contains("Batch {number} is waiting") {
     @batches.push(Handed { at: desk.now, messages })
+    @is_record_behind = false
   }
 }
 
@@ -136,7 +142,16 @@ fn Model.release(edit self, edit desk: Desk, edit rng: random.Rng) {
   _ = desk.press("b" + "\x1b[B".repeat(@batches.size - 1 - index) + "ry\x1b")
   if not io.exists(file_of(index + 1)) and @count(@batches[index], "waiting", desk.now) > 0 {
     @batches[index].is_released = true
+    @is_record_behind = false
   }
+}
+
+// This changes nothing that the watch knows, and its next handover or release mends the record.
+fn Model.back_up_or_restore(edit self, edit rng: random.Rng) {
+  if io.exists("data/batches.json") { @backups.push(io.read("data/batches.json")) }
+  if @backups.is_empty() or rng.chance(0.6) { return }
+  io.save("data/batches.json", @backups[rng.below(@backups.size)])
+  @is_record_behind = true
 }
 
 fn Model.compare(self, edit desk: Desk) {
@@ -159,13 +174,15 @@ fn Model.compare(self, edit desk: Desk) {
 test "the batches, their counts and the Resend counts are what a search gives" (seed: u64) {
   set_time_limit(120s)
   var rng = random.new(seed), model = Model {}, desk = Desk([])
-  uses_m = rng.chance(0.5)
+  (uses_m, uses_backups) = (rng.chance(0.5), rng.chance(0.5))
   for _ in 0..10 {
     model.log_traffic(edit rng, desk.now)
     if rng.chance(0.8) { model.hand_over(edit desk, edit rng) }
 
     pause = [1s, 1m, 10m - 1s, 10m][rng.below(4)]
-    if rng.chance(0.3) { desk = Desk.open(desk.now + pause) } else { _ = desk.wait(pause) }
+    is_restart = rng.chance(0.3) and not model.is_record_behind
+    if is_restart { desk = Desk.open(desk.now + pause) } else { _ = desk.wait(pause) }
+    if uses_backups { model.back_up_or_restore(edit rng) }
     if not model.batches.is_empty() and rng.chance(0.4) { model.release(edit desk, edit rng) }
     model.compare(edit desk)
 
