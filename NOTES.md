@@ -14,12 +14,12 @@ None.
 8. Once the logs have been read, a route's Resend count, the messages shown as worth resending and the list that's saved all agree.
 9. Once any attempt at a text is delivered, none is on a resend list or is handed over, in whatever order the lines come.
 10. No list is saved or handed over until every log, old or live, has been read to its end.
-11. No text is handed over while it's waiting in an earlier batch, through any restart, crash or failed write.
+11. No text is handed over while it's waiting in an earlier batch, through any restart, crash or failed write, or an older batches.json put back while the watch runs.
 12. A batch from `h` or `H` has exactly the messages that were worth resending on its routes at that moment. No batch has two attempts at one text.
 13. A batch's five counts add up to its size.
 14. Only whole batches appear in the outbox, and only ones that the watch has a record of. It never changes or removes a file there.
 15. Batch numbers only rise.
-16. After a restart, a batch's states come from the logs that are named. So a message that was resent or delivered only in a log that's left out is waiting again. A batch keeps the links that its texts had when it was made, but a later link that's only in such a log is lost. Rule 11 stops there.
+16. After a restart, a batch's states come from the logs that are named. So a message that was resent or delivered only in a log that's left out is waiting again. A batch keeps the links that its texts had when it was made, but a later link that's only in such a log is lost. Rule 11 stops there. Rules 11 and 15 also stop at a watch that starts on an older or missing batches.json.
 17. `m` hands over only the message that its question showed, and only after `y`.
 18. `m` doesn't affect any route's health or acknowledgement.
 19. However long a route has been failing, its normal never sinks below `--least-normal`.
@@ -69,6 +69,7 @@ Batches:
 - A batch is written as next-batch.tmp in the `--out` folder, then recorded in batches.json, and then moved into the outbox. A failure or a crash after it's recorded leaves it waiting, perhaps with no file.
 - The watch won't start if batches.json is damaged or unreadable. If it's missing, there are no batches.
 - Handing over and releasing lock the `--out` folder and read batches.json again, so watches that share a folder can't hand a text over twice. They're refused if the folder stays locked for 2 seconds, or the file has been damaged. Until then, each watch shows only the batches that it knows.
+- What's read from batches.json is added to the batches and releases that the watch knows, and the next handover or release saves them all. If two different batches have one number, they count as one, which is released only if both were.
 - A release is for the whole batch, and can't be undone. It's checked both before asking and after `y`, and any other key cancels it. One that can't be saved doesn't count, unless it turns out to have reached the file.
 - Batches are counted whenever the routes are judged, so not while the logs are being caught up with. A dropped batch leaves batches.json at the next handover.
 - The demo's gateway takes each batch within a second, and resends its unexpired messages on aurora-uk.

@@ -52,7 +52,7 @@ In the top row, the highlight passes to each new message as it arrives. In any o
 
 A batch with messages waiting is "stuck" once it's 10 minutes old. If the gateway won't send it, see that its file has left the outbox, and press `r` and then `y`. Its messages can then be handed over again. A batch is dropped 24 hours after its last expiry.
 
-The watch keeps its record of batches in `watch-data/batches.json`, and won't start if that's damaged. A crash or a failed write can leave a batch waiting with no file, for you to release.
+The watch keeps its record of batches in `watch-data/batches.json`, and won't start if that's damaged. If an older copy is put back while it runs, it keeps the batches and releases that it knows, and saves them again with its next handover or release. A crash or a failed write can leave a batch waiting with no file, for you to release.
 
 ## Acknowledging
 
@@ -86,6 +86,7 @@ In a resend list, the reason is `failed` or `unconfirmed`. The list is right whe
 - Carriers' ids have to be unique, and so do those of messages.
 - Only what the watch sees ends an acknowledgement. One at a share under 20% ends only by a new silence, a recovery or its hour.
 - Each watch needs its own `--out` folder. The outbox has to be an ordinary folder in it, and not a mount or a link to somewhere else.
+- A watch that starts on an older or missing batches.json can hand a text over again, under a number that has been used.
 - After a restart, a batch's states come from the logs that you name. If a resend or a delivery is only in a rotated log that you leave out, its message is waiting again.
 - One `--least-normal` serves all routes, so lowering it for one carrier lets the others' normals sink as far.
 - A route's best batch of 50 messages sets its standard for a day. With no normal to go by, a route is silent only once 50 unanswered messages from the last day are over an hour and a window old.
@@ -123,7 +124,7 @@ Ages and expiries go by the time when a refresh or an action began. So a message
 - One from `h` or `H` has exactly the messages that are worth resending on its routes, in order of expiry and id. Choosing those routes is only tested.
 - One from `m` is written only on a yes. It has just the message and the recipient that the watch asked about, with that message's own expiry and reason. The message passes the checks in "Batches" above, and those checks refuse no other. That the question is about the highlighted message and is drawn whole, and that only a `y` after it is a yes, is only tested.
 - A batch's file is moved into the outbox only after the whole list has been saved in it, and a record with all of its messages has been saved.
-- Adding a batch to the record raises the next number, and drops no earlier batch until 24 hours after its last expiry. Releasing one changes no other, and happens only if something in it is waiting and its file has gone. That nothing else changes the record is only tested.
+- Adding a batch to the record raises the next number, and drops no earlier batch until 24 hours after its last expiry. Releasing one changes no other, and happens only if something in it is waiting and its file has gone. Reading the record again loses no message from any batch, and nothing lowers the next number while the watch runs. That it keeps releases, and that nothing else changes the record, is only tested.
 - Each message has the first state that applies. A batch's five counts are those of its messages' states, and add up to its size. It's stuck exactly when it's at least 10 minutes old with messages waiting. That `b` and the heading cover every batch, as it stands now, is only tested.
 - Batches have no effect on a route's Judged, Confirmed, Normal or silence.
 - That `h`, `H` and `m` do make a batch whenever they should is only tested.

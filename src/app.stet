@@ -389,7 +389,12 @@ pub fn App.answer_release(edit self, is_confirmed: Bool, now: Moment) {
 // in case another watch has been using the same folder. Returns the lock on that.
 fn App.read_again(edit self, now: Moment) -> io.Lock {
   lock = lock_record(@folder)
-  if take Batches.load(@folder) is some(found) and found != @batches { @set_batches(found) }
+  if Batches.load(@folder) is some(found) and found != @batches {
+    var merged = copy @batches
+    merged.merge(found)
+    @set_batches(merged)
+  }
+
   @remark = none
   @refresh(now)
   lock
@@ -423,6 +428,8 @@ fn App.change_batches(edit self, change: Change, now: Moment) {
 
 // This counts again without judging again, so it can't affect health or acknowledgements.
 fn App.set_batches(edit self, take batches: Batches) {
+  proved require batches.next_number >= @batches.next_number
+
   @feed.restore_links(batches)
   @batches = batches
   if @feed.state == :catching_up { return }

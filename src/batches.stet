@@ -43,6 +43,26 @@ fn Batch.is_kept(self, now: Moment) -> Bool {
   @messages.any((_, entry) => now - entry.expires < retention)
 }
 
+// A watch that starts on an older record can use a number again. Two different batches then count
+// as one, and a release of just one of them doesn't, since the other's texts may still be sent.
+fn Batch.merge(edit self, other: Batch) {
+  claim @number == old @number
+  claim every id: Text {
+    @messages.has(id) == ((old @messages).has(id) or other.messages.has(id))
+  }
+
+  if @at == other.at and @messages == other.messages {
+    @is_released = @is_released or other.is_released
+    return
+  }
+
+  @at = min(@at, other.at)
+  @is_released = @is_released and other.is_released
+  for id, entry in other.messages {
+    if not @messages.has(id) { @messages[id] = entry }
+  }
+}
+
 pub data BatchReport {
   number: BatchNumber,
   at: Moment,
@@ -177,6 +197,38 @@ pub fn Batches.add(edit self, take batch: Batch) {
   @all.retain(earlier => earlier.is_kept(batch.at))
   @next_number = batch.number + 1
   @all.push(batch)
+}
+
+// Says that each of the batch's messages is on record under its number.
+spec fn Batches.has_messages_of(self, batch: Batch) -> Bool {
+  any kept in @all {
+    kept.number == batch.number and every id, _ in batch.messages { kept.messages.has(id) }
+  }
+}
+
+// Takes in the batches and releases of another record, which may be older or newer than this one.
+pub fn Batches.merge(edit self, other: Batches) {
+  claim @next_number == max(old @next_number, other.next_number)
+  claim every batch in old @all { @has_messages_of(batch) }
+  claim every batch in other.all { @has_messages_of(batch) }
+
+  @next_number = max(@next_number, other.next_number)
+  for batch in other.all { @merge_batch(batch) }
+}
+
+fn Batches.merge_batch(edit self, batch: Batch) {
+  proved require batch.number < @next_number
+  claim @next_number == old @next_number and @has_messages_of(batch)
+  claim every any_batch: Batch {
+    if (old self).has_messages_of(any_batch) { @has_messages_of(any_batch) }
+  }
+
+  index = @all.find_where(known => known.number >= batch.number) else @all.size
+  if index < @all.size and @all[index].number == batch.number {
+    @all[index].merge(batch)
+  } else {
+    @all.insert(index, batch)
+  }
 }
 
 pub fn Batches.has_waiting(self, number: BatchNumber, ledger: Ledger, now: Moment) -> Bool {

@@ -41,6 +41,38 @@ test "a batch is dropped 24 hours after its last expiry, and its number isn't us
   expect batches.all.map(batch => batch.number) == [4]
 }
 
+fn record_of(batches: [Batch]) -> Batches {
+  var record = Batches.new()
+  for batch in batches { record.add(batch) }
+  record
+}
+
+test "two records merge into one that has every batch and release, whichever is the watch's" {
+  (first, third) = (batch_of_two(1), batch_of_two(3))
+  (a, b) = (
+    record_of([Batch { ..first, is_released: true }, third, batch_of_two(4)]),
+    record_of([first, batch_of_two(2), Batch { ..third, is_released: true }]),
+  )
+  is_swapped = each(true, false)
+  var merged = if is_swapped { copy b } else { copy a }
+  merged.merge(if is_swapped { a } else { b })
+  expect merged.next_number == 5
+  expect merged.all.map(batch => (batch.number, batch.is_released))
+    == [(1, true), (2, false), (3, true), (4, false)]
+}
+
+test "two batches with one number count as one, which is released only if both were" {
+  (is_ours_released, is_theirs_released) = (each(true, false), each(true, false))
+  messages = Map.of(["m3"], id => (copy id, Entry { expires: start + 1h, other_attempts: [] }))
+  var merged = record_of([Batch { ..batch_of_two(1), is_released: is_ours_released }])
+  merged.merge(record_of([
+    Batch { number: 1, at: start, is_released: is_theirs_released, messages },
+  ]))
+  [batch] = merged.all else panic("one batch")
+  expect batch.messages.keys() == ["m1", "m2", "m3"]
+  expect batch.is_released == (is_ours_released and is_theirs_released)
+}
+
 test "the record reads back as it was saved" (batch: Batch) {
   var batches = Batches.new()
   batches.add(Batch { ..batch, number: 7 })
