@@ -17,7 +17,10 @@ table meaning(verdict: Verdict) -> Str {
 const glossary: [(Str, Str); 10] = [
   ("Trend", "confirmations against normal, with the newest on the right"),
   ("Judged", "recent messages that are old enough to judge"),
-  ("Normal", "how many of those would normally be confirmed by now"),
+  (
+    "Normal",
+    "how many of those would normally be confirmed by now. Within a window that's at least --least-normal, or 90% by default",
+  ),
   ("Share", "Confirmed divided by Normal"),
   ("Fresh", "messages that are too young to judge"),
   ("Resend", "failed or overdue, and not expired or waiting in a batch"),
@@ -25,7 +28,7 @@ const glossary: [(Str, Str); 10] = [
   ("✓", "acknowledged, for an hour or until it recovers or gets worse"),
   (
     "Worse",
-    "a new silence, or degraded with a share 20 percentage points or more below the degraded share that you acknowledged",
+    "a silence with none of the acknowledged messages, or degraded with a share 20 percentage points below the acknowledged one",
   ),
   ("Batches", "h, H or m hands resends over, b follows them, r releases one"),
 ]
@@ -85,7 +88,6 @@ fn help() {
     })
   }
 
-  ui.separator()
   define(glossary)
 }
 
@@ -94,6 +96,9 @@ fn batch_help() {
   ui.separator()
   ui.text("Each message in a batch has the first of these states that applies.")
   define(batch_states)
+  ui.separator()
+  ui.text("A compressed live log stops handovers, and other skipped lines don't.")
+  ui.text("A running watch keeps its batches if an older batches.json is put back.")
 }
 
 fn define(terms: [(Str, Str)]) {

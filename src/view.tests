@@ -97,8 +97,15 @@ test "the help says what counts as worse, and fits on the screen" {
   var desk = Desk(south_is_silent())
   screen = desk.press("?")
   expect screen.contains("Share Confirmed divided by Normal")
-  expect screen.contains("Worse a new silence, or degraded with a share 20 percentage")
-  expect screen.contains("that you acknowledged") and screen.contains("close")
+  expect screen.contains("Worse a silence with none of the acknowledged messages, or degraded")
+  expect screen.contains("20 percentage points below the acknowledged one")
+    and screen.contains("close")
+}
+
+test "the help gives the least normal, and leaves the heading in view" {
+  screen = Desk(south_is_silent()).press("?")
+  expect screen.contains("--least-normal, or 90% by default")
+  expect screen.starts_with("Receipt Watch") and screen.contains("escape close │")
 }
 
 test "the help has a page on batches, which comes first on their screen" {
@@ -108,6 +115,7 @@ test "the help has a page on batches, which comes first on their screen" {
   expect screen.starts_with("Receipt Watch") and screen.contains("close")
   expect screen.contains("m hand over just the highlighted") and screen.contains("was rejected")
   expect screen.contains("It asks first, and any key but y cancels")
+  expect screen.contains("A compressed live log stops") and screen.contains("older batches.json")
   expect desk.press("?")
     .contains("Batches h, H or m hands resends over, b follows them, r releases one")
 }
