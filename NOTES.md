@@ -65,7 +65,7 @@ Batches:
 - `m` hands over the open route's highlighted message as a batch of one, whether or not it's worth resending. Its reason is `failed` if a part failed or was rejected, and otherwise `unconfirmed`.
 - Like `h`, `m` reads the logs and batches.json and judges the routes again, both before it asks and after `y`. A refusal gives the first of these that applies: the logs aren't read to their ends, or the message has been forgotten, has been resent, has a newer attempt that hasn't been, has a delivered attempt, has expired (even if it was rejected too), or has an attempt waiting in a batch.
 - A `y` that was typed before the question was drawn is ignored, and the question stays. Every other key cancels it and does nothing else, even Ctrl-C. A click or a paste does nothing.
-- The question wraps if it's long. It's refused if the screen is too small for all of it, and withdrawn if the screen becomes so.
+- The question wraps if it's long. It's refused if the screen is too small for all of it, and withdrawn if the screen becomes so. A control character in it is drawn as `?`.
 - A batch is written as next-batch.tmp in the `--out` folder, then recorded in batches.json, and then moved into the outbox. A failure or a crash after it's recorded leaves it waiting, perhaps with no file.
 - The watch won't start if batches.json is damaged or unreadable. If it's missing, there are no batches.
 - Handing over and releasing lock the `--out` folder and read batches.json again, so watches that share a folder can't hand a text over twice. They're refused if the folder stays locked for 2 seconds, or the file has been damaged. Until then, each watch shows only the batches that it knows.

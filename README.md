@@ -19,7 +19,7 @@ The demo runs a made-up gateway, in which a third route soon falls silent and th
 
 Repeat `--sent` or `--receipts` for more live logs. Name each one that was rotated before you started with `--old-sent` or `--old-receipts`: once the watch has started, it can be compressed or removed, whereas a live log that goes or is compressed stops all saves and handovers. The watch won't start on a log that's already compressed with gzip, bzip2, xz or zstd, so unpack it first. `--window 15m` says which messages are recent, `--grace 1m` how long a message is left before it's judged, and `--out watch-data` where to save.
 
-What's normal is learned from the last day, but is never under 90% confirmed within a window, so a route that goes on failing stays in trouble. A lower normal is raised to that, in proportion at every age. For carriers that really confirm less, give `--least-normal` a whole number from 0 to 100. At 0, nothing is raised.
+What's normal is learned from the last day, but is never under 90% confirmed within a window. A lower normal is raised to that, in proportion at every age, so a lasting failure doesn't come to look normal. For carriers that really confirm less, give `--least-normal` a whole number from 0 to 100. At 0, nothing is raised.
 
 | Key | What it does |
 |-|-|
@@ -57,7 +57,7 @@ The watch keeps its record of batches in `watch-data/batches.json`, and won't st
 ## Acknowledging
 
 An acknowledged route has a tick for an hour, or until it recovers or gets worse. Its *share* is Confirmed divided by Normal, before rounding, and it's worse when:
-- a new silence begins, which is one with none of the messages of a silence that you acknowledged, or
+- a new silence begins, which is any silence that has none of the messages of one that you acknowledged, or
 - it was degraded when you acknowledged it, and is now degraded with a share 20 percentage points or more below the one that was on the screen then. After 140 of 200, the tick stays at 201 of 400, and goes at 200 of 400.
 
 Acknowledging a silent route also covers it being degraded, at any share. A tick that has gone stays gone, even if the share rises. Pressing `a` again, tick or no tick, starts afresh from the present share. All of this carries on across a restart.
@@ -85,10 +85,11 @@ In a resend list, the reason is `failed` or `unconfirmed`. The list is right whe
 - Lines that are lost in a rotation don't stop a save. Rotate the logs by renaming them: copying and truncating can lose their last second of lines.
 - Carriers' ids have to be unique, and so do those of messages.
 - Only what the watch sees ends an acknowledgement. One at a share under 20% ends only by a new silence, a recovery or its hour.
+- `y` and `a` go by what the watch had drawn when the key reached its terminal. Over a slow connection, or while the terminal's output is held up, your screen may be behind that.
 - Each watch needs its own `--out` folder. The outbox has to be an ordinary folder in it, and not a mount or a link to somewhere else.
 - A watch that starts on an older or missing batches.json can hand a text over again, under a number that has been used.
 - After a restart, a batch's states come from the logs that you name. If a resend or a delivery is only in a rotated log that you leave out, its message is waiting again.
-- One `--least-normal` serves all routes, so lowering it for one carrier lets the others' normals sink as far.
+- One `--least-normal` serves all routes, so lowering it for one carrier lets the others' normals sink as far. It does nothing for a route with no normal, such as a lone one that has never confirmed a fifth of its messages.
 - A route's best batch of 50 messages sets its standard for a day. With no normal to go by, a route is silent only once 50 unanswered messages from the last day are over an hour and a window old.
 
 ## What's proved, and what's only tested
@@ -124,7 +125,7 @@ Ages and expiries go by the time when a refresh or an action began. So a message
 - One from `h` or `H` has exactly the messages that are worth resending on its routes, in order of expiry and id. Choosing those routes is only tested.
 - One from `m` is written only on a yes. It has just the message and the recipient that the watch asked about, with that message's own expiry and reason. The message passes the checks in "Batches" above, and those checks refuse no other. That the question is about the highlighted message and is drawn whole, and that only a `y` after it is a yes, is only tested.
 - A batch's file is moved into the outbox only after the whole list has been saved in it, and a record with all of its messages has been saved.
-- Adding a batch to the record raises the next number, and drops no earlier batch until 24 hours after its last expiry. Releasing one changes no other, and happens only if something in it is waiting and its file has gone. Reading the record again loses no message from any batch, and nothing lowers the next number while the watch runs. That it keeps releases, and that nothing else changes the record, is only tested.
+- Adding a batch to the record raises the next number, and drops no earlier batch until 24 hours after its last expiry. Releasing one changes no other, and happens only if something in it is waiting and its file has gone. Merging two records loses no message from any batch, and nothing lowers the next number while the watch runs. That the watch merges whatever it reads, keeps its releases, and changes the record in no other way is only tested.
 - Each message has the first state that applies. A batch's five counts are those of its messages' states, and add up to its size. It's stuck exactly when it's at least 10 minutes old with messages waiting. That `b` and the heading cover every batch, as it stands now, is only tested.
 - Batches have no effect on a route's Judged, Confirmed, Normal or silence.
 - That `h`, `H` and `m` do make a batch whenever they should is only tested.
@@ -132,12 +133,12 @@ Ages and expiries go by the time when a refresh or an action began. So a message
 
 **Acknowledging**
 - After every refresh and every action, a route has a tick exactly when it's silent or degraded and has an acknowledgement that still covers it. That means one under an hour old, with the trouble in the route's row no worse, as "Acknowledging" above defines that. While the watch is catching up, the rows and their ticks stay as they were last judged.
-- An acknowledgement of a silence records when its first and last messages were sent, and covers only a silence whose own period overlaps that. That this is the same as having one of its messages is only tested. One that an older version saved goes by the rule in NOTES.md.
+- An acknowledgement of a silence records when its first and last messages were sent, and covers only a silence whose own period overlaps that. That this is the same as having one of its messages is only tested, and so is refusing an `a` that came before a new silence was drawn. One that an older version saved goes by the rule in NOTES.md.
 - An acknowledgement records the health in the route's row. It ends when the route is seen healthy or worse, or its hour is up, and is never dropped while it covers its route. Only acknowledging adds or changes one, so an ended one can't come back in that run.
 - A save is tried whenever one ends, and again at each judging after a failure. The first failure leaves a warning. That they survive a restart is only tested.
 
 **Checked as it runs:** a log line, an option, a saved acknowledgement or a record of batches that breaks its type's limits is refused. Indexes and arithmetic that the compiler couldn't prove safe are checked too, and a failure stops the watch.
 
-The rest is only tested: the command line, the demo, the keys, and saving through crashes and by several operators at once. Drawn tests compare the ticks, the counts, the batches and the saved files with plain models, through pauses and restarts.
+The rest is only tested: the command line, the demo, the keys, how long a remark stays, and saving through crashes and by several operators at once. Drawn tests compare the ticks, the counts, the batches and the saved files with plain models, through pauses and restarts.
 
-A day of a million two-part messages took about 5 s to load, 800 MB of memory and a fifth of a core to watch. Each such day leaves about 70 MB of ids behind until a restart, so that a resend can be matched however late it comes. A batch of a million messages took about 1 s and another 350 MB to hand over, and a quarter of a core to follow. `m` took under half a second among a million.
+A day of a million two-part messages took about 5 s to load, 800 MB of memory and a fifth of a core to watch. Each such day leaves about 70 MB of ids behind until a restart, so that a resend can be matched however late it comes. A batch of a million messages took about 1 s and another 350 MB to hand over, and a quarter of a core to follow. Among a million, `m` and its `y` each took under a second.

@@ -1,5 +1,7 @@
 # Reviews
 
+Of the bugs below, only 4 is still open. Bugs 2 and 3 went with the rule that they broke, now that `m` asks.
+
 ## 2027-01-08, at 7d4c308
 
 I ran the built program in tmux, at 80 by 24 with the default options. I found five bugs, each of which needs unlucky timing, and no panic or lost data. Unless it says otherwise, a message below has one part, is on north, has failed and hasn't expired.
