@@ -5,34 +5,28 @@ None.
 
 ## Rules that must always hold
 1. A message is delivered only when every one of its parts is confirmed.
-2. A pending notice never undoes a final receipt.
+2. A pending notice never undoes a final receipt, even if it's newer.
 3. A message's fate is the same whether its receipts come late, twice or before the sending record.
 4. Messages that are too young to judge never count against a route.
-5. An expired message never enters the resend list or a batch, and nor does one that was delivered. That goes for `m` too.
-6. An acknowledgement never hides trouble that's worse than what was acknowledged, whether it came at once, bit by bit or while the watch was stopped. Nor does it hide trouble that has come back after a recovery. README.md says what counts as worse.
-7. Trouble that's no worse stays acknowledged for its hour, unless the route recovers.
-8. Once the logs have been read, a route's Resend count, the messages shown as worth resending and the list that's saved all agree.
-9. Once any attempt at a text is delivered, none is on a resend list or is handed over, in whatever order the lines come.
-10. No list is saved or handed over until every log, old or live, has been read to its end.
-11. No text is handed over while it's waiting in an earlier batch, through any restart, crash or failed write, or an older batches.json put back while the watch runs.
-12. A batch from `h` or `H` has exactly the messages that were worth resending on its routes at that moment. No batch has two attempts at one text.
+5. However long a route has been failing, its normal never sinks below `--least-normal`.
+6. No expired message is on a resend list or is handed over. Nor is any attempt at a text once one has been delivered, in whatever order the lines come.
+7. No list is saved or handed over until every log, old or live, has been read to its end.
+8. Once the logs have been read, a route's Resend count, the messages shown as worth resending and the list that's saved all agree. A batch from `h` or `H` has exactly those of its routes at that moment.
+9. `m` hands over only the message that its question showed, and only after `y`.
+10. No batch has two attempts at one text, and no text is handed over while it's waiting in an earlier batch. That holds through any restart, crash or failed write, or an older batches.json put back while the watch runs.
+11. Only whole batches appear in the outbox, and only ones that the watch has a record of. It never changes or removes a file there.
+12. Batch numbers only rise.
 13. A batch's five counts add up to its size.
-14. Only whole batches appear in the outbox, and only ones that the watch has a record of. It never changes or removes a file there.
-15. Batch numbers only rise.
-16. After a restart, a batch's states come from the logs that are named. So a message that was resent or delivered only in a log that's left out is waiting again. A batch keeps the links that its texts had when it was made, but a later link that's only in such a log is lost. Rule 11 stops there. Rules 11 and 15 also stop at a watch that starts on an older or missing batches.json.
-17. `m` hands over only the message that its question showed, and only after `y`.
-18. `m` doesn't affect any route's health or acknowledgement.
-19. However long a route has been failing, its normal never sinks below `--least-normal`.
-20. An acknowledgement never hides a new silence. That's one with none of the messages that the acknowledged silence had when `a` was pressed, even across a restart.
+14. An acknowledgement never hides trouble that's worse than what was acknowledged, whether it came at once, bit by bit or while the watch was stopped. Nor does it hide trouble that has come back after a recovery. A new silence is always worse: that's one with none of the messages that the acknowledged silence had when `a` was pressed.
+15. Trouble that's no worse stays acknowledged for its hour, unless the route recovers.
 
 ## Other rules
 Receipts:
 - A receipt names a part by its route and the carrier's id for it, which is taken to be unique on that route. A sending record that reuses one that the watch still has is skipped and reported, so it's never listed.
 - Messages' ids are unique. If one is used again after its message was forgotten, it starts a new message, but `replaces` and batches go by id, and take the two for one.
 - A receipt's `at` is when it reached the gateway, and what's normal is learned from that.
-- A receipt waits 24 hours for its sending record, from when the watch last read one for its part. Rules 3 and 9 stop there.
+- A receipt waits 24 hours for its sending record, from when the watch last read one for its part. Rules 3 and 6 stop there.
 - If two final receipts for a part disagree, "delivered" wins whichever came first. After that "rejected" wins, then "expired", then "failed".
-- Not even a newer pending notice undoes a final receipt.
 
 Judging:
 - A message's age counts from its newest part, and its expiry is the earliest that its parts give. One with a part missing from the sending log doesn't count against its route, but may be resent.
@@ -72,12 +66,13 @@ Batches:
 - What's read from batches.json is added to the batches and releases that the watch knows, and the next handover or release saves them all. If two different batches have one number, they count as one, which is released only if both were.
 - A release is for the whole batch, and can't be undone. It's checked both before asking and after `y`, and any other key cancels it. One that can't be saved doesn't count, unless it turns out to have reached the file.
 - Batches are counted whenever the routes are judged, so not while the logs are being caught up with. A dropped batch leaves batches.json at the next handover.
+- After a restart, a batch's states come from the logs that are named. So a message that was resent or delivered only in a log that's left out is waiting again. A batch keeps the links that its texts had when it was made, but a later link that's only in such a log is lost. Rule 10 stops there. Rules 10 and 12 also stop at a watch that starts on an older or missing batches.json.
 - The demo's gateway takes each batch within a second, and resends its unexpired messages on aurora-uk.
 
 Acknowledging:
 - Only a silent or degraded route can be acknowledged. A recovery counts once the route is seen healthy.
 - An `a` that was pressed before a route's new silence was drawn is refused. A key counts as pressed when it reaches the watch's terminal, so over a slow connection the screen may be behind that. The same goes for a `y` and its question.
-- Only what the watch sees ends an acknowledgement, so one outlasts a recovery or a dip that came and went while the watch was stopped. Rule 6 stops there.
+- Only what the watch sees ends an acknowledgement, so one outlasts a recovery or a dip that came and went while the watch was stopped. Rule 14 stops there.
 - A share under 20% can't fall 20 points, so its acknowledgement ends only by a new silence, a recovery or its hour.
 - An acknowledgement also ends if the clock goes back to before it, or if the watch has no messages left for its route.
 - A low share ends an acknowledgement only while the route is degraded, and not while it's "unsure".
