@@ -284,6 +284,23 @@ test "a fall is measured exactly on a route with a billion messages" {
   expect not share.has_worsened_to(Tally { ..judged, confirmed: judged.confirmed + 1 })
 }
 
+test "the file has a share for a degraded route, and a period for a silent one" {
+  var desk = Desk([south(2h, 200, 200), south(5m, 100, 50)])
+  _ = desk.press("\ra")
+  expect io.read_text("data/acknowledged.json")
+    == `{"by_route":{"south":{"at":"2027-01-08T09:00:00.000Z","was_silent":false,`
+      + `"share":{"confirmed":50,"expected":100000}}}}`
+
+  write_logs(List.filled_by(12, index => south(70s + 1s * index, 1, 0)))
+  screen = desk.wait(1s)
+  expect screen.contains("south: silent") and not screen.contains("acknowledged")
+  desk.look()
+  _ = desk.press("a")
+  expect io.read_text("data/acknowledged.json")
+    == `{"by_route":{"south":{"at":"2027-01-08T09:00:01.000Z","was_silent":true,`
+      + `"silence":{"first":"2027-01-08T08:58:39.000Z","last":"2027-01-08T08:58:50.000Z"}}}}`
+}
+
 test "one that was saved without a share holds for a silence, and ends for a degraded route" {
   was_silent = each(true, false)
   var desk = south_at(if was_silent { 0 } else { 140 }, 200)

@@ -4,7 +4,7 @@ import system { FakeDisk }
 import tasks
 import ./desk { Desk, batch_file, log_failed, log_sent, log_status }
 import ./records { Sending, Status }
-import ./samples { sent, start }
+import ./samples { numbered, sent, start }
 
 with Fs, Disk, FileInfo, FileControl = FakeDisk.new()
 
@@ -13,11 +13,6 @@ const escape = "\x1b"
 const first_file = "data/outbox/batch-000001.jsonl"
 
 fn has_made_no_batch() -> Bool { not Fs.files.any((path, _) => path.contains("batch")) }
-
-// Returns a message like m7, which is to +447700900107 and was sent just after m6.
-fn numbered(number: Int) -> Sending {
-  Sending { ..sent("m{number}", 20m - 1s * number), to: "+447700900{100 + number}" }
-}
 
 test "m asks first, so the operator can tell that the highlight has passed to another customer" {
   log_failed(List.filled_by(9, index => numbered(index + 1)))

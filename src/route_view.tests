@@ -1,9 +1,9 @@
 import io
 import json
 import system { FakeDisk }
-import ./desk { Desk, write_logs }
+import ./desk { Desk, log_failed, log_sent, log_status, write_logs }
 import ./records { Sending }
-import ./samples { Burst, sending, south_is_silent }
+import ./samples { Burst, numbered, sending, sent, south_is_silent }
 
 with Fs, Disk, FileInfo, FileControl = FakeDisk.new()
 
@@ -72,4 +72,35 @@ test "a route is closed when all of its messages have been forgotten" {
   var desk = Desk(south_is_silent())
   _ = desk.press(each("\r", "\rf\r"))
   expect desk.wait(25h).contains("No messages yet.") and desk.app.feed.ledger.messages.is_empty()
+}
+
+test "each part has its own mark and story" {
+  parts = [1, 2, 3, 4].map(part => Sending { ..sent("m1"), id: "p{part}", part, parts: 5 })
+  log_sent(parts)
+  log_status([parts[0]], :delivered)
+  log_status([parts[1]], :pending)
+  log_status([parts[3]], :failed)
+  var desk = Desk([])
+  screen = desk.press("\r")
+  expect screen.contains("Worth resending: 1") and screen.contains("m1 +4477 20m ●◐○×? failed 3h")
+
+  stories = desk.press("\r")
+  expect stories.contains("◐ 2 sent at 08:40:00 as p2, pending at 08:40:04")
+  expect stories.contains("○ 3 sent at 08:40:00 as p3, no receipt")
+  expect stories.contains("? 5 isn't in the sending log")
+}
+
+test "the top row passes to each new message, except while its parts are open" {
+  log_failed([numbered(1), numbered(2)])
+  var desk = Desk([])
+  expect desk.press("\r\r").contains("m2 to +447700900102: failed")
+  log_failed([numbered(3)])
+  expect desk.wait(1s).contains("m2 to +447700900102: failed")
+  _ = desk.press(escape)
+  expect desk.press("m").contains("Hand over m2 ")
+
+  _ = desk.press("n\x1b[A")
+  log_failed([numbered(4)])
+  _ = desk.wait(1s)
+  expect desk.press("m").contains("Hand over m4 ")
 }

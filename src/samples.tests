@@ -36,6 +36,11 @@ pub fn sent(
   Sending { ..sending(message), at, route, expires: at + 4h, replaces }
 }
 
+// Returns a message like m7, which is to +447700900107 and was sent just after m6.
+pub fn numbered(number: Int) -> Sending {
+  Sending { ..sent("m{number}", 20m - 1s * number), to: "+447700900{100 + number}" }
+}
+
 pub fn receipt(id: Str, status: Status) -> Receipt {
   Receipt { at: start + 5s, route: "north", id, status }
 }

@@ -156,6 +156,44 @@ test "a small screen still shows the names and the messages" {
   expect desk.press("\r").contains("-19 10m ○○ overdue")
 }
 
+test "the details need 76 columns" {
+  log_failed([sent("m1")])
+  var desk = Desk([])
+  (columns, of_routes, of_messages) = each(
+    (76, "Status Trend Judged Confirmed Normal Fresh Resend", "To Age Parts Fate Expires in"),
+    (75, "Status Confirmed Normal Resend", "Age Parts Fate"),
+  )
+  desk.session.resize((columns, 24))
+  expect desk.screen().contains("│Route {of_routes} │")
+  expect desk.press("\r").contains("│Message {of_messages} │")
+}
+
+fn north(age: Duration, count: Int, confirmed: Int) -> Burst {
+  Burst { route: "north", age, count, confirmed }
+}
+
+test "a route with few messages is fresh, learning, idle or unsure, and the screen says why" {
+  (verdict, bursts, finding): (Str, List<Burst>, Str) = each(
+    ("fresh", [north(10s, 5, 0)], "All of its recent messages are too young to judge."),
+    (
+      "learning",
+      [north(5m, 5, 5)],
+      "5 of 5 messages confirmed in the last 15m. It's not yet known what's normal.",
+    ),
+    ("idle", [north(2h, 5, 5)], "No messages in the last 15m."),
+    (
+      "unsure",
+      [north(2h, 200, 200), north(5m + 1s, 4, 0), north(5m, 1, 1)],
+      "1 of 5 messages confirmed in the last 15m, where 5 would be normal. That could be chance.",
+    ),
+  )
+  var desk = Desk(bursts)
+  desk.session.resize((100, 24))
+  screen = desk.screen()
+  expect screen.contains("north {verdict} ") and screen.contains(finding)
+  expect screen.contains("Learning takes 50 messages over 15m old. │") == (verdict != "unsure")
+}
+
 fn lone(age: Duration, count: Int, confirmed: Int) -> Burst {
   Burst { route: "lone", age, count, confirmed }
 }
