@@ -6,6 +6,7 @@ import ./browser { Browser }
 import ./feed { Feed }
 import ./health { Criteria, Period }
 import ./outbox
+import ./remarks { Action, Remark, note, nothing_to_hand_over, refusal, unread_logs, warning }
 import ./resend {
   Resend, Triage, batch_list, is_batch_of, is_line_for, may_be_chosen, resend_list, save_list,
   sends_nothing_twice, worth_resending,
@@ -16,11 +17,6 @@ import ./wording
 import ./ledger { Ledger }
 
 const tidy_interval = 10m
-
-// The outcome of an action, which is shown for a while.
-pub data Remark { text: Text, is_warning: Bool }
-
-const nothing_to_hand_over = Remark { text: "Nothing to hand over.", is_warning: false }
 
 pub table Dialog | title: Str {
   help           | "What the screen means"
@@ -324,17 +320,14 @@ fn App.save_as_surveyed(self, name: Str) -> Remark {
 
   claim result.is_warning or save_list returned _
 
-  if @feed.state != :current {
-    return warning("Not saved: the logs haven't been read to their ends.")
-  }
+  if @feed.state != :current { return refusal(:save, unread_logs) }
 
   route = @routes.first_where(each_route => each_route.name == name)
-    else return warning("Not saved: {name} has no messages left.")
+    else return refusal(:save, "{name} has no messages left.")
 
   list = resend_list(@feed.ledger, @batches, name, route.overdue_age, @surveyed_at)
-  path = save_list(@folder, name, list) catch e { return warning("Not saved: {e}") }
-  text = "Saved {wording.messages(list.size)} in {path.display()} at {wording.clock(@surveyed_at)}"
-  Remark { text, is_warning: false }
+  path = save_list(@folder, name, list) catch e { return refusal(:save, "{e}") }
+  note("Saved {wording.messages(list.size)} in {path.display()} at {wording.clock(@surveyed_at)}")
 }
 
 pub fn App.hand_over(edit self, scope: Scope, now: Moment) {
@@ -347,8 +340,8 @@ pub fn App.ask_to_hand_over(edit self, now: Moment) {
 
   id = @browser?.highlighted() else return @say(nothing_to_hand_over)
   last_remark = @remark
-  _ = @read_again(now) catch e { return @warn("Not handed over: {e}") }
-  line = @checked_line(id) catch refusal { return @add_remark(refusal) }
+  _ = @read_again(now) catch e { return @say(refusal(:hand_over, "{e}")) }
+  line = @checked_line(id) catch refused { return @add_remark(refused) }
   if @remark is none { @remark = last_remark }
   @message_to_hand_over = Choice { id, to: line.to }
   @unseen.add(:question)
@@ -356,7 +349,7 @@ pub fn App.ask_to_hand_over(edit self, now: Moment) {
 
 pub fn App.refuse_unshown_question(edit self) {
   @message_to_hand_over = none
-  @warn("Not handed over: the question doesn't fit on the screen.")
+  @say(refusal(:hand_over, "the question doesn't fit on the screen."))
 }
 
 // A yes that was typed ahead of the question is no answer to it, so the question stays.
@@ -376,7 +369,7 @@ pub fn App.answer_hand_over(edit self, is_confirmed: Bool, now: Moment) {
 }
 
 pub fn App.ask_to_release(edit self, number: BatchNumber) {
-  if @release_refusal(number) is some(refusal) { return @say(refusal) }
+  if @release_refusal(number) is some(refused) { return @say(refused) }
   @batch_to_release = number
 }
 
@@ -413,8 +406,8 @@ fn App.change_batches(edit self, change: Change, now: Moment) {
       and batches == app.batches
   }
 
-  refusal = if change is :release(_) { "Not released" } else { "Not handed over" }
-  _lock = @read_again(now) catch e { return @warn("{refusal}: {e}") }
+  action: Action = if change is :release(_) { :release } else { :hand_over }
+  _lock = @read_again(now) catch e { return @say(refusal(action, "{e}")) }
   var batches = copy @batches
   outcome = match change {
     :hand_over(scope) => @hand_over_as_surveyed(scope, edit batches)
@@ -450,9 +443,7 @@ fn App.hand_over_as_surveyed(self, scope: Scope, edit batches: Batches) -> Remar
 
   claim result.is_warning or outbox.write_batch never failed
 
-  if @feed.state != :current {
-    return warning("Not handed over: the logs haven't been read to their ends.")
-  }
+  if @feed.state != :current { return refusal(:hand_over, unread_logs) }
 
   routes = @routes.filter(route => scope.covers(route))
   list = batch_list(@feed.ledger, @batches, overdue_ages(routes), @surveyed_at)
@@ -482,7 +473,7 @@ fn App.hand_over_one_as_surveyed(self, chosen: Choice, edit batches: Batches) ->
 
   claim result.is_warning or outbox.write_batch returned _
 
-  line = @checked_line(chosen.id) catch refusal { return refusal }
+  line = @checked_line(chosen.id) catch refused { return refused }
 
   // Its id may have been used again for someone else's message, while the watch was asking.
   if line.to != chosen.to { return forgotten(chosen.id) }
@@ -491,39 +482,35 @@ fn App.hand_over_one_as_surveyed(self, chosen: Choice, edit batches: Batches) ->
 
 // Returns the line for a message that the operator chose, or fails with the remark that refuses it.
 fn App.checked_line(self, id: Text) -> Resend {
-  if @feed.state != :current {
-    fail warning("Not handed over: the logs haven't been read to their ends.")
-  }
+  if @feed.state != :current { fail refusal(:hand_over, unread_logs) }
 
   message = @feed.ledger.messages.get(id) else fail forgotten(id)
-  Triage(@feed.ledger, @batches, @surveyed_at).chosen_line(message) catch refusal {
-    fail warning("Not handed over: {wording.refusal(id, refusal)}.")
+  Triage(@feed.ledger, @batches, @surveyed_at).chosen_line(message) catch reason {
+    fail refusal(:hand_over, "{wording.refusal(id, reason)}.")
   }
 }
 
-fn forgotten(id: Str) -> Remark {
-  warning("Not handed over: {id} has expired and been forgotten.")
-}
+fn forgotten(id: Str) -> Remark { refusal(:hand_over, "{id} has expired and been forgotten.") }
 
 // `contents` is what the remark calls the list.
 fn App.publish(self, list: [Resend], contents: Str, edit batches: Batches) -> Remark {
   attempts = @feed.ledger.attempts
   number = outbox.write_batch(@folder, edit batches, list, attempts, @surveyed_at) catch e {
-    if batches.next_number == @batches.next_number { return warning("Not handed over: {e}") }
+    if batches.next_number == @batches.next_number { return refusal(:hand_over, "{e}") }
     return warning("Batch {batches.next_number - 1} is waiting, but may have no file: {e}")
   }
 
-  Remark { text: "Handed over batch {number}: {contents}", is_warning: false }
+  note("Handed over batch {number}: {contents}")
 }
 
 fn App.release_refusal(self, number: BatchNumber) -> Remark? {
   if not @batches.has_waiting(number, @feed.ledger, @surveyed_at) {
-    return warning("Not released: nothing is waiting in batch {number}.")
+    return refusal(:release, "nothing is waiting in batch {number}.")
   }
 
-  has_file = outbox.has_file(@folder, number) catch e { return warning("Not released: {e}") }
+  has_file = outbox.has_file(@folder, number) catch e { return refusal(:release, "{e}") }
   if not has_file { return none }
-  warning("Not released: {outbox.file_name(number)} is still in the outbox.")
+  refusal(:release, "{outbox.file_name(number)} is still in the outbox.")
 }
 
 fn App.release_as_surveyed(self, number: BatchNumber, edit batches: Batches) -> Remark {
@@ -533,18 +520,16 @@ fn App.release_as_surveyed(self, number: BatchNumber, edit batches: Batches) -> 
       and outbox.has_file(@folder, number) returned false
   }
 
-  if @release_refusal(number) is some(refusal) { return refusal }
+  if @release_refusal(number) is some(refused) { return refused }
   var changed = copy batches
   changed.release(number)
   batches.commit(changed, @folder) catch e {
-    if batches == @batches { return warning("Not released: {e}") }
+    if batches == @batches { return refusal(:release, "{e}") }
     return warning("Released batch {number}, but that may not outlast a restart: {e}")
   }
 
-  Remark { text: "Released batch {number}.", is_warning: false }
+  note("Released batch {number}.")
 }
-
-fn warning(text: Str) -> Remark { Remark { text, is_warning: true } }
 
 fn App.say(edit self, take remark: Remark) {
   @remark = remark

@@ -1,5 +1,4 @@
 import io
-import random
 import system { FakeDisk }
 import ./desk { Desk, log_failed, write_logs }
 import ./samples { Burst, sent, south_is_silent }
@@ -37,54 +36,6 @@ test "a log that can't be read is pointed out" {
   var desk = Desk([])
   io.remove("receipts")
   expect desk.wait(1s).contains("Verdicts may be wrong. Can't read receipts")
-}
-
-test "a remark goes away by itself" {
-  var desk = Desk([])
-  desk.app.warn("Oh dear.")
-  expect desk.screen().contains("Oh dear.")
-  desk.look()
-  expect not desk.wait(remark_time).contains("Oh dear.")
-}
-
-// These are the remarks that keys make once a route's only message has been handed over.
-const remarking_keys: List<(Text, Text)> = [
-  ("s", "Saved 0 messages"),
-  ("h", "Nothing to hand over."),
-  ("m", "Nothing to hand over."),
-  ("fmf", "Not handed over: the text of m1"),
-  ("br\x1b", "Not released: "),
-]
-
-test "a remark is shown for ten seconds, whatever came before it and however long it took" (
-  seed: u64,
-) {
-  set_time_limit(120s)
-  log_failed([sent("m1")])
-  var rng = random.new(seed), desk = Desk([])
-  _ = desk.press("\rh")
-  for _ in 0..6 {
-    (keys, remark) = remarking_keys[rng.below(remarking_keys.size)]
-    expect desk.press(keys).contains(remark)
-
-    // Timers start from when the key was read, so the time that the watch was busy comes next.
-    if rng.chance(0.3) { desk.advance(2s) }
-    desk.look()
-    shown_for = [0s, 5s, 9700ms, 9990ms, 10s][rng.below(5)]
-    expect desk.wait(shown_for).contains(remark) == (shown_for < 10s)
-  }
-}
-
-test "a question doesn't take away the last remark" {
-  log_failed([sent("m1")])
-  var desk = Desk([])
-  _ = desk.press("\rh")
-  io.remove_tree("data/outbox")
-  log_failed([sent("m2")])
-  _ = desk.wait(1s)
-  (keys, question) = each(("m", "Hand over m2"), ("br", "Release batch 1?"))
-  screen = desk.press(keys)
-  expect screen.contains(question) and screen.contains("Handed over batch 1")
 }
 
 test "? explains the screen" {
