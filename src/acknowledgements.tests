@@ -340,13 +340,19 @@ test "one that ended while the disk was full stays ended after a restart" {
   expect is_degraded_without_tick(desk.screen())
 }
 
-test "saving a list doesn't hide the warning that the acknowledgements weren't saved" {
+test "no action hides the warning that the acknowledgements weren't saved" {
   var desk = acknowledged_at(140, 200)
+  (keys, outcome) = each(
+    ("s", "Saved 200 messages"),
+    ("h", "Handed over batch 1"),
+    ("m", "Hand over south"),
+    ("fm", "was delivered."),
+  )
   _ = desk.press("\r")
   grow_logs(desk, 200, 400)
   Fs.denied = ["data/acknowledged.json"]
-  screen = desk.press("s")
-  expect screen.contains("Acknowledgements weren't saved") and screen.contains("Saved 200 messages")
+  screen = desk.press(keys)
+  expect screen.contains("Acknowledgements weren't saved") and screen.contains(outcome)
 }
 
 type DeskEvent = acknowledge | worsen | wait_half_an_hour

@@ -125,8 +125,8 @@ pub fn App.new(take feed: Feed, criteria: Criteria, folder: Path) -> App {
 }
 
 // Reads more of the logs, and judges the routes again. That waits for the end of the logs, since a
-// route looks silent while its receipts are still unread.
-pub fn App.refresh(edit self, now: Moment) {
+// route looks silent while its receipts are still unread. Returns any warning that it gave.
+pub fn App.refresh(edit self, now: Moment) -> Remark? {
   claim @feed.state == :catching_up
     or (@surveyed_at == now and @routes == survey(@feed.ledger, @batches, @criteria, now))
 
@@ -140,7 +140,7 @@ pub fn App.refresh(edit self, now: Moment) {
   }
 
   @feed.poll(now)
-  if @feed.state == :catching_up { return }
+  if @feed.state == :catching_up { return none }
   if (now - @tidied_at).ms().abs() >= tidy_interval.ms() {
     @feed.forget_old_messages(now)
     @tidied_at = now
@@ -155,11 +155,9 @@ pub fn App.refresh(edit self, now: Moment) {
   has_any_ended = @acknowledgements.review(healths, now)
   reload(edit @browser, @routes, @selected_name, @feed.ledger, @batches, now)
 
-  if has_any_ended {
-    @save_acknowledgements()
-  } else if @has_unsaved_acknowledgements {
-    @retry_saving_acknowledgements()
-  }
+  if has_any_ended { return @save_acknowledgements() }
+  if @has_unsaved_acknowledgements { @retry_saving_acknowledgements() }
+  none
 }
 
 // `earlier` has each route that was on the screen, with its period if it was silent.
@@ -265,13 +263,19 @@ pub fn App.acknowledge(edit self, route: RouteReport) {
   claim @acknowledgements.covers(route.name, route.health, @surveyed_at)
 
   @acknowledgements.add(route.name, route.health, @surveyed_at)
-  @save_acknowledgements()
+  _ = @save_acknowledgements()
 }
 
-fn App.save_acknowledgements(edit self) {
+// Returns the warning that it gave, if they weren't saved.
+fn App.save_acknowledgements(edit self) -> Remark? {
   @has_unsaved_acknowledgements = true
-  @acknowledgements.save(@folder) catch e { return @warn("Acknowledgements weren't saved: {e}") }
+  @acknowledgements.save(@folder) catch e {
+    @warn("Acknowledgements weren't saved: {e}")
+    return @remark
+  }
+
   @has_unsaved_acknowledgements = false
+  none
 }
 
 // Otherwise a restart could bring back one that has ended. The operator has been warned already,
@@ -292,15 +296,8 @@ pub fn App.save_resend_list(edit self, name: Str, now: Moment) {
 
   claim App.save_as_surveyed called
 
-  // The refresh may have a warning of its own, which hasn't been drawn yet.
-  @remark = none
-  @refresh(now)
-  outcome = @save_as_surveyed(name)
-  @add_remark(outcome)
-}
-
-fn App.add_remark(edit self, take outcome: Remark) {
-  @say(if @remark is some(unseen) { warning("{unseen.text}. {outcome.text}") } else { outcome })
+  earlier = @refresh(now)
+  @say(@save_as_surveyed(name).after(earlier))
 }
 
 fn App.save_as_surveyed(self, name: Str) -> Remark {
@@ -339,10 +336,8 @@ pub fn App.ask_to_hand_over(edit self, now: Moment) {
   claim outbox.write_batch never called
 
   id = @browser?.highlighted() else return @say(nothing_to_hand_over)
-  last_remark = @remark
-  _ = @read_again(now) catch e { return @say(refusal(:hand_over, "{e}")) }
-  line = @checked_line(id) catch refused { return @add_remark(refused) }
-  if @remark is none { @remark = last_remark }
+  (_, earlier) = @read_again(now) catch e { return @say(refusal(:hand_over, "{e}")) }
+  line = @checked_line(id) catch refused { return @say(refused.after(earlier)) }
   @message_to_hand_over = Choice { id, to: line.to }
   @unseen.add(:question)
 }
@@ -379,8 +374,8 @@ pub fn App.answer_release(edit self, is_confirmed: Bool, now: Moment) {
 }
 
 // Like a save, a change to the batches reads the logs again first. It reads the record again too,
-// in case another watch has been using the same folder. Returns the lock on that.
-fn App.read_again(edit self, now: Moment) -> io.Lock {
+// in case another watch has been using the same folder. Returns the lock on that, and any warning.
+fn App.read_again(edit self, now: Moment) -> (io.Lock, Remark?) {
   lock = lock_record(@folder)
   if Batches.load(@folder) is some(found) and found != @batches {
     var merged = copy @batches
@@ -388,9 +383,7 @@ fn App.read_again(edit self, now: Moment) -> io.Lock {
     @set_batches(merged)
   }
 
-  @remark = none
-  @refresh(now)
-  lock
+  (lock, @refresh(now))
 }
 
 fn App.change_batches(edit self, change: Change, now: Moment) {
@@ -407,7 +400,7 @@ fn App.change_batches(edit self, change: Change, now: Moment) {
   }
 
   action: Action = if change is :release(_) { :release } else { :hand_over }
-  _lock = @read_again(now) catch e { return @say(refusal(action, "{e}")) }
+  (_lock, earlier) = @read_again(now) catch e { return @say(refusal(action, "{e}")) }
   var batches = copy @batches
   outcome = match change {
     :hand_over(scope) => @hand_over_as_surveyed(scope, edit batches)
@@ -416,7 +409,7 @@ fn App.change_batches(edit self, change: Change, now: Moment) {
   }
 
   @set_batches(batches)
-  @add_remark(outcome)
+  @say(outcome.after(earlier))
 }
 
 // This counts again without judging again, so it can't affect health or acknowledgements.

@@ -118,6 +118,6 @@ test "old messages are still forgotten after the clock has been set back" {
   _ = Desk([])
   var desk = Desk.open(start + 1000h)
   write_logs([Burst { route: "north", age: 25h, count: 1, confirmed: 1 }])
-  desk.app.refresh(start)
+  _ = desk.app.refresh(start)
   expect desk.app.feed.ledger.messages.is_empty()
 }

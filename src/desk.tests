@@ -44,7 +44,7 @@ pub fn Desk.open(now: Moment, criteria: Criteria = Criteria {}) -> Desk {
   feed.follow(:receipts, "receipts")
   var desk = Desk { app: App.new(feed, criteria, "data"), session: ui.Session.new((80, 24)), now }
 
-  desk.app.refresh(now)
+  _ = desk.app.refresh(now)
   _ = desk.screen()
   desk
 }

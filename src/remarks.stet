@@ -6,6 +6,11 @@ pub fn note(text: Str) -> Remark { Remark { text, is_warning: false } }
 
 pub fn warning(text: Str) -> Remark { Remark { text, is_warning: true } }
 
+// An action reads the logs again first, and its outcome mustn't hide a warning that comes of that.
+pub fn Remark.after(take self, earlier: Remark?) -> Remark {
+  if earlier is some(first) { warning("{first.text}. {@text}") } else { self }
+}
+
 pub table Action | not_done: Str {
   save           | "Not saved"
   hand_over      | "Not handed over"

@@ -53,3 +53,14 @@ test "a question doesn't take away the last remark" {
   screen = desk.press(keys)
   expect screen.contains(question) and screen.contains("Handed over batch 1")
 }
+
+test "a question doesn't give the last remark another ten seconds" {
+  log_failed([sent("m1")])
+  var desk = Desk([])
+  _ = desk.press("\rs")
+  desk.look()
+  _ = desk.wait(9s)
+  expect desk.press("m").contains("Saved 1 message")
+  desk.look()
+  expect not desk.wait(1s).contains("Saved 1 message")
+}

@@ -23,7 +23,10 @@ pub fn show(edit app: App, now: Moment) {
   if not app.unseen.is_empty() and ui.every("frame", 1ms) { app.begin_frame() }
 
   is_catching_up = app.feed.state == :catching_up
-  if ui.every("refresh", if is_catching_up { 1ms } else { refresh_interval }) { app.refresh(now) }
+  if ui.every("refresh", if is_catching_up { 1ms } else { refresh_interval }) {
+    _ = app.refresh(now)
+  }
+
   if not app.shows_batches and ui.is_pressed(:char('b'), help: "batches") { app.open_batches() }
 
   ui.with_size((columns, rows) => {
