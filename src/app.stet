@@ -255,12 +255,19 @@ pub fn App.is_acknowledged(self, route: RouteReport) -> Bool {
 // This is for the trouble that's on the screen, and not any that has begun since.
 pub fn App.acknowledge(edit self, route: RouteReport) {
   proved require @routes.has(route) and route.health.verdict is :silent | :degraded
-  proved require not @unseen.has(:silence(route.name))
   claim before Acknowledgements.add(_, name, health, at) {
-    name == route.name and health == route.health and at == old @surveyed_at
+    not (old @unseen).has(:silence(route.name))
+      and name == route.name
+      and health == route.health
+      and at == old @surveyed_at
   }
 
-  claim @acknowledgements.covers(route.name, route.health, @surveyed_at)
+  claim (old @unseen).has(:silence(route.name))
+    or @acknowledgements.covers(route.name, route.health, @surveyed_at)
+
+  if @unseen.has(:silence(route.name)) {
+    return @say(refusal(:acknowledge, "a new silence has just begun."))
+  }
 
   @acknowledgements.add(route.name, route.health, @surveyed_at)
   _ = @save_acknowledgements()

@@ -12,6 +12,7 @@ pub fn Remark.after(take self, earlier: Remark?) -> Remark {
 }
 
 pub table Action | not_done: Str {
+  acknowledge    | "Not acknowledged"
   save           | "Not saved"
   hand_over      | "Not handed over"
   release        | "Not released"

@@ -50,11 +50,7 @@ pub fn show(edit app: App, now: Moment, room: Room, is_tall: Bool) {
   }
 
   if route.health.verdict.is_trouble() and ui.is_pressed(:char('a'), help: "acknowledge") {
-    if app.unseen.has(:silence(route.name)) {
-      app.warn("Not acknowledged: a new silence has just begun.")
-    } else {
-      app.acknowledge(route)
-    }
+    app.acknowledge(route)
   }
 
   if ui.is_pressed(:char('s'), help: "save list") { app.save_resend_list(route.name, now) }
