@@ -6,6 +6,7 @@ import ./browser { Browser }
 import ./feed { Feed }
 import ./health { Criteria, Period }
 import ./outbox
+import ./question { Choice, Question }
 import ./remarks { Action, Remark, note, nothing_to_hand_over, refusal, unread_logs, warning }
 import ./resend {
   Resend, Triage, batch_list, is_batch_of, is_line_for, may_be_chosen, resend_list, save_list,
@@ -34,9 +35,6 @@ fn Scope.covers(self, route: RouteReport) -> Bool {
   }
 }
 
-// The message that the operator is asked about, as the question shows it.
-pub data Choice { id: Text, to: Text }
-
 type Change = hand_over(Scope) | hand_over_one(Choice) | release(BatchNumber)
 
 pub type App {
@@ -52,8 +50,7 @@ pub type App {
   tidied_at: Moment = Moment.epoch(),
   pub readonly browser: Browser? = none,  // This is there while the selected route is open.
   pub readonly shows_batches: Bool = false,
-  pub readonly batch_to_release: BatchNumber? = none,  // This is there while the watch is asking.
-  pub readonly message_to_hand_over: Choice? = none,   // So is this.
+  pub readonly question: Question? = none,  // This is there while the watch is asking.
   pub readonly unseen: Unseen = Unseen.new(),
   pub dialog: Dialog? = none,
   pub readonly remark: Remark? = none,
@@ -345,39 +342,42 @@ pub fn App.ask_to_hand_over(edit self, now: Moment) {
   id = @browser?.highlighted() else return @say(nothing_to_hand_over)
   (_, earlier) = @read_again(now) catch e { return @say(refusal(:hand_over, "{e}")) }
   line = @checked_line(id) catch refused { return @say(refused.after(earlier)) }
-  @message_to_hand_over = Choice { id, to: line.to }
+  @ask(:hand_over(Choice { id, to: line.to }))
+}
+
+pub fn App.ask_to_release(edit self, number: BatchNumber) {
+  if @release_refusal(number) is some(refused) { return @say(refused) }
+  @ask(:release(number))
+}
+
+fn App.ask(edit self, take question: Question) {
+  @question = question
   @unseen.add(:question)
 }
 
 pub fn App.refuse_unshown_question(edit self) {
-  @message_to_hand_over = none
+  @question = none
   @say(refusal(:hand_over, "the question doesn't fit on the screen."))
 }
 
-// A yes that was typed ahead of the question is no answer to it, so the question stays.
-pub fn App.answer_hand_over(edit self, is_confirmed: Bool, now: Moment) {
+pub fn App.answer(edit self, is_yes: Bool, now: Moment) {
   claim before outbox.write_batch(_, _, list, _, _) {
-    is_confirmed
+    is_yes
       and not (old @unseen).has(:question)
-      and (old @message_to_hand_over) is some(asked)
+      and (old @question) is some(:hand_over(asked))
       and list.size == 1
       and list[0].message == asked.id
       and list[0].to == asked.to
   }
 
-  if is_confirmed and @unseen.has(:question) { return }
-  chosen = @message_to_hand_over.take() else return
-  if is_confirmed { @change_batches(:hand_over_one(chosen), now) }
-}
-
-pub fn App.ask_to_release(edit self, number: BatchNumber) {
-  if @release_refusal(number) is some(refused) { return @say(refused) }
-  @batch_to_release = number
-}
-
-pub fn App.answer_release(edit self, is_confirmed: Bool, now: Moment) {
-  number = @batch_to_release.take() else return
-  if is_confirmed { @change_batches(:release(number), now) }
+  asked = @question else return
+  if is_yes and asked.key_rules().ignores_early_yes and @unseen.has(:question) { return }
+  @question = none
+  if not is_yes { return }
+  match asked {
+    :hand_over(chosen) => @change_batches(:hand_over_one(chosen), now)
+    :release(number) => @change_batches(:release(number), now)
+  }
 }
 
 // Like a save, a change to the batches reads the logs again first. It reads the record again too,

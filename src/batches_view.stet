@@ -1,7 +1,7 @@
 // The screen that has a row for each batch.
 import extra/term_ui as ui
 import ./app { App }
-import ./batches { BatchNumber, BatchReport }
+import ./batches { BatchReport }
 import ./outbox
 import ./styles
 import ./wording
@@ -18,7 +18,7 @@ table Column | title: Str  | width: ui.Length | align: ui.Align {
   mark       | ""          | :fill            | :left
 }
 
-pub fn show(edit app: App, now: Moment) {
+pub fn show(edit app: App) {
   ui.panel("Batches", height: :fill, () => {
     if not app.batch_reports.is_empty() {
       batch_table(edit app)
@@ -36,26 +36,6 @@ pub fn show(edit app: App, now: Moment) {
   }
 
   if ui.is_pressed(:escape, help: "back") { app.close_batches() }
-  if app.batch_to_release is some(number) { release_dialog(edit app, number, now) }
-}
-
-fn release_dialog(edit app: App, number: BatchNumber, now: Moment) {
-  ui.dialog("release", "Release batch {number}?", width: :fixed(60), () => {
-    ui.text(
-      "Its waiting messages can then be handed over again. If the gateway still sends this batch, those people will get their texts twice."
-    )
-    if ui.is_pressed(:char('y'), help: "release") { app.answer_release(true, now) }
-    if ui.is_pressed(:escape, help: "cancel") { app.answer_release(false, now) }
-
-    // Any other key cancels too. One with Ctrl is passed on, so that Ctrl-C still quits.
-    ui.on_event(event => {
-      :key(_, mods) = event else return false
-      app.answer_release(false, now)
-      not mods.has_ctrl
-    })
-
-    ui.key_help()
-  })
 }
 
 fn batch_table(edit app: App) {

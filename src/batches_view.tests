@@ -142,6 +142,14 @@ test "only y confirms a release" {
   expect desk.press("y").contains("│1 09:00:00 1 0 0 0 0 1 │")
 }
 
+test "a y that's typed ahead does confirm a release, even just after m has asked" {
+  var desk = after_handing_over([sent("m1")])
+  io.remove(first_file)
+  log_failed([sent("m2")])
+  expect desk.wait(1s).contains("Worth resending: 1")
+  expect desk.press("mnbry").contains("Released batch 1.")
+}
+
 test "a key with Ctrl cancels a release too" {
   var desk = asking_to_release()
   desk.session.send_event(:key(:char(Char(u8(each(97..=122)))), :ctrl))

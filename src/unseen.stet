@@ -5,7 +5,7 @@
 const frames_until_seen = 2
 
 pub type News =
-  | question       // The watch has asked whether to hand a message over.
+  | question       // The watch has asked a question.
   | remark         // It has made a remark, perhaps in the same words as the last.
   | silence(Text)  // This route has a new silence.
 

@@ -40,7 +40,7 @@ fn page(edit app: App, now: Moment) {
   ui.with_size((columns, rows) => {
     spare_columns = columns - wide_columns
     if app.shows_batches {
-      batches_view.show(edit app, now)
+      batches_view.show(edit app)
     } else if app.browser is none {
       routes_view.show(edit app, now, is_wide: spare_columns >= 0)
     } else {
