@@ -147,7 +147,7 @@ test "one that can't be saved holds for this run, with a warning" {
 // Adds to the logs, so that south has `confirmed` where `normal` would be normal. The lost messages
 // are the older ones, so it's silent only if nothing is confirmed.
 fn grow_logs(desk: Desk, confirmed: Int, normal: Int) {
-  before = desk.app.routes[0].health.judged
+  before = desk.app.watch.routes[0].health.judged
   added = confirmed - before.confirmed
   offset = 10ms * normal  // This gives the new messages ids of their own.
   write_logs([
@@ -160,7 +160,7 @@ fn grow_logs(desk: Desk, confirmed: Int, normal: Int) {
 fn Desk.go_to(edit self, confirmed: Int, normal: Int) -> Text {
   grow_logs(self, confirmed, normal)
   screen = @wait(1s)
-  judged = @app.routes[0].health.judged
+  judged = @app.watch.routes[0].health.judged
   expect judged.confirmed == confirmed and judged.expected == normal * one_message
   screen
 }
@@ -223,7 +223,7 @@ test "acknowledging again starts from the present share, tick or no tick" {
   var desk = acknowledged_at(140, 200)
   _ = desk.go_to(each(200, 201), 400)
   expect is_degraded_with_tick(desk.press("\ra\x1b"))
-  expect is_degraded_with_tick(desk.go_to(desk.app.routes[0].health.judged.confirmed, 500))
+  expect is_degraded_with_tick(desk.go_to(desk.app.watch.routes[0].health.judged.confirmed, 500))
   expect is_degraded_without_tick(desk.go_to(240, 800))
 }
 
@@ -375,6 +375,6 @@ test "whichever saves failed, the file has what the watch has once the disk has 
 
     Fs.free_bytes = room
     _ = desk.wait(1s)
-    expect Acknowledgements.load("data") == desk.app.acknowledgements
+    expect Acknowledgements.load("data") == desk.app.watch.acknowledgements
   }
 }

@@ -1,10 +1,7 @@
 // The program's state, and what an operator can do to it. This knows nothing about drawing.
 import io
-import ./acknowledgements { Acknowledgements }
-import ./batches { BatchNumber, BatchReport, Batches, lock_record }
+import ./batches { BatchNumber, Batches, lock_record }
 import ./browser { Browser }
-import ./feed { Feed }
-import ./health { Criteria, Period }
 import ./outbox
 import ./question { Choice, Question }
 import ./remarks { Action, Remark, note, nothing_to_hand_over, refusal, unread_logs, warning }
@@ -12,12 +9,10 @@ import ./resend {
   Resend, Triage, batch_list, is_batch_of, is_line_for, may_be_chosen, resend_list, save_list,
   sends_nothing_twice, worth_resending,
 }
-import ./survey { RouteReport, count_resends, overdue_ages, survey }
+import ./survey { RouteReport, overdue_ages }
 import ./unseen { Unseen }
+import ./watch { Watch }
 import ./wording
-import ./ledger { Ledger }
-
-const tidy_interval = 10m
 
 pub table Dialog | title: Str {
   help           | "What the screen means"
@@ -38,16 +33,7 @@ fn Scope.covers(self, route: RouteReport) -> Bool {
 type Change = hand_over(Scope) | hand_over_one(Choice) | release(BatchNumber)
 
 pub type App {
-  pub readonly feed: Feed,
-  pub readonly criteria: Criteria,
-  folder: Path,
-  pub readonly acknowledgements: Acknowledgements,
-  has_unsaved_acknowledgements: Bool = false,
-  pub readonly batches: Batches,
-  pub readonly routes: List<RouteReport> = [],
-  pub readonly batch_reports: List<BatchReport> = [],
-  pub readonly surveyed_at: Moment = Moment.epoch(),
-  tidied_at: Moment = Moment.epoch(),
+  pub readonly watch: Watch,
   pub readonly browser: Browser? = none,  // This is there while the selected route is open.
   pub readonly shows_batches: Bool = false,
   pub readonly question: Question? = none,  // This is there while the watch is asking.
@@ -58,166 +44,76 @@ pub type App {
   selected_name: Text? = none,
   selected_batch: BatchNumber? = none,
 }
-  claim every j in 0..@routes.size {
-    every i in 0..j { @routes[i].name != @routes[j].name }
-  }
-
-  // Whatever has happened, each acknowledgement covers the health that's shown beside it.
-  claim every route in @routes {
-    if @acknowledgements.has(route.name) {
-      @acknowledgements.covers(route.name, route.health, @surveyed_at)
-    }
-  }
-
-  // Once the logs have been caught up with, each count is that of the route's resend list.
-  claim @feed.state == :catching_up or every route in @routes {
-    route.resend_count
-      == worth_resending(@feed.ledger, @batches, route.name, route.overdue_age, @surveyed_at).size
-  }
-
-  // The batches are counted at the same moment, and their counts always add up.
-  claim @feed.state == :catching_up
-    or @batch_reports == @batches.reports(@feed.ledger, @surveyed_at)
-  claim every report in @batch_reports { report.total() == report.size }
-
-  // The open route then shows the messages of that list, unless it shows all.
-  claim if @feed.state != :catching_up and @browser is some(browser) {
-    any route in @routes {
+  // Once the logs are caught up with, the open route shows its resend list, unless it shows all.
+  claim if @watch.feed.state != :catching_up and @browser is some(browser) {
+    any route in @watch.routes {
       route.name == @selected_name
-        and browser.agrees_with(@feed.ledger, @batches, route, @surveyed_at)
+        and browser.agrees_with(@watch.feed.ledger, @watch.batches, route, @watch.surveyed_at)
     }
   }
-
-  // Whatever is found in the folder, no batch's number comes up for use again.
-  claim every method { @batches.next_number >= old @batches.next_number }
-
-  // Nothing takes an acknowledgement away while it covers its route.
-  claim every method {
-    every route in @routes {
-      if (old @acknowledgements).covers(route.name, route.health, @surveyed_at) {
-        @acknowledgements.has(route.name)
-      }
-    }
-  }
-
-  // Only the operator adds or changes one.
-  claim every method except [acknowledge] { @acknowledgements.are_among(old @acknowledgements) }
 
   // Whatever first leaves the acknowledgements unsaved ends with a warning that says so.
   claim every method {
-    if @has_unsaved_acknowledgements and not old @has_unsaved_acknowledgements {
+    if @watch.has_unsaved_acknowledgements and not old @watch.has_unsaved_acknowledgements {
       @remark is some(remark)
         and remark.is_warning
         and remark.text.starts_with("Acknowledgements weren't saved")
     }
   }
 
-// Everything is saved in `folder`, which is made when it's first needed.
-pub fn App.new(take feed: Feed, criteria: Criteria, folder: Path) -> App {
-  proved require feed.state == :catching_up
+pub fn App.new(take watch: Watch) -> App { App { watch } }
 
-  batches = Batches.load(folder) else Batches.new()
-  feed.restore_links(batches)
-  App { feed, criteria, folder, acknowledgements: Acknowledgements.load(folder), batches }
-}
-
-// Reads more of the logs, and judges the routes again. That waits for the end of the logs, since a
-// route looks silent while its receipts are still unread. Returns any warning that it gave.
+// Reads more of the logs, and judges the routes again. Returns any warning that it gave.
 pub fn App.refresh(edit self, now: Moment) -> Remark? {
-  claim @feed.state == :catching_up
-    or (@surveyed_at == now and @routes == survey(@feed.ledger, @batches, @criteria, now))
-
-  claim before survey(_, _, _, _) { Feed.poll called }
-  claim before Feed.poll(_, at) { at == now }
-
-  // The file is brought up to date whenever an acknowledgement ends, or its last save failed.
-  claim after Acknowledgements.review returned true { Acknowledgements.save called }
-  claim if old @has_unsaved_acknowledgements and @feed.state != :catching_up {
-    Acknowledgements.save called
-  }
-
-  @feed.poll(now)
-  if @feed.state == :catching_up { return none }
-  if (now - @tidied_at).ms().abs() >= tidy_interval.ms() {
-    @feed.forget_old_messages(now)
-    @tidied_at = now
-  }
-
-  earlier = Map.of(@routes, route => (route.name, route.health.silent_period(@surveyed_at)))
-  @routes = survey(@feed.ledger, @batches, @criteria, now)
-  note_new_silences(edit @unseen, earlier, @routes, now)
-  @batch_reports = @batches.reports(@feed.ledger, now)
-  @surveyed_at = now
-  healths = Map.of(@routes, route => (route.name, route.health))
-  has_any_ended = @acknowledgements.review(healths, now)
-  reload(edit @browser, @routes, @selected_name, @feed.ledger, @batches, now)
-
-  if has_any_ended { return @save_acknowledgements() }
-  if @has_unsaved_acknowledgements { @retry_saving_acknowledgements() }
-  none
-}
-
-// `earlier` has each route that was on the screen, with its period if it was silent.
-fn note_new_silences(
-  edit unseen: Unseen,
-  earlier: Map<Text, Period?>,
-  routes: [RouteReport],
-  now: Moment,
-) {
-  for route in routes {
-    period = route.health.silent_period(now) else continue
-    shown = earlier.get(route.name) else continue
-    is_same = shown is some(other) and other.overlaps(period)
-    if not is_same { unseen.add(:silence(route.name)) }
-  }
+  findings = @watch.refresh(now)
+  for name in findings.new_silences { @unseen.add(:silence(name)) }
+  if @watch.feed.state != :catching_up { reload(edit @browser, @selected_name, @watch) }
+  if findings.warning is some(given) { @say(given) }
+  findings.warning
 }
 
 // Closes the browser if its route has gone. This isn't a method, since the App's claims don't hold
 // until it has run.
-fn reload(
-  edit browser: Browser?,
-  routes: [RouteReport],
-  name: Text?,
-  ledger: Ledger,
-  batches: Batches,
-  now: Moment,
-) {
-  route = routes.first_where(each_route => each_route.name == name) else {
+fn reload(edit browser: Browser?, name: Text?, watch: Watch) {
+  route = watch.routes.first_where(each_route => each_route.name == name) else {
     browser = none
     return
   }
 
-  if edit browser is some(open) { open.reload(ledger, batches, route, now) }
+  if edit browser is some(open) {
+    open.reload(watch.feed.ledger, watch.batches, route, watch.surveyed_at)
+  }
 }
 
 pub fn App.selected_row(self) -> Size {
-  @routes.find_where(route => route.name == @selected_name) else 0
+  @watch.routes.find_where(route => route.name == @selected_name) else 0
 }
 
 pub fn App.selected_route(self) -> RouteReport? {
   // An open route's messages are shown under its own heading.
-  claim if @feed.state != :catching_up and @browser is some(browser) {
-    result is some(route) and browser.agrees_with(@feed.ledger, @batches, route, @surveyed_at)
+  claim if @watch.feed.state != :catching_up and @browser is some(browser) {
+    result is some(route)
+      and browser.agrees_with(@watch.feed.ledger, @watch.batches, route, @watch.surveyed_at)
   }
 
-  @routes.get(@selected_row())
+  @watch.routes.get(@selected_row())
 }
 
 pub fn App.select_row(edit self, row: Size) {
   @close_route()
-  @selected_name = @routes.get(row)?.name
+  @selected_name = @watch.routes.get(row)?.name
 }
 
 pub fn App.open_route(edit self) {
   @browser = Browser.new()
-  reload(edit @browser, @routes, @selected_name, @feed.ledger, @batches, @surveyed_at)
+  reload(edit @browser, @selected_name, @watch)
 }
 
 pub fn App.close_route(edit self) { @browser = none }
 
 pub fn App.toggle_filter(edit self) {
   if edit @browser is some(browser) { browser.shows_all = not browser.shows_all }
-  reload(edit @browser, @routes, @selected_name, @feed.ledger, @batches, @surveyed_at)
+  reload(edit @browser, @selected_name, @watch)
 }
 
 pub fn App.select_message(edit self, row: Size) {
@@ -235,58 +131,28 @@ pub fn App.open_batches(edit self) { (@shows_batches, @selected_batch) = (true, 
 pub fn App.close_batches(edit self) { @shows_batches = false }
 
 pub fn App.selected_batch_row(self) -> Size {
-  @batch_reports.find_where(batch => batch.number == @selected_batch) else 0
+  @watch.batch_reports.find_where(batch => batch.number == @selected_batch) else 0
 }
 
-pub fn App.select_batch(edit self, row: Size) { @selected_batch = @batch_reports.get(row)?.number }
-
-pub fn App.is_acknowledged(self, route: RouteReport) -> Bool {
-  proved require @routes.has(route)
-  claim result
-    == (route.health.verdict is :silent | :degraded
-      and @acknowledgements.covers(route.name, route.health, @surveyed_at))
-
-  route.health.verdict.is_trouble() and @acknowledgements.time_of(route.name) is not none
+pub fn App.select_batch(edit self, row: Size) {
+  @selected_batch = @watch.batch_reports.get(row)?.number
 }
 
 // This is for the trouble that's on the screen, and not any that has begun since.
 pub fn App.acknowledge(edit self, route: RouteReport) {
-  proved require @routes.has(route) and route.health.verdict is :silent | :degraded
-  claim before Acknowledgements.add(_, name, health, at) {
-    not (old @unseen).has(:silence(route.name))
-      and name == route.name
-      and health == route.health
-      and at == old @surveyed_at
+  proved require @watch.routes.has(route) and route.health.verdict is :silent | :degraded
+  claim before Watch.acknowledge(_, acknowledged) {
+    acknowledged == route and not (old @unseen).has(:silence(route.name))
   }
 
   claim (old @unseen).has(:silence(route.name))
-    or @acknowledgements.covers(route.name, route.health, @surveyed_at)
+    or @watch.acknowledgements.covers(route.name, route.health, @watch.surveyed_at)
 
   if @unseen.has(:silence(route.name)) {
     return @say(refusal(:acknowledge, "a new silence has just begun."))
   }
 
-  @acknowledgements.add(route.name, route.health, @surveyed_at)
-  _ = @save_acknowledgements()
-}
-
-// Returns the warning that it gave, if they weren't saved.
-fn App.save_acknowledgements(edit self) -> Remark? {
-  @has_unsaved_acknowledgements = true
-  @acknowledgements.save(@folder) catch e {
-    @warn("Acknowledgements weren't saved: {e}")
-    return @remark
-  }
-
-  @has_unsaved_acknowledgements = false
-  none
-}
-
-// Otherwise a restart could bring back one that has ended. The operator has been warned already,
-// and a warning every second would hide all other remarks.
-fn App.retry_saving_acknowledgements(edit self) {
-  @acknowledgements.save(@folder) catch _ { return }
-  @has_unsaved_acknowledgements = false
+  if @watch.acknowledge(route) is some(unsaved) { @say(unsaved) }
 }
 
 // The screen may be a second old, so this reads the logs again. A receipt that went unread could
@@ -295,7 +161,7 @@ pub fn App.save_resend_list(edit self, name: Str, now: Moment) {
   claim before App.save_as_surveyed(app, route) {
     route == name
       and App.refresh called
-      and (app.feed.state == :catching_up or app.surveyed_at == now)
+      and (app.watch.feed.state == :catching_up or app.watch.surveyed_at == now)
   }
 
   claim App.save_as_surveyed called
@@ -307,28 +173,33 @@ pub fn App.save_resend_list(edit self, name: Str, now: Moment) {
 fn App.save_as_surveyed(self, name: Str) -> Remark {
   // The list is the one that the screen counts, from logs that were read to their ends.
   claim before save_list(_, saved_name, list) {
-    saved_name == name and @feed.state == :current and any route in @routes {
+    saved_name == name and @watch.feed.state == :current and any route in @watch.routes {
       route.name == name
-        and list == resend_list(@feed.ledger, @batches, name, route.overdue_age, @surveyed_at)
+        and list == resend_list(
+          @watch.feed.ledger, @watch.batches, name, route.overdue_age, @watch.surveyed_at,
+        )
         and list.size == route.resend_count
     }
   }
 
   // A list that can be saved is, and anything else gives a warning.
-  claim if @feed.state == :current and any route in @routes { route.name == name } {
+  claim if @watch.feed.state == :current and any route in @watch.routes { route.name == name } {
     save_list called
   }
 
   claim result.is_warning or save_list returned _
 
-  if @feed.state != :current { return refusal(:save, unread_logs) }
+  if @watch.feed.state != :current { return refusal(:save, unread_logs) }
 
-  route = @routes.first_where(each_route => each_route.name == name)
+  route = @watch.routes.first_where(each_route => each_route.name == name)
     else return refusal(:save, "{name} has no messages left.")
 
-  list = resend_list(@feed.ledger, @batches, name, route.overdue_age, @surveyed_at)
-  path = save_list(@folder, name, list) catch e { return refusal(:save, "{e}") }
-  note("Saved {wording.messages(list.size)} in {path.display()} at {wording.clock(@surveyed_at)}")
+  list =
+    resend_list(@watch.feed.ledger, @watch.batches, name, route.overdue_age, @watch.surveyed_at)
+  path = save_list(@watch.folder, name, list) catch e { return refusal(:save, "{e}") }
+  note(
+    "Saved {wording.messages(list.size)} in {path.display()} at {wording.clock(@watch.surveyed_at)}"
+  )
 }
 
 pub fn App.hand_over(edit self, scope: Scope, now: Moment) {
@@ -383,9 +254,9 @@ pub fn App.answer(edit self, is_yes: Bool, now: Moment) {
 // Like a save, a change to the batches reads the logs again first. It reads the record again too,
 // in case another watch has been using the same folder. Returns the lock on that, and any warning.
 fn App.read_again(edit self, now: Moment) -> (io.Lock, Remark?) {
-  lock = lock_record(@folder)
-  if Batches.load(@folder) is some(found) and found != @batches {
-    var merged = copy @batches
+  lock = lock_record(@watch.folder)
+  if Batches.load(@watch.folder) is some(found) and found != @watch.batches {
+    var merged = copy @watch.batches
     merged.merge(found)
     @set_batches(merged)
   }
@@ -396,19 +267,19 @@ fn App.read_again(edit self, now: Moment) -> (io.Lock, Remark?) {
 fn App.change_batches(edit self, change: Change, now: Moment) {
   claim before App.hand_over_as_surveyed(app, _, batches) {
     App.refresh called
-      and (app.feed.state == :catching_up or app.surveyed_at == now)
-      and batches == app.batches
+      and (app.watch.feed.state == :catching_up or app.watch.surveyed_at == now)
+      and batches == app.watch.batches
   }
 
   claim before App.hand_over_one_as_surveyed(app, _, batches) {
     App.refresh called
-      and (app.feed.state == :catching_up or app.surveyed_at == now)
-      and batches == app.batches
+      and (app.watch.feed.state == :catching_up or app.watch.surveyed_at == now)
+      and batches == app.watch.batches
   }
 
   action: Action = if change is :release(_) { :release } else { :hand_over }
   (_lock, earlier) = @read_again(now) catch e { return @say(refusal(action, "{e}")) }
-  var batches = copy @batches
+  var batches = copy @watch.batches
   outcome = match change {
     :hand_over(scope) => @hand_over_as_surveyed(scope, edit batches)
     :hand_over_one(chosen) => @hand_over_one_as_surveyed(chosen, edit batches)
@@ -419,34 +290,29 @@ fn App.change_batches(edit self, change: Change, now: Moment) {
   @say(outcome.after(earlier))
 }
 
-// This counts again without judging again, so it can't affect health or acknowledgements.
 fn App.set_batches(edit self, take batches: Batches) {
-  proved require batches.next_number >= @batches.next_number
+  proved require batches.next_number >= @watch.batches.next_number
 
-  @feed.restore_links(batches)
-  @batches = batches
-  if @feed.state == :catching_up { return }
-  count_resends(edit @routes, @feed.ledger, @batches, @surveyed_at)
-  @batch_reports = @batches.reports(@feed.ledger, @surveyed_at)
-  reload(edit @browser, @routes, @selected_name, @feed.ledger, @batches, @surveyed_at)
+  @watch.set_batches(batches)
+  if @watch.feed.state != :catching_up { reload(edit @browser, @selected_name, @watch) }
 }
 
 fn App.hand_over_as_surveyed(self, scope: Scope, edit batches: Batches) -> Remark {
   // The batch has what's worth resending on its routes, by logs that were read to their ends.
   claim before outbox.write_batch(_, _, list, _, _) {
-    ages = overdue_ages(@routes.filter(route => scope.covers(route)))
-    @feed.state == :current
-      and is_batch_of(list, @feed.ledger, @batches, ages, @surveyed_at)
-      and sends_nothing_twice(list, @feed.ledger, @batches, @surveyed_at)
+    ages = overdue_ages(@watch.routes.filter(route => scope.covers(route)))
+    @watch.feed.state == :current
+      and is_batch_of(list, @watch.feed.ledger, @watch.batches, ages, @watch.surveyed_at)
+      and sends_nothing_twice(list, @watch.feed.ledger, @watch.batches, @watch.surveyed_at)
       and not list.is_empty()
   }
 
   claim result.is_warning or outbox.write_batch never failed
 
-  if @feed.state != :current { return refusal(:hand_over, unread_logs) }
+  if @watch.feed.state != :current { return refusal(:hand_over, unread_logs) }
 
-  routes = @routes.filter(route => scope.covers(route))
-  list = batch_list(@feed.ledger, @batches, overdue_ages(routes), @surveyed_at)
+  routes = @watch.routes.filter(route => scope.covers(route))
+  list = batch_list(@watch.feed.ledger, @watch.batches, overdue_ages(routes), @watch.surveyed_at)
   if list.is_empty() { return nothing_to_hand_over }
   @publish(list, wording.messages(list.size), edit batches)
 }
@@ -454,20 +320,20 @@ fn App.hand_over_as_surveyed(self, scope: Scope, edit batches: Batches) -> Remar
 fn App.hand_over_one_as_surveyed(self, chosen: Choice, edit batches: Batches) -> Remark {
   // The batch has that message alone, by logs that were read to their ends.
   claim before outbox.write_batch(_, _, list, _, _) {
-    @feed.state == :current
-      and @feed.ledger.messages.get(chosen.id) is some(message)
+    @watch.feed.state == :current
+      and @watch.feed.ledger.messages.get(chosen.id) is some(message)
       and message.to == chosen.to
-      and may_be_chosen(@feed.ledger, @batches, message, @surveyed_at)
+      and may_be_chosen(@watch.feed.ledger, @watch.batches, message, @watch.surveyed_at)
       and list.size == 1
       and is_line_for(list[0], message)
-      and sends_nothing_twice(list, @feed.ledger, @batches, @surveyed_at)
+      and sends_nothing_twice(list, @watch.feed.ledger, @watch.batches, @watch.surveyed_at)
   }
 
   // A message that can be handed over is, and anything else gives a warning.
-  claim if @feed.state == :current
-      and @feed.ledger.messages.get(chosen.id) is some(message)
+  claim if @watch.feed.state == :current
+      and @watch.feed.ledger.messages.get(chosen.id) is some(message)
       and message.to == chosen.to
-      and may_be_chosen(@feed.ledger, @batches, message, @surveyed_at) {
+      and may_be_chosen(@watch.feed.ledger, @watch.batches, message, @watch.surveyed_at) {
     outbox.write_batch called
   }
 
@@ -482,10 +348,10 @@ fn App.hand_over_one_as_surveyed(self, chosen: Choice, edit batches: Batches) ->
 
 // Returns the line for a message that the operator chose, or fails with the remark that refuses it.
 fn App.checked_line(self, id: Text) -> Resend {
-  if @feed.state != :current { fail refusal(:hand_over, unread_logs) }
+  if @watch.feed.state != :current { fail refusal(:hand_over, unread_logs) }
 
-  message = @feed.ledger.messages.get(id) else fail forgotten(id)
-  Triage(@feed.ledger, @batches, @surveyed_at).chosen_line(message) catch reason {
+  message = @watch.feed.ledger.messages.get(id) else fail forgotten(id)
+  Triage(@watch.feed.ledger, @watch.batches, @watch.surveyed_at).chosen_line(message) catch reason {
     fail refusal(:hand_over, "{wording.refusal(id, reason)}.")
   }
 }
@@ -494,9 +360,15 @@ fn forgotten(id: Str) -> Remark { refusal(:hand_over, "{id} has expired and been
 
 // `contents` is what the remark calls the list.
 fn App.publish(self, list: [Resend], contents: Str, edit batches: Batches) -> Remark {
-  attempts = @feed.ledger.attempts
-  number = outbox.write_batch(@folder, edit batches, list, attempts, @surveyed_at) catch e {
-    if batches.next_number == @batches.next_number { return refusal(:hand_over, "{e}") }
+  attempts = @watch.feed.ledger.attempts
+  number = outbox.write_batch(
+    @watch.folder,
+    edit batches,
+    list,
+    attempts,
+    @watch.surveyed_at,
+  ) catch e {
+    if batches.next_number == @watch.batches.next_number { return refusal(:hand_over, "{e}") }
     return warning("Batch {batches.next_number - 1} is waiting, but may have no file: {e}")
   }
 
@@ -504,11 +376,11 @@ fn App.publish(self, list: [Resend], contents: Str, edit batches: Batches) -> Re
 }
 
 fn App.release_refusal(self, number: BatchNumber) -> Remark? {
-  if not @batches.has_waiting(number, @feed.ledger, @surveyed_at) {
+  if not @watch.batches.has_waiting(number, @watch.feed.ledger, @watch.surveyed_at) {
     return refusal(:release, "nothing is waiting in batch {number}.")
   }
 
-  has_file = outbox.has_file(@folder, number) catch e { return refusal(:release, "{e}") }
+  has_file = outbox.has_file(@watch.folder, number) catch e { return refusal(:release, "{e}") }
   if not has_file { return none }
   refusal(:release, "{outbox.file_name(number)} is still in the outbox.")
 }
@@ -516,15 +388,15 @@ fn App.release_refusal(self, number: BatchNumber) -> Remark? {
 fn App.release_as_surveyed(self, number: BatchNumber, edit batches: Batches) -> Remark {
   claim before Batches.release(_, released) {
     released == number
-      and @batches.has_waiting(number, @feed.ledger, @surveyed_at)
-      and outbox.has_file(@folder, number) returned false
+      and @watch.batches.has_waiting(number, @watch.feed.ledger, @watch.surveyed_at)
+      and outbox.has_file(@watch.folder, number) returned false
   }
 
   if @release_refusal(number) is some(refused) { return refused }
   var changed = copy batches
   changed.release(number)
-  batches.commit(changed, @folder) catch e {
-    if batches == @batches { return refusal(:release, "{e}") }
+  batches.commit(changed, @watch.folder) catch e {
+    if batches == @watch.batches { return refusal(:release, "{e}") }
     return warning("Released batch {number}, but that may not outlast a restart: {e}")
   }
 

@@ -119,7 +119,7 @@ test "a delivery counts after its message is forgotten, even if the resend comes
   is_resent_first = each(true, false)
   if is_resent_first { log_sent([m2]) }
   var desk = Desk([])
-  expect not desk.app.feed.ledger.messages.has("m1")
+  expect not desk.app.watch.feed.ledger.messages.has("m1")
 
   if not is_resent_first { log_sent([m2]) }
   expect desk.south_list() == []
@@ -134,7 +134,7 @@ test "a delivery counts even if its last lines come after its message is forgott
   log_status([m1[0]], :delivered)
   log_status([m2], :failed)
   var desk = Desk([])
-  expect not desk.app.feed.ledger.messages.has("m1")
+  expect not desk.app.watch.feed.ledger.messages.has("m1")
 
   log_sent(m1[logged_first..])
   expect desk.south_list() == ["m2 failed"]

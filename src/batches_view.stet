@@ -20,17 +20,17 @@ table Column | title: Str  | width: ui.Length | align: ui.Align {
 
 pub fn show(edit app: App) {
   ui.panel("Batches", height: :fill, () => {
-    if not app.batch_reports.is_empty() {
+    if not app.watch.batch_reports.is_empty() {
       batch_table(edit app)
-    } else if app.feed.state == :catching_up {
+    } else if app.watch.feed.state == :catching_up {
       ui.label("They're counted once the logs have been read.")
     } else {
       ui.label("No batches.")
     }
   })
 
-  if app.batch_reports.get(app.selected_batch_row()) is some(batch) {
-    age = wording.span(app.surveyed_at - batch.at)
+  if app.watch.batch_reports.get(app.selected_batch_row()) is some(batch) {
+    age = wording.span(app.watch.surveyed_at - batch.at)
     ui.label("Made {age} ago, as {outbox.file_name(batch.number)}", style: styles.muted)
     if ui.is_pressed(:char('r'), help: "release") { app.ask_to_release(batch.number) }
   }
@@ -46,9 +46,9 @@ fn batch_table(edit app: App) {
   selected = ui.table_list(
     "batches",
     columns,
-    app.batch_reports.size,
+    app.watch.batch_reports.size,
     app.selected_batch_row(),
-    (row, column) => { cell(app.batch_reports[row], Column.all[column]) },
+    (row, column) => { cell(app.watch.batch_reports[row], Column.all[column]) },
   )
   app.select_batch(selected)
 }

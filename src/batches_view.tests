@@ -154,7 +154,7 @@ test "a key with Ctrl cancels a release too" {
   var desk = asking_to_release()
   desk.session.send_event(:key(:char(Char(u8(each(97..=122)))), :ctrl))
   expect not desk.screen().contains("Release batch")
-  expect not desk.app.batches.all[0].is_released
+  expect not desk.app.watch.batches.all[0].is_released
 }
 
 test "a release is refused if nothing is waiting, even if that began while the watch was asking" {
@@ -164,7 +164,7 @@ test "a release is refused if nothing is waiting, even if that began while the w
     expect desk.press(key).contains("Not released: nothing is waiting")
   }
 
-  expect not desk.app.batches.all[0].is_released
+  expect not desk.app.watch.batches.all[0].is_released
 }
 
 test "a batch stays waiting if its file comes back, or the release can't be checked or saved" {

@@ -49,7 +49,7 @@ test "y hands over the message that was asked about, unless the logs have ruled 
   log_status([numbered(2)], :delivered)
   desk.look()
   expect desk.press("y").contains("Not handed over: m2 was delivered.")
-  expect io.list_names("data/outbox").size == 1 and desk.app.batches.next_number == 2
+  expect io.list_names("data/outbox").size == 1 and desk.app.watch.batches.next_number == 2
 }
 
 test "m hands over the highlighted message alone, and leaves the rest for h" {
@@ -66,11 +66,11 @@ test "m hands over the highlighted message alone, and leaves the rest for h" {
 test "a fresh message can be handed over from among all messages, and stays fresh" {
   log_sent([sent("m1", 10s)])
   var desk = Desk([])
-  expect desk.app.routes[0].health.fresh_count == 1 and desk.resend_count("north") == 0
-  before = copy desk.app.routes
+  expect desk.app.watch.routes[0].health.fresh_count == 1 and desk.resend_count("north") == 0
+  before = copy desk.app.watch.routes
   expect desk.press("\rm").contains("Nothing to hand over.") and has_made_no_batch()
   expect desk.press_and_agree("fm").contains("fresh, in batch 1") and batch_file(1) == "m1"
-  expect io.read_text(first_file).contains(`"unconfirmed"`) and desk.app.routes == before
+  expect io.read_text(first_file).contains(`"unconfirmed"`) and desk.app.watch.routes == before
 }
 
 test "a rejected message's batch is followed like any other, and a release doesn't list it" {
@@ -126,11 +126,11 @@ test "m leaves a silent route's health and tick alone, and the rest of its list 
   log_sent(List.filled_by(50, index => sent("m{index}", 2h)))
   var desk = Desk([])
   before = desk.press("\ra{escape}")
-  health = desk.app.routes[0].health
+  health = desk.app.watch.routes[0].health
   expect desk.press("m") == before and has_made_no_batch()
   expect desk.press_and_agree("\rm").contains("Handed over batch 1: m49") and batch_file(1) == "m49"
   expect io.read_text(first_file).contains(`"unconfirmed"`)
-  expect desk.press(escape).contains("north silent ✓") and desk.app.routes[0].health == health
+  expect desk.press(escape).contains("north silent ✓") and desk.app.watch.routes[0].health == health
   expect desk.resend_count("north") == 49
   expect desk.press("H").contains("batch 2: 49 messages") and not batch_file(2).contains("m49")
 }

@@ -10,6 +10,7 @@ import ./records { Receipt, Sending, Status }
 import ./resend { Resend }
 import ./samples { Burst, receipt, start }
 import ./view
+import ./watch { Watch }
 
 pub type Desk { pub app: App, pub session: ui.Session, pub now: Moment }
 
@@ -42,7 +43,11 @@ pub fn Desk.open(now: Moment, criteria: Criteria = Criteria {}) -> Desk {
   var feed = Feed.new()
   feed.follow(:sendings, "sent")
   feed.follow(:receipts, "receipts")
-  var desk = Desk { app: App.new(feed, criteria, "data"), session: ui.Session.new((80, 24)), now }
+  var desk = Desk {
+    app: App(Watch(feed, criteria, "data")),
+    session: ui.Session.new((80, 24)),
+    now,
+  }
 
   _ = desk.app.refresh(now)
   _ = desk.screen()
@@ -105,7 +110,7 @@ pub fn log_status(records: [Sending], status: Status) {
 
 // Starts from the first screen, and leaves the route open.
 pub fn Desk.open_route(edit self, name: Str) -> Text {
-  row = @app.routes.find_where(route => route.name == name) else panic("{name} has messages")
+  row = @app.watch.routes.find_where(route => route.name == name) else panic("{name} has messages")
   @press("\x1b[H" + "\x1b[B".repeat(row) + "\r")
 }
 
@@ -115,7 +120,7 @@ pub fn log_failed(records: [Sending]) {
 }
 
 pub fn Desk.resend_count(self, name: Str) -> Int? {
-  @app.routes.first_where(route => route.name == name)?.resend_count
+  @app.watch.routes.first_where(route => route.name == name)?.resend_count
 }
 
 // Returns the messages in a batch's file, as in "m1 m2".

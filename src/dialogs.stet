@@ -55,7 +55,7 @@ const batch_states: [(Str, Str); 6] = [
 ]
 
 pub fn show(edit app: App) {
-  has_skipped = app.feed.skipped_count > 0
+  has_skipped = app.watch.feed.skipped_count > 0
   if has_skipped and ui.is_pressed(:char('l')) { app.dialog = :skipped_lines }
   if ui.is_pressed(:char('?'), help: "help") {
     app.dialog = if app.shows_batches { :batch_help } else { :help }
@@ -72,7 +72,7 @@ pub fn show(edit app: App) {
         batch_help()
         if ui.is_pressed(:char('?'), help: "more on routes") { app.dialog = :help }
       }
-      :skipped_lines => for reason in app.feed.skip_reasons { ui.text(reason) }
+      :skipped_lines => for reason in app.watch.feed.skip_reasons { ui.text(reason) }
     }
 
     if ui.is_pressed(:escape, help: "close") { app.dialog = none }

@@ -158,7 +158,7 @@ test "when several watches hand over at once, each text goes in just one batch" 
   var desk = Desk.open(start)
   for route in ["north", "south"] { desk.app.hand_over(:route(route), start) }
   expect outbox_size() == 2 and [batch_file(1), batch_file(2)].sorted() == ["m1", "m2"]
-  expect desk.app.batch_reports.map(batch => batch.waiting) == [1, 1]
+  expect desk.app.watch.batch_reports.map(batch => batch.waiting) == [1, 1]
 }
 
 test "a watch won't hand over what another has, or while the record is locked or damaged" {

@@ -122,7 +122,7 @@ test "the count, the messages shown and the saved file are what a search of the 
     while pause > 1h and not gateway.unsent.is_empty() { gateway.log_a_line(edit rng, desk.now) }
     if rng.chance(0.2) { desk = Desk.open(desk.now + pause) } else { _ = desk.wait(pause) }
 
-    for row, route in desk.app.routes.map(report => copy report.name) {
+    for row, route in desk.app.watch.routes.map(report => copy report.name) {
       expected = gateway.model_list(route, desk.now)
       [counts] = rows_of(desk.press("\x1b[H" + "\x1b[B".repeat(row)), route) else panic("one row")
       expect counts.ends_with(" {expected.size} │")

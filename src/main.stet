@@ -18,12 +18,16 @@ import ./normal { Percent, history }
 import ./outbox
 import ./resend
 import ./view
+import ./watch { Watch }
 
 // This keeps a later change from saving a list without first reading the logs again.
 claim never uses resend.save_list except [App.save_resend_list]
 
 // This does the same for a batch.
 claim never uses outbox.write_batch except [App.change_batches]
+
+// Only the operator acknowledges a route.
+claim never uses Watch.acknowledge except [App.acknowledge]
 
 // Shows which carrier routes accept texts but have stopped delivering them.
 data Options {
@@ -85,7 +89,7 @@ fn State.open(options: Options) -> State {
     least_normal: options.least_normal,
   }
 
-  State { app: App.new(feed, criteria, options.folder()), gateway }
+  State { app: App(Watch(feed, criteria, options.folder())), gateway }
 }
 
 fn State.show(edit self) {

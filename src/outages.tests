@@ -155,11 +155,11 @@ fn Model.back_up_or_restore(edit self, edit rng: random.Rng) {
 }
 
 fn Model.compare(self, edit desk: Desk) {
-  for route in desk.app.routes {
+  for route in desk.app.watch.routes {
     expect route.resend_count == @list(route.name, desk.now).size
   }
 
-  expect desk.app.batch_reports.size == @batches.size
+  expect desk.app.watch.batch_reports.size == @batches.size
   screen = desk.press("b")
   for index, batch in @batches {
     counts = states.map(state => @count(batch, state, desk.now))

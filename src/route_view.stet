@@ -34,7 +34,7 @@ pub fn show(edit app: App, now: Moment, room: Room, is_tall: Bool) {
   route = app.selected_route() else panic("a route is closed when it's gone")
   heading = route_heading(app, route)
   ui.panel(heading, () => {
-    explanation(route, app.criteria.window)
+    explanation(route, app.watch.criteria.window)
     if is_tall {
       charts.age_table(route.breakdown, route.baseline != :missing)
     }
@@ -61,10 +61,11 @@ pub fn show(edit app: App, now: Moment, room: Room, is_tall: Bool) {
 }
 
 fn route_heading(app: App, route: RouteReport) -> Text {
-  proved require app.routes.has(route)
+  proved require app.watch.routes.has(route)
 
   heading = "{route.name}: {route.health.verdict}"
-  if app.is_acknowledged(route) and app.acknowledgements.time_of(route.name) is some(at) {
+  if app.watch.is_acknowledged(route)
+      and app.watch.acknowledgements.time_of(route.name) is some(at) {
     return "{heading}, acknowledged at {wording.clock(at)}"
   }
 
@@ -75,7 +76,12 @@ fn route_heading(app: App, route: RouteReport) -> Text {
 type Scene { route: read RouteReport, ledger: read Ledger, batches: read Batches, now: Moment }
 
 fn scene_of(app: App, route: RouteReport) -> Scene {
-  Scene { route, ledger: app.feed.ledger, batches: app.batches, now: app.surveyed_at }
+  Scene {
+    route,
+    ledger: app.watch.feed.ledger,
+    batches: app.watch.batches,
+    now: app.watch.surveyed_at,
+  }
 }
 
 fn open_browser(app: App) -> read Browser {

@@ -71,7 +71,8 @@ test "an open route shows the ages at which confirmations are missing" {
 test "a route is closed when all of its messages have been forgotten" {
   var desk = Desk(south_is_silent())
   _ = desk.press(each("\r", "\rf\r"))
-  expect desk.wait(25h).contains("No messages yet.") and desk.app.feed.ledger.messages.is_empty()
+  expect desk.wait(25h).contains("No messages yet.")
+    and desk.app.watch.feed.ledger.messages.is_empty()
 }
 
 test "each part has its own mark and story" {

@@ -18,8 +18,8 @@ table Column | title: Str  | width: ui.Length | align: ui.Align {
 }
 
 pub fn show(edit app: App, now: Moment, is_wide: Bool) {
-  ui.panel("Routes, last {wording.span(app.criteria.window)}", height: :fill, () => {
-    if app.routes.is_empty() {
+  ui.panel("Routes, last {wording.span(app.watch.criteria.window)}", height: :fill, () => {
+    if app.watch.routes.is_empty() {
       ui.label("No messages yet.")
     } else {
       route_table(edit app, is_wide)
@@ -27,7 +27,7 @@ pub fn show(edit app: App, now: Moment, is_wide: Bool) {
   })
 
   if app.selected_route() is some(route) {
-    ui.panel(route.name, () => explanation(route, app.criteria.window))
+    ui.panel(route.name, () => explanation(route, app.watch.criteria.window))
     if ui.is_pressed(:enter, help: "open") { app.open_route() }
   }
 
@@ -45,7 +45,7 @@ fn route_table(edit app: App, is_wide: Bool) {
   selected = ui.table_list(
     "routes",
     columns,
-    app.routes.size,
+    app.watch.routes.size,
     app.selected_row(),
     (row, column) => { cell(app, row, shown[column]) },
   )
@@ -53,11 +53,11 @@ fn route_table(edit app: App, is_wide: Bool) {
 }
 
 fn cell(app: App, row: Size, column: Column) {
-  route = app.routes[row]
+  route = app.watch.routes[row]
   health = route.health
   text = match column {
     :route => return ui.label(route.name)
-    :status if app.is_acknowledged(route) => return ui.label("{health.verdict} ✓")
+    :status if app.watch.is_acknowledged(route) => return ui.label("{health.verdict} ✓")
     :status => return ui.label(health.verdict.name, style: styles.of_verdict(health.verdict))
     :trend => return ui.styled_text(charts.trend_marks(route.breakdown.trend), wraps: false)
     :judged => health.judged.sent.with_commas()

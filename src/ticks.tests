@@ -28,7 +28,7 @@ fn Accepted.is_over(self, health: Health, now: Moment) -> Bool {
   }
 }
 
-fn Desk.health(self) -> Health { @app.routes[0].health }
+fn Desk.health(self) -> Health { @app.watch.routes[0].health }
 
 // The steps come from a seed, since it takes a long run of them for a share to drift.
 test "a route has its tick for just as long as its trouble is no worse than was accepted" (

@@ -22,7 +22,7 @@ pub fn show(edit app: App, now: Moment) {
   // This has to come before the refresh, whose news isn't drawn until the end of this frame.
   if not app.unseen.is_empty() and ui.every("frame", 1ms) { app.begin_frame() }
 
-  is_catching_up = app.feed.state == :catching_up
+  is_catching_up = app.watch.feed.state == :catching_up
   if ui.every("refresh", if is_catching_up { 1ms } else { refresh_interval }) {
     _ = app.refresh(now)
   }
@@ -69,10 +69,10 @@ fn heading(app: App, now: Moment, columns: Size) {
 }
 
 fn trouble_summary(app: App) -> Run? {
-  troubled = app.routes.count(route => route.health.verdict.is_trouble())
+  troubled = app.watch.routes.count(route => route.health.verdict.is_trouble())
   if troubled == 0 { return none }
   summary = "{troubled.with_noun("route", "routes")} in trouble"
-  match app.routes.count(route => app.is_acknowledged(route)) {
+  match app.watch.routes.count(route => app.watch.is_acknowledged(route)) {
     0 => Run { text: summary, style: styles.bad }
     count if count < troubled => Run { text: "{summary}, {count} acknowledged", style: styles.bad }
     else => Run { text: "{summary}, all acknowledged", style: styles.warning }
@@ -80,7 +80,7 @@ fn trouble_summary(app: App) -> Run? {
 }
 
 fn stuck_summary(app: App) -> Run? {
-  stuck = app.batch_reports.count(batch => batch.is_stuck)
+  stuck = app.watch.batch_reports.count(batch => batch.is_stuck)
   if stuck == 0 { return none }
   Run { text: "{stuck.with_noun("batch", "batches")} stuck", style: styles.bad }
 }
@@ -94,7 +94,7 @@ fn show_remark(edit app: App) {
 }
 
 fn log_status(app: App) {
-  feed = app.feed
+  feed = app.watch.feed
   message_count = wording.messages(feed.ledger.messages.size)
   match feed.state {
     :catching_up => ui.label("Reading the logs: {message_count} so far", style: styles.warning)

@@ -28,7 +28,7 @@ test "the screen follows the logs, and the selection stays on its route" {
 test "no route is judged until the logs have been read to their ends" {
   io.save("receipts", " ".repeat(1_500_000) + "\n")
   var desk = Desk(south_is_silent())
-  expect desk.screen().contains("Reading the logs") and desk.app.routes.is_empty()
+  expect desk.screen().contains("Reading the logs") and desk.app.watch.routes.is_empty()
   expect desk.wait(1ms).contains("north healthy")
 }
 
