@@ -1,15 +1,13 @@
 // The program's state, and what an operator can do to it. This knows nothing about drawing.
 import io
+import ./batch_changes { Change, Scope, checked_line, release_refusal }
 import ./batches { BatchNumber, Batches, lock_record }
 import ./browser { Browser }
 import ./outbox
 import ./question { Choice, Question }
-import ./remarks { Action, Remark, note, nothing_to_hand_over, refusal, unread_logs, warning }
-import ./resend {
-  Resend, Triage, batch_list, is_batch_of, is_line_for, may_be_chosen, resend_list, save_list,
-  sends_nothing_twice, worth_resending,
-}
-import ./survey { RouteReport, overdue_ages }
+import ./remarks { Remark, note, nothing_to_hand_over, refusal, unread_logs, warning }
+import ./resend { resend_list, save_list }
+import ./survey { RouteReport }
 import ./unseen { Unseen }
 import ./watch { Watch }
 import ./wording
@@ -19,18 +17,6 @@ pub table Dialog | title: Str {
   batch_help     | "Handing resends to the gateway"
   skipped_lines  | "Skipped lines, from the newest"
 }
-
-// The routes that a batch is made from.
-pub type Scope = route(Text) | troubled_routes
-
-fn Scope.covers(self, route: RouteReport) -> Bool {
-  match self {
-    :route(name) => route.name == name
-    :troubled_routes => route.health.verdict.is_trouble()
-  }
-}
-
-type Change = hand_over(Scope) | hand_over_one(Choice) | release(BatchNumber)
 
 pub type App {
   pub readonly watch: Watch,
@@ -212,12 +198,12 @@ pub fn App.ask_to_hand_over(edit self, now: Moment) {
 
   id = @browser?.highlighted() else return @say(nothing_to_hand_over)
   (_, earlier) = @read_again(now) catch e { return @say(refusal(:hand_over, "{e}")) }
-  line = @checked_line(id) catch refused { return @say(refused.after(earlier)) }
+  line = checked_line(@watch, id) catch refused { return @say(refused.after(earlier)) }
   @ask(:hand_over(Choice { id, to: line.to }))
 }
 
 pub fn App.ask_to_release(edit self, number: BatchNumber) {
-  if @release_refusal(number) is some(refused) { return @say(refused) }
+  if release_refusal(@watch, number) is some(refused) { return @say(refused) }
   @ask(:release(number))
 }
 
@@ -265,27 +251,15 @@ fn App.read_again(edit self, now: Moment) -> (io.Lock, Remark?) {
 }
 
 fn App.change_batches(edit self, change: Change, now: Moment) {
-  claim before App.hand_over_as_surveyed(app, _, batches) {
-    App.refresh called
-      and (app.watch.feed.state == :catching_up or app.watch.surveyed_at == now)
-      and batches == app.watch.batches
+  claim before Change.make(_, watch, batches) {
+    Watch.refresh called
+      and (watch.feed.state == :catching_up or watch.surveyed_at == now)
+      and batches == watch.batches
   }
 
-  claim before App.hand_over_one_as_surveyed(app, _, batches) {
-    App.refresh called
-      and (app.watch.feed.state == :catching_up or app.watch.surveyed_at == now)
-      and batches == app.watch.batches
-  }
-
-  action: Action = if change is :release(_) { :release } else { :hand_over }
-  (_lock, earlier) = @read_again(now) catch e { return @say(refusal(action, "{e}")) }
+  (_lock, earlier) = @read_again(now) catch e { return @say(refusal(change.action(), "{e}")) }
   var batches = copy @watch.batches
-  outcome = match change {
-    :hand_over(scope) => @hand_over_as_surveyed(scope, edit batches)
-    :hand_over_one(chosen) => @hand_over_one_as_surveyed(chosen, edit batches)
-    :release(number) => @release_as_surveyed(number, edit batches)
-  }
-
+  outcome = change.make(@watch, edit batches)
   @set_batches(batches)
   @say(outcome.after(earlier))
 }
@@ -295,112 +269,6 @@ fn App.set_batches(edit self, take batches: Batches) {
 
   @watch.set_batches(batches)
   if @watch.feed.state != :catching_up { reload(edit @browser, @selected_name, @watch) }
-}
-
-fn App.hand_over_as_surveyed(self, scope: Scope, edit batches: Batches) -> Remark {
-  // The batch has what's worth resending on its routes, by logs that were read to their ends.
-  claim before outbox.write_batch(_, _, list, _, _) {
-    ages = overdue_ages(@watch.routes.filter(route => scope.covers(route)))
-    @watch.feed.state == :current
-      and is_batch_of(list, @watch.feed.ledger, @watch.batches, ages, @watch.surveyed_at)
-      and sends_nothing_twice(list, @watch.feed.ledger, @watch.batches, @watch.surveyed_at)
-      and not list.is_empty()
-  }
-
-  claim result.is_warning or outbox.write_batch never failed
-
-  if @watch.feed.state != :current { return refusal(:hand_over, unread_logs) }
-
-  routes = @watch.routes.filter(route => scope.covers(route))
-  list = batch_list(@watch.feed.ledger, @watch.batches, overdue_ages(routes), @watch.surveyed_at)
-  if list.is_empty() { return nothing_to_hand_over }
-  @publish(list, wording.messages(list.size), edit batches)
-}
-
-fn App.hand_over_one_as_surveyed(self, chosen: Choice, edit batches: Batches) -> Remark {
-  // The batch has that message alone, by logs that were read to their ends.
-  claim before outbox.write_batch(_, _, list, _, _) {
-    @watch.feed.state == :current
-      and @watch.feed.ledger.messages.get(chosen.id) is some(message)
-      and message.to == chosen.to
-      and may_be_chosen(@watch.feed.ledger, @watch.batches, message, @watch.surveyed_at)
-      and list.size == 1
-      and is_line_for(list[0], message)
-      and sends_nothing_twice(list, @watch.feed.ledger, @watch.batches, @watch.surveyed_at)
-  }
-
-  // A message that can be handed over is, and anything else gives a warning.
-  claim if @watch.feed.state == :current
-      and @watch.feed.ledger.messages.get(chosen.id) is some(message)
-      and message.to == chosen.to
-      and may_be_chosen(@watch.feed.ledger, @watch.batches, message, @watch.surveyed_at) {
-    outbox.write_batch called
-  }
-
-  claim result.is_warning or outbox.write_batch returned _
-
-  line = @checked_line(chosen.id) catch refused { return refused }
-
-  // Its id may have been used again for someone else's message, while the watch was asking.
-  if line.to != chosen.to { return forgotten(chosen.id) }
-  @publish([line], chosen.id, edit batches)
-}
-
-// Returns the line for a message that the operator chose, or fails with the remark that refuses it.
-fn App.checked_line(self, id: Text) -> Resend {
-  if @watch.feed.state != :current { fail refusal(:hand_over, unread_logs) }
-
-  message = @watch.feed.ledger.messages.get(id) else fail forgotten(id)
-  Triage(@watch.feed.ledger, @watch.batches, @watch.surveyed_at).chosen_line(message) catch reason {
-    fail refusal(:hand_over, "{wording.refusal(id, reason)}.")
-  }
-}
-
-fn forgotten(id: Str) -> Remark { refusal(:hand_over, "{id} has expired and been forgotten.") }
-
-// `contents` is what the remark calls the list.
-fn App.publish(self, list: [Resend], contents: Str, edit batches: Batches) -> Remark {
-  attempts = @watch.feed.ledger.attempts
-  number = outbox.write_batch(
-    @watch.folder,
-    edit batches,
-    list,
-    attempts,
-    @watch.surveyed_at,
-  ) catch e {
-    if batches.next_number == @watch.batches.next_number { return refusal(:hand_over, "{e}") }
-    return warning("Batch {batches.next_number - 1} is waiting, but may have no file: {e}")
-  }
-
-  note("Handed over batch {number}: {contents}")
-}
-
-fn App.release_refusal(self, number: BatchNumber) -> Remark? {
-  if not @watch.batches.has_waiting(number, @watch.feed.ledger, @watch.surveyed_at) {
-    return refusal(:release, "nothing is waiting in batch {number}.")
-  }
-
-  has_file = outbox.has_file(@watch.folder, number) catch e { return refusal(:release, "{e}") }
-  if not has_file { return none }
-  refusal(:release, "{outbox.file_name(number)} is still in the outbox.")
-}
-
-fn App.release_as_surveyed(self, number: BatchNumber, edit batches: Batches) -> Remark {
-  claim before Batches.release(_, released) {
-    released == number
-      and @watch.batches.has_waiting(number, @watch.feed.ledger, @watch.surveyed_at)
-      and outbox.has_file(@watch.folder, number) returned false
-  }
-
-  if @release_refusal(number) is some(refused) { return refused }
-  var changed = copy batches
-  changed.release(number)
-  batches.commit(changed, @watch.folder) catch e {
-    if batches == @watch.batches { return refusal(:release, "{e}") }
-    return warning("Released batch {number}, but that may not outlast a restart: {e}")
-  }
-
-  note("Released batch {number}.")
 }
 
 fn App.say(edit self, take remark: Remark) {
