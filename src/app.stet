@@ -1,4 +1,5 @@
-// The program's state, and what an operator can do to it. This knows nothing about drawing.
+// What the operator is looking at and has been told, and the actions that the keys stand for. This
+// knows nothing about drawing.
 import io
 import ./batch_changes { Change, Scope, checked_line, release_refusal }
 import ./batches { BatchNumber, Batches, lock_record }
@@ -11,6 +12,8 @@ import ./survey { RouteReport }
 import ./unseen { Unseen }
 import ./watch { Watch }
 import ./wording
+
+part app/asking, app/selecting
 
 pub table Dialog | title: Str {
   help           | "What the screen means"
@@ -58,71 +61,7 @@ pub fn App.refresh(edit self, now: Moment) -> Remark? {
   findings.warning
 }
 
-// Closes the browser if its route has gone. This isn't a method, since the App's claims don't hold
-// until it has run.
-fn reload(edit browser: Browser?, name: Text?, watch: Watch) {
-  route = watch.routes.first_where(each_route => each_route.name == name) else {
-    browser = none
-    return
-  }
-
-  if edit browser is some(open) {
-    open.reload(watch.feed.ledger, watch.batches, route, watch.surveyed_at)
-  }
-}
-
-pub fn App.selected_row(self) -> Size {
-  @watch.routes.find_where(route => route.name == @selected_name) else 0
-}
-
-pub fn App.selected_route(self) -> RouteReport? {
-  // An open route's messages are shown under its own heading.
-  claim if @watch.feed.state != :catching_up and @browser is some(browser) {
-    result is some(route)
-      and browser.agrees_with(@watch.feed.ledger, @watch.batches, route, @watch.surveyed_at)
-  }
-
-  @watch.routes.get(@selected_row())
-}
-
-pub fn App.select_row(edit self, row: Size) {
-  @close_route()
-  @selected_name = @watch.routes.get(row)?.name
-}
-
-pub fn App.open_route(edit self) {
-  @browser = Browser.new()
-  reload(edit @browser, @selected_name, @watch)
-}
-
-pub fn App.close_route(edit self) { @browser = none }
-
-pub fn App.toggle_filter(edit self) {
-  if edit @browser is some(browser) { browser.shows_all = not browser.shows_all }
-  reload(edit @browser, @selected_name, @watch)
-}
-
-pub fn App.select_message(edit self, row: Size) {
-  if edit @browser is some(browser) { browser.select(row) }
-}
-
 pub fn App.begin_frame(edit self) { @unseen.begin_frame() }
-
-pub fn App.set_inspecting(edit self, is_inspecting: Bool) {
-  if edit @browser is some(browser) { browser.is_inspecting = is_inspecting }
-}
-
-pub fn App.open_batches(edit self) { (@shows_batches, @selected_batch) = (true, none) }
-
-pub fn App.close_batches(edit self) { @shows_batches = false }
-
-pub fn App.selected_batch_row(self) -> Size {
-  @watch.batch_reports.find_where(batch => batch.number == @selected_batch) else 0
-}
-
-pub fn App.select_batch(edit self, row: Size) {
-  @selected_batch = @watch.batch_reports.get(row)?.number
-}
 
 // This is for the trouble that's on the screen, and not any that has begun since.
 pub fn App.acknowledge(edit self, route: RouteReport) {
@@ -190,51 +129,6 @@ fn App.save_as_surveyed(self, name: Str) -> Remark {
 
 pub fn App.hand_over(edit self, scope: Scope, now: Moment) {
   @change_batches(:hand_over(scope), now)
-}
-
-// The message is chosen before the logs are read again, since that can move the highlight.
-pub fn App.ask_to_hand_over(edit self, now: Moment) {
-  claim outbox.write_batch never called
-
-  id = @browser?.highlighted() else return @say(nothing_to_hand_over)
-  (_, earlier) = @read_again(now) catch e { return @say(refusal(:hand_over, "{e}")) }
-  line = checked_line(@watch, id) catch refused { return @say(refused.after(earlier)) }
-  @ask(:hand_over(Choice { id, to: line.to }))
-}
-
-pub fn App.ask_to_release(edit self, number: BatchNumber) {
-  if release_refusal(@watch, number) is some(refused) { return @say(refused) }
-  @ask(:release(number))
-}
-
-fn App.ask(edit self, take question: Question) {
-  @question = question
-  @unseen.add(:question)
-}
-
-pub fn App.refuse_unshown_question(edit self) {
-  @question = none
-  @say(refusal(:hand_over, "the question doesn't fit on the screen."))
-}
-
-pub fn App.answer(edit self, is_yes: Bool, now: Moment) {
-  claim before outbox.write_batch(_, _, list, _, _) {
-    is_yes
-      and not (old @unseen).has(:question)
-      and (old @question) is some(:hand_over(asked))
-      and list.size == 1
-      and list[0].message == asked.id
-      and list[0].to == asked.to
-  }
-
-  asked = @question else return
-  if is_yes and asked.key_rules().ignores_early_yes and @unseen.has(:question) { return }
-  @question = none
-  if not is_yes { return }
-  match asked {
-    :hand_over(chosen) => @change_batches(:hand_over_one(chosen), now)
-    :release(number) => @change_batches(:release(number), now)
-  }
 }
 
 // Like a save, a change to the batches reads the logs again first. It reads the record again too,
