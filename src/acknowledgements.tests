@@ -325,6 +325,14 @@ test "one that an older version saved, without its silence's period, doesn't cov
   expect screen.contains("south silent") and screen.contains("✓") == (confirmed == 0)
 }
 
+test "one that an older version saved is saved again in the same form" {
+  given = "\{\"at\":\"{start}\",\"was_silent\":{each(true, false)}}"
+  saved = "\{\"by_route\":\{\"south\":{given}}}"
+  Fs.write_file("older/acknowledged.json", saved)
+  Acknowledgements.load("older").save("data")
+  expect io.read_text("data/acknowledged.json") == saved
+}
+
 test "one that ended while the disk was full stays ended after a restart" {
   var desk = acknowledged_at(140, 200)
   grow_logs(desk, 200, 400)
