@@ -6,12 +6,11 @@ import ./batches { BatchNumber, Batches, lock_record }
 import ./browser { Browser }
 import ./outbox
 import ./question { Choice, Question }
-import ./remarks { Remark, note, nothing_to_hand_over, refusal, unread_logs, warning }
-import ./resend { resend_list, save_list }
+import ./remarks { Remark, nothing_to_hand_over, refusal, warning }
+import ./saving { save_route }
 import ./survey { RouteReport }
 import ./unseen { Unseen }
 import ./watch { Watch }
-import ./wording
 
 part app/asking, app/selecting
 
@@ -83,48 +82,16 @@ pub fn App.acknowledge(edit self, route: RouteReport) {
 // The screen may be a second old, so this reads the logs again. A receipt that went unread could
 // put a delivered message on the list.
 pub fn App.save_resend_list(edit self, name: Str, now: Moment) {
-  claim before App.save_as_surveyed(app, route) {
+  claim before save_route(watch, route) {
     route == name
-      and App.refresh called
-      and (app.watch.feed.state == :catching_up or app.watch.surveyed_at == now)
+      and Watch.refresh called
+      and (watch.feed.state == :catching_up or watch.surveyed_at == now)
   }
 
-  claim App.save_as_surveyed called
+  claim save_route called
 
   earlier = @refresh(now)
-  @say(@save_as_surveyed(name).after(earlier))
-}
-
-fn App.save_as_surveyed(self, name: Str) -> Remark {
-  // The list is the one that the screen counts, from logs that were read to their ends.
-  claim before save_list(_, saved_name, list) {
-    saved_name == name and @watch.feed.state == :current and any route in @watch.routes {
-      route.name == name
-        and list == resend_list(
-          @watch.feed.ledger, @watch.batches, name, route.overdue_age, @watch.surveyed_at,
-        )
-        and list.size == route.resend_count
-    }
-  }
-
-  // A list that can be saved is, and anything else gives a warning.
-  claim if @watch.feed.state == :current and any route in @watch.routes { route.name == name } {
-    save_list called
-  }
-
-  claim result.is_warning or save_list returned _
-
-  if @watch.feed.state != :current { return refusal(:save, unread_logs) }
-
-  route = @watch.routes.first_where(each_route => each_route.name == name)
-    else return refusal(:save, "{name} has no messages left.")
-
-  list =
-    resend_list(@watch.feed.ledger, @watch.batches, name, route.overdue_age, @watch.surveyed_at)
-  path = save_list(@watch.folder, name, list) catch e { return refusal(:save, "{e}") }
-  note(
-    "Saved {wording.messages(list.size)} in {path.display()} at {wording.clock(@watch.surveyed_at)}"
-  )
+  @say(save_route(@watch, name).after(earlier))
 }
 
 pub fn App.hand_over(edit self, scope: Scope, now: Moment) {

@@ -3,9 +3,8 @@ import ./batches { BatchNumber, Batches }
 import ./outbox
 import ./question { Choice }
 import ./remarks { Action, Remark, note, nothing_to_hand_over, refusal, unread_logs, warning }
-import ./resend {
-  Resend, Triage, batch_list, is_batch_of, is_line_for, may_be_chosen, sends_nothing_twice,
-}
+import ./resend { Resend, Triage, is_line_for, may_be_chosen }
+import ./resend_lists { batch_list, is_batch_of, sends_nothing_twice }
 import ./survey { RouteReport, overdue_ages }
 import ./watch { Watch }
 import ./wording

@@ -3,7 +3,7 @@ import ./batches { Batches }
 import ./feed { Feed }
 import ./health { Criteria }
 import ./outbox { write_batch }
-import ./resend { resend_list }
+import ./resend_lists { resend_list }
 import ./samples { start }
 import ./survey { survey }
 

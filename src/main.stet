@@ -16,12 +16,12 @@ import ./follower { CompressedLog }
 import ./health { Criteria }
 import ./normal { Percent, history }
 import ./outbox
-import ./resend
+import ./saving
 import ./view
 import ./watch { Watch }
 
 // This keeps a later change from saving a list without first reading the logs again.
-claim never uses resend.save_list except [App.save_resend_list]
+claim never uses saving.save_list except [App.save_resend_list]
 
 // This does the same for a batch.
 claim never uses outbox.write_batch except [App.change_batches]

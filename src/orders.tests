@@ -3,7 +3,7 @@ import random
 import ./batches { Batches }
 import ./ledger { Ledger }
 import ./records { Receipt, Sending, Status }
-import ./resend { resend_list }
+import ./resend_lists { resend_list }
 import ./samples { receipt, sending, start }
 
 type Line = sent(Sending) | answered(Receipt)

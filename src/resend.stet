@@ -1,5 +1,4 @@
-// Which messages are still worth resending, and the list that's saved for the gateway.
-import io
+// Which messages are still worth resending, and which of them an operator may choose to hand over.
 import json { Json }
 import ./batches { Batches }
 import ./health { Criteria, judging_age }
@@ -9,12 +8,12 @@ import ./normal { Normal }
 
 pub type Reason = failed | unconfirmed
 
-// A line of the list.
+// A line of a resend list or a batch.
 pub data Resend { message: Text, route: Text, to: Text, expires: Moment, reason: Reason }
 
 pub Resend is Json
 
-fn Resend.new(message: Message, reason: Reason) -> Resend {
+pub fn Resend.new(message: Message, reason: Reason) -> Resend {
   Resend {
     message: message.id,
     route: message.route,
@@ -23,6 +22,17 @@ fn Resend.new(message: Message, reason: Reason) -> Resend {
     reason,
   }
 }
+
+pub spec fn is_line_for(line: Resend, message: Message) -> Bool {
+  line.message == message.id
+    and line.route == message.route
+    and line.to == message.to
+    and line.expires == message.expires
+    and (line.reason == :failed)
+      == any part in message.parts { status_of(part) == :failed or status_of(part) == :rejected }
+}
+
+pub fn json_lines(list: [Resend]) -> Text { list.map(entry => json.encode(entry) + "\n").join("") }
 
 // Returns the age at which a message's receipts are no longer likely to be on their way.
 pub fn overdue_age(normal: Normal?, criteria: Criteria) -> Duration {
@@ -179,156 +189,6 @@ pub spec fn worth_resending(
   deserving_ids(ledger.messages.entry_list(), ledger, batches, route, overdue, now)
 }
 
-pub fn resend_list(
-  ledger: Ledger,
-  batches: Batches,
-  route: Str,
-  overdue: Duration,
-  now: Moment,
-) -> List<Resend> {
-  // Nothing expired is listed.
-  claim every entry in result { now < entry.expires }
-
-  // Nobody is sent a text again that has reached them, by this attempt or any other.
-  claim every entry in result {
-    every id, message in ledger.messages {
-      if ledger.attempts.are_linked(entry.message, id) {
-        any part in message.parts { not is_confirmed(part) }
-      }
-    }
-  }
-
-  // That goes for attempts that have been forgotten too.
-  claim every entry in result {
-    every id in ledger.attempts.delivered {
-      id == entry.message or not ledger.attempts.are_linked(entry.message, id)
-    }
-  }
-
-  // The list has just those of the route's messages that deserve it.
-  claim every entry in result {
-    any _, message in ledger.messages {
-      message.id == entry.message
-        and message.to == entry.to
-        and message.route == route
-        and deserves_resending(ledger, batches, message, overdue, now)
-    }
-  }
-
-  claim every _, message in ledger.messages {
-    if message.route == route and deserves_resending(ledger, batches, message, overdue, now) {
-      any entry in result { entry.message == message.id }
-    }
-  }
-
-  // It has each of them once, with the details that the sending log gave.
-  claim result.map(entry => entry.message) == worth_resending(ledger, batches, route, overdue, now)
-  claim every entry in result {
-    ledger.messages.get(entry.message) is some(message)
-      and entry.route == message.route
-      and entry.to == message.to
-      and entry.expires == message.expires
-      and (entry.reason == :failed) == any part in message.parts { status_of(part) == :failed }
-  }
-
-  triage = Triage(ledger, batches, now)
-  var list = List<Resend>()
-  for _, message in ledger.messages {
-    spec done = ledger.messages.entry_list()[..ledger.messages.size - _rest.size()]
-
-    invariant list.map(entry => entry.message)
-      == deserving_ids(done, ledger, batches, route, overdue, now)
-
-    if message.route != route { continue }
-    reason = triage.reason_to_resend(message, overdue) else continue
-    list.push(Resend(message, reason))
-  }
-
-  list
-}
-
-// Says that the list has just the messages that deserve resending on these routes.
-pub spec fn is_batch_of(
-  list: [Resend],
-  ledger: Ledger,
-  batches: Batches,
-  overdue_ages: Map<Text, Duration>,
-  now: Moment,
-) -> Bool {
-  (every line in list {
-    ledger.messages.get(line.message) is some(message)
-      and overdue_ages.get(message.route) is some(overdue)
-      and deserves_resending(ledger, batches, message, overdue, now)
-      and line.route == message.route
-      and line.to == message.to
-      and line.expires == message.expires
-      and (line.reason == :failed) == any part in message.parts { status_of(part) == :failed }
-  })
-    and every id, message in ledger.messages {
-      if overdue_ages.get(message.route) is some(overdue)
-          and deserves_resending(ledger, batches, message, overdue, now) {
-        any line in list { line.message == id }
-      }
-    }
-}
-
-// Says that no two lines are attempts at one text, and that none is for a text that's waiting.
-pub spec fn sends_nothing_twice(
-  list: [Resend],
-  ledger: Ledger,
-  batches: Batches,
-  now: Moment,
-) -> Bool {
-  (every line in list { not batches.has_waiting_attempt(line.message, ledger, now) })
-    and every j in 0..list.size {
-      every i in 0..j {
-        not ledger.attempts.are_linked(list[i].message, list[j].message)
-      }
-    }
-}
-
-// Returns the lines of one batch, for the routes that have an overdue age here.
-pub fn batch_list(
-  ledger: Ledger,
-  batches: Batches,
-  overdue_ages: Map<Text, Duration>,
-  now: Moment,
-) -> List<Resend> {
-  claim is_batch_of(result, ledger, batches, overdue_ages, now)
-  claim sends_nothing_twice(result, ledger, batches, now)
-  claim every i in 1..result.size {
-    result[i - 1].expires < result[i].expires
-      or (result[i - 1].expires == result[i].expires and result[i - 1].message <= result[i].message)
-  }
-
-  unsorted_lines(ledger, batches, overdue_ages, now)
-    .sorted_by(line => (line.expires, line.message[..]))
-}
-
-fn unsorted_lines(
-  ledger: Ledger,
-  batches: Batches,
-  overdue_ages: Map<Text, Duration>,
-  now: Moment,
-) -> List<Resend> {
-  claim is_batch_of(result, ledger, batches, overdue_ages, now)
-  claim every j in 0..result.size {
-    every i in 0..j { result[i].message != result[j].message }
-  }
-
-  triage = Triage(ledger, batches, now)
-  var list = List<Resend>()
-  for _, message in ledger.messages {
-    invariant every line in list { not _rest.has(line.message) }
-
-    overdue = overdue_ages.get(message.route) else continue
-    reason = triage.reason_to_resend(message, overdue) else continue
-    list.push(Resend(message, reason))
-  }
-
-  list
-}
-
 // Why a message that the operator chose can't be handed over.
 pub type Refusal =
   | resent
@@ -345,15 +205,6 @@ pub spec fn may_be_chosen(ledger: Ledger, batches: Batches, message: Message, no
     and not has_newer_attempt(ledger, message)
     and (every id in ledger.attempts.delivered { not ledger.attempts.are_linked(message.id, id) })
     and not batches.has_waiting_attempt(message.id, ledger, now)
-}
-
-pub spec fn is_line_for(line: Resend, message: Message) -> Bool {
-  line.message == message.id
-    and line.route == message.route
-    and line.to == message.to
-    and line.expires == message.expires
-    and (line.reason == :failed)
-      == any part in message.parts { status_of(part) == :failed or status_of(part) == :rejected }
 }
 
 // Returns the line for a message that the operator chose, or fails with a Refusal.
@@ -378,20 +229,4 @@ pub fn Triage.chosen_line(self, message: Message) -> Resend {
   if message.has_expired(@now) { fail Refusal.expired }
   if @is_waiting(message) { fail Refusal.waiting }
   Resend(message, if message.fate(@now) is :failed | :rejected { :failed } else { :unconfirmed })
-}
-
-pub fn json_lines(list: [Resend]) -> Text { list.map(entry => json.encode(entry) + "\n").join("") }
-
-// A route has one list, which each save replaces, so no message is ever in two. Returns its path.
-pub fn save_list(folder: Path, route: Str, list: [Resend]) -> Path {
-  claim before io.save(_, contents, _) { contents == json_lines(list).bytes }
-  claim if succeeds {
-    any io.save(path, _, _) returned _ { path == result }
-  }
-
-  name = "resend-{route.percent_encode()}.jsonl"
-  path: Path = "{folder}/{name}"
-  io.make_folders(folder)
-  io.save(path, json_lines(list))
-  path
 }

@@ -1,5 +1,6 @@
 import ./batches { Batch, Entry }
 import ./records { Sending, Status }
+import ./resend_lists { resend_list }
 import ./samples { receipt, sending, start, traffic }
 
 // Each message is named after the status of its second part. The first is confirmed.

@@ -1,11 +1,9 @@
 import file_details
-import io
 import json
 import system { FakeDisk }
 import tasks
 import ./desk { Desk }
 import ./records { Receipt, Sending }
-import ./resend { Resend }
 import ./samples { Burst, receipt, sending, south_is_silent, start }
 
 with Fs, Disk, FileInfo, FileControl = FakeDisk.new()
