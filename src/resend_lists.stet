@@ -1,8 +1,8 @@
 // Gathers the messages that are worth resending into a route's list, or a batch's.
 import ./batches { Batches }
 import ./ledger { Ledger }
-import ./message { is_confirmed, status_of }
-import ./resend { Resend, Triage, deserves_resending, deserving_ids, worth_resending }
+import ./message { is_confirmed }
+import ./resend { Resend, Triage, deserves_resending, deserving_ids, is_line_for, worth_resending }
 
 pub fn resend_list(
   ledger: Ledger,
@@ -30,46 +30,27 @@ pub fn resend_list(
     }
   }
 
-  // The list has just those of the route's messages that deserve it.
-  claim every entry in result {
-    any _, message in ledger.messages {
-      message.id == entry.message
-        and message.to == entry.to
-        and message.route == route
-        and deserves_resending(ledger, batches, message, overdue, now)
-    }
-  }
-
-  claim every _, message in ledger.messages {
-    if message.route == route and deserves_resending(ledger, batches, message, overdue, now) {
-      any entry in result { entry.message == message.id }
-    }
-  }
-
-  // It has each of them once, with the details that the sending log gave.
+  // The list has each of the route's messages that deserve it, once, as the sending log gave it.
   claim result.map(entry => entry.message) == worth_resending(ledger, batches, route, overdue, now)
   claim every entry in result {
-    ledger.messages.get(entry.message) is some(message)
-      and entry.route == message.route
-      and entry.to == message.to
-      and entry.expires == message.expires
-      and (entry.reason == :failed) == any part in message.parts { status_of(part) == :failed }
+    ledger.messages.get(entry.message) is some(message) and is_line_for(entry, message)
   }
 
-  triage = Triage(ledger, batches, now)
-  var list = List<Resend>()
-  for _, message in ledger.messages {
-    spec done = ledger.messages.entry_list()[..ledger.messages.size - _rest.size()]
+  deserving_lines(ledger, batches, Map.of_pairs([(copy route, overdue)]), now)
+}
 
-    invariant list.map(entry => entry.message)
-      == deserving_ids(done, ledger, batches, route, overdue, now)
-
-    if message.route != route { continue }
-    reason = triage.reason_to_resend(message, overdue) else continue
-    list.push(Resend(message, reason))
-  }
-
-  list
+// Says that the line is for a message that deserves resending, on one of these routes.
+spec fn is_deserved(
+  line: Resend,
+  ledger: Ledger,
+  batches: Batches,
+  overdue_ages: Map<Text, Duration>,
+  now: Moment,
+) -> Bool {
+  ledger.messages.get(line.message) is some(message)
+    and overdue_ages.get(message.route) is some(overdue)
+    and deserves_resending(ledger, batches, message, overdue, now)
+    and is_line_for(line, message)
 }
 
 // Says that the list has just the messages that deserve resending on these routes.
@@ -80,15 +61,7 @@ pub spec fn is_batch_of(
   overdue_ages: Map<Text, Duration>,
   now: Moment,
 ) -> Bool {
-  (every line in list {
-    ledger.messages.get(line.message) is some(message)
-      and overdue_ages.get(message.route) is some(overdue)
-      and deserves_resending(ledger, batches, message, overdue, now)
-      and line.route == message.route
-      and line.to == message.to
-      and line.expires == message.expires
-      and (line.reason == :failed) == any part in message.parts { status_of(part) == :failed }
-  })
+  (every line in list { is_deserved(line, ledger, batches, overdue_ages, now) })
     and every id, message in ledger.messages {
       if overdue_ages.get(message.route) is some(overdue)
           and deserves_resending(ledger, batches, message, overdue, now) {
@@ -126,11 +99,16 @@ pub fn batch_list(
       or (result[i - 1].expires == result[i].expires and result[i - 1].message <= result[i].message)
   }
 
-  unsorted_lines(ledger, batches, overdue_ages, now)
+  deserving_lines(ledger, batches, overdue_ages, now)
     .sorted_by(line => (line.expires, line.message[..]))
 }
 
-fn unsorted_lines(
+spec fn ids_on(route: Str, list: [Resend]) -> [Text] {
+  list.filter(line => line.route == route).map(line => line.message)
+}
+
+// Returns the lines for the routes that have an overdue age here, in the order of the ledger.
+fn deserving_lines(
   ledger: Ledger,
   batches: Batches,
   overdue_ages: Map<Text, Duration>,
@@ -141,10 +119,22 @@ fn unsorted_lines(
     every i in 0..j { result[i].message != result[j].message }
   }
 
+  claim every route, overdue in overdue_ages {
+    ids_on(route, result) == worth_resending(ledger, batches, route, overdue, now)
+  }
+
   triage = Triage(ledger, batches, now)
   var list = List<Resend>()
   for _, message in ledger.messages {
-    invariant every line in list { not _rest.has(line.message) }
+    spec done = ledger.messages.entry_list()[..ledger.messages.size - _rest.size()]
+
+    invariant every line in list {
+      not _rest.has(line.message) and is_deserved(line, ledger, batches, overdue_ages, now)
+    }
+
+    invariant every route, age in overdue_ages {
+      ids_on(route, list) == deserving_ids(done, ledger, batches, route, age, now)
+    }
 
     overdue = overdue_ages.get(message.route) else continue
     reason = triage.reason_to_resend(message, overdue) else continue

@@ -43,9 +43,7 @@ pub fn survey(
     any report in result { report.name == message.route }
   }
 
-  claim every j in 0..result.size {
-    every i in 0..j { result[i].name != result[j].name }
-  }
+  claim have_distinct_names(result)
 
   claim every report in result {
     report.resend_count
@@ -126,9 +124,7 @@ fn worst_first(reports: Map<Text, RouteReport>) -> List<RouteReport> {
     any report in result { report.name == route }
   }
 
-  claim every j in 0..result.size {
-    every i in 0..j { result[i].name != result[j].name }
-  }
+  claim have_distinct_names(result)
 
   reports.values().sorted_by(report => (Int(report.health.verdict), report.name[..]))
 }
