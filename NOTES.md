@@ -30,9 +30,9 @@ Receipts:
 
 Judging:
 - A message's age counts from its newest part, and its expiry is the earliest that its parts give. One with a part missing from the sending log doesn't count against its route, but may be resent.
-- What's normal is learned from a route's messages between one window and 24 hours old, in batches of 50, counting the confirmations that came within a window. A route that's usually slower than that needs a longer `--window`.
-- A batch is left out as an outage if under a fifth of it was confirmed, or under half as much as in the route's best batch. So that batch sets the route's standard for a day.
-- A route with no usable batch is compared with all the others together. If none has one, it has no normal, and is "learning" unless it's silent.
+- What's normal is learned from a route's messages between one window and 24 hours old, in blocks of 50, counting the confirmations that came within a window. A route that's usually slower than that needs a longer `--window`.
+- A block is left out as an outage if under a fifth of it was confirmed, or under half as much as in the route's best block. So that block sets the route's standard for a day.
+- A route with no usable block is compared with all the others together. If none has one, it has no normal, and is "learning" unless it's silent.
 - A normal that has under `--least-normal` confirmed within a window is raised to that, in proportion at every age. A borrowed one is raised after the other routes have been taken together, as they were learned. The ages at which a message is judged or overdue go by what was learned.
 - A message is too young to judge until both the grace and its route's median time to confirm have passed. One that's dated in the future is too young.
 - A route with a normal is silent if 10 or more confirmations would be normal among the judged messages since its newest confirmed one. It stays silent when its traffic stops, for up to 24 hours.

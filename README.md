@@ -90,7 +90,7 @@ In a resend list, the reason is `failed` or `unconfirmed`. The list is right whe
 - A watch that starts on an older or missing batches.json can hand a text over again, under a number that has been used.
 - After a restart, a batch's states come from the logs that you name. If a resend or a delivery is only in a rotated log that you leave out, its message is waiting again.
 - One `--least-normal` serves all routes, so lowering it for one carrier lets the others' normals sink as far. It does nothing for a route with no normal, such as a lone one that has never confirmed a fifth of its messages.
-- A route's best batch of 50 messages sets its standard for a day. With no normal to go by, a route is silent only once 50 unanswered messages from the last day are over an hour and a window old.
+- A route's best block of 50 messages sets its standard for a day. With no normal to go by, a route is silent only once 50 unanswered messages from the last day are over an hour and a window old.
 
 ## What's proved, and what's only tested
 

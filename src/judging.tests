@@ -62,13 +62,13 @@ fn model_lessons(traffic: [Sent], route: Str) -> List<Duration?> {
     .filter(sent => sent.route == route and not sent.unfinished and 15m < sent.age <= 24h)
     .sorted_by(sent => -sent.age.seconds())
     .map(sent => if sent.delay is some(delay) and delay <= 15m { sent.delay } else { none })
-  batches = List.filled_by(earlier.size / 50, index => copy earlier[50 * index..50 * index + 50])
-  counts = batches.map(batch => batch.count(delay => delay is not none))
+  blocks = List.filled_by(earlier.size / 50, index => copy earlier[50 * index..50 * index + 50])
+  counts = blocks.map(block => block.count(delay => delay is not none))
 
   var lessons = List<Duration?>()
   for index, count in counts {
     is_outage = count < 10 or counts.any(other => 2 * count < other)
-    if not is_outage { lessons.extend(batches[index]) }
+    if not is_outage { lessons.extend(blocks[index]) }
   }
 
   lessons

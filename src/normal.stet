@@ -5,11 +5,11 @@ part proofs/normal
 // How far back a route's messages are looked at.
 pub const history = 24h
 
-// History is learned in batches of consecutive messages, so that an outage can be left out of it.
-pub const batch_size = 50
+// History is learned in blocks of consecutive messages, so that an outage can be left out of it.
+pub const block_size = 50
 
-// A batch with fewer confirmations is never normal, even on a route that has done no better.
-const fewest_confirmed = batch_size / 5
+// A block with fewer confirmations is never normal, even on a route that has done no better.
+const fewest_confirmed = block_size / 5
 
 // Chances and expected counts are in thousandths of a message.
 pub const one_message = 1000
@@ -42,19 +42,19 @@ fn learn_from(take earlier: List<Sample>, window: Duration) -> Normal? {
 
   earlier.sort_by_int(sample => -sample.age.ms())
 
-  var batches = List<List<Duration>>()
-  for batch in earlier.chunks(batch_size) {
-    invariant every delays in batches {
+  var blocks = List<List<Duration>>()
+  for block in earlier.chunks(block_size) {
+    invariant every delays in blocks {
       every delay in delays { delay <= window }
     }
 
-    if batch.size == batch_size { batches.push(timely_delays(batch, window)) }
+    if block.size == block_size { blocks.push(timely_delays(block, window)) }
   }
 
   // Otherwise a long silence would come to look normal, and its alarm would stop.
-  best = try batches.map(batch => batch.size).max()
-  batches.retain(batch => batch.size >= fewest_confirmed and 2 * batch.size >= best)
-  Normal.of(batches.size * batch_size, batches.flat_map(delays => delays))
+  best = try blocks.map(block => block.size).max()
+  blocks.retain(block => block.size >= fewest_confirmed and 2 * block.size >= best)
+  Normal.of(blocks.size * block_size, blocks.flat_map(delays => delays))
 }
 
 fn timely_delays(samples: [Sample], window: Duration) -> List<Duration> {

@@ -10,7 +10,7 @@ test "the chance of a confirmation grows with age" {
   expect normal.typical_delay() == 4s and normal.slow_delay() == 90s
 }
 
-test "it takes a whole batch of messages that are neither recent nor ancient" {
+test "it takes a whole block of messages that are neither recent nor ancient" {
   expect Normal.learn([], 15m) is none
   expect Normal.learn(traffic(49, 49, 1h), 15m) is none
   expect Normal.learn(traffic(500, 500, each(-1h, 15m, 25h)), 15m) is none

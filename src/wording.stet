@@ -2,7 +2,7 @@
 import time
 import ./health { Tally }
 import ./message { Part }
-import ./normal { batch_size, one_message }
+import ./normal { block_size, one_message }
 import ./resend { Refusal }
 import ./survey { RouteReport }
 
@@ -63,7 +63,7 @@ pub fn basis(route: RouteReport, window: Duration) -> Text {
   baseline = match route.baseline {
     :own(count) => "Normal is learned from {messages(count)} on this route."
     :other_routes(count) => "Normal is borrowed from {messages(count)} on other routes."
-    :missing => "Learning takes {batch_size} messages over {span(window)} old."
+    :missing => "Learning takes {block_size} messages over {span(window)} old."
   }
 
   "Judged from {span(route.health.judging_age)} old. {baseline}"
