@@ -1,6 +1,6 @@
 // Splits a route's messages up by age, to show where its confirmations stop.
-import ./health { Tally, Criteria, judging_age, tally }
-import ./normal { Normal, Percent, Sample }
+import ./health { Tally, Criteria, expectation_from, judging_age, tally }
+import ./normal { Expectation, Normal, Sample }
 
 const band_count = 5
 const trend_windows = 4
@@ -17,14 +17,14 @@ pub data Breakdown {
 
 pub fn break_down(samples: [Sample], normal: Normal?, criteria: Criteria) -> Breakdown {
   min_age = judging_age(normal, criteria)
-  least = criteria.least_normal
+  expectation = expectation_from(normal, criteria)
   trend_time = criteria.window * trend_windows
   mature = samples.filter(sample => min_age <= sample.age <= trend_time)
   Breakdown {
-    fresh: tally(samples.filter(sample => sample.age < min_age), normal, least),
-    bands: bands(mature, normal, least, min_age, criteria.window, band_count)
+    fresh: tally(samples.filter(sample => sample.age < min_age), expectation),
+    bands: bands(mature, expectation, min_age, criteria.window, band_count)
       .filter(band => band.up_to >= min_age),
-    trend: bands(mature, normal, least, min_age, trend_time, trend_size)
+    trend: bands(mature, expectation, min_age, trend_time, trend_size)
       .reversed()
       .map(band => band.tally),
   }
@@ -32,8 +32,7 @@ pub fn break_down(samples: [Sample], normal: Normal?, criteria: Criteria) -> Bre
 
 fn bands(
   samples: [Sample],
-  normal: Normal?,
-  least: Percent,
+  expectation: Expectation?,
   min_age: Duration,
   span: Duration,
   count: Int,
@@ -41,6 +40,6 @@ fn bands(
   List.filled_by(count, index => {
     (from, up_to) = (span * index / count, span * (index + 1) / count)
     inside = samples.filter(sample => (index == 0 or sample.age > from) and sample.age <= up_to)
-    Band { from: max(from, min_age), up_to, tally: tally(inside, normal, least) }
+    Band { from: max(from, min_age), up_to, tally: tally(inside, expectation) }
   })
 }

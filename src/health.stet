@@ -1,5 +1,5 @@
 // Judges a route, by comparing its confirmations with what's normal for messages of the same ages.
-import ./normal { Normal, Percent, Sample, history, one_message }
+import ./normal { Expectation, Normal, Percent, Sample, history, one_message }
 
 // Messages up to `window` old are recent, and none is judged before `grace` has passed. No
 // normal has under `least_normal` confirmed within a window.
@@ -67,16 +67,22 @@ pub fn judging_age(normal: Normal?, criteria: Criteria) -> Duration {
   max(criteria.grace, known.typical_delay())
 }
 
-pub fn tally(samples: [Sample], normal: Normal?, least: Percent) -> Tally {
-  claim if normal is some(known) {
-    result.expected >= 10 * least * samples.count(sample => known.has_no_delay_over(sample.age))
+pub fn expectation_from(normal: Normal?, criteria: Criteria) -> Expectation? {
+  known = try normal
+  Expectation { normal: known, least: criteria.least_normal }
+}
+
+pub fn tally(samples: [Sample], expectation: Expectation?) -> Tally {
+  claim if expectation is some(known) {
+    result.expected
+      >= 10 * known.least * samples.count(sample => known.normal.has_no_delay_over(sample.age))
   }
 
   Tally {
     sent: samples.size,
     confirmed: samples.count(sample => sample.time_to_confirm is not none),
-    expected: if normal is some(known) {
-      samples.sum(sample => known.chance_by(sample.age, least))
+    expected: if expectation is some(known) {
+      samples.sum(sample => known.chance_by(sample.age))
     } else {
       0
     },
@@ -157,8 +163,9 @@ pub proof fn young_messages_never_count(
 
 fn judge_mature(samples: [Sample], normal: Normal?, criteria: Criteria) -> Health {
   window = criteria.window
-  judged = tally(samples.filter(sample => sample.age <= window), normal, criteria.least_normal)
-  silence = find_silence(samples, normal, criteria.least_normal)
+  expectation = expectation_from(normal, criteria)
+  judged = tally(samples.filter(sample => sample.age <= window), expectation)
+  silence = find_silence(samples, expectation)
   verdict: Verdict = if silence is some(found) and is_alarming(found, samples, normal, window) {
     :silent
   } else if judged.sent == 0 {
@@ -186,7 +193,7 @@ spec fn is_unanswered(sample: Sample, samples: [Sample]) -> Bool {
 
 // A silence may reach back beyond the recent messages. That catches a route with little traffic,
 // and keeps the alarm on for one that the gateway has stopped using.
-fn find_silence(samples: [Sample], normal: Normal?, least: Percent) -> Silence? {
+fn find_silence(samples: [Sample], expectation: Expectation?) -> Silence? {
   // Its ages say whether it's the silence that was acknowledged, so they have to be exact.
   claim (result is none) == every sample in samples { not is_unanswered(sample, samples) }
   claim if result is some(silence) {
@@ -205,11 +212,7 @@ fn find_silence(samples: [Sample], normal: Normal?, least: Percent) -> Silence? 
   limit = min(confirmed.map(sample => sample.age).min() else history, history)
   unanswered = samples.filter(sample => sample.age < limit)
   ages = unanswered.map(sample => sample.age)
-  Silence {
-    tally: tally(unanswered, normal, least),
-    age: try ages.max(),
-    newest_age: try ages.min(),
-  }
+  Silence { tally: tally(unanswered, expectation), age: try ages.max(), newest_age: try ages.min() }
 }
 
 // A route is degraded if over a quarter of its expected confirmations are missing, and that's at

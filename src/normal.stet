@@ -80,18 +80,22 @@ fn Normal.of(message_count: Int, take delays: List<Duration>) -> Normal? {
   Normal { message_count, delays }
 }
 
-// Returns the chance that a message of this age has been confirmed. A normal that's under `least`
-// is raised to it, in proportion at every age, or a lasting failure would come to look normal.
-pub fn Normal.chance_by(self, age: Duration, least: Percent) -> Int {
-  claim result >= 0
-  claim if @has_no_delay_over(age) { result >= 10 * least }
-
-  confirmed = @delays.partition_point(delay => delay <= age) * one_message
-  max(confirmed / @message_count, confirmed * least / (100 * @delays.size))
-}
-
 // Half of the confirmations have come by this age.
 pub fn Normal.typical_delay(self) -> Duration { @delays[@delays.size / 2] }
 
 // Nineteen in twenty have come by this age.
 pub fn Normal.slow_delay(self) -> Duration { @delays[@delays.size * 19 / 20] }
+
+// What's expected of a route: the normal that was learned, but never under `least` within a window.
+// Otherwise a lasting failure would come to look normal.
+pub data Expectation { normal: read Normal, least: Percent }
+
+// Returns the chance that a message of this age has been confirmed. A low normal is raised in
+// proportion at every age.
+pub fn Expectation.chance_by(self, age: Duration) -> Int {
+  claim result >= 0
+  claim if @normal.has_no_delay_over(age) { result >= 10 * @least }
+
+  confirmed = @normal.delays.partition_point(delay => delay <= age) * one_message
+  max(confirmed / @normal.message_count, confirmed * @least / (100 * @normal.delays.size))
+}
