@@ -138,10 +138,22 @@ pub fn judge(samples: [Sample], normal: Normal?, criteria: Criteria) -> Health {
 
   min_age = judging_age(normal, criteria)
   mature = samples.filter(sample => sample.age >= min_age)
-  health = judge_mature(mature, normal, criteria)
   fresh_count = samples.size - mature.size
-  verdict = if health.verdict == :idle and fresh_count > 0 { :fresh } else { health.verdict }
-  Health { ..health, verdict, fresh_count }
+  expectation = expectation_from(normal, criteria)
+  judged = tally(mature.filter(sample => sample.age <= criteria.window), expectation)
+  silence = find_silence(mature, expectation)
+  verdict: Verdict = if silence is some(found)
+      and is_alarming(found, mature, normal, criteria.window) {
+    :silent
+  } else if judged.sent == 0 {
+    if fresh_count > 0 { :fresh } else { :idle }
+  } else if normal is none {
+    :learning
+  } else {
+    compare(judged)
+  }
+
+  Health { verdict, judged, silence, fresh_count, judging_age: min_age }
 }
 
 // Messages that are too young to judge can come, go or change without affecting the judgement.
@@ -159,24 +171,6 @@ pub proof fn young_messages_never_count(
   claim if judge(a, normal, criteria).verdict is not :fresh | :idle {
     judge(a, normal, criteria).verdict == judge(b, normal, criteria).verdict
   }
-}
-
-fn judge_mature(samples: [Sample], normal: Normal?, criteria: Criteria) -> Health {
-  window = criteria.window
-  expectation = expectation_from(normal, criteria)
-  judged = tally(samples.filter(sample => sample.age <= window), expectation)
-  silence = find_silence(samples, expectation)
-  verdict: Verdict = if silence is some(found) and is_alarming(found, samples, normal, window) {
-    :silent
-  } else if judged.sent == 0 {
-    :idle
-  } else if normal is none {
-    :learning
-  } else {
-    compare(judged)
-  }
-
-  Health { verdict, judged, silence, fresh_count: 0, judging_age: judging_age(normal, criteria) }
 }
 
 fn is_alarming(silence: Silence, samples: [Sample], normal: Normal?, window: Duration) -> Bool {
