@@ -10,7 +10,7 @@ import ./remarks { Remark, nothing_to_hand_over, refusal, warning }
 import ./saving { save_route }
 import ./survey { RouteReport }
 import ./unseen { Unseen }
-import ./watch { Watch }
+import ./watch { Watch, warns_of_unsaved }
 
 part app/asking, app/selecting
 
@@ -43,9 +43,7 @@ pub type App {
   // Whatever first leaves the acknowledgements unsaved ends with a warning that says so.
   claim every method {
     if @watch.has_unsaved_acknowledgements and not old @watch.has_unsaved_acknowledgements {
-      @remark is some(remark)
-        and remark.is_warning
-        and remark.text.starts_with("Acknowledgements weren't saved")
+      warns_of_unsaved(@remark)
     }
   }
 
@@ -53,6 +51,10 @@ pub fn App.new(take watch: Watch) -> App { App { watch } }
 
 // Reads more of the logs, and judges the routes again. Returns any warning that it gave.
 pub fn App.refresh(edit self, now: Moment) -> Remark? {
+  claim if @watch.has_unsaved_acknowledgements and not old @watch.has_unsaved_acknowledgements {
+    warns_of_unsaved(result)
+  }
+
   findings = @watch.refresh(now)
   for name in findings.new_silences { @unseen.add(:silence(name)) }
   if @watch.feed.state != :catching_up { reload(edit @browser, @selected_name, @watch) }
@@ -101,6 +103,10 @@ pub fn App.hand_over(edit self, scope: Scope, now: Moment) {
 // Like a save, a change to the batches reads the logs again first. It reads the record again too,
 // in case another watch has been using the same folder. Returns the lock on that, and any warning.
 fn App.read_again(edit self, now: Moment) -> (io.Lock, Remark?) {
+  claim if @watch.has_unsaved_acknowledgements and not old @watch.has_unsaved_acknowledgements {
+    succeeds and warns_of_unsaved(result.1)
+  }
+
   lock = lock_record(@watch.folder)
   if Batches.load(@watch.folder) is some(found) and found != @watch.batches {
     var merged = copy @watch.batches

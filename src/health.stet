@@ -140,10 +140,23 @@ pub fn judge(samples: [Sample], normal: Normal?, criteria: Criteria) -> Health {
   mature = samples.filter(sample => sample.age >= min_age)
   fresh_count = samples.size - mature.size
   expectation = expectation_from(normal, criteria)
-  judged = tally(mature.filter(sample => sample.age <= criteria.window), expectation)
+  recent = mature.filter(sample => sample.age <= criteria.window)
+  judged = tally(recent, expectation)
   silence = find_silence(mature, expectation)
-  verdict: Verdict = if silence is some(found)
-      and is_alarming(found, mature, normal, criteria.window) {
+
+  // These two steps only shorten the search for a proof.
+  prove if normal is some(known) {
+    judged.expected
+      >= 10 * criteria.least_normal * recent.count(sample => known.has_no_delay_over(sample.age))
+  }
+
+  prove if normal is none and silence is some(found) {
+    mature.count(sample => max(long_wait, criteria.window) < sample.age <= found.age)
+      == long_unanswered_count(mature, criteria.window)
+  }
+
+  is_silent = silence is some(found) and is_alarming(found, mature, normal, criteria.window)
+  verdict: Verdict = if is_silent {
     :silent
   } else if judged.sent == 0 {
     if fresh_count > 0 { :fresh } else { :idle }

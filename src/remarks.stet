@@ -8,6 +8,8 @@ pub fn warning(text: Str) -> Remark { Remark { text, is_warning: true } }
 
 // An action reads the logs again first, and its outcome mustn't hide a warning that comes of that.
 pub fn Remark.after(take self, earlier: Remark?) -> Remark {
+  claim if earlier is some(first) { result.is_warning and result.text.starts_with(first.text) }
+
   if earlier is some(first) { warning("{first.text}. {@text}") } else { self }
 }
 

@@ -85,6 +85,10 @@ pub fn Watch.refresh(edit self, now: Moment) -> Findings {
     Acknowledgements.save called
   }
 
+  claim if @has_unsaved_acknowledgements and not old @has_unsaved_acknowledgements {
+    warns_of_unsaved(result.warning)
+  }
+
   @feed.poll(now)
   if @feed.state == :catching_up { return Findings {} }
   if (now - @tidied_at).ms().abs() >= tidy_interval.ms() {

@@ -10,6 +10,12 @@ pub fn Watch.is_acknowledged(self, route: RouteReport) -> Bool {
   route.health.verdict.is_trouble() and @acknowledgements.time_of(route.name) is not none
 }
 
+pub spec fn warns_of_unsaved(remark: Remark?) -> Bool {
+  remark is some(given)
+    and given.is_warning
+    and given.text.starts_with("Acknowledgements weren't saved")
+}
+
 // Returns a warning if it wasn't saved.
 pub fn Watch.acknowledge(edit self, route: RouteReport) -> Remark? {
   proved require @routes.has(route) and route.health.verdict is :silent | :degraded
@@ -34,6 +40,8 @@ fn Watch.save_after_review(edit self, has_any_ended: Bool) -> Remark? {
 }
 
 fn Watch.save_acknowledgements(edit self) -> Remark? {
+  claim if @has_unsaved_acknowledgements { warns_of_unsaved(result) }
+
   @has_unsaved_acknowledgements = true
   @acknowledgements.save(@folder) catch e { return warning("Acknowledgements weren't saved: {e}") }
   @has_unsaved_acknowledgements = false
