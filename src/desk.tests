@@ -128,3 +128,11 @@ pub fn batch_file(number: Int) -> Text {
   lines = io.read_text("data/outbox/batch-{number.zero_pad(6)}.jsonl")
   lines.lines().map(line => json.decode<Resend>(line).message).join(" ")
 }
+
+// Starts a watch that has handed these messages over as batch 1, and leaves north open.
+pub fn after_handing_over(records: [Sending]) -> Desk {
+  log_failed(records)
+  var desk = Desk([])
+  expect desk.press("\rh").contains("Handed over batch 1")
+  desk
+}

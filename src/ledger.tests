@@ -5,7 +5,7 @@ import ./samples { receipt, sending, start }
 fn Ledger.fate_of(self, id: Str) -> Fate? { (try @messages.get(id)).fate(start) }
 
 // A Ledger has no `==`, because of the field that only proofs see. This compares the others, apart
-// from the links and what's left of forgotten messages, which orders.tests looks at.
+// from the links and what's left of forgotten messages, which attempts_drawn.tests has.
 fn Ledger.is_same_as(self, other: Ledger) -> Bool {
   @messages == other.messages
     and @places == other.places

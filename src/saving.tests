@@ -1,3 +1,4 @@
+// What s saves, and when it refuses to.
 import file_details
 import json
 import system { FakeDisk }

@@ -4,7 +4,7 @@ import io
 import random
 import system { FakeDisk }
 import ./desk { Desk, batch_file, log_failed, log_status }
-import ./orders { Logs }
+import ./logs_model { Logs }
 import ./records { Receipt, Sending }
 import ./samples { receipt, sent, start }
 

@@ -5,7 +5,7 @@ import json
 import random
 import system { FakeDisk }
 import ./desk { Desk }
-import ./orders { Logs }
+import ./logs_model { Logs }
 import ./records { Receipt, Sending, Status }
 import ./resend { Resend }
 
