@@ -1,5 +1,5 @@
 import system { FakeDisk }
-import ./desk { Desk, write_logs }
+import ./desk { Desk, down, escape, write_logs }
 import ./health { Criteria }
 import ./normal { one_message }
 import ./samples { Burst, south_is_silent, start }
@@ -9,7 +9,7 @@ with Fs, Disk, FileInfo, FileControl = FakeDisk.new()
 fn with_south_acknowledged() -> Desk {
   var desk = Desk(south_is_silent())
   expect desk.press("\ra").contains("south: silent, acknowledged at 09:00:00")
-  expect desk.press("\x1b").contains("south silent ✓")
+  expect desk.press(escape).contains("south silent ✓")
   desk
 }
 
@@ -25,7 +25,7 @@ test "an acknowledgement lasts an hour" {
 
 test "a tick is for its own route, wherever that moves to" {
   var desk = Desk(south_is_silent() + [Burst { route: "north", age: 2m, count: 30, confirmed: 0 }])
-  var screen = desk.press("\x1b[B\ra\x1b")
+  var screen = desk.press("{down}\ra{escape}")
   expect screen.contains("south silent ✓") and not screen.contains("north silent ✓")
   expect screen.contains("2 routes in trouble, 1 acknowledged")
 
@@ -49,7 +49,7 @@ test "an acknowledgement ends if the clock goes back to before it" {
 
 test "a route that isn't in trouble can't be acknowledged" {
   var desk = Desk(south_is_silent())
-  expect not desk.press("\x1b[B\ra").contains("acknowledge")
+  expect not desk.press("{down}\ra").contains("acknowledge")
 }
 
 test "trouble that comes back after a recovery isn't covered" {
@@ -62,7 +62,7 @@ test "trouble that comes back after a recovery isn't covered" {
 
 test "a degraded route that falls silent isn't covered" {
   var desk = Desk([south(1h, 50, 50), south(5m, 100, 30)])
-  expect desk.press("\ra\x1b").contains("south degraded ✓")
+  expect desk.press("\ra{escape}").contains("south degraded ✓")
   write_logs([south(2m, 20, 0)])
   expect desk.wait(1s).contains("south silent") and not desk.screen().contains("✓")
 }
@@ -88,7 +88,7 @@ fn before_a_second_wave(confirmed: Int) -> Desk {
     south(56s, confirmed, confirmed),
     south(51s, 15, 0),
   ])
-  screen = desk.press("\ra\x1b")
+  screen = desk.press("\ra{escape}")
   expect screen.contains("south silent ✓") and screen.contains("none of 30 messages")
   desk
 }
@@ -115,7 +115,7 @@ test "with no confirmation between them, those messages join the silence, which 
 
 test "a silence keeps its tick until the last of the acknowledged messages has left it" {
   var desk = Desk([south(2h, 50, 50), south(10m, 20, 0), south(9m, 1, 0)])
-  _ = desk.press("\ra\x1b")
+  _ = desk.press("\ra{escape}")
   write_logs([south(9m + 1us, 1, 1), south(5m, 20, 0)])
   expect desk.wait(1s).contains("south silent ✓") and desk.screen().contains("none of 21 messages")
   write_logs([south(9m, 1, 1)])
@@ -175,7 +175,7 @@ fn south_at(confirmed: Int, normal: Int) -> Desk {
 fn acknowledged_at(confirmed: Int, normal: Int) -> Desk {
   var desk = south_at(confirmed, normal)
   desk.look()
-  expect desk.press("\ra\x1b").contains("1 route in trouble, all acknowledged")
+  expect desk.press("\ra{escape}").contains("1 route in trouble, all acknowledged")
   desk
 }
 
@@ -222,7 +222,7 @@ test "a fall isn't measured from a better share that came later" {
 test "acknowledging again starts from the present share, tick or no tick" {
   var desk = acknowledged_at(140, 200)
   _ = desk.go_to(each(200, 201), 400)
-  expect is_degraded_with_tick(desk.press("\ra\x1b"))
+  expect is_degraded_with_tick(desk.press("\ra{escape}"))
   expect is_degraded_with_tick(desk.go_to(desk.app.watch.routes[0].health.judged.confirmed, 500))
   expect is_degraded_without_tick(desk.go_to(240, 800))
 }
@@ -250,7 +250,7 @@ test "acknowledging a silence covers the route being degraded, at any share" {
 test "acknowledging a degraded route replaces the acknowledgement of its silence" {
   var desk = acknowledged_at(0, 200)
   _ = desk.go_to(400, 600)
-  expect is_degraded_with_tick(desk.press("\ra\x1b"))
+  expect is_degraded_with_tick(desk.press("\ra{escape}"))
   expect is_degraded_without_tick(desk.go_to(420, 900))
 }
 
@@ -258,7 +258,7 @@ test "a share is taken before Normal is rounded" {
   // From 70 of 100.5 to 100 of 201 is 19.9 points. With Normal rounded down, it would be 20.2.
   write_logs([south(1h, 100, 75), south(5m, 134, 70)])
   var desk = Desk.open(start, Criteria { least_normal: 0 })
-  expect is_degraded_with_tick(desk.press("\ra\x1b"))
+  expect is_degraded_with_tick(desk.press("\ra{escape}"))
   write_logs([south(4m, 134, 30)])
   expect is_degraded_with_tick(desk.wait(1s))
 
@@ -272,7 +272,7 @@ test "a low share that could be chance doesn't end it" {
   write_logs([south(-15m, 5, 1)])
   expect desk.wait(20m).contains("south unsure") and not desk.screen().contains("✓")
   expect not desk.press("\r").contains("acknowledged")
-  _ = desk.press("\x1b")
+  _ = desk.press(escape)
   write_logs([south(-20m, 195, 139)])
   expect is_degraded_with_tick(desk.wait(2m))
 }
@@ -376,7 +376,7 @@ test "whichever saves failed, the file has what the watch has once the disk has 
     if event == :worsen { write_logs([south(6m + 1s * index, 30, 0)]) }
     if is_disk_full { Fs.free_bytes = 0 }
     _ = match event {
-      :acknowledge => desk.press("\ra\x1b")
+      :acknowledge => desk.press("\ra{escape}")
       :worsen => desk.wait(1s)
       :wait_half_an_hour => desk.wait(30m)
     }

@@ -1,7 +1,7 @@
 // Draws hours at the desk, and compares the tick on the screen with what the operator accepted.
 import random
 import system { FakeDisk }
-import ./desk { Desk, log_sent, log_status, write_logs }
+import ./desk { Desk, escape, log_sent, log_status, write_logs }
 import ./health { Health, Tally }
 import ./records { Sending }
 import ./samples { Burst, sent, start }
@@ -44,7 +44,7 @@ test "a route has its tick for just as long as its trouble is no worse than was 
   for _ in 0..16 {
     if desk.health().verdict.is_trouble() and rng.chance(if accepted is none { 0.7 } else { 0.1 }) {
       desk.look()
-      _ = desk.press("\ra\x1b")
+      _ = desk.press("\ra{escape}")
       accepted = Accepted { at: desk.now, health: desk.health() }
     }
 
@@ -113,7 +113,7 @@ test "a silence has a tick for just as long as it has a message that was in the 
       // The operator may have pressed it during the refresh, for the silence before.
       has_looked = is_restart or rng.chance(0.7)
       if has_looked { desk.look() }
-      _ = desk.press("\ra\x1b")
+      _ = desk.press("\ra{escape}")
       if has_looked or overlap(silence, seen) { accepted = copy silence }
     }
 

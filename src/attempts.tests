@@ -2,7 +2,7 @@
 import io
 import json
 import system { FakeDisk }
-import ./desk { Desk, log_sent, log_status }
+import ./desk { Desk, down, end, escape, log_sent, log_status }
 import ./records { Sending }
 import ./resend { Resend }
 import ./samples { sending, start }
@@ -23,7 +23,7 @@ fn Desk.south_list(edit self) -> List<Text> {
   list = io.read_text("data/resend-south.jsonl").lines().map(line => json.decode<Resend>(line))
   expect screen.contains("Worth resending: {list.size} ") and screen.contains("Saved {list.size} ")
   expect @app.selected_route()?.resend_count == list.size
-  _ = @press("\x1b")
+  _ = @press(escape)
   list.map(entry => "{entry.message} {entry.reason}").sorted()
 }
 
@@ -165,7 +165,7 @@ test "the details make way for the id of a delivered attempt only when they have
   screen = desk.press("f")
   expect screen.contains("m1 40m ○ overdue, resent, delivered as 0f8fad5b-d9cb-4…")
   expect screen.contains("20m ● delivered │")
-  expect desk.press("\x1b[B\r").contains("Its text was delivered as {other}.")
+  expect desk.press("{down}\r").contains("Its text was delivered as {other}.")
 
   desk.session.resize((130, 24))
   expect desk.press("\r").contains("m1 +4477 40m ○ overdue, resent, delivered as {other} 3h 20m")
@@ -179,5 +179,5 @@ test "a delivered attempt is named far down a long list" {
   var desk = Desk([])
   _ = desk.open_route("south")
   expect desk.press("f").contains("Expires in")
-  expect desk.press("\x1b[F").contains("m1 40m ○ overdue, resent, delivered as m2")
+  expect desk.press(end).contains("m1 40m ○ overdue, resent, delivered as m2")
 }

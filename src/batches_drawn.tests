@@ -3,7 +3,7 @@
 import io
 import random
 import system { FakeDisk }
-import ./desk { Desk, batch_file, log_failed, log_status }
+import ./desk { Desk, batch_file, down, escape, log_failed, log_status }
 import ./logs_model { Logs }
 import ./records { Receipt, Sending }
 import ./samples { receipt, sent, start }
@@ -87,7 +87,7 @@ fn Model.hand_over(edit self, edit desk: Desk, edit rng: random.Rng) {
 fn Model.hand_over_one(edit self, edit desk: Desk, edit rng: random.Rng) {
   route = @logs.sent[rng.below(@logs.sent.size)].route
   _ = desk.open_route(route)
-  _ = desk.press("f" + "\x1b[B".repeat(rng.below(3)))
+  _ = desk.press("f" + down.repeat(rng.below(3)))
   chosen = desk.highlighted_message()
   if rng.chance(0.5) { @log_traffic(edit rng, desk.now) }
   is_asking = desk.press("m").contains("Hand over {chosen} to ")
@@ -106,7 +106,7 @@ fn Model.hand_over_one(edit self, edit desk: Desk, edit rng: random.Rng) {
     @expect_batch(messages, edit desk, edit rng, (edit acting) => { _ = acting.press("y") })
   }
 
-  _ = desk.press("\x1b")
+  _ = desk.press(escape)
   _ = desk.wait(1s)
 }
 
@@ -139,7 +139,7 @@ fn Model.expect_batch(
 fn Model.release(edit self, edit desk: Desk, edit rng: random.Rng) {
   index = rng.below(@batches.size)
   if rng.chance(0.7) { io.remove(file_of(index + 1)) }
-  _ = desk.press("b" + "\x1b[B".repeat(@batches.size - 1 - index) + "ry\x1b")
+  _ = desk.press("b" + down.repeat(@batches.size - 1 - index) + "ry{escape}")
   if not io.exists(file_of(index + 1)) and @count(@batches[index], "waiting", desk.now) > 0 {
     @batches[index].is_released = true
     @is_record_behind = false
@@ -168,7 +168,7 @@ fn Model.compare(self, edit desk: Desk) {
     expect row.ends_with(" {batch.messages.size} {counts.map(count => "{count} ").join("")}{mark}")
   }
 
-  _ = desk.press("\x1b")
+  _ = desk.press(escape)
 }
 
 test "the batches, their counts and the Resend counts are what a search gives" (seed: u64) {

@@ -1,12 +1,12 @@
 import io
 import system { FakeDisk }
-import ./desk { Desk, after_handing_over, batch_file, log_failed, log_sent, log_status }
+import ./desk {
+  Desk, after_handing_over, batch_file, down, escape, log_failed, log_sent, log_status,
+}
 import ./records { Sending }
 import ./samples { Burst, sent, start }
 
 with Fs, Disk, FileInfo, FileControl = FakeDisk.new()
-
-const escape = "\x1b"
 
 test "b shows the batches from the newest, and Esc goes back to where it was pressed" {
   expect Desk([]).press("b").contains("No batches.")
@@ -14,7 +14,7 @@ test "b shows the batches from the newest, and Esc goes back to where it was pre
   log_failed([sent("m2"), sent("m3")])
   _ = desk.wait(1m)
   expect desk.press("hb").contains("│2 09:01:00 2 0 0 0 0 2 │\n│1 09:00:00 1 0 0 0 0 1 │")
-  expect desk.press("\x1b[B").contains("Made 1m ago, as batch-000001.jsonl")
+  expect desk.press(down).contains("Made 1m ago, as batch-000001.jsonl")
   expect desk.press(escape).contains("Worth resending")
   expect desk.press("b").contains("as batch-000002.jsonl")
 }

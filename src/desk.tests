@@ -12,6 +12,14 @@ import ./samples { Burst, receipt, start }
 import ./view
 import ./watch { Watch }
 
+// What a terminal sends for these keys.
+pub const up = "\x1b[A"
+pub const down = "\x1b[B"
+pub const home = "\x1b[H"
+pub const end = "\x1b[F"
+pub const page_down = "\x1b[6~"
+pub const escape = "\x1b"
+
 pub type Desk { pub app: App, pub session: ui.Session, pub now: Moment }
 
 // Returns the lines that the bursts put in the sending log and in the receipt log.
@@ -111,7 +119,7 @@ pub fn log_status(records: [Sending], status: Status) {
 // Starts from the first screen, and leaves the route open.
 pub fn Desk.open_route(edit self, name: Str) -> Text {
   row = @app.watch.routes.find_where(route => route.name == name) else panic("{name} has messages")
-  @press("\x1b[H" + "\x1b[B".repeat(row) + "\r")
+  @press(home + down.repeat(row) + "\r")
 }
 
 pub fn log_failed(records: [Sending]) {

@@ -2,7 +2,7 @@
 import io
 import system { FakeDisk }
 import tasks
-import ./desk { Desk, batch_file, log_failed, log_sent, log_status, write_logs }
+import ./desk { Desk, batch_file, escape, log_failed, log_sent, log_status, write_logs }
 import ./records { Sending }
 import ./samples { Burst, compressed_starts, sent, start }
 
@@ -67,7 +67,7 @@ test "H makes one batch from the troubled routes, and leaves their health and ti
   }
 
   var desk = Desk([])
-  _ = desk.press("\ra\x1b")
+  _ = desk.press("\ra{escape}")
   screen = desk.press("H")
   expect screen.contains("Handed over batch 1: 100 messages")
   expect io.read_text("data/outbox/batch-000001.jsonl").count(`"unconfirmed"`) == 100
@@ -95,7 +95,7 @@ test "a receipt that the screen hasn't shown counts, and nothing goes while one 
 
   log_sent([sent("m3")])
   key = each("h", "H")
-  if key == "H" { _ = desk.press("\x1b") }
+  if key == "H" { _ = desk.press(escape) }
   if each(true, false) {
     io.remove("receipts")
   } else {

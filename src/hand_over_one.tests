@@ -2,14 +2,12 @@
 import io
 import system { FakeDisk }
 import tasks
-import ./desk { Desk, batch_file, log_failed, log_sent, log_status }
+import ./desk { Desk, batch_file, down, escape, log_failed, log_sent, log_status, page_down, up }
 import ./records { Sending, Status }
 import ./samples { numbered, sent, start }
 
 with Fs, Disk, FileInfo, FileControl = FakeDisk.new()
 
-const down = "\x1b[B"
-const escape = "\x1b"
 const first_file = "data/outbox/batch-000001.jsonl"
 
 fn has_made_no_batch() -> Bool { not Fs.files.any((path, _) => path.contains("batch")) }
@@ -109,8 +107,7 @@ test "m is refused for a message with a newer attempt, and takes that one" {
   var desk = Desk([])
   expect desk.press("\rf{down}m").contains("Not handed over: m2 has a newer attempt, m3 on north.")
   expect has_made_no_batch()
-  expect desk.press_and_agree("\x1b[Am").contains("Handed over batch 1: m3")
-    and batch_file(1) == "m3"
+  expect desk.press_and_agree("{up}m").contains("Handed over batch 1: m3") and batch_file(1) == "m3"
 }
 
 test "a message that the screen hasn't shown doesn't take the highlighted one's place" {
@@ -257,7 +254,7 @@ test "any other key cancels, and does nothing else" {
     "\t",
     escape,
     down,
-    "\x1b[6~",
+    page_down,
     "\x08",
     "\x19",
     "\x03",

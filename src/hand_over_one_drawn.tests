@@ -3,7 +3,7 @@ import io
 import json
 import random
 import system { FakeDisk }
-import ./desk { Desk, log_failed, log_status }
+import ./desk { Desk, down, log_failed, log_status }
 import ./records { Sending }
 import ./resend { Resend }
 import ./samples { sent }
@@ -12,8 +12,25 @@ with Fs, Disk, FileInfo, FileControl = FakeDisk.new()
 
 // Each is typed all at once, so the screen isn't drawn between its keys.
 const bursts: List<Text> = [
-  "m", "m", "m", "m", "y", "y", "y", "y", "my", "mm", "fm", "\x1b[Bm", "\x1b[Bmy", "ny", "\x08y",
-  "Y", "\x1by", "\t", "\x1b[200~y\x1b[201~",
+  "m",
+  "m",
+  "m",
+  "m",
+  "y",
+  "y",
+  "y",
+  "y",
+  "my",
+  "mm",
+  "fm",
+  "{down}m",
+  "{down}my",
+  "ny",
+  "\x08y",
+  "Y",
+  "\x1by",
+  "\t",
+  "\x1b[200~y\x1b[201~",
 ]
 
 // Takes the batches from the outbox, as the gateway does, and returns their lines.

@@ -1,7 +1,7 @@
 // Which verdict an operator sees while the logs are unread, or a route has little to go by.
 import io
 import system { FakeDisk }
-import ./desk { Desk, write_logs }
+import ./desk { Desk, escape, write_logs }
 import ./samples { Burst, south_is_silent }
 
 with Fs, Disk, FileInfo, FileControl = FakeDisk.new()
@@ -52,7 +52,7 @@ test "the only route stays silent once its last confirmation is over a day old" 
   expect screen.contains("lone silent ············ 15 0 ? 1 105")
   expect screen.contains("1 route in trouble")
   expect screen.contains("Silent for 23h 59m: none of 1,439 messages confirmed.")
-  expect desk.press("\ra\x1b").contains("lone silent ✓")
+  expect desk.press("\ra{escape}").contains("lone silent ✓")
 
   desk = Desk.open(desk.now + 59m)
   expect desk.screen().contains("lone silent ✓")

@@ -1,7 +1,7 @@
 // Which actions are refused while a log is missing, or the record of batches is damaged or locked.
 import io
 import system { FakeDisk }
-import ./desk { Desk, batch_file, log_failed }
+import ./desk { Desk, batch_file, escape, log_failed }
 import ./samples { numbered }
 
 with Fs, Disk, FileInfo, FileControl = FakeDisk.new()
@@ -37,7 +37,7 @@ test "a damaged record stops m before it asks, and a release after, and is left 
   expect io.read_text("data/batches.json") == "oops"
 
   io.save("data/batches.json", good)
-  _ = desk.press("\x1b")
+  _ = desk.press(escape)
   expect desk.press_and_agree("m").contains("Handed over batch 2") and batch_file(2) == "m1"
 }
 

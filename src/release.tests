@@ -1,12 +1,12 @@
 // When a batch can be released, and what becomes of its messages.
 import io
 import system { FakeDisk }
-import ./desk { Desk, after_handing_over, batch_file, log_failed, log_sent, log_status }
+import ./desk {
+  Desk, after_handing_over, batch_file, down, escape, log_failed, log_sent, log_status, page_down,
+}
 import ./samples { sent, start }
 
 with Fs, Disk, FileInfo, FileControl = FakeDisk.new()
-
-const escape = "\x1b"
 
 const first_file = "data/outbox/batch-000001.jsonl"
 
@@ -61,7 +61,7 @@ fn asking_to_release() -> Desk {
 
 test "only y confirms a release" {
   var desk = asking_to_release()
-  expect not desk.press(each("n", "Y", "\r", " ", "r", "q", "\t", "\x1b[B", "\x1b[6~"))
+  expect not desk.press(each("n", "Y", "\r", " ", "r", "q", "\t", down, page_down))
     .contains("Release batch")
   expect desk.press("y").contains("│1 09:00:00 1 0 0 0 0 1 │")
 }
@@ -108,5 +108,5 @@ test "r releases only the chosen batch" {
   log_failed([sent("m2")])
   _ = desk.press("hb")
   io.remove_tree("data/outbox")
-  expect desk.press("\x1b[Bry").contains("│2 09:00:00 1 0 0 0 0 1 │\n│1 09:00:00 1 0 0 0 1 0 │")
+  expect desk.press("{down}ry").contains("│2 09:00:00 1 0 0 0 0 1 │\n│1 09:00:00 1 0 0 0 1 0 │")
 }

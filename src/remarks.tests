@@ -1,7 +1,7 @@
 import io
 import random
 import system { FakeDisk }
-import ./desk { Desk, log_failed }
+import ./desk { Desk, escape, log_failed }
 import ./samples { sent }
 
 with Fs, Disk, FileInfo, FileControl = FakeDisk.new()
@@ -20,7 +20,7 @@ const remarking_keys: List<(Text, Text)> = [
   ("h", "Nothing to hand over."),
   ("m", "Nothing to hand over."),
   ("fmf", "Not handed over: the text of m1"),
-  ("br\x1b", "Not released: "),
+  ("br{escape}", "Not released: "),
 ]
 
 test "a remark is shown for ten seconds, whatever came before it and however long it took" (

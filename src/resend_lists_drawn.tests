@@ -4,7 +4,7 @@ import io
 import json
 import random
 import system { FakeDisk }
-import ./desk { Desk }
+import ./desk { Desk, down, escape, home }
 import ./logs_model { Logs }
 import ./records { Receipt, Sending, Status }
 import ./resend { Resend }
@@ -124,14 +124,14 @@ test "the count, the messages shown and the saved file are what a search of the 
 
     for row, route in desk.app.watch.routes.map(report => copy report.name) {
       expected = gateway.model_list(route, desk.now)
-      [counts] = rows_of(desk.press("\x1b[H" + "\x1b[B".repeat(row)), route) else panic("one row")
+      [counts] = rows_of(desk.press(home + down.repeat(row)), route) else panic("one row")
       expect counts.ends_with(" {expected.size} │")
 
       screen = desk.press("\rs")
       expect screen.contains("Worth resending: {expected.size} ")
       expect screen.contains("Saved {expected.size} message") and saved_list(route) == expected
       expect desk.app.browser?.ids.sorted() == expected.map(entry => copy entry.message)
-      _ = desk.press("\x1b")
+      _ = desk.press(escape)
     }
   }
 }

@@ -1,12 +1,10 @@
 // What a running watch does when an older batches.json is put back.
 import io
 import system { FakeDisk }
-import ./desk { Desk, after_handing_over, batch_file, log_failed }
+import ./desk { Desk, after_handing_over, batch_file, escape, log_failed }
 import ./samples { sent, start }
 
 with Fs, Disk, FileInfo, FileControl = FakeDisk.new()
-
-const escape = "\x1b"
 
 test "a running watch keeps its batches when an older record is put back, and saves them again" {
   log_failed([sent("m3"), sent("m2", 19m), sent("m1", 18m)])

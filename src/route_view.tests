@@ -1,15 +1,11 @@
 import io
 import json
 import system { FakeDisk }
-import ./desk { Desk, log_failed, log_sent, log_status, write_logs }
+import ./desk { Desk, down, end, escape, log_failed, log_sent, log_status, up, write_logs }
 import ./records { Sending }
 import ./samples { Burst, numbered, sending, sent, south_is_silent }
 
 with Fs, Disk, FileInfo, FileControl = FakeDisk.new()
-
-const down = "\x1b[B"
-const end = "\x1b[F"
-const escape = "\x1b"
 
 test "a route opens on the messages that are worth resending" {
   var desk = Desk(south_is_silent())
@@ -100,7 +96,7 @@ test "the top row passes to each new message, except while its parts are open" {
   _ = desk.press(escape)
   expect desk.press("m").contains("Hand over m2 ")
 
-  _ = desk.press("n\x1b[A")
+  _ = desk.press("n{up}")
   log_failed([numbered(4)])
   _ = desk.wait(1s)
   expect desk.press("m").contains("Hand over m4 ")

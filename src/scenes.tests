@@ -4,7 +4,7 @@ import extra/tui
 import server/scenarios {
   HostProcess, becomes_true, read_file, remove_file, start_command, wait, write_file,
 }
-import ./desk { log_lines }
+import ./desk { escape, log_lines }
 import ./main
 import ./records { Sending }
 import ./samples { Burst, compressed_starts, receipt, sending, south_is_silent, start }
@@ -99,7 +99,7 @@ test "whatever fails during a handover, its messages are waiting or can be hande
       expect is_showing(second, "Worth resending: 0")
       second.type_text("bry")
       expect shows(second, "Released batch 1")
-      second.type_text("\x1b")
+      second.type_text(escape)
     }
 
     expect shows(second, "Worth resending: 2")

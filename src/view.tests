@@ -1,11 +1,9 @@
 import io
 import system { FakeDisk }
-import ./desk { Desk, log_failed, write_logs }
+import ./desk { Desk, down, escape, log_failed, write_logs }
 import ./samples { Burst, sent, south_is_silent }
 
 with Fs, Disk, FileInfo, FileControl = FakeDisk.new()
-
-const down = "\x1b[B"
 
 test "each route has a row, and the worst is explained" {
   var desk = Desk(south_is_silent())
@@ -34,7 +32,7 @@ test "a log that can't be read is pointed out" {
 test "? explains the screen" {
   var desk = Desk(south_is_silent())
   expect desk.press("?").contains("silent confirmations have stopped")
-  expect not desk.press("\x1b").contains("confirmations have stopped")
+  expect not desk.press(escape).contains("confirmations have stopped")
 }
 
 test "the help says what counts as worse, and fits on the screen" {
