@@ -1,11 +1,9 @@
 // What an operator sees and saves when a text has been sent more than once.
-import io
-import json
 import system { FakeDisk }
 import ./desk { Desk, down, end, escape, log_sent, log_status }
 import ./records { Sending }
-import ./resend { Resend }
 import ./samples { sending, start }
+import ./saved_files { saved_list }
 
 with Fs, Disk, FileInfo, FileControl = FakeDisk.new()
 
@@ -20,7 +18,7 @@ fn Desk.south_list(edit self) -> List<Text> {
   _ = @wait(1s)
   _ = @open_route("south")
   screen = @press("s")
-  list = io.read_text("data/resend-south.jsonl").lines().map(line => json.decode<Resend>(line))
+  list = saved_list("south")
   expect screen.contains("Worth resending: {list.size} ") and screen.contains("Saved {list.size} ")
   expect @app.selected_route()?.resend_count == list.size
   _ = @press(escape)

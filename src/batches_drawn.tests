@@ -3,10 +3,11 @@
 import io
 import random
 import system { FakeDisk }
-import ./desk { Desk, batch_file, down, escape, log_failed, log_status }
+import ./desk { Desk, down, escape, log_failed, log_status }
 import ./logs_model { Logs }
 import ./records { Receipt, Sending }
 import ./samples { receipt, sent, start }
+import ./saved_files { batch_file, batch_path, batches_file }
 
 with Fs, Disk, FileInfo, FileControl = FakeDisk.new()
 
@@ -73,8 +74,6 @@ fn Model.log_traffic(edit self, edit rng: random.Rng, now: Moment) {
   }
 }
 
-fn file_of(number: Int) -> Path { "data/outbox/batch-{number.zero_pad(6)}.jsonl" }
-
 fn Model.hand_over(edit self, edit desk: Desk, edit rng: random.Rng) {
   route = routes[rng.below(2)]
   @expect_batch(@list(route, desk.now), edit desk, edit rng, (edit acting) => {
@@ -101,7 +100,7 @@ fn Model.hand_over_one(edit self, edit desk: Desk, edit rng: random.Rng) {
   messages = @list(route, desk.now).filter(record => record.message == chosen)
   if messages.is_empty() {
     expect desk.press("y").contains("Not handed over: ")
-    expect not io.exists(file_of(@batches.size + 1))
+    expect not io.exists(batch_path(@batches.size + 1))
   } else {
     @expect_batch(messages, edit desk, edit rng, (edit acting) => { _ = acting.press("y") })
   }
@@ -123,7 +122,7 @@ fn Model.expect_batch(
   hand_over(edit desk)
   Fs.failing_changes = []
 
-  has_file = io.exists(file_of(number))
+  has_file = io.exists(batch_path(number))
   has_warning = desk.app.remark?.is_warning == true
   expect if has_warning { may_fail } else { has_file == not messages.is_empty() }
   if has_file {
@@ -138,9 +137,9 @@ fn Model.expect_batch(
 
 fn Model.release(edit self, edit desk: Desk, edit rng: random.Rng) {
   index = rng.below(@batches.size)
-  if rng.chance(0.7) { io.remove(file_of(index + 1)) }
+  if rng.chance(0.7) { io.remove(batch_path(index + 1)) }
   _ = desk.press("b" + down.repeat(@batches.size - 1 - index) + "ry{escape}")
-  if not io.exists(file_of(index + 1)) and @count(@batches[index], "waiting", desk.now) > 0 {
+  if not io.exists(batch_path(index + 1)) and @count(@batches[index], "waiting", desk.now) > 0 {
     @batches[index].is_released = true
     @is_record_behind = false
   }
@@ -148,9 +147,9 @@ fn Model.release(edit self, edit desk: Desk, edit rng: random.Rng) {
 
 // This changes nothing that the watch knows, and its next handover or release mends the record.
 fn Model.back_up_or_restore(edit self, edit rng: random.Rng) {
-  if io.exists("data/batches.json") { @backups.push(io.read("data/batches.json")) }
+  if io.exists(batches_file) { @backups.push(io.read(batches_file)) }
   if @backups.is_empty() or rng.chance(0.6) { return }
-  io.save("data/batches.json", @backups[rng.below(@backups.size)])
+  io.save(batches_file, @backups[rng.below(@backups.size)])
   @is_record_behind = true
 }
 

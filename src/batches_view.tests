@@ -1,10 +1,9 @@
 import io
 import system { FakeDisk }
-import ./desk {
-  Desk, after_handing_over, batch_file, down, escape, log_failed, log_sent, log_status,
-}
+import ./desk { Desk, after_handing_over, down, escape, log_failed, log_sent, log_status }
 import ./records { Sending }
 import ./samples { Burst, sent, start }
+import ./saved_files { batch_file, outbox_folder }
 
 with Fs, Disk, FileInfo, FileControl = FakeDisk.new()
 
@@ -21,7 +20,7 @@ test "b shows the batches from the newest, and Esc goes back to where it was pre
 
 test "a batch is shown after a restart, until 24 hours after its last expiry" {
   _ = after_handing_over([sent("m1")])
-  io.remove_tree("data/outbox")
+  io.remove_tree(outbox_folder)
   var desk = Desk.open(start)
   expect desk.press("b").contains("│1 09:00:00 1 0 0 0 0 1 │")
   expect desk.wait(27h + 40m - 1s).contains("│1 09:00:00 1 0 0 1 0 0 │")

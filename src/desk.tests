@@ -7,7 +7,6 @@ import ./app { App }
 import ./feed { Feed }
 import ./health { Criteria }
 import ./records { Receipt, Sending, Status }
-import ./resend { Resend }
 import ./samples { Burst, receipt, start }
 import ./view
 import ./watch { Watch }
@@ -129,12 +128,6 @@ pub fn log_failed(records: [Sending]) {
 
 pub fn Desk.resend_count(self, name: Str) -> Int? {
   @app.watch.routes.first_where(route => route.name == name)?.resend_count
-}
-
-// Returns the messages in a batch's file, as in "m1 m2".
-pub fn batch_file(number: Int) -> Text {
-  lines = io.read_text("data/outbox/batch-{number.zero_pad(6)}.jsonl")
-  lines.lines().map(line => json.decode<Resend>(line).message).join(" ")
 }
 
 // Starts a watch that has handed these messages over as batch 1, and leaves north open.

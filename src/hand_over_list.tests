@@ -2,9 +2,10 @@
 import io
 import system { FakeDisk }
 import tasks
-import ./desk { Desk, batch_file, escape, log_failed, log_sent, log_status, write_logs }
+import ./desk { Desk, escape, log_failed, log_sent, log_status, write_logs }
 import ./records { Sending }
 import ./samples { Burst, compressed_starts, sent, start }
+import ./saved_files { batch_file, batch_path, batches_file, list_path, outbox_folder }
 
 with Fs, Disk, FileInfo, FileControl = FakeDisk.new()
 
@@ -20,12 +21,12 @@ test "h hands the list over once, by expiry and then by id, and s hands nothing 
   var desk = Desk([])
   expect desk.press("\rs").contains("Saved 3 messages")
   expect desk.resend_count("north") == 3 and outbox_size() == 0
-  saved = io.read_text("data/resend-north.jsonl")
+  saved = io.read_text(list_path("north"))
 
   screen = desk.press("h")
   expect screen.contains("Handed over batch 1: 3 messages") and screen.contains("resending: 0")
   expect batch_file(1) == "m10 m2 m1" and desk.resend_count("north") == 0
-  first = io.read_text("data/outbox/batch-000001.jsonl")
+  first = io.read_text(batch_path(1))
   expect first.lines() == saved.lines().reversed()
   expect desk.press("s").contains("Saved 0 messages")
   expect desk.press("f").contains("m1 +4477 20m × failed, in batch 1 3h")
@@ -33,21 +34,22 @@ test "h hands the list over once, by expiry and then by id, and s hands nothing 
 
   log_failed([sent("m4")])
   expect desk.press("h").contains("Handed over batch 2: 1 message") and batch_file(2) == "m4"
-  expect io.read_text("data/outbox/batch-000001.jsonl") == first
+  expect io.read_text(batch_path(1)) == first
 }
 
 test "a batch and its number outlast a restart and its file" {
   log_failed([sent("m1")])
   var desk = Desk([])
   _ = desk.press("\rh")
-  io.remove_tree("data/outbox")
+  io.remove_tree(outbox_folder)
   desk = Desk.open(start)
   expect desk.resend_count("north") == 0
 
-  Fs.write_file("data/outbox/batch-000002.jsonl", "theirs")
+  io.make_folders(outbox_folder)
+  io.save(batch_path(2), "theirs")
   log_failed([sent("m2")])
   expect desk.press("\rh").contains("Handed over batch 3") and batch_file(3) == "m2"
-  expect io.read_text("data/outbox/batch-000002.jsonl") == "theirs"
+  expect io.read_text(batch_path(2)) == "theirs"
 }
 
 test "a text is still waiting after a restart, even if its lines have been rotated away" {
@@ -70,7 +72,7 @@ test "H makes one batch from the troubled routes, and leaves their health and ti
   _ = desk.press("\ra{escape}")
   screen = desk.press("H")
   expect screen.contains("Handed over batch 1: 100 messages")
-  expect io.read_text("data/outbox/batch-000001.jsonl").count(`"unconfirmed"`) == 100
+  expect io.read_text(batch_path(1)).count(`"unconfirmed"`) == 100
   expect screen.contains("north silent ✓") and screen.contains("south silent ·")
   expect ["north", "south", "east"].map(name => desk.resend_count(name)) == [0, 0, 1]
 }
@@ -171,10 +173,10 @@ test "a watch won't hand over what another has, or while the record is locked or
   lock = io.lock("data/")
   expect desk.press("h").contains("Not handed over: ")
   _ = take lock
-  io.save("data/batches.json", "oops")
+  io.save(batches_file, "oops")
   expect desk.press("h").contains("Not handed over: batches.json is damaged")
 
   // With no record on the disk, it goes by the one that it has.
-  io.remove("data/batches.json")
+  io.remove(batches_file)
   expect desk.press("h").contains("Handed over batch 2") and batch_file(2) == "m2"
 }

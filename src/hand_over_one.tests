@@ -2,13 +2,12 @@
 import io
 import system { FakeDisk }
 import tasks
-import ./desk { Desk, batch_file, down, escape, log_failed, log_sent, log_status, page_down, up }
+import ./desk { Desk, down, escape, log_failed, log_sent, log_status, page_down, up }
 import ./records { Sending, Status }
 import ./samples { numbered, sent, start }
+import ./saved_files { batch_file, batch_path, outbox_folder }
 
 with Fs, Disk, FileInfo, FileControl = FakeDisk.new()
-
-const first_file = "data/outbox/batch-000001.jsonl"
 
 fn has_made_no_batch() -> Bool { not Fs.files.any((path, _) => path.contains("batch")) }
 
@@ -47,14 +46,14 @@ test "y hands over the message that was asked about, unless the logs have ruled 
   log_status([numbered(2)], :delivered)
   desk.look()
   expect desk.press("y").contains("Not handed over: m2 was delivered.")
-  expect io.list_names("data/outbox").size == 1 and desk.app.watch.batches.next_number == 2
+  expect io.list_names(outbox_folder).size == 1 and desk.app.watch.batches.next_number == 2
 }
 
 test "m hands over the highlighted message alone, and leaves the rest for h" {
   log_failed([sent("m1"), sent("m2"), sent("m3")])
   var desk = Desk([])
   expect desk.press_and_agree("\r{down}m").contains("Handed over batch 1: m2\n")
-  expect io.read_text(first_file)
+  expect io.read_text(batch_path(1))
     == `{"message":"m2","route":"north","to":"+4477","expires":"2027-01-08T12:40:00.000Z","reason":"failed"}`
       + "\n"
   expect desk.resend_count("north") == 2
@@ -68,7 +67,7 @@ test "a fresh message can be handed over from among all messages, and stays fres
   before = copy desk.app.watch.routes
   expect desk.press("\rm").contains("Nothing to hand over.") and has_made_no_batch()
   expect desk.press_and_agree("fm").contains("fresh, in batch 1") and batch_file(1) == "m1"
-  expect io.read_text(first_file).contains(`"unconfirmed"`) and desk.app.watch.routes == before
+  expect io.read_text(batch_path(1)).contains(`"unconfirmed"`) and desk.app.watch.routes == before
 }
 
 test "a rejected message's batch is followed like any other, and a release doesn't list it" {
@@ -81,12 +80,12 @@ test "a rejected message's batch is followed like any other, and a release doesn
   var desk = Desk([])
   expect desk.resend_count("north") == 0
   expect desk.press_and_agree("\rfm").contains("Handed over batch 1: m1") and batch_file(1) == "m1"
-  expect io.read_text(first_file).contains(`"failed"`)
+  expect io.read_text(batch_path(1)).contains(`"failed"`)
 
   desk = Desk.open(start)
   expect desk.press("b").contains("│1 09:00:00 1 0 0 0 0 1 │")
   expect not desk.wait(10m - 1s).contains("stuck") and desk.wait(1s).contains("1 batch stuck")
-  io.remove(first_file)
+  io.remove(batch_path(1))
   expect desk.press("ry{escape}").contains("Released batch 1.") and desk.resend_count("north") == 0
   expect desk.press("\rh").contains("Nothing to hand over.")
   expect desk.press_and_agree("fm").contains("Handed over batch 2: m1")
@@ -126,7 +125,7 @@ test "m leaves a silent route's health and tick alone, and the rest of its list 
   health = desk.app.watch.routes[0].health
   expect desk.press("m") == before and has_made_no_batch()
   expect desk.press_and_agree("\rm").contains("Handed over batch 1: m49") and batch_file(1) == "m49"
-  expect io.read_text(first_file).contains(`"unconfirmed"`)
+  expect io.read_text(batch_path(1)).contains(`"unconfirmed"`)
   expect desk.press(escape).contains("north silent ✓") and desk.app.watch.routes[0].health == health
   expect desk.resend_count("north") == 49
   expect desk.press("H").contains("batch 2: 49 messages") and not batch_file(2).contains("m49")
@@ -194,7 +193,7 @@ test "m is refused for a text that's waiting, in any watch, and that costs no nu
   var desk = Desk([]), other = Desk([])
   screen = if each(true, false) { desk.press_and_agree("\rfm") } else { desk.press("\rfh") }
   expect screen.contains("Handed over batch 1")
-  io.remove(first_file)
+  io.remove(batch_path(1))
   refusal = "Not handed over: the text of m2 is already waiting in a batch."
   expect desk.press("m").contains(refusal) and other.press("\rfm").contains(refusal)
 
@@ -306,5 +305,5 @@ test "when several operators press m or h at once, the text goes in just one bat
     })
   })
 
-  expect io.list_names("data/outbox").size == 1 and batch_file(1) == "m1"
+  expect io.list_names(outbox_folder).size == 1 and batch_file(1) == "m1"
 }

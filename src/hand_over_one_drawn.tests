@@ -1,12 +1,10 @@
 // Draws keys, news and screen sizes, and checks each batch against what was on the screen.
-import io
-import json
 import random
 import system { FakeDisk }
 import ./desk { Desk, down, log_failed, log_status }
 import ./records { Sending }
-import ./resend { Resend }
 import ./samples { sent }
+import ./saved_files { take_batches }
 
 with Fs, Disk, FileInfo, FileControl = FakeDisk.new()
 
@@ -32,14 +30,6 @@ const bursts: List<Text> = [
   "\t",
   "\x1b[200~y\x1b[201~",
 ]
-
-// Takes the batches from the outbox, as the gateway does, and returns their lines.
-fn take_batches() -> List<Resend> {
-  if not io.exists("data/outbox") { return [] }
-  lines = io.list_names("data/outbox").map(name => io.read_text("data/outbox/{name}")).join("")
-  io.remove_tree("data/outbox")
-  lines.lines().map(line => json.decode<Resend>(line))
-}
 
 // Returns how many messages were handed over.
 fn draw_session(seed: u64) -> Int {

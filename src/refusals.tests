@@ -1,8 +1,9 @@
 // Which actions are refused while a log is missing, or the record of batches is damaged or locked.
 import io
 import system { FakeDisk }
-import ./desk { Desk, batch_file, escape, log_failed }
+import ./desk { Desk, escape, log_failed }
 import ./samples { numbered }
+import ./saved_files { batch_file, batch_path, batches_file }
 
 with Fs, Disk, FileInfo, FileControl = FakeDisk.new()
 
@@ -11,7 +12,7 @@ fn with_one_waiting() -> Desk {
   log_failed([numbered(1), numbered(2)])
   var desk = Desk([])
   expect desk.press_and_agree("\rm").contains("Handed over batch 1: m2")
-  io.remove("data/outbox/batch-000001.jsonl")
+  io.remove(batch_path(1))
   desk
 }
 
@@ -27,16 +28,16 @@ test "a missing log stops handovers and saves, but not a release" {
 
 test "a damaged record stops m before it asks, and a release after, and is left alone" {
   var desk = with_one_waiting()
-  good = io.read("data/batches.json")
-  io.save("data/batches.json", "oops")
+  good = io.read(batches_file)
+  io.save(batches_file, "oops")
   screen = desk.press("m")
   expect screen.contains("Not handed over: batches.json is damaged")
   expect not screen.contains("Hand over m1")
   expect desk.press("br").contains("Release batch 1?")
   expect desk.press("y").contains("Not released: batches.json is damaged")
-  expect io.read_text("data/batches.json") == "oops"
+  expect io.read_text(batches_file) == "oops"
 
-  io.save("data/batches.json", good)
+  io.save(batches_file, good)
   _ = desk.press(escape)
   expect desk.press_and_agree("m").contains("Handed over batch 2") and batch_file(2) == "m1"
 }

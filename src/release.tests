@@ -2,13 +2,12 @@
 import io
 import system { FakeDisk }
 import ./desk {
-  Desk, after_handing_over, batch_file, down, escape, log_failed, log_sent, log_status, page_down,
+  Desk, after_handing_over, down, escape, log_failed, log_sent, log_status, page_down,
 }
 import ./samples { sent, start }
+import ./saved_files { batch_file, batch_path, outbox_folder }
 
 with Fs, Disk, FileInfo, FileControl = FakeDisk.new()
-
-const first_file = "data/outbox/batch-000001.jsonl"
 
 test "a stuck batch can be released once its file has gone, and its messages handed over again" {
   var desk = after_handing_over([sent("m1"), sent("m2")])
@@ -20,7 +19,7 @@ test "a stuck batch can be released once its file has gone, and its messages han
   expect desk.wait(1s).contains("1 batch stuck")
   expect desk.press("ry").contains("Not released: batch-000001.jsonl is still in the outbox.")
 
-  io.remove(first_file)
+  io.remove(batch_path(1))
   expect desk.press("r").contains("Release batch 1?")
   expect desk.press(escape).contains("│1 09:00:00 2 1 0 0 0 1 stuck")
   screen = desk.press("ry")
@@ -45,7 +44,7 @@ test "a newer attempt isn't listed until the batch with the older one is release
   _ = desk.wait(1s)
   expect desk.resend_count("north") == 0 and desk.resend_count("south") == 0
 
-  io.remove(first_file)
+  io.remove(batch_path(1))
   _ = desk.press("ry{escape}")
   _ = desk.press(escape)
   _ = desk.open_route("north")
@@ -54,7 +53,7 @@ test "a newer attempt isn't listed until the batch with the older one is release
 
 fn asking_to_release() -> Desk {
   var desk = after_handing_over([sent("m1")])
-  io.remove(first_file)
+  io.remove(batch_path(1))
   expect desk.press("br").contains("Release batch 1?")
   desk
 }
@@ -68,7 +67,7 @@ test "only y confirms a release" {
 
 test "a y that's typed ahead does confirm a release, even just after m has asked" {
   var desk = after_handing_over([sent("m1")])
-  io.remove(first_file)
+  io.remove(batch_path(1))
   log_failed([sent("m2")])
   expect desk.wait(1s).contains("Worth resending: 1")
   expect desk.press("mnbry").contains("Released batch 1.")
@@ -94,8 +93,8 @@ test "a release is refused if nothing is waiting, even if that began while the w
 test "a batch stays waiting if its file comes back, or the release can't be checked or saved" {
   var desk = asking_to_release()
   match each(0..3) {
-    0 => io.save(first_file, "")
-    1 => Fs.denied = [first_file]
+    0 => io.save(batch_path(1), "")
+    1 => Fs.denied = [batch_path(1).display()]
     else => Fs.free_bytes = 0
   }
 
@@ -107,6 +106,6 @@ test "r releases only the chosen batch" {
   var desk = after_handing_over([sent("m1")])
   log_failed([sent("m2")])
   _ = desk.press("hb")
-  io.remove_tree("data/outbox")
+  io.remove_tree(outbox_folder)
   expect desk.press("{down}ry").contains("│2 09:00:00 1 0 0 0 0 1 │\n│1 09:00:00 1 0 0 0 1 0 │")
 }

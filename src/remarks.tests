@@ -3,6 +3,7 @@ import random
 import system { FakeDisk }
 import ./desk { Desk, escape, log_failed }
 import ./samples { sent }
+import ./saved_files { outbox_folder }
 
 with Fs, Disk, FileInfo, FileControl = FakeDisk.new()
 
@@ -46,7 +47,7 @@ test "a question doesn't take away the last remark" {
   log_failed([sent("m1")])
   var desk = Desk([])
   _ = desk.press("\rh")
-  io.remove_tree("data/outbox")
+  io.remove_tree(outbox_folder)
   log_failed([sent("m2")])
   _ = desk.wait(1s)
   (keys, question) = each(("m", "Hand over m2"), ("br", "Release batch 1?"))

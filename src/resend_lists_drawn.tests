@@ -8,6 +8,7 @@ import ./desk { Desk, down, escape, home }
 import ./logs_model { Logs }
 import ./records { Receipt, Sending, Status }
 import ./resend { Resend }
+import ./saved_files { saved_list }
 
 with Fs, Disk, FileInfo, FileControl = FakeDisk.new()
 
@@ -98,11 +99,6 @@ fn Gateway.model_list(self, route: Str, now: Moment) -> List<Resend> {
     .sorted_by(entry => entry.message[..])
 }
 
-fn saved_list(route: Str) -> List<Resend> {
-  lines = io.read_text("data/resend-{route}.jsonl")
-  lines.lines().map(line => json.decode<Resend>(line)).sorted_by(entry => entry.message[..])
-}
-
 // Returns the words of each line on the screen that starts with this one.
 fn rows_of(screen: Str, first_word: Str) -> List<Text> {
   screen.lines().filter(line => line.starts_with("│{first_word} ")).map(line => copy line)
@@ -129,7 +125,8 @@ test "the count, the messages shown and the saved file are what a search of the 
 
       screen = desk.press("\rs")
       expect screen.contains("Worth resending: {expected.size} ")
-      expect screen.contains("Saved {expected.size} message") and saved_list(route) == expected
+      expect screen.contains("Saved {expected.size} message")
+      expect saved_list(route).sorted_by(entry => entry.message[..]) == expected
       expect desk.app.browser?.ids.sorted() == expected.map(entry => copy entry.message)
       _ = desk.press(escape)
     }

@@ -6,18 +6,16 @@ import tasks
 import ./desk { Desk }
 import ./records { Receipt, Sending }
 import ./samples { Burst, receipt, sending, south_is_silent, start }
+import ./saved_files { list_path, saved_list }
 
 with Fs, Disk, FileInfo, FileControl = FakeDisk.new()
 
-const south_list = "data/resend-south.jsonl"
-
-fn saved_ids() -> List<Text> {
-  Fs.files[south_list].utf8_lossy().lines().map(line => json.decode<Resend>(line).message)
-}
+fn saved_ids() -> List<Text> { saved_list("south").map(line => line.message) }
 
 test "s saves the messages that are worth resending, whichever are shown" {
   var desk = Desk(south_is_silent())
-  expect desk.press(each("\rs", "\rfs")).contains("Saved 20 messages in {south_list} at 09:00:00")
+  expect desk.press(each("\rs", "\rfs"))
+    .contains("Saved 20 messages in data/resend-south.jsonl at 09:00:00")
   expect saved_ids() == List.filled_by(20, index => "south-{10m}-{index}")
 }
 
@@ -70,7 +68,7 @@ test "nothing is saved while receipts may be unread" {
     io.save("receipts", "\n".repeat(3_000_000))
   }
 
-  expect desk.press("s").contains("Not saved: the logs") and not Fs.files.has(south_list)
+  expect desk.press("s").contains("Not saved: the logs") and not io.exists(list_path("south"))
 }
 
 test "nothing is saved once a pipe or a device has taken a log's place" {
@@ -84,7 +82,7 @@ test "nothing is saved once a pipe or a device has taken a log's place" {
 
   screen = desk.press("\rs")
   expect screen.contains("Not saved: the logs") and screen.contains("Can't read receipts")
-  expect not Fs.files.has(south_list)
+  expect not io.exists(list_path("south"))
 }
 
 test "a save that fails says so, and leaves the last list whole" {
