@@ -2,23 +2,17 @@
 import system { FakeDisk }
 import ./desk { Desk, down, end, escape, log_sent, log_status }
 import ./records { Sending }
-import ./samples { sending, start }
+import ./samples { sent, start }
 import ./saved_files { saved_list }
 
 with Fs, Disk, FileInfo, FileControl = FakeDisk.new()
 
-// Returns the record of a one-part message that went out on south, and is good for four hours.
-fn attempt(message: Str, age: Duration, take replaces: Text? = none) -> Sending {
-  at = start - age
-  Sending { ..sending(message), at, route: "south", expires: at + 4h, replaces }
-}
-
-// Saves south's list, checks that the screen agrees with it, and returns it as "m1 failed".
-fn Desk.south_list(edit self) -> List<Text> {
+// Saves north's list, checks that the screen agrees with it, and returns it as "m1 failed".
+fn Desk.listed(edit self) -> List<Text> {
   _ = @wait(1s)
-  _ = @open_route("south")
+  _ = @open_route("north")
   screen = @press("s")
-  list = saved_list("south")
+  list = saved_list("north")
   expect screen.contains("Worth resending: {list.size} ") and screen.contains("Saved {list.size} ")
   expect @app.selected_route()?.resend_count == list.size
   _ = @press(escape)
@@ -27,73 +21,82 @@ fn Desk.south_list(edit self) -> List<Text> {
 
 test "a message that replaces itself is listed, and those that replace each other aren't" {
   var desk = Desk([])
-  records = [attempt("m9", 5m, "m9"), attempt("m7", 5m, "m8"), attempt("m8", 5m, "m7")]
+  records = [
+    sent("m9", 5m, replaces: "m9"),
+    sent("m7", 5m, replaces: "m8"),
+    sent("m8", 5m, replaces: "m7"),
+  ]
   log_sent(records)
   log_status(records, :failed)
-  expect desk.south_list() == ["m9 failed"]
+  expect desk.listed() == ["m9 failed"]
 }
 
 test "a message has been resent even if its resend was logged over a day before it" {
-  log_sent([attempt("m2", 25h, "m1")])
+  log_sent([sent("m2", 25h, replaces: "m1")])
   var desk = Desk([])
-  m1 = attempt("m1", 20m)
+  m1 = sent("m1", 20m)
   log_sent([m1])
   log_status([m1], :failed)
-  expect desk.south_list() == []
+  expect desk.listed() == []
 }
 
-fn on_north(record: Sending) -> Sending { Sending { ..record, route: "north" } }
-
 test "a resend leaves the list once its original turns out to be delivered" {
-  (m1, m2) = (on_north(attempt("m1", 40m)), attempt("m2", 20m, "m1"))
+  (m1, m2) = (sent("m1", 40m, "south"), sent("m2", 20m, replaces: "m1"))
   log_sent([m1, m2])
   log_status([m2], :failed)
   var desk = Desk([])
-  expect desk.south_list() == ["m2 failed"]
+  expect desk.listed() == ["m2 failed"]
 
   log_status([m1], :delivered)
   if each(false, true) { desk = Desk.open(desk.now) }
-  expect desk.south_list() == []
+  expect desk.listed() == []
 }
 
 test "a delivery covers every attempt that's linked to it, even through one that isn't logged" {
-  m1 = attempt("m1", 20m)
-  (m2, m3, m4) = (attempt("m2", 20m, "m1"), attempt("m3", 20m, "m2"), attempt("m4", 20m, "m1"))
+  m1 = sent("m1", 20m)
+  (m2, m3, m4) = (
+    sent("m2", 20m, replaces: "m1"),
+    sent("m3", 20m, replaces: "m2"),
+    sent("m4", 20m, replaces: "m1"),
+  )
   records: List<Sending> = [m1, m2, m3, m4]
   log_sent(each(records, records.reversed(), copy records[1..]))
   log_status([m1, m2, m3], :failed)
   var desk = Desk([])
-  expect desk.south_list() == ["m4 unconfirmed"]
+  expect desk.listed() == ["m4 unconfirmed"]
 
   log_status([m4], :delivered)
   if each(false, true) { desk = Desk.open(desk.now) }
-  expect desk.south_list() == []
+  expect desk.listed() == []
 }
 
 test "of two resends of one message only the newer is listed, and a tie goes to the greater id" {
   (age, expected) = each((20m - 1ms, "m10 failed"), (20m, "m9 failed"), (30m, "m9 failed"))
-  records: List<Sending> = [attempt("m9", 20m, "m1"), attempt("m10", age, "m1")]
+  records: List<Sending> = [sent("m9", 20m, replaces: "m1"), sent("m10", age, replaces: "m1")]
   log_sent(each(records, records.reversed()))
   log_status(records, :failed)
   var desk = Desk([])
-  expect desk.south_list() == [expected]
+  expect desk.listed() == [expected]
 }
 
 test "an older resend isn't listed in place of a newer one that's fresh, rejected or expired" {
-  (m2, m3) = (attempt("m2", 20m, "m1"), attempt("m3", 10s, "m1"))
+  (m2, m3) = (sent("m2", 20m, replaces: "m1"), sent("m3", 10s, replaces: "m1"))
   log_sent([m2, m3])
   log_status([m2], :failed)
   log_status([m3], each(:pending, :rejected, :expired))
   var desk = Desk([])
-  expect desk.south_list() == []
+  expect desk.listed() == []
 }
 
 test "a newer resend no longer counts once it's forgotten" {
-  log_sent([Sending { ..attempt("m2", 23h, "m1"), expires: start + 9h }, attempt("m3", 22h, "m1")])
+  log_sent([
+    Sending { ..sent("m2", 23h, replaces: "m1"), expires: start + 9h },
+    sent("m3", 22h, replaces: "m1"),
+  ])
   var desk = Desk([])
-  expect desk.south_list() == []
+  expect desk.listed() == []
   _ = desk.wait(3h)
-  expect desk.south_list() == ["m2 unconfirmed"]
+  expect desk.listed() == ["m2 unconfirmed"]
 }
 
 fn halves(whole: Sending) -> List<Sending> {
@@ -101,16 +104,16 @@ fn halves(whole: Sending) -> List<Sending> {
 }
 
 test "parts of different attempts never add up to a delivery" {
-  (m1, m2) = (halves(attempt("m1", 20m)), halves(attempt("m2", 20m, "m1")))
+  (m1, m2) = (halves(sent("m1", 20m)), halves(sent("m2", 20m, replaces: "m1")))
   log_sent(m1 + m2)
   log_status([m1[0], m2[1]], :delivered)
   log_status([m1[1], m2[0]], :failed)
   var desk = Desk([])
-  expect desk.south_list() == ["m2 failed"]
+  expect desk.listed() == ["m2 failed"]
 }
 
 test "a delivery counts after its message is forgotten, even if the resend comes only then" {
-  (m1, m2) = (attempt("m1", 30h), attempt("m2", 20m, "m1"))
+  (m1, m2) = (sent("m1", 30h), sent("m2", 20m, replaces: "m1"))
   log_sent([m1])
   log_status([m1], :delivered)
   log_status([m2], :failed)
@@ -120,13 +123,13 @@ test "a delivery counts after its message is forgotten, even if the resend comes
   expect not desk.app.watch.feed.ledger.messages.has("m1")
 
   if not is_resent_first { log_sent([m2]) }
-  expect desk.south_list() == []
+  expect desk.listed() == []
   _ = desk.wait(1h)
-  expect desk.south_list() == []
+  expect desk.listed() == []
 }
 
 test "a delivery counts even if its last lines come after its message is forgotten" {
-  (m1, m2) = (halves(attempt("m1", 30h)), attempt("m2", 20m, "m1"))
+  (m1, m2) = (halves(sent("m1", 30h)), sent("m2", 20m, replaces: "m1"))
   logged_first = each(1, 2)
   log_sent(m1[..logged_first] + [m2])
   log_status([m1[0]], :delivered)
@@ -135,19 +138,19 @@ test "a delivery counts even if its last lines come after its message is forgott
   expect not desk.app.watch.feed.ledger.messages.has("m1")
 
   log_sent(m1[logged_first..])
-  expect desk.south_list() == ["m2 failed"]
+  expect desk.listed() == ["m2 failed"]
   log_status([m1[1]], :delivered)
-  expect desk.south_list() == []
+  expect desk.listed() == []
 }
 
 test "an undelivered attempt keeps its fate, and names the one that was delivered" {
-  (m1, m2) = (on_north(attempt("m1", 40m)), attempt("m2", 10m, "m1"))
+  (m1, m2) = (sent("m1", 40m, "south"), sent("m2", 10m, replaces: "m1"))
   log_sent([m1, m2])
   log_status([m1], :delivered)
   log_status([m2], :failed)
   var desk = Desk([])
-  expect desk.screen().contains("south learning ············ 1 0 ? 0 0")
-  _ = desk.open_route("south")
+  expect desk.screen().contains("north learning ············ 1 0 ? 0 0")
+  _ = desk.open_route("north")
   expect desk.press("f").contains("m2 10m × failed, delivered as m1 ")
   screen = desk.press("\r")
   expect screen.contains("m2 to +4477: failed") and screen.contains("Its text was delivered as m1.")
@@ -155,11 +158,11 @@ test "an undelivered attempt keeps its fate, and names the one that was delivere
 
 test "the details make way for the id of a delivered attempt only when they have to" {
   other = "0f8fad5b-d9cb-469f-a165-70867728950e"
-  (m1, m2) = (attempt("m1", 40m), attempt(other, 20m, "m1"))
+  (m1, m2) = (sent("m1", 40m), sent(other, 20m, replaces: "m1"))
   log_sent([m1, m2])
   log_status([m2], :delivered)
   var desk = Desk([])
-  _ = desk.open_route("south")
+  _ = desk.open_route("north")
   screen = desk.press("f")
   expect screen.contains("m1 40m ○ overdue, resent, delivered as 0f8fad5b-d9cb-4…")
   expect screen.contains("20m ● delivered │")
@@ -170,12 +173,12 @@ test "the details make way for the id of a delivered attempt only when they have
 }
 
 test "a delivered attempt is named far down a long list" {
-  others = List.filled_by(100, index => attempt("other{index}", 5m))
-  (m1, m2) = (attempt("m1", 40m), on_north(attempt("m2", 20m, "m1")))
+  others = List.filled_by(100, index => sent("other{index}", 5m))
+  (m1, m2) = (sent("m1", 40m), sent("m2", 20m, "south", "m1"))
   log_sent(others + [m1, m2])
   log_status([m2], :delivered)
   var desk = Desk([])
-  _ = desk.open_route("south")
+  _ = desk.open_route("north")
   expect desk.press("f").contains("Expires in")
   expect desk.press(end).contains("m1 40m ○ overdue, resent, delivered as m2")
 }

@@ -21,16 +21,18 @@ pub const escape = "\x1b"
 
 pub type Desk { pub app: App, pub session: ui.Session, pub now: Moment }
 
+pub fn sent_lines(records: [Sending]) -> Text {
+  records.map(record => json.encode(record) + "\n").join("")
+}
+
+pub fn receipt_lines(records: [Receipt]) -> Text {
+  records.map(record => json.encode(record) + "\n").join("")
+}
+
 // Returns the lines that the bursts put in the sending log and in the receipt log.
 pub fn log_lines(bursts: [Burst]) -> (Text, Text) {
-  var sent = "", received = ""
-  for burst in bursts {
-    (sendings, receipts) = burst.records()
-    for record in sendings { sent.add(json.encode(record) + "\n") }
-    for record in receipts { received.add(json.encode(record) + "\n") }
-  }
-
-  (sent, received)
+  records = bursts.map(burst => burst.records())
+  (sent_lines(records.flat_map(pair => pair.0)), receipt_lines(records.flat_map(pair => pair.1)))
 }
 
 // Adds the bursts to the logs.
@@ -104,15 +106,14 @@ pub fn Desk.press_and_agree(edit self, keys: Str) -> Text {
   @press("y")
 }
 
-pub fn log_sent(records: [Sending]) {
-  for record in records { io.append_lines("sent", json.encode(record) + "\n") }
-}
+pub fn log_sent(records: [Sending]) { io.append_lines("sent", sent_lines(records)) }
+
+pub fn log_receipts(records: [Receipt]) { io.append_lines("receipts", receipt_lines(records)) }
 
 pub fn log_status(records: [Sending], status: Status) {
-  for record in records {
-    answer = Receipt { ..receipt(record.id, status), at: record.at + 4s, route: record.route }
-    io.append_lines("receipts", json.encode(answer) + "\n")
-  }
+  log_receipts(records.map(record => {
+    Receipt { ..receipt(record.id, status), at: record.at + 4s, route: record.route }
+  }))
 }
 
 // Starts from the first screen, and leaves the route open.

@@ -1,10 +1,8 @@
 // What an operator sees of a route that has been failing for long enough to be learned from.
-import io
-import json
 import system { FakeDisk }
-import ./desk { Desk }
+import ./desk { Desk, log_receipts, log_sent }
 import ./health { Criteria }
-import ./records { Receipt }
+import ./records { Receipt, Sending }
 import ./samples { Burst, receipt, sent, start }
 
 with Fs, Disk, FileInfo, FileControl = FakeDisk.new()
@@ -12,17 +10,16 @@ with Fs, Disk, FileInfo, FileControl = FakeDisk.new()
 // Logs messages that were sent evenly between two ages. `delay` is given each one's index, from
 // the newest, and says how long its confirmation took, if it has one.
 fn log_traffic(count: Int, newest: Duration, oldest: Duration, delay: fn(Int) -> Duration?) {
-  var sendings = "", receipts = ""
+  var sendings = List<Sending>(), receipts = List<Receipt>()
   for index in 0..count {
     record = sent("{newest}-{index}", newest + (oldest - newest) * index / (count - 1))
-    sendings.add(json.encode(record) + "\n")
+    sendings.push(record)
     taken = delay(index) else continue
-    answer = Receipt { ..receipt(record.id, :delivered), at: record.at + taken }
-    receipts.add(json.encode(answer) + "\n")
+    receipts.push(Receipt { ..receipt(record.id, :delivered), at: record.at + taken })
   }
 
-  io.open_to_write("sent").add(sendings)
-  io.open_to_write("receipts").add(receipts)
+  log_sent(sendings)
+  log_receipts(receipts)
 }
 
 fn first_of_every(period: Int, confirmed: Int, index: Int) -> Duration? {

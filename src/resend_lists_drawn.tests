@@ -1,10 +1,8 @@
 // Draws days at the desk, and compares the resend list, on the screen and in its file, with a
 // search of everything that was logged.
-import io
-import json
 import random
 import system { FakeDisk }
-import ./desk { Desk, down, escape, home }
+import ./desk { Desk, down, escape, home, log_receipts, log_sent }
 import ./logs_model { Logs }
 import ./records { Receipt, Sending, Status }
 import ./resend { Resend }
@@ -47,7 +45,7 @@ fn Gateway.accept_message(edit self, edit rng: random.Rng, now: Moment) {
 fn Gateway.log_a_line(edit self, edit rng: random.Rng, now: Moment) {
   if not @unsent.is_empty() and rng.chance(0.5) {
     record = Sending { ..@unsent.remove(rng.below(@unsent.size)), at: now }
-    io.append_lines("sent", json.encode(record) + "\n")
+    log_sent([record])
     @sent.push(record)
   } else {
     parts = @sent.last_items(4) + @unsent
@@ -55,7 +53,7 @@ fn Gateway.log_a_line(edit self, edit rng: random.Rng, now: Moment) {
     status = if rng.chance(0.6) { Status.delivered } else { Status.all[rng.below(Status.all.size)] }
     clock_error = [0s, 0s, -1h, 1h, -25h, 25h, -500_000h][rng.below(7)]
     receipt = Receipt { at: now + clock_error, route: part.route, id: part.id, status }
-    io.append_lines("receipts", json.encode(receipt) + "\n")
+    log_receipts([receipt])
     @receipts.push(receipt)
   }
 }

@@ -1,5 +1,3 @@
-import io
-import json
 import system { FakeDisk }
 import ./desk { Desk, down, end, escape, log_failed, log_sent, log_status, up, write_logs }
 import ./records { Sending }
@@ -30,7 +28,7 @@ test "a message is waiting until it's overdue, and says so once it has been rese
   expect desk.wait(10m).contains("15m ○○ overdue 1h")
 
   again = Sending { ..sending("again"), route: "south", replaces: "north-{5m}-0" }
-  io.append_lines("sent", json.encode(again) + "\n")
+  log_sent([again])
   expect desk.wait(1s).contains("○○ overdue, resent")
   expect desk.press("f").contains("Worth resending: 0")
 }

@@ -1,9 +1,8 @@
 // What s saves, and when it refuses to.
 import file_details
-import json
 import system { FakeDisk }
 import tasks
-import ./desk { Desk }
+import ./desk { Desk, log_receipts, log_sent, receipt_lines }
 import ./records { Receipt, Sending }
 import ./samples { Burst, receipt, sending, south_is_silent, start }
 import ./saved_files { list_path, saved_list }
@@ -19,35 +18,32 @@ test "s saves the messages that are worth resending, whichever are shown" {
   expect saved_ids() == List.filled_by(20, index => "south-{10m}-{index}")
 }
 
+// These confirm the first of south's overdue messages.
+fn late_receipts() -> List<Receipt> {
+  [1, 2].map(part => Receipt { ..receipt("south-{10m}-0/{part}", :delivered), route: "south" })
+}
+
 test "a receipt that the screen hasn't shown yet keeps its message off the list" {
   var desk = Desk(south_is_silent())
   _ = desk.press("\r")
-  for part in 1..=2 {
-    late = Receipt { ..receipt("south-{10m}-0/{part}", :delivered), route: "south" }
-    io.append_lines("receipts", json.encode(late) + "\n")
-  }
-
+  log_receipts(late_receipts())
   expect desk.press("s").contains("Saved 19 messages") and not saved_ids().has("south-{10m}-0")
 }
 
 test "so does one on the log's last line, with no newline after it" {
   var desk = Desk(south_is_silent())
-  lines = [1, 2].map(part => {
-    json.encode(Receipt { ..receipt("south-{10m}-0/{part}", :delivered), route: "south" })
-  })
-
-  io.open_to_write("receipts").add(lines.join("\n"))
+  io.open_to_write("receipts").add(receipt_lines(late_receipts()).trim_suffix("\n"))
   expect desk.press("\rs").contains("Saved 19 messages") and not saved_ids().has("south-{10m}-0")
 }
 
 test "so does one that came first, from a carrier whose clock is a day behind" {
   var desk = Desk([])
   early = Receipt { ..receipt("m1/1", :delivered), at: start - 24h, route: "south" }
-  io.append_lines("receipts", json.encode(early) + "\n")
+  log_receipts([early])
   _ = desk.wait(10m)  // This is long enough for old receipts to be tidied away.
 
   late = Sending { ..sending("m1"), at: desk.now, route: "south" }
-  io.append_lines("sent", json.encode(late) + "\n")
+  log_sent([late])
   _ = desk.wait(15m)
   expect desk.press("\rs").contains("Saved 0 messages") and saved_ids().is_empty()
 }

@@ -1,19 +1,23 @@
 // These tests run the whole program on a simulated machine.
-import json
 import extra/tui
 import server/scenarios {
   HostProcess, becomes_true, read_file, remove_file, start_command, wait, write_file,
 }
-import ./desk { escape, log_lines }
+import ./desk { escape, log_lines, receipt_lines, sent_lines }
 import ./main
-import ./records { Sending }
-import ./samples { Burst, compressed_starts, receipt, sending, south_is_silent, start }
+import ./samples { Burst, compressed_starts, receipt, south_is_silent, start }
 
 fn with_silent_route(story: fn()) {
   offset = start - Clock.now()
   (sent, received) =
     log_lines(south_is_silent().map(burst => Burst { ..burst, age: burst.age + offset }))
   scenarios.run(main.main, autostart: false, files: [("sent", sent), ("receipts", received)], story)
+}
+
+// Returns a sending log in which these messages are 20 minutes old.
+fn overdue_lines(ids: [Str]) -> Text {
+  age = start - Clock.now() + 20m
+  sent_lines(ids.map(id => samples.sent(id, age)))
 }
 
 fn start_watch() -> HostProcess {
@@ -71,9 +75,7 @@ test "whatever fails during a save, the list is whole or absent, and the watch c
 test "whatever fails during a handover, its messages are waiting or can be handed over again"
     with scenarios {
   set_time_limit(120s)
-  at = Clock.now() - 20m
-  sent = ["m1", "m2"].map(id => json.encode(Sending { ..sending(id), at, expires: at + 4h }) + "\n")
-  files: List<(Str, [u8])> = [("sent", sent.join("")), ("receipts", "")]
+  files: List<(Str, [u8])> = [("sent", overdue_lines(["m1", "m2"])), ("receipts", "")]
   scenarios.run(main.main, autostart: false, files: files, () => {
     first = start_watch()
     expect shows(first, "2 messages")
@@ -155,11 +157,9 @@ test "Ctrl-C quits while the watch is asking about a release" with scenarios {
 }
 
 test "an old log can go without stopping saves, and a live one can't" with scenarios {
-  at = Clock.now() - 20m
-  sent = ["m1", "m2"].map(id => json.encode(Sending { ..sending(id), at, expires: at + 4h }) + "\n")
-  files: List<(Str, [u8])> = [("s", sent.join("")), ("r", "")]
+  files: List<(Str, [u8])> = [("s", overdue_lines(["m1", "m2"])), ("r", "")]
   scenarios.run(main.main, autostart: false, files: files, () => {
-    write_file("r.1", json.encode(receipt("m1/1", :delivered)) + "\n")
+    write_file("r.1", receipt_lines([receipt("m1/1", :delivered)]))
     watch = start_command("--sent s --old-receipts r.1 --receipts r", has_terminal: true)
     expect shows(watch, "2 messages")
     watch.type_text("\r")
@@ -167,7 +167,7 @@ test "an old log can go without stopping saves, and a live one can't" with scena
     remove_file("r.1")
     for is_replaced in [false, true] {
       if is_replaced {
-        write_file("r.1", json.encode(receipt("m2/1", :delivered)) + "\n")
+        write_file("r.1", receipt_lines([receipt("m2/1", :delivered)]))
       }
 
       wait(15s)
@@ -184,10 +184,8 @@ test "an old log can go without stopping saves, and a live one can't" with scena
 }
 
 test "an old log that has been read can be compressed, with no warning" with scenarios {
-  at = Clock.now() - 20m
-  sent = json.encode(Sending { ..sending("m1"), at, expires: at + 4h }) + "\n"
-  delivery = json.encode(receipt("m1/1", :delivered)) + "\n"
-  files: List<(Str, [u8])> = [("s", sent), ("r", ""), ("r.1", delivery)]
+  delivery = receipt_lines([receipt("m1/1", :delivered)])
+  files: List<(Str, [u8])> = [("s", overdue_lines(["m1"])), ("r", ""), ("r.1", delivery)]
   scenarios.run(main.main, autostart: false, files: files, () => {
     watch = start_command("--sent s --old-receipts r.1 --receipts r", has_terminal: true)
     expect shows(watch, "1 message")
