@@ -22,23 +22,20 @@ None.
 
 ## Other rules
 Receipts:
-- A receipt names a part by its route and the carrier's id for it, which is taken to be unique on that route. A sending record that reuses one that the watch still has is skipped and reported, so it's never listed.
-- Messages' ids are unique. If one is used again after its message was forgotten, it starts a new message, but `replaces` and batches go by id, and take the two for one.
-- A receipt's `at` is when it reached the gateway, and what's normal is learned from that.
+- A receipt names a part by its route and the carrier's id for it. A sending record that reuses one that the watch still has is skipped and reported, so it's never listed.
+- A message's id that's used again after the message was forgotten starts a new one, but `replaces` and batches go by id, and take the two for one.
 - A receipt waits 24 hours for its sending record, from when the watch last read one for its part. Rules 3 and 6 stop there.
 - If two final receipts for a part disagree, "delivered" wins whichever came first. After that "rejected" wins, then "expired", then "failed".
 
 Judging:
 - A message's age counts from its newest part, and its expiry is the earliest that its parts give. One with a part missing from the sending log doesn't count against its route, but may be resent.
-- What's normal is learned from a route's messages between one window and 24 hours old, in blocks of 50, counting the confirmations that came within a window. A route that's usually slower than that needs a longer `--window`.
+- What's normal is learned from a route's messages between one window and 24 hours old, in blocks of 50, counting the confirmations that came within a window.
 - A block is left out as an outage if under a fifth of it was confirmed, or under half as much as in the route's best block. So that block sets the route's standard for a day.
-- A route with no usable block is compared with all the others together. If none has one, it has no normal, and is "learning" unless it's silent.
-- A normal that has under `--least-normal` confirmed within a window is raised to that, in proportion at every age. A borrowed one is raised after the other routes have been taken together, as they were learned. The ages at which a message is judged or overdue go by what was learned.
-- A message is too young to judge until both the grace and its route's median time to confirm have passed. One that's dated in the future is too young.
-- A route with a normal is silent if 10 or more confirmations would be normal among the judged messages since its newest confirmed one. It stays silent when its traffic stops, for up to 24 hours.
-- A route with no normal is silent once 50 or more of its messages from the last 24 hours were sent after its newest confirmed one, and are both over an hour old and over a window old. If none is confirmed, all of that age count. Its Normal stays "?".
-- For either kind, a confirmation ends a silence once its message is old enough to judge. The summary counts all the judged messages in the silence, and measures it within the last 24 hours, so it never says more than a day.
-- A route is degraded if 10 or more recent confirmations would be normal, over a quarter of them are missing, and the missing ones are at least three times the square root of the normal number.
+- A route with no usable block is compared with all the others together. If none has one, it has no normal, whatever `--least-normal` is. Its Normal is then "?", and it's "learning" unless it's silent.
+- One `--least-normal`, from 0 to 100, serves all routes. A normal that has less confirmed within a window is raised to it, in proportion at every age. A borrowed one is raised after the other routes have been taken together, as they were learned. The ages at which a message is judged or overdue go by what was learned.
+- A message is too young to judge until both `--grace`, which is a minute by default, and its route's median time to confirm have passed. One that's dated in the future is too young.
+- A silence has the judged messages from the last 24 hours that were sent after the route's newest confirmed one, or all of them if none is confirmed. So it lasts when the traffic stops, and a confirmation ends it once its message is old enough to judge. With no normal, the 50 that make a route silent have to be over a window old too.
+- A shortfall is more than chance would explain if 10 or more recent confirmations would be normal, and the missing ones are at least three times the square root of that number.
 - The trend covers four windows. All times are shown in UTC.
 
 Resending:
@@ -51,46 +48,53 @@ Resending:
 - The Fate column of an undelivered attempt adds "delivered as" and the id of a delivered one, and its parts dialog says so too. If that doesn't fit, the To and Expires columns make way for it.
 - A message that `replaces` itself replaces nothing. In a longer ring, every message has been resent.
 - The whole message is listed, even if some of its parts were confirmed.
-- Any route's list can be saved. Each save reads the logs first, and replaces that route's last list, even with an empty one. It's refused while a log is unreadable or not read to its end, and fails if the route's name is too long for a file's once it's percent-encoded.
+- Any route's list can be saved or handed over. A save replaces that route's last list, even with an empty one, and fails if the route's name is too long for a file's once it's percent-encoded.
+
+Handing over:
+- `s`, `h`, `H` and `m` read the logs and judge the routes again first, and `m` does so again after `y`. `H` goes by the routes that are in trouble then.
+- A batch is never empty, and has its lines by soonest expiry and then by id.
+- `m` takes a message whether or not it's worth resending. Its reason is `failed` if a part failed or was rejected, and otherwise `unconfirmed`.
+- `m` is refused, before asking or after `y`, with the first of these that applies: the logs aren't read to their ends, or the message has been forgotten, has been resent, has a newer attempt that hasn't been, has a delivered attempt, has expired (even if it was rejected too), or has an attempt waiting in a batch.
+- At `m`'s question, a `y` that was typed before it was drawn is ignored, and the question stays. Every other key cancels it and does nothing else, even Ctrl-C. A click or a paste does nothing.
+- That question wraps if it's long. It's refused if the screen is too small for all of it, and withdrawn if the screen becomes so. A control character in it is drawn as `?`.
+- A batch is written as next-batch.tmp in the `--out` folder, then recorded in batches.json, and then moved into the outbox. A failure or a crash after it's recorded leaves it waiting, perhaps with no file.
 
 Batches:
-- While a message is waiting in a batch, no attempt at its text is worth resending. Only that message's own Fate says "in batch".
-- `H` goes by the routes that are silent or degraded once it has judged them again. `h` works on any route.
-- `m` hands over the open route's highlighted message as a batch of one, whether or not it's worth resending. Its reason is `failed` if a part failed or was rejected, and otherwise `unconfirmed`.
-- Like `h`, `m` reads the logs and batches.json and judges the routes again, both before it asks and after `y`. A refusal gives the first of these that applies: the logs aren't read to their ends, or the message has been forgotten, has been resent, has a newer attempt that hasn't been, has a delivered attempt, has expired (even if it was rejected too), or has an attempt waiting in a batch.
-- A `y` that was typed before the question was drawn is ignored, and the question stays. Every other key cancels it and does nothing else, even Ctrl-C. A click or a paste does nothing.
-- The question wraps if it's long. It's refused if the screen is too small for all of it, and withdrawn if the screen becomes so. A control character in it is drawn as `?`.
-- A batch is written as next-batch.tmp in the `--out` folder, then recorded in batches.json, and then moved into the outbox. A failure or a crash after it's recorded leaves it waiting, perhaps with no file.
+- A message in a batch has the first of these states that applies: delivered (by any attempt), resent, expired (by its expiry in the batch), released or waiting.
+- While a message is waiting, no attempt at its text is worth resending. Only that message's own Fate says "in batch".
+- A batch with messages waiting is "stuck" once it's 10 minutes old. It's dropped 24 hours after its last expiry, and leaves batches.json at the next handover.
+- Batches are counted whenever the routes are judged, so not while the logs are being caught up with.
+- A release is for the whole batch, and can't be undone. Both before asking and after `y`, something in it has to be waiting, and its file has to have left the outbox. One that can't be saved doesn't count, unless it turns out to have reached the file.
+- At a release's question, a `y` counts even if it was typed ahead. Any other key cancels it, and Ctrl-C quits too.
 - The watch won't start if batches.json is damaged or unreadable. If it's missing, there are no batches.
 - Handing over and releasing lock the `--out` folder and read batches.json again, so watches that share a folder can't hand a text over twice. They're refused if the folder stays locked for 2 seconds, or the file has been damaged. Until then, each watch shows only the batches that it knows.
 - What's read from batches.json is added to the batches and releases that the watch knows, and the next handover or release saves them all. If two different batches have one number, they count as one, which is released only if both were.
-- A release is for the whole batch, and can't be undone. It's checked both before asking and after `y`, and any other key cancels it. One that can't be saved doesn't count, unless it turns out to have reached the file.
-- Batches are counted whenever the routes are judged, so not while the logs are being caught up with. A dropped batch leaves batches.json at the next handover.
 - After a restart, a batch's states come from the logs that are named. So a message that was resent or delivered only in a log that's left out is waiting again. A batch keeps the links that its texts had when it was made, but a later link that's only in such a log is lost. Rule 10 stops there. Rules 10 and 12 also stop at a watch that starts on an older or missing batches.json.
-- The demo's gateway takes each batch within a second, and resends its unexpired messages on aurora-uk.
+- The demo starts with no batches or acknowledgements. Its gateway takes each batch within a second, and resends its unexpired messages on aurora-uk.
 
 Acknowledging:
 - Only a silent or degraded route can be acknowledged. A recovery counts once the route is seen healthy.
-- An `a` that was pressed before a route's new silence was drawn is refused. A key counts as pressed when it reaches the watch's terminal, so over a slow connection the screen may be behind that. The same goes for a `y` and its question.
+- A route's share is Confirmed divided by Normal, before rounding. One that was acknowledged as degraded is worse once it's degraded, and not just "unsure", with a share 20 percentage points or more below the one that was on the screen then. After 140 of 200, the tick stays at 201 of 400, and goes at 200 of 400. A share under 20% can't fall that far.
+- Acknowledging a silent route also covers it being degraded, at any share.
+- A tick that has gone stays gone, even if the share rises. Pressing `a` again, tick or no tick, starts afresh.
+- An `a` that was pressed before a route's new silence was drawn is refused. A key counts as pressed when it reaches the watch's terminal, so a slow or held-up screen may be behind that. The same goes for a `y` and `m`'s question.
 - Only what the watch sees ends an acknowledgement, so one outlasts a recovery or a dip that came and went while the watch was stopped. Rule 14 stops there.
-- A share under 20% can't fall 20 points, so its acknowledgement ends only by a new silence, a recovery or its hour.
 - An acknowledgement also ends if the clock goes back to before it, or if the watch has no messages left for its route.
-- A low share ends an acknowledgement only while the route is degraded, and not while it's "unsure".
-- An acknowledgement of a degraded route that was saved without a share, by an older version, ends when the routes are first judged. One of a silent route holds for a silence whose first message was old enough to judge when it was given.
-- Acknowledgements are kept in acknowledged.json, which is read at the start. Each watch needs its own folder: if several share one, each shows its own, and the last to save wins. The watch won't start if that file is damaged.
+- An acknowledgement of a degraded route that was saved without a share, by an older version, ends when the routes are first judged. One of a silent route that was saved without a period holds for a silence whose first message was old enough to judge when it was given.
+- Acknowledgements are kept in acknowledged.json, which is read at the start. If several watches share a folder, each shows its own, and the last to save wins. The watch won't start if that file is damaged.
 - If that file can't be saved, the watch warns once, and tries again at each refresh. A restart before it succeeds goes by the last file that was saved.
 
 The screen:
 - A remark stays for 10 seconds from when it's drawn, unless another takes its place. One that's repeated starts again.
+- In the top row, the highlight passes to each new message as it arrives, unless its parts are open. In any other row it stays on its message until that leaves the list, and then passes to another.
 
 The logs:
 - Each has to be a plain file that exists at the start, and is read from its beginning. A live one is followed through rotation and truncation, and is unreadable whenever its name leads to anything but a plain file.
 - A log is compressed if it begins with the signature of gzip, bzip2, xz or zstd, whatever its name. One that is stops the watch from starting, and a live one is unreadable for as long as it is. An old one that's overwritten with compressed data after the start only gives skipped lines.
 - An old one is followed like any other while its name leads to the same file. When the name goes or leads to anything else, the rest of that file is read, and the log is finished for good, with no warning. What it said is kept, and half a line at its end is skipped and counted. While its name can't be looked up, as for lack of permission, it's unreadable.
-- Lines that are lost in a rotation don't stop a save, and give no warning. That happens if they're written just before a log is copied and truncated, to a rotated log after the new one has begun, or to a log that's rotated in and out while the watch is suspended.
-- A last line with no newline is read as soon as it's a whole JSON object. Anything less is taken to be still on its way, so it isn't reported and doesn't hold up a save.
-- A receipt log that starts later than the sending log can't be told from a silence, so those messages look unconfirmed unless the rotated log is named too.
+- Lines are lost in a rotation, with no warning, if they're written just before a log is copied and truncated, to a rotated log after the new one has begun, or to a log that's rotated in and out while the watch is suspended.
+- A last line with no newline is read as soon as it's a whole JSON object. Anything less is taken to be still on its way, and doesn't hold up a save.
 - No route is judged while the logs are being caught up with. If one can't be read, judging goes on under a warning.
 - A line that's malformed or contradicts an earlier one is skipped and counted, and the newest 200 reasons are shown. A message has at most 255 parts, all on one route.
 - A sending record that's repeated with other times, or another `replaces`, isn't a contradiction. The first one stands, so a later one can't bring its expiry forward.
-- A message is forgotten once it's both 24 hours old and past its expiry. What a message replaced, and whether it was resent or delivered, is kept until a restart. A late receipt for a forgotten message is counted as unmatched, but can still show that it was delivered.
+- A message is forgotten once it's both 24 hours old and past its expiry, and only while every log is read to its end. What a message replaced, and whether it was resent or delivered, is kept until a restart. A late receipt for a forgotten message is counted as unmatched, but can still show that it was delivered.

@@ -109,7 +109,7 @@ pub fn judge(samples: [Sample], normal: Normal?, criteria: Criteria) -> Health {
   // A route that has confirmed everything is never called silent.
   claim if samples.all(sample => sample.time_to_confirm is not none) { result.verdict != :silent }
 
-  // The alarms go off just when NOTES.md says, given the numbers that come with them.
+  // The alarms go off just when README.md and NOTES.md say, given the numbers that come with them.
   claim (result.verdict == :silent)
     == if normal is none {
       long_unanswered_count(samples.filter(sample => sample.age >= criteria.grace), criteria.window)

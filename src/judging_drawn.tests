@@ -1,4 +1,5 @@
-// Draws days of traffic, and compares each route's report with a slow reading of NOTES.md.
+// Draws days of traffic, and compares each route's report with a slow reading of the rules in
+// README.md and NOTES.md.
 import random
 import ./batches { Batches }
 import ./health { Silence, Tally, Criteria, Verdict }
